@@ -1,0 +1,117 @@
+// The calendar arithmetic behind deadlines. Nothing here knows what day it is now.
+import time
+
+// A day is a count from January 1, 1970, so that "two days later" is plain addition.
+pub type Day = time.DayNumber
+
+// Monday is 1, and Sunday is 7.
+pub type Weekday = Int where 1 <= it <= 7
+
+// No phrase can move a date by more days than the calendar has.
+pub type Amount = Int where -4_000_000 <= it <= 4_000_000
+
+pub const friday = 5
+
+// One move along the calendar. A deadline is a few of these, so "two days before March 3" is
+// `next_date(3, 3)` and then `days(-2)`.
+pub type Step =
+  | days(Amount)
+  | working_days(Amount)
+  | months(Amount)
+  | on_or_after(Weekday)
+  | in_next_week(Weekday)
+  | must_be(Weekday)
+  | end_of_period(months: time.Month)
+  | end_of_month(time.Month)
+  | next_day_of_month(Int)
+  | next_date(month: Int, day: Int)
+  | exactly(year: Int, month: Int, day: Int)
+
+pub fn date_of(day: Day) -> time.Date { time.Date.from_day_number(day) }
+
+// Day 0 was a Thursday.
+pub fn weekday_of(day: Day) -> Weekday { (day + 3).floor_mod(7) + 1 }
+
+pub fn monday_of(day: Day) -> Int { day - weekday_of(day) + 1 }
+
+pub fn is_weekend(day: Day) -> Bool { weekday_of(day) > friday }
+
+// Returns none if the steps lead to a day that doesn't exist, such as February 30.
+pub fn walk(from: Day, steps: [Step]) -> Day? {
+  var day = from
+  for step in steps { day = try step.taken_from(day) }
+  day
+}
+
+fn Step.taken_from(self, from: Day) -> Day? {
+  date = date_of(from)
+  match self {
+    :days(count) => Day.of(from + count)
+    :working_days(count) => Day.of(plus_working_days(from, count))
+    :months(count) => date.plus_months(count)?.day_number()
+    :on_or_after(weekday) => Day.of(on_or_after(from, weekday))
+    :in_next_week(weekday) => Day.of(in_next_week(from, weekday))
+    :must_be(weekday) => if weekday_of(from) == weekday { from } else { none }
+    :end_of_period(months) => last_day(date.year, date.month.ceil_div(months) * months)
+    :end_of_month(month) =>
+      last_day(if month < date.month { date.year + 1 } else { date.year }, month)
+    :next_day_of_month(day) => next_day_of_month(from, day)
+    :next_date(month, day) => next_date(from, month, day)
+    :exactly(year, month, day) => time.Date.of(year, month, day)?.day_number()
+  }
+}
+
+fn on_or_after(from: Day, weekday: Weekday) -> Int {
+  claim from <= result < from + 7
+  claim if Day.of(result) is some(day) { weekday_of(day) == weekday }
+
+  from + (weekday - weekday_of(from)).floor_mod(7)
+}
+
+fn in_next_week(from: Day, weekday: Weekday) -> Int {
+  claim from < result < from + 14
+  claim if Day.of(result) is some(day) {
+    weekday_of(day) == weekday and monday_of(day) == monday_of(from) + 7
+  }
+
+  monday_of(from) + 6 + weekday
+}
+
+fn plus_working_days(from: Day, count: Amount) -> Int {
+  claim if count != 0 and Day.of(result) is some(day) { not is_weekend(day) }
+  claim (result > from) == (count > 0) and (result < from) == (count < 0)
+
+  if count == 0 { return from }
+
+  // From a weekend, count forward as if from Friday, and backward as if from Monday.
+  place = min(weekday_of(from) - 1, if count > 0 { 4 } else { 5 }) + count
+  monday_of(from) + place.floor_div(5) * 7 + place.floor_mod(5)
+}
+
+fn last_day(year: Int, month: Int) -> Day? {
+  (try time.Date.of(year, month, 1)).with_day(31).day_number()
+}
+
+fn next_day_of_month(from: Day, day: Int) -> Day? {
+  claim if result is some(found) { found >= from }
+
+  for months in 0..=2 {
+    month = try date_of(from).plus_months(months)
+    found = time.Date.of(month.year, month.month, day) else continue
+    if found.day_number() >= from { return found.day_number() }
+  }
+
+  none
+}
+
+fn next_date(from: Day, month: Int, day: Int) -> Day? {
+  claim if result is some(found) { found >= from }
+
+  // February 29 can be eight years away.
+  for years in 0..=8 {
+    found = time.Date.of(date_of(from).year + years, month, day) else continue
+    if found.day_number() >= from { return found.day_number() }
+  }
+
+  none
+}
