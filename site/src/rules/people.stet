@@ -1,0 +1,100 @@
+// Decides which attendee a name means, and what to call an attendee so that there's no doubt.
+import ./sentences { titles }
+import ./words { Word }
+
+// An attendee's place in the meeting's list.
+pub type Seat = Size
+
+// Who some words stand for. `nobody` is for words such as "someone", which name no one.
+pub type Who = attendee(Seat) | everyone | ambiguous(List<Seat>) | stranger | nobody
+
+pub fn Who.is_assigned(self) -> Bool { self is :attendee(_) | :everyone }
+
+pub fn Who.includes(self, seat: Seat) -> Bool { self == :attendee(seat) or self is :everyone }
+
+// A name as it's written in the notes. One in square brackets `is_exact`, which is the only way to
+// tell an attendee who's listed as just "Sam" from a "Sam Lee".
+pub data Name { keys: List<Text>, is_exact: Bool = false }
+
+pub data Person { name: Text, keys: List<Text> }
+
+pub data Roster { people: List<Person>, minute_taker: Seat? }
+
+pub fn Roster.new(names: [Text], minute_taker: Str) -> Roster {
+  Roster {
+    people: names.map(name => Person { name, keys: keys_of(name) }),
+    minute_taker: names.find_where(name => name == minute_taker),
+  }
+}
+
+pub fn keys_of(name: Str) -> List<Text> { parts_of(name).map(part => part.key) }
+
+fn parts_of(name: Str) -> List<Word> { words.split(name).filter(word => not word.is_mark) }
+
+// "Sam", "Lee", "Sam Lee", "Sam L" and "Dr Lee" all fit Sam Lee.
+pub fn Name.fits(self, person: Person) -> Bool {
+  claim if not @is_exact and @keys is [key] and not titles.has(key) {
+    result == person.keys.has(key)
+  }
+
+  if @is_exact { return @keys == person.keys }
+  @keys.any(key => person.keys.has(key))
+    and @keys.all(key => person.keys.has(key) or @may_add(key, person))
+}
+
+// A name may have an initial for a part that it leaves out, or a title that the list doesn't give.
+fn Name.may_add(self, key: Str, person: Person) -> Bool {
+  if titles.has(key) { return not person.keys.any(part => titles.has(part)) }
+  key.char_count() == 1 and person.keys.any(part => part.starts_with(key) and not @keys.has(part))
+}
+
+pub fn Roster.identify(self, name: Name) -> Who {
+  // Work is never given to one attendee if the name could mean another.
+  claim if result is :attendee(seat) {
+    seat < @people.size
+      and every other in 0..@people.size { name.fits(@people[other]) == (other == seat) }
+  }
+
+  claim (result is :attendee(_)) == (@people.count(person => name.fits(person)) == 1)
+  claim (result is :ambiguous(_)) == (@people.count(person => name.fits(person)) > 1)
+  claim result is not :everyone
+
+  var seats = List<Seat>()
+  for seat, person in @people {
+    invariant every earlier in 0..seat { seats.has(earlier) == name.fits(@people[earlier]) }
+
+    if name.fits(person) { seats.push(seat) }
+  }
+
+  match seats {
+    [] => :stranger
+    [seat] => :attendee(seat)
+    else => :ambiguous(seats)
+  }
+}
+
+// The shortest wording that means this attendee and no other.
+pub fn Roster.wording(self, seat: Seat) -> Text {
+  person = @people[seat]
+  parts = parts_of(person.name)
+  for count in 1..=parts.size {
+    if titles.has(parts[count - 1].key) { continue }
+    if @identify(Name { keys: person.keys[..count] }) == :attendee(seat) {
+      return spelled(parts[..count], person.name)
+    }
+  }
+
+  @exact_wording(seat)
+}
+
+pub fn Roster.exact_wording(self, seat: Seat) -> Text {
+  name = @people[seat].name
+  "[{spelled(parts_of(name), name)}]"
+}
+
+// What to call an attendee where there's little room.
+pub fn Roster.short_name(self, seat: Seat) -> Text { @wording(seat).trim_chars(ascii_set("[]")) }
+
+fn spelled(parts: [Word], name: Str) -> Text {
+  parts.map(part => part.span.text_in(name)).join(" ")
+}

@@ -1,0 +1,30 @@
+fn roster() -> Roster {
+  Roster(["Zoë O'Neil", "Sam Okafor", "Sam Smith", "Dr. Lee", "Jo", "Jo Park"], "")
+}
+
+fn identify(name: Str) -> Who { roster().identify(Name { keys: keys_of(name) }) }
+
+test "any part of a name will do, in any case and without its accents" {
+  expect identify(each("Zoë", "zoe", "O’Neil", "ZOE O'NEIL", "Ms. O'Neil")) == :attendee(0)
+  expect identify(each("Lee", "Dr. Lee")) == :attendee(3)
+}
+
+test "a name that fits two attendees belongs to neither" {
+  expect identify("Sam") == :ambiguous([1, 2])
+  expect identify("Jo") == :ambiguous([4, 5])
+}
+
+test "an initial tells two people apart" {
+  expect identify("Sam O.") == :attendee(1)
+  expect identify("Sam S") == :attendee(2)
+}
+
+test "half of a name isn't enough if the other half is wrong" {
+  expect identify(each("Sam Jones", "Ada Okafor", "Mrs. Lee", "S", "Sa", "")) == :stranger
+}
+
+test "each attendee has a wording of their own" {
+  expect List.filled_by(6, seat => roster().wording(seat))
+    == ["Zoë", "Sam Okafor", "Sam Smith", "Dr Lee", "[Jo]", "Jo Park"]
+  expect roster().identify(Name { keys: ["jo"], is_exact: true }) == :attendee(4)
+}
