@@ -1,0 +1,199 @@
+// Reads the ways of naming a day, such as "next Friday", "March 3rd" or "the end of the month".
+// Each reader is given a place among the words, and returns none if its phrase isn't there.
+import time
+import ./calendar { Step, Weekday, friday }
+import ./day_names
+import ./vocabulary { is_small_word }
+import ./words { Word, after, after_any, key_at, past }
+
+// `steps` lead from the meeting to the day, and `end` is the place after the phrase.
+pub data DayPhrase { steps: List<Step>, end: Int }
+
+// A time of day is part of the phrase, though deadlines are whole days.
+pub fn day_at(words: [Word], at: Int) -> DayPhrase? {
+  if after_time_of_day(words, at) is some(next) {
+    return bare_day_at(words, past(words, next, ["on"])) else DayPhrase { steps: [], end: next }
+  }
+
+  day = try bare_day_at(words, at)
+  end = past(words, day.end, ["morning", "afternoon", "evening", "night"])
+  DayPhrase { ..day, end: after_time_of_day(words, past(words, end, ["at", "by"])) else end }
+}
+
+fn bare_day_at(words: [Word], at: Int) -> DayPhrase? {
+  nearby_day_at(words, at)
+    else weekday_phrase_at(words, at)
+    else period_at(words, at)
+    else date_at(words, at)
+}
+
+fn nearby_day_at(words: [Word], at: Int) -> DayPhrase? {
+  if key_at(words, at) == "tomorrow" { return DayPhrase { steps: [:days(1)], end: at + 1 } }
+  end = try after_any(words, at, [
+    "today", "tonight", "this morning", "this afternoon", "this evening",
+  ])
+  DayPhrase { steps: [], end }
+}
+
+fn after_time_of_day(words: [Word], at: Int) -> Int? {
+  key = key_at(words, at)
+  suffix = key.trim_start_chars(ascii_set("0123456789:."))
+  if suffix.size < key.size {
+    if suffix is "am" | "pm" { return at + 1 }
+    if key_at(words, at + 1) is "am" | "pm" | "a.m" | "p.m" { return at + 2 }
+    if key.has(':') { return at + 1 }
+  }
+
+  after_any(words, past(words, at, ["the"]), [
+    "noon", "midday", "eod", "cob", "end of day", "end of the day", "close of business",
+  ])
+}
+
+fn weekday_phrase_at(words: [Word], at: Int) -> DayPhrase? {
+  start = past(words, at, ["this coming", "this", "next week on", "next week", "next"])
+  weekday = try weekday_at(words, start)
+  end = start + 1
+  if date_at(words, past(words, end, [","])) is some(date) {
+    return DayPhrase { steps: date.steps + [:must_be(weekday)], end: date.end }
+  }
+
+  if after(words, past(words, end, ["of"]), "next week") is some(next) {
+    return DayPhrase { steps: [:in_next_week(weekday)], end: next }
+  }
+
+  match key_at(words, at) {
+    "next" => DayPhrase { steps: [:in_next_week(weekday)], end }
+    "this" if start == at + 1 => DayPhrase { steps: [:on_or_after(weekday)], end }
+    else => DayPhrase { steps: [:days(1), :on_or_after(weekday)], end }
+  }
+}
+
+pub fn weekday_at(words: [Word], at: Int) -> Weekday? {
+  key = key_at(words, at)
+  if key is "sat" | "sun" and not words[at].is_capitalized { return none }
+  Weekday.of(try number_among(day_names.weekdays, key))
+}
+
+pub fn month_at(words: [Word], at: Int) -> time.Month? {
+  time.Month.of(try number_among(time.month_names, key_at(words, at)))
+}
+
+// Counts from 1, and takes three letters or more for the whole name.
+fn number_among(names: [Str], key: Str) -> Int? {
+  if key.size < 3 { return none }
+  (try names.find_where(name => name.first_bytes(key.size).equals_no_case_ascii(key))) + 1
+}
+
+// A week, a month, a quarter or a year stands for its last day, which for a week is its Friday.
+fn period_at(words: [Word], at: Int) -> DayPhrase? {
+  if key_at(words, at) == "eow" {
+    return DayPhrase { steps: [:on_or_after(friday)], end: at + 1 }
+  }
+
+  if key_at(words, at) == "eom" { return DayPhrase { steps: [:end_of_period(1)], end: at + 1 } }
+
+  start = past(words, at, ["the end of", "end of"])
+  if start > at
+      and (month_at(words, start) else last_month_of(key_at(words, start))) is some(month) {
+    return whole_month(words, start, month)
+  }
+
+  if start == at and key_at(words, at) is not "this" | "next" { return none }
+  unit = past(words, start, ["the", "this", "next"])
+  DayPhrase {
+    steps: try period_end(key_at(words, unit), key_at(words, start) == "next"),
+    end: unit + 1,
+  }
+}
+
+// The last day of the month that's named at `at`, which a year may follow.
+pub fn whole_month(words: [Word], at: Int, month: time.Month) -> DayPhrase {
+  year = year_at(words, at + 1) else return DayPhrase { steps: [:end_of_month(month)], end: at + 1 }
+  DayPhrase { steps: [:exactly(year, month, 1), :end_of_period(1)], end: at + 2 }
+}
+
+table last_month_of(quarter: Str) -> time.Month? {
+  "q1" => 3
+  "q2" => 6
+  "q3" => 9
+  "q4" => 12
+  else => none
+}
+
+table period_end(unit: Str, is_next: Bool) -> List<Step>? {
+  "week"    | false => [:on_or_after(friday)]
+  "week"    | true  => [:in_next_week(friday)]
+  "month"   | false => [:end_of_period(1)]
+  "month"   | true  => [:months(1), :end_of_period(1)]
+  "quarter" | false => [:end_of_period(3)]
+  "quarter" | true  => [:months(3), :end_of_period(3)]
+  "year"    | false => [:end_of_period(12)]
+  "year"    | true  => [:months(12), :end_of_period(12)]
+  _         | _     => none
+}
+
+fn date_at(words: [Word], at: Int) -> DayPhrase? {
+  if key_at(words, at).size == 10
+      and numbers_in(key_at(words, at), '-') is [year, month, day]
+      and year > 999 {
+    return DayPhrase { steps: [:exactly(year, month, day)], end: at + 1 }
+  }
+
+  if month_at(words, at) is some(month) {
+    number = past(words, at + 1, ["the"])
+    return with_any_year(words, number + 1, month, try day_number_at(words, number))
+  }
+
+  start = past(words, at, ["the"])
+  number = try day_number_at(words, start)
+  name = past(words, start + 1, ["of"])
+  if month_at(words, name) is some(month) { return with_any_year(words, name + 1, month, number) }
+
+  // "The 3rd" is a day, but "the 3rd floor" isn't.
+  is_ordinal = start > at and key_at(words, start).to_int() is none
+  if not is_ordinal or is_noun_at(words, start + 1) { return none }
+  DayPhrase { steps: [:next_day_of_month(number)], end: start + 1 }
+}
+
+pub fn is_noun_at(words: [Word], at: Int) -> Bool {
+  words.get(at) is some(word) and not word.is_mark and not is_small_word(word.key)
+}
+
+fn with_any_year(words: [Word], end: Int, month: Int, day: Int) -> DayPhrase {
+  place = past(words, end, [","])
+  year = year_at(words, place) else return DayPhrase { steps: [:next_date(month, day)], end }
+  DayPhrase { steps: [:exactly(year, month, day)], end: place + 1 }
+}
+
+fn year_at(words: [Word], at: Int) -> Int? {
+  if key_at(words, at).size == 4 { key_at(words, at).to_int() } else { none }
+}
+
+fn day_number_at(words: [Word], at: Int) -> Int? {
+  key = key_at(words, at)
+  suffix = key.trim_start_chars(ascii_set("0123456789"))
+  digits = key.trim_suffix(suffix)
+  if digits.size <= 2 and suffix is "" | "st" | "nd" | "rd" | "th" { digits.to_int() } else { none }
+}
+
+// The days that a date such as 15/1 could mean. There are two for 3/4, which depends on the
+// country.
+pub fn readings_of_slashed(key: Str) -> List<Step> {
+  numbers = numbers_in(key, '/')
+  [first, second, ..] = numbers else return []
+  var readings = List<Step>()
+  for (month, day) in [(first, second), (second, first)] {
+    step: Step = match numbers.get(2) {
+      some(year) => :exactly(if year < 100 { 2000 + year } else { year }, month, day)
+      none => :next_date(month, day)
+    }
+
+    if 1 <= month <= 12 and not readings.has(step) { readings.push(step) }
+  }
+
+  readings
+}
+
+fn numbers_in(key: Str, separator: Ascii) -> List<Int> {
+  key.split(separator).list().filter_map(part => part.to_int())
+}

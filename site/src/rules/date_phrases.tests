@@ -1,0 +1,59 @@
+// The day that the whole phrase names. January 6, 2027 is a Wednesday.
+fn day(phrase: Str, held_on: Str = "2027-01-06") -> Text {
+  all = words.split(phrase)
+  found = day_at(all, 0) else return "not a day"
+  if found.end != all.size { return "only part was read" }
+  meeting = time.Date.parse(held_on) else panic("not a date")
+  due = calendar.walk(meeting.day_number(), found.steps) else return "no such day"
+  "{calendar.date_of(due)}"
+}
+
+test "today and tomorrow are the meeting's" {
+  expect day(each("today", "this afternoon", "EOD", "5pm", "the end of the day")) == "2027-01-06"
+  expect day(each("tomorrow", "tomorrow morning", "noon tomorrow")) == "2027-01-07"
+}
+
+test "Friday is the coming one, and next Friday is in next week" {
+  expect day(each("Friday", "fri", "this Friday", "5 pm on Friday", "Friday at 9:30"))
+    == "2027-01-08"
+  expect day(each("next Friday", "Friday next week", "Friday of next week")) == "2027-01-15"
+  expect day(each("Monday", "next Monday")) == "2027-01-11"
+}
+
+test "on a Friday, only this Friday is the same day" {
+  expect day("this Friday", held_on: "2027-01-08") == "2027-01-08"
+  expect day(each("Friday", "next Friday", "this coming Friday"), held_on: "2027-01-08")
+    == "2027-01-15"
+}
+
+test "a period stands for its last day" {
+  expect day(each("this week", "the end of the week", "EOW")) == "2027-01-08"
+  expect day(each("next week", "end of next week")) == "2027-01-15"
+  expect day(each("end of month", "this month", "EOM")) == "2027-01-31"
+  expect day(each("next month", "the end of February")) == "2027-02-28"
+  expect day("the end of February 2028") == "2028-02-29"
+  expect day(each("next quarter", "end of Q2")) == "2027-06-30"
+  expect day("the end of the year") == "2027-12-31"
+}
+
+test "dates are read in either order" {
+  expect day(
+    each("March 3", "Mar 3rd", "3 March", "the 3rd of March", "2027-03-03", "Wed, March 3")
+  ) == "2027-03-03"
+  expect day(each("March 3, 2029", "3 March 2029")) == "2029-03-03"
+  expect day("the 5th") == "2027-02-05"
+  expect day("January 5") == "2028-01-05"
+}
+
+test "a date that contradicts itself isn't guessed at" {
+  expect day(each("February 30", "Friday, March 3", "2027-13-01", "the 32nd")) == "no such day"
+}
+
+test "other numbers aren't days" {
+  expect day(each("the 3rd floor", "the 3", "15", "may", "sun", "the week", "March 300"))
+    == "not a day"
+}
+
+expect readings_of_slashed("15/1") == [:next_date(1, 15)]
+expect readings_of_slashed("2/2/28") == [:exactly(2028, 2, 2)]
+expect readings_of_slashed("3/4").size == 2

@@ -1,0 +1,65 @@
+// The kinds of English words that the reader has to know. All are keys, as in `Word.key`.
+import ./words { Word, word_set }
+
+const negations = word_set("""
+  not never no nobody none nothing neither nor cannot wont cant dont doesnt didnt isnt arent
+  wasnt hasnt wouldnt shouldnt doubt doubts doubted doubtful unlikely deny denies denied untrue
+  false refused refuses declined declines unable unwilling hardly
+  """)
+
+pub fn is_negation(word: Word) -> Bool { word.key.ends_with("n't") or negations.has(word.key) }
+
+pub const hedges =
+  word_set("maybe perhaps probably possibly hopefully ideally likely hope hopes hoping suppose")
+
+// These can come between a person, "will" and the verb without changing the promise.
+pub const fillers = word_set("""
+  also then first now just still both each all definitely certainly personally quickly finally
+  instead therefore however actually really ever happily jointly separately absolutely already
+  """)
+
+pub const conjunctions =
+  word_set("and but or nor so then while whereas because although though plus yet")
+
+pub const determiners =
+  word_set("the a an my our his her their its your this that these those some every each")
+
+pub const prepositions =
+  word_set("of to for from with about by on in at into via since without per until")
+
+pub const pronouns = word_set("i we you he she they it me us him them there who which what")
+
+const helpers = word_set("""
+  will may can shall should would could might must is are am was were be been has have had do
+  does did gets if when once after before as 's 'll 'm 're 'd 've
+  """)
+
+// Whether a word is only grammar, and so says nothing about who or what.
+pub fn is_small_word(key: Str) -> Bool {
+  conjunctions.has(key)
+    or determiners.has(key)
+    or prepositions.has(key)
+    or pronouns.has(key)
+    or helpers.has(key)
+    or fillers.has(key)
+}
+
+// An attendee can promise anything, but it takes one of these verbs to tell "Legal will review it"
+// from "Prices will rise", or "Dana to call" from "Dana to London".
+pub const work_verbs = word_set("""
+  add analyse analyze announce answer approve arrange ask assess audit book brief bring build buy
+  call cancel chair chase check choose circulate clean close collect compare compile complete
+  confirm contact coordinate create decide define deliver demo deploy design discuss distribute do
+  document draft edit email estimate evaluate explore file fill finalise finalize find finish fix
+  follow forward gather get give handle hire host implement inform install interview investigate
+  invite launch lead look make meet merge message migrate move negotiate notify order organise
+  organize outline own pay phone pick ping plan post prepare present print proofread propose
+  provide publish pull put raise reach read record release remind remove renew reply report
+  request reschedule research reserve review revise rewrite run schedule send set share ship sign
+  sort speak start submit summarise summarize take talk tell test track train translate update
+  upload verify visit work write
+  """)
+
+// After "will", these describe how things will be, as in "Dana will be away".
+pub const state_verbs =
+  word_set("be have miss love like hate want need know seem feel enjoy remain turn")
