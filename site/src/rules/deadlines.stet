@@ -1,0 +1,236 @@
+// Reads a deadline, such as "by next Friday" or "two days after the budget".
+import ./calendar { Amount, Step }
+import ./date_phrases { day_at, is_noun_at, month_at, weekday_at }
+import ./vocabulary { conjunctions, determiners, prepositions }
+import ./words { Word, after, after_any, key_at, past }
+
+// What a deadline counts from.
+pub type Anchor = meeting | previous_action | named_action(List<Word>) | unclear
+
+// The deadline's words run from `start` up to `end`.
+pub data Deadline { anchor: Anchor, steps: List<Step>, start: Int = 0, end: Int }
+
+// Where a task mentions several days, the firmest wording is its deadline. So in "book the room on
+// Monday by Friday" that's Friday.
+fn Deadline.firmness(self, words: [Word]) -> Int {
+  if @anchor is :named_action(_) and @steps.is_empty() { return 0 }
+  if after_any(words, @start, firm_openers) is none { 1 } else { 2 }
+}
+
+const firm_openers: [Str] = [
+  "no later than", "not later than", "on or before", "due by", "due on", "due", "by", "before",
+]
+
+fn after_opener(words: [Word], at: Int) -> Int? {
+  after_any(words, at, firm_openers) else after_any(words, at, ["on", "at"])
+}
+
+// Finds the deadline among the words from `from` on.
+pub fn find(words: [Word], from: Int) -> Deadline? {
+  var found = List<Deadline>(), at = from
+  while at < words.size {
+    if deadline_at(words, at) is some(deadline) {
+      at = deadline.end
+      if not only_describes(words, deadline) { found.push(deadline) }
+    } else {
+      at += 1
+    }
+  }
+
+  found.min_by(deadline => (-deadline.firmness(words), deadline.start))
+}
+
+// The days in "Friday's notes", "the March 3 minutes" and "move it to Monday" aren't deadlines.
+fn only_describes(words: [Word], deadline: Deadline) -> Bool {
+  if key_at(words, deadline.end) == "'s" { return deadline.firmness(words) < 2 }
+  before = key_at(words, deadline.start - 1)
+  if before == "not" { return true }
+  if day_at(words, deadline.start) is none { return false }
+  before is "after" | "last" | "every" | "each"
+    or prepositions.has(before)
+    or (determiners.has(before) and is_noun_at(words, deadline.end))
+}
+
+pub fn deadline_at(words: [Word], at: Int) -> Deadline? {
+  found = try (if after_opener(words, at) is some(next) {
+    when_at(words, next)
+      else slashed_date_at(words, next)
+      else month_alone_at(words, at)
+      else loose_link_at(words, at)
+  } else {
+    when_at(words, at) else month_alone_at(words, at) else loose_link_at(words, at)
+  })
+
+  Deadline { ..found, start: at, end: past(words, found.end, ["at the latest"]) }
+}
+
+fn when_at(words: [Word], at: Int) -> Deadline? {
+  sequel_at(words, at)
+    else within_at(words, at)
+    else offset_at(words, at)
+    else fixed_day_at(words, at)
+}
+
+fn fixed_day_at(words: [Word], at: Int) -> Deadline? {
+  day = try day_at(words, at)
+  Deadline { anchor: :meeting, steps: day.steps, end: day.end }
+}
+
+// As in "by March" or "in March".
+fn month_alone_at(words: [Word], at: Int) -> Deadline? {
+  if key_at(words, at) is not "by" | "in" { return none }
+  day = date_phrases.whole_month(words, at + 1, try month_at(words, at + 1))
+  Deadline { anchor: :meeting, steps: day.steps, end: day.end }
+}
+
+fn slashed_date_at(words: [Word], at: Int) -> Deadline? {
+  match date_phrases.readings_of_slashed(key_at(words, at)) {
+    [] => none
+    [step] => Deadline { anchor: :meeting, steps: [step], end: at + 1 }
+    else => Deadline { anchor: :unclear, steps: [], end: at + 1 }
+  }
+}
+
+// As in "the next day" or "the following Monday".
+fn sequel_at(words: [Word], at: Int) -> Deadline? {
+  if after(words, at, "the week after next") is some(end) and weekday_at(words, end) is none {
+    return Deadline { anchor: :meeting, steps: [:days(7), :in_next_week(calendar.friday)], end }
+  }
+
+  if after_any(words, at, ["the same day", "that same day"]) is some(end) {
+    if key_at(words, end) == "as" { return anchor_at(words, end + 1) }
+    return Deadline { anchor: :previous_action, steps: [], end }
+  }
+
+  unit = try after_any(words, at, ["the next", "the following"])
+  steps: List<Step> = match key_at(words, unit) {
+    "morning" => [:days(1)]
+    _ if weekday_at(words, unit) is some(weekday) => [:days(1), :on_or_after(weekday)]
+    else => [try step_of(key_at(words, unit), 1)]
+  }
+
+  Deadline { anchor: :previous_action, steps, end: unit + 1 }
+}
+
+// As in "in two weeks" or "within three days of the launch".
+fn within_at(words: [Word], at: Int) -> Deadline? {
+  start = try after_any(words, at, ["in the next", "within the next", "in", "within"])
+  length = try (length_at(words, start)
+    else if start == at + 3 { units_at(words, start, 1) } else { none })
+  base = if key_at(words, length.end) is "of" | "after" | "from" {
+    anchor_at(words, length.end + 1)
+  } else {
+    Deadline {
+      anchor: :meeting,
+      steps: [],
+      end: past(words, length.end, ["' time", "'s time", "time"]),
+    }
+  }
+
+  base.moved_by(length.forward)
+}
+
+// As in "two days later", "a week from Friday" or "the day before the launch".
+fn offset_at(words: [Word], at: Int) -> Deadline? {
+  length = try length_at(words, at)
+  next = length.end + 1
+  previous = Deadline { anchor: :previous_action, steps: [], end: next }
+  match key_at(words, length.end) {
+    "later" | "afterward" | "afterwards" => previous.moved_by(length.forward)
+    "earlier" | "beforehand" => previous.moved_by(length.backward)
+    "after" | "from" => anchor_at(words, next).moved_by(length.forward)
+    "before" => anchor_at(words, next).moved_by(length.backward)
+    "ahead" | "prior" => anchor_at(words, past(words, next, ["of", "to"])).moved_by(length.backward)
+    else => none
+  }
+}
+
+fn Deadline.moved_by(self, step: Step) -> Deadline { Deadline { ..self, steps: @steps + [step] } }
+
+// As in "once the budget is sent", which makes a task due on the same day as another.
+fn loose_link_at(words: [Word], at: Int) -> Deadline? {
+  if key_at(words, at) is "afterward" | "afterwards" {
+    return Deadline { anchor: :previous_action, steps: [], end: at + 1 }
+  }
+
+  if key_at(words, at - 1) == "look" { return none }
+  next = try after_any(words, at, ["right after", "as soon as", "after", "once", "before"])
+
+  // "After Friday" says when to start and not when to finish, and "once a week" how often.
+  if day_at(words, next) is not none or length_at(words, next) is not none { return none }
+  if key_at(words, at) == "once" and key_at(words, next) is "" | "more" | "again" { return none }
+  anchor_at(words, next)
+}
+
+// Reads what comes after "after": a day, the meeting, "that", or some words about another task.
+fn anchor_at(words: [Word], at: Int) -> Deadline {
+  if fixed_day_at(words, at) is some(day) { return day }
+  if after_any(words, at, ["now", "the meeting", "this meeting"]) is some(end)
+      and not is_noun_at(words, end)
+      and key_at(words, end) is not "with" | "on" {
+    return Deadline { anchor: :meeting, steps: [], end }
+  }
+
+  var end = at
+  while end < words.size and not ends_reference(words, end) { end += 1 }
+
+  // "The launch on March 3" gives its own date.
+  if key_at(words, end) == "on" and fixed_day_at(words, end + 1) is some(day) { return day }
+  is_previous = end == at or (end == at + 1 and key_at(words, at) is "that" | "this" | "it")
+  Deadline {
+    anchor: if is_previous { :previous_action } else { :named_action(words[at..end]) },
+    steps: [],
+    end,
+  }
+}
+
+fn ends_reference(words: [Word], at: Int) -> Bool {
+  words[at].is_mark
+    or conjunctions.has(words[at].key)
+    or (after_opener(words, at) is some(next) and day_at(words, next) is not none)
+}
+
+// A length of time, as the step that adds it and the step that takes it away.
+data Length { forward: Step, backward: Step, end: Int }
+
+fn length_at(words: [Word], at: Int) -> Length? {
+  if after_any(words, at, ["a couple of", "a couple"]) is some(unit) {
+    return units_at(words, unit, 2)
+  }
+
+  units_at(words, at + 1, try count_of(key_at(words, at)))
+}
+
+fn units_at(words: [Word], at: Int, count: Amount) -> Length? {
+  if key_at(words, at) is "working" | "business" and key_at(words, at + 1) is "day" | "days" {
+    return Length { forward: :working_days(count), backward: :working_days(-count), end: at + 2 }
+  }
+
+  unit = key_at(words, at)
+  Length { forward: try step_of(unit, count), backward: try step_of(unit, -count), end: at + 1 }
+}
+
+fn step_of(unit: Str, count: Amount) -> Step? {
+  match unit {
+    "day" | "days" => :days(count)
+    "week" | "weeks" => :days(try Amount.of(count * 7))
+    "fortnight" => :days(try Amount.of(count * 14))
+    "month" | "months" => :months(count)
+    "year" | "years" => :months(try Amount.of(count * 12))
+    else => none
+  }
+}
+
+pub const number_words: [Str] = [
+  "zero", "one", "two", "three", "four", "five", "six", "seven", "eight", "nine", "ten", "eleven",
+  "twelve", "thirteen", "fourteen", "fifteen",
+]
+
+fn count_of(key: Str) -> Amount? {
+  match key {
+    "a" | "the" => 1
+    "twenty" => 20
+    "thirty" => 30
+    else => Amount.of(try (number_words.find(key) else key.to_int()))
+  }
+}

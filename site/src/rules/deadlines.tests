@@ -1,0 +1,72 @@
+// The deadline's own words, what it counts from, and its steps.
+fn found_in(task: Str) -> (Text, Text, List<Step>)? {
+  all = words.split(task)
+  deadline = try find(all, 1)
+  anchor: Text = match deadline.anchor {
+    :meeting => "meeting"
+    :previous_action => "previous"
+    :named_action(reference) => words.span_of(reference).text_in(task)
+    :unclear => "unclear"
+  }
+
+  (words.span_of(all[deadline.start..deadline.end]).text_in(task), anchor, deadline.steps)
+}
+
+fn means(phrase: Str, anchor: Str, steps: List<Step>) -> Bool {
+  found_in("send it {phrase}") == some((Text(phrase), Text(anchor), steps))
+}
+
+test "lengths of time count from the meeting" {
+  expect means(
+    each("in two weeks", "within 14 days", "in a fortnight's time", "two weeks from now"),
+    "meeting",
+    [:days(14)],
+  )
+  expect means("within the next week", "meeting", [:days(7)])
+  expect means("three working days after the meeting", "meeting", [:working_days(3)])
+  expect means("by the day after tomorrow", "meeting", [:days(1), :days(1)])
+  expect means("two days before the launch on March 3", "meeting", [:next_date(3, 3), :days(-2)])
+  expect means("no later than tomorrow at the latest", "meeting", [:days(1)])
+  expect means("in March", "meeting", [:end_of_month(3)])
+}
+
+test "later and earlier count from the action before" {
+  expect means(each("two days later", "a couple of days after that"), "previous", [:days(2)])
+  expect means(each("the next day", "the day after"), "previous", [:days(1)])
+  expect means("a week earlier", "previous", [:days(-7)])
+  expect means("by the following Monday", "previous", [:days(1), :on_or_after(1)])
+  expect means(each("the same day", "after that"), "previous", [])
+}
+
+test "a deadline can name the task that it waits for" {
+  expect means("a week after Dana sends the budget", "Dana sends the budget", [:days(7)])
+  expect means("the day before the launch", "the launch", [:days(-1)])
+  expect means("within a month of the audit", "the audit", [:months(1)])
+  expect means("once the budget is sent", "the budget is sent", [])
+}
+
+test "the firmest of several days is the deadline" {
+  expect found_in("book the room on Monday by Friday")?.0 == "by Friday"
+  expect found_in("tidy up after the party by Friday")?.0 == "by Friday"
+  expect found_in("call her tomorrow about the party on Friday")?.0 == "tomorrow"
+}
+
+test "a day that only describes something isn't a deadline" {
+  task = each(
+    "share Friday's notes",
+    "share the March 3 minutes",
+    "move it to next Monday",
+    "delay it by two days",
+    "look after the guests",
+    "check it once a week",
+    "check it every Friday",
+    "start after Friday",
+    "file notes from last Tuesday",
+  )
+  expect found_in(task) is none
+}
+
+test "3/4 could be in March or in April" {
+  expect means("by 3/4", "unclear", [])
+  expect means("by 13/4", "meeting", [:next_date(4, 13)])
+}
