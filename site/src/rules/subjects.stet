@@ -1,0 +1,120 @@
+// Reads who a sentence is about: "Dana", "I", "Sam O. and Priya" or "the design team".
+import ./date_phrases
+import ./people { Name, Roster, Who }
+import ./spans { Span }
+import ./vocabulary { hedges, is_negation, is_small_word }
+import ./words { Word, after, after_any, key_at, past, span_of }
+
+// A pronoun means nobody until it's read beside the sentences around it.
+pub type Naming = outright(Who) | i | he_or_she | they
+
+pub data Mention { naming: Naming, span: Span, end: Int }
+
+// "Dana and Sam" has two mentions. So has "Dana or Sam", which `is_choice`.
+pub data Subject { mentions: List<Mention>, is_choice: Bool = false, start: Int, end: Int }
+
+pub fn Subject.span(self) -> Span {
+  @mentions[0].span.through(@mentions[@mentions.size - 1].span)
+}
+
+pub fn lone_subject_at(words: [Word], at: Int, roster: Roster) -> Subject? {
+  mention = try mention_at(words, at, roster)
+  Subject { mentions: [mention], start: at, end: mention.end }
+}
+
+// A list of people has to end with "and" or "or", so "Thanks to Sam, Dana will" isn't one.
+pub fn subject_at(words: [Word], at: Int, roster: Roster) -> Subject? {
+  var subject = try lone_subject_at(words, at, roster)
+  var mentions = subject.mentions, end = subject.end
+  loop {
+    joint = if mentions.size > 1 and after_any(words, end, [", and", ", or"]) is not none {
+      end + 1
+    } else {
+      end
+    }
+
+    word = key_at(words, joint)
+    if word is not "," | "and" | "&" | "+" | "/" | "or" | "nor" { return subject }
+    mention = mention_at(words, joint + 1, roster) else return subject
+    end = mention.end
+    mentions.push(mention)
+    if word != "," {
+      subject = Subject { mentions, is_choice: subject.is_choice or word == "or", start: at, end }
+    }
+  }
+}
+
+pub fn mention_at(words: [Word], at: Int, roster: Roster) -> Mention? {
+  start = past(words, at, ["@"])
+  (naming, end) = try (pronoun_at(words, start)
+    else exact_name_at(words, start, roster)
+    else team_at(words, start, roster)
+    else name_at(words, start, roster))
+  Mention { naming, span: span_of(words[at..end]), end }
+}
+
+fn pronoun_at(words: [Word], at: Int) -> (Naming, Int)? {
+  if after_any(words, at, ["everyone", "everybody", "all of us", "each of us", "we all", "all"])
+      is some(end) {
+    return (Naming.outright(:everyone), end)
+  }
+
+  if after_any(words, at, ["we", "you", "someone", "somebody", "one of us", "nobody", "no one"])
+      is some(end) {
+    return (Naming.outright(:nobody), end)
+  }
+
+  match key_at(words, at) {
+    "i" => (Naming.i, at + 1)
+    "he" | "she" => (Naming.he_or_she, at + 1)
+    "they" => (Naming.they, at + 1)
+    else => none
+  }
+}
+
+fn exact_name_at(words: [Word], at: Int, roster: Roster) -> (Naming, Int)? {
+  start = try after(words, at, "[")
+  end = start + try words[start..].find_where(word => word.is_mark)
+  who = roster.identify(Name { ..name_of(words[start..end]), is_exact: true })
+  if end == start or (who is :stranger and not words[start].is_capitalized) { return none }
+  (Naming.outright(who), try after(words, end, "]"))
+}
+
+// As in "the team", "the design team" or "Dana's team".
+fn team_at(words: [Word], at: Int, roster: Roster) -> (Naming, Int)? {
+  if key_at(words, at) != "the" and key_at(words, at + 1) != "'s" { return none }
+  end = try (after(words, at + 1, "team") else after(words, at + 2, "team"))
+  (Naming.outright(roster.identify(name_of(words[at + 1..end]))), end)
+}
+
+// A name is the longest run of words that fits an attendee. If more capitals follow it, as in "Dana
+// Smith" for Dana Jones, then it's somebody else's.
+fn name_at(words: [Word], at: Int, roster: Roster) -> (Naming, Int)? {
+  if not may_be_name(words, at) { return none }
+  var who = Who.stranger, end = at
+  for last in at..words.size {
+    found = roster.identify(name_of(words[at..last + 1]))
+    if found is :stranger and last > at { break }
+    if found is not :stranger and may_be_name(words, last) { (who, end) = (found, last + 1) }
+  }
+
+  while is_unknown_name(words, end, roster) { (who, end) = (Who.stranger, end + 1) }
+  if end > at { (Naming.outright(who), end) } else { none }
+}
+
+fn name_of(words: [Word]) -> Name { Name { keys: words.map(word => word.key) } }
+
+// Someone may be called Will or May, but not in "it will rain" or "Will need to check".
+fn may_be_name(words: [Word], at: Int) -> Bool {
+  word = words.get(at) else return false
+  if not is_small_word(word.key) { return not word.is_mark }
+  word.is_capitalized and (at > 0 or key_at(words, at + 1) is not "need" | "have")
+}
+
+fn is_unknown_name(words: [Word], at: Int, roster: Roster) -> Bool {
+  word = words.get(at) else return false
+  word.is_capitalized
+    and not (is_small_word(word.key) or is_negation(word) or hedges.has(word.key))
+    and not roster.people.any(person => person.keys.first() == word.key)
+    and date_phrases.day_at(words, at) is none
+}

@@ -1,0 +1,38 @@
+import ./helpers { roster }
+import ./sentences
+
+fn namings(text: Str) -> List<Naming> {
+  subject = subject_at(sentences.split(text)[0].words, 0, roster()) else return []
+  subject.mentions.map(mention => mention.naming)
+}
+
+test "an attendee is found however they're written" {
+  expect namings(
+    each(
+      "Dana will",
+      "dana will",
+      "@Dana will",
+      "Dana Whitfield will",
+      "D. Whitfield will",
+      "[Dana Whitfield] will",
+    )
+  ) == [:outright(:attendee(1))]
+}
+
+test "a longer name, or a team, isn't the attendee whose name is in it" {
+  expect namings(
+    each("Dana Smith will", "Tom Okafor will", "Dana's team will", "The design team will")
+  ) == [:outright(:stranger)]
+}
+
+test "Will is only sometimes a name" {
+  expect namings("Will will go") == [:outright(:attendee(5))]
+  expect namings(each("will go", "Will need to check")) == []
+}
+
+test "several people can share a sentence" {
+  expect namings("Dana, Sam, and I will")
+    == [:outright(:attendee(1)), :outright(:ambiguous([2, 3])), :i]
+  expect namings(each("Dana, Priya will", "Dana, and Priya will")) == [:outright(:attendee(1))]
+  expect subject_at(words.split("Dana or Priya"), 0, roster())?.is_choice == true
+}
