@@ -3,11 +3,13 @@ import ./words { Word, word_set }
 
 const negations = word_set("""
   not never no nobody none nothing neither nor cannot wont cant dont doesnt didnt isnt arent
-  wasnt hasnt wouldnt shouldnt doubt doubts doubted doubtful unlikely deny denies denied untrue
-  false refused refuses declined declines unable unwilling hardly
+  wasnt hasnt wouldnt shouldnt unlikely refused refuses declined declines unable unwilling hardly
   """)
 
 pub fn is_negation(word: Word) -> Bool { word.key.ends_with("n't") or negations.has(word.key) }
+
+// These only negate a promise that comes after them, since someone may well "fix false alarms".
+pub const doubts = word_set("doubt doubts doubted doubtful unsure deny denies denied untrue false")
 
 pub const hedges =
   word_set("maybe perhaps probably possibly hopefully ideally likely hope hopes hoping suppose")
@@ -15,7 +17,7 @@ pub const hedges =
 // These can come between a person, "will" and the verb without changing the promise.
 pub const fillers = word_set("""
   also then first now just still both each all definitely certainly personally quickly finally
-  instead therefore however actually really ever happily jointly separately absolutely already
+  instead therefore however ever already almost most very rather soon
   """)
 
 pub const conjunctions =
