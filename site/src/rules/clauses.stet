@@ -1,0 +1,128 @@
+// Finds the parts of a sentence that are shaped like a promise. Whether they are promises is for
+// promises.stet to decide.
+import ./cues { Cue, cue_at }
+import ./deadlines
+import ./people { Roster }
+import ./subjects { Subject }
+import ./vocabulary { conjunctions, determiners, prepositions, work_verbs }
+import ./words { Word, key_at }
+
+// A clause runs from `start` up to `end`. The second one in "Dana will call and will write" borrows
+// its subject, which then lies before its start.
+pub data Clause { start: Size, subject: Subject, cue: Cue, end: Size }
+
+pub fn Clause.has_own_subject(self) -> Bool { @subject.start >= @start }
+
+// Where the promise itself begins, after any words that lead up to it.
+pub fn Clause.head(self) -> Int {
+  if @has_own_subject() { @subject.start } else { @start }
+}
+
+pub fn find(sentence: [Word], roster: Roster) -> List<Clause> {
+  var found = List<Clause>(), at = 0
+  var topic: Subject? = none
+  while at < sentence.size {
+    floor = if found.last() is some(last) { last.cue.verb + 1 } else { 0 }
+    subject = subject_at(sentence, at, floor, roster)
+    if (full_clause(sentence, subject, floor) else borrowing_clause(sentence, at, topic))
+        is some(clause) {
+      if not found.is_empty() { found[found.size - 1].end = clause.start }
+      at = clause.cue.verb + 1
+      topic = clause.subject
+      found.push(clause)
+    } else if subject is some(someone) {
+      if takes_over(sentence, at, topic is none) { topic = someone }
+      at = someone.mentions[0].end
+    } else {
+      at += 1
+    }
+  }
+
+  found
+}
+
+pub fn is_joint(word: Word) -> Bool {
+  conjunctions.has(word.key) or word.key is "," | ";" | ":" | "-" | "–" | "—" | "(" | "&"
+}
+
+// Whether whoever is named at `at` is now the one that the sentence is about.
+fn takes_over(sentence: [Word], at: Int, is_first: Bool) -> Bool {
+  if at == 0 or sentence[at - 1].is_mark { return is_first or key_at(sentence, at - 1) != "," }
+  key_at(sentence, at - 1) is "but" | "so" | "said" | "says" | "that"
+    or words.after(sentence, at - 2, ", and") is not none
+}
+
+// `floor` is where the task of the clause before begins, or 0 if there's none.
+fn subject_at(sentence: [Word], at: Int, floor: Int, roster: Roster) -> Subject? {
+  // In "Dana will call Sam and Priya will write", Sam is the one who's called.
+  is_object =
+    prepositions.has(key_at(sentence, at - 1)) or (floor > 0 and not begins_afresh(sentence, at))
+  if is_object {
+    subjects.lone_subject_at(sentence, at, roster)
+  } else {
+    subjects.subject_at(sentence, at, roster)
+  }
+}
+
+fn begins_afresh(sentence: [Word], at: Int) -> Bool {
+  before = sentence[at - 1]
+  if before.key is "," | "and" {
+    return not sentence[at - 2].is_capitalized
+      or deadlines.deadline_at(sentence, at - 2) is not none
+  }
+
+  is_joint(before)
+    or vocabulary.doubts.has(before.key)
+    or before.key is "that" | "think" | "thinks" | "believe" | "said" | "says" | "sure" | "if"
+      | "whether" | "neither" | "both"
+}
+
+fn full_clause(sentence: [Word], found: Subject?, floor: Int) -> Clause? {
+  subject = try found
+  if prepositions.has(key_at(sentence, subject.start - 1)) { return none }
+  cue = try cue_at(sentence, subject.end)
+  if cue.tone is :terse and not is_shorthand(sentence, subject) { return none }
+  if not (cue.tone is :firm and is_known(subject)) and not is_work(sentence, cue) { return none }
+  start = if floor == 0 { 0 } else { try later_start(sentence, floor, subject.start) }
+  Clause { start, subject, cue, end: sentence.size }
+}
+
+fn is_work(sentence: [Word], cue: Cue) -> Bool { work_verbs.has(sentence[cue.verb].key) }
+
+fn is_known(subject: Subject) -> Bool {
+  subject.mentions.any(it => it.naming is :i | :he_or_she | :outright(:attendee(_) | :ambiguous(_)))
+}
+
+// "Dana to call" is a promise, but "we asked Dana to call" isn't.
+fn is_shorthand(sentence: [Word], subject: Subject) -> Bool {
+  subject.start == 0 or sentence[subject.start - 1].is_mark or is_joint(sentence[subject.start - 1])
+}
+
+fn borrowing_clause(sentence: [Word], at: Int, topic: Subject?) -> Clause? {
+  if key_at(sentence, at - 1) is not "and" | "but" | "then" | "so" | "," { return none }
+  subject = try topic
+  cue = try cue_at(sentence, at)
+  if cue.tone is :terse or not is_work(sentence, cue) { return none }
+  Clause { start: at, subject, cue, end: sentence.size }
+}
+
+// Where a clause starts that follows another. It's none if it's only a part of that one's task, as
+// in "Dana will confirm that Sam will come".
+fn later_start(sentence: [Word], floor: Int, subject: Int) -> Int? {
+  start = floor + 1 + try sentence[floor..subject].find_last_where(is_joint)
+  if start == subject { return preamble_start(sentence[..subject], floor) else start }
+  first = sentence[start].key
+  continues_task =
+    work_verbs.has(first) or determiners.has(first) or first is "which" | "who" | "what"
+  if continues_task and not is_deadline(sentence[start..subject]) { none } else { start }
+}
+
+// Finds the "two days later," of "…, and two days later, I'll review it".
+fn preamble_start(before: [Word], floor: Int) -> Int? {
+  comma = before.size - 1
+  if before[comma].key != "," { return none }
+  start = floor + 1 + try before[floor..comma].find_last_where(is_joint)
+  if before[start - 1].key != "," and is_deadline(before[start..comma]) { start } else { none }
+}
+
+fn is_deadline(words: [Word]) -> Bool { deadlines.deadline_at(words, 0)?.end == words.size }
