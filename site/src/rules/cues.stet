@@ -9,7 +9,8 @@ pub type Tone = firm | terse | tentative
 pub data Cue { start: Size, verb: Size, tone: Tone }
 
 pub fn cue_at(words: [Word], at: Int) -> Cue? {
-  start = past_asides(words, at)
+  var start = at
+  while bare_cue_at(words, start) is none { start = try after_aside(words, start) }
   (tone, end) = try bare_cue_at(words, start)
   verb = past_asides(words, past(words, past_asides(words, end), [
     "have to", "need to", "be sure to", "be able to",
@@ -65,7 +66,7 @@ fn is_reported(before: [Word]) -> Bool {
   )
 }
 
-// Steps over adverbs, negations and short remarks such as "(Finance)" or ", as agreed,".
+// Steps over adverbs, negations, emphasis and short remarks such as "(Finance)" or ", as agreed,".
 pub fn past_asides(words: [Word], from: Int) -> Int {
   var at = from
   while after_aside(words, at) is some(next) { at = next }
@@ -76,6 +77,7 @@ const longest_remark = 6
 
 fn after_aside(words: [Word], at: Int) -> Int? {
   word = try words.get(at)
+  if word.key is "*" | "_" { return at + 1 }
   if word.key is "," | "(" {
     length = try words[at + 1..].find_where(next => next.is_mark)
     closer = if word.key == "(" { ")" } else { "," }

@@ -1,12 +1,15 @@
 // The kinds of English words that the reader has to know. All are keys, as in `Word.key`.
 import ./words { Word, word_set }
 
-const negations = word_set("""
-  not never no nobody none nothing neither nor cannot wont cant dont doesnt didnt isnt arent
-  wasnt hasnt wouldnt shouldnt unlikely refused refuses declined declines unable unwilling hardly
-  """)
-
-pub fn is_negation(word: Word) -> Bool { word.key.ends_with("n't") or negations.has(word.key) }
+pub fn is_negation(word: Word) -> Bool {
+  match word.key {
+    "not" | "never" | "no" | "nobody" | "none" | "nothing" | "neither" | "nor" | "cannot" => true
+    "wont" | "cant" | "dont" | "doesnt" | "didnt" | "isnt" | "arent" | "wasnt" | "hasnt" => true
+    "refused" | "refuses" | "declined" | "declines" | "unable" | "unwilling" | "unlikely"
+      | "hardly" => true
+    else => word.key.ends_with("n't")
+  }
+}
 
 // These only negate a promise that comes after them, since someone may well "fix false alarms".
 pub const doubts = word_set("doubt doubts doubted doubtful unsure deny denies denied untrue false")

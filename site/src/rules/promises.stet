@@ -1,0 +1,169 @@
+// Decides which clauses are promises. Every action is made from a Promise, and only this file can
+// make one.
+import ./clauses { Clause, is_joint }
+import ./sentences { is_question_mark }
+import ./vocabulary { doubts, hedges, is_negation, pronouns, work_verbs }
+import ./words { Word, after, key_at, word_set }
+
+pub type Promise { pub readonly sentence: List<Word>, pub readonly clause: Clause }
+  // A question is never a promise.
+  claim every word in @sentence { not is_question_mark(word) }
+  // Nor is anything with a negation between its owner and its verb.
+  claim every at, word in @sentence {
+    if @clause.head() <= at <= @clause.cue.verb { not is_negation(word) }
+  }
+
+// The harm itself, without the word lists that the claims above share with the code: nobody is
+// given work that they were only asked about, or that the notes say they won't do.
+pub proof fn nobody_is_held_to_a_refusal(promise: Promise, at: Size) {
+  require at < promise.sentence.size
+  claim promise.sentence[at].key != "?"
+  claim if promise.clause.head() <= at <= promise.clause.cue.verb {
+    promise.sentence[at].key is not "not" | "never" | "no" | "won't" | "isn't" | "cannot"
+  }
+}
+
+// Why a clause isn't a promise.
+pub table Objection | label: Str {
+  question          | "a question"
+  negated           | "negated"
+  tentative         | "only a maybe"
+}
+
+pub type Verdict = promise(Promise) | left_out(Clause, Objection)
+
+pub fn judge(sentence: [Word], found: [Clause]) -> List<Verdict> {
+  claim result.size == found.size
+
+  var verdicts = List<Verdict>()
+  var shadow: Objection? = none
+  for clause in found {
+    // "I don't think" covers both halves of "I don't think Dana will call and Sam will write".
+    shadow = objection_in_lead_up(sentence[clause.start..clause.head()])
+      else if is_joined_closely(sentence, clause) { shadow } else { none }
+    objection = if opens_as_question(sentence[..found[0].cue.start], found[0].head()) {
+      Objection.question
+    } else {
+      shadow else objection_within(sentence, clause)
+    }
+
+    verdicts.push(verdict_on(sentence, clause, objection))
+  }
+
+  verdicts
+}
+
+fn verdict_on(sentence: [Word], clause: Clause, other_objection: Objection?) -> Verdict {
+  if sentence.any(is_question_mark) { return :left_out(clause, :question) }
+  if sentence[clause.head()..clause.cue.verb + 1].any(is_negation) {
+    return :left_out(clause, :negated)
+  }
+
+  if other_objection is some(objection) { return :left_out(clause, objection) }
+  :promise(Promise { sentence, clause })
+}
+
+const asking_verbs = word_set("""
+  will won't can can't could would should shall do does did don't doesn't didn't is isn't are aren't
+  """)
+
+const asking_words = word_set("who what when where why how")
+
+// A question can be told by how it opens, as in "Can Dana…", before its question mark is typed.
+fn opens_as_question(opening: [Word], subject: Int) -> Bool {
+  for at, word in opening[..subject] {
+    if at > 0 and not opening[at - 1].is_mark { continue }
+    next = opening[at + 1]
+    if word.key is "q" | "question" and next.key == ":" { return true }
+    if asking_words.has(word.key) and asking_verbs.has(next.key) { return true }
+    if asking_verbs.has(word.key)
+        and (at + 1 == subject or next.is_capitalized or pronouns.has(next.key)) {
+      return true
+    }
+  }
+
+  false
+}
+
+fn is_joined_closely(sentence: [Word], clause: Clause) -> Bool {
+  match key_at(sentence, clause.start - 1) {
+    "or" | "nor" => true
+    "and" => key_at(sentence, clause.start - 2) != ","
+    else => false
+  }
+}
+
+fn objection_in_lead_up(lead_up: [Word]) -> Objection? {
+  near = after_last(lead_up, is_joint)
+  last = key_at(near, near.size - 1)
+  is_asked = near.any(word => word.key is "asked" | "asks" | "wonder" | "wonders" | "wondered")
+  if near.any(word => word.key == "whether")
+      or asking_words.has(last)
+      or (is_asked and last == "if") {
+    return :question
+  }
+
+  if near.any(word => is_negation(word) or doubts.has(word.key)) or denies_what_follows(lead_up) {
+    return :negated
+  }
+
+  if near.any(word => hedges.has(word.key)) or last is "if" | "unless" | "assuming" {
+    :tentative
+  } else {
+    none
+  }
+}
+
+const beliefs = word_set(
+  "think believe expect say said sure certain true agreed confirmed promise promised guarantee"
+)
+
+// "It isn't ready and Dana will fix it" is a promise. But "I don't think" reaches past an "and",
+// and "it isn't true that" reaches past a remark in commas too.
+fn denies_what_follows(lead_up: [Word]) -> Bool {
+  var is_denied = false, is_in_remark = false
+  for at, word in lead_up {
+    if doubts.has(word.key)
+        or (beliefs.has(word.key) and lead_up[max(0, at - 3)..at].any(is_negation)) {
+      is_denied = true
+    } else if word.key == "," and (is_in_remark or key_at(lead_up, at - 1) is "that" | "think") {
+      is_in_remark = not is_in_remark
+    } else if is_joint(word) and word.key is not "and" | "or" | "nor" | ":" | "(" {
+      is_denied = false
+    }
+  }
+
+  is_denied or key_at(lead_up, lead_up.size - 1) == "nor"
+}
+
+fn after_last(all: [Word], is_divider: fn(Word) -> Bool) -> [Word] {
+  if all.find_last_where(is_divider) is some(at) { all[at + 1..] } else { all }
+}
+
+fn objection_within(sentence: [Word], clause: Clause) -> Objection? {
+  subject = sentence[clause.subject.start..clause.subject.end]
+  if subject.any(is_negation) or negates_itself(sentence[clause.cue.verb..clause.end]) {
+    return :negated
+  }
+
+  is_hedged = sentence[clause.head()..clause.cue.verb].any(word => hedges.has(word.key))
+  if is_hedged or clause.cue.tone is :tentative { :tentative } else { none }
+}
+
+// As in "send no report", "do nothing" and "refuse to sign", but not "reply no later than Friday".
+fn negates_itself(task: [Word]) -> Bool {
+  [verb, next, ..] = task else return false
+  if verb.key is "refuse" | "decline" | "fail" | "forget" and next.key == "to" { return true }
+  if verb.key is "ensure" | "check" | "verify" | "confirm" { return false }
+
+  // A word that isn't a known verb may begin an aside, as in "will sure enough not send it".
+  reach = if work_verbs.has(verb.key) and not next.is_capitalized { 2 } else { 3 }
+  for at, word in task[..min(reach, task.size)] {
+    if is_joint(word) { return false }
+    if word.key is "no" | "not" | "never" | "none" | "nothing" | "nobody" | "neither" {
+      return after(task, at + 1, "later than") is none and after(task, at, "not to") is none
+    }
+  }
+
+  false
+}

@@ -1,0 +1,101 @@
+import ./helpers { roster }
+
+// For each clause, the verb that's promised or else the objection to it.
+fn verdicts(text: Str) -> List<Text> {
+  sentence = sentences.split(text)[0].words
+  judge(sentence, clauses.find(sentence, roster())).map(verdict => match verdict {
+    :promise(promise) => sentence[promise.clause.cue.verb].key
+    :left_out(_, objection) => Text(objection.name)
+  })
+}
+
+test "a question is no promise, with its question mark or without" {
+  text = each(
+    "Dana will send the budget?",
+    "Dana will send the budget, right?",
+    "Dana will send the budget (?) soon",
+    "Is Dana going to send the budget",
+    "Do we think Dana will send it",
+    "So, when is Dana going to send it",
+    "Sam asked whether Dana will send it.",
+    "Sam asked if Dana will send it.",
+    "Sam wondered when Dana will send it.",
+    "Q: Dana to send it",
+    "Priya: does Dana need to send it",
+  )
+  expect verdicts(text) == ["question"]
+}
+
+test "a negated promise is no promise" {
+  text = each(
+    "Dana won't send it",
+    "Dana won’t send it",
+    "dana wont send it",
+    "Dana will not send it",
+    "Dana will *not* send it",
+    "I'll never send it",
+    "Dana will no longer send it",
+    "Dana isn't going to send it",
+    "I'm not going to send it",
+    "Dana agreed not to send it",
+    "Dana never promised to send it",
+    "Dana didn't agree to send it",
+    "Dana declined to send it",
+    "Dana not to send it",
+    "Dana will, however, not send it",
+    "Dana will most likely not send it",
+    "Dana will under no circumstances send it",
+    "Dana will sure enough not send it",
+    "Dana will send no report",
+    "Dana will tell Sam nothing",
+    "Dana will refuse to send it",
+    "Dana won't be able to send it",
+    "Nobody will send it",
+    "No one will send it",
+    "Neither Dana nor Sam will send it",
+    "Neither the vendor nor Dana will send it",
+    "I don't think Dana will send it",
+    "Priya doubts Dana and Sam will send it",
+    "I don't think the vendor and Dana will send it",
+    "It isn't true that, as planned, Dana will send it",
+    "Dana never said she would send it",
+    "Not agreed: Dana to send it",
+    "There's no way Dana will send it",
+  )
+  expect verdicts(text) == ["negated"]
+}
+
+test "a maybe is no promise" {
+  text = each(
+    "Dana might send it",
+    "Maybe Dana will send it",
+    "Dana will probably send it",
+    "If Dana will send it, fine",
+  )
+  expect verdicts(text) == ["tentative"]
+}
+
+test "a negation that's about something else leaves the promise standing" {
+  text = each(
+    "No, Dana will send it",
+    "It isn't ready, so Dana will send it later",
+    "It isn't ready and Dana will send it later",
+    "I'm not sure, but Dana will send it",
+    "Dana will send it no later than Friday",
+    "Dana will send the budget, not the slides",
+    "Dana didn't finish and will send it later",
+    "If Sam doesn't object, Dana will send it",
+    "Will Chen will send it",
+    "Will to send it",
+    "When it's ready, Dana will send it",
+  )
+  expect verdicts(text) == ["send"]
+  expect verdicts("Dana will tell Sam not to worry") == ["tell"]
+  expect verdicts("Dana will reply no later than Friday") == ["reply"]
+}
+
+test "each clause of a sentence gets its own verdict" {
+  expect verdicts("Dana won't send it, but Sam will draft it") == ["negated", "draft"]
+  expect verdicts("Dana will send it but won't print it") == ["send", "negated"]
+  expect verdicts("I don't think Dana will call and Sam will write") == ["negated", "negated"]
+}
