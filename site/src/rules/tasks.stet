@@ -1,0 +1,169 @@
+// Finds what a promise is to do, and by when. One promise may hold several tasks, as in "Dana will
+// send the budget by Friday and book the room by Monday".
+import ./clauses { is_joint }
+import ./deadlines { Deadline }
+import ./promises { Promise }
+import ./sentences { is_stop }
+import ./spans { Span }
+import ./vocabulary { determiners, fillers, is_small_word, pronouns, work_verbs }
+import ./words { Word, after_any, key_at, span_of }
+
+// `pieces` say what to do, and there are two if the deadline comes in the middle. "The slides by
+// Monday" has no verb of its own, and so has a `borrowed_verb`.
+pub data Task {
+  span: Span,
+  pieces: List<Span>,
+  borrowed_verb: Span? = none,
+  deadline: Deadline? = none,
+  deadline_span: Span? = none,
+  done_mark: Span? = none,
+}
+
+const done_marks: [Str] = ["( done )", "[ done ]", "✓", "✔", "✅"]
+
+pub fn of(promise: Promise) -> List<Task> {
+  clause = promise.clause
+  body = promise.sentence[..body_end(promise.sentence[..clause.end], clause.cue.verb)]
+  var tasks = List<Task>(), start = clause.cue.verb, verb = clause.cue.verb
+  while start < body.size {
+    end = task_end(body, start)
+    if not determiners.has(body[start].key) { verb = start }
+    tasks.push(Task {
+      ..task_at(body[..end], start),
+      borrowed_verb: if verb < start { body[verb].span } else { none },
+    })
+
+    start = past_joints(body, end)
+  }
+
+  tasks[0].span.start = body[clause.head()].span.start
+  if deadline_in_front(promise) is some(front) { tasks[0].take_in(front, body) }
+  tasks
+}
+
+// Where the promise ends, and a reason or another statement begins.
+fn body_end(clause: [Word], verb: Int) -> Int {
+  var end = verb + 1
+  while end < clause.size and not begins_remark(clause, end) { end += 1 }
+  without_loose_end(clause, verb, end)
+}
+
+fn begins_remark(clause: [Word], at: Int) -> Bool {
+  key = clause[at].key
+  if key is ";" | "but" | "because" | "although" | "whereas" | "so" { return true }
+  is_joint(clause[at])
+    and (key_at(clause, at + 1) is "which" | "since" or is_statement(clause[at + 1..]))
+}
+
+// As in "the party is on Friday".
+fn is_statement(rest: [Word]) -> Bool {
+  [first, ..] = rest else return false
+  if not (first.is_capitalized or determiners.has(first.key) or pronouns.has(first.key)) {
+    return false
+  }
+
+  verb = rest[1..].first_where(word => word.is_mark or is_small_word(word.key)) else return false
+  verb.key is "is" | "are" | "was" | "were" | "has" | "will"
+}
+
+// Leaves off the commas, stops and "and"s that trail a task, and the close of a quotation round it.
+fn without_loose_end(all: [Word], start: Int, from: Int) -> Int {
+  var end = from
+  while end > start + 1 and is_loose_end(all[start..end]) { end -= 1 }
+  end
+}
+
+fn is_loose_end(task: [Word]) -> Bool {
+  last = task[task.size - 1]
+  match last.key {
+    "\"" => task.count(word => word.key == "\"") % 2 == 1
+    ")" => task.count(word => word.key == ")") > task.count(word => word.key == "(")
+    else => is_joint(last) or is_stop(last)
+  }
+}
+
+// Another task can only begin once this one has had its deadline. So "draft it and send it by
+// Friday" is one task, all of which is due on Friday.
+fn task_end(body: [Word], start: Int) -> Int {
+  for end in start + 1..body.size {
+    if not is_joint(body[end]) or not begins_task(body, past_joints(body, end)) { continue }
+    task = body[..done_mark_start(body[..end], start) else end]
+    if deadlines.find(task, start + 1)?.end == task.size { return end }
+  }
+
+  body.size
+}
+
+fn begins_task(body: [Word], at: Int) -> Bool {
+  key = key_at(body, at)
+  work_verbs.has(key)
+    or (determiners.has(key)
+      and deadlines.deadline_at(body, at) is none
+      and deadlines.find(body, at + 2) is not none)
+}
+
+fn past_joints(body: [Word], from: Int) -> Int {
+  var at = from
+  while at < body.size and (is_joint(body[at]) or fillers.has(body[at].key)) { at += 1 }
+  at
+}
+
+fn done_mark_start(all: [Word], start: Int) -> Int? {
+  for at in max(start + 1, all.size - 3)..all.size {
+    if after_any(all, at, done_marks) == all.size { return at }
+  }
+
+  none
+}
+
+// Reads the task that runs from `start` to the end of these words.
+fn task_at(all: [Word], start: Int) -> Task {
+  end = done_mark_start(all, start) else all.size
+  var task = Task { span: span_of(all[start..]), pieces: [span_of(all[start..end])] }
+  if end < all.size { task.done_mark = span_of(all[end..]) }
+
+  deadline = deadlines.find(all[..end], start + 1) else return task
+  task.pieces = [span_of(all[start..without_loose_end(all, start, deadline.start)])]
+  if deadline.end < end and not all[deadline.end].is_mark {
+    task.pieces.push(span_of(all[deadline.end..end]))
+  }
+
+  task.set_deadline(deadline, all)
+  task
+}
+
+fn Task.set_deadline(edit self, deadline: Deadline, sentence: [Word]) {
+  @deadline = deadline
+  @deadline_span = span_of(sentence[deadline.start..deadline.end])
+}
+
+// As in "By Friday, Dana will…". In "On Monday, Dana agreed to…", that's when she agreed.
+fn deadline_in_front(promise: Promise) -> Deadline? {
+  clause = promise.clause
+  if promise.sentence[clause.cue.start].key.ends_with("ed") { return none }
+  lead_up = promise.sentence[..without_loose_end(promise.sentence, clause.start, clause.head())]
+  for at in clause.start..lead_up.size {
+    begins_phrase = at == clause.start or lead_up[at - 1].is_mark or is_joint(lead_up[at - 1])
+    if begins_phrase
+        and deadlines.deadline_at(lead_up, at) is some(found)
+        and found.end == lead_up.size {
+      return found
+    }
+  }
+
+  none
+}
+
+fn Task.take_in(edit self, front: Deadline, sentence: [Word]) {
+  if edit @deadline is some(own) {
+    // In "Once it's signed, Sam will pay within a week", the week counts from the signing.
+    is_length = own.anchor is :previous_action
+      or (own.steps.size == 1 and sentence[own.start].key is "in" | "within")
+    if not is_length or own.anchor is :named_action(_) or front.anchor is :meeting { return }
+    own.anchor = front.anchor
+  } else {
+    @set_deadline(front, sentence)
+  }
+
+  @span.start = sentence[front.start].span.start
+}

@@ -1,0 +1,61 @@
+import ./helpers { roster }
+
+fn tasks_in(text: Str) -> List<Task> {
+  sentence = sentences.split(text)[0].words
+  promises.judge(sentence, clauses.find(sentence, roster())).flat_map(verdict => match verdict {
+    :promise(promise) => of(promise)
+    else => List<Task>()
+  })
+}
+
+// Each task, with its deadline after a bar.
+fn read(text: Str) -> List<Text> {
+  tasks_in(text).map(task => {
+    what = task.pieces.map(piece => piece.text_in(text)).join(" ")
+    if task.deadline_span is some(span) { "{what}|{span.text_in(text)}" } else { what }
+  })
+}
+
+test "the deadline may come before, inside or after its task" {
+  expect read("By Friday, Dana will send it.") == ["send it|By Friday"]
+  expect read("Dana will send it by Friday to the board.") == ["send it to the board|by Friday"]
+  expect read("Dana will send it (due Friday).") == ["send it|due Friday"]
+  expect read("Dana will send it, and two days later, I'll read it")
+    == ["send it", "read it|two days later"]
+}
+
+test "a day that belongs to another statement isn't the deadline" {
+  text = each(
+    "On Monday, Dana agreed to send it.",
+    "Dana will send it because the board meets on Friday.",
+    "Dana will send it, and the party is on Friday.",
+    "Dana will send it but won't print it by Friday.",
+    "We met on Monday, Dana will send it",
+  )
+  expect read(text) == ["send it"]
+}
+
+test "each deadline ends a task" {
+  expect read("Dana will draft it and send it by Friday") == ["draft it and send it|by Friday"]
+  expect read("Dana will draft it today, then send it by Friday")
+    == ["draft it|today", "send it|by Friday"]
+  text = "Dana will send the plan today and the slides by Monday"
+  expect read(text) == ["send the plan|today", "the slides|by Monday"]
+  expect tasks_in(text)[1].borrowed_verb?.text_in(text) == "send"
+}
+
+test "quotes and brackets round a promise aren't part of its task" {
+  expect read(each("Dana said \"I'll send it.\"", "(Dana will send it)")) == ["send it"]
+  expect read("Dana will print \"Dune\".") == ["print \"Dune\""]
+}
+
+test "a task can be marked as done" {
+  text = "Dana will draft it today (done) and send it ✓."
+  expect read(text) == ["draft it|today", "send it"]
+  expect tasks_in(text).all(task => task.done_mark is not none)
+}
+
+test "a length of time counts from the event that opens the sentence" {
+  [task] = tasks_in("Once the deal is signed, Dana will pay within a week") else panic("one task")
+  expect task.deadline?.anchor is some(:named_action(_))
+}
