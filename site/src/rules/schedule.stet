@@ -1,0 +1,48 @@
+// Works out every due date, given what each one counts from.
+import ./calendar { Day, Step, walk }
+
+pub type Base = meeting | action(Size) | unknown
+
+pub data Plan { base: Base = :unknown, steps: List<Step> = [] }
+
+// The day that a plan comes to, if the actions are due on `days`.
+pub fn Plan.day(self, meeting_day: Day, days: [Day?]) -> Day? {
+  match @base {
+    :meeting => walk(meeting_day, @steps)
+    :action(other) => walk(try try days.get(other), @steps)
+    :unknown => none
+  }
+}
+
+// A plan may wait for a later one. Those that wait for each other in a circle get no day.
+pub fn due_days(meeting_day: Day, plans: [Plan]) -> List<Day?> {
+  claim result.size == plans.size
+
+  // No deadline is ever left behind by the one that it counts from.
+  claim every at, plan in plans { result[at] == plan.day(meeting_day, result) }
+
+  var days = List<Day?>.filled(plans.size, none)
+  loop {
+    var is_settled = true
+    for at, plan in plans {
+      if days[at] is none and plan.day(meeting_day, days) is some(day) {
+        days[at] = day
+        is_settled = false
+      }
+    }
+
+    if is_settled { return days }
+  }
+}
+
+// Whether the plan at `start` counts from `target`, directly or through others.
+pub fn waits_for(plans: [Plan], start: Size, target: Size) -> Bool {
+  var at = start
+  for _ in plans {
+    :action(other) = plans[at].base else return false
+    if other == target { return true }
+    at = other
+  }
+
+  false
+}
