@@ -6,7 +6,7 @@ import ./vocabulary { hedges, is_negation, is_small_word }
 import ./words { Word, after, after_any, key_at, past, span_of }
 
 // A pronoun means nobody until it's read beside the sentences around it.
-pub type Naming = outright(Who) | i | he_or_she | they
+pub type Naming = outright(Who) | i | he_or_she
 
 pub data Mention { naming: Naming, span: Span, end: Int }
 
@@ -59,15 +59,15 @@ fn pronoun_at(words: [Word], at: Int) -> (Naming, Int)? {
     return (Naming.outright(:everyone), end)
   }
 
-  if after_any(words, at, ["we", "you", "someone", "somebody", "one of us", "nobody", "no one"])
-      is some(end) {
+  if after_any(words, at, [
+    "we", "you", "they", "someone", "somebody", "one of us", "nobody", "no one",
+  ]) is some(end) {
     return (Naming.outright(:nobody), end)
   }
 
   match key_at(words, at) {
     "i" => (Naming.i, at + 1)
     "he" | "she" => (Naming.he_or_she, at + 1)
-    "they" => (Naming.they, at + 1)
     else => none
   }
 }

@@ -1,0 +1,48 @@
+import ./clauses
+import ./helpers { roster }
+
+// The owners of the last clause in the notes.
+fn owners_in(notes: Str) -> List<Who> {
+  var context = Context(), found = List<Who>()
+  for sentence in sentences.split(notes) {
+    context.enter(sentence, roster())
+    for clause in clauses.find(sentence.words, roster()) {
+      found = context.owners_of(clause.subject, sentence.words, roster()).map(owner => owner.who)
+    }
+
+    context.leave(sentence, roster())
+  }
+
+  found
+}
+
+test "I am whoever takes the minutes, unless someone else is speaking" {
+  expect owners_in(
+    each("I'll call", "Budget: I'll call", "Dana: fine\nI'll call", "Dana said \"no\". I'll call")
+  ) == [:attendee(0)]
+  expect owners_in(
+    each("- Dana: I'll call", "Dana: Fine. I'll call", "Dana said \"Fine. I'll call\"")
+  ) == [:attendee(1)]
+  expect owners_in("Sam: I'll call") == [:ambiguous([2, 3])]
+}
+
+test "she is the one person who was just named" {
+  expect owners_in(
+    each("Dana showed the Q3 plan. She'll send it", "Priya left. Dana said she'd send it")
+  ) == [:attendee(1)]
+}
+
+test "a pronoun that could mean two people means neither" {
+  expect owners_in("Dana met Priya. She'll send it") == [:ambiguous([1, 4])]
+  expect owners_in("Tom met Dana. He'll send it") == [:ambiguous([1])]
+  expect owners_in(each("Dana spoke.\nShe'll send it", "Dana spoke. They'll send it")) == [:nobody]
+}
+
+test "an earlier full name doesn't settle a first name" {
+  expect owners_in("Sam Okafor spoke. Sam will send it") == [:ambiguous([2, 3])]
+}
+
+test "and makes two owners, and or makes a choice" {
+  expect owners_in("Dana and I will send it") == [:attendee(1), :attendee(0)]
+  expect owners_in("Dana or I will send it") == [:ambiguous([1, 0])]
+}
