@@ -1,0 +1,34 @@
+fn matches(reference: Str) -> List<Size> {
+  labels = [
+    ("dana", "send the budget"), ("sam", "review the budget"), ("sam", "ship the copies"),
+    ("sam", "print the slides"),
+  ].map(((name, task)) => Label {
+    stems: words.split(task).map(word => stem(word.key)),
+    names: [name],
+  })
+
+  best_matches(words.split(reference), labels, 3, ["dana", "sam"])
+}
+
+test "a task is found by its things, its verb or its owner" {
+  expect matches(
+    each(
+      "Dana sends the budget",
+      "the budget is sent",
+      "Dana's budget",
+      "Dana is done",
+      "Dana sends it",
+    )
+  ) == [0]
+  expect matches(each("the review", "Sam's review", "reviewing the budget")) == [1]
+  expect matches("the copy has shipped") == [2]
+}
+
+test "words that fit two tasks pick neither" { expect matches("the budget") == [0, 1] }
+
+test "a shared verb isn't enough, and a task never finds itself" {
+  expect matches(each("Dana sends the invoice", "Sam sends it", "the budget meeting", "the slides"))
+    == []
+}
+
+expect is_vague(words.split("it's done"))
