@@ -18,6 +18,12 @@ pub fn Clause.head(self) -> Int {
   if @has_own_subject() { @subject.start } else { @start }
 }
 
+// Its words, without the "and" or the comma that leads on to the next clause.
+pub fn Clause.words_in(self, sentence: [Word]) -> [Word] {
+  last = sentence[..@end].find_last_where(word => not is_joint(word)) else @cue.verb
+  sentence[@start..last + 1]
+}
+
 pub fn find(sentence: [Word], roster: Roster) -> List<Clause> {
   var found = List<Clause>(), at = 0
   var topic: Subject? = none

@@ -1,3 +1,5 @@
+import time
+import ./meeting { Meeting }
 import ./people { Roster }
 
 pub const attendees: List<Text> = [
@@ -5,3 +7,62 @@ pub const attendees: List<Text> = [
 ]
 
 pub fn roster() -> Roster { Roster(attendees, "Alex Moreno") }
+
+// A meeting on Wednesday, January 6, 2027, at which Alex takes the minutes.
+pub fn meeting_with(notes: Str) -> Meeting {
+  Meeting {
+    title: "Kickoff",
+    date: time.Date { year: 2027, month: 1, day: 6 },
+    attendees,
+    minute_taker: "Alex Moreno",
+    notes,
+  }
+}
+
+// Parts from which generated tests build notes that are mostly promises.
+pub data Line { subject: u8, cue: u8, task: u8, deadline: u8, ending: u8 }
+
+const subjects: [Str] = [
+  "Dana", "I", "Sam", "Sam O.", "She", "Priya and Will", "Dana or Priya", "Zoë", "We", "Everyone",
+  "By Friday, Priya",
+]
+
+const cues: [Str] = [" will", " shall", " will also", " agreed to", " to", " needs to", " won't"]
+
+const chores: [Str] = [
+  "send the budget",
+  "review it",
+  "book the café",
+  "call Sam",
+  "draft the plan and share it",
+  "fix the site today and test it",
+]
+
+const whens: [Str] = [
+  "",
+  " by next Friday",
+  " two days later",
+  " a week after the budget",
+  " on March 3 (done)",
+  " the day before Dana books the café",
+  " by February 30",
+  " in 3 working days",
+  " once the plan is ready",
+  " tomorrow with the board",
+  " by 3/4",
+]
+
+const endings: [Str] = [". ", ".\n", ", and ", "; ", "\n- ", " and "]
+
+fn pick(choices: [Str], number: u8) -> Text { choices[Int(number) % choices.size] }
+
+pub fn Line.clause(self) -> Text {
+  "{pick(subjects, @subject)}{pick(cues, @cue)} {pick(chores, @task)}{pick(whens, @deadline)}".replace(
+    "I shall",
+    "I’ll",
+  )
+}
+
+pub fn notes_from(lines: [Line]) -> Text {
+  lines.map(line => line.clause() + pick(endings, line.ending)).join("")
+}

@@ -38,6 +38,7 @@ pub fn Name.fits(self, person: Person) -> Bool {
   }
 
   if @is_exact { return @keys == person.keys }
+  if @keys.count(key => not titles.has(key)) > person.keys.size { return false }
   @keys.any(key => person.keys.has(key))
     and @keys.all(key => person.keys.has(key) or @may_add(key, person))
 }

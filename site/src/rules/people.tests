@@ -20,7 +20,8 @@ test "an initial tells two people apart" {
 }
 
 test "half of a name isn't enough if the other half is wrong" {
-  expect identify(each("Sam Jones", "Ada Okafor", "Mrs. Lee", "S", "Sa", "")) == :stranger
+  expect identify(each("Sam Jones", "Sam Sam Sam", "Ada Okafor", "Mrs. Lee", "S", "Sa", ""))
+    == :stranger
 }
 
 test "each attendee has a wording of their own" {

@@ -5,7 +5,7 @@ import ./sentences { is_question_mark }
 import ./vocabulary { doubts, hedges, is_negation, pronouns, work_verbs }
 import ./words { Word, after, key_at, word_set }
 
-pub type Promise { pub readonly sentence: List<Word>, pub readonly clause: Clause }
+pub type Promise { pub readonly sentence: Frozen<List<Word>>, pub readonly clause: Clause }
   // A question is never a promise.
   claim every word in @sentence { not is_question_mark(word) }
   // Nor is anything with a negation between its owner and its verb.
@@ -35,6 +35,7 @@ pub type Verdict = promise(Promise) | left_out(Clause, Objection)
 pub fn judge(sentence: [Word], found: [Clause]) -> List<Verdict> {
   claim result.size == found.size
 
+  shared = Frozen.of<List<Word>>(sentence)
   var verdicts = List<Verdict>()
   var shadow: Objection? = none
   for clause in found {
@@ -47,13 +48,17 @@ pub fn judge(sentence: [Word], found: [Clause]) -> List<Verdict> {
       shadow else objection_within(sentence, clause)
     }
 
-    verdicts.push(verdict_on(sentence, clause, objection))
+    verdicts.push(verdict_on(shared, clause, objection))
   }
 
   verdicts
 }
 
-fn verdict_on(sentence: [Word], clause: Clause, other_objection: Objection?) -> Verdict {
+fn verdict_on(
+  sentence: Frozen<List<Word>>,
+  clause: Clause,
+  other_objection: Objection?,
+) -> Verdict {
   if sentence.any(is_question_mark) { return :left_out(clause, :question) }
   if sentence[clause.head()..clause.cue.verb + 1].any(is_negation) {
     return :left_out(clause, :negated)

@@ -1,16 +1,24 @@
 // Works out every due date, given what each one counts from.
 import ./calendar { Day, Step, walk }
 
-pub type Base = meeting | action(Size) | unknown
+// Why a deadline has nothing to count from.
+pub table Gap     | label: Str {
+  no_deadline     | "No deadline"
+  unclear_date    | "Which date?"
+  no_such_action  | "After what?"
+  several_actions | "After which?"
+}
 
-pub data Plan { base: Base = :unknown, steps: List<Step> = [] }
+pub type Base = meeting | action(Size) | unknown(Gap)
+
+pub data Plan { base: Base = :unknown(:no_deadline), steps: List<Step> = [] }
 
 // The day that a plan comes to, if the actions are due on `days`.
 pub fn Plan.day(self, meeting_day: Day, days: [Day?]) -> Day? {
   match @base {
     :meeting => walk(meeting_day, @steps)
     :action(other) => walk(try try days.get(other), @steps)
-    :unknown => none
+    :unknown(_) => none
   }
 }
 

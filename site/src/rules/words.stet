@@ -61,6 +61,11 @@ pub fn past(words: [Word], at: Int, phrases: [Str]) -> Int { after_any(words, at
 
 pub fn span_of(words: [Word]) -> Span { words[0].span.through(words[words.size - 1].span) }
 
+pub fn capitalized(text: Str) -> Text {
+  first = text.first_chars(1)
+  unicode.upper(first) + text[first.size..]
+}
+
 fn key_of(written: Str) -> Text {
   if written is "“" | "”" { return "\"" }
   text_search.fold(written.replace("’", "'"))

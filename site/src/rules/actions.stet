@@ -1,0 +1,42 @@
+// One line of the action list, and the words that it comes from.
+import ./calendar { Day }
+import ./owners { Owner }
+import ./people { Seat }
+import ./promises { Promise }
+import ./schedule { Plan }
+import ./tasks { Task }
+
+pub data Action {
+  promise: Promise,
+  task: Task,
+  title: Text,
+  owners: List<Owner>,
+  plan: Plan = Plan {},
+  due: Day? = none,
+}
+
+pub fn Action.is_done(self) -> Bool { @task.done_mark is not none }
+
+pub fn Action.is_owned_by(self, seat: Seat) -> Bool {
+  // An action whose owners are all in doubt is on nobody's list.
+  claim if @owners.all(owner => owner.who is :ambiguous(_) | :stranger | :nobody) { not result }
+
+  @owners.any(owner => owner.who.includes(seat))
+}
+
+pub fn Action.needs_owner(self) -> Bool { not @owners.all(owner => owner.who.is_assigned()) }
+
+// It's false for the "book the room" of "Dana will call today and book the room".
+pub fn Action.names_its_owner(self) -> Bool { @task.span.covers(@promise.clause.subject.span()) }
+
+// The position of the action that this one's deadline counts from.
+pub fn Action.follows(self) -> Size? {
+  if @plan.base is :action(other) { other } else { none }
+}
+
+// Whether there's a task, and it and its deadline are among the action's own words.
+pub fn Action.is_whole(self) -> Bool {
+  not @task.pieces.is_empty()
+    and @task.pieces.all(piece => @task.span.covers(piece))
+    and (if @task.deadline_span is some(deadline) { @task.span.covers(deadline) } else { true })
+}

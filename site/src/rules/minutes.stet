@@ -1,0 +1,154 @@
+// Reads a meeting's notes into its actions. It's given nothing but the meeting, so the same notes
+// give the same dates on whatever day they're opened.
+import ./actions { Action }
+import ./calendar { Day }
+import ./clauses
+import ./links { Label }
+import ./meeting { Meeting }
+import ./owners { Context }
+import ./people { Roster }
+import ./promises { Objection }
+import ./schedule { Base, Plan }
+import ./sentences
+import ./spans { Span }
+import ./tasks { Task }
+import ./words { span_of }
+
+// Words that look like a promise and aren't one.
+pub data LeftOut { span: Span, objection: Objection }
+
+pub data Minutes {
+  notes: Text,
+  day: Day,
+  roster: Roster,
+  actions: List<Action>,
+  left_out: List<LeftOut>,
+}
+
+pub fn read(held: Meeting) -> Minutes {
+  claim never uses Clock
+  claim point_to_own_words(result.actions, held.notes)
+  claim every action in result.actions {
+    match action.plan.base {
+      :meeting => action.due == calendar.walk(held.date.day_number(), action.plan.steps)
+      :action(other) => action.due == due_after(result.actions.get(other)?.due, action.plan)
+      :unknown(_) => action.due is none
+    }
+  }
+
+  roster = Roster(held.attendees, held.minute_taker)
+  (proposed, left_out) = find_actions(held.notes, roster)
+  found = with_own_words(proposed, held.notes)
+  plans = plans_for(found, held.notes, roster)
+  day = held.date.day_number()
+  days = schedule.due_days(day, plans)
+  dated = List.filled_by(found.size, at => Action { ..found[at], plan: plans[at], due: days[at] })
+  Minutes { notes: held.notes, day, roster, actions: dated, left_out }
+}
+
+spec fn due_after(base: Day?, plan: Plan) -> Day? { calendar.walk(try base, plan.steps) }
+
+// Each action has a stretch of the notes to itself, which holds its task and its deadline.
+spec fn point_to_own_words(all: [Action], notes: Str) -> Bool {
+  every at, action in all {
+    action.is_whole()
+      and action.task.span.end <= notes.size
+      and every earlier in 0..at { all[earlier].task.span.end <= action.task.span.start }
+  }
+}
+
+// The grammar only proposes actions, and this decides.
+fn with_own_words(proposed: [Action], notes: Str) -> List<Action> {
+  claim point_to_own_words(result, notes)
+
+  var kept = List<Action>(), unclaimed = Span { start: 0, end: notes.size }
+  for action in proposed {
+    invariant point_to_own_words(kept, notes) and unclaimed.end == notes.size
+    invariant every earlier in kept { earlier.task.span.end <= unclaimed.start }
+
+    if unclaimed.covers(action.task.span) and action.is_whole() {
+      unclaimed.start = action.task.span.end
+      kept.push(action)
+    }
+  }
+
+  kept
+}
+
+fn find_actions(notes: Str, roster: Roster) -> (List<Action>, List<LeftOut>) {
+  var found = List<Action>(), left_out = List<LeftOut>(), context = Context()
+  for sentence in sentences.split(notes) {
+    context.enter(sentence, roster)
+    for verdict in promises.judge(sentence.words, clauses.find(sentence.words, roster)) {
+      match verdict {
+        :promise(promise) => {
+          named = context.owners_of(promise.clause.subject, sentence.words, roster)
+          found += tasks.of(promise)
+            .map(task => Action { promise, task, title: title_of(task, notes), owners: named })
+        }
+        :left_out(clause, objection) =>
+          left_out.push(LeftOut { span: span_of(clause.words_in(sentence.words)), objection })
+      }
+    }
+
+    context.leave(sentence, roster)
+  }
+
+  (found, left_out)
+}
+
+fn title_of(task: Task, notes: Str) -> Text {
+  own = task.pieces.map(piece => piece.text_in(notes)).join(" ")
+  words.capitalized(
+    if task.borrowed_verb is some(verb) { "{verb.text_in(notes)} {own}" } else { own }
+  )
+}
+
+fn plans_for(found: [Action], notes: Str, roster: Roster) -> List<Plan> {
+  claim result.size == found.size
+
+  labels = found.map(action => label_of(action, notes, roster))
+  all_names = roster.people.flat_map(person => person.keys) + labels.flat_map(label => label.names)
+  List.filled_by(found.size, at => {
+    deadline = found[at].task.deadline else return Plan {}
+    base: Base = match deadline.anchor {
+      :meeting => :meeting
+      :unclear => :unknown(:unclear_date)
+      :named_action(reference) if not links.is_vague(reference) => match links.best_matches(
+        reference, labels, at, all_names,
+      ) {
+        [] => :unknown(:no_such_action)
+        [other] => :action(other)
+        else => :unknown(:several_actions)
+      }
+      :named_action(_) | :previous_action => if at > 0 {
+        :action(at - 1)
+      } else {
+        :unknown(:no_such_action)
+      }
+    }
+
+    Plan { base, steps: deadline.steps }
+  })
+}
+
+fn label_of(action: Action, notes: Str, roster: Roster) -> Label {
+  Label {
+    stems: words.split(action.title).map(word => links.stem(word.key)),
+    names: action.owners.flat_map(owner => match owner.who {
+      :attendee(seat) => roster.people[seat].keys
+      else => people.keys_of(owner.span.text_in(notes))
+    }),
+  }
+}
+
+// Says why the action at this position has no due date.
+pub fn Minutes.why_undated(self, at: Size) -> Text {
+  match @actions[at].plan.base {
+    :unknown(gap) => gap.label
+    :action(_) if schedule.waits_for(@actions.map(action => action.plan), at, at) =>
+      "Waits in a circle"
+    :action(other) if @actions[other].due is none => "Waits for #{other + 1}"
+    else => "No such date"
+  }
+}

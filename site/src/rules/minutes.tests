@@ -1,0 +1,70 @@
+import ./helpers { Line, meeting_with, notes_from }
+
+// Each action's due date, or why it has none.
+fn dues(notes: Str) -> List<Text> {
+  found = read(meeting_with(notes))
+  List.filled_by(found.actions.size, at => if found.actions[at].due is some(day) {
+    "{calendar.date_of(day)}"
+  } else {
+    found.why_undated(at)
+  })
+}
+
+test "the sentence from the brief" {
+  notes = "Dana will send the budget by next Friday, and I'll review it two days later."
+  found = read(meeting_with(notes)).actions
+  expect found.map(it => it.title) == ["Send the budget", "Review it"]
+  expect found.map(it => it.owners[0].who) == [:attendee(1), :attendee(0)]
+  expect found.map(it => it.task.span.text_in(notes))
+    == ["Dana will send the budget by next Friday", "I'll review it two days later"]
+  expect dues(notes) == ["2027-01-15", "2027-01-17"]
+}
+
+test "a deadline can count from a task that comes later in the notes" {
+  expect dues("I'll rehearse two days before the launch. Dana will launch the site on March 1.")
+    == ["2027-02-27", "2027-03-01"]
+}
+
+test "a deadline that can't be worked out says why" {
+  expect dues("Dana will call. I'll write two days later.") == ["No deadline", "Waits for #1"]
+  expect dues(each("I'll write two days later.", "I'll write a day after the audit."))
+    == ["After what?"]
+  expect dues("I'll write by February 30. I'll call by 3/4.") == ["No such date", "Which date?"]
+  expect dues("I'll draft the plan. Dana will sign the plan. I'll rest after the plan.")[2]
+    == "After which?"
+  expect dues("I'll audit it a day after the launch. Dana will launch it after the audit.")
+    == ["Waits in a circle", "Waits in a circle"]
+}
+
+test "the same sentence twice is two actions, each with its own words" {
+  found = read(meeting_with("Dana will call. Dana will call.")).actions
+  expect found.map(it => (it.task.span.start, it.task.span.end)) == [(0, 14), (16, 30)]
+}
+
+test "each promise is found, and a question mark takes it away" (line: Line) {
+  is_refusal = line.clause().contains("won't")
+  expect dues("{line.clause()}.").is_empty() == is_refusal
+  expect dues("{line.clause()}?") == []
+}
+
+test "the grammar proposes nothing that has to be dropped" (lines: List<Line>) {
+  notes = notes_from(lines)
+  expect read(meeting_with(notes)).actions.size == find_actions(notes, helpers.roster()).0.size
+}
+
+const scraps = """
+  Dana Sam I she Will will 'll to not send review it the budget by on Friday two days later after
+  before and or but then once that , . ? ; : ( ) [ ] " @ - done March 3 is of in é 's if ✓
+  """
+
+test "no jumble of words breaks the reader" (picks: List<u8>) {
+  choices = scraps.words().list()
+  jumble = picks.map(pick => choices[Int(pick) % choices.size]).join(" ")
+  notes = "{jumble}\nDana will send {jumble}\n{jumble} I will call"
+  expect read(meeting_with(notes)).actions.size == find_actions(notes, helpers.roster()).0.size
+}
+
+test "notes can be read at every keystroke" (first: Line, second: Line) {
+  notes = notes_from([first, second])
+  for size in 0..notes.size { _ = read(meeting_with(notes.first_bytes(size))) }
+}
