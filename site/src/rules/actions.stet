@@ -1,7 +1,7 @@
 // One line of the action list, and the words that it comes from.
 import ./calendar { Day }
 import ./owners { Owner }
-import ./people { Seat }
+import ./people { Seat, Who }
 import ./promises { Promise }
 import ./schedule { Plan }
 import ./tasks { Task }
@@ -24,6 +24,15 @@ pub fn Action.is_owned_by(self, seat: Seat) -> Bool {
   @owners.any(owner => owner.who.includes(seat))
 }
 
+// Each owner who's settled, and none for each who isn't or whose place is `except`.
+pub fn Action.assignees(self, except: Size? = none) -> List<Who?> {
+  List.filled_by(@owners.size, slot => if except != slot and @owners[slot].who.is_assigned() {
+    some(@owners[slot].who)
+  } else {
+    none
+  })
+}
+
 pub fn Action.needs_owner(self) -> Bool { not @owners.all(owner => owner.who.is_assigned()) }
 
 // It's false for the "book the room" of "Dana will call today and book the room".
@@ -32,6 +41,10 @@ pub fn Action.names_its_owner(self) -> Bool { @task.span.covers(@promise.clause.
 // The position of the action that this one's deadline counts from.
 pub fn Action.follows(self) -> Size? {
   if @plan.base is :action(other) { other } else { none }
+}
+
+pub fn Action.has_broken_link(self) -> Bool {
+  @plan.base is :unknown(:no_such_action | :several_actions)
 }
 
 // Whether there's a task, and it and its deadline are among the action's own words.

@@ -127,8 +127,15 @@ fn later_start(sentence: [Word], floor: Int, subject: Int) -> Int? {
 fn preamble_start(before: [Word], floor: Int) -> Int? {
   comma = before.size - 1
   if before[comma].key != "," { return none }
-  start = floor + 1 + try before[floor..comma].find_last_where(is_joint)
-  if before[start - 1].key != "," and is_deadline(before[start..comma]) { start } else { none }
+  for joint in reverse floor..comma {
+    if is_joint(before[joint])
+        and before[joint].key != ","
+        and is_deadline(before[joint + 1..comma]) {
+      return joint + 1
+    }
+  }
+
+  none
 }
 
 fn is_deadline(words: [Word]) -> Bool { deadlines.deadline_at(words, 0)?.end == words.size }

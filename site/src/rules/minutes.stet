@@ -142,6 +142,9 @@ fn label_of(action: Action, notes: Str, roster: Roster) -> Label {
   }
 }
 
+// When the action that this one follows is due.
+pub fn Minutes.base_day(self, action: Action) -> Day? { @actions[try action.follows()].due }
+
 // Says why the action at this position has no due date.
 pub fn Minutes.why_undated(self, at: Size) -> Text {
   match @actions[at].plan.base {

@@ -42,7 +42,7 @@ pub fn judge(sentence: [Word], found: [Clause]) -> List<Verdict> {
     // "I don't think" covers both halves of "I don't think Dana will call and Sam will write".
     shadow = objection_in_lead_up(sentence[clause.start..clause.head()])
       else if is_joined_closely(sentence, clause) { shadow } else { none }
-    objection = if opens_as_question(sentence[..found[0].cue.start], found[0].head()) {
+    objection = if opens_as_question(sentence, found[0].head()) {
       Objection.question
     } else {
       shadow else objection_within(sentence, clause)
@@ -75,10 +75,10 @@ const asking_verbs = word_set("""
 const asking_words = word_set("who what when where why how")
 
 // A question can be told by how it opens, as in "Can Dana…", before its question mark is typed.
-fn opens_as_question(opening: [Word], subject: Int) -> Bool {
-  for at, word in opening[..subject] {
-    if at > 0 and not opening[at - 1].is_mark { continue }
-    next = opening[at + 1]
+fn opens_as_question(sentence: [Word], subject: Int) -> Bool {
+  for at, word in sentence[..subject] {
+    if at > 0 and not sentence[at - 1].is_mark { continue }
+    next = sentence[at + 1]
     if word.key is "q" | "question" and next.key == ":" { return true }
     if asking_words.has(word.key) and asking_verbs.has(next.key) { return true }
     if asking_verbs.has(word.key)

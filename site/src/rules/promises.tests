@@ -87,6 +87,7 @@ test "a negation that's about something else leaves the promise standing" {
     "If Sam doesn't object, Dana will send it",
     "Will Chen will send it",
     "Will to send it",
+    "Dana never wrote it, but will send it later",
     "When it's ready, Dana will send it",
   )
   expect verdicts(text) == ["send"]

@@ -49,6 +49,7 @@ fn sentence_end(all: [Word], start: Int) -> Int {
     // Marks that follow a stop go with it, as in `?!` or `."`.
     stop = end - 1
     while all.get(end) is some(next)
+        and next.key != "\n"
         and (is_stop(next) or (next.is_mark and touches(all[end - 1], next))) {
       end += 1
     }

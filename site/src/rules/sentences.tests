@@ -6,6 +6,7 @@ test "a sentence ends at a stop or at the end of its line" {
   expect texts("One. two?! \"Three.\" Four\n\nFive")
     == ["One.", "two?!", "\"Three.\"", "Four", "Five"]
   expect split("One. Two\nThree").map(it => it.begins_line) == [true, false, true]
+  expect texts("One.\n- Two") == ["One.", "- Two"]
   expect texts(" \n ") == []
 }
 

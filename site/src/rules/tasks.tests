@@ -19,6 +19,7 @@ fn read(text: Str) -> List<Text> {
 test "the deadline may come before, inside or after its task" {
   expect read("By Friday, Dana will send it.") == ["send it|By Friday"]
   expect read("Dana will send it by Friday to the board.") == ["send it to the board|by Friday"]
+  expect read("I'll call, and by May 1, 2028, Dana will pay") == ["call", "pay|by May 1, 2028"]
   expect read("Dana will send it (due Friday).") == ["send it|due Friday"]
   expect read("Dana will send it, and two days later, I'll read it")
     == ["send it", "read it|two days later"]

@@ -1,0 +1,158 @@
+// Makes a change to an action by rewording the notes. Nothing else holds an owner or a date, so the
+// list and the notes can't disagree.
+import ./actions { Action }
+import ./calendar { Day }
+import ./meeting { Meeting }
+import ./minutes { Minutes }
+import ./people { Roster, Who }
+import ./spans { Edit, apply }
+import ./subjects
+import ./wording
+
+// `slot` says which of an action's owners is meant. `due` keeps a deadline tied to the action that
+// it follows, and `fixed_due` cuts it loose.
+pub type Change = owner(slot: Size, who: Who) | due(Day) | fixed_due(Day) | no_due | done(Bool)
+
+// Returns the new notes, or none if no wording was found that makes just this change.
+pub fn rewrite(held: Meeting, at: Size, change: Change) -> Text? {
+  claim if result is some(notes) {
+    is_just_that_change(minutes.read(held).actions, reread(held, notes).actions, at, change)
+  }
+
+  before = minutes.read(held)
+  action = try before.actions.get(at)
+  if change is :owner(slot, _) and slot >= action.owners.size { return none }
+  for notes in proposals(held, before, at, change) {
+    if is_just_that_change(before.actions, reread(held, notes).actions, at, change) { return notes }
+  }
+
+  none
+}
+
+fn reread(held: Meeting, notes: Str) -> Minutes { minutes.read(Meeting { ..held, notes }) }
+
+fn is_just_that_change(before: [Action], after: [Action], at: Size, change: Change) -> Bool {
+  // No action is gained, lost or renamed, and no other gets a new owner or a new deadline.
+  // But a new owner may settle which task "after Dana sends it" means.
+  claim if result {
+    after.size == before.size and every other, was in before {
+      after[other].title == was.title
+        and (other == at
+          or ((after[other].plan == was.plan or was.has_broken_link())
+            and after[other].assignees() == was.assignees()))
+    }
+  }
+
+  claim if result and at < after.size {
+    match change {
+      :owner(slot, who) => after[at].owners.get(slot)?.who == who
+      :due(day) | :fixed_due(day) => after[at].due == day
+      :no_due => after[at].task.deadline is none
+      :done(is_done) => after[at].is_done() == is_done
+    }
+  }
+
+  if after.size != before.size { return false }
+  for other, was in before {
+    wanted: Change = if other == at { change } else { :done(was.is_done()) }
+    if not wanted.is_made(was, after[other]) { return false }
+  }
+
+  true
+}
+
+// Whether `now` is `was` with this change and no other.
+fn Change.is_made(self, was: Action, now: Action) -> Bool {
+  is_as_asked = match self {
+    :owner(slot, who) => now.owners.get(slot)?.who == who
+      and now.assignees(except: slot) == was.assignees(except: slot)
+    :due(day) => now.due == day
+    :fixed_due(day) => now.due == day and now.follows() is none
+    :no_due => now.task.deadline is none
+    :done(is_done) => now.is_done() == is_done
+  }
+
+  is_as_asked
+    and now.title == was.title
+    and (self is :owner(_, _) or now.assignees() == was.assignees())
+    and (self is :due(_) | :fixed_due(_) | :no_due or now.plan == was.plan or was.has_broken_link())
+    and (self is :done(_) or now.is_done() == was.is_done())
+}
+
+// The notes as they might be reworded, with the smallest change first.
+fn proposals(held: Meeting, before: Minutes, at: Size, change: Change) -> List<Text> {
+  if change.is_made(before.actions[at], before.actions[at]) { return [before.notes] }
+
+  sharers = before.actions[at..min(at + 2, before.actions.size)].filter(
+    action => not action.names_its_owner()
+  )
+  apart = apply(before.notes, sharers.map(action => wording.spell_out_owner(action, before.notes)))
+  var drafts = rewordings(before, at, change)
+  if not sharers.is_empty() { drafts += rewordings(reread(held, apart), at, change) }
+  drafts.map(
+    notes => with_owners_kept(held, notes, before, if change is :owner(_, _) { at } else { none })
+  )
+}
+
+fn rewordings(read: Minutes, at: Size, change: Change) -> List<Text> {
+  action = read.actions.get(at) else return []
+  notes = read.notes
+  match change {
+    :owner(slot, who) => {
+      if not action.names_its_owner() or slot >= action.owners.size { return [] }
+      names_for(who, read.roster).map(
+        name => apply(
+          notes,
+          wording.name_owner(action, slot, name, notes) + renamed_in_links(read, at, slot, name),
+        )
+      )
+    }
+    :due(day) | :fixed_due(day) => {
+      phrases = if change is :due(_) and read.base_day(action) is some(base) {
+        wording.linked_phrases(action, day, base, notes)
+      } else {
+        wording.fixed_phrases(action, day, read.day)
+      }
+
+      phrases.map(phrase => wording.set_deadline(action, phrase, notes).applied_to(notes))
+    }
+    :no_due => [wording.remove_deadline(action, notes)?.applied_to(notes) else notes]
+    :done(_) => [wording.toggle_done(action, notes).applied_to(notes)]
+  }
+}
+
+fn names_for(who: Who, roster: Roster) -> List<Text> {
+  match who {
+    :attendee(seat) => [roster.wording(seat), roster.exact_wording(seat)]
+    :everyone => ["everyone"]
+    else => ["someone"]
+  }
+}
+
+// When the budget goes to Priya, "after Dana sends the budget" has to say so too.
+fn renamed_in_links(read: Minutes, at: Size, slot: Size, name: Str) -> List<Edit> {
+  former = subjects.Naming.outright(read.actions[at].owners[slot].who)
+  read.actions.filter(action => action.follows() == at).filter_map(action => {
+    :named_action(reference) = (try action.task.deadline).anchor else return none
+    mention = try subjects.mention_at(reference, 0, read.roster)
+    if mention.naming == former { Edit { span: mention.span, text: name } } else { none }
+  })
+}
+
+// A "she" means whoever was named before it, so a new name can change another action's owner. Each
+// such pronoun is replaced by the person that it used to mean.
+fn with_owners_kept(held: Meeting, draft: Str, before: Minutes, changed: Size?) -> Text {
+  var read = reread(held, draft)
+  for at, was in before.actions {
+    if changed == at { continue }
+    for slot, owner in was.owners {
+      now = read.actions.get(at) else return draft
+      if now.owners.size != was.owners.size or not now.names_its_owner() { break }
+      if now.assignees()[slot] == was.assignees()[slot] { continue }
+      edits = wording.name_owner(now, slot, names_for(owner.who, read.roster)[0], read.notes)
+      read = reread(held, apply(read.notes, edits))
+    }
+  }
+
+  read.notes
+}

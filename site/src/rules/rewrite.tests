@@ -1,0 +1,118 @@
+import time
+import ./helpers { Line, meeting_with, notes_from }
+
+const brief = "Dana will send the budget by next Friday, and I'll review it two days later."
+
+const to_priya = Change.owner(0, :attendee(4))
+
+fn changed(notes: Str, at: Size, change: Change) -> Text {
+  rewrite(meeting_with(notes), at, change) else "refused"
+}
+
+fn january(day: Int) -> Day {
+  time.Date { year: 2027, month: 1, day: 1 }.day_number() + day - 1
+}
+
+test "a new owner takes the old one's place, and the verb agrees" {
+  expect changed(brief, 1, to_priya)
+    == "Dana will send the budget by next Friday, and Priya will review it two days later."
+  expect changed("I’m going to call.", 0, to_priya) == "Priya is going to call."
+  expect changed("We need to call.", 0, to_priya) == "Priya needs to call."
+  expect changed("- Dana to call", 0, :owner(0, :everyone)) == "- Everyone to call"
+}
+
+test "choosing between two Sams writes the full name" {
+  expect changed("Dana and Sam will call.", 0, :owner(1, :attendee(3)))
+    == "Dana and Sam Lindqvist will call."
+  expect changed("Dana or Priya will call.", 0, to_priya) == "Priya will call."
+  held = Meeting { ..meeting_with("Sam will call."), attendees: ["Sam", "Sam Lee"] }
+  expect rewrite(held, 0, :owner(0, :attendee(0))) == "[Sam] will call."
+}
+
+test "tasks that share an owner are given to someone else one at a time" {
+  notes = "Dana will send the plan today and the slides by Monday."
+  expect changed(notes, 0, to_priya)
+    == "Priya will send the plan today and Dana will send the slides by Monday."
+  expect changed(notes, 1, to_priya)
+    == "Dana will send the plan today and Priya will send the slides by Monday."
+  expect changed("Dana wrote it and will send it.", 0, to_priya)
+    == "Dana wrote it and Priya will send it."
+}
+
+test "a pronoun keeps its person, and a link follows its task" {
+  expect changed("Dana will call. She'll write too.", 0, to_priya)
+    == "Priya will call. Dana will write too."
+  expect changed("Dana will book it. I'll pay a day after Dana is done.", 0, to_priya)
+    == "Priya will book it. I'll pay a day after Priya is done."
+}
+
+test "a new date is written out, and one that follows it needs no new words" {
+  expect changed(brief, 0, :due(january(20)))
+    == "Dana will send the budget by January 20, and I'll review it two days later."
+  expect changed("On Friday, Dana will call.", 0, :due(january(20)))
+    == "On January 20, Dana will call."
+  expect changed("Dana will call (done).", 0, :due(january(2)))
+    == "Dana will call by January 2, 2027 (done)."
+}
+
+test "a deadline that follows another stays tied to it" {
+  (day, phrase) =
+    each((22, "a week later"), (15, "the same day"), (14, "a day earlier"), (35, "20 days later"))
+  expect changed(brief, 1, :due(january(day))) == brief.replace("two days later", phrase)
+  expect changed(brief, 1, :fixed_due(january(17)))
+    == brief.replace("two days later", "by January 17")
+  named = "Dana will send the budget by Friday. I'll pay a working day after the budget."
+  expect changed(named, 1, :due(january(13)))
+    == named.replace("a working day", "three working days")
+}
+
+test "a deadline is removed with its punctuation" {
+  expect changed(
+    each("We'll call by Friday.", "By Friday, we'll call.", "We'll call (due Friday)."),
+    0,
+    :no_due,
+  ) == "We'll call."
+  expect changed("We'll call today and write on Friday.", 0, :no_due)
+    == "We'll call and we will write on Friday."
+}
+
+test "ticking an action and unticking it gives back the same notes" {
+  ticked = changed(brief, 0, :done(true))
+  expect ticked == brief.replace("Friday,", "Friday (done),")
+  expect changed(ticked, 0, :done(true)) == ticked
+  expect changed(ticked, 0, :done(false)) == brief
+}
+
+test "a change is refused if its words would mean something more" {
+  expect changed("Dana will book the room on Monday by Friday.", 0, :no_due) == "refused"
+  expect changed(brief, 2, to_priya) == "refused"
+}
+
+test "a new owner may mend a link, but may not break one" {
+  twins = "Dana will book it. Dana will book it. I'll pay after Dana books it."
+  mended = changed(twins, 0, to_priya)
+  expect mended == twins.replace_first("Dana", "Priya")
+  expect changed(mended, 0, :owner(0, :attendee(1))) == "refused"
+}
+
+// The claim on `rewrite` would hold even if it refused everything.
+test "any action can be given any owner or date" (lines: [Line; 3], pick: u8, seat: u8, day: i8) {
+  held = meeting_with(notes_from(lines))
+  count = minutes.read(held).actions.size
+  if count == 0 { return }
+  changes: List<Change> = [
+    :owner(0, :attendee(seat % 6)),
+    :due(january(day)),
+    :fixed_due(january(day)),
+    :done(true),
+  ]
+  at = Int(pick) % count
+  var refused = changes.filter(change => rewrite(held, at, change) is none)
+
+  // Where only its owner tells a link which of two tasks is meant, a refusal may be right.
+  if held.notes.count("book the café") > 1 and held.notes.contains("Dana books") {
+    refused.retain(change => change is not :owner(_, _))
+  }
+
+  expect refused.map(change => (held.notes, at, change)) == []
+}

@@ -1,0 +1,130 @@
+// The edits that put a change into words. rewrite.stet checks that they read back as they should.
+import ./actions { Action }
+import ./calendar { Amount, Day }
+import ./cues
+import ./day_names
+import ./deadlines { number_words }
+import ./spans { Edit, Span }
+import ./words { capitalized, span_of }
+
+// Gives an action that shares another's owner a subject of its own, so that either can change
+// alone.
+pub fn spell_out_owner(action: Action, notes: Str) -> Edit {
+  clause = action.promise.clause
+  var text = "{clause.subject.span().text_in(notes)} "
+  if not action.task.span.covers(action.promise.sentence[clause.cue.start].span) { text += "will " }
+  if action.task.borrowed_verb is some(verb) { text += "{verb.text_in(notes)} " }
+  first = action.promise.sentence[clause.subject.start].key
+  if first is "he" | "she" | "we" | "you" | "they" | "the" | "everyone" | "someone" {
+    text = first + text[text.find(' ') else 0..]
+  }
+
+  Edit { span: action.task.span.just_before(), text }
+}
+
+// Replaces one of the owners, and makes the verb agree, so that "I'll" becomes "Dana will".
+pub fn name_owner(action: Action, slot: Size, name: Str, notes: Str) -> List<Edit> {
+  var edits: List<Edit> = [replacing(action.owners[slot].span, name, notes)]
+  cue = action.promise.sentence[action.promise.clause.cue.start]
+  is_plural = action.owners.size > 1
+  if cues.after_a_name(cue.key) is some(agreed) and (not is_plural or cue.key == "'ll") {
+    edits.push(Edit {
+      span: cue.span,
+      text: if cue.key.starts_with("'") { " {agreed}" } else { agreed },
+    })
+  }
+
+  edits
+}
+
+pub fn set_deadline(action: Action, phrase: Str, notes: Str) -> Edit {
+  if action.task.deadline_span is some(span) { return replacing(span, phrase, notes) }
+  Edit { span: action.task.pieces[0].just_after(), text: " {phrase}" }
+}
+
+pub fn remove_deadline(action: Action, notes: Str) -> Edit? {
+  span = try action.task.deadline_span
+  task = action.task.pieces[0]
+  if span.start < task.start {
+    first = action.promise.sentence[action.promise.clause.head()].span
+    return replacing(span.through(first), first.text_in(notes), notes)
+  }
+
+  in_brackets = notes[task.end..span.start].has('(') and notes[span.end..].starts_with(")")
+  Edit {
+    span: Span { start: task.end, end: if in_brackets { span.end + 1 } else { span.end } },
+    text: "",
+  }
+}
+
+pub fn toggle_done(action: Action, notes: Str) -> Edit {
+  mark = action.task.done_mark
+    else return Edit { span: action.task.span.just_after(), text: " (done)" }
+  Edit { span: Span { ..mark, start: notes[..mark.start].trim_end().size }, text: "" }
+}
+
+// Ways to name a day outright, with the best first. Without its year, a date is the next one to
+// come.
+pub fn fixed_phrases(action: Action, day: Day, meeting_day: Day) -> List<Text> {
+  said_on =
+    action.task.deadline is some(deadline) and action.promise.sentence[deadline.start].key == "on"
+  opener = if said_on { "on" } else { "by" }
+  ["{opener} {day_names.plain(day, meeting_day)}", "{opener} {day_names.with_year(day)}"]
+}
+
+// Ways to reach a day from the action that this one follows, which is due on `base`.
+pub fn linked_phrases(action: Action, day: Day, base: Day, notes: Str) -> List<Text> {
+  length = length_between(base, day, action.plan.steps is [:working_days(_)])
+  phrase = if reference_in_deadline(action) is some(span) {
+    link = if day > base {
+      "{length} after"
+    } else if day < base {
+      "{length} before"
+    } else {
+      "right after"
+    }
+
+    "{link} {span.text_in(notes)}"
+  } else {
+    if day > base {
+      "{length} later"
+    } else if day < base {
+      "{length} earlier"
+    } else {
+      "the same day"
+    }
+  }
+
+  [phrase, "by {phrase}"]
+}
+
+fn reference_in_deadline(action: Action) -> Span? {
+  :named_action(reference) = (try action.task.deadline).anchor else return none
+  if (try action.task.deadline_span).covers(span_of(reference)) { span_of(reference) } else { none }
+}
+
+pub fn length_between(base: Day, day: Day, in_working_days: Bool) -> Text {
+  days = (day - base).abs()
+  if in_working_days and not calendar.is_weekend(day) {
+    direction = if day < base { -1 } else { 1 }
+    for count in 1..=days {
+      if calendar.walk(base, [:working_days(Amount(count * direction))]) == day {
+        return counted(count, "working day")
+      }
+    }
+  }
+
+  if days % 7 == 0 { counted(days / 7, "week") } else { counted(days, "day") }
+}
+
+fn counted(count: Int, unit: Str) -> Text {
+  if count == 1 { return "a {unit}" }
+  if number_words.get(count) is some(word) { "{word} {unit}s" } else { "{count} {unit}s" }
+}
+
+// New words take a capital where they begin a sentence, a line or a list's item.
+fn replacing(span: Span, text: Str, notes: Str) -> Edit {
+  before = notes[..span.start].trim_end_chars(ascii_set(" \t-*\""))
+  begins_sentence = before.bytes.last() is none | some('\n' | '.' | '!' | '?')
+  Edit { span, text: if begins_sentence { capitalized(text) } else { text } }
+}
