@@ -3,6 +3,7 @@
 import ./actions { Action }
 import ./calendar { Day }
 import ./clauses
+import ./day_names
 import ./links { Label }
 import ./meeting { Meeting }
 import ./owners { Context }
@@ -145,8 +146,12 @@ fn label_of(action: Action, notes: Str, roster: Roster) -> Label {
 // When the action that this one follows is due.
 pub fn Minutes.base_day(self, action: Action) -> Day? { @actions[try action.follows()].due }
 
-// Says why the action at this position has no due date.
-pub fn Minutes.why_undated(self, at: Size) -> Text {
+// The due date of the action at this position, or else why it has none.
+pub fn Minutes.due_text(self, at: Size) -> Text {
+  if @actions[at].due is some(due) { day_names.short(due, @day) } else { @why_undated(at) }
+}
+
+fn Minutes.why_undated(self, at: Size) -> Text {
   match @actions[at].plan.base {
     :unknown(gap) => gap.label
     :action(_) if schedule.waits_for(@actions.map(action => action.plan), at, at) =>
