@@ -1,4 +1,6 @@
 import icons { Icon }
+import widgets/toasts
+import ./views/details { Details }
 import ./views/editor { Editor }
 
 view Page() {
@@ -7,7 +9,11 @@ view Page() {
       <h1><Icon name={icons.signature}/>"Will Do"</h1>
     </header>
     <main>
-      <section class="paper" aria-label="Minutes"><Editor/></section>
+      <section class="paper" aria-label="Minutes">
+        <Details/>
+        <Editor/>
+      </section>
     </main>
+    <toasts.ToastList/>
   </div>
 }

@@ -1,4 +1,5 @@
 import test_tabs { css, open_tab }
+import ./helpers { brief, enter, open_with }
 
 with test_tabs
 
@@ -8,4 +9,32 @@ test "the owner, the task and the deadline are underlined as they're typed" {
   expect tab.texts(css(".as-owner .words")) == ["Dana", "I"]
   expect tab.texts(css(".as-task .words")) == ["send the budget", "review it"]
   expect tab.texts(css(".as-deadline .words")) == ["by next Friday", "two days later"]
+}
+
+test "deadlines follow the meeting's date" {
+  tab = open_with(brief)
+  expect tab.texts(css(".note")) == ["Fri, Jan 15", "Alex", "Sun, Jan 17"]
+  enter(tab, "Date", "2027-12-21")
+  expect tab.texts(css(".note")) == ["Fri, Dec 31", "Alex", "Sun, Jan 2, 2028"]
+  enter(tab, "Date", "")
+  expect tab.is_visible("Deadlines count from this Tuesday.")
+}
+
+test "owners follow the attendees and the minute taker" {
+  tab = open_with("Dana will call. I'll write.")
+  tab.type("Notes by", "Priya Raman")
+  expect tab.texts(css(".note")) == ["Priya"]
+  enter(tab, "Attendees", "Dana Cole")
+  expect tab.texts(css(".note")) == ["Which?", "Priya"]
+  tab.click("Remove: Priya Raman")
+  expect tab.texts(css(".note")) == ["Which?", "Who?"]
+  enter(tab, "Attendees", "dana cole")
+  expect tab.is_visible("“dana cole” wasn't added. Each attendee needs a name of their own.")
+  expect tab.count(css(".chip")) == 5
+}
+
+test "the page says why a sentence isn't an action" {
+  tab = open_with("Dana will call? Priya won't write. I might pay.")
+  expect tab.texts(css(".note")) == ["a question", "negated", "only a maybe"]
+  expect tab.count(css(".as-task .words")) == 0
 }

@@ -1,0 +1,16 @@
+import test_tabs { BrowserTab, open_tab }
+
+pub const brief = "Dana will send the budget by next Friday, and I'll review it two days later."
+
+// The sample's attendees with these notes, on Wednesday, January 6, 2027.
+pub fn open_with(notes: Str) -> BrowserTab {
+  tab = open_tab("/")
+  tab.type("Date", "2027-01-06")
+  tab.type("Notes", notes)
+  tab
+}
+
+pub fn enter(tab: BrowserTab, field: Str, text: Str) {
+  tab.type(field, text)
+  tab.press("enter")
+}
