@@ -8,6 +8,7 @@
   --owner: light-dark(#3557c7, #8fa9ff);
   --task: light-dark(#1c8a63, #56c79d);
   --deadline: light-dark(#b5307a, #f48fc4);
+  --highlight: light-dark(#fdf3c4, #3b3414);
   --margin: clamp(1rem, 3vw, 2.5rem);
 }
 
@@ -53,6 +54,20 @@ main {
   background: var(--card);
   box-shadow: 0 1px 2px #0000000d, 0 12px 32px -16px #00000033;
 }
+
+.outcomes {
+  position: sticky;
+  top: 1rem;
+}
+
+.leaf {
+  padding: 0.5rem 1.25rem;
+  border: 1px solid var(--border);
+  border-radius: 0.75rem;
+  background: var(--card);
+}
+
+.done { color: var(--muted-foreground); text-decoration: line-through }
 
 @media (max-width: 62rem) {
   main { grid-template-columns: minmax(0, 1fr) }

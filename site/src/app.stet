@@ -1,7 +1,9 @@
 import icons { Icon }
 import widgets/toasts
+import widgets/tooltips
 import ./views/details { Details }
 import ./views/editor { Editor }
+import ./views/outcomes { Outcomes }
 
 view Page() {
   <div class="app">
@@ -13,7 +15,9 @@ view Page() {
         <Details/>
         <Editor/>
       </section>
+      <Outcomes/>
     </main>
     <toasts.ToastList/>
+    <tooltips.Tooltips/>
   </div>
 }

@@ -1,4 +1,4 @@
-import test_tabs { css, open_tab }
+import test_tabs { css, in_row, open_tab }
 import ./helpers { brief, enter, open_with }
 
 with test_tabs
@@ -37,4 +37,33 @@ test "the page says why a sentence isn't an action" {
   tab = open_with("Dana will call? Priya won't write. I might pay.")
   expect tab.texts(css(".note")) == ["a question", "negated", "only a maybe"]
   expect tab.count(css(".as-task .words")) == 0
+}
+
+test "the list has each action's task, owner and date, and sorts by date" {
+  tab = open_with("{brief} Sam to call tomorrow. Legal will sign it.")
+  expect tab.texts(css("td .title")) == ["Send the budget", "Review it", "Call", "Sign it"]
+  expect tab.texts(css(".owner")) == ["Dana", "Alex", "Unassigned", "Unassigned"]
+  expect tab.texts(css(".due")) == ["Fri, Jan 15", "Sun, Jan 17", "Thu, Jan 7", "No deadline"]
+  tab.click("Due")
+  expect tab.texts(css("td .title")) == ["Call", "Send the budget", "Review it", "Sign it"]
+  tab.type("Notes", "We talked.")
+  expect tab.is_visible("No promises yet")
+}
+
+test "an action leads to its own words, even if another has the same task" {
+  tab = open_with("Zoë’s café. Dana will call today. Priya will call.")
+  tab.click(in_row("Priya", "Call"))
+  expect tab.is_focused("Notes")
+  expect tab.texts(css(".lit:not(.as-plain) .words")) == ["Priya", "call"]
+  tab.hover(in_row("Dana", "Call"))
+  expect tab.texts(css(".lit:not(.as-plain) .words")) == ["Dana", "call", "today"]
+}
+
+test "a click in the notes lights up the action there" {
+  tab = open_with("Zoë’s “café” — ééé. Dana will call. Priya will write.")
+  (box, word) = (tab.bounding_box("Notes"), tab.bounding_box(css(".words", text: "Priya")))
+  tab.point_at("Notes", word.x - box.x + 4.0, word.y - box.y + 4.0)
+  tab.pointer_down()
+  tab.pointer_up()
+  expect tab.texts(css("tr.lit .title")) == ["Write"]
 }

@@ -31,7 +31,11 @@ pub fn of(read: Minutes) -> List<Mark> {
     all.push(mark)
   }
 
-  all + [Mark { span: Span { start: end, end: read.notes.size } }]
+  if end < read.notes.size {
+    all.push(Mark { span: Span { start: end, end: read.notes.size } })
+  }
+
+  all
 }
 
 fn underlines(read: Minutes) -> List<Mark> {

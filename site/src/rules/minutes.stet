@@ -143,6 +143,11 @@ fn label_of(action: Action, notes: Str, roster: Roster) -> Label {
   }
 }
 
+// As in "Dana and Priya".
+pub fn Minutes.owner_names(self, action: Action) -> Text {
+  action.owners.map(owner => @roster.label(owner.who)).join(" and ")
+}
+
 // When the action that this one follows is due.
 pub fn Minutes.base_day(self, action: Action) -> Day? { @actions[try action.follows()].due }
 

@@ -96,6 +96,14 @@ pub fn Roster.exact_wording(self, seat: Seat) -> Text {
 // What to call an attendee where there's little room.
 pub fn Roster.short_name(self, seat: Seat) -> Text { @wording(seat).trim_chars(ascii_set("[]")) }
 
+pub fn Roster.label(self, who: Who) -> Text {
+  match who {
+    :attendee(seat) => @short_name(seat)
+    :everyone => "Everyone"
+    else => "Unassigned"
+  }
+}
+
 fn spelled(parts: [Word], name: Str) -> Text {
   parts.map(part => part.span.text_in(name)).join(" ")
 }

@@ -82,3 +82,6 @@ textarea:focus-visible { box-shadow: inset 3px 0 var(--ring) }
   color: var(--muted-foreground);
   font-size: 0.8125rem;
 }
+
+.lit { background: var(--highlight); padding-block: 1px 3px }
+.words { scroll-margin-block: 5rem }

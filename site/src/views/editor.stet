@@ -1,6 +1,8 @@
 // The notes are an ordinary textarea, so typing is the browser's own. The underlines are drawn
 // behind it, on an invisible copy of the text that wraps in the same places.
+import browser
 import ../notebook
+import ../spotlight
 import ../rules/marks { Mark }
 import ../rules/meeting { Meeting }
 
@@ -13,7 +15,13 @@ pub view Editor() {
       spellcheck="false"
       placeholder="Dana will send the budget by next Friday, and I'll review it two days later."
       value={notebook.current.notes}
-      on.input={notebook.change(Meeting { ..notebook.current, notes: value })}
+      on.input={
+        notebook.change(Meeting { ..notebook.current, notes: value })
+        spotlight.move_caret(event.selection?.1)
+      }
+      on.keyup={spotlight.move_caret(event.selection?.1)}
+      on.click={spotlight.move_caret(caret_after(event))}
+      on.blur={spotlight.move_caret(none)}
     ></textarea>
   </div>
   <p class="legend" aria-hidden="true">
@@ -22,6 +30,12 @@ pub view Editor() {
     <span class="as-deadline">"by when"</span>
     <span class="as-owner in-doubt">"needs a choice"</span>
   </p>
+}
+
+// The browser counts in UTF-16 units, and the notes' spans count in bytes.
+fn caret_after(click: PointerEvent) -> Int? {
+  field = try browser.event_of(click.handle)?.target?.as<HTMLTextAreaElement>()
+  String.slice(field.value, 0, field.selection_end).size
 }
 
 view Underlines() {
@@ -35,8 +49,12 @@ view Underlines() {
 }
 
 view Piece(mark: Mark, text: Str) {
-  <span class="as-{mark.role.name}" class.in-doubt={mark.is_in_doubt}>
-    <span class="words">{text}</span>
+  <span
+    class="as-{mark.role.name}"
+    class.in-doubt={mark.is_in_doubt}
+    class.lit={mark.action is not none and mark.action == spotlight.lit}
+  >
+    <span class="words" id="words-{mark.span.end}">{text}</span>
     if not mark.note.is_empty() { <span class="note">{mark.note}</span> }
   </span>
 }

@@ -1,0 +1,25 @@
+.actions { --background: var(--card) }
+.actions :global(tr.lit) { --row-background: var(--highlight) }
+.actions :global(td) { padding-block: 0.625rem }
+
+.task {
+  display: flex;
+  align-items: center;
+  gap: 0.625rem;
+}
+
+.position {
+  min-width: 1ch;
+  color: var(--muted-foreground);
+  font-size: 0.75rem;
+  white-space: nowrap;
+}
+
+.title {
+  font-weight: 500;
+  text-align: start;
+  white-space: normal;
+  overflow-wrap: anywhere;
+}
+
+.title:hover { text-decoration: underline 2px var(--task) }

@@ -1,0 +1,70 @@
+import fields
+import time
+import extra/data_table
+import ../notebook
+import ../rules/actions { Action }
+import ../rules/calendar
+import ../rules/minutes { Minutes }
+import ../spotlight
+
+// What the table sorts by. The cells are drawn from the action at `at`.
+data Row { at: Size, title: Text, owner: Text, due: time.Date? }
+
+Row is fields.Fields
+
+fn rows_of(read: Minutes) -> List<Row> {
+  List.filled_by(read.actions.size, at => Row {
+    at,
+    title: read.actions[at].title,
+    owner: read.owner_names(read.actions[at]),
+    due: read.actions[at].due.map(calendar.date_of),
+  })
+}
+
+pub view ActionList() {
+  live columns = [
+    data_table.column("title", "Action", cell_class: "wrap"),
+    data_table.column("owner", "Owner"),
+    data_table.column("due", "Due"),
+  ]
+  live table =
+    data_table.table(rows_of(notebook.read), row => "{row.at}", @columns, is_paged: false)
+
+  <data_table.Table table={@table} label="Actions" class="actions">
+    view row(index, row) {
+      <data_table.TableRow
+        table={@table}
+        index={index}
+        row={row}
+        cell={Cell}
+        class.lit={spotlight.lit == row.record.at}
+        on.pointerenter={spotlight.point_at(row.record.at)}
+        on.pointerleave={spotlight.point_at(none)}
+      />
+    }
+  </data_table.Table>
+}
+
+view Cell(row: Row, field: Text) {
+  item = notebook.read.actions.get(row.at) else return
+
+  match field {
+    "owner" => <span class="owner">{row.owner}</span>
+    "due" => <span class="due">{notebook.read.due_text(row.at)}</span>
+    else => <TaskCell at={row.at} item={item}/>
+  }
+}
+
+view TaskCell(at: Size, item: Action) {
+  <div class="task">
+    <span class="position">"{at + 1}"</span>
+    <button
+      class="plain title"
+      class.done={item.is_done()}
+      data-tip="Show in the notes"
+      on.click={spotlight.go_to_words(at)}
+    >
+      {item.title}
+    </button>
+  </div>
+}
