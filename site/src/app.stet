@@ -1,22 +1,27 @@
-import icons { Icon }
+import widgets/dialog
 import widgets/toasts
 import widgets/tooltips
+import ./notebook
 import ./views/details { Details }
 import ./views/editor { Editor }
 import ./views/outcomes { Outcomes }
+import ./views/top_bar { TopBar }
+
+claim before notebook.delete(_) { dialog.confirm returned true }
 
 view Page() {
   <div class="app">
-    <header class="top-bar">
-      <h1><Icon name={icons.signature}/>"Will Do"</h1>
-    </header>
-    <main>
-      <section class="paper" aria-label="Minutes">
-        <Details/>
-        <Editor/>
-      </section>
-      <Outcomes/>
-    </main>
+    <TopBar/>
+    if notebook.is_ready {
+      <main key={notebook.open_id}>
+        <section class="paper" aria-label="Minutes">
+          <Details/>
+          <Editor/>
+        </section>
+        <Outcomes/>
+      </main>
+    }
+    <dialog.ConfirmDialog/>
     <toasts.ToastList/>
     <tooltips.Tooltips/>
   </div>

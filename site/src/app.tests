@@ -1,4 +1,4 @@
-import test_tabs { css, in_row, open_tab }
+import test_tabs { css, in_row, open_tab, wait }
 import ./helpers { brief, enter, open_with }
 
 with test_tabs
@@ -66,4 +66,45 @@ test "a click in the notes lights up the action there" {
   tab.pointer_down()
   tab.pointer_up()
   expect tab.texts(css("tr.lit .title")) == ["Write"]
+}
+
+test "notes that are opened months later give the same dates" {
+  tab = open_tab("/")
+  tab.type("Notes", "Dana will call tomorrow. I'll write in a week.")
+  expect tab.value("Date") == "2027-03-01"
+  wait(1s)
+  tab.close()
+  wait(24h * 100)
+  later = open_tab("/")
+  expect later.texts(css(".due")) == ["Tue, Mar 2", "Mon, Mar 8"]
+  later.click("New meeting")
+  expect later.value("Date") == "2027-06-09"
+}
+
+test "each meeting keeps its own notes" {
+  tab = open_with(brief)
+  tab.double_click("New meeting")
+  expect tab.value("Notes") == "" and tab.is_focused("Meeting title")
+  tab.type("Meeting title", "Retro")
+  tab.click("Meetings")
+  expect tab.texts(css(".listing > span")) == ["Retro", "Spring launch (a sample)"]
+  tab.click(css(".listing > span", text: "Spring launch (a sample)"))
+  tab.reload()
+  expect tab.value("Notes") == brief
+  tab.click("Meetings")
+  tab.click("New meeting with these people")
+  expect tab.value("Notes") == "" and tab.count(css(".chip")) == 5
+}
+
+test "a meeting is only deleted after a yes" {
+  tab = open_with(brief)
+  for answer in ["Cancel", "Delete"] {
+    expect tab.value("Notes") == brief
+    tab.click("Meetings")
+    tab.click("Delete this meeting")
+    tab.click(answer)
+  }
+
+  tab.reload()
+  expect tab.value("Notes") == ""
 }
