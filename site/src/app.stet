@@ -6,11 +6,12 @@ import ./views/details { Details }
 import ./views/editor { Editor }
 import ./views/outcomes { Outcomes }
 import ./views/top_bar { TopBar }
+import ./views/undo_controls
 
 claim before notebook.delete(_) { dialog.confirm returned true }
 
 view Page() {
-  <div class="app">
+  <div class="app" on.keydown={if not event.in_text_field { undo_controls.hear_key(event) }}>
     <TopBar/>
     if notebook.is_ready {
       <main key={notebook.open_id}>

@@ -1,4 +1,4 @@
-import test_tabs { css, in_row, open_tab, wait }
+import test_tabs { becomes_true, css, in_row, open_tab, wait }
 import ./helpers { brief, enter, open_with }
 
 with test_tabs
@@ -107,4 +107,40 @@ test "a meeting is only deleted after a yes" {
 
   tab.reload()
   expect tab.value("Notes") == ""
+}
+
+test "a burst of typing is undone as one step" {
+  tab = open_with("One.")
+  wait(2s)
+  tab.type("Notes", "One. T")
+  tab.type("Notes", "One. Two.")
+  tab.press_in("Notes", "ctrl+z")
+  expect tab.value("Notes") == "One."
+  tab.click("Redo")
+  expect tab.value("Notes") == "One. Two." and tab.is_disabled("Redo")
+}
+
+test "undo reaches neither another meeting nor another tab's work" {
+  tab = open_with("Mine.")
+  wait(1s)
+  other = open_tab("/")
+  other.type("Notes", "Mine. Theirs.")
+  expect becomes_true(5s, () => tab.value("Notes") == "Mine. Theirs.")
+  expect tab.is_disabled("Undo") and other.is_enabled("Undo")
+  other.click("New meeting")
+  expect other.is_disabled("Undo")
+}
+
+test "two tabs can take notes on two meetings at once" {
+  tab = open_with("First.")
+  wait(1s)
+  other = open_tab("/")
+  other.click("New meeting")
+  other.type("Notes", "Second.")
+  tab.type("Notes", "First, again.")
+  wait(2s)
+  expect tab.is_enabled("Undo")
+  tab.reload()
+  other.reload()
+  expect (tab.value("Notes"), other.value("Notes")) == ("First, again.", "Second.")
 }

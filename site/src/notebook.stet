@@ -1,16 +1,26 @@
-// The saved meetings, and the one that's open.
+// The saved meetings, the one that's open, and its history.
 import locale
 import page
 import storage
 import time
+import extra/undo
 import ./rules/meeting { Meeting }
 import ./rules/minutes
 import ./sample
 
-live saved = storage.records<Meeting>("meetings")
+live saved = storage.records<Meeting>("meetings", on.outside_change: hear_other_tab())
 
 // Each tab has a meeting of its own open.
 live chosen = storage.slot("open-meeting", Text(""), area: :session, shows_notice: false)
+
+// Changes of one kind that come close together are undone together.
+pub type Burst = title | notes
+
+const pause_between_bursts = 1s
+
+var history = undo.History<Meeting>.new(max_steps: 200)
+var last_burst: (Burst, Moment)? = none
+var last_written: Meeting? = none
 
 // This stands in until the saved meetings have loaded.
 const placeholder = Meeting { date: time.Date.from_day_number(0) }
@@ -19,6 +29,8 @@ pub live open_id = @chosen.value
 pub live is_ready = @saved.all.has(@open_id)
 pub live current: Meeting = @saved.all.get(@open_id) else placeholder
 pub live read = minutes.read(@current)
+pub live can_undo = @history.can_undo()
+pub live can_redo = @history.can_redo()
 
 pub data Listing { key id: Text, name: Text, date: time.Date }
 
@@ -34,7 +46,10 @@ task keep_a_meeting_open {
 
 pub fn today() -> time.Date { locale.local_date(Clock.now()) else time.date(Clock.now()) }
 
-pub fn open(id: Str) { @chosen.set(id) }
+pub fn open(id: Str) {
+  if id != @open_id { forget_history() }
+  @chosen.set(id)
+}
 
 pub fn add(take held: Meeting) {
   id: Text = page.uuid()
@@ -47,4 +62,42 @@ pub fn delete(id: Str) {
   if @saved.all.is_empty() { add(Meeting { date: today() }) }
 }
 
-pub fn change(take next: Meeting) { @saved.set(@open_id, next) }
+pub fn change(take next: Meeting, burst: Burst? = none) {
+  if next == @current { return }
+  now = Clock.now()
+  goes_on =
+    @last_burst is some((kind, then)) and burst == kind and now - then < pause_between_bursts
+  if not goes_on { @history.record(@current) }
+  @last_burst = burst.map(it => (it, now))
+  write(next)
+}
+
+pub fn step_back() {
+  var held = copy @current
+  if @history.undo(edit held) { restore(held) }
+}
+
+pub fn step_forward() {
+  var held = copy @current
+  if @history.redo(edit held) { restore(held) }
+}
+
+fn restore(held: Meeting) {
+  @last_burst = none
+  write(held)
+}
+
+fn write(held: Meeting) {
+  @last_written = held
+  @saved.set(@open_id, held)
+}
+
+// Undo mustn't erase what another tab has written to this meeting.
+fn hear_other_tab() {
+  if @last_written != @current { forget_history() }
+}
+
+fn forget_history() {
+  @history.clear()
+  @last_burst = none
+}

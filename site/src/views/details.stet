@@ -4,6 +4,7 @@ import widgets/toasts
 import ../notebook
 import ../rules/day_names
 import ../rules/meeting { Meeting }
+import ./undo_controls
 
 pub view Details() {
   <div class="details">
@@ -14,7 +15,8 @@ pub view Details() {
       placeholder="Untitled meeting"
       autocomplete="off"
       value={notebook.current.title}
-      on.input={notebook.change(Meeting { ..notebook.current, title: value })}
+      on.input={notebook.change(Meeting { ..notebook.current, title: value }, burst: :title)}
+      on.keydown={undo_controls.hear_key(event)}
     />
     <label for="date">"Date"</label>
     <div class="row">

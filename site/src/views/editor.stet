@@ -2,7 +2,9 @@
 // behind it, on an invisible copy of the text that wraps in the same places.
 import browser
 import ../notebook
+import ../rules/spans
 import ../spotlight
+import ./undo_controls
 import ../rules/marks { Mark }
 import ../rules/meeting { Meeting }
 
@@ -16,11 +18,12 @@ pub view Editor() {
       placeholder="Dana will send the budget by next Friday, and I'll review it two days later."
       value={notebook.current.notes}
       on.input={
-        notebook.change(Meeting { ..notebook.current, notes: value })
+        notebook.change(Meeting { ..notebook.current, notes: value }, burst: :notes)
         spotlight.move_caret(event.selection?.1)
       }
+      on.keydown={hear_key(event)}
       on.keyup={spotlight.move_caret(event.selection?.1)}
-      on.click={spotlight.move_caret(caret_after(event))}
+      on.mouseup={spotlight.move_caret(caret_after(event))}
       on.blur={spotlight.move_caret(none)}
     ></textarea>
   </div>
@@ -30,6 +33,16 @@ pub view Editor() {
     <span class="as-deadline">"by when"</span>
     <span class="as-owner in-doubt">"needs a choice"</span>
   </p>
+}
+
+// After an undo, the caret goes to the words that came back.
+fn hear_key(key: KeyEvent) {
+  before = copy notebook.current.notes
+  undo_controls.hear_key(key)
+  after = notebook.current.notes
+  if after != before {
+    Window.place_caret("notes", after[..spans.difference(before, after).end])
+  }
 }
 
 // The browser counts in UTF-16 units, and the notes' spans count in bytes.

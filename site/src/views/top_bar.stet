@@ -5,10 +5,12 @@ import widgets/menus
 import ../notebook
 import ../rules/day_names
 import ../rules/meeting { Meeting }
+import ./undo_controls { UndoButtons }
 
 pub view TopBar() {
   <header class="top-bar">
     <h1><Icon name={icons.signature}/>"Will Do"</h1>
+    <UndoButtons/>
     <MeetingsMenu/>
     <button
       class="primary"
