@@ -67,6 +67,28 @@ main {
   background: var(--card);
 }
 
+/* An owner or a date that opens a picker. */
+.pick {
+  display: inline-flex;
+  align-items: center;
+  gap: 0.4375rem;
+  width: auto;
+  min-height: 2rem;
+  margin-inline: -0.375rem;
+  padding: 0.125rem 0.5rem 0.125rem 0.375rem;
+  border: 0;
+  border-radius: 0.5rem;
+  box-shadow: none;
+  background: none;
+  text-align: start;
+  white-space: nowrap;
+}
+
+.pick:is(:hover, [aria-expanded="true"]) { background: light-dark(#0000000f, #ffffff1a) }
+.pick.in-doubt { background: var(--warning-soft); color: var(--warning); font-weight: 600 }
+
+.toasts { --toasts-inset: auto auto 1rem 1rem }
+.listing { display: grid; padding-block: 0.25rem; text-align: start }
 .done { color: var(--muted-foreground); text-decoration: line-through }
 
 @media (max-width: 62rem) {

@@ -42,7 +42,7 @@ test "the page says why a sentence isn't an action" {
 test "the list has each action's task, owner and date, and sorts by date" {
   tab = open_with("{brief} Sam to call tomorrow. Legal will sign it.")
   expect tab.texts(css("td .title")) == ["Send the budget", "Review it", "Call", "Sign it"]
-  expect tab.texts(css(".owner")) == ["Dana", "Alex", "Unassigned", "Unassigned"]
+  expect tab.texts(css(".owner")) == ["Dana", "Alex", "Which Sam?", "Who's Legal?"]
   expect tab.texts(css(".due")) == ["Fri, Jan 15", "Sun, Jan 17", "Thu, Jan 7", "No deadline"]
   tab.click("Due")
   expect tab.texts(css("td .title")) == ["Call", "Send the budget", "Review it", "Sign it"]

@@ -1,11 +1,13 @@
 import fields
 import time
 import extra/data_table
+import ../changes
 import ../notebook
 import ../rules/actions { Action }
 import ../rules/calendar
 import ../rules/minutes { Minutes }
 import ../spotlight
+import ./owner_picker { OwnerPickers }
 
 // What the table sorts by. The cells are drawn from the action at `at`.
 data Row { at: Size, title: Text, owner: Text, due: time.Date? }
@@ -49,7 +51,7 @@ view Cell(row: Row, field: Text) {
   item = notebook.read.actions.get(row.at) else return
 
   match field {
-    "owner" => <span class="owner">{row.owner}</span>
+    "owner" => <OwnerPickers at={row.at} item={item}/>
     "due" => <span class="due">{notebook.read.due_text(row.at)}</span>
     else => <TaskCell at={row.at} item={item}/>
   }
@@ -57,6 +59,12 @@ view Cell(row: Row, field: Text) {
 
 view TaskCell(at: Size, item: Action) {
   <div class="task">
+    <input
+      type="checkbox"
+      aria-label="Action {at + 1} is done"
+      checked={item.is_done()}
+      on.change={changes.make(at, :done(checked))}
+    />
     <span class="position">"{at + 1}"</span>
     <button
       class="plain title"

@@ -1,0 +1,44 @@
+import test_tabs { css }
+import ../helpers { brief, open_with }
+
+with test_tabs
+
+test "choosing an owner rewrites the sentence, and the toast can change it back" {
+  tab = open_with(brief)
+  tab.click("Owner of action 2")
+  tab.click(css(".choice", text: "Priya Raman"))
+  expect tab.value("Notes") == brief.replace("I'll", "Priya will")
+  expect tab.texts(css(".owner")) == ["Dana", "Priya"]
+  expect tab.is_visible("Now reads “Priya will review it two days later”")
+  tab.click("Change back")
+  expect tab.value("Notes") == brief
+}
+
+test "each Sam stays unassigned until someone chooses for that sentence" {
+  tab = open_with("Sam will call. Sam will write.")
+  tab.click("Owner of action 2")
+  expect tab.texts(css(".choice"))[..3] == ["Sam Okafor", "Sam Lindqvist", "Alex Moreno"]
+  tab.press("escape")
+  expect tab.texts(css(".owner")) == ["Which Sam?", "Which Sam?"]
+  tab.click("Owner of action 2")
+  tab.click(css(".choice", text: "Sam Lindqvist"))
+  expect tab.value("Notes") == "Sam will call. Sam Lindqvist will write."
+  expect tab.texts(css(".owner")) == ["Which Sam?", "Sam Lindqvist"]
+}
+
+test "someone who isn't on the list can be added from their action" {
+  tab = open_with("Noor Haddad will send it.")
+  expect tab.texts(css(".owner")) == ["Who's Noor Haddad?"]
+  tab.click("Owner of action 1")
+  tab.click("Add Noor Haddad to the attendees")
+  expect tab.texts(css(".owner")) == ["Noor"]
+  expect tab.value("Notes") == "Noor Haddad will send it."
+}
+
+test "a tick is written into the notes, and typing takes its toast away" {
+  tab = open_with("Dana will call.")
+  tab.click("Action 1 is done")
+  expect tab.value("Notes") == "Dana will call (done)." and tab.is_visible("Change back")
+  tab.type("Notes", "Dana will call. More.")
+  expect not tab.is_checked("Action 1 is done") and not tab.is_visible("Change back")
+}
