@@ -31,7 +31,7 @@ body { background: var(--desk) }
   display: flex;
   align-items: center;
   gap: 0.5rem;
-  margin-inline: 0.25rem auto;
+  margin: 0 auto 0 0.25rem;
   font: italic 700 1.375rem var(--font-notes);
   white-space: nowrap;
 }
@@ -64,7 +64,7 @@ main {
   padding: 0.5rem 1.25rem;
   border: 1px solid var(--border);
   border-radius: 0.75rem;
-  background: var(--card);
+  background: var(--background);
 }
 
 /* An owner or a date that opens a picker. */

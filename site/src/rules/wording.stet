@@ -4,6 +4,7 @@ import ./calendar { Amount, Day }
 import ./cues
 import ./day_names
 import ./deadlines { number_words }
+import ./minutes { Minutes }
 import ./spans { Edit, Span }
 import ./words { capitalized, span_of }
 
@@ -103,7 +104,15 @@ fn reference_in_deadline(action: Action) -> Span? {
   if (try action.task.deadline_span).covers(span_of(reference)) { span_of(reference) } else { none }
 }
 
-pub fn length_between(base: Day, day: Day, in_working_days: Bool) -> Text {
+// How a deadline stands to the one that it follows, as in "two days after".
+pub fn distance(read: Minutes, action: Action) -> Text? {
+  (base, day) = (try read.base_day(action), try action.due)
+  if day == base { return "the same day as" }
+  length = length_between(base, day, action.plan.steps is [:working_days(_)])
+  if day > base { "{length} after" } else { "{length} before" }
+}
+
+fn length_between(base: Day, day: Day, in_working_days: Bool) -> Text {
   days = (day - base).abs()
   if in_working_days and not calendar.is_weekend(day) {
     direction = if day < base { -1 } else { 1 }

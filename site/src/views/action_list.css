@@ -1,6 +1,6 @@
-.actions { --background: var(--card) }
+.actions :global(tr:last-of-type td) { border-bottom: 0 }
 .actions :global(tr.lit) { --row-background: var(--highlight) }
-.actions :global(td) { padding-block: 0.625rem }
+.actions :global(td) { height: 3.125rem; padding-block: 0.25rem }
 
 .task {
   display: flex;

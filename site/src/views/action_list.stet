@@ -7,6 +7,7 @@ import ../rules/actions { Action }
 import ../rules/calendar
 import ../rules/minutes { Minutes }
 import ../spotlight
+import ./due_picker { DuePicker }
 import ./owner_picker { OwnerPickers }
 
 // What the table sorts by. The cells are drawn from the action at `at`.
@@ -52,7 +53,7 @@ view Cell(row: Row, field: Text) {
 
   match field {
     "owner" => <OwnerPickers at={row.at} item={item}/>
-    "due" => <span class="due">{notebook.read.due_text(row.at)}</span>
+    "due" => <DuePicker at={row.at} item={item}/>
     else => <TaskCell at={row.at} item={item}/>
   }
 }

@@ -1,0 +1,54 @@
+import test_tabs { BrowserTab, css }
+import ../helpers { brief, open_with }
+
+with test_tabs
+
+fn pick(tab: BrowserTab, number: Int, choice: Str) {
+  tab.click("Due date of action {number}")
+  tab.click(choice)
+}
+
+test "a new date rewrites its sentence, and the deadline that follows it moves too" {
+  tab = open_with(brief)
+  pick(tab, 1, "Wednesday, January 20, 2027")
+  expect tab.value("Notes") == brief.replace("next Friday", "January 20")
+  expect tab.texts(css(".due")) == ["Wed, Jan 20", "Fri, Jan 22"]
+  expect tab.texts(css(".tie")) == ["two days after #1"]
+  pick(tab, 2, "Wednesday, January 13, 2027")
+  expect tab.value("Notes").ends_with("I'll review it a week earlier.")
+  expect tab.texts(css(".tie")) == ["a week before #1"]
+}
+
+test "a deadline that's been untied stays where it is" {
+  tab = open_with(brief)
+  pick(tab, 2, "Untie from #1")
+  pick(tab, 1, "Monday, January 11, 2027")
+  expect tab.texts(css(".due")) == ["Mon, Jan 11", "Sun, Jan 17"]
+}
+
+test "without a deadline to count from, the next one waits" {
+  tab = open_with(brief)
+  pick(tab, 1, "Remove deadline")
+  expect tab.texts(css(".due")) == ["No deadline", "Waits for #1"]
+  pick(tab, 1, "Monday, January 11, 2027")
+  expect tab.texts(css(".due")) == ["Mon, Jan 11", "Wed, Jan 13"]
+}
+
+test "the calendar works by keys, and leaving it changes nothing" {
+  tab = open_with(brief)
+  pick(tab, 1, "Next month")
+  expect tab.is_visible("February 2027") and tab.texts(css(".day"))[0] == "1"
+  tab.press("escape")
+  expect tab.value("Notes") == brief
+  tab.click("Due date of action 1")
+  expect tab.texts(css(".origin")) == ["6"] and tab.texts(css(".day"))[0] == "28"
+  for key in ["pagedown", "down", "left", "enter"] { tab.press(key) }
+  expect tab.texts(css(".due"))[0] == "Sun, Feb 21"
+}
+
+test "a change that can't be worded is refused, and the page says so" {
+  tab = open_with("Dana will book the room on Monday by Friday.")
+  pick(tab, 1, "Remove deadline")
+  expect tab.has_text(css(".toast"), "Please edit the sentence itself.")
+  expect tab.texts(css(".due")) == ["Fri, Jan 8"]
+}
