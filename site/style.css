@@ -56,8 +56,9 @@ main {
 }
 
 .outcomes {
-  position: sticky;
-  top: 1rem;
+  display: grid;
+  grid-template-columns: minmax(0, 1fr);
+  gap: 1rem;
 }
 
 .leaf {

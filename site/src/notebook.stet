@@ -4,8 +4,10 @@ import page
 import storage
 import time
 import extra/undo
+import ./rules/calendar { Day }
 import ./rules/meeting { Meeting }
-import ./rules/minutes
+import ./rules/minutes { Minutes }
+import ./rules/rewrite
 import ./sample
 
 live saved = storage.records<Meeting>("meetings", on.outside_change: hear_other_tab())
@@ -27,8 +29,21 @@ const placeholder = Meeting { date: time.Date.from_day_number(0) }
 
 pub live open_id = @chosen.value
 pub live is_ready = @saved.all.has(@open_id)
-pub live current: Meeting = @saved.all.get(@open_id) else placeholder
-pub live read = minutes.read(@current)
+
+// A deadline that's being dragged shows everywhere, but isn't saved until it's dropped.
+var trial: (Size, Day)? = none
+
+live stored: Meeting = @saved.all.get(@open_id) else placeholder
+pub live settled = minutes.read(@stored)
+
+pub live current: Meeting = if @trial is some((at, day))
+    and rewrite.rewrite(@stored, at, :due(day)) is some(notes) {
+  Meeting { ..@stored, notes }
+} else {
+  @stored
+}
+
+pub live read: Minutes = if @trial is none { @settled } else { minutes.read(@current) }
 pub live can_undo = @history.can_undo()
 pub live can_redo = @history.can_redo()
 
@@ -63,22 +78,26 @@ pub fn delete(id: Str) {
 }
 
 pub fn change(take next: Meeting, burst: Burst? = none) {
-  if next == @current { return }
+  if next == @stored { return }
   now = Clock.now()
   goes_on =
     @last_burst is some((kind, then)) and burst == kind and now - then < pause_between_bursts
-  if not goes_on { @history.record(@current) }
+  if not goes_on { @history.record(@stored) }
   @last_burst = burst.map(it => (it, now))
   write(next)
 }
 
+pub fn try_out(at: Size, day: Day) { @trial = (at, day) }
+
+pub fn end_trial() -> (Size, Day)? { @trial.take() }
+
 pub fn step_back() {
-  var held = copy @current
+  var held = copy @stored
   if @history.undo(edit held) { restore(held) }
 }
 
 pub fn step_forward() {
-  var held = copy @current
+  var held = copy @stored
   if @history.redo(edit held) { restore(held) }
 }
 
@@ -88,16 +107,18 @@ fn restore(held: Meeting) {
 }
 
 fn write(held: Meeting) {
+  @trial = none
   @last_written = held
   @saved.set(@open_id, held)
 }
 
 // Undo mustn't erase what another tab has written to this meeting.
 fn hear_other_tab() {
-  if @last_written != @current { forget_history() }
+  if @last_written != @stored { forget_history() }
 }
 
 fn forget_history() {
+  @trial = none
   @history.clear()
   @last_burst = none
 }

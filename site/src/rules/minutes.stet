@@ -149,7 +149,9 @@ pub fn Minutes.owner_names(self, action: Action) -> Text {
 }
 
 // When the action that this one follows is due.
-pub fn Minutes.base_day(self, action: Action) -> Day? { @actions[try action.follows()].due }
+pub fn Minutes.base_day(self, action: Action) -> Day? {
+  (try @actions.get(try action.follows())).due
+}
 
 // The due date of the action at this position, or else why it has none.
 pub fn Minutes.due_text(self, at: Size) -> Text {

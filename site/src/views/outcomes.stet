@@ -2,6 +2,7 @@
 import icons { Icon }
 import ../notebook
 import ./action_list { ActionList }
+import ./timeline { Timeline }
 
 pub view Outcomes() {
   <section class="outcomes" aria-label="What was promised">
@@ -9,6 +10,7 @@ pub view Outcomes() {
       <NoActions/>
     } else {
       <div class="leaf"><ActionList/></div>
+      <Timeline/>
     }
   </section>
 }

@@ -1,0 +1,55 @@
+import test_tabs { BrowserTab, css }
+import ../helpers { brief, open_with }
+
+with test_tabs
+
+const first_slider = "Move the deadline of action 1"
+
+// For the brief's sentence the scale runs from January 6 to 21, which is 15 days.
+fn day_width(tab: BrowserTab) -> F64 { tab.bounding_boxes(css(".track"))[0].width / 15.0 }
+
+fn point_at_january(tab: BrowserTab, day: Int) {
+  tab.point_at(css(".ticks + .lane .track"), F64(day - 6) * day_width(tab), 15.0)
+}
+
+test "each bar runs from what its deadline counts from" {
+  tab = open_with("{brief} Priya will call.")
+  left = tab.bounding_boxes(css(".track"))[0].x
+  bars = tab.bounding_boxes(css(".bar"))
+    .map(bar => (((bar.x - left) / day_width(tab)).round(), (bar.width / day_width(tab)).round()))
+  expect bars == [(0.0, 9.0), (9.0, 2.0)]
+  expect tab.texts(css(".tick")) == ["Jan 11", "Jan 18"]
+  expect tab.count(css(".thread")) == 1
+}
+
+test "a drag rewrites the sentence as it goes, and is one step to undo" {
+  tab = open_with(brief)
+  point_at_january(tab, 15)
+  tab.pointer_down()
+  point_at_january(tab, 12)
+  expect tab.value("Notes") == brief.replace("next Friday", "January 12")
+  point_at_january(tab, 20)
+  tab.pointer_up()
+  expect tab.texts(css(".due")) == ["Wed, Jan 20", "Fri, Jan 22"]
+  tab.click("Undo")
+  expect tab.value("Notes") == brief
+}
+
+test "a drag that comes back, or that Escape ends, leaves the words alone" {
+  tab = open_with(brief)
+  point_at_january(tab, 15)
+  tab.pointer_down()
+  point_at_january(tab, 10)
+  expect tab.value("Notes") != brief
+  if each(true, false) { point_at_january(tab, 15) } else { tab.press("escape") }
+  tab.pointer_up()
+  expect tab.value("Notes") == brief
+}
+
+test "an arrow key moves a deadline by a day" {
+  tab = open_with(brief)
+  tab.press_in("Move the deadline of action 2", "right")
+  expect tab.value("Notes") == brief.replace("two", "three")
+  tab.press_in(first_slider, "left")
+  expect tab.texts(css(".due")) == ["Thu, Jan 14", "Sun, Jan 17"]
+}
