@@ -55,12 +55,6 @@ main {
   box-shadow: 0 1px 2px #0000000d, 0 12px 32px -16px #00000033;
 }
 
-.outcomes {
-  display: grid;
-  grid-template-columns: minmax(0, 1fr);
-  gap: 1rem;
-}
-
 .leaf {
   padding: 0.5rem 1.25rem;
   border: 1px solid var(--border);

@@ -1,0 +1,103 @@
+// What each attendee is sent. It has to make sense to someone who hasn't got the notes.
+import ./actions { Action }
+import ./day_names
+import ./meeting { Meeting }
+import ./minutes { Minutes }
+import ./people { Seat }
+import ./wording
+import ./words { span_of }
+
+pub data Entry { title: Text, is_done: Bool, status: Text, details: List<Text> }
+
+// An attendee's actions, with the soonest first and the finished ones last.
+pub fn actions_of(seat: Seat, all: [Action]) -> List<Action> {
+  claim is_permutation(result, all.filter(action => action.is_owned_by(seat)))
+
+  all
+    .filter(action => action.is_owned_by(seat))
+    .sorted_by(action => (action.is_done(), action.due is none, action.due else 0))
+}
+
+pub fn entries_for(seat: Seat, read: Minutes) -> List<Entry> {
+  actions_of(seat, read.actions).map(action => entry(action, seat, read))
+}
+
+pub fn text_for(seat: Seat, held: Meeting, read: Minutes) -> Text {
+  "{heading(held)}\n\n{section_for(seat, read)}"
+}
+
+// Every attendee's part, and then the actions that still need an owner.
+pub fn text_for_all(held: Meeting, read: Minutes) -> Text {
+  var parts = [heading(held)] + List.filled_by(held.attendees.size, seat => section_for(seat, read))
+  open = read.actions.filter(action => action.needs_owner())
+  if not open.is_empty() {
+    parts.push(section("Still to be assigned", open.map(action => entry(action, none, read))))
+  }
+
+  parts.join("\n\n")
+}
+
+fn heading(held: Meeting) -> Text { "{held.name()}\n{day_names.full(held.date.day_number())}" }
+
+fn section_for(seat: Seat, read: Minutes) -> Text {
+  section("Actions for {read.roster.people[seat].name}", entries_for(seat, read))
+}
+
+fn section(title: Str, entries: [Entry]) -> Text {
+  if entries.is_empty() { return "{title}: none" }
+  var text = "{title}:"
+  for line in entries {
+    text += "\n- {line.title} ({line.status})"
+    for detail in line.details { text += "\n  {detail}" }
+  }
+
+  text
+}
+
+fn entry(action: Action, reader: Seat?, read: Minutes) -> Entry {
+  details = [company(action, reader, read), dependency(action, read), source(action, read)]
+  Entry {
+    title: action.title,
+    is_done: action.is_done(),
+    status: status(action, read),
+    details: details.filter_map(detail => detail),
+  }
+}
+
+fn status(action: Action, read: Minutes) -> Text {
+  if action.is_done() { return "done" }
+  if action.due is some(day) { return "due {day_names.short(day, read.day)}" }
+  span = action.task.deadline_span else return "no deadline"
+  "no date yet: “{span.text_in(read.notes)}”"
+}
+
+fn company(action: Action, reader: Seat?, read: Minutes) -> Text? {
+  seat = try reader
+  others = action.owners.filter(owner => not owner.who.includes(seat))
+  if others.is_empty() { return none }
+  names = others.map(owner => if owner.who.is_assigned() {
+    read.roster.label(owner.who)
+  } else {
+    owner.span.text_in(read.notes)
+  })
+
+  "With {names.join(" and ")}"
+}
+
+fn dependency(action: Action, read: Minutes) -> Text? {
+  base = read.actions[try action.follows()]
+  words.capitalized(
+    "{try wording.distance(read, action)} “{base.title}” ({read.owner_names(base)})"
+  )
+}
+
+// The sentence is quoted if the task leans on it, as "review it" does, or if it sets a condition.
+fn source(action: Action, read: Minutes) -> Text? {
+  sentence = action.promise.sentence
+  is_vague = action.follows() is none
+    and words.split(action.title).any(word => word.key is "it" | "them" | "him" | "her")
+  has_condition =
+    sentence[..action.promise.clause.head()].any(word => word.key is "if" | "unless" | "when")
+  if not (is_vague or has_condition or action.needs_owner()) { return none }
+  "From the notes: “{span_of(sentence).text_in(read.notes)}”"
+}
