@@ -4,7 +4,7 @@
 
 :root {
   --font-notes: "Iowan Old Style", Charter, Georgia, "Liberation Serif", serif;
-  --desk: light-dark(#f4f1ea, #141312);
+  --desk: light-dark(#f4f1ea, #0d0c0b);
   --owner: light-dark(#3557c7, #8fa9ff);
   --task: light-dark(#1c8a63, #56c79d);
   --deadline: light-dark(#b5307a, #f48fc4);
@@ -12,7 +12,7 @@
   --margin: clamp(1rem, 3vw, 2.5rem);
 }
 
-body { background: var(--desk) }
+html, body { background: var(--desk) }
 
 .app {
   max-width: 96rem;
@@ -82,7 +82,7 @@ main {
 .pick:is(:hover, [aria-expanded="true"]) { background: light-dark(#0000000f, #ffffff1a) }
 .pick.in-doubt { background: var(--warning-soft); color: var(--warning); font-weight: 600 }
 
-.toasts { --toasts-inset: auto auto 1rem 1rem }
+.toasts { --toasts-inset: auto auto 1rem 1rem; width: min(32rem, 100vw - 2rem) }
 .listing { display: grid; padding-block: 0.25rem; text-align: start }
 .done { color: var(--muted-foreground); text-decoration: line-through }
 

@@ -144,3 +144,12 @@ test "two tabs can take notes on two meetings at once" {
   other.reload()
   expect (tab.value("Notes"), other.value("Notes")) == ("First, again.", "Second.")
 }
+
+test "on a phone nothing is cut off, and the notes grow with their underlines" {
+  tab = open_with("{brief} Dana will call them all by tomorrow. ".repeat(6) + "\n\n")
+  tab.resize(360, 700)
+  expect not tab.overflows_horizontally(css("html"))
+  paper = tab.bounding_box("Notes")
+  expect tab.bounding_boxes(css(".note")).all(note => note.x + note.width <= paper.x + paper.width)
+  expect tab.bounding_box(css(".underlines")) == paper
+}

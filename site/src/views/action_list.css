@@ -1,6 +1,10 @@
 .actions :global(tr:last-of-type td) { border-bottom: 0 }
 .actions :global(tr.lit) { --row-background: var(--highlight) }
-.actions :global(td) { height: 3.125rem; padding-block: 0.25rem }
+
+@media (width > 48rem) {
+  .actions :global(td) { height: 3.125rem; padding-block: 0.25rem }
+  .actions :global(td:first-child) { width: 50% }
+}
 
 .task {
   display: flex;

@@ -60,12 +60,15 @@ textarea:focus-visible { box-shadow: inset 3px 0 var(--ring) }
 
 .in-doubt { text-decoration: underline wavy 1.5px var(--warning-mark) }
 .as-done { border-radius: 4px; background: var(--success-soft) }
-.underlines > span { position: relative }
+.underlines > span { position: relative; padding-block: 1px 3px }
+
+/* A note starts above its first word, and slides back along this rail if the edge would cut it. */
+.note-rail { position: absolute; top: -0.8rem; left: -8rem; display: flex }
+.note-rail::before { content: ""; flex: none; width: 8rem }
 
 .note {
-  position: absolute;
-  top: -0.8rem;
-  left: 0;
+  position: sticky;
+  right: calc(0.25rem - var(--margin));
   color: var(--ink);
   font: 600 0.6875rem/1 var(--font-sans);
   white-space: nowrap;
@@ -83,5 +86,5 @@ textarea:focus-visible { box-shadow: inset 3px 0 var(--ring) }
   font-size: 0.8125rem;
 }
 
-.lit { background: var(--highlight); padding-block: 1px 3px }
+.lit { background: var(--highlight) }
 .words { scroll-margin-block: 5rem }

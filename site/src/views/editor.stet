@@ -68,6 +68,8 @@ view Piece(mark: Mark, text: Str) {
     class.lit={mark.action is not none and mark.action == spotlight.lit}
   >
     <span class="words" id="words-{mark.span.end}">{text}</span>
-    if not mark.note.is_empty() { <span class="note">{mark.note}</span> }
+    if not mark.note.is_empty() {
+      <span class="note-rail"><span class="note">{mark.note}</span></span>
+    }
   </span>
 }

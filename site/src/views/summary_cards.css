@@ -4,7 +4,7 @@
   gap: 1rem;
 }
 
-article { padding: 1rem; overflow-wrap: anywhere }
+.leaf { padding: 1rem; overflow-wrap: anywhere }
 header { display: flex; align-items: center; gap: 0.5rem; margin-bottom: 0.75rem }
 h2 { flex: 1; margin: 0; font-size: 0.9375rem }
 p { margin: 0 }

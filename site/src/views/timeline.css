@@ -28,11 +28,10 @@ h2 { margin: 0; font-size: 0.9375rem }
   grid-template-columns: var(--names) 1fr;
   align-items: center;
   height: 1.875rem;
-  border-radius: 0.375rem;
 }
 
 .finished { --ink: var(--input) }
-.lit { background: var(--highlight) }
+.lit { background: var(--highlight); box-shadow: -0.5rem 0 var(--highlight) }
 
 .name {
   padding-right: 1rem;
