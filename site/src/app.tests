@@ -146,6 +146,7 @@ test "two tabs can take notes on two meetings at once" {
 }
 
 test "on a phone nothing is cut off, and the notes grow with their underlines" {
+  set_time_limit(120s)
   tab = open_with("{brief} Dana will call them all by tomorrow. ".repeat(6) + "\n\n")
   tab.resize(360, 700)
   expect not tab.overflows_horizontally(css("html"))

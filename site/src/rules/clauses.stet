@@ -85,9 +85,12 @@ fn begins_afresh(sentence: [Word], at: Int) -> Bool {
 
 fn full_clause(sentence: [Word], found: Subject?, floor: Int) -> Clause? {
   subject = try found
-  if prepositions.has(key_at(sentence, subject.start - 1)) { return none }
+  is_left_out = words.after_any(sentence, subject.start - 2, [
+    "everyone but", "everybody but", "all but",
+  ]) is not none
+  if is_left_out or prepositions.has(key_at(sentence, subject.start - 1)) { return none }
   cue = try cue_at(sentence, subject.end)
-  if cue.tone is :terse and not is_shorthand(sentence, subject) { return none }
+  if cue.tone is :terse and not is_shorthand(sentence, subject, cue) { return none }
   if not (cue.tone is :firm and is_known(subject)) and not is_work(sentence, cue) { return none }
   start = if floor == 0 { 0 } else { try later_start(sentence, floor, subject.start) }
   Clause { start, subject, cue, end: sentence.size }
@@ -96,12 +99,31 @@ fn full_clause(sentence: [Word], found: Subject?, floor: Int) -> Clause? {
 fn is_work(sentence: [Word], cue: Cue) -> Bool { work_verbs.has(sentence[cue.verb].key) }
 
 fn is_known(subject: Subject) -> Bool {
-  subject.mentions.any(it => it.naming is :i | :he_or_she | :outright(:attendee(_) | :ambiguous(_)))
+  subject.mentions.any(
+    it => it.naming is :i | :he_or_she | :outright(:attendee(_) | :ambiguous(_) | :everyone)
+  )
 }
 
-// "Dana to call" is a promise, but "we asked Dana to call" isn't.
-fn is_shorthand(sentence: [Word], subject: Subject) -> Bool {
-  subject.start == 0 or sentence[subject.start - 1].is_mark or is_joint(sentence[subject.start - 1])
+// These open a sentence with a capital and a "to", as a name would.
+const false_names = words.word_set("""
+  happy glad good great nice time ok okay hard easy best better important ready keen safe decided
+  plan plans aim goal want try option idea
+  """)
+
+// "Dana to call" is a promise, unlike "we asked Dana to call" or "Dana: review went well".
+fn is_shorthand(sentence: [Word], subject: Subject, cue: Cue) -> Bool {
+  if sentence.get(subject.start - 1) is some(before) and not (before.is_mark or is_joint(before)) {
+    return false
+  }
+
+  is_stranger = subject.mentions.all(it => it.naming is :outright(:stranger))
+  if sentence[cue.start].key == "to" {
+    return not (is_stranger and false_names.has(sentence[subject.start].key))
+  }
+
+  reads_as_task = determiners.has(key_at(sentence, cue.verb + 1))
+    or deadlines.find(sentence, cue.verb + 1) is not none
+  reads_as_task and not is_stranger
 }
 
 fn borrowing_clause(sentence: [Word], at: Int, topic: Subject?) -> Clause? {
@@ -118,6 +140,12 @@ fn later_start(sentence: [Word], floor: Int, subject: Int) -> Int? {
   start = floor + 1 + try sentence[floor..subject].find_last_where(is_joint)
   if start == subject { return preamble_start(sentence[..subject], floor) else start }
   first = sentence[start].key
+  if first == "that"
+      and start + 1 == subject
+      and not sentence[floor..start].any(word => word.key == "that") {
+    return start
+  }
+
   continues_task =
     work_verbs.has(first) or determiners.has(first) or first is "which" | "who" | "what"
   if continues_task and not is_deadline(sentence[start..subject]) { none } else { start }

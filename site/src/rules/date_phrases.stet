@@ -141,6 +141,9 @@ fn date_at(words: [Word], at: Int) -> DayPhrase? {
 
   if month_at(words, at) is some(month) {
     number = past(words, at + 1, ["the"])
+
+    // In "call May 3 days later", May is a person.
+    if key_at(words, number + 1) is "days" | "weeks" { return none }
     return with_any_year(words, number + 1, month, try day_number_at(words, number))
   }
 

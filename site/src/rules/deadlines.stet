@@ -22,7 +22,8 @@ const firm_openers: [Str] = [
 ]
 
 fn after_opener(words: [Word], at: Int) -> Int? {
-  after_any(words, at, firm_openers) else after_any(words, at, ["on", "at"])
+  after_any(words, at, firm_openers)
+    else after_any(words, at, ["on", "at", "early", "late", "sometime"])
 }
 
 // Finds the deadline among the words from `from` on.
@@ -42,11 +43,12 @@ pub fn find(words: [Word], from: Int) -> Deadline? {
 
 // The days in "Friday's notes", "the March 3 minutes" and "move it to Monday" aren't deadlines.
 fn only_describes(words: [Word], deadline: Deadline) -> Bool {
-  if key_at(words, deadline.end) == "'s" { return deadline.firmness(words) < 2 }
   before = key_at(words, deadline.start - 1)
   if before == "not" { return true }
-  if day_at(words, deadline.start) is none { return false }
-  before is "after" | "last" | "every" | "each"
+  day = day_at(words, past(words, deadline.start, ["on"])) else return false
+  if key_at(words, day.end) == "'s" { return true }
+  if words[deadline.start].key == "on" { return false }
+  before is "after" | "starting" | "last" | "every" | "each"
     or prepositions.has(before)
     or (determiners.has(before) and is_noun_at(words, deadline.end))
 }
@@ -61,7 +63,17 @@ pub fn deadline_at(words: [Word], at: Int) -> Deadline? {
     when_at(words, at) else month_alone_at(words, at) else loose_link_at(words, at)
   })
 
-  Deadline { ..found, start: at, end: past(words, found.end, ["at the latest"]) }
+  if key_at(words, found.end) == "or" and day_at(words, found.end + 1) is some(other) {
+    return Deadline { anchor: :unclear, steps: [], start: at, end: other.end }
+  }
+
+  // "Before Friday's standup" is all one deadline.
+  names_event = key_at(words, found.end) == "'s" and is_noun_at(words, found.end + 1)
+  Deadline {
+    ..found,
+    start: at,
+    end: if names_event { found.end + 2 } else { past(words, found.end, ["at the latest"]) },
+  }
 }
 
 fn when_at(words: [Word], at: Int) -> Deadline? {
@@ -76,9 +88,9 @@ fn fixed_day_at(words: [Word], at: Int) -> Deadline? {
   Deadline { anchor: :meeting, steps: day.steps, end: day.end }
 }
 
-// As in "by March" or "in March".
+// As in "by March" or "in March". But "signed by Jan" is more likely to be a person.
 fn month_alone_at(words: [Word], at: Int) -> Deadline? {
-  if key_at(words, at) is not "by" | "in" { return none }
+  if key_at(words, at) is not "by" | "in" or key_at(words, at + 1) == "jan" { return none }
   day = date_phrases.whole_month(words, at + 1, try month_at(words, at + 1))
   Deadline { anchor: :meeting, steps: day.steps, end: day.end }
 }
@@ -91,7 +103,7 @@ fn slashed_date_at(words: [Word], at: Int) -> Deadline? {
   }
 }
 
-// As in "the next day" or "the following Monday".
+// As in "the next day", "the following Monday" or "the Monday after the launch".
 fn sequel_at(words: [Word], at: Int) -> Deadline? {
   if after(words, at, "the week after next") is some(end) and weekday_at(words, end) is none {
     return Deadline { anchor: :meeting, steps: [:days(7), :in_next_week(calendar.friday)], end }
@@ -100,6 +112,11 @@ fn sequel_at(words: [Word], at: Int) -> Deadline? {
   if after_any(words, at, ["the same day", "that same day"]) is some(end) {
     if key_at(words, end) == "as" { return anchor_at(words, end + 1) }
     return Deadline { anchor: :previous_action, steps: [], end }
+  }
+
+  if key_at(words, at) == "the" and weekday_at(words, at + 1) is some(weekday) {
+    base = anchor_at(words, try after(words, at + 2, "after"))
+    return base.moved_by(:days(1)).moved_by(:on_or_after(weekday))
   }
 
   unit = try after_any(words, at, ["the next", "the following"])
@@ -153,8 +170,13 @@ fn loose_link_at(words: [Word], at: Int) -> Deadline? {
     return Deadline { anchor: :previous_action, steps: [], end: at + 1 }
   }
 
-  if key_at(words, at - 1) == "look" { return none }
-  next = try after_any(words, at, ["right after", "as soon as", "after", "once", "before"])
+  // Neither "look after the guests" nor "ask when it opens" is about a deadline.
+  if key_at(words, at - 1) == "look"
+      or (key_at(words, at) == "when" and words.get(at - 1)?.is_mark == false) {
+    return none
+  }
+
+  next = try after_any(words, at, ["right after", "as soon as", "after", "once", "when", "before"])
 
   // "After Friday" says when to start and not when to finish, and "once a week" how often.
   if day_at(words, next) is not none or length_at(words, next) is not none { return none }
@@ -212,6 +234,7 @@ fn units_at(words: [Word], at: Int, count: Amount) -> Length? {
 
 fn step_of(unit: Str, count: Amount) -> Step? {
   match unit {
+    "hours" if count % 24 == 0 => :days(count / 24)
     "day" | "days" => :days(count)
     "week" | "weeks" => :days(try Amount.of(count * 7))
     "fortnight" => :days(try Amount.of(count * 14))

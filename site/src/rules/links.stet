@@ -8,13 +8,16 @@ pub data Label { stems: List<Text>, names: List<Text> }
 // These say that a task is over, and nothing about which task.
 const endings = word_set("""
   done ready finished finishes complete completed completes due out back over arrives arrive lands
-  land comes come goes go live get got received final
+  land comes come goes go live get got received receiving getting final
   """)
 
 const work_stems = Set.of(work_verbs.keys().map(verb => stem(verb)))
 
 // Whether the words are like "it's done", which can only mean the action before.
-pub fn is_vague(reference: [Word]) -> Bool { not reference.any(is_telling) }
+pub fn is_vague(reference: [Word]) -> Bool {
+  not reference.any(is_telling)
+    and reference.any(word => word.key is "it" | "that" | "this" | "done")
+}
 
 fn is_telling(word: Word) -> Bool { not is_small_word(word.key) and not endings.has(word.key) }
 

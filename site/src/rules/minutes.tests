@@ -68,3 +68,58 @@ test "notes can be read at every keystroke" (first: Line, second: Line) {
   notes = notes_from([first, second])
   for size in 0..notes.size { _ = read(meeting_with(notes.first_bytes(size))) }
 }
+
+// Each action's owner, title and date.
+fn listed(notes: Str) -> List<Text> {
+  found = read(meeting_with(notes))
+  List.filled_by(
+    found.actions.size,
+    at => "{found.owner_names(found.actions[at])}|{found.actions[at].title}|{found.due_text(at)}",
+  )
+}
+
+test "someone who's excused isn't given the work" {
+  notes = each(
+    "Everyone but Dana will pay.",
+    "Everyone except Dana will pay.",
+    "Someone other than Dana will pay.",
+    "Dana will pay, won't she",
+    "It isn't true that Dana will pay, and that Priya will sign.",
+  )
+  expect listed(notes) == []
+}
+
+test "shorthand is told from remarks that look like it" {
+  expect listed(each("TODO: call the bank", "Need to call the bank."))
+    == ["Unassigned|Call the bank|No deadline"]
+  expect listed("Noor to call by Friday") == ["Unassigned|Call|Fri, Jan 8"]
+  expect listed(
+    each(
+      "Happy to meet everyone.",
+      "Dana: review went well",
+      "Decision: move the launch to Friday.",
+    )
+  ) == []
+}
+
+test "a deadline takes all of its words, and no others" {
+  expect listed("Dana will pay before Friday's standup.") == ["Dana|Pay|Fri, Jan 8"]
+  expect listed("Dana will work on Friday's slides.")
+    == ["Dana|Work on Friday's slides|No deadline"]
+  expect listed("Dana will pay by Friday or Monday.") == ["Dana|Pay|Which date?"]
+  expect listed("Dana will get it signed by Jan by Friday.")
+    == ["Dana|Get it signed by Jan|Fri, Jan 8"]
+}
+
+test "there are many ways to count from the budget" {
+  second = each(
+    "Priya will pay by the Monday after.",
+    "Priya will pay 72 hours later.",
+    "Priya will call May 3 days later.",
+    "Priya will pay three days after receiving it.",
+    "When Dana sends the budget, Priya will pay within three days.",
+  )
+  expect dues("Dana will send the budget by Friday. {second}") == ["2027-01-08", "2027-01-11"]
+  expect dues("Dana said she'll call today, and that I'll pay a day later.")[1] == "2027-01-07"
+  expect dues("I'll call today. Dana will pay once she gets back.")[1] == "After what?"
+}

@@ -42,7 +42,7 @@ pub fn judge(sentence: [Word], found: [Clause]) -> List<Verdict> {
     // "I don't think" covers both halves of "I don't think Dana will call and Sam will write".
     shadow = objection_in_lead_up(sentence[clause.start..clause.head()])
       else if is_joined_closely(sentence, clause) { shadow } else { none }
-    objection = if opens_as_question(sentence, found[0].head()) {
+    objection = if opens_as_question(sentence, found[0].head()) or ends_as_question(sentence) {
       Objection.question
     } else {
       shadow else objection_within(sentence, clause)
@@ -90,9 +90,20 @@ fn opens_as_question(sentence: [Word], subject: Int) -> Bool {
   false
 }
 
+// As in "…, won't she" or "…, right".
+fn ends_as_question(sentence: [Word]) -> Bool {
+  match after_last(sentence, word => word.key == ",").filter(word => not word.is_mark) {
+    [tag] => tag.key == "right"
+    [verb, pronoun] =>
+      asking_verbs.has(verb.key) and pronouns.has(pronoun.key) and pronoun.key != "it"
+    else => false
+  }
+}
+
 fn is_joined_closely(sentence: [Word], clause: Clause) -> Bool {
   match key_at(sentence, clause.start - 1) {
     "or" | "nor" => true
+    _ if key_at(sentence, clause.start) == "that" => true
     "and" => key_at(sentence, clause.start - 2) != ","
     else => false
   }

@@ -66,6 +66,9 @@ fn pronoun_at(words: [Word], at: Int) -> (Naming, Int)? {
   }
 
   match key_at(words, at) {
+    // These stand where an owner's name would, as in "TODO: call the bank" and "Need to call".
+    "todo" | "action" | "need" | "remember" | "agreed" if words[at].is_capitalized =>
+      (Naming.outright(:nobody), at + 1)
     "i" => (Naming.i, at + 1)
     "he" | "she" => (Naming.he_or_she, at + 1)
     else => none

@@ -29,8 +29,9 @@ pub const conjunctions =
 pub const determiners =
   word_set("the a an my our his her their its your this that these those some every each")
 
-pub const prepositions =
-  word_set("of to for from with about by on in at into via since without per until")
+pub const prepositions = word_set(
+  "of to for from with about by on in at into via since without per until than except besides"
+)
 
 pub const pronouns = word_set("i we you he she they it me us him them there who which what")
 
@@ -61,10 +62,10 @@ pub const work_verbs = word_set("""
   organize outline own pay phone pick ping plan post prepare present print proofread propose
   provide publish pull put raise reach read record release remind remove renew reply report
   request reschedule research reserve review revise rewrite run schedule send set share ship sign
-  sort speak start submit summarise summarize take talk tell test track train translate update
+  sort speak submit summarise summarize take talk tell test track train translate update
   upload verify visit work write
   """)
 
 // After "will", these describe how things will be, as in "Dana will be away".
 pub const state_verbs =
-  word_set("be have miss love like hate want need know seem feel enjoy remain turn")
+  word_set("be have miss love like hate want need know seem feel enjoy remain benefit receive")

@@ -75,6 +75,7 @@ fn question_about(owner: Owner, written: Str) -> Text {
     :ambiguous(_) if written.contains(" or ") => "{written}?"
     :ambiguous(_) if not owner.is_pronoun => "Which {written}?"
     :stranger => "Who's {written}?"
+    :nobody if not owner.is_pronoun => "Who will?"
     else => "Who's “{written}”?"
   }
 }
