@@ -67,7 +67,8 @@ main {
   display: inline-flex;
   align-items: center;
   gap: 0.4375rem;
-  width: auto;
+  width: max-content;
+  max-width: none;
   min-height: 2rem;
   margin-inline: -0.375rem;
   padding: 0.125rem 0.5rem 0.125rem 0.375rem;

@@ -146,11 +146,22 @@ test "two tabs can take notes on two meetings at once" {
 }
 
 test "on a phone nothing is cut off, and the notes grow with their underlines" {
-  set_time_limit(120s)
   tab = open_with("{brief} Dana will call them all by tomorrow. ".repeat(6) + "\n\n")
   tab.resize(360, 700)
   expect not tab.overflows_horizontally(css("html"))
   paper = tab.bounding_box("Notes")
   expect tab.bounding_boxes(css(".note")).all(note => note.x + note.width <= paper.x + paper.width)
   expect tab.bounding_box(css(".underlines")) == paper
+}
+
+test "a long list has every action, and follows the caret" {
+  tab = open_with("Dana will call.\n".repeat(119) + "Priya will write")
+  expect tab.count(css("td .title")) == 120
+  (row, panel) = (tab.bounding_box(css("tr.lit")), tab.bounding_box(css(".panel")))
+  expect row.overlaps(panel)
+}
+
+test "a long task wraps inside its cell" {
+  tab = open_with("Dana will send {"the long report, ".repeat(12)}and the slides.")
+  expect tab.bounding_box(css("td .title")).width < tab.bounding_boxes(css("td"))[0].width
 }

@@ -6,7 +6,8 @@ pub const brief = "Dana will send the budget by next Friday, and I'll review it 
 pub fn open_with(notes: Str) -> BrowserTab {
   tab = open_tab("/")
   tab.type("Date", "2027-01-06")
-  tab.type("Notes", notes)
+  tab.type("Notes", "")
+  tab.paste("Notes", notes)
   tab
 }
 

@@ -5,7 +5,18 @@ var pointed_at: Size? = none
 var caret: Int? = none
 
 // It's the one under the pointer, or else the one whose words have the caret.
-pub live lit: Size? = @pointed_at else action_at(@caret)
+pub live lit: Size? = @pointed_at else @at_caret
+
+live at_caret = action_at(@caret)
+
+// On a narrow screen the list is under the notes, and scrolling to it would hide the caret.
+task keep_row_in_view {
+  restart on @at_caret
+
+  if @at_caret is some(at) and Window.matches_media("(min-width: 993px)") {
+    Window.scroll_into_view("action-{at}")
+  }
+}
 
 fn action_at(place: Int?) -> Size? {
   at = try place

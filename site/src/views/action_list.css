@@ -3,7 +3,7 @@
 
 @media (width > 48rem) {
   .actions :global(td) { height: 3.125rem; padding-block: 0.25rem }
-  .actions :global(td:first-child) { width: 50% }
+  .actions :global(td:first-child) { width: 45% }
 }
 
 .task {
@@ -13,13 +13,15 @@
 }
 
 .position {
-  min-width: 1ch;
+  flex: none;
   color: var(--muted-foreground);
   font-size: 0.75rem;
   white-space: nowrap;
 }
 
 .title {
+  flex: 0 1 auto;
+  min-width: 0;
   font-weight: 500;
   text-align: start;
   white-space: normal;

@@ -25,13 +25,20 @@ fn rows_of(read: Minutes) -> List<Row> {
 }
 
 pub view ActionList() {
+  // One page holds every action. A table with no pages only draws the rows that are in view.
+  var query = data_table.Query { page_size: 0xffff_ffff }
   live columns = [
     data_table.column("title", "Action", cell_class: "wrap"),
     data_table.column("owner", "Owner"),
     data_table.column("due", "Due"),
   ]
-  live table =
-    data_table.table(rows_of(notebook.read), row => "{row.at}", @columns, is_paged: false)
+  live table = data_table.table(
+    rows_of(notebook.read),
+    row => "{row.at}",
+    @columns,
+    @query,
+    on.query: @query = value,
+  )
 
   <data_table.Table table={@table} label="Actions" class="actions">
     view row(index, row) {
@@ -40,6 +47,7 @@ pub view ActionList() {
         index={index}
         row={row}
         cell={Cell}
+        id="action-{row.record.at}"
         class.lit={spotlight.lit == row.record.at}
         on.pointerenter={spotlight.point_at(row.record.at)}
         on.pointerleave={spotlight.point_at(none)}

@@ -1,10 +1,12 @@
 .pickers {
   display: grid;
   justify-items: start;
+  width: max-content;
   gap: 0.125rem;
 }
 
 .owner {
+  flex: none;
   max-width: 9rem;
   overflow: hidden;
   text-overflow: ellipsis;
