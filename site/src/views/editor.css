@@ -42,6 +42,7 @@ textarea {
   field-sizing: fixed;
 }
 
+textarea::placeholder { font-style: italic; opacity: 0.8 }
 textarea:focus-visible { box-shadow: inset 3px 0 var(--ring) }
 
 .as-owner { --ink: var(--owner) }
@@ -79,12 +80,14 @@ textarea:focus-visible { box-shadow: inset 3px 0 var(--ring) }
 .legend {
   display: flex;
   flex-wrap: wrap;
-  gap: 1.25rem;
+  gap: 0.75rem 1.25rem;
+  margin: 0;
   padding: 0.75rem var(--margin) 1rem;
   border-top: 1px solid var(--border);
   color: var(--muted-foreground);
   font-size: 0.8125rem;
 }
 
+.legend button { margin-left: auto; font-size: inherit }
 .lit { background: var(--highlight) }
 .words { scroll-margin-block: 5rem }

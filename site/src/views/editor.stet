@@ -4,6 +4,7 @@ import browser
 import ../notebook
 import ../rules/spans
 import ../spotlight
+import ./guide { Guide }
 import ./undo_controls
 import ../rules/marks { Mark }
 import ../rules/meeting { Meeting }
@@ -15,7 +16,7 @@ pub view Editor() {
       id="notes"
       aria-label="Notes"
       spellcheck="false"
-      placeholder="Dana will send the budget by next Friday, and I'll review it two days later."
+      placeholder="Take your notes here, as in “Dana will send the budget by next Friday.”"
       value={notebook.current.notes}
       on.input={
         notebook.change(Meeting { ..notebook.current, notes: value }, burst: :notes)
@@ -27,12 +28,20 @@ pub view Editor() {
       on.blur={spotlight.move_caret(none)}
     ></textarea>
   </div>
-  <p class="legend" aria-hidden="true">
+  <Legend/>
+}
+
+view Legend() {
+  var shows_guide = false
+
+  <p class="legend">
     <span class="as-owner">"who"</span>
     <span class="as-task">"does what"</span>
     <span class="as-deadline">"by when"</span>
     <span class="as-owner in-doubt">"needs a choice"</span>
+    <button class="link" on.click={@shows_guide = true}>"What can I write?"</button>
   </p>
+  if @shows_guide { <Guide on.close={@shows_guide = false}/> }
 }
 
 // After an undo, the caret goes to the words that came back.

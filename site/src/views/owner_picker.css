@@ -7,7 +7,7 @@
 
 .owner {
   flex: none;
-  max-width: 9rem;
+  max-width: 7.75rem;
   overflow: hidden;
   text-overflow: ellipsis;
 }

@@ -1,0 +1,76 @@
+// What the page can read. The dates come from the real reader, so they can't drift from it.
+import widgets/dialog
+import ../notebook
+import ../rules/day_names
+import ../rules/meeting { Meeting }
+import ../rules/minutes
+
+const promises: [(Str, Str)] = [
+  ("Dana will send it", "Dana"),
+  ("Dana to send it", "Dana"),
+  ("I'm going to send it", "the minute taker"),
+  ("Dana: I'll send it", "Dana"),
+  ("Dana and Lee agreed to send it", "both"),
+  ("Dana or Lee will send it", "you choose"),
+  ("Dana will send it?", "no action"),
+  ("Dana won't send it", "no action"),
+  ("Dana might send it", "no action"),
+]
+
+const days: [Str] = [
+  "by tomorrow",
+  "by Friday",
+  "by next Friday",
+  "next week",
+  "in three working days",
+  "within two weeks",
+  "by the end of the month",
+  "by the 20th",
+  "on March 3",
+]
+
+const links: [Str] = [
+  "two days later",
+  "the following Monday",
+  "a week after Dana sends the budget",
+  "once the budget is sent",
+]
+
+const budget = "Dana will send the budget by next Friday."
+
+pub view Guide(on.close) {
+  <dialog.Dialog class="guide" aria-label="What you can write" on.close={on.close()}>
+    <header>
+      <h2>"What you can write"</h2>
+      <button class="ghost small" on.click={on.close()}>"Close"</button>
+    </header>
+    <div class="parts">
+      <section>
+        <h3>"Who"</h3>
+        <dl class="who">
+          for place, example in promises key place { <dt>{example.0}</dt><dd>{example.1}</dd> }
+        </dl>
+      </section>
+      <section>
+        <h3>"When, counting from {day_names.short(notebook.read.day, notebook.read.day)}"</h3>
+        <Deadlines phrases={days}/>
+      </section>
+      <section class="whole-row">
+        <h3>"Deadlines that move with another"</h3>
+        <p class="muted">"After “{budget}”"</p>
+        <Deadlines phrases={links}/>
+      </section>
+    </div>
+  </dialog.Dialog>
+}
+
+view Deadlines(phrases: [Str]) {
+  <dl>
+    for phrase in phrases { <dt>{phrase}</dt><dd>{meaning_of(phrase)}</dd> }
+  </dl>
+}
+
+fn meaning_of(phrase: Str) -> Text {
+  notes = "{budget} I'll review it {phrase}."
+  minutes.read(Meeting { date: notebook.current.date, attendees: ["Dana"], notes }).due_text(1)
+}
