@@ -4,12 +4,12 @@ import ./actions { Action }
 import ./calendar { Day }
 import ./clauses
 import ./day_names
-import ./links { Label }
 import ./meeting { Meeting }
 import ./owners { Context }
 import ./people { Roster }
+import ./planning
 import ./promises { Objection }
-import ./schedule { Base, Plan }
+import ./schedule { Plan }
 import ./sentences
 import ./spans { Span }
 import ./tasks { Task }
@@ -40,7 +40,7 @@ pub fn read(held: Meeting) -> Minutes {
   roster = Roster(held.attendees, held.minute_taker)
   (proposed, left_out) = find_actions(held.notes, roster)
   found = with_own_words(proposed, held.notes)
-  plans = plans_for(found, held.notes, roster)
+  plans = planning.plans_for(found, left_out.map(it => it.span), held.notes, roster)
   day = held.date.day_number()
   days = schedule.due_days(day, plans)
   dated = List.filled_by(found.size, at => Action { ..found[at], plan: plans[at], due: days[at] })
@@ -103,44 +103,6 @@ fn title_of(task: Task, notes: Str) -> Text {
   words.capitalized(
     if task.borrowed_verb is some(verb) { "{verb.text_in(notes)} {own}" } else { own }
   )
-}
-
-fn plans_for(found: [Action], notes: Str, roster: Roster) -> List<Plan> {
-  claim result.size == found.size
-
-  labels = found.map(action => label_of(action, notes, roster))
-  all_names = roster.people.flat_map(person => person.keys) + labels.flat_map(label => label.names)
-  List.filled_by(found.size, at => {
-    deadline = found[at].task.deadline else return Plan {}
-    base: Base = match deadline.anchor {
-      :meeting => :meeting
-      :unclear => :unknown(:unclear_date)
-      :named_action(reference) if not links.is_vague(reference) => match links.best_matches(
-        reference, labels, at, all_names,
-      ) {
-        [] => :unknown(:no_such_action)
-        [other] => :action(other)
-        else => :unknown(:several_actions)
-      }
-      :named_action(_) | :previous_action => if at > 0 {
-        :action(at - 1)
-      } else {
-        :unknown(:no_such_action)
-      }
-    }
-
-    Plan { base, steps: deadline.steps }
-  })
-}
-
-fn label_of(action: Action, notes: Str, roster: Roster) -> Label {
-  Label {
-    stems: words.split(action.title).map(word => links.stem(word.key)),
-    names: action.owners.flat_map(owner => match owner.who {
-      :attendee(seat) => roster.people[seat].keys
-      else => people.keys_of(owner.span.text_in(notes))
-    }),
-  }
 }
 
 // As in "Dana and Priya".

@@ -123,3 +123,9 @@ test "there are many ways to count from the budget" {
   expect dues("Dana said she'll call today, and that I'll pay a day later.")[1] == "2027-01-07"
   expect dues("I'll call today. Dana will pay once she gets back.")[1] == "After what?"
 }
+
+test "later doesn't reach past something else that it could mean" {
+  expect dues("Priya will call today. It's urgent. I'll pay a day later.")[1] == "2027-01-07"
+  between = each("Dana might send it.", "The audit is on March 3.")
+  expect dues("Priya will call today. {between} I'll pay a day later.")[1] == "After which?"
+}

@@ -45,6 +45,7 @@ view Choices(at: Size, item: Action) {
     if item.follows() is some(other) and @base is not none {
       <small>"The ring is when #{other + 1} is due. This will keep moving with it."</small>
     } else {
+      if item.plan.base is :unknown(gap) { <small>{gap.advice}</small> }
       <small>"The ring is the day of the meeting."</small>
     }
     if item.follows() is some(other) and item.due is some(day) {

@@ -52,3 +52,11 @@ test "a change that can't be worded is refused, and the page says so" {
   expect tab.has_text(css(".toast"), "Please edit the sentence itself.")
   expect tab.texts(css(".due")) == ["Fri, Jan 8"]
 }
+
+test "a date that could be two days is explained, and settled by picking one" {
+  tab = open_with("Dana will pay by 1/2.")
+  tab.click("Due date of action 1")
+  expect tab.is_visible("These words could mean two days. Pick one.")
+  tab.click("Monday, February 1, 2027")
+  expect tab.value("Notes") == "Dana will pay by February 1."
+}

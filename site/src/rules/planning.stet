@@ -1,0 +1,64 @@
+// Decides what each action's deadline counts from.
+import ./actions { Action }
+import ./date_phrases
+import ./links { Label }
+import ./people { Roster }
+import ./schedule { Base, Plan }
+import ./spans { Span }
+import ./words
+
+// `left_out` are the clauses that looked like promises and weren't.
+pub fn plans_for(found: [Action], left_out: [Span], notes: Str, roster: Roster) -> List<Plan> {
+  claim result.size == found.size
+
+  labels = found.map(action => label_of(action, notes, roster))
+  all_names = roster.people.flat_map(person => person.keys) + labels.flat_map(label => label.names)
+  List.filled_by(found.size, at => {
+    deadline = found[at].task.deadline else return Plan {}
+    base: Base = match deadline.anchor {
+      :meeting => :meeting
+      :unclear => :unknown(:unclear_date)
+      :named_action(reference) if not links.is_vague(reference) =>
+        only_one(links.best_matches(reference, labels, at, all_names))
+      :named_action(_) | :previous_action => action_before(found, at, left_out, notes)
+    }
+
+    Plan { base, steps: deadline.steps }
+  })
+}
+
+fn only_one(matches: [Size]) -> Base {
+  match matches {
+    [] => :unknown(:no_such_action)
+    [other] => :action(other)
+    else => :unknown(:several_actions)
+  }
+}
+
+// "Later" means later than the action before, unless something has come between them that it could
+// as well mean: another day, or a promise that wasn't made.
+fn action_before(found: [Action], at: Size, left_out: [Span], notes: Str) -> Base {
+  if at == 0 { return :unknown(:no_such_action) }
+  between = Span { start: found[at - 1].task.span.end, end: found[at].task.span.start }
+  is_interrupted = left_out.any(span => between.covers(span)) or names_a_day(between.text_in(notes))
+  if is_interrupted { :unknown(:several_actions) } else { :action(at - 1) }
+}
+
+fn names_a_day(text: Str) -> Bool {
+  all = words.split(text)
+  for at in 0..all.size {
+    if date_phrases.day_at(all, at) is not none { return true }
+  }
+
+  false
+}
+
+fn label_of(action: Action, notes: Str, roster: Roster) -> Label {
+  Label {
+    stems: words.split(action.title).map(word => links.stem(word.key)),
+    names: action.owners.flat_map(owner => match owner.who {
+      :attendee(seat) => roster.people[seat].keys
+      else => people.keys_of(owner.span.text_in(notes))
+    }),
+  }
+}
