@@ -165,3 +165,18 @@ test "a long task wraps inside its cell" {
   tab = open_with("Dana will send {"the long report, ".repeat(12)}and the slides.")
   expect tab.bounding_box(css("td .title")).width < tab.bounding_boxes(css("td"))[0].width
 }
+
+test "notes that can't be saved stay on the page, which says so" {
+  tab = open_with("One.")
+  wait(1s)
+  tab.set_storage_full(true)
+  tab.type("Notes", "I'll call.")
+  wait(1s)
+  expect tab.texts(css("td .title")) == ["Call"]
+  expect tab.screen().contains("saved")
+}
+
+test "no session of random clicks and keys breaks the page" {
+  set_time_limit(120s)
+  open_tab("/").run_random_steps(120)
+}
