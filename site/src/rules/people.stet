@@ -74,6 +74,13 @@ pub fn Roster.identify(self, name: Name) -> Who {
   }
 }
 
+// The harm itself: if two attendees are both called Sam, then "Sam" gives work to neither.
+pub proof fn a_shared_name_picks_nobody(roster: Roster, key: Text, first: Seat, second: Seat) {
+  require first < second < roster.people.size and not titles.has(key)
+  require roster.people[first].keys.has(key) and roster.people[second].keys.has(key)
+  claim not roster.identify(Name { keys: [key] }).is_assigned()
+}
+
 // The shortest wording that means this attendee and no other.
 pub fn Roster.wording(self, seat: Seat) -> Text {
   person = @people[seat]
