@@ -11,12 +11,13 @@ import ./details
 pub view OwnerPickers(at: Size, item: Action) {
   <div class="pickers">
     for slot, owner in item.owners key slot {
-      <OwnerPicker at={at} slot={slot} owner={owner} is_shared={item.owners.size > 1}/>
+      <OwnerPicker at={at} slot={slot} owner={owner} partners={item.assignees(except: slot)}/>
     }
   </div>
 }
 
-view OwnerPicker(at: Size, slot: Size, owner: Owner, is_shared: Bool) {
+// `partners` has a place for each of the action's owners, and names the others who are settled.
+view OwnerPicker(at: Size, slot: Size, owner: Owner, partners: [Who?]) {
   live written = notebook.read.notes.slice(owner.span.start, owner.span.end) else ""
   live shown = if owner.who.is_assigned() {
     notebook.read.roster.label(owner.who)
@@ -39,7 +40,7 @@ view OwnerPicker(at: Size, slot: Size, owner: Owner, is_shared: Bool) {
     view label() {
       <Face who={owner.who}/><span class="owner">{@shown}</span>
     }
-    for place, who in @likely key place {
+    for place, who in @likely if not partners.has(who) key place {
       <Choice who={who} is_selected={false} on.pick={changes.make(at, :owner(slot, who))}/>
     }
     if owner.who is :stranger {
@@ -53,14 +54,14 @@ view OwnerPicker(at: Size, slot: Size, owner: Owner, is_shared: Bool) {
       </menus.Option>
     }
     if owner.who is :stranger | :ambiguous(_) { <hr/> }
-    for place, who in @everybody if not @likely.has(who) key place {
+    for place, who in @everybody if not @likely.has(who) and not partners.has(who) key place {
       <Choice
         who={who}
         is_selected={who == owner.who}
         on.pick={changes.make(at, :owner(slot, who))}
       />
     }
-    if not is_shared {
+    if partners.size == 1 {
       <Choice
         who={:everyone}
         is_selected={owner.who is :everyone}

@@ -42,3 +42,13 @@ test "a tick is written into the notes, and typing takes its toast away" {
   tab.type("Notes", "Dana will call. More.")
   expect not tab.is_checked("Action 1 is done") and not tab.is_visible("Change back")
 }
+
+test "one of two owners can be changed alone" {
+  tab = open_with("Dana and Sam will call.")
+  tab.click(css(".owner", text: "Which Sam?"))
+  tab.click(css(".choice", text: "Sam Okafor"))
+  expect tab.value("Notes") == "Dana and Sam Okafor will call."
+  tab.click(css(".owner", text: "Dana"))
+  expect tab.texts(css(".choice"))
+    == ["Alex Moreno", "Dana Whitfield", "Priya Raman", "Sam Lindqvist"]
+}

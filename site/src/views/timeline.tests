@@ -19,7 +19,8 @@ test "each bar runs from what its deadline counts from" {
     .map(bar => (((bar.x - left) / day_width(tab)).round(), (bar.width / day_width(tab)).round()))
   expect bars == [(0.0, 9.0), (9.0, 2.0)]
   expect tab.texts(css(".tick")) == ["Jan 11", "Jan 18"]
-  expect tab.count(css(".thread")) == 1
+  (thread, first_bar) = (tab.bounding_box(css(".thread")), tab.bounding_boxes(css(".bar"))[0])
+  expect thread.y == first_bar.y + first_bar.height / 2.0
 }
 
 test "a drag rewrites the sentence as it goes, and is one step to undo" {
