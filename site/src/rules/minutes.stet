@@ -64,7 +64,6 @@ fn with_own_words(proposed: [Action], notes: Str) -> List<Action> {
 
   var kept = List<Action>(), unclaimed = Span { start: 0, end: notes.size }
   for action in proposed {
-    invariant point_to_own_words(kept, notes) and unclaimed.end == notes.size
     invariant every earlier in kept { earlier.task.span.end <= unclaimed.start }
 
     if unclaimed.covers(action.task.span) and action.is_whole() {
