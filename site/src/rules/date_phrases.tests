@@ -1,3 +1,5 @@
+import ./helpers { picked, rows }
+
 // The day that the whole phrase names. January 6, 2027 is a Wednesday.
 fn day(phrase: Str, held_on: Str = "2027-01-06") -> Text {
   all = words.split(phrase)
@@ -57,3 +59,20 @@ test "other numbers aren't days" {
 expect readings_of_slashed("15/1") == [:next_date(1, 15)]
 expect readings_of_slashed("2/2/28") == [:exactly(2028, 2, 2)]
 expect readings_of_slashed("3/4").size == 2
+
+test "a weekday with its date is one deadline" {
+  phrase = each("Friday 1/22", "Friday, 1/22", "Friday (Jan 22)", "Friday 22nd")
+  notes = "Dana will send the budget by {phrase}. I'll review it two working days later."
+  expect rows(notes) == ["Dana|Send the budget|Fri, Jan 22", "Alex|Review it|Tue, Jan 26"]
+  expect picked(notes, 27) == notes.replace(phrase, "January 27")
+  expect rows(picked(notes, 27))[1] == "Alex|Review it|Fri, Jan 29"
+}
+
+test "the date decides, unless it's on another weekday or could be two days" {
+  (phrase, due) = each(
+    ("next Friday (Jan 8)", "Fri, Jan 8"),
+    ("Friday 1/21", "Jan 21 is a Thursday"),
+    ("Friday 2/5", "Which date?"),
+  )
+  expect rows("Dana will send the budget by {phrase}.") == ["Dana|Send the budget|{due}"]
+}

@@ -1,6 +1,8 @@
 import time
 import ./meeting { Meeting }
+import ./minutes
 import ./people { Roster }
+import ./rewrite
 
 pub const attendees: List<Text> = [
   "Alex Moreno", "Dana Whitfield", "Sam Okafor", "Sam Lindqvist", "Priya Raman", "Will Chen",
@@ -17,6 +19,29 @@ pub fn meeting_with(notes: Str) -> Meeting {
     minute_taker: "Alex Moreno",
     notes,
   }
+}
+
+// The same meeting, with attendees whose first names all differ.
+pub fn weekly(notes: Str) -> Meeting {
+  Meeting {
+    ..meeting_with(notes),
+    attendees: ["Alex Moreno", "Dana Whitfield", "Priya Raman", "Tom Becker"],
+  }
+}
+
+// Each of that meeting's actions, as its owner, title and date.
+pub fn rows(notes: Str) -> List<Text> {
+  found = minutes.read(weekly(notes))
+  List.filled_by(
+    found.actions.size,
+    at => "{found.owner_names(found.actions[at])}|{found.actions[at].title}|{found.due_text(at)}",
+  )
+}
+
+// Its notes, once a day in January has been picked for the first action.
+pub fn picked(notes: Str, day: time.Day) -> Text {
+  date = time.Date { year: 2027, month: 1, day }
+  rewrite.rewrite(weekly(notes), 0, :due(date.day_number())) else "refused"
 }
 
 // Parts from which generated tests build notes that are mostly promises.
