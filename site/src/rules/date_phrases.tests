@@ -1,4 +1,7 @@
 import ./helpers { picked, rows }
+import ./meeting { Meeting }
+import ./minutes
+import ./rewrite
 
 // The day that the whole phrase names. January 6, 2027 is a Wednesday.
 fn day(phrase: Str, held_on: Str = "2027-01-06") -> Text {
@@ -75,4 +78,58 @@ test "the date decides, unless it's on another weekday or could be two days" {
     ("Friday 2/5", "Which date?"),
   )
   expect rows("Dana will send the budget by {phrase}.") == ["Dana|Send the budget|{due}"]
+}
+
+// A day this near is the next of its number, so "the 22nd" is enough to name it.
+type DaysAhead = Int where 0 <= it < 28
+
+// Each way to write a date, and whether it could be two days.
+fn spellings(due: calendar.Day) -> List<(Text, Bool)> {
+  (date, month) = (calendar.date_of(due), day_names.month(due))
+  is_twofold = date.day <= 12 and date.day != date.month
+  ordinal = match date.day {
+    1 | 21 | 31 => "{date.day}st"
+    2 | 22 => "{date.day}nd"
+    3 | 23 => "{date.day}rd"
+    else => "{date.day}th"
+  }
+
+  plain: List<Text> = [
+    "{month[..3]} {date.day}", "{date.day} {month}", "the {ordinal} of {month}", "{date}", ordinal,
+    "the {ordinal}", "{month} {ordinal}, {date.year}",
+  ]
+  slashed: List<Text> = ["{date.month}/{date.day}", "{date.day}/{date.month}/{date.year}"]
+  plain.map(text => (text, false)) + slashed.map(text => (text, is_twofold))
+}
+
+test "any weekday beside any date is due on that date or not at all" (
+  held: u16,
+  ahead: DaysAhead,
+  is_right: Bool,
+  style: [u8; 3],
+) {
+  due = Int(held) + ahead
+  weekday = helpers.pick(
+    ["#", "next #", "this #", "# morning", "# next week", "5pm on #"],
+    style[0],
+  ).replace("#", day_names.weekday(if is_right { due } else { due + 1 }))
+  joint =
+    helpers.pick([" #", ", #", " (#)", " - #", " [#]", " # at noon", " (# at noon)"], style[1])
+  sentence = helpers.pick(
+    [
+      "Dana will send it to Tom by #.",
+      "Dana will send it by # to Tom.",
+      "By #, Dana will send it to Tom.",
+    ],
+    style[2],
+  )
+  for (date, is_twofold) in spellings(due) {
+    notes = sentence.replace("#", weekday + joint.replace("#", date))
+    meeting = Meeting { ..helpers.weekly(notes), date: calendar.date_of(held) }
+    expected: calendar.Day? = if is_right and not is_twofold { due } else { none }
+    expect (notes, minutes.read(meeting).actions.map(it => (it.title, it.due)))
+      == (notes, [("Send it to Tom", expected)])
+    expect rewrite.rewrite(meeting, 0, :due(due + 2))
+      == sentence.replace("#", day_names.plain(due + 2, held))
+  }
 }

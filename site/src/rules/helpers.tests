@@ -79,7 +79,7 @@ const whens: [Str] = [
 
 const endings: [Str] = [". ", ".\n", ", and ", "; ", "\n- ", " and "]
 
-fn pick(choices: [Str], number: u8) -> Text { choices[Int(number) % choices.size] }
+pub fn pick(choices: [Str], number: u8) -> Text { choices[Int(number) % choices.size] }
 
 pub fn Line.clause(self) -> Text {
   "{pick(subjects, @subject)}{pick(cues, @cue)} {pick(chores, @task)}{pick(whens, @deadline)}".replace(
