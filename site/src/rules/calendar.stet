@@ -43,6 +43,13 @@ pub fn walk(from: Day, steps: [Step]) -> Day? {
   day
 }
 
+// The date that some steps reach, if it's on another weekday than they say, as in "Friday 1/21".
+pub fn misnamed_day(from: Day, steps: [Step]) -> Day? {
+  check = try steps.find_where(step => step is :must_be(_))
+  day = try walk(from, steps[..check])
+  if steps[check].taken_from(day) is none { day } else { none }
+}
+
 fn Step.taken_from(self, from: Day) -> Day? {
   date = date_of(from)
   match self {

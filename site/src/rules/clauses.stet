@@ -1,6 +1,7 @@
 // Finds the parts of a sentence that are shaped like a promise. Whether they are promises is for
 // promises.stet to decide.
 import ./cues { Cue, cue_at }
+import ./date_phrases
 import ./deadlines
 import ./people { Roster }
 import ./subjects { Subject }
@@ -137,8 +138,9 @@ fn borrowing_clause(sentence: [Word], at: Int, topic: Subject?) -> Clause? {
 // Where a clause starts that follows another. It's none if it's only a part of that one's task, as
 // in "Dana will confirm that Sam will come".
 fn later_start(sentence: [Word], floor: Int, subject: Int) -> Int? {
-  start = floor + 1 + try sentence[floor..subject].find_last_where(is_joint)
-  if start == subject { return preamble_start(sentence[..subject], floor) else start }
+  start = 1 + try last_joint(sentence[..subject], floor)
+  if preamble_start(sentence[..subject], floor) is some(preamble) { return preamble }
+  if start == subject { return start }
   first = sentence[start].key
   if first == "that"
       and start + 1 == subject
@@ -151,14 +153,32 @@ fn later_start(sentence: [Word], floor: Int, subject: Int) -> Int? {
   if continues_task and not is_deadline(sentence[start..subject]) { none } else { start }
 }
 
+fn last_joint(before: [Word], floor: Int) -> Int? {
+  for at in reverse floor..before.size {
+    if is_joint(before[at]) and not is_inside_day(before, at) { return at }
+  }
+
+  none
+}
+
+// No clause begins at the comma of "Friday, 1/22".
+fn is_inside_day(sentence: [Word], at: Int) -> Bool {
+  for start in reverse 0..at {
+    if is_joint(sentence[start]) { break }
+    if date_phrases.day_at(sentence, start) is some(day) and day.end > at { return true }
+  }
+
+  false
+}
+
 // Finds the "two days later," of "…, and two days later, I'll review it".
 fn preamble_start(before: [Word], floor: Int) -> Int? {
-  comma = before.size - 1
-  if before[comma].key != "," { return none }
-  for joint in reverse floor..comma {
+  end = if before[before.size - 1].key == "," { before.size - 1 } else { before.size }
+  for joint in reverse floor..end {
     if is_joint(before[joint])
         and before[joint].key != ","
-        and is_deadline(before[joint + 1..comma]) {
+        and is_deadline(before[joint + 1..end])
+        and not is_inside_day(before, joint) {
       return joint + 1
     }
   }

@@ -6,18 +6,27 @@ import ./day_names
 import ./vocabulary { is_small_word }
 import ./words { Word, after, after_any, key_at, past }
 
-// `steps` lead from the meeting to the day, and `end` is the place after the phrase.
-pub data DayPhrase { steps: List<Step>, end: Int }
+// `steps` lead from the meeting to the day, and `end` is the place after the phrase. One that
+// `is_unclear` could be two days, and has no steps.
+pub data DayPhrase { steps: List<Step>, end: Int, is_unclear: Bool = false }
 
 // A time of day is part of the phrase, though deadlines are whole days.
 pub fn day_at(words: [Word], at: Int) -> DayPhrase? {
-  if after_time_of_day(words, at) is some(next) {
-    return bare_day_at(words, past(words, next, ["on"])) else DayPhrase { steps: [], end: next }
+  day = if after_time_of_day(words, at) is some(next) {
+    start = past(words, next, ["on"])
+    bare_day_at(words, start)
+      else slashed_date_at(words, start)
+      else DayPhrase { steps: [], end: next }
+  } else {
+    try bare_day_at(words, at)
   }
 
-  day = try bare_day_at(words, at)
-  end = past(words, day.end, ["morning", "afternoon", "evening", "night"])
-  DayPhrase { ..day, end: after_time_of_day(words, past(words, end, ["at", "by"])) else end }
+  DayPhrase { ..day, end: past_time(words, day.end) }
+}
+
+fn past_time(words: [Word], at: Int) -> Int {
+  end = past(words, at, ["morning", "afternoon", "evening", "night"])
+  after_time_of_day(words, past(words, end, ["at", "by"])) else end
 }
 
 fn bare_day_at(words: [Word], at: Int) -> DayPhrase? {
@@ -53,11 +62,13 @@ fn weekday_phrase_at(words: [Word], at: Int) -> DayPhrase? {
   start = past(words, at, ["this coming", "this", "next week on", "next week", "next"])
   weekday = try weekday_at(words, start)
   end = start + 1
-  if date_at(words, past(words, end, [","])) is some(date) {
+  after_week = after(words, past(words, end, ["of"]), "next week")
+  if date_beside_weekday(words, past_time(words, after_week else end)) is some(date) {
+    if date.is_unclear { return date }
     return DayPhrase { steps: date.steps + [:must_be(weekday)], end: date.end }
   }
 
-  if after(words, past(words, end, ["of"]), "next week") is some(next) {
+  if after_week is some(next) {
     return DayPhrase { steps: [:in_next_week(weekday)], end: next }
   }
 
@@ -66,6 +77,49 @@ fn weekday_phrase_at(words: [Word], at: Int) -> DayPhrase? {
     "this" if start == at + 1 => DayPhrase { steps: [:on_or_after(weekday)], end }
     else => DayPhrase { steps: [:days(1), :on_or_after(weekday)], end }
   }
+}
+
+// As in "Friday 1/22", "Friday, the 22nd" or "Friday (Jan 22)".
+fn date_beside_weekday(words: [Word], at: Int) -> DayPhrase? {
+  in_brackets = key_at(words, at) is "(" | "["
+  start = if in_brackets or is_separator(key_at(words, at)) { at + 1 } else { at }
+
+  // In "by Friday, 20 in all", the number is a count.
+  number = past(words, start, ["the"])
+  may_be_day = number == at or key_at(words, number).to_int() is none
+  date = try (date_at(words, start)
+    else slashed_date_at(words, start)
+    else if may_be_day { day_of_month_at(words, number) } else { none })
+  if not in_brackets { return date }
+  close = past(words, past_time(words, date.end), ["at the latest"])
+  DayPhrase { ..date, end: try after_any(words, close, [")", "]"]) }
+}
+
+fn is_separator(key: Str) -> Bool { key is "," | ":" | "-" | "–" | "—" }
+
+// The numbers in "20 chairs", "3 of them" and "10 to 12" aren't days.
+fn day_of_month_at(words: [Word], at: Int) -> DayPhrase? {
+  number = try day_number_at(words, at)
+  next = key_at(words, at + 1)
+  is_range = next is "to" | "until" | "-" | "–" and is_figure(key_at(words, at + 2))
+  is_count = key_at(words, at).to_int() is not none and (is_range or next is "of" | "%")
+  if is_count or not may_end_date(words, at + 1) { return none }
+  DayPhrase { steps: [:next_day_of_month(number)], end: at + 1 }
+}
+
+pub fn is_figure(key: Str) -> Bool { not key.is_empty() and key[0].is_digit() }
+
+// These aren't nouns, so a date before one doesn't describe it.
+const afterthoughts = words.word_set("""
+  please latest sharp anyway ideally hopefully either regardless unless provided assuming pending
+  ahead prior ready along alongside together using including covering showing over through during
+  morning afternoon evening night
+  """)
+
+// Whether a date can stop before `at`. It can't in "3rd floor" or "next week's agenda".
+fn may_end_date(words: [Word], at: Int) -> Bool {
+  if not is_noun_at(words, at) { return key_at(words, at) != "'s" }
+  afterthoughts.has(words[at].key) or after_time_of_day(words, at) is not none
 }
 
 pub fn weekday_at(words: [Word], at: Int) -> Weekday? {
@@ -179,9 +233,19 @@ fn day_number_at(words: [Word], at: Int) -> Int? {
   if digits.size <= 2 and suffix is "" | "st" | "nd" | "rd" | "th" { digits.to_int() } else { none }
 }
 
+pub fn slashed_date_at(words: [Word], at: Int) -> DayPhrase? {
+  match readings_of_slashed(key_at(words, at)) {
+    [] => none
+    [step] => DayPhrase { steps: [step], end: past_time(words, at + 1) }
+    // "1/2 of the chairs" is a fraction.
+    _ if key_at(words, at + 1) == "of" => none
+    else => DayPhrase { steps: [], end: past_time(words, at + 1), is_unclear: true }
+  }
+}
+
 // The days that a date such as 15/1 could mean. There are two for 3/4, which depends on the
 // country.
-pub fn readings_of_slashed(key: Str) -> List<Step> {
+fn readings_of_slashed(key: Str) -> List<Step> {
   numbers = numbers_in(key, '/')
   [first, second, ..] = numbers else return []
   var readings = List<Step>()

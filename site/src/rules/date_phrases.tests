@@ -133,3 +133,30 @@ test "any weekday beside any date is due on that date or not at all" (
       == sentence.replace("#", day_names.plain(due + 2, held))
   }
 }
+
+test "a weekday keeps its date, whatever is around them" {
+  notes = each(
+    "Dana will pay by Fri. Jan. 22.",
+    "Dana will pay by Friday 22.",
+    "Dana will pay by Friday the 22nd using the card.",
+    "Dana will pay by 5pm on 1/22.",
+    "Dana will pay on 1/22 by 5pm.",
+    "By Friday 22 January, Dana and Tom will pay.",
+    "I'll call, and by Friday (Jan 22) Dana will pay.",
+    "I'll call, and by Friday, 1/22 Dana will pay.",
+    "Dana will pay by Friday - Jan 22, I'll call.",
+    "Dana will pay by Friday (Jan 22) as Tom will be checking.",
+  )
+  expect rows(notes)
+      .filter(row => row != "Alex|Call|No deadline")
+      .map(row => row.starts_with("Dana") and row.ends_with("|Fri, Jan 22"))
+    == [true]
+}
+
+test "a number after a weekday needn't be its date" {
+  rest = each("22 chairs", "3 of the chairs", "1/2 of the chairs", "the 2nd floor", "10 to 12")
+  expect rows("Dana will book by Friday {rest}.") == ["Dana|Book {rest}|Fri, Jan 8"]
+  expect rows("Dana will book by Friday (Jan 22 is too late).") == ["Dana|Book|Fri, Jan 8"]
+  expect rows("Dana will move it to Friday (Jan 22).")
+    == ["Dana|Move it to Friday (Jan 22)|No deadline"]
+}

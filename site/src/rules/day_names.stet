@@ -8,7 +8,12 @@ pub const weekdays: [Str; 7] = [
 
 // As in "Fri, Jan 15". The year is added if it isn't that of `seen_from`.
 pub fn short(day: Day, seen_from: Day) -> Text {
-  "{weekday(day)[..3]}, {month(day)[..3]} {date_of(day).day}{year_if_other(day, seen_from)}"
+  "{weekday(day)[..3]}, {short_date(day, seen_from)}"
+}
+
+// The same without its weekday.
+pub fn short_date(day: Day, seen_from: Day) -> Text {
+  "{month(day)[..3]} {date_of(day).day}{year_if_other(day, seen_from)}"
 }
 
 // As in "January 15". The year is added if it isn't that of `seen_from`.

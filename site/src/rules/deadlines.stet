@@ -1,6 +1,6 @@
 // Reads a deadline, such as "by next Friday" or "two days after the budget".
 import ./calendar { Amount, Step }
-import ./date_phrases { day_at, is_noun_at, month_at, weekday_at }
+import ./date_phrases { DayPhrase, day_at, is_noun_at, month_at, weekday_at }
 import ./vocabulary { conjunctions, determiners, prepositions }
 import ./words { Word, after, after_any, key_at, past }
 
@@ -56,7 +56,7 @@ fn only_describes(words: [Word], deadline: Deadline) -> Bool {
 pub fn deadline_at(words: [Word], at: Int) -> Deadline? {
   found = try (if after_opener(words, at) is some(next) {
     when_at(words, next)
-      else slashed_date_at(words, next)
+      else date_phrases.slashed_date_at(words, next).map(due_on)
       else month_alone_at(words, at)
       else loose_link_at(words, at)
   } else {
@@ -83,24 +83,20 @@ fn when_at(words: [Word], at: Int) -> Deadline? {
     else fixed_day_at(words, at)
 }
 
-fn fixed_day_at(words: [Word], at: Int) -> Deadline? {
-  day = try day_at(words, at)
-  Deadline { anchor: :meeting, steps: day.steps, end: day.end }
+fn fixed_day_at(words: [Word], at: Int) -> Deadline? { day_at(words, at).map(due_on) }
+
+fn due_on(day: DayPhrase) -> Deadline {
+  Deadline {
+    anchor: if day.is_unclear { :unclear } else { :meeting },
+    steps: day.steps,
+    end: day.end,
+  }
 }
 
 // As in "by March" or "in March". But "signed by Jan" is more likely to be a person.
 fn month_alone_at(words: [Word], at: Int) -> Deadline? {
   if key_at(words, at) is not "by" | "in" or key_at(words, at + 1) == "jan" { return none }
-  day = date_phrases.whole_month(words, at + 1, try month_at(words, at + 1))
-  Deadline { anchor: :meeting, steps: day.steps, end: day.end }
-}
-
-fn slashed_date_at(words: [Word], at: Int) -> Deadline? {
-  match date_phrases.readings_of_slashed(key_at(words, at)) {
-    [] => none
-    [step] => Deadline { anchor: :meeting, steps: [step], end: at + 1 }
-    else => Deadline { anchor: :unclear, steps: [], end: at + 1 }
-  }
+  due_on(date_phrases.whole_month(words, at + 1, try month_at(words, at + 1)))
 }
 
 // As in "the next day", "the following Monday" or "the Monday after the launch".

@@ -125,6 +125,8 @@ fn Minutes.why_undated(self, at: Size) -> Text {
     :action(_) if schedule.waits_for(@actions.map(action => action.plan), at, at) =>
       "Waits in a circle"
     :action(other) if @actions[other].due is none => "Waits for #{other + 1}"
+    :meeting if calendar.misnamed_day(@day, @actions[at].plan.steps) is some(day) =>
+      "{day_names.short_date(day, @day)} is a {day_names.weekday(day)}"
     else => "No such date"
   }
 }

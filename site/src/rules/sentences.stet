@@ -1,4 +1,5 @@
 // Groups words into sentences. A line's end is always a sentence's end.
+import ./date_phrases { is_figure, month_at, weekday_at }
 import ./words { Word, key_at, word_set }
 
 pub const titles = word_set("dr mr mrs ms mx prof")
@@ -87,9 +88,19 @@ fn is_abbreviation(all: [Word], at: Int) -> Bool {
   next = all.get(at + 2) else return false
   if next.key is "\n" | "." { return false }
   if titles.has(word.key) or never_last.has(word.key) { return true }
-  if sometimes_last.has(word.key) { return not next.is_capitalized or next.key.ends_with("day") }
+  if sometimes_last.has(word.key) {
+    return not next.is_capitalized or next.key.ends_with("day") or leads_to_date(all, at)
+  }
+
   word.is_capitalized
     and word.key.size == 1
     and word.key != "i"
     and not lettered_things.has(key_at(all, at - 1))
+}
+
+// As the "Fri." does in "Fri. Jan. 22".
+fn leads_to_date(all: [Word], at: Int) -> Bool {
+  weekday_at(all, at) is not none
+    and month_at(all, at + 2) is not none
+    and is_figure(key_at(all, words.past(all, at + 3, ["."])))
 }

@@ -120,4 +120,10 @@ fn is_unknown_name(words: [Word], at: Int, roster: Roster) -> Bool {
     and not (is_small_word(word.key) or is_negation(word) or hedges.has(word.key))
     and not roster.people.any(person => person.keys.first() == word.key)
     and date_phrases.day_at(words, at) is none
+    and not is_month_of_date(words, at)
+}
+
+// March isn't one of the owners in "By 5 March, Dana and Sam will call".
+fn is_month_of_date(words: [Word], at: Int) -> Bool {
+  date_phrases.is_figure(key_at(words, at - 1)) and date_phrases.month_at(words, at) is not none
 }
