@@ -1,3 +1,5 @@
+import ./helpers { picked, rows }
+
 // The deadline's own words, what it counts from, and its steps.
 fn found_in(task: Str) -> (Text, Text, List<Step>)? {
   all = words.split(task)
@@ -69,4 +71,11 @@ test "a day that only describes something isn't a deadline" {
 test "3/4 could be in March or in April" {
   expect means("by 3/4", "unclear", [])
   expect means("by 13/4", "meeting", [:next_date(4, 13)])
+}
+
+test "a wording that's only partly known gets no date, and is replaced whole" {
+  phrase = each("by the 15th of next month", "by the first Monday in March", "a week on Friday")
+  notes = "Dana will send the budget {phrase}."
+  expect rows(notes) == ["Dana|Send the budget|Which date?"]
+  expect picked(notes, 27) == "Dana will send the budget by January 27."
 }
