@@ -24,7 +24,7 @@ pub fn day_at(words: [Word], at: Int) -> DayPhrase? {
   DayPhrase { ..day, end: past_time(words, day.end) }
 }
 
-fn past_time(words: [Word], at: Int) -> Int {
+pub fn past_time(words: [Word], at: Int) -> Int {
   end = past(words, at, ["morning", "afternoon", "evening", "night"])
   after_time_of_day(words, past(words, end, ["at", "by"])) else end
 }
@@ -44,7 +44,17 @@ fn nearby_day_at(words: [Word], at: Int) -> DayPhrase? {
   DayPhrase { steps: [], end }
 }
 
-fn after_time_of_day(words: [Word], at: Int) -> Int? {
+const time_zones =
+  words.word_set("et est edt ct cst cdt mt mst mdt pt pst pdt gmt utc bst cet cest")
+
+// As in "5pm", "5pm EST" or "noon London time".
+pub fn after_time_of_day(words: [Word], at: Int) -> Int? {
+  end = try after_hour(words, at)
+  if time_zones.has(key_at(words, end)) { return end + 1 }
+  if key_at(words, end + 1) == "time" and words[end].is_capitalized { end + 2 } else { end }
+}
+
+fn after_hour(words: [Word], at: Int) -> Int? {
   key = key_at(words, at)
   suffix = key.trim_start_chars(ascii_set("0123456789:."))
   if suffix.size < key.size {
@@ -103,7 +113,10 @@ fn day_of_month_at(words: [Word], at: Int) -> DayPhrase? {
   next = key_at(words, at + 1)
   is_range = next is "to" | "until" | "-" | "–" and is_figure(key_at(words, at + 2))
   is_count = key_at(words, at).to_int() is not none and (is_range or next is "of" | "%")
-  if is_count or not may_end_date(words, at + 1) { return none }
+
+  // "The 2nd draft" is common, but few things other than days and floors are ranked past the 4th.
+  is_high_ordinal = key_at(words, at).to_int() is none and number > 4 and next != "floor"
+  if is_count or not (is_high_ordinal or may_end_date(words, at + 1)) { return none }
   DayPhrase { steps: [:next_day_of_month(number)], end: at + 1 }
 }
 
@@ -111,15 +124,17 @@ pub fn is_figure(key: Str) -> Bool { not key.is_empty() and key[0].is_digit() }
 
 // These aren't nouns, so a date before one doesn't describe it.
 const afterthoughts = words.word_set("""
-  please latest sharp anyway ideally hopefully either regardless unless provided assuming pending
+  please latest sharp anyway either regardless unless provided assuming pending
   ahead prior ready along alongside together using including covering showing over through during
-  morning afternoon evening night
+  morning afternoon evening night next regarding concerning following given subject
   """)
 
 // Whether a date can stop before `at`. It can't in "3rd floor" or "next week's agenda".
-fn may_end_date(words: [Word], at: Int) -> Bool {
+pub fn may_end_date(words: [Word], at: Int) -> Bool {
   if not is_noun_at(words, at) { return key_at(words, at) != "'s" }
-  afterthoughts.has(words[at].key) or after_time_of_day(words, at) is not none
+  afterthoughts.has(words[at].key)
+    or words[at].key.ends_with("ly")
+    or after_time_of_day(words, at) is not none
 }
 
 pub fn weekday_at(words: [Word], at: Int) -> Weekday? {
@@ -128,8 +143,10 @@ pub fn weekday_at(words: [Word], at: Int) -> Weekday? {
   Weekday.of(try number_among(day_names.weekdays, key))
 }
 
-pub fn month_at(words: [Word], at: Int) -> time.Month? {
-  time.Month.of(try number_among(time.month_names, key_at(words, at)))
+pub fn month_at(words: [Word], at: Int) -> time.Month? { month_named(key_at(words, at)) }
+
+pub fn month_named(key: Str) -> time.Month? {
+  time.Month.of(try number_among(time.month_names, key))
 }
 
 // Counts from 1, and takes three letters or more for the whole name.

@@ -1,11 +1,13 @@
 // Reads a deadline, such as "by next Friday" or "two days after the budget".
 import ./calendar { Amount, Step }
 import ./date_phrases { DayPhrase, day_at, is_noun_at, month_at, weekday_at }
+import ./long_dates
 import ./vocabulary { conjunctions, determiners, prepositions }
 import ./words { Word, after, after_any, key_at, past }
 
-// What a deadline counts from.
-pub type Anchor = meeting | previous_action | named_action(List<Word>) | unclear
+// What a deadline counts from. One that's `unclear` could be two days, and one that's `unread` has
+// a wording that's only known in part.
+pub type Anchor = meeting | previous_action | named_action(List<Word>) | unclear | unread
 
 // The deadline's words run from `start` up to `end`.
 pub data Deadline { anchor: Anchor, steps: List<Step>, start: Int = 0, end: Int }
@@ -14,6 +16,9 @@ pub data Deadline { anchor: Anchor, steps: List<Step>, start: Int = 0, end: Int 
 // Monday by Friday" that's Friday.
 fn Deadline.firmness(self, words: [Word]) -> Int {
   if @anchor is :named_action(_) and @steps.is_empty() { return 0 }
+
+  // "The sales in the first week of March" may be what the task is about.
+  if @anchor is :unread and words[@start].key is "in" | "during" { return 0 }
   if after_any(words, @start, firm_openers) is none { 1 } else { 2 }
 }
 
@@ -45,27 +50,22 @@ pub fn find(words: [Word], from: Int) -> Deadline? {
 fn only_describes(words: [Word], deadline: Deadline) -> Bool {
   before = key_at(words, deadline.start - 1)
   if before == "not" { return true }
-  day = day_at(words, past(words, deadline.start, ["on"])) else return false
+  day = day_at(words, past(words, deadline.start, ["on"]))
+    else return deadline.anchor is :unread and is_object(words, deadline.start)
   if key_at(words, day.end) == "'s" { return true }
   if words[deadline.start].key == "on" { return false }
-  before is "after" | "starting" | "last" | "every" | "each"
-    or prepositions.has(before)
-    or (determiners.has(before) and is_noun_at(words, deadline.end))
+  is_object(words, deadline.start) or (determiners.has(before) and is_noun_at(words, deadline.end))
+}
+
+// Whether the day at `at` belongs to the word before it, as in "to Monday" or "every Friday".
+fn is_object(words: [Word], at: Int) -> Bool {
+  before = key_at(words, at - 1)
+  (before is "after" | "starting" | "last" | "every" | "each" or prepositions.has(before))
+    and after_opener(words, at) is none
 }
 
 pub fn deadline_at(words: [Word], at: Int) -> Deadline? {
-  found = try (if after_opener(words, at) is some(next) {
-    when_at(words, next)
-      else date_phrases.slashed_date_at(words, next).map(due_on)
-      else month_alone_at(words, at)
-      else loose_link_at(words, at)
-  } else {
-    when_at(words, at) else month_alone_at(words, at) else loose_link_at(words, at)
-  })
-
-  if key_at(words, found.end) == "or" and day_at(words, found.end + 1) is some(other) {
-    return Deadline { anchor: :unclear, steps: [], start: at, end: other.end }
-  }
+  found = try (whole_date_at(words, at) else loose_link_at(words, at))
 
   // "Before Friday's standup" is all one deadline.
   names_event = key_at(words, found.end) == "'s" and is_noun_at(words, found.end + 1)
@@ -76,7 +76,49 @@ pub fn deadline_at(words: [Word], at: Int) -> Deadline? {
   }
 }
 
-fn when_at(words: [Word], at: Int) -> Deadline? {
+// A date only gets steps if all of its wording was read.
+fn whole_date_at(words: [Word], at: Int) -> Deadline? {
+  first = try first_part_at(words, at)
+  end = long_dates.past_rest(words, at, first.end, is_object(words, at))
+  if end == first.end {
+    return Deadline { ..first, end: past_due_time(words, at, end) }
+  }
+
+  Deadline {
+    anchor: if key_at(words, first.end) == "or" { :unclear } else { :unread },
+    steps: [],
+    end,
+  }
+}
+
+fn first_part_at(words: [Word], at: Int) -> Deadline? {
+  opened = after_opener(words, at)
+  known = if opened is some(next) {
+    when_at(words, next)
+      else date_phrases.slashed_date_at(words, next).map(due_on)
+      else month_alone_at(words, at)
+  } else {
+    when_at(words, at) else month_alone_at(words, at)
+  }
+
+  start = opened else past(words, at, ["in", "during"])
+  end = long_dates.after_lead_in(words, start, if start > at { key_at(words, at) } else { "" })
+    else return known
+  if known is some(read) and read.end >= end { return read }
+  Deadline { anchor: :unread, steps: [], end: date_phrases.past_time(words, end) }
+}
+
+// Left to itself, the "before noon" of "on Friday before noon" would mean the meeting's own day.
+fn past_due_time(words: [Word], start: Int, at: Int) -> Int {
+  hour = after_any(words, past(words, at, [","]), firm_openers) else return at
+  end = date_phrases.after_time_of_day(words, hour) else return at
+  is_separate = day_at(words, hour)?.end != end
+    or is_object(words, start)
+    or long_dates.follows_topic(words[..start])
+  if is_separate { at } else { end }
+}
+
+pub fn when_at(words: [Word], at: Int) -> Deadline? {
   sequel_at(words, at)
     else within_at(words, at)
     else offset_at(words, at)
@@ -144,18 +186,32 @@ fn within_at(words: [Word], at: Int) -> Deadline? {
 }
 
 // As in "two days later", "a week from Friday" or "the day before the launch".
-fn offset_at(words: [Word], at: Int) -> Deadline? {
+pub fn offset_at(words: [Word], at: Int) -> Deadline? {
   length = try length_at(words, at)
   next = length.end + 1
+  is_in_weeks = length.forward is :days(count) and count % 7 == 0
   previous = Deadline { anchor: :previous_action, steps: [], end: next }
   match key_at(words, length.end) {
     "later" | "afterward" | "afterwards" => previous.moved_by(length.forward)
     "earlier" | "beforehand" => previous.moved_by(length.backward)
+    "from"
+      if is_in_weeks
+        and day_at(words, next) is some(day)
+        and has_date_aside(words[next..day.end]) => Deadline {
+          anchor: :unclear,
+          steps: [],
+          end: day.end,
+        }
     "after" | "from" => anchor_at(words, next).moved_by(length.forward)
     "before" => anchor_at(words, next).moved_by(length.backward)
     "ahead" | "prior" => anchor_at(words, past(words, next, ["of", "to"])).moved_by(length.backward)
     else => none
   }
+}
+
+// The date in "a week from Friday (Jan 15)" could be that Friday's, or the deadline's.
+fn has_date_aside(day: [Word]) -> Bool {
+  day.find_where(word => word.is_mark) is some(mark) and weekday_at(day, mark - 1) is not none
 }
 
 fn Deadline.moved_by(self, step: Step) -> Deadline { Deadline { ..self, steps: @steps + [step] } }
@@ -181,7 +237,7 @@ fn loose_link_at(words: [Word], at: Int) -> Deadline? {
 }
 
 // Reads what comes after "after": a day, the meeting, "that", or some words about another task.
-fn anchor_at(words: [Word], at: Int) -> Deadline {
+pub fn anchor_at(words: [Word], at: Int) -> Deadline {
   if fixed_day_at(words, at) is some(day) { return day }
   if after_any(words, at, ["now", "the meeting", "this meeting"]) is some(end)
       and not is_noun_at(words, end)
@@ -209,9 +265,9 @@ fn ends_reference(words: [Word], at: Int) -> Bool {
 }
 
 // A length of time, as the step that adds it and the step that takes it away.
-data Length { forward: Step, backward: Step, end: Int }
+pub data Length { forward: Step, backward: Step, end: Int }
 
-fn length_at(words: [Word], at: Int) -> Length? {
+pub fn length_at(words: [Word], at: Int) -> Length? {
   if after_any(words, at, ["a couple of", "a couple"]) is some(unit) {
     return units_at(words, unit, 2)
   }
@@ -245,7 +301,7 @@ pub const number_words: [Str] = [
   "twelve", "thirteen", "fourteen", "fifteen",
 ]
 
-fn count_of(key: Str) -> Amount? {
+pub fn count_of(key: Str) -> Amount? {
   match key {
     "a" | "the" => 1
     "twenty" => 20

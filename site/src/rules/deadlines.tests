@@ -9,6 +9,7 @@ fn found_in(task: Str) -> (Text, Text, List<Step>)? {
     :previous_action => "previous"
     :named_action(reference) => words.span_of(reference).text_in(task)
     :unclear => "unclear"
+    :unread => "unread"
   }
 
   (words.span_of(all[deadline.start..deadline.end]).text_in(task), anchor, deadline.steps)
@@ -154,4 +155,42 @@ test "a long wording is due on its own day or asks for one, wherever it's writte
 
     expect picked(notes, 27) == sentence.replace("#", "January 27")
   }
+}
+
+test "calendar words beside a deadline needn't be part of it" {
+  (task, deadline) = each(
+    ("send it by Friday for next week's meeting", "by Friday"),
+    ("send it by Friday, March figures included", "by Friday"),
+    ("send it by Friday, two days before the launch", "by Friday"),
+    ("send it by Friday (for the March 3 meeting)", "by Friday"),
+    ("send the plan for next month on Friday", "on Friday"),
+    ("send the agenda for March 3 next month", "next month"),
+    ("send the second next week", "next week"),
+    ("report on the first week of March by Friday", "by Friday"),
+    ("review the sales in the first week of December tomorrow", "tomorrow"),
+    ("pack for the trip next week by Friday", "by Friday"),
+    ("book the hall for the party on March 3, by EOD", "by EOD"),
+    ("book the party on March 3 (by Friday)", "by Friday"),
+    ("rent the van for two weeks on Monday", "on Monday"),
+    ("check it once a week on Friday", "on Friday"),
+    ("call on Friday first", "on Friday"),
+    ("call on Friday (2nd floor)", "on Friday"),
+    ("call on Friday 10.30", "on Friday"),
+  )
+  expect found_in(task).map(found => (found.0, found.1)) == some((Text(deadline), Text("meeting")))
+}
+
+test "no part of a wording that only describes something is a deadline" {
+  expect found_in(
+    each(
+      "move it to the first Monday in March",
+      "move it to Jan 22 (Friday)",
+      "book it for March 3 next year",
+    )
+  ) is none
+}
+
+test "a time after a day belongs to that day" {
+  expect rows("Dana will call on Friday{each(" before noon", ", by 5pm")}.")
+    == ["Dana|Call|Fri, Jan 8"]
 }

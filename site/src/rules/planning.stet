@@ -18,6 +18,7 @@ pub fn plans_for(found: [Action], left_out: [Span], notes: Str, roster: Roster) 
     base: Base = match deadline.anchor {
       :meeting => :meeting
       :unclear => :unknown(:unclear_date)
+      :unread => :unknown(:unread_date)
       :named_action(reference) if not links.is_vague(reference) =>
         only_one(links.best_matches(reference, labels, at, all_names))
       :named_action(_) | :previous_action => action_before(found, at, left_out, notes)
