@@ -69,10 +69,11 @@ fn after_hour(words: [Word], at: Int) -> Int? {
 }
 
 fn weekday_phrase_at(words: [Word], at: Int) -> DayPhrase? {
-  start = past(words, at, ["this coming", "this", "next week on", "next week", "next"])
+  start = past(words, at, ["this coming", "this", "next week on", "next week", "next", "the"])
   weekday = try weekday_at(words, start)
   end = start + 1
   after_week = after(words, past(words, end, ["of"]), "next week")
+  if key_at(words, at) == "the" and after_week is none { return none }
   if date_beside_weekday(words, past_time(words, after_week else end)) is some(date) {
     if date.is_unclear { return date }
     return DayPhrase { steps: date.steps + [:must_be(weekday)], end: date.end }

@@ -1,5 +1,5 @@
 // Reads a deadline, such as "by next Friday" or "two days after the budget".
-import ./calendar { Amount, Step }
+import ./calendar { Amount, Day, Step }
 import ./date_phrases { DayPhrase, day_at, is_noun_at, month_at, weekday_at }
 import ./long_dates
 import ./vocabulary { conjunctions, determiners, prepositions }
@@ -10,7 +10,20 @@ import ./words { Word, after, after_any, key_at, past }
 pub type Anchor = meeting | previous_action | named_action(List<Word>) | unclear | unread
 
 // The deadline's words run from `start` up to `end`.
-pub data Deadline { anchor: Anchor, steps: List<Step>, start: Int = 0, end: Int }
+pub data Deadline {
+  anchor: Anchor,
+  steps: List<Step>,
+  cross_check: CrossCheck = CrossCheck {},
+  start: Int = 0,
+  end: Int,
+}
+
+// Two ways from the meeting that have to reach the same day, as in "tomorrow (Jan 7)".
+pub data CrossCheck { first: List<Step> = [], second: List<Step> = [] }
+
+pub fn CrossCheck.holds(self, meeting_day: Day) -> Bool {
+  calendar.walk(meeting_day, @first) == calendar.walk(meeting_day, @second)
+}
 
 // Where a task mentions several days, the firmest wording is its deadline. So in "book the room on
 // Monday by Friday" that's Friday.
@@ -84,11 +97,34 @@ fn whole_date_at(words: [Word], at: Int) -> Deadline? {
     return Deadline { ..first, end: past_due_time(words, at, end) }
   }
 
-  Deadline {
-    anchor: if key_at(words, first.end) == "or" { :unclear } else { :unread },
-    steps: [],
-    end,
+  anchor: Anchor = if key_at(words, first.end) == "or" { :unclear } else { :unread }
+  restated(first, words[..end]) else Deadline { anchor, steps: [], end }
+}
+
+// Reads the rest of the words if they only name the day again, or its weekday, or "this week".
+fn restated(first: Deadline, words: [Word]) -> Deadline? {
+  rest = words[past(words, first.end, ["(", "[", ",", "-", "–", "—"])..].filter(
+    word => word.key is not ")" | "]"
+  )
+  at = past(rest, 0, ["on", "of"])
+  second = try (day_at(rest, at) else date_phrases.slashed_date_at(rest, at))
+  if first.anchor is not :meeting or second.is_unclear or second.end < rest.size { return none }
+
+  var whole = Deadline { ..first, end: words.size }
+  if weekday_at(rest, at) is some(weekday) and second.steps == [:days(1), :on_or_after(weekday)] {
+    checked = whole.moved_by(:must_be(weekday))
+    if first.steps is [:next_date(_, _) | :exactly(_, _, _) | :next_day_of_month(_)] {
+      return checked
+    }
+
+    whole.cross_check = CrossCheck { first: first.steps, second: checked.steps }
+  } else if rest[at].key == "this" and weekday_at(rest, at + 1) is none {
+    whole.cross_check = CrossCheck { first: first.steps + second.steps, second: second.steps }
+  } else {
+    whole.cross_check = CrossCheck { first: first.steps, second: second.steps }
   }
+
+  whole
 }
 
 fn first_part_at(words: [Word], at: Int) -> Deadline? {
@@ -104,7 +140,7 @@ fn first_part_at(words: [Word], at: Int) -> Deadline? {
   start = opened else past(words, at, ["in", "during"])
   end = long_dates.after_lead_in(words, start, if start > at { key_at(words, at) } else { "" })
     else return known
-  if known is some(read) and read.end >= end { return read }
+  if known is some(read) and long_dates.past_rest(words, at, read.end, true) >= end { return read }
   Deadline { anchor: :unread, steps: [], end: date_phrases.past_time(words, end) }
 }
 

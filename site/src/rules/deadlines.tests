@@ -129,7 +129,7 @@ fn long_wordings() -> List<(Text, Text?)> {
   }
 
   for phrase in [
-    "tomorrow, January 8", "Jan 21 (Friday)", "Friday 22nd (Jan 29)", "March 3 or 4", "March 3-5",
+    "tomorrow, January 8", "Friday 22nd (Jan 29)", "March 3 or 4", "March 3-5",
     "Monday/Tuesday", "Monday, Tuesday or Wednesday", "mid next week", "two or three days from now",
   ] {
     all.push((phrase, none))
@@ -193,4 +193,24 @@ test "no part of a wording that only describes something is a deadline" {
 test "a time after a day belongs to that day" {
   expect rows("Dana will call on Friday{each(" before noon", ", by 5pm")}.")
     == ["Dana|Call|Fri, Jan 8"]
+}
+
+test "a day that's named twice is due if the two agree" {
+  (phrase, due) = each(
+    ("tomorrow (Jan 7)", "Thu, Jan 7"),
+    ("tomorrow (Jan 8)", "Which date?"),
+    ("tomorrow, Thursday", "Thu, Jan 7"),
+    ("in two weeks, on 1/20", "Wed, Jan 20"),
+    ("in two weeks on Friday", "Which date?"),
+    ("by 1/22 (Fri)", "Fri, Jan 22"),
+    ("by Jan 21 (Friday)", "Jan 21 is a Thursday"),
+    ("by the end of the week (Friday)", "Fri, Jan 8"),
+    ("by Thursday this week", "Thu, Jan 7"),
+    ("by the Friday of next week", "Fri, Jan 15"),
+    ("by Monday this week", "Which date?"),
+    ("by the 15th of this month", "Fri, Jan 15"),
+    ("by the 5th of this month", "Which date?"),
+  )
+  expect rows("Dana will pay {phrase}.") == ["Dana|Pay|{due}"]
+  expect picked("Dana will pay {phrase}.", 27) == "Dana will pay by January 27."
 }

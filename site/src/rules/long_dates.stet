@@ -222,7 +222,8 @@ fn after_period(words: [Word], at: Int) -> Int? {
 }
 
 fn after_month(words: [Word], at: Int) -> Int? {
-  unless_possessive(words, date_phrases.whole_month(words, at, try month_at(words, at)).end)
+  month = try month_at(words, at)
+  unless_possessive(words, (date_phrases.day_at(words, at) else date_phrases.whole_month(words, at, month)).end)
 }
 
 // Whether a month and its day come just before `at`, in either order.

@@ -40,8 +40,8 @@ pub fn read(held: Meeting) -> Minutes {
   roster = Roster(held.attendees, held.minute_taker)
   (proposed, left_out) = find_actions(held.notes, roster)
   found = with_own_words(proposed, held.notes)
-  plans = planning.plans_for(found, left_out.map(it => it.span), held.notes, roster)
   day = held.date.day_number()
+  plans = planning.plans_for(found, left_out.map(it => it.span), held.notes, roster, day)
   days = schedule.due_days(day, plans)
   dated = List.filled_by(found.size, at => Action { ..found[at], plan: plans[at], due: days[at] })
   Minutes { notes: held.notes, day, roster, actions: dated, left_out }

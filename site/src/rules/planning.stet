@@ -1,5 +1,6 @@
 // Decides what each action's deadline counts from.
 import ./actions { Action }
+import ./calendar { Day }
 import ./date_phrases
 import ./links { Label }
 import ./people { Roster }
@@ -8,7 +9,7 @@ import ./spans { Span }
 import ./words
 
 // `left_out` are the clauses that looked like promises and weren't.
-pub fn plans_for(found: [Action], left_out: [Span], notes: Str, roster: Roster) -> List<Plan> {
+pub fn plans_for(found: [Action], left_out: [Span], notes: Str, roster: Roster, day: Day) -> List<Plan> {
   claim result.size == found.size
 
   labels = found.map(action => label_of(action, notes, roster))
@@ -16,8 +17,8 @@ pub fn plans_for(found: [Action], left_out: [Span], notes: Str, roster: Roster) 
   List.filled_by(found.size, at => {
     deadline = found[at].task.deadline else return Plan {}
     base: Base = match deadline.anchor {
-      :meeting => :meeting
-      :unclear => :unknown(:unclear_date)
+      :meeting if deadline.cross_check.holds(day) => :meeting
+      :meeting | :unclear => :unknown(:unclear_date)
       :unread => :unknown(:unread_date)
       :named_action(reference) if not links.is_vague(reference) =>
         only_one(links.best_matches(reference, labels, at, all_names))
