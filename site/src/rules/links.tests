@@ -1,3 +1,5 @@
+import ./helpers { rows }
+
 fn matches(reference: Str) -> List<Size> {
   labels = [
     ("dana", "send the budget"), ("sam", "review the budget"), ("sam", "ship the copies"),
@@ -32,3 +34,18 @@ test "a shared verb isn't enough, and a task never finds itself" {
 }
 
 expect is_vague(words.split("it's done"))
+
+test "the agenda for a meeting isn't that meeting" {
+  notes = """
+    Priya will draft the agenda for the board meeting by next Wednesday.
+    I'll circulate the minutes a week after the board meeting.
+    Tom will print the packs two days after the agenda.
+    """
+  expect rows(notes) == [
+    "Priya|Draft the agenda for the board meeting|Wed, Jan 13",
+    "Alex|Circulate the minutes|After what?",
+    "Tom|Print the packs|Fri, Jan 15",
+  ]
+  expect rows("{notes} Dana will chair the board meeting on February 10.")[1]
+    == "Alex|Circulate the minutes|Wed, Feb 17"
+}
