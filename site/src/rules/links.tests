@@ -49,3 +49,24 @@ test "the agenda for a meeting isn't that meeting" {
   expect rows("{notes} Dana will chair the board meeting on February 10.")[1]
     == "Alex|Circulate the minutes|Wed, Feb 17"
 }
+
+test "a task is named by what it does, and never by what it's for or about" {
+  (verb, thing) = each(
+    ("draft", "the agenda"),
+    ("prepare", "the board pack"),
+    ("meet", "the caterer"),
+    ("book", "the meeting room"),
+  )
+  topic = each("the board meeting", "the launch", "Tom's visit", "the annual audit")
+  joint = each("for", "about", "today for")
+  promise = "Priya will {verb} {thing} {joint} {topic} by Friday."
+  for reference in [thing, "{thing} for {topic}", "Priya {verb}s {thing}", "Priya is done"] {
+    expect rows("{promise} I'll pay a day after {reference}.")[1] == "Alex|Pay|Sat, Jan 9"
+  }
+
+  for reference in [topic, "{topic} is over", "Priya hosts {topic}"] {
+    notes = "{promise} I'll pay a day after {reference}."
+    expect rows(notes)[1] == "Alex|Pay|After what?"
+    expect rows("{notes} Dana will host {topic} on March 3.")[1] == "Alex|Pay|Thu, Mar 4"
+  }
+}
