@@ -1,9 +1,29 @@
 // Finds the action that a deadline names, as "two days after Dana sends the budget" does.
-import ./vocabulary { determiners, is_small_word, work_verbs }
+import ./clauses { is_joint }
+import ./vocabulary { determiners, is_small_word, leads_to_topic, pronouns, work_verbs }
 import ./words { Word, word_set }
 
-// What an action can be recognized by: the stems of its task's words, and its owners' names.
-pub data Label { stems: List<Text>, names: List<Text> }
+// What an action can be recognized by: the stems of its task's words, and its owners' names. The
+// stems of what the task is "for" or "about" are kept apart, as its `topic`.
+pub data Label { stems: List<Text> = [], topic: List<Text> = [], names: List<Text> }
+
+pub fn Label.new(task: [Word], names: List<Text>) -> Label {
+  var label = Label { names }, is_in_topic = false
+  for at, word in task {
+    is_in_topic = leads_to_topic(word) or (is_in_topic and not adds_work(task[at..]))
+    if is_in_topic { label.topic.push(stem(word.key)) } else { label.stems.push(stem(word.key)) }
+  }
+
+  label
+}
+
+// As in "…and book the hall".
+fn adds_work(rest: [Word]) -> Bool {
+  [joint, verb, next, ..] = rest else return false
+  is_joint(joint)
+    and work_verbs.has(verb.key)
+    and (next.is_capitalized or determiners.has(next.key) or pronouns.has(next.key))
+}
 
 // These say that a task is over, and nothing about which task.
 const endings = word_set("""
@@ -39,10 +59,15 @@ pub fn best_matches(
   best
 }
 
-data Clues { things: List<Text> = [], verbs: List<Text> = [], names: List<Text> = [] }
+data Clues {
+  things: List<Text> = [],
+  verbs: List<Text> = [],
+  names: List<Text> = [],
+  gives_topic: Bool,
+}
 
 fn clues_in(reference: [Word], all_names: [Text]) -> Clues {
-  var clues = Clues {}
+  var clues = Clues { gives_topic: reference.any(leads_to_topic) }
   for at, word in reference {
     if not is_telling(word) { continue }
     if all_names.has(word.key) {
@@ -68,9 +93,24 @@ fn is_noun(reference: [Word], at: Int) -> Bool {
 // A task has to mention every thing that's named. Verbs and names then only break ties, since
 // people vary them, but where no thing is named they all have to fit.
 fn Clues.score(self, label: Label) -> Int {
-  if not @things.all(thing => label.stems.has(thing)) { return 0 }
-  others = @verbs.count(verb => label.stems.has(verb)) + @names.count(name => label.names.has(name))
+  if not @things.all(thing => label.mentions(thing)) or @fit_only_topic(label) { return 0 }
+  others = @verbs.count(verb => label.mentions(verb)) + @names.count(name => label.names.has(name))
   if @things.is_empty() and others < @verbs.size + @names.size { 0 } else { @things.size + others }
+}
+
+fn Label.mentions(self, clue: Text) -> Bool { @stems.has(clue) or @topic.has(clue) }
+
+// "Send the agenda for the board meeting" isn't the board meeting.
+fn Clues.fit_only_topic(self, label: Label) -> Bool {
+  // A verb is enough for "after Dana asks about the hall", or if the task is just "pay for the
+  // hall".
+  verbs_count = @things.is_empty() or @gives_topic or label.stems.size == 1
+  if verbs_count and @verbs.any(verb => label.stems.has(verb) and not label.topic.has(verb)) {
+    return false
+  }
+
+  named = if @things.is_empty() { @verbs[..] } else { @things[..] }
+  named.all(clue => label.topic.has(clue)) and not named.all(clue => label.stems.has(clue))
 }
 
 // Makes "sends", "sending" and "sent" the same. A stem needn't be a real word.

@@ -4,10 +4,7 @@ fn matches(reference: Str) -> List<Size> {
   labels = [
     ("dana", "send the budget"), ("sam", "review the budget"), ("sam", "ship the copies"),
     ("sam", "print the slides"),
-  ].map(((name, task)) => Label {
-    stems: words.split(task).map(word => stem(word.key)),
-    names: [name],
-  })
+  ].map(((name, task)) => Label(words.split(task), [name]))
 
   best_matches(words.split(reference), labels, 3, ["dana", "sam"])
 }
@@ -69,4 +66,20 @@ test "a task is named by what it does, and never by what it's for or about" {
     expect rows(notes)[1] == "Alex|Pay|After what?"
     expect rows("{notes} Dana will host {topic} on March 3.")[1] == "Alex|Pay|Thu, Mar 4"
   }
+}
+
+test "a task with a topic is still found by its own work" {
+  (task, reference) = each(
+    ("pay for the hall", "the hall is paid"),
+    ("ask Tom about the hall", "Priya asks about the hall"),
+    ("draft the agenda for the board and book the hall", "the hall is booked"),
+    ("draft the agenda for the board meeting", "the board meeting agenda"),
+  )
+  expect rows("Priya will {task} by Friday. I'll call a day after {reference}.")[1]
+    == "Alex|Call|Sat, Jan 9"
+}
+
+test "a shared verb doesn't make a topic the task" {
+  notes = "Priya will send a reminder about the budget today. I'll pay once the budget is sent."
+  expect rows(notes)[1] == "Alex|Pay|After what?"
 }

@@ -168,7 +168,7 @@ fn after_addition(words: [Word], at: Int) -> Int? {
 
 // In "pack for the trip next week by Friday", next week is when the trip is.
 pub fn follows_topic(before: [Word]) -> Bool {
-  before.last_where(word => word.is_mark or word.key is "for" | "about")?.is_mark == false
+  before.last_where(word => word.is_mark or vocabulary.leads_to_topic(word))?.is_mark == false
 }
 
 fn past_separator(words: [Word], at: Int) -> Int {

@@ -56,11 +56,10 @@ fn names_a_day(text: Str) -> Bool {
 }
 
 fn label_of(action: Action, notes: Str, roster: Roster) -> Label {
-  Label {
-    stems: words.split(action.title).map(word => links.stem(word.key)),
-    names: action.owners.flat_map(owner => match owner.who {
-      :attendee(seat) => roster.people[seat].keys
-      else => people.keys_of(owner.span.text_in(notes))
-    }),
-  }
+  names = action.owners.flat_map(owner => match owner.who {
+    :attendee(seat) => roster.people[seat].keys
+    else => people.keys_of(owner.span.text_in(notes))
+  })
+
+  Label(words.split(action.title), names)
 }

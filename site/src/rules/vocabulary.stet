@@ -33,6 +33,9 @@ pub const prepositions = word_set(
   "of to for from with about by on in at into via since without per until than except besides"
 )
 
+// What follows one of these in a task is what the task serves, as in "the agenda for the meeting".
+pub fn leads_to_topic(word: Word) -> Bool { word.key is "for" | "about" }
+
 pub const pronouns = word_set("i we you he she they it me us him them there who which what")
 
 const helpers = word_set("""
