@@ -1,4 +1,5 @@
-import ./helpers { roster }
+import ./helpers { roster, rows, weekly }
+import ./minutes
 
 // For each clause, the verb that's promised or else the objection to it.
 fn verdicts(text: Str) -> List<Text> {
@@ -99,4 +100,15 @@ test "each clause of a sentence gets its own verdict" {
   expect verdicts("Dana won't send it, but Sam will draft it") == ["negated", "draft"]
   expect verdicts("Dana will send it but won't print it") == ["send", "negated"]
   expect verdicts("I don't think Dana will call and Sam will write") == ["negated", "negated"]
+}
+
+test "a reported or labeled question is marked as one" {
+  found = minutes.read(weekly("""
+    Tom asked how soon Dana will send the budget. Tom asked how many chairs Priya will order.
+    Open question: Dana to send the budget.
+    """))
+  expect found.actions.is_empty()
+  expect found.left_out.map(it => it.objection) == [:question, :question, :question]
+  expect rows("Tom asked how soon we could start, and Dana will send the plan by Friday.")
+    == ["Dana|Send the plan|Fri, Jan 8"]
 }
