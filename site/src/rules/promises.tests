@@ -112,3 +112,58 @@ test "a reported or labeled question is marked as one" {
   expect rows("Tom asked how soon we could start, and Dana will send the plan by Friday.")
     == ["Dana|Send the plan|Fri, Jan 8"]
 }
+
+const askers: [Str] = [
+  "Tom asked",
+  "Tom asked Priya",
+  "Tom is asking",
+  "Tom wondered",
+  "Tom wants to know",
+  "Tom queried",
+  "The question is",
+  "It's unclear",
+  "Tom asked about the venue and",
+]
+
+const things_asked: [Str] = [
+  "how soon",
+  "when exactly",
+  "what date",
+  "which vendor",
+  "how many chairs",
+  "whose figures",
+  "to whom",
+  "by what date",
+  "which of the vendors",
+  "when and how often",
+  "which food and drink",
+  "how soon, realistically,",
+  "which vendor (if any)",
+  "how soon the vendor and",
+  "what Priya thinks",
+]
+
+const question_labels: [Str] = [
+  "Open question:",
+  "Open questions -",
+  "- **Open question**:",
+  "Question 2:",
+  "Question for Priya:",
+  "Tom's question:",
+  "(Unresolved question)",
+  "Budget: one outstanding question —",
+]
+
+test "however a question is put, it promises nothing, and a promise after it still counts" {
+  var openings = question_labels.map(label => Text(label))
+  for asker in askers { openings += things_asked.map(asked => "{asker} {asked}") }
+  cue = each("will", "is going to", "needs to")
+  for opening in openings {
+    question = "{opening} Dana {cue} order"
+    expect (question, verdicts(question)) == (question, ["question"])
+    for joint in [", and", ";", ", so", " but"] {
+      text = "{question}{joint} Priya will check"
+      expect (text, verdicts(text)) == (text, ["question", "check"])
+    }
+  }
+}
