@@ -16,11 +16,19 @@ fn after_sum(words: [Word], at: Int) -> Int? {
   if key_at(words, at) == "the" or deadlines.count_of(key_at(words, at)) is none { return none }
   if key_at(words, at + 1) is "or" | "to" { return deadlines.offset_at(words, at + 2)?.end }
   length = deadlines.length_at(words, at)
-    else return if words[at].key is "twenty" | "thirty" { deadlines.offset_at(words, at + 1)?.end } else { none }
+    else return if words[at].key is "twenty" | "thirty" {
+      deadlines.offset_at(words, at + 1)?.end
+    } else {
+      none
+    }
+
   if key_at(words, length.end) == "and" { return deadlines.offset_at(words, length.end + 1)?.end }
 
   // "For a week" says how long, and "once a week" how often.
-  if key_at(words, at - 1) is "for" | "once" | "twice" | "times" | "day" | "days" | "hours" { return none }
+  if key_at(words, at - 1) is "for" | "once" | "twice" | "times" | "day" | "days" | "hours" {
+    return none
+  }
+
   day = past(words, length.end, ["on"])
   counts_from_day = words[length.end - 1].key is not "day" | "days" | "hours"
     and is_day_name(words, past(words, day, ["this", "next"]))
@@ -44,9 +52,14 @@ fn after_choice(words: [Word], at: Int, opener: Str) -> Int? {
 
   // Without an opener, or after "report on", "the first week of March" is what the task is about.
   says_when = opener is not "" | "on" or (opener == "on" and key_at(words, unit) == "day")
-  end = rank_end else return if says_when { after_stretch(words, first) } else { after_mid(words, first) }
+  end = rank_end
+    else return if says_when { after_stretch(words, first) } else { after_mid(words, first) }
   if key_at(words, unit) is "day" | "week" | "weekend" | "half" {
-    return if says_when or key_at(words, unit + 1) != "of" { after_period(words, unit + 1) } else { none }
+    return if says_when or key_at(words, unit + 1) != "of" {
+      after_period(words, unit + 1)
+    } else {
+      none
+    }
   }
 
   // "Send the second next week" is about a second thing.
@@ -58,9 +71,11 @@ fn after_choice(words: [Word], at: Int, opener: Str) -> Int? {
 fn after_stretch(words: [Word], at: Int) -> Int? {
   match key_at(words, at) {
     "start" | "beginning" | "middle" => after_period(words, at + 1)
-    "week" => after_day(words, try after_any(words, at + 1, ["of", "commencing", "beginning", "starting"]))
+    "week" =>
+      after_day(words, try after_any(words, at + 1, ["of", "commencing", "beginning", "starting"]))
     "early" | "late" => after_period(words, at + 1) else after_month(words, at + 1)
-    key if key.strip_prefix("mid-") is some(rest) and date_phrases.month_named(rest) is not none => at + 1
+    key if key.strip_prefix("mid-") is some(rest) and date_phrases.month_named(rest) is not none =>
+      at + 1
     else => after_mid(words, at)
   }
 }
@@ -70,8 +85,9 @@ fn after_mid(words: [Word], at: Int) -> Int? {
   after_period(words, at + 1) else after_month(words, at + 1)
 }
 
-// Steps over whatever goes on to say more about the date that runs from `start` up to `from`. If that
-// only describes something, as in "the plan for next month on Friday", a deadline may follow it.
+// Steps over whatever goes on to say more about the date that runs from `start` up to `from`. If
+// that only describes something, as in "the plan for next month on Friday", a deadline may follow
+// it.
 pub fn past_rest(words: [Word], start: Int, from: Int, describes: Bool) -> Int {
   var end = from
   loop {
@@ -93,8 +109,12 @@ fn after_qualifier(words: [Word], at: Int) -> Int? {
     "of" if next == "the" => after_day(words, at + 1) else after_period(words, at)
 
     // "March 3" and "next month" leave nothing open but the year.
-    _ if ends_full_date(words, at) or is_period(key_at(words, at - 1)) =>
-      if next == "year" or is_figure(key_at(words, past(words, at, ["in", "of"]))) { after_period(words, at) } else { none }
+    _ if ends_full_date(words, at) or is_period(key_at(words, at - 1)) => if next == "year"
+        or is_figure(key_at(words, past(words, at, ["in", "of"]))) {
+      after_period(words, at)
+    } else {
+      none
+    }
     else => after_period(words, at)
   }
 }
@@ -102,7 +122,8 @@ fn after_qualifier(words: [Word], at: Int) -> Int? {
 // The "Monday" of "Friday or Monday", or the "4" of "March 3 or 4".
 fn after_alternative(words: [Word], at: Int) -> Int? {
   start = past(words, at, ["on", "by"])
-  is_count = key_at(words, start) is not "a" | "the" and deadlines.count_of(key_at(words, start)) is not none
+  is_count =
+    key_at(words, start) is not "a" | "the" and deadlines.count_of(key_at(words, start)) is not none
   date_phrases.day_at(words, start)?.end
     else after_day(words, start)
     else if is_count { ending_at(words, start + 1) } else { none }
@@ -146,7 +167,8 @@ fn after_second_day(words: [Word], start: Int, from: Int) -> Int? {
         or (is_month and after_ordinal(words, past(words, at + 1, ["the"])) is not none)
       if narrows and not follows_topic(words[..start]) { after_day(words, at + 1) } else { none }
     }
-    _ if is_figure(last) and at == from + 1 and words[from].key is "-" | "–" => after_alternative(words, at)
+    _ if is_figure(last) and at == from + 1 and words[from].key is "-" | "–" =>
+      after_alternative(words, at)
 
     // "Call on Friday first" doesn't mean the 1st.
     "first" if month_at(words, from - 1) is none => after_lead_in(words, at, "")
@@ -162,7 +184,8 @@ fn after_addition(words: [Word], at: Int) -> Int? {
     ending_at(words, after(words, at, "a half") else deadlines.length_at(words, at)?.end)
   }
 
-  begins_task = vocabulary.determiners.has(key_at(words, end)) or deadlines.offset_at(words, at) is not none
+  begins_task =
+    vocabulary.determiners.has(key_at(words, end)) or deadlines.offset_at(words, at) is not none
   if begins_task { none } else { end }
 }
 
@@ -179,7 +202,11 @@ fn past_separator(words: [Word], at: Int) -> Int {
 fn past_hour(words: [Word], at: Int) -> Int {
   if key_at(words, at) == "by" { return at }
   end = past_time(words, at)
-  if end == at and key_at(words, at) == "at" and is_figure(key_at(words, at + 1)) { at + 2 } else { end }
+  if end == at and key_at(words, at) == "at" and is_figure(key_at(words, at + 1)) {
+    at + 2
+  } else {
+    end
+  }
 }
 
 // Any wording of a day, whether or not the page can read it.
@@ -188,15 +215,22 @@ fn after_day(words: [Word], at: Int) -> Int? {
   if deadlines.when_at(words, at) is some(known) {
     // In "by Friday, two days before the launch", the rest only says why.
     is_reason = known.anchor is :named_action(_) or key_at(words, known.end - 1) == "meeting"
-    return if is_reason and after(words, at, "the week") is none { none } else { ending_at(words, known.end) }
+    return if is_reason and after(words, at, "the week") is none {
+      none
+    } else {
+      ending_at(words, known.end)
+    }
   }
 
   if date_phrases.slashed_date_at(words, at) is some(date) { return date.end }
-  after_lead_in(words, at, "on")
-    else ending_at(
-      words,
-      if is_joined_date(key_at(words, at)) { at + 1 } else { after_ordinal(words, past(words, at, ["the"])) },
-    )
+  after_lead_in(words, at, "on") else ending_at(
+    words,
+    if is_joined_date(key_at(words, at)) {
+      at + 1
+    } else {
+      after_ordinal(words, past(words, at, ["the"]))
+    },
+  )
 }
 
 // As in "22-Jan", "22.01.2027" or "3-5", though "10.30" is a time.
@@ -213,7 +247,9 @@ fn after_period(words: [Word], at: Int) -> Int? {
   start = past(words, at, ["of", "in"])
   if start > at and after_month(words, start) is some(end) { return end }
   if key_at(words, start).to_int() is some(2000..=2099) { return ending_at(words, start + 1) }
-  unit = past(words, past(words, start, ["the"]), ["this", "that", "next", "following", "coming", "same"])
+  unit = past(words, past(words, start, ["the"]), [
+    "this", "that", "next", "following", "coming", "same",
+  ])
   if unit > start and is_period(key_at(words, unit)) { return unless_possessive(words, unit + 1) }
 
   // "Friday week" is a week after Friday.
@@ -223,7 +259,10 @@ fn after_period(words: [Word], at: Int) -> Int? {
 
 fn after_month(words: [Word], at: Int) -> Int? {
   month = try month_at(words, at)
-  unless_possessive(words, (date_phrases.day_at(words, at) else date_phrases.whole_month(words, at, month)).end)
+  unless_possessive(
+    words,
+    (date_phrases.day_at(words, at) else date_phrases.whole_month(words, at, month)).end,
+  )
 }
 
 // Whether a month and its day come just before `at`, in either order.

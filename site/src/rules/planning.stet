@@ -9,7 +9,13 @@ import ./spans { Span }
 import ./words
 
 // `left_out` are the clauses that looked like promises and weren't.
-pub fn plans_for(found: [Action], left_out: [Span], notes: Str, roster: Roster, day: Day) -> List<Plan> {
+pub fn plans_for(
+  found: [Action],
+  left_out: [Span],
+  notes: Str,
+  roster: Roster,
+  day: Day,
+) -> List<Plan> {
   claim result.size == found.size
 
   labels = found.map(action => label_of(action, notes, roster))

@@ -1,6 +1,7 @@
 // Decides which clauses are promises. Every action is made from a Promise, and only this file can
 // make one.
 import ./clauses { Clause, is_joint }
+import ./questions
 import ./sentences { is_question_mark }
 import ./vocabulary { doubts, hedges, is_negation, pronouns, work_verbs }
 import ./words { Word, after, key_at, word_set }
@@ -38,11 +39,22 @@ pub fn judge(sentence: [Word], found: [Clause]) -> List<Verdict> {
   shared = Frozen.of<List<Word>>(sentence)
   var verdicts = List<Verdict>()
   var shadow: Objection? = none
+  var is_still_asking = false
   for clause in found {
+    is_asked = questions.is_left_open(sentence[..clause.head()])
+      or (is_still_asking and adds_to_question(sentence, clause))
+
+    // "…how soon we could start and Dana will send it" has moved on from what could be.
+    is_still_asking = is_asked and clause.cue.tone is not :tentative
+
     // "I don't think" covers both halves of "I don't think Dana will call and Sam will write".
     shadow = objection_in_lead_up(sentence[clause.start..clause.head()])
       else if is_joined_closely(sentence, clause) { shadow } else { none }
-    objection = if opens_as_question(sentence, found[0].head()) or ends_as_question(sentence) {
+    is_question = is_asked
+      or questions.is_labeled(sentence, clause)
+      or opens_as_question(sentence, found[0].head())
+      or ends_as_question(sentence)
+    objection = if is_question {
       Objection.question
     } else {
       shadow else objection_within(sentence, clause)
@@ -107,6 +119,13 @@ fn is_joined_closely(sentence: [Word], clause: Clause) -> Bool {
     "and" => key_at(sentence, clause.start - 2) != ","
     else => false
   }
+}
+
+// As in "…how soon Dana will send it and Priya will read it", but not "…and Priya agreed to check".
+fn adds_to_question(sentence: [Word], clause: Clause) -> Bool {
+  is_joined_closely(sentence, clause)
+    and clause.head() == clause.start
+    and sentence[clause.cue.start].key is not "agreed" | "promised" | "offered" | "volunteered"
 }
 
 fn objection_in_lead_up(lead_up: [Word]) -> Objection? {

@@ -22,6 +22,9 @@ test "a question is no promise, with its question mark or without" {
     "Sam asked if Dana will send it.",
     "Sam wondered when Dana will send it.",
     "Q: Dana to send it",
+    "Dana to send it (open question)",
+    "Tom asked which of Dana and Priya will send it",
+    "How soon Dana will send it is unclear",
     "Priya: does Dana need to send it",
   )
   expect verdicts(text) == ["question"]
@@ -116,6 +119,7 @@ test "a reported or labeled question is marked as one" {
 const askers: [Str] = [
   "Tom asked",
   "Tom asked Priya",
+  "Tom asked Priya and Alex",
   "Tom is asking",
   "Tom wondered",
   "Tom wants to know",
@@ -166,4 +170,38 @@ test "however a question is put, it promises nothing, and a promise after it sti
       expect (text, verdicts(text)) == (text, ["question", "check"])
     }
   }
+}
+
+test "a promise that's only near a question still counts" {
+  text = each(
+    "Tom asked how it went and Dana will send it",
+    "Tom asked how soon we could start and Dana will send it",
+    "Tom asked how soon Priya will call and Dana agreed to send it",
+    "Tom asked what happened and tomorrow Dana will send it",
+    "Tom asked who broke the printer and Dana will send it",
+    "Tom asked how soon, Dana will send it",
+    "Tom asked for the budget, which Dana will send",
+    "Tom asked for the budget and when it's ready Dana will send it",
+    "Since Tom asked how it works Dana will send it",
+    "As Tom asked, Dana will send it",
+    "What we agreed is that Dana will send it",
+    "In which case Dana will send it",
+    "Survey questions: Dana to send them",
+    "In answer to Tom's question: Dana will send it",
+    "Open question: who pays, Dana to send it",
+    "Tom asked for the figures which Dana will send",
+    "Tom asked which vendor and Priya said Dana will send it",
+    "Tom asked what broke and afterwards Dana agreed to send it",
+    "Priya will answer the open question: Dana will send it",
+  )
+  expect verdicts(text).last() == "send"
+}
+
+test "a question covers both of its halves" {
+  text = each(
+    "Tom asked how soon Dana will call and Priya will write",
+    "Tom asked when Dana will call, and how soon Priya will write",
+    "Open question: Dana to call, and Priya to write",
+  )
+  expect verdicts(text) == ["question", "question"]
 }
