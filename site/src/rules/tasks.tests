@@ -1,4 +1,4 @@
-import ./helpers { roster }
+import ./helpers { picked, roster, rows }
 
 fn tasks_in(text: Str) -> List<Task> {
   sentence = sentences.split(text)[0].words
@@ -59,4 +59,10 @@ test "a task can be marked as done" {
 test "a length of time counts from the event that opens the sentence" {
   [task] = tasks_in("Once the deal is signed, Dana will pay within a week") else panic("one task")
   expect task.deadline?.anchor is some(:named_action(_))
+}
+
+test "after an opening By, an event keeps its date" {
+  notes = "By Friday, Dana will book the hall for the party on March 3."
+  expect rows(notes) == ["Dana|Book the hall for the party on March 3|Fri, Jan 8"]
+  expect picked(notes, 12) == "By January 12, Dana will book the hall for the party on March 3."
 }
