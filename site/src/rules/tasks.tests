@@ -66,3 +66,28 @@ test "after an opening By, an event keeps its date" {
   expect rows(notes) == ["Dana|Book the hall for the party on March 3|Fri, Jan 8"]
   expect picked(notes, 12) == "By January 12, Dana will book the hall for the party on March 3."
 }
+
+test "an opening By is the deadline, however a later on gives its date" {
+  (front, due) =
+    each(("Friday", "Fri, Jan 8"), ("Friday (Jan 22)", "Fri, Jan 22"), ("3/4", "Which date?"))
+  cue = each("will", "to", "agreed to")
+  for date in [
+    "on March 3",
+    "on Monday",
+    "on 3/4",
+    "on the first Monday in March",
+    "at 7pm on March 3",
+  ] {
+    for rest in [
+      "",
+      " in the garden at 7pm",
+      " and send the cards",
+      " and order lunch for the fair on May 1",
+    ] {
+      task = "the hall for the party {date}{rest}"
+      notes = "By {front}, Dana {cue} book {task}."
+      expect (notes, rows(notes)) == (notes, ["Dana|Book {task}|{due}"])
+      expect picked(notes, 12) == "By January 12, Dana {cue} book {task}."
+    }
+  }
+}
