@@ -38,10 +38,10 @@ pub fn rows(notes: Str) -> List<Text> {
   )
 }
 
-// Its notes, once a day in January has been picked for the first action.
-pub fn picked(notes: Str, day: time.Day) -> Text {
+// Its notes, once a day in January has been picked for an action.
+pub fn picked(notes: Str, day: time.Day, at: Size = 0) -> Text {
   date = time.Date { year: 2027, month: 1, day }
-  rewrite.rewrite(weekly(notes), 0, :due(date.day_number())) else "refused"
+  rewrite.rewrite(weekly(notes), at, :due(date.day_number())) else "refused"
 }
 
 // Parts from which generated tests build notes that are mostly promises.

@@ -39,6 +39,11 @@ test "tasks that share an owner are given to someone else one at a time" {
     == "Dana wrote it and Priya will send it."
 }
 
+test "a new owner leaves an event's date in the task" {
+  notes = "By Friday, Dana will fix the site today and test it on March 3."
+  expect changed(notes, 0, to_priya) == notes.replace("Dana", "Priya")
+}
+
 test "a pronoun keeps its person, and a link follows its task" {
   expect changed("Dana will call. She'll write too.", 0, to_priya)
     == "Priya will call. Dana will write too."

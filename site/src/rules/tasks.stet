@@ -24,12 +24,18 @@ const done_marks: [Str] = ["( done )", "[ done ]", "✓", "✔", "✅"]
 pub fn of(promise: Promise) -> List<Task> {
   clause = promise.clause
   body = promise.sentence[..body_end(promise.sentence[..clause.end], clause.cue.verb)]
+  front = deadline_in_front(promise)
+
+  // After "By Friday,", the date in "the party on March 3" is the party's.
+  has_events = front is some(opening)
+    and body[opening.start].key == "by"
+    and has_date_after_on(body[clause.cue.verb..])
   var tasks = List<Task>(), start = clause.cue.verb, verb = clause.cue.verb
   while start < body.size {
-    end = task_end(body, start)
+    end = task_end(body, start, has_events)
     if not determiners.has(body[start].key) { verb = start }
     tasks.push(Task {
-      ..task_at(body[..end], start),
+      ..task_at(body[..end], start, has_events),
       borrowed_verb: if verb < start { body[verb].span } else { none },
     })
 
@@ -37,8 +43,27 @@ pub fn of(promise: Promise) -> List<Task> {
   }
 
   tasks[0].span.start = body[clause.head()].span.start
-  if deadline_in_front(promise) is some(front) { tasks[0].take_in(front, body) }
+
+  // In "On Monday, Dana agreed to…", that's when she agreed.
+  is_past = body[clause.cue.start].key.ends_with("ed") and not has_events
+  if front is some(opening) and not is_past { tasks[0].take_in(opening, body) }
   tasks
+}
+
+fn has_date_after_on(all: [Word]) -> Bool {
+  for at, word in all {
+    if word.key == "on" and deadlines.deadline_at(all, at) is not none { return true }
+  }
+
+  false
+}
+
+// The deadline among a task's own words, which run from `start` to the end of these.
+fn deadline_within(all: [Word], start: Int, has_events: Bool) -> Deadline? {
+  found = try deadlines.find(all, start + 1)
+  is_event =
+    has_events and all[found.start].key != "by" and has_date_after_on(all[found.start..found.end])
+  if is_event { none } else { found }
 }
 
 // Where the promise ends, and a reason or another statement begins.
@@ -84,11 +109,14 @@ fn is_loose_end(task: [Word]) -> Bool {
 
 // Another task can only begin once this one has had its deadline. So "draft it and send it by
 // Friday" is one task, all of which is due on Friday.
-fn task_end(body: [Word], start: Int) -> Int {
+fn task_end(body: [Word], start: Int, has_events: Bool) -> Int {
   for end in start + 1..body.size {
     if not is_joint(body[end]) or not begins_task(body, past_joints(body, end)) { continue }
     task = body[..done_mark_start(body[..end], start) else end]
-    if deadlines.find(task, start + 1)?.end == task.size { return end }
+    if deadlines.find(task, start + 1)?.end != task.size { continue }
+
+    // Words whose only date is an event's make no task of their own.
+    if not has_events or deadline_within(body, end, has_events) is not none { return end }
   }
 
   body.size
@@ -117,12 +145,12 @@ fn done_mark_start(all: [Word], start: Int) -> Int? {
 }
 
 // Reads the task that runs from `start` to the end of these words.
-fn task_at(all: [Word], start: Int) -> Task {
+fn task_at(all: [Word], start: Int, has_events: Bool) -> Task {
   end = done_mark_start(all, start) else all.size
   var task = Task { span: span_of(all[start..]), pieces: [span_of(all[start..end])] }
   if end < all.size { task.done_mark = span_of(all[end..]) }
 
-  deadline = deadlines.find(all[..end], start + 1) else return task
+  deadline = deadline_within(all[..end], start, has_events) else return task
   task.pieces = [span_of(all[start..without_loose_end(all, start, deadline.start)])]
   if deadline.end < end and not all[deadline.end].is_mark {
     task.pieces.push(span_of(all[deadline.end..end]))
@@ -137,10 +165,9 @@ fn Task.set_deadline(edit self, deadline: Deadline, sentence: [Word]) {
   @deadline_span = span_of(sentence[deadline.start..deadline.end])
 }
 
-// As in "By Friday, Dana will…". In "On Monday, Dana agreed to…", that's when she agreed.
+// As in "By Friday, Dana will…".
 fn deadline_in_front(promise: Promise) -> Deadline? {
   clause = promise.clause
-  if promise.sentence[clause.cue.start].key.ends_with("ed") { return none }
   lead_up = promise.sentence[..without_loose_end(promise.sentence, clause.start, clause.head())]
   for at in clause.start..lead_up.size {
     begins_phrase = at == clause.start or lead_up[at - 1].is_mark or is_joint(lead_up[at - 1])

@@ -91,3 +91,17 @@ test "an opening By is the deadline, however a later on gives its date" {
     }
   }
 }
+
+test "an opening By leaves other deadlines as they are" {
+  expect read("By Friday, Dana will book the party on March 3 and send the cards by Monday")
+    == ["book the party on March 3|By Friday", "send the cards|by Monday"]
+  expect read("By Friday, Dana will pay by noon on Thursday") == ["pay|by noon on Thursday"]
+  expect read("{each("", "On Friday, ")}Dana will book the party on March 3")
+    == ["book the party|on March 3"]
+}
+
+test "an opening By is kept when its deadline follows another task" {
+  notes = "I'll send the budget by Friday. By a week after the budget, Dana will book the party on March 3."
+  (day, phrase) = each((10, "two days after"), (8, "the same day as"))
+  expect picked(notes, day, at: 1) == notes.replace("a week after", phrase)
+}

@@ -96,7 +96,14 @@ pub fn linked_phrases(action: Action, day: Day, base: Day, notes: Str) -> List<T
     }
   }
 
-  [phrase, "by {phrase}"]
+  var phrases: List<Text> = [phrase, "by {phrase}"]
+
+  // A sentence may need its opening "By", which "right after" can't follow.
+  if day == base and reference_in_deadline(action) is some(span) {
+    phrases.push("by the same day as {span.text_in(notes)}")
+  }
+
+  phrases
 }
 
 fn reference_in_deadline(action: Action) -> Span? {
