@@ -1,5 +1,7 @@
 import ./clauses
-import ./helpers { roster }
+import ./helpers { roster, rows, weekly }
+import ./minutes
+import ./summaries
 
 // The owners of the last clause in the notes.
 fn owners_in(notes: Str) -> List<Who> {
@@ -45,4 +47,12 @@ test "an earlier full name doesn't settle a first name" {
 test "and makes two owners, and or makes a choice" {
   expect owners_in("Dana and I will send it") == [:attendee(1), :attendee(0)]
   expect owners_in("Dana or I will send it") == [:ambiguous([1, 0])]
+}
+
+test "the landlord's promise is in no attendee's summary" {
+  notes = "Priya spoke to the landlord and he will send the lease on Monday."
+  expect rows(notes) == ["Unassigned|Send the lease|Mon, Jan 11"]
+  expect summaries.entries_for(each(0..4), minutes.read(weekly(notes))) == []
+  expect rows("Priya showed three venues. She'll book the hall.")
+    == ["Priya|Book the hall|No deadline"]
 }
