@@ -56,3 +56,28 @@ test "the landlord's promise is in no attendee's summary" {
   expect rows("Priya showed three venues. She'll book the hall.")
     == ["Priya|Book the hall|No deadline"]
 }
+
+test "a pronoun that could mean someone with no name is never settled" {
+  outsider = each(
+    "the landlord",
+    "a plumber",
+    "our new auditor",
+    "her boss",
+    "Priya's lawyer",
+    "the Acme rep",
+    "that courier",
+    "someone",
+    "another tenant",
+  )
+  lead_up = each(
+    "Priya spoke to # and",
+    "Priya called #, who said",
+    "Priya met #.",
+    "Priya met #. It went well.",
+    "Priya left. Then # rang.",
+    "Priya left. Then # said",
+    "Then # told Priya",
+  )
+  notes = "{lead_up.replace("#", outsider)} {each("he", "she")} will send it"
+  expect owners_in(notes).map(who => who.is_assigned()) == [false]
+}
