@@ -1,4 +1,6 @@
 // Turns a promise's subject into its owners, which for "I" and "she" depends on what came before.
+import ./date_phrases { is_noun_at }
+import ./deadlines
 import ./people { Roster, Seat, Who }
 import ./sentences { Sentence }
 import ./spans { Span }
@@ -8,8 +10,14 @@ import ./words { Word, key_at }
 
 pub data Owner { who: Who, span: Span, is_pronoun: Bool = false }
 
-// What the line has said so far. Nothing carries over from one line to the next.
-pub type Context { speaker: Who? = none, last_named: List<Who> = [], quote_marks: Int = 0 }
+// What the line has said so far. Nothing carries over from one line to the next. It
+// `has_unnamed` if someone with no name may have come up beside those last named, or since.
+pub type Context {
+  speaker: Who? = none,
+  last_named: List<Who> = [],
+  has_unnamed: Bool = false,
+  quote_marks: Int = 0,
+}
 
 pub fn Context.new() -> Context { Context {} }
 
@@ -28,7 +36,8 @@ pub fn Context.enter(edit self, sentence: Sentence, roster: Roster) {
 
 pub fn Context.leave(edit self, sentence: Sentence, roster: Roster) {
   named = named_in(sentence.words, roster)
-  if not named.is_empty() { @last_named = named }
+  if not named.is_empty() { (@last_named, @has_unnamed) = (named, false) }
+  @has_unnamed = @has_unnamed or mentions_unnamed(sentence.words)
   @quote_marks += count_quote_marks(sentence.words)
 }
 
@@ -51,8 +60,48 @@ fn Context.resolve(self, naming: Naming, before: [Word], roster: Roster) -> Who 
     :outright(who) => who
     :i if (@quote_marks + count_quote_marks(before)) % 2 == 0 => @speaker
       else if roster.minute_taker is some(seat) { :attendee(seat) } else { :nobody }
+    :he_or_she if @may_mean_unnamed(before, roster) => any_of([@antecedent(before, roster)])
     :i | :he_or_she => @antecedent(before, roster)
   }
+}
+
+fn Context.may_mean_unnamed(self, before: [Word], roster: Roster) -> Bool {
+  mentions_unnamed(before) or (@has_unnamed and named_in(before, roster).is_empty())
+}
+
+// The page can't tell "the landlord" from "the lease", so whatever has a word such as "the" may be
+// a person, unless it's a time.
+fn mentions_unnamed(all: [Word]) -> Bool {
+  var at = 0
+  while at < all.size {
+    if after_time(all, at) is some(end) {
+      at = end
+    } else if introduces_someone(all, at) {
+      return true
+    } else {
+      at += 1
+    }
+  }
+
+  false
+}
+
+fn introduces_someone(all: [Word], at: Int) -> Bool {
+  match all[at].key {
+    "someone" | "somebody" | "another" | "the" | "a" | "an" => true
+    "that" => is_noun_at(all, at + 1) and not all[at + 1].is_capitalized
+    key => (determiners.has(key) or key == "'s") and is_noun_at(all, at + 1)
+  }
+}
+
+// Steps over "a week" or "by the 15th", but stops short of the landlord in "a day after the
+// landlord signs".
+fn after_time(all: [Word], at: Int) -> Int? {
+  deadline = deadlines.deadline_at(all, at) else return deadlines.length_at(all, at)?.end
+  link = all[at..deadline.end].find_where(
+    word => word.key is "after" | "before" | "once" | "when" | "as" | "of" | "from" | "to"
+  )
+  if link is some(place) { at + place + 1 } else { deadline.end }
 }
 
 // The page doesn't guess at genders, so a pronoun is only settled if one person could be meant.

@@ -30,13 +30,18 @@ test "I am whoever takes the minutes, unless someone else is speaking" {
 
 test "she is the one person who was just named" {
   expect owners_in(
-    each("Dana showed the Q3 plan. She'll send it", "Priya left. Dana said she'd send it")
+    each(
+      "Dana showed three venues. She'll send it",
+      "Dana will call by the end of the month. She'll send it",
+      "Priya left. Dana said she'd send it",
+    )
   ) == [:attendee(1)]
 }
 
 test "a pronoun that could mean two people means neither" {
   expect owners_in("Dana met Priya. She'll send it") == [:ambiguous([1, 4])]
   expect owners_in("Tom met Dana. He'll send it") == [:ambiguous([1])]
+  expect owners_in("Dana showed the Q3 plan. She'll send it") == [:ambiguous([1])]
   expect owners_in(each("Dana spoke.\nShe'll send it", "Dana spoke. They'll send it")) == [:nobody]
 }
 
