@@ -121,3 +121,13 @@ test "any action can be given any owner or date" (lines: [Line; 3], pick: u8, se
 
   expect refused.map(change => (held.notes, at, change)) == []
 }
+
+test "picking a day doesn't reword a later pronoun" {
+  notes = each(
+    "Dana will call after the audit. She'll write.",
+    "I'll pay after Dana signs. She'll write.",
+  )
+  expect changed(notes, 0, :due(january(20))) == "refused"
+  expect changed("Dana will call by the 15th. She'll write.", 0, :due(january(20)))
+    == "Dana will call by January 20. She'll write."
+}
