@@ -4,6 +4,7 @@ import ./owners { Owner }
 import ./people { Seat, Who }
 import ./promises { Promise }
 import ./schedule { Plan }
+import ./spans { Span }
 import ./tasks { Task }
 
 pub data Action {
@@ -37,6 +38,9 @@ pub fn Action.needs_owner(self) -> Bool { not @owners.all(owner => owner.who.is_
 
 // It's false for the "book the room" of "Dana will call today and book the room".
 pub fn Action.names_its_owner(self) -> Bool { @task.span.covers(@promise.clause.subject.span()) }
+
+// The deadline's words, or else where they'd be added.
+pub fn Action.deadline_place(self) -> Span { @task.deadline_span else @task.pieces[0].just_after() }
 
 // The position of the action that this one's deadline counts from.
 pub fn Action.follows(self) -> Size? {

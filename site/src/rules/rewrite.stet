@@ -19,6 +19,15 @@ pub fn rewrite(held: Meeting, at: Size, change: Change) -> Text? {
     is_just_that_change(minutes.read(held).actions, reread(held, notes).actions, at, change)
   }
 
+  // Picking a day changes no words outside the deadline.
+  claim if change is :due(_) | :fixed_due(_)
+      and result is some(notes)
+      and minutes.read(held).actions.get(at) is some(picked) {
+    place = picked.deadline_place()
+    notes.bytes.starts_with(held.notes.bytes[..place.start])
+      and notes.bytes.ends_with(held.notes.bytes[place.end..])
+  }
+
   before = minutes.read(held)
   action = try before.actions.get(at)
   if change is :owner(slot, _) and slot >= action.owners.size { return none }
