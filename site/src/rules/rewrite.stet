@@ -32,6 +32,11 @@ pub fn rewrite(held: Meeting, at: Size, change: Change) -> Text? {
   action = try before.actions.get(at)
   if change is :owner(slot, _) and slot >= action.owners.size { return none }
   for notes in proposals(held, before, at, change) {
+    if change is :due(_) | :fixed_due(_)
+        and not spans.differ_only_in(action.deadline_place(), held.notes, notes) {
+      continue
+    }
+
     if is_just_that_change(before.actions, reread(held, notes).actions, at, change) { return notes }
   }
 

@@ -119,12 +119,21 @@ test "any action can be given any owner or date" (lines: [Line; 3], pick: u8, se
     refused.retain(change => change is not :owner(_, _))
   }
 
+  // So it is for a day, if the deadline mentions someone and only a "She" stands in the way.
+  if minutes.read(held).actions[at].task.deadline?.anchor is some(:named_action(_)) {
+    without_she = meeting_with(held.notes.replace("She ", "Everyone "))
+    refused.retain(
+      change => change is not :due(_) | :fixed_due(_) or rewrite(without_she, at, change) is none
+    )
+  }
+
   expect refused.map(change => (held.notes, at, change)) == []
 }
 
 test "picking a day doesn't reword a later pronoun" {
   notes = each(
     "Dana will call after the audit. She'll write.",
+    "Dana will review it a week after the budget. She'll write.",
     "I'll pay after Dana signs. She'll write.",
   )
   expect changed(notes, 0, :due(january(20))) == "refused"

@@ -36,6 +36,11 @@ pub fn difference(before: Str, after: Str) -> Span {
   Span { start, end: after.size - after[start..].common_suffix(before[start..]).size }
 }
 
+// Whether `after` keeps all of `before` that's outside `span`.
+pub fn differ_only_in(span: Span, before: [u8], after: [u8]) -> Bool {
+  after.starts_with(before[..span.start]) and after.ends_with(before[span.end..])
+}
+
 test "edits may come in any order" {
   edits = [
     Edit { span: Span { start: 7, end: 7 }, text: " home" },

@@ -40,7 +40,7 @@ pub fn name_owner(action: Action, slot: Size, name: Str, notes: Str) -> List<Edi
 
 pub fn set_deadline(action: Action, phrase: Str, notes: Str) -> Edit {
   if action.task.deadline_span is some(span) { return replacing(span, phrase, notes) }
-  Edit { span: action.task.pieces[0].just_after(), text: " {phrase}" }
+  Edit { span: action.deadline_place(), text: " {phrase}" }
 }
 
 pub fn remove_deadline(action: Action, notes: Str) -> Edit? {
