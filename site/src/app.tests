@@ -17,7 +17,7 @@ test "deadlines follow the meeting's date" {
   enter(tab, "Date", "2027-12-21")
   expect tab.texts(css(".note")) == ["Fri, Dec 31", "Alex", "Sun, Jan 2, 2028"]
   enter(tab, "Date", "")
-  expect tab.is_visible("Deadlines count from this Tuesday.")
+  expect tab.is_visible("Deadlines count from Tuesday, December 21, 2027.")
 }
 
 test "owners follow the attendees and the minute taker" {

@@ -40,7 +40,7 @@ test "the agenda for a meeting isn't that meeting" {
     """
   expect rows(notes) == [
     "Priya|Draft the agenda for the board meeting|Wed, Jan 13",
-    "Alex|Circulate the minutes|After what?",
+    "Alex|Circulate the minutes|Counts from what?",
     "Tom|Print the packs|Fri, Jan 15",
   ]
   expect rows("{notes} Dana will chair the board meeting on February 10.")[1]
@@ -63,7 +63,7 @@ test "a task is named by what it does, and never by what it's for or about" {
 
   for reference in [topic, "{topic} is over", "Priya hosts {topic}"] {
     notes = "{promise} I'll pay a day after {reference}."
-    expect rows(notes)[1] == "Alex|Pay|After what?"
+    expect rows(notes)[1] == "Alex|Pay|Counts from what?"
     expect rows("{notes} Dana will host {topic} on March 3.")[1] == "Alex|Pay|Thu, Mar 4"
   }
 }
@@ -81,5 +81,5 @@ test "a task with a topic is still found by its own work" {
 
 test "a shared verb doesn't make a topic the task" {
   notes = "Priya will send a reminder about the budget today. I'll pay once the budget is sent."
-  expect rows(notes)[1] == "Alex|Pay|After what?"
+  expect rows(notes)[1] == "Alex|Pay|Counts from what?"
 }

@@ -27,11 +27,16 @@ test "a deadline can count from a task that comes later in the notes" {
 
 test "a deadline that can't be worked out says why" {
   expect dues("Dana will call. I'll write two days later.") == ["No deadline", "Waits for #1"]
-  expect dues(each("I'll write two days later.", "I'll write a day after the audit."))
-    == ["After what?"]
+  expect dues(
+    each(
+      "I'll write two days later.",
+      "I'll write a day after the audit.",
+      "I'll write before the next meeting.",
+    )
+  ) == ["Counts from what?"]
   expect dues("I'll write by February 30. I'll call by 3/4.") == ["No such date", "Which date?"]
   expect dues("I'll draft the plan. Dana will sign the plan. I'll rest after the plan.")[2]
-    == "After which?"
+    == "Counts from which?"
   expect dues("I'll audit it a day after the launch. Dana will launch it after the audit.")
     == ["Waits in a circle", "Waits in a circle"]
 }
@@ -121,11 +126,11 @@ test "there are many ways to count from the budget" {
   )
   expect dues("Dana will send the budget by Friday. {second}") == ["2027-01-08", "2027-01-11"]
   expect dues("Dana said she'll call today, and that I'll pay a day later.")[1] == "2027-01-07"
-  expect dues("I'll call today. Dana will pay once she gets back.")[1] == "After what?"
+  expect dues("I'll call today. Dana will pay once she gets back.")[1] == "Counts from what?"
 }
 
 test "later doesn't reach past something else that it could mean" {
   expect dues("Priya will call today. It's urgent. I'll pay a day later.")[1] == "2027-01-07"
   between = each("Dana might send it.", "The audit is on March 3.")
-  expect dues("Priya will call today. {between} I'll pay a day later.")[1] == "After which?"
+  expect dues("Priya will call today. {between} I'll pay a day later.")[1] == "Counts from which?"
 }

@@ -2,12 +2,12 @@
 import ./calendar { Day, Step, walk }
 
 // Why a deadline has nothing to count from.
-pub table Gap     | label: Str     | advice: Str {
-  no_deadline     | "No deadline"  | "Pick a day, and it's added to the sentence."
-  unclear_date    | "Which date?"  | "These words could mean two days. Pick one."
-  unread_date     | "Which date?"  | "The page can't tell which day these words mean. Pick one."
-  no_such_action  | "After what?"  | "No action fits these words. Reword them, or pick a day."
-  several_actions | "After which?" | "Name the task that this follows, or pick a day."
+pub table Gap     | label: Str           | advice: Str {
+  no_deadline     | "No deadline"        | "Pick a day, and it's added to the sentence."
+  unclear_date    | "Which date?"        | "These words could mean two days. Pick one."
+  unread_date     | "Which date?"        | "The page can't tell which day these words mean. Pick one."
+  no_such_action  | "Counts from what?"  | "No action fits these words. Reword them, or pick a day."
+  several_actions | "Counts from which?" | "Name the task that this counts from, or pick a day."
 }
 
 pub type Base = meeting | action(Size) | unknown(Gap)

@@ -26,9 +26,7 @@ pub view Details() {
         value={notebook.current.date}
         on.change={notebook.change(Meeting { ..notebook.current, date: value })}
       />
-      <small class="muted">
-        "Deadlines count from this {day_names.weekday(notebook.read.day)}."
-      </small>
+      <small class="muted">"Deadlines count from {day_names.full(notebook.read.day)}."</small>
     </div>
     <label for="attendees">"Attendees"</label>
     <Attendees/>
