@@ -101,7 +101,7 @@ fn whole_date_at(words: [Word], at: Int) -> Deadline? {
   restated(first, words[..end]) else Deadline { anchor, steps: [], end }
 }
 
-// Reads the rest of the words if they only name the day again, or its weekday, or "this week".
+// Reads the rest of the words if they only name the day again, or its weekday, or its period.
 fn restated(first: Deadline, words: [Word]) -> Deadline? {
   rest = words[past(words, first.end, ["(", "[", ",", "-", "–", "—"])..].filter(
     word => word.key is not ")" | "]"
@@ -118,8 +118,12 @@ fn restated(first: Deadline, words: [Word]) -> Deadline? {
     }
 
     whole.cross_check = CrossCheck { first: first.steps, second: checked.steps }
-  } else if rest[at].key == "this" and weekday_at(rest, at + 1) is none {
-    whole.cross_check = CrossCheck { first: first.steps + second.steps, second: second.steps }
+  } else if rest[at].key is "this" | "next"
+      and weekday_at(rest, at + 1) is none
+      and second.steps.last() is some(last) {
+    // A day is in a period if the two have the same end.
+    to_end: Step = if rest[at + 1].key == "week" { :on_or_after(calendar.friday) } else { last }
+    whole.cross_check = CrossCheck { first: first.steps + [to_end], second: second.steps }
   } else {
     whole.cross_check = CrossCheck { first: first.steps, second: second.steps }
   }

@@ -209,6 +209,8 @@ test "a day that's named twice is due if the two agree" {
     ("by the Friday of next week", "Fri, Jan 15"),
     ("by Monday this week", "Which date?"),
     ("by the 15th of this month", "Fri, Jan 15"),
+    ("by the 5th of next month", "Fri, Feb 5"),
+    ("by Jan 12 (next week)", "Tue, Jan 12"),
     ("by the 5th of this month", "Which date?"),
   )
   expect rows("Dana will pay {phrase}.") == ["Dana|Pay|{due}"]

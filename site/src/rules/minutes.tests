@@ -60,6 +60,7 @@ test "the grammar proposes nothing that has to be dropped" (lines: List<Line>) {
 const scraps = """
   Dana Sam I she Will will 'll to not send review it the budget by on Friday two days later after
   before and or but then once that , . ? ; : ( ) [ ] " @ - done March 3 is of in é 's if ✓
+  1/22 3/4 22nd first next week month a noon tomorrow for about asked how which open question
   """
 
 test "no jumble of words breaks the reader" (picks: List<u8>) {

@@ -24,8 +24,8 @@ pub fn plans_for(
     deadline = found[at].task.deadline else return Plan {}
     base: Base = match deadline.anchor {
       :meeting if deadline.cross_check.holds(day) => :meeting
-      :meeting | :unclear => :unknown(:unclear_date)
-      :unread => :unknown(:unread_date)
+      :unclear => :unknown(:unclear_date)
+      :meeting | :unread => :unknown(:unread_date)
       :named_action(reference) if not links.is_vague(reference) =>
         only_one(links.best_matches(reference, labels, at, all_names))
       :named_action(_) | :previous_action => action_before(found, at, left_out, notes)

@@ -60,3 +60,14 @@ test "a date that could be two days is explained, and settled by picking one" {
   tab.click("Monday, February 1, 2027")
   expect tab.value("Notes") == "Dana will pay by February 1."
 }
+
+test "a wording that can't be read is underlined whole, and replaced whole" {
+  tab = open_with("Dana will pay by the 15th of next month. I'll call by Friday 1/21.")
+  expect tab.texts(css(".as-deadline .words")) == ["by the 15th of next month", "by Friday 1/21"]
+  expect tab.texts(css(".due")) == ["Which date?", "Jan 21 is a Thursday"]
+  tab.click("Due date of action 1")
+  expect tab.is_visible("The page can't tell which day these words mean. Pick one.")
+  tab.click("Wednesday, January 27, 2027")
+  pick(tab, 2, "Friday, January 22, 2027")
+  expect tab.value("Notes") == "Dana will pay by January 27. I'll call by January 22."
+}
