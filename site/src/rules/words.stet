@@ -49,8 +49,10 @@ pub fn after(words: [Word], at: Int, phrase: Str) -> Int? {
 
 // The same, for the first of several phrases that's written there.
 pub fn after_any(words: [Word], at: Int, phrases: [Str]) -> Int? {
+  first = key_at(words, at)
   for phrase in phrases {
-    if after(words, at, phrase) is some(next) { return next }
+    // Few phrases get past this test, which is much cheaper than splitting them into words.
+    if phrase.starts_with(first) and after(words, at, phrase) is some(next) { return next }
   }
 
   none
