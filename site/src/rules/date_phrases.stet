@@ -73,8 +73,14 @@ fn weekday_phrase_at(words: [Word], at: Int) -> DayPhrase? {
   weekday = try weekday_at(words, start)
   end = start + 1
   after_week = after(words, past(words, end, ["of"]), "next week")
-  if key_at(words, at) == "the" and after_week is none { return none }
-  if date_beside_weekday(words, past_time(words, after_week else end)) is some(date) {
+  beside = date_beside_weekday(words, past_time(words, after_week else end))
+
+  // "The Friday of next week" is a day, unlike "the Friday" or "the Friday 1/22 minutes".
+  if key_at(words, at) == "the" and not may_end_date(words, try (beside?.end else after_week)) {
+    return none
+  }
+
+  if beside is some(date) {
     if date.is_unclear { return date }
     return DayPhrase { steps: date.steps + [:must_be(weekday)], end: date.end }
   }

@@ -138,6 +138,7 @@ test "a weekday keeps its date, whatever is around them" {
   notes = each(
     "Dana will pay by Fri. Jan. 22.",
     "Dana will pay by Friday 22.",
+    "Dana will pay by the Friday 1/22.",
     "Dana will pay by Friday the 22nd using the card.",
     "Dana will pay by 5pm on 1/22.",
     "Dana will pay on 1/22 by 5pm.",

@@ -106,6 +106,8 @@ fn long_wordings() -> List<(Text, Text?)> {
     ("Friday week", "Fri, Jan 15"),
     ("Friday after next", "Fri, Jan 22"),
     ("Tuesday the week after next", "Tue, Jan 19"),
+    ("Friday in the first week of March", "Fri, Mar 5"),
+    ("Monday of the week of Feb 8", "Mon, Feb 8"),
     ("Friday in two weeks", "Fri, Jan 22"),
     ("next month on the 15th", "Mon, Feb 15"),
     ("next week by Tuesday", "Tue, Jan 12"),
@@ -160,6 +162,8 @@ test "a long wording is due on its own day or asks for one, wherever it's writte
 test "calendar words beside a deadline needn't be part of it" {
   (task, deadline) = each(
     ("send it by Friday for next week's meeting", "by Friday"),
+    ("send it by Friday, next week is too late", "by Friday"),
+    ("send the Friday 1/22 minutes tomorrow", "tomorrow"),
     ("send it by Friday, March figures included", "by Friday"),
     ("send it by Friday, two days before the launch", "by Friday"),
     ("send it by Friday (for the March 3 meeting)", "by Friday"),

@@ -2,8 +2,8 @@
 // holds a Monday and a March that could each be read alone, and neither is what it means.
 import ./date_phrases { is_figure, may_end_date, month_at, past_time, weekday_at }
 import ./deadlines
-import ./words { Word, after, after_any, key_at, past, word_set }
 import ./vocabulary
+import ./words { Word, after, after_any, key_at, past, word_set }
 
 // Where a wording ends that only leads up to a day or a period, as "a week on Friday" does.
 // `opener` is the word that comes first, such as "by", or else "".
@@ -93,7 +93,11 @@ pub fn past_rest(words: [Word], start: Int, from: Int, describes: Bool) -> Int {
   loop {
     next = after_qualifier(words, end)
       else if describes { none } else { after_second_day(words, start, end) }
-    end = past_time(words, next else return end)
+    further = past_time(words, next else return end)
+
+    // In "by Friday, next week is too late", a new statement has begun.
+    if key_at(words, further) is "is" | "was" | "would" | "will" | "won't" | "isn't" { return end }
+    end = further
   }
 }
 
@@ -106,6 +110,7 @@ fn after_qualifier(words: [Word], at: Int) -> Int? {
     "after" if weekday_at(words, at - 1) is not none => after_day(words, at + 1)
     "or" | "/" | "through" => after_alternative(words, at + 1)
     "," if next == "or" => after_alternative(words, at + 2)
+    "of" | "in" if after_lead_in(words, at + 1, "in") is some(end) and next == "the" => end
     "of" if next == "the" => after_day(words, at + 1) else after_period(words, at)
 
     // "March 3" and "next month" leave nothing open but the year.
