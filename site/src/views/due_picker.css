@@ -1,4 +1,5 @@
 .pick > :global(svg) { color: var(--deadline) }
+.pick.in-doubt { margin-inline-end: 0 }
 .pick.in-doubt > :global(svg) { color: inherit }
 .lines { display: grid; line-height: 1.25 }
 small { color: var(--muted-foreground); font-size: 0.75rem; font-weight: 400 }
