@@ -30,7 +30,11 @@ pub type Step =
 pub fn date_of(day: Day) -> time.Date { time.Date.from_day_number(day) }
 
 // Day 0 was a Thursday.
-pub fn weekday_of(day: Day) -> Weekday { (day + 3).floor_mod(7) + 1 }
+pub fn weekday_of(day: Day) -> Weekday {
+  claim result == date_of(day).weekday()
+
+  (day + 3).floor_mod(7) + 1
+}
 
 pub fn monday_of(day: Day) -> Int { day - weekday_of(day) + 1 }
 
@@ -88,11 +92,34 @@ fn plus_working_days(from: Day, count: Amount) -> Int {
   claim if count != 0 and Day.of(result) is some(day) { not is_weekend(day) }
   claim (result > from) == (count > 0) and (result < from) == (count < 0)
 
+  // The day that's reached is counted, and the day that it's counted from isn't.
+  claim if count > 0 { working_days_in(from + 1, result + 1) == count }
+  claim if count < 0 { working_days_in(result, from) == -count }
+
   if count == 0 { return from }
 
   // From a weekend, count forward as if from Friday, and backward as if from Monday.
   place = min(weekday_of(from) - 1, if count > 0 { 4 } else { 5 }) + count
   monday_of(from) + place.floor_div(5) * 7 + place.floor_mod(5)
+}
+
+// Counts the Mondays to Fridays from `start` up to `end`, one by one.
+spec fn working_days_in(start: Int, end: Int) -> Int {
+  decreases max(end - start, 0)
+  claim if start <= end {
+    result == working_days_before(end) - working_days_before(start)
+  }
+
+  if end <= start { return 0 }
+  working_days_in(start, end - 1) + Int((end - 1 - first_monday).floor_mod(7) < 5)
+}
+
+// January 5, 1970.
+const first_monday = 4
+
+// The same count from `first_monday`, by whole weeks. It only serves the proof.
+spec fn working_days_before(day: Int) -> Int {
+  (day - first_monday).floor_div(7) * 5 + min((day - first_monday).floor_mod(7), 5)
 }
 
 fn last_day(year: Int, month: Int) -> Day? {
