@@ -42,9 +42,35 @@ pub fn is_weekend(day: Day) -> Bool { weekday_of(day) > friday }
 
 // Returns none if the steps lead to a day that doesn't exist, such as February 30.
 pub fn walk(from: Day, steps: [Step]) -> Day? {
+  claim every to: Day { (result == to) == leads(steps, from, to) }
+
   var day = from
-  for step in steps { day = try step.taken_from(day) }
+  for at, step in steps {
+    invariant every to: Day { (day == to) == leads(steps[..at], from, to) }
+
+    proof no_way_round(steps, at + 1, from)
+    day = try step.taken_from(day)
+  }
+
   day
+}
+
+// Whether the steps, taken in order, lead from the one day to the other.
+pub spec fn leads(steps: [Step], from: Day, to: Day) -> Bool {
+  last = steps.last() else return to == from
+  any between: Day {
+    leads(steps[..steps.size - 1], from, between) and last.leads(between, to)
+  }
+}
+
+// If the first few steps lead nowhere, then so do all of them.
+proof fn no_way_round(steps: [Step], count: Int, from: Day) {
+  require 0 <= count <= steps.size
+  claim if every to: Day { not leads(steps[..count], from, to) } {
+    every to: Day { not leads(steps, from, to) }
+  }
+
+  if count < steps.size { no_way_round(steps[..steps.size - 1], count, from) }
 }
 
 // The date that some steps reach, if it's on another weekday than they say, as in "Friday 1/21".
@@ -55,6 +81,11 @@ pub fn misnamed_day(from: Day, steps: [Step]) -> Day? {
 }
 
 fn Step.taken_from(self, from: Day) -> Day? {
+  claim if result is some(day) { @leads(from, day) }
+  claim every day: Day {
+    if @leads(from, day) { result == day }
+  }
+
   date = date_of(from)
   match self {
     :days(count) => Day.of(from + count)
@@ -69,6 +100,38 @@ fn Step.taken_from(self, from: Day) -> Day? {
     :next_day_of_month(day) => next_day_of_month(from, day)
     :next_date(month, day) => next_date(from, month, day)
     :exactly(year, month, day) => time.Date.of(year, month, day)?.day_number()
+  }
+}
+
+// What each step means, without saying how to work it out.
+spec fn Step.leads(self, from: Day, to: Day) -> Bool {
+  (start, date) = (date_of(from), date_of(to))
+  months_on = (date.year - start.year) * 12 + date.month - start.month
+  last = time.month_length(date.year, date.month)
+  match self {
+    :days(count) => to == from + count
+    :working_days(0) => to == from
+    :working_days(count) if count > 0 =>
+      date.weekday() <= 5 and working_days_in(from + 1, to + 1) == count
+    :working_days(count) => date.weekday() <= 5 and working_days_in(to, from) == -count
+    :months(count) => months_on == count and date.day == min(start.day, last)
+    :on_or_after(weekday) => date.weekday() == weekday and 0 <= to - from < 7
+    :in_next_week(weekday) =>
+      date.weekday() == weekday and 0 < to - (from + 7 - start.weekday()) <= 7
+    :must_be(weekday) => date.weekday() == weekday and to == from
+    :end_of_period(months) =>
+      date.day == last and date.month % months == 0 and 0 <= months_on < months
+    :end_of_month(month) => date.day == last and date.month == month and 0 <= months_on < 12
+    :next_day_of_month(day) => to >= from and date.day == day and every sooner: time.Date {
+      if from <= sooner.day_number() < to { sooner.day != day }
+    }
+    :next_date(month, day) => to >= from
+      and date.month == month
+      and date.day == day
+      and every sooner: time.Date {
+        if from <= sooner.day_number() < to { sooner.month != month or sooner.day != day }
+      }
+    :exactly(year, month, day) => date.year == year and date.month == month and date.day == day
   }
 }
 
@@ -127,7 +190,14 @@ fn last_day(year: Int, month: Int) -> Day? {
 }
 
 fn next_day_of_month(from: Day, day: Int) -> Day? {
-  claim if result is some(found) { found >= from }
+  claim if result is some(found) { found >= from and date_of(found).day == day }
+
+  // No such day is passed over, so there's none only if the calendar has no more of them.
+  claim every date: time.Date {
+    if date.day == day and date.day_number() >= from {
+      result is some(found) and found <= date.day_number()
+    }
+  }
 
   for months in 0..=2 {
     month = try date_of(from).plus_months(months)
@@ -139,7 +209,16 @@ fn next_day_of_month(from: Day, day: Int) -> Day? {
 }
 
 fn next_date(from: Day, month: Int, day: Int) -> Day? {
-  claim if result is some(found) { found >= from }
+  claim if result is some(found) {
+    found >= from and date_of(found).month == month and date_of(found).day == day
+  }
+
+  // No such day is passed over, so there's none only if the calendar has no more of them.
+  claim every date: time.Date {
+    if date.month == month and date.day == day and date.day_number() >= from {
+      result is some(found) and found <= date.day_number()
+    }
+  }
 
   // February 29 can be eight years away.
   for years in 0..=8 {

@@ -36,6 +36,8 @@ test "a date with no year is the next one to come" {
   expect walked("2027-12-20", [:next_date(12, 20)]) == "2027-12-20"
   expect walked("2027-12-20", [:end_of_month(2)]) == "2028-02-29"
   expect walked("2096-03-01", [:next_date(2, 29)]) == "2104-02-29"
+  expect walked("2027-01-31", [:next_day_of_month(30)]) == "2027-03-30"
+  expect walked("9999-12-20", [:next_date(1, 5)]) == "none"
 }
 
 test "a day that doesn't exist is never rounded to one that does" {
