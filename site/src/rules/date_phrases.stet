@@ -2,7 +2,6 @@
 // Each reader is given a place among the words, and returns none if its phrase isn't there.
 import time
 import ./calendar { Step, Weekday, friday }
-import ./day_names
 import ./vocabulary { is_small_word }
 import ./words { Word, after, after_any, key_at, past }
 
@@ -147,19 +146,28 @@ pub fn may_end_date(words: [Word], at: Int) -> Bool {
 pub fn weekday_at(words: [Word], at: Int) -> Weekday? {
   key = key_at(words, at)
   if key is "sat" | "sun" and not words[at].is_capitalized { return none }
-  Weekday.of(try number_among(day_names.weekdays, key))
+  weekday_named(key)
+}
+
+table weekday_named(key: Str) -> Weekday? {
+  "monday" or "mon"                        => 1
+  "tuesday" or "tues" or "tue"             => 2
+  "wednesday" or "weds" or "wed"           => 3
+  "thursday" or "thurs" or "thur" or "thu" => 4
+  "friday" or "fri"                        => 5
+  "saturday" or "sat"                      => 6
+  "sunday" or "sun"                        => 7
+  else                                     => none
 }
 
 pub fn month_at(words: [Word], at: Int) -> time.Month? { month_named(key_at(words, at)) }
 
+// Takes three letters or more for the whole name, though Marc is a person.
 pub fn month_named(key: Str) -> time.Month? {
-  time.Month.of(try number_among(time.month_names, key))
-}
-
-// Counts from 1, and takes three letters or more for the whole name.
-fn number_among(names: [Str], key: Str) -> Int? {
-  if key.size < 3 { return none }
-  (try names.find_where(name => name.first_bytes(key.size).equals_no_case_ascii(key))) + 1
+  if key.size < 3 or key == "marc" { return none }
+  place =
+    try time.month_names.find_where(name => name.first_bytes(key.size).equals_no_case_ascii(key))
+  time.Month.of(place + 1)
 }
 
 // A week, a month, a quarter or a year stands for its last day, which for a week is its Friday.

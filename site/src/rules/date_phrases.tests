@@ -1,3 +1,4 @@
+import ./day_names
 import ./helpers { picked, rows }
 import ./meeting { Meeting }
 import ./minutes
@@ -160,4 +161,21 @@ test "a number after a weekday needn't be its date" {
   expect rows("Dana will book by Friday (Jan 22 is too late).") == ["Dana|Book|Fri, Jan 8"]
   expect rows("Dana will move it to Friday (Jan 22).")
     == ["Dana|Move it to Friday (Jan 22)|No deadline"]
+}
+
+test "a weekday is known by its whole name and its usual short forms" {
+  for number, name in day_names.weekdays {
+    expect weekday_at(words.split(name), 0) == number + 1
+    expect weekday_at(words.split(name[..3]), 0) == number + 1
+  }
+
+  expect day(each("Tues 1/19", "Tue 1/19")) == "2027-01-19"
+  expect day(each("Thur 1/21", "Thurs 1/21")) == "2027-01-21"
+  expect rows("Dana will pay by Weds Jan 21.") == ["Dana|Pay|Jan 21 is a Thursday"]
+}
+
+test "Frida isn't Friday, and Marc isn't March" {
+  name = each("Frida", "Marc")
+  expect rows("Dana will get it signed by {name}.") == ["Dana|Get it signed by {name}|No deadline"]
+  expect rows("{name} will pay by Sept 3.") == ["Unassigned|Pay|Fri, Sep 3"]
 }
