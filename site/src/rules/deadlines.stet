@@ -9,11 +9,13 @@ import ./words { Word, after, after_any, key_at, past }
 // a wording that's only known in part.
 pub type Anchor = meeting | previous_action | named_action(List<Word>) | unclear | unread
 
-// The deadline's words run from `start` up to `end`.
+// The deadline's words run from `start` up to `end`. One that `is_bare_length`, as "within a week"
+// is, doesn't say what it counts from.
 pub data Deadline {
   anchor: Anchor,
   steps: List<Step>,
   cross_check: CrossCheck = CrossCheck {},
+  is_bare_length: Bool = false,
   start: Int = 0,
   end: Int,
 }
@@ -110,7 +112,7 @@ fn restated(first: Deadline, words: [Word]) -> Deadline? {
   second = try (day_at(rest, at) else date_phrases.slashed_date_at(rest, at))
   if first.anchor is not :meeting or second.is_unclear or second.end < rest.size { return none }
 
-  var whole = Deadline { ..first, end: words.size }
+  var whole = Deadline { ..first, is_bare_length: false, end: words.size }
   if weekday_at(rest, at) is some(weekday) and second.steps == [:days(1), :on_or_after(weekday)] {
     checked = whole.moved_by(:must_be(weekday))
     if first.steps is [:next_date(_, _) | :exactly(_, _, _) | :next_day_of_month(_)] {
@@ -218,6 +220,7 @@ fn within_at(words: [Word], at: Int) -> Deadline? {
     Deadline {
       anchor: :meeting,
       steps: [],
+      is_bare_length: true,
       end: past(words, length.end, ["' time", "'s time", "time"]),
     }
   }

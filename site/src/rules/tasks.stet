@@ -184,9 +184,8 @@ fn deadline_in_front(promise: Promise) -> Deadline? {
 fn Task.take_in(edit self, front: Deadline, sentence: [Word]) {
   if edit @deadline is some(own) {
     // In "Once it's signed, Sam will pay within a week", the week counts from the signing.
-    is_length = own.anchor is :previous_action
-      or (own.steps.size == 1 and sentence[own.start].key is "in" | "within")
-    if not is_length or own.anchor is :named_action(_) or front.anchor is :meeting { return }
+    is_length = own.anchor is :previous_action or own.is_bare_length
+    if not is_length or front.anchor is :meeting { return }
     own.anchor = front.anchor
   } else {
     @set_deadline(front, sentence)

@@ -61,6 +61,26 @@ test "a length of time counts from the event that opens the sentence" {
   expect task.deadline?.anchor is some(:named_action(_))
 }
 
+test "a length that says what it counts from isn't moved to the opening event" {
+  (phrase, due) = each(
+    ("within a week of the meeting", "Wed, Jan 13"),
+    ("within a week of today", "Wed, Jan 13"),
+    ("in a week from now", "Wed, Jan 13"),
+    ("in a week (Jan 13)", "Wed, Jan 13"),
+    ("in January", "Sun, Jan 31"),
+    ("within a week of Friday 2/5", "Which date?"),
+    ("in a week, on Friday", "Which date?"),
+    ("within a week", "Wed, Feb 24"),
+    ("in a week's time at the latest", "Wed, Feb 24"),
+    ("in a couple of days", "Fri, Feb 19"),
+    ("within a week by end of day", "Wed, Feb 24"),
+    ("within a week of that", "Wed, Feb 24"),
+    ("a week later", "Wed, Feb 24"),
+  )
+  notes = "Dana will send the budget by Feb 17. Once the budget is sent, Tom will pay {phrase}."
+  expect rows(notes)[1] == "Tom|Pay|{due}"
+}
+
 test "after an opening By, an event keeps its date" {
   notes = "By Friday, Dana will book the hall for the party on March 3."
   expect rows(notes) == ["Dana|Book the hall for the party on March 3|Fri, Jan 8"]
