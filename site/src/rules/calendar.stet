@@ -43,6 +43,7 @@ pub fn is_weekend(day: Day) -> Bool { weekday_of(day) > friday }
 // Returns none if the steps lead to a day that doesn't exist, such as February 30.
 pub fn walk(from: Day, steps: [Step]) -> Day? {
   claim every to: Day { (result == to) == leads(steps, from, to) }
+  claim if result is some(to) and last_weekday(steps) is some(weekday) { weekday_of(to) == weekday }
 
   var day = from
   for at, step in steps {
@@ -61,6 +62,20 @@ pub spec fn leads(steps: [Step], from: Day, to: Day) -> Bool {
   any between: Day {
     leads(steps[..steps.size - 1], from, between) and last.leads(between, to)
   }
+}
+
+// The weekday that the last step names.
+pub spec fn last_weekday(steps: [Step]) -> Weekday? {
+  match try steps.last() {
+    :on_or_after(weekday) | :in_next_week(weekday) | :must_be(weekday) => weekday
+    else => none
+  }
+}
+
+// "Friday 1/22" is January 22 if that's a Friday, and otherwise no day at all.
+pub proof fn a_weekday_only_checks_its_date(date: [Step], weekday: Weekday, from: Day, to: Day) {
+  claim leads(date + [:must_be(weekday)], from, to)
+    == (leads(date, from, to) and date_of(to).weekday() == weekday)
 }
 
 // If the first few steps lead nowhere, then so do all of them.

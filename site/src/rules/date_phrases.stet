@@ -11,6 +11,10 @@ pub data DayPhrase { steps: List<Step>, end: Int, is_unclear: Bool = false }
 
 // A time of day is part of the phrase, though deadlines are whole days.
 pub fn day_at(words: [Word], at: Int) -> DayPhrase? {
+  claim if opens_with_weekday(words, at) {
+    result is some(found) and (found.is_unclear or keeps_weekday(words, at, found.steps))
+  }
+
   day = if after_time_of_day(words, at) is some(next) {
     start = past(words, next, ["on"])
     bare_day_at(words, start)
@@ -21,6 +25,26 @@ pub fn day_at(words: [Word], at: Int) -> DayPhrase? {
   }
 
   DayPhrase { ..day, end: past_time(words, day.end) }
+}
+
+// Where the weekday is in a phrase that opens with one, as "Friday" and "next Friday" do.
+pub spec fn weekday_place(words: [Word], at: Int) -> Int {
+  if key_at(words, at) is "this" | "next" { at + 1 } else { at }
+}
+
+pub spec fn opens_with_weekday(words: [Word], at: Int) -> Bool {
+  weekday_at(words, weekday_place(words, at)) is not none
+}
+
+// The steps end on that weekday. If there's a date beside it, they go to that date and check it.
+pub spec fn keeps_weekday(words: [Word], at: Int, steps: [Step]) -> Bool {
+  place = weekday_place(words, at)
+  weekday = weekday_at(words, place) else return true
+  calendar.last_weekday(steps) == weekday
+    and if key_at(words, place + 1) is not "of" | "next"
+        and date_beside_weekday(words, past_time(words, place + 1)) is some(date) {
+          not date.is_unclear and steps == date.steps + [:must_be(weekday)]
+        }
 }
 
 pub fn past_time(words: [Word], at: Int) -> Int {
@@ -36,6 +60,8 @@ fn bare_day_at(words: [Word], at: Int) -> DayPhrase? {
 }
 
 fn nearby_day_at(words: [Word], at: Int) -> DayPhrase? {
+  claim if opens_with_weekday(words, at) { result is none }
+
   if key_at(words, at) == "tomorrow" { return DayPhrase { steps: [:days(1)], end: at + 1 } }
   end = try after_any(words, at, [
     "today", "tonight", "this morning", "this afternoon", "this evening",
@@ -54,6 +80,8 @@ pub fn after_time_of_day(words: [Word], at: Int) -> Int? {
 }
 
 fn after_hour(words: [Word], at: Int) -> Int? {
+  claim if opens_with_weekday(words, at) { result is none }
+
   key = key_at(words, at)
   suffix = key.trim_start_chars(ascii_set("0123456789:."))
   if suffix.size < key.size {
@@ -68,10 +96,17 @@ fn after_hour(words: [Word], at: Int) -> Int? {
 }
 
 fn weekday_phrase_at(words: [Word], at: Int) -> DayPhrase? {
+  claim if opens_with_weekday(words, at) {
+    result is some(found) and (found.is_unclear or keeps_weekday(words, at, found.steps))
+  }
+
   start = past(words, at, ["this coming", "this", "next week on", "next week", "next", "the"])
+  prove if opens_with_weekday(words, at) { start == weekday_place(words, at) }
+
   weekday = try weekday_at(words, start)
   end = start + 1
   after_week = after(words, past(words, end, ["of"]), "next week")
+  prove if key_at(words, end) is not "of" | "next" { after_week is none }
   beside = date_beside_weekday(words, past_time(words, after_week else end))
 
   // "The Friday of next week" is a day, unlike "the Friday" or "the Friday 1/22 minutes".

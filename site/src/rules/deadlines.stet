@@ -1,6 +1,6 @@
 // Reads a deadline, such as "by next Friday" or "two days after the budget".
 import ./calendar { Amount, Day, Step }
-import ./date_phrases { DayPhrase, day_at, is_noun_at, month_at, weekday_at }
+import ./date_phrases { DayPhrase, day_at, is_noun_at, month_at, opens_with_weekday, weekday_at }
 import ./long_dates
 import ./vocabulary { conjunctions, determiners, prepositions }
 import ./words { Word, after, after_any, key_at, past }
@@ -27,6 +27,18 @@ pub fn CrossCheck.holds(self, meeting_day: Day) -> Bool {
   calendar.walk(meeting_day, @first) == calendar.walk(meeting_day, @second)
 }
 
+// Where the day is named in a deadline such as "by Friday".
+spec fn day_place(words: [Word], at: Int) -> Int {
+  if key_at(words, at) is "by" | "on" | "before" | "due" { at + 1 } else { at }
+}
+
+// It's in doubt, or else it counts from the meeting to the weekday at `at` and any date beside it.
+spec fn Deadline.keeps_weekday(self, words: [Word], at: Int) -> Bool {
+  not @is_bare_length
+    and (@anchor is :unclear | :unread
+      or (@anchor is :meeting and date_phrases.keeps_weekday(words, at, @steps)))
+}
+
 // Where a task mentions several days, the firmest wording is its deadline. So in "book the room on
 // Monday by Friday" that's Friday.
 fn Deadline.firmness(self, words: [Word]) -> Int {
@@ -42,6 +54,10 @@ const firm_openers: [Str] = [
 ]
 
 fn after_opener(words: [Word], at: Int) -> Int? {
+  claim if opens_with_weekday(words, day_place(words, at)) {
+    (result else at) == day_place(words, at)
+  }
+
   after_any(words, at, firm_openers)
     else after_any(words, at, ["on", "at", "early", "late", "sometime"])
 }
@@ -80,6 +96,10 @@ fn is_object(words: [Word], at: Int) -> Bool {
 }
 
 pub fn deadline_at(words: [Word], at: Int) -> Deadline? {
+  claim if result is some(deadline) and opens_with_weekday(words, day_place(words, at)) {
+    deadline.keeps_weekday(words, day_place(words, at))
+  }
+
   found = try (whole_date_at(words, at) else loose_link_at(words, at))
 
   // "Before Friday's standup" is all one deadline.
@@ -93,6 +113,10 @@ pub fn deadline_at(words: [Word], at: Int) -> Deadline? {
 
 // A date only gets steps if all of its wording was read.
 fn whole_date_at(words: [Word], at: Int) -> Deadline? {
+  claim if result is some(deadline) and opens_with_weekday(words, day_place(words, at)) {
+    deadline.keeps_weekday(words, day_place(words, at))
+  }
+
   first = try first_part_at(words, at)
   end = long_dates.past_rest(words, at, first.end, is_object(words, at))
   if end == first.end {
@@ -105,10 +129,30 @@ fn whole_date_at(words: [Word], at: Int) -> Deadline? {
 
 // Reads the rest of the words if they only name the day again, or its weekday, or its period.
 fn restated(first: Deadline, words: [Word]) -> Deadline? {
+  claim if result is some(deadline) {
+    deadline.anchor is :meeting
+      and first.anchor is :meeting
+      and not deadline.is_bare_length
+      and (deadline.steps == first.steps or calendar.last_weekday(first.steps) is none)
+  }
+
+  // A weekday that comes second, as in "Jan 22 (Friday)", is checked too.
+  claim if result is some(deadline)
+      and key_at(words, first.end) is "(" | ","
+      and weekday_at(words, first.end + 1) is some(weekday) {
+    calendar.last_weekday(deadline.steps) == weekday
+      or (deadline.cross_check.first == deadline.steps
+        and calendar.last_weekday(deadline.cross_check.second) == weekday)
+  }
+
   rest = words[past(words, first.end, ["(", "[", ",", "-", "–", "—"])..].filter(
     word => word.key is not ")" | "]"
   )
   at = past(rest, 0, ["on", "of"])
+  prove if key_at(words, first.end) is "(" | "," and weekday_at(words, first.end + 1) is not none {
+    rest.first() == words[first.end + 1] and at == 0
+  }
+
   second = try (day_at(rest, at) else date_phrases.slashed_date_at(rest, at))
   if first.anchor is not :meeting or second.is_unclear or second.end < rest.size { return none }
 
@@ -134,6 +178,10 @@ fn restated(first: Deadline, words: [Word]) -> Deadline? {
 }
 
 fn first_part_at(words: [Word], at: Int) -> Deadline? {
+  claim if result is some(deadline) and opens_with_weekday(words, day_place(words, at)) {
+    deadline.keeps_weekday(words, day_place(words, at))
+  }
+
   opened = after_opener(words, at)
   known = if opened is some(next) {
     when_at(words, next)
@@ -161,6 +209,10 @@ fn past_due_time(words: [Word], start: Int, at: Int) -> Int {
 }
 
 pub fn when_at(words: [Word], at: Int) -> Deadline? {
+  claim if opens_with_weekday(words, at) {
+    result is some(deadline) and deadline.keeps_weekday(words, at)
+  }
+
   sequel_at(words, at)
     else within_at(words, at)
     else offset_at(words, at)
@@ -185,6 +237,8 @@ fn month_alone_at(words: [Word], at: Int) -> Deadline? {
 
 // As in "the next day", "the following Monday" or "the Monday after the launch".
 fn sequel_at(words: [Word], at: Int) -> Deadline? {
+  claim if opens_with_weekday(words, at) { result is none }
+
   if after(words, at, "the week after next") is some(end) and weekday_at(words, end) is none {
     return Deadline { anchor: :meeting, steps: [:days(7), :in_next_week(calendar.friday)], end }
   }
@@ -211,6 +265,8 @@ fn sequel_at(words: [Word], at: Int) -> Deadline? {
 
 // As in "in two weeks" or "within three days of the launch".
 fn within_at(words: [Word], at: Int) -> Deadline? {
+  claim if opens_with_weekday(words, at) { result is none }
+
   start = try after_any(words, at, ["in the next", "within the next", "in", "within"])
   length = try (length_at(words, start)
     else if start == at + 3 { units_at(words, start, 1) } else { none })
@@ -311,6 +367,8 @@ fn ends_reference(words: [Word], at: Int) -> Bool {
 pub data Length { forward: Step, backward: Step, end: Int }
 
 pub fn length_at(words: [Word], at: Int) -> Length? {
+  claim if opens_with_weekday(words, at) { result is none }
+
   if after_any(words, at, ["a couple of", "a couple"]) is some(unit) {
     return units_at(words, unit, 2)
   }

@@ -38,6 +38,13 @@ pub fn key_at(words: [Word], at: Int) -> Str {
 
 // Returns where `phrase` ends, if it's written at `at`. Its words are separated by spaces.
 pub fn after(words: [Word], at: Int, phrase: Str) -> Int? {
+  spec keys = phrase.words().remaining()
+  claim (result is not none) == every offset, key in keys {
+    0 <= at + offset < words.size and words[at + offset].key == key
+  }
+
+  claim if result is some(next) { next == at + keys.size }
+
   var next = at
   for key in phrase.words() {
     if key_at(words, next) != key { return none }
@@ -49,6 +56,18 @@ pub fn after(words: [Word], at: Int, phrase: Str) -> Int? {
 
 // The same, for the first of several phrases that's written there.
 pub fn after_any(words: [Word], at: Int, phrases: [Str]) -> Int? {
+  claim if result is some(next) {
+    any phrase in phrases {
+      phrase.starts_with(key_at(words, at)) and after(words, at, phrase) == next
+    }
+  }
+
+  claim if result is none {
+    every phrase in phrases {
+      not phrase.starts_with(key_at(words, at)) or after(words, at, phrase) is none
+    }
+  }
+
   first = key_at(words, at)
   for phrase in phrases {
     // Few phrases get past this test, which is much cheaper than splitting them into words.
