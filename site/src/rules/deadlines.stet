@@ -1,5 +1,5 @@
 // Reads a deadline, such as "by next Friday" or "two days after the budget".
-import ./calendar { Amount, Day, Step }
+import ./calendar { Amount, Day, Step, Weekday }
 import ./date_phrases { DayPhrase, day_at, is_noun_at, month_at, opens_with_weekday, weekday_at }
 import ./long_dates
 import ./vocabulary { conjunctions, determiners, prepositions }
@@ -39,6 +39,25 @@ spec fn Deadline.keeps_weekday(self, words: [Word], at: Int) -> Bool {
       or (@anchor is :meeting and date_phrases.keeps_weekday(words, at, @steps)))
 }
 
+// The weekday that its words open with, as in "by Friday 1/22" or "next Friday".
+pub spec fn Deadline.opening_weekday(self, words: [Word]) -> Weekday? {
+  place = date_phrases.weekday_place(words, day_place(words, @start))
+  if place < @end { weekday_at(words, place) } else { none }
+}
+
+// The part of `keeps_weekday` that doesn't depend on where the task's words were cut off.
+pub spec fn Deadline.ends_on_its_weekday(self, words: [Word]) -> Bool {
+  weekday = @opening_weekday(words) else return true
+  not @is_bare_length
+    and (@anchor is :unclear | :unread
+      or (@anchor is :meeting and calendar.last_weekday(@steps) == weekday))
+}
+
+pub proof fn later_words_change_no_weekday(deadline: Deadline, words: [Word], size: Size) {
+  require deadline.end <= size <= words.size
+  claim deadline.opening_weekday(words[..size]) == deadline.opening_weekday(words)
+}
+
 // Where a task mentions several days, the firmest wording is its deadline. So in "book the room on
 // Monday by Friday" that's Friday.
 fn Deadline.firmness(self, words: [Word]) -> Int {
@@ -64,8 +83,12 @@ fn after_opener(words: [Word], at: Int) -> Int? {
 
 // Finds the deadline among the words from `from` on.
 pub fn find(words: [Word], from: Int) -> Deadline? {
+  claim if result is some(deadline) { deadline.ends_on_its_weekday(words) }
+
   var found = List<Deadline>(), at = from
   while at < words.size {
+    invariant every it in found { it.ends_on_its_weekday(words) }
+
     if deadline_at(words, at) is some(deadline) {
       at = deadline.end
       if not only_describes(words, deadline) { found.push(deadline) }
@@ -96,6 +119,7 @@ fn is_object(words: [Word], at: Int) -> Bool {
 }
 
 pub fn deadline_at(words: [Word], at: Int) -> Deadline? {
+  claim if result is some(deadline) { deadline.start == at and deadline.ends_on_its_weekday(words) }
   claim if result is some(deadline) and opens_with_weekday(words, day_place(words, at)) {
     deadline.keeps_weekday(words, day_place(words, at))
   }

@@ -37,6 +37,19 @@ pub fn read(held: Meeting) -> Minutes {
     }
   }
 
+  claim every action in result.actions {
+    planning.is_plan_for(action.task.deadline, action.plan, held.date.day_number())
+  }
+
+  // Nothing that's promised "by Friday", with a date or without, is due on another weekday.
+  claim every action in result.actions {
+    if action.task.deadline is some(deadline)
+        and deadline.opening_weekday(action.promise.sentence) is some(weekday)
+        and action.due is some(due) {
+      calendar.date_of(due).weekday() == weekday
+    }
+  }
+
   roster = Roster(held.attendees, held.minute_taker)
   (proposed, left_out) = find_actions(held.notes, roster)
   found = with_own_words(proposed, held.notes)
@@ -61,6 +74,7 @@ spec fn point_to_own_words(all: [Action], notes: Str) -> Bool {
 // The grammar only proposes actions, and this decides.
 fn with_own_words(proposed: [Action], notes: Str) -> List<Action> {
   claim point_to_own_words(result, notes)
+  claim every action in result { proposed.has(action) }
 
   var kept = List<Action>(), unclaimed = Span { start: 0, end: notes.size }
   for action in proposed {
@@ -76,6 +90,8 @@ fn with_own_words(proposed: [Action], notes: Str) -> List<Action> {
 }
 
 fn find_actions(notes: Str, roster: Roster) -> (List<Action>, List<LeftOut>) {
+  claim every action in result.0 { action.task.keeps_weekday(action.promise.sentence) }
+
   var found = List<Action>(), left_out = List<LeftOut>(), context = Context()
   for sentence in sentences.split(notes) {
     context.enter(sentence, roster)

@@ -2,6 +2,7 @@
 import ./actions { Action }
 import ./calendar { Day }
 import ./date_phrases
+import ./deadlines { Deadline }
 import ./links { Label }
 import ./people { Roster }
 import ./schedule { Base, Plan }
@@ -17,6 +18,7 @@ pub fn plans_for(
   day: Day,
 ) -> List<Plan> {
   claim result.size == found.size
+  claim every at, action in found { is_plan_for(action.task.deadline, result[at], day) }
 
   labels = found.map(action => label_of(action, notes, roster))
   all_names = roster.people.flat_map(person => person.keys) + labels.flat_map(label => label.names)
@@ -33,6 +35,16 @@ pub fn plans_for(
 
     Plan { base, steps: deadline.steps }
   })
+}
+
+// A plan takes its deadline's steps, from what the deadline says. One in doubt counts from nothing.
+pub spec fn is_plan_for(written: Deadline?, plan: Plan, meeting_day: Day) -> Bool {
+  deadline = written else return plan.base is :unknown(:no_deadline)
+  plan.steps == deadline.steps and match deadline.anchor {
+    :meeting if deadline.cross_check.holds(meeting_day) => plan.base is :meeting
+    :meeting | :unclear | :unread => plan.base is :unknown(_)
+    :named_action(_) | :previous_action => plan.base is not :meeting
+  }
 }
 
 fn only_one(matches: [Size]) -> Base {

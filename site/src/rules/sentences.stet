@@ -1,6 +1,6 @@
 // Groups words into sentences. A line's end is always a sentence's end.
 import ./date_phrases { is_figure, month_at, weekday_at }
-import ./words { Word, key_at, word_set }
+import ./words { Word, are_in_order, key_at, span_of, word_set }
 
 pub const titles = word_set("dr mr mrs ms mx prof")
 
@@ -17,10 +17,29 @@ const lettered_things =
 
 pub data Sentence { words: List<Word>, begins_line: Bool }
 
+// Each sentence has words, and they all come after those of the sentences before it.
+pub spec fn are_apart(all: [Sentence], end: Int) -> Bool {
+  (every sentence in all {
+    not sentence.words.is_empty() and are_in_order(sentence.words, end)
+  })
+    and every at, sentence in all {
+      every earlier in 0..at {
+        span_of(all[earlier].words).end <= span_of(sentence.words).start
+      }
+    }
+}
+
 pub fn split(notes: Str) -> List<Sentence> {
+  claim are_apart(result, notes.size)
+
   all = join_abbreviations(words.split(notes))
   var sentences = List<Sentence>(), start = 0
   while start < all.size {
+    invariant are_apart(sentences, notes.size)
+    invariant if start < all.size {
+      every it in sentences { span_of(it.words).end <= all[start].span.start }
+    }
+
     end = sentence_end(all, start)
     if end > start {
       sentences.push(Sentence {
@@ -71,8 +90,18 @@ fn touches(first: Word, second: Word) -> Bool { first.span.end == second.span.st
 
 // Makes the period of "Dr." or "Jan." a part of its word, so that it ends no sentence.
 fn join_abbreviations(all: [Word]) -> List<Word> {
+  claim every end: Size {
+    if are_in_order(all, end) { are_in_order(result, end) }
+  }
+
   var joined = List<Word>()
   for at, word in all {
+    invariant every end: Size {
+      if are_in_order(all, end) {
+        are_in_order(joined, if at > 0 { all[at - 1].span.end } else { 0 })
+      }
+    }
+
     if word.key == "." and at > 0 and touches(all[at - 1], word) and is_abbreviation(all, at - 1) {
       joined[joined.size - 1].span.end = word.span.end
     } else {

@@ -19,9 +19,26 @@ pub data Task {
   done_mark: Span? = none,
 }
 
+pub spec fn Task.keeps_weekday(self, sentence: [Word]) -> Bool {
+  if @deadline is some(deadline) {
+    deadline.end <= sentence.size and deadline.ends_on_its_weekday(sentence)
+  }
+}
+
+proof fn later_words_keep_weekday(task: Task, sentence: [Word], size: Size) {
+  require size <= sentence.size and task.keeps_weekday(sentence[..size])
+  claim task.keeps_weekday(sentence)
+
+  if task.deadline is some(deadline) {
+    deadlines.later_words_change_no_weekday(deadline, sentence, size)
+  }
+}
+
 const done_marks: [Str] = ["( done )", "[ done ]", "✓", "✔", "✅"]
 
 pub fn of(promise: Promise) -> List<Task> {
+  claim every task in result { task.keeps_weekday(promise.sentence) }
+
   clause = promise.clause
   body = promise.sentence[..body_end(promise.sentence[..clause.end], clause.cue.verb)]
   front = deadline_in_front(promise)
@@ -32,6 +49,8 @@ pub fn of(promise: Promise) -> List<Task> {
     and has_date_after_on(body[clause.cue.verb..])
   var tasks = List<Task>(), start = clause.cue.verb, verb = clause.cue.verb
   while start < body.size {
+    invariant every task in tasks { task.keeps_weekday(promise.sentence) }
+
     end = task_end(body, start, has_events)
     if not determiners.has(body[start].key) { verb = start }
     tasks.push(Task {
@@ -39,6 +58,7 @@ pub fn of(promise: Promise) -> List<Task> {
       borrowed_verb: if verb < start { body[verb].span } else { none },
     })
 
+    proof later_words_keep_weekday(tasks[tasks.size - 1], promise.sentence, end)
     start = past_joints(body, end)
   }
 
@@ -146,6 +166,8 @@ fn done_mark_start(all: [Word], start: Int) -> Int? {
 
 // Reads the task that runs from `start` to the end of these words.
 fn task_at(all: [Word], start: Int, has_events: Bool) -> Task {
+  claim result.keeps_weekday(all)
+
   end = done_mark_start(all, start) else all.size
   var task = Task { span: span_of(all[start..]), pieces: [span_of(all[start..end])] }
   if end < all.size { task.done_mark = span_of(all[end..]) }
@@ -156,7 +178,8 @@ fn task_at(all: [Word], start: Int, has_events: Bool) -> Task {
     task.pieces.push(span_of(all[deadline.end..end]))
   }
 
-  task.set_deadline(deadline, all)
+  task.set_deadline(deadline, all[..end])
+  proof later_words_keep_weekday(task, all, end)
   task
 }
 
@@ -167,6 +190,8 @@ fn Task.set_deadline(edit self, deadline: Deadline, sentence: [Word]) {
 
 // As in "By Friday, Dana will…".
 fn deadline_in_front(promise: Promise) -> Deadline? {
+  claim if result is some(front) { front.ends_on_its_weekday(promise.sentence) }
+
   clause = promise.clause
   lead_up = promise.sentence[..without_loose_end(promise.sentence, clause.start, clause.head())]
   for at in clause.start..lead_up.size {
@@ -174,6 +199,7 @@ fn deadline_in_front(promise: Promise) -> Deadline? {
     if begins_phrase
         and deadlines.deadline_at(lead_up, at) is some(found)
         and found.end == lead_up.size {
+      proof deadlines.later_words_change_no_weekday(found, promise.sentence, lead_up.size)
       return found
     }
   }

@@ -11,9 +11,21 @@ const contractions = word_set("ll s m re d ve")
 
 pub fn word_set(list: Str) -> Set<Text> { Set.of(list.words().list().map(word => Text(word))) }
 
+// Each word has some bytes of its own, after those of the words before it and no later than `end`.
+pub spec fn are_in_order(words: [Word], end: Int) -> Bool {
+  every at, word in words {
+    word.span.start < word.span.end <= end
+      and every earlier in 0..at { words[earlier].span.end <= word.span.start }
+  }
+}
+
 pub fn split(text: Str) -> List<Word> {
+  claim are_in_order(result, text.size)
+
   var words = List<Word>(), start = 0
   while char_at(text, start) is some(first) {
+    invariant start <= text.size and are_in_order(words, start)
+
     is_word = is_word_char(first) or begins_contraction(text, start)
     end = if is_word { word_end(text, start) } else { start + first.utf8_size() }
     if first == '\n' or not unicode.trim(text[start..end]).is_empty() {
@@ -118,6 +130,8 @@ fn begins_contraction(text: Str, at: Int) -> Bool {
 }
 
 fn word_end(text: Str, start: Int) -> Int {
+  claim if start < text.size { result > start }
+
   rest = text[start..]
   if rest.starts_with("http://") or rest.starts_with("https://") {
     // A question mark inside an address doesn't make a question.
