@@ -25,10 +25,29 @@ pub fn Clause.words_in(self, sentence: [Word]) -> [Word] {
   sentence[@start..last + 1]
 }
 
+// Its subject comes before its cue, and its cue and its verb are among its own words.
+pub spec fn Clause.is_in(self, sentence: [Word]) -> Bool {
+  @subject.is_in(sentence)
+    and @subject.end <= @cue.start
+    and @start <= @cue.start < @cue.verb < @end <= sentence.size
+}
+
+pub spec fn are_apart(all: [Clause]) -> Bool {
+  every at, clause in all {
+    every earlier in 0..at { all[earlier].end <= clause.start }
+  }
+}
+
 pub fn find(sentence: [Word], roster: Roster) -> List<Clause> {
+  claim are_apart(result) and every clause in result { clause.is_in(sentence) }
+
   var found = List<Clause>(), at = 0
   var topic: Subject? = none
   while at < sentence.size {
+    invariant are_apart(found) and every clause in found { clause.is_in(sentence) }
+    invariant if found.last() is some(last) { last.cue.verb < at }
+    invariant if topic is some(someone) { someone.is_in(sentence) }
+
     floor = if found.last() is some(last) { last.cue.verb + 1 } else { 0 }
     subject = subject_at(sentence, at, floor, roster)
     if (full_clause(sentence, subject, floor) else borrowing_clause(sentence, at, topic))
@@ -85,6 +104,10 @@ fn begins_afresh(sentence: [Word], at: Int) -> Bool {
 }
 
 fn full_clause(sentence: [Word], found: Subject?, floor: Int) -> Clause? {
+  claim if result is some(clause) and found is some(subject) and subject.is_in(sentence) {
+    clause.is_in(sentence) and clause.start >= floor and clause.subject == subject
+  }
+
   subject = try found
   is_left_out = words.after_any(sentence, subject.start - 2, [
     "everyone but", "everybody but", "all but",
@@ -130,6 +153,9 @@ fn is_shorthand(sentence: [Word], subject: Subject, cue: Cue) -> Bool {
 fn borrowing_clause(sentence: [Word], at: Int, topic: Subject?) -> Clause? {
   if key_at(sentence, at - 1) is not "and" | "but" | "then" | "so" | "," { return none }
   subject = try topic
+
+  // The Will of "Dana and Will review it" is a name, so it can't be the cue too.
+  if subject.end > at { return none }
   cue = try cue_at(sentence, at)
   if cue.tone is :terse or not is_work(sentence, cue) { return none }
   Clause { start: at, subject, cue, end: sentence.size }
@@ -138,6 +164,8 @@ fn borrowing_clause(sentence: [Word], at: Int, topic: Subject?) -> Clause? {
 // Where a clause starts that follows another. It's none if it's only a part of that one's task, as
 // in "Dana will confirm that Sam will come".
 fn later_start(sentence: [Word], floor: Int, subject: Int) -> Int? {
+  claim if result is some(start) { floor < start <= subject }
+
   start = 1 + try last_joint(sentence[..subject], floor)
   if preamble_start(sentence[..subject], floor) is some(preamble) { return preamble }
   if start == subject { return start }

@@ -9,6 +9,8 @@ pub type Tone = firm | terse | tentative
 pub data Cue { start: Size, verb: Size, tone: Tone }
 
 pub fn cue_at(words: [Word], at: Int) -> Cue? {
+  claim if result is some(cue) { at <= cue.start < cue.verb < words.size }
+
   var start = at
   while bare_cue_at(words, start) is none { start = try after_aside(words, start) }
   (tone, end) = try bare_cue_at(words, start)
@@ -40,6 +42,8 @@ const auxiliaries = words.word_set(
 )
 
 fn bare_cue_at(words: [Word], at: Int) -> (Tone, Int)? {
+  claim if result is some((_, end)) { end > at }
+
   key = key_at(words, at)
   match key {
     "will" | "'ll" | "shall" | "must" | "won't" | "wont" | "shan't" | "mustn't" =>
@@ -68,6 +72,8 @@ fn is_reported(before: [Word]) -> Bool {
 
 // Steps over adverbs, negations, emphasis and short remarks such as "(Finance)" or ", as agreed,".
 pub fn past_asides(words: [Word], from: Int) -> Int {
+  claim result >= from
+
   var at = from
   while after_aside(words, at) is some(next) { at = next }
   at
@@ -76,6 +82,8 @@ pub fn past_asides(words: [Word], from: Int) -> Int {
 const longest_remark = 6
 
 fn after_aside(words: [Word], at: Int) -> Int? {
+  claim if result is some(next) { next > at }
+
   word = try words.get(at)
   if word.key is "*" | "_" { return at + 1 }
   if word.key is "," | "(" {

@@ -95,6 +95,11 @@ test "someone who's excused isn't given the work" {
   expect listed(notes) == []
 }
 
+test "a name isn't also the will of a promise" {
+  expect listed("{each("Dana", "Dana, Priya")} and Will review the plan each week.") == []
+  expect listed("Dana and Will will review it.") == ["Dana and Will|Review it|No deadline"]
+}
+
 test "shorthand is told from remarks that look like it" {
   expect listed(each("TODO: call the bank", "Need to call the bank."))
     == ["Unassigned|Call the bank|No deadline"]

@@ -17,6 +17,12 @@ pub fn Subject.span(self) -> Span {
   @mentions[0].span.through(@mentions[@mentions.size - 1].span)
 }
 
+// It has a mention, and each is among the subject's own words.
+pub spec fn Subject.is_in(self, words: [Word]) -> Bool {
+  not @mentions.is_empty()
+    and every mention in @mentions { 0 <= @start < mention.end <= @end <= words.size }
+}
+
 pub fn lone_subject_at(words: [Word], at: Int, roster: Roster) -> Subject? {
   mention = try mention_at(words, at, roster)
   Subject { mentions: [mention], start: at, end: mention.end }
@@ -24,9 +30,14 @@ pub fn lone_subject_at(words: [Word], at: Int, roster: Roster) -> Subject? {
 
 // A list of people has to end with "and" or "or", so "Thanks to Sam, Dana will" isn't one.
 pub fn subject_at(words: [Word], at: Int, roster: Roster) -> Subject? {
+  claim if result is some(subject) { subject.start == at and subject.is_in(words) }
+
   var subject = try lone_subject_at(words, at, roster)
   var mentions = subject.mentions, end = subject.end
   loop {
+    invariant subject.start == at and subject.is_in(words)
+    invariant Subject { mentions, start: at, end }.is_in(words)
+
     joint = if mentions.size > 1 and after_any(words, end, [", and", ", or"]) is not none {
       end + 1
     } else {
@@ -45,6 +56,8 @@ pub fn subject_at(words: [Word], at: Int, roster: Roster) -> Subject? {
 }
 
 pub fn mention_at(words: [Word], at: Int, roster: Roster) -> Mention? {
+  claim if result is some(mention) { 0 <= at < mention.end <= words.size }
+
   start = past(words, at, ["@"])
   (naming, end) = try (pronoun_at(words, start)
     else exact_name_at(words, start, roster)
