@@ -50,10 +50,3 @@ pub fn Action.follows(self) -> Size? {
 pub fn Action.has_broken_link(self) -> Bool {
   @plan.base is :unknown(:no_such_action | :several_actions)
 }
-
-// Whether there's a task, and it and its deadline are among the action's own words.
-pub fn Action.is_whole(self) -> Bool {
-  not @task.pieces.is_empty()
-    and @task.pieces.all(piece => @task.span.covers(piece))
-    and (if @task.deadline_span is some(deadline) { @task.span.covers(deadline) } else { true })
-}

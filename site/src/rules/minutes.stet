@@ -13,7 +13,7 @@ import ./schedule { Plan }
 import ./sentences
 import ./spans { Span }
 import ./tasks { Task }
-import ./words { span_of }
+import ./words { Word, span_of }
 
 // Words that look like a promise and aren't one.
 pub data LeftOut { span: Span, objection: Objection }
@@ -29,6 +29,15 @@ pub data Minutes {
 pub fn read(held: Meeting) -> Minutes {
   claim never uses Clock
   claim point_to_own_words(result.actions, held.notes)
+  claim every action in result.actions {
+    any sentence in sentences.split(held.notes) { action.promise.sentence[..] == sentence.words }
+  }
+
+  // No promise is dropped once it's been found.
+  claim every sentence in sentences.split(held.notes) {
+    has_each_promise(result.actions, sentence.words, result.roster)
+  }
+
   claim every action in result.actions {
     match action.plan.base {
       :meeting => action.due == calendar.walk(held.date.day_number(), action.plan.steps)
@@ -51,8 +60,7 @@ pub fn read(held: Meeting) -> Minutes {
   }
 
   roster = Roster(held.attendees, held.minute_taker)
-  (proposed, left_out) = find_actions(held.notes, roster)
-  found = with_own_words(proposed, held.notes)
+  (found, left_out) = find_actions(held.notes, roster)
   day = held.date.day_number()
   plans = planning.plans_for(found, left_out.map(it => it.span), held.notes, roster, day)
   days = schedule.due_days(day, plans)
@@ -65,49 +73,99 @@ spec fn due_after(base: Day?, plan: Plan) -> Day? { calendar.walk(try base, plan
 // Each action has a stretch of the notes to itself, which holds its task and its deadline.
 spec fn point_to_own_words(all: [Action], notes: Str) -> Bool {
   every at, action in all {
-    action.is_whole()
+    action.task.is_whole()
+      and span_of(action.promise.sentence).covers(action.task.span)
       and action.task.span.end <= notes.size
       and every earlier in 0..at { all[earlier].task.span.end <= action.task.span.start }
   }
 }
 
-// The grammar only proposes actions, and this decides.
-fn with_own_words(proposed: [Action], notes: Str) -> List<Action> {
-  claim point_to_own_words(result, notes)
-  claim every action in result { proposed.has(action) }
-
-  var kept = List<Action>(), unclaimed = Span { start: 0, end: notes.size }
-  for action in proposed {
-    invariant every earlier in kept { earlier.task.span.end <= unclaimed.start }
-
-    if unclaimed.covers(action.task.span) and action.is_whole() {
-      unclaimed.start = action.task.span.end
-      kept.push(action)
+spec fn has_each_promise(all: [Action], sentence: [Word], roster: Roster) -> Bool {
+  every verdict in promises.judge(sentence, clauses.find(sentence, roster)) {
+    if verdict is :promise(promise) {
+      any action in all { action.promise == promise }
     }
   }
-
-  kept
 }
 
 fn find_actions(notes: Str, roster: Roster) -> (List<Action>, List<LeftOut>) {
+  claim point_to_own_words(result.0, notes)
   claim every action in result.0 { action.task.keeps_weekday(action.promise.sentence) }
+  claim every action in result.0 {
+    any sentence in sentences.split(notes) { action.promise.sentence[..] == sentence.words }
+  }
+
+  claim every sentence in sentences.split(notes) {
+    has_each_promise(result.0, sentence.words, roster)
+  }
 
   var found = List<Action>(), left_out = List<LeftOut>(), context = Context()
-  for sentence in sentences.split(notes) {
+  all = sentences.split(notes)
+  for place, sentence in all {
+    invariant every action in found {
+      any it in all { action.promise.sentence[..] == it.words }
+    }
+
+    invariant every earlier in all[..place] { has_each_promise(found, earlier.words, roster) }
+    invariant point_to_own_words(found, notes)
+    invariant every action in found { action.task.keeps_weekday(action.promise.sentence) }
+    invariant if place < all.size {
+      every action in found { action.task.span.end <= span_of(all[place].words).start }
+    }
+
     context.enter(sentence, roster)
-    for verdict in promises.judge(sentence.words, clauses.find(sentence.words, roster)) {
-      match verdict {
-        :promise(promise) => {
-          named = context.owners_of(promise.clause.subject, sentence.words, roster)
-          found += tasks.of(promise)
-            .map(task => Action { promise, task, title: title_of(task, notes), owners: named })
-        }
-        :left_out(clause, objection) =>
-          left_out.push(LeftOut { span: span_of(clause.words_in(sentence.words)), objection })
+    (promised, unpromised) = read_sentence(sentence.words, context, notes, roster)
+    found += promised
+    left_out += unpromised
+    context.leave(sentence, roster)
+  }
+
+  (found, left_out)
+}
+
+fn read_sentence(
+  sentence: [Word],
+  context: Context,
+  notes: Str,
+  roster: Roster,
+) -> (List<Action>, List<LeftOut>) {
+  proved require words.are_in_order(sentence) and words.end_by(sentence, notes.size)
+  claim has_each_promise(result.0, sentence, roster)
+  claim point_to_own_words(result.0, notes)
+  claim every action in result.0 {
+    action.promise.sentence[..] == sentence and action.task.keeps_weekday(sentence)
+  }
+
+  var found = List<Action>(), left_out = List<LeftOut>()
+  shaped = clauses.find(sentence, roster)
+  verdicts = promises.judge(sentence, shaped)
+  for place, verdict in verdicts {
+    invariant every earlier in verdicts[..place] {
+      if earlier is :promise(promise) {
+        any action in found { action.promise == promise }
       }
     }
 
-    context.leave(sentence, roster)
+    invariant point_to_own_words(found, notes)
+    invariant every action in found {
+      action.promise.sentence[..] == sentence and action.task.keeps_weekday(sentence)
+    }
+
+    invariant if place < shaped.size {
+      every action in found {
+        action.task.span.end <= sentence[shaped[place].start].span.start
+      }
+    }
+
+    match verdict {
+      :promise(promise) => {
+        named = context.owners_of(promise.clause.subject, sentence, roster)
+        found += tasks.of(promise)
+          .map(task => Action { promise, task, title: title_of(task, notes), owners: named })
+      }
+      :left_out(clause, objection) =>
+        left_out.push(LeftOut { span: span_of(clause.words_in(sentence)), objection })
+    }
   }
 
   (found, left_out)

@@ -1,4 +1,5 @@
 import ./helpers { Line, meeting_with, notes_from }
+import ./marks
 
 // Each action's due date, or why it has none.
 fn dues(notes: Str) -> List<Text> {
@@ -52,9 +53,18 @@ test "each promise is found, and a question mark takes it away" (line: Line) {
   expect dues("{line.clause()}?") == []
 }
 
-test "the grammar proposes nothing that has to be dropped" (lines: List<Line>) {
-  notes = notes_from(lines)
-  expect read(meeting_with(notes)).actions.size == find_actions(notes, helpers.roster()).0.size
+// The page skips an underline that overlaps another.
+fn is_all_underlined(notes: Str) -> Bool {
+  found = read(meeting_with(notes))
+  drawn = marks.of(found)
+  drawn.filter(mark => mark.role is :task).map(mark => mark.span)
+      == found.actions.flat_map(it => it.task.pieces)
+    and drawn.filter(mark => mark.role is :deadline).map(mark => mark.span)
+      == found.actions.filter_map(it => it.task.deadline_span)
+}
+
+test "every task and every deadline is underlined" (lines: List<Line>) {
+  expect is_all_underlined(notes_from(lines))
 }
 
 const scraps = """
@@ -67,7 +77,7 @@ test "no jumble of words breaks the reader" (picks: List<u8>) {
   choices = scraps.words().list()
   jumble = picks.map(pick => choices[Int(pick) % choices.size]).join(" ")
   notes = "{jumble}\nDana will send {jumble}\n{jumble} I will call"
-  expect read(meeting_with(notes)).actions.size == find_actions(notes, helpers.roster()).0.size
+  expect is_all_underlined(notes)
 }
 
 test "notes can be read at every keystroke" (first: Line, second: Line) {

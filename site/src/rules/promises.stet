@@ -4,9 +4,10 @@ import ./clauses { Clause, is_joint }
 import ./questions
 import ./sentences { is_question_mark }
 import ./vocabulary { doubts, hedges, is_negation, pronouns, work_verbs }
-import ./words { Word, after, key_at, word_set }
+import ./words { Word, after, are_in_order, key_at, word_set }
 
 pub type Promise { pub readonly sentence: Frozen<List<Word>>, pub readonly clause: Clause }
+  claim are_in_order(@sentence) and @clause.is_in(@sentence)
   // A question is never a promise.
   claim every word in @sentence { not is_question_mark(word) }
   // Nor is anything with a negation between its owner and its verb.
@@ -33,8 +34,17 @@ pub table Objection | label: Str {
 
 pub type Verdict = promise(Promise) | left_out(Clause, Objection)
 
+pub spec fn Verdict.is_on(self, judged: Clause, sentence: [Word]) -> Bool {
+  match self {
+    :promise(promise) => promise.clause == judged and promise.sentence[..] == sentence
+    :left_out(clause, _) => clause == judged
+  }
+}
+
 pub fn judge(sentence: [Word], found: [Clause]) -> List<Verdict> {
+  proved require are_in_order(sentence) and every clause in found { clause.is_in(sentence) }
   claim result.size == found.size
+  claim every at, verdict in result { verdict.is_on(found[at], sentence) }
 
   shared = Frozen.of<List<Word>>(sentence)
   var verdicts = List<Verdict>()
@@ -71,6 +81,9 @@ fn verdict_on(
   clause: Clause,
   other_objection: Objection?,
 ) -> Verdict {
+  proved require are_in_order(sentence) and clause.is_in(sentence)
+  claim result.is_on(clause, sentence)
+
   if sentence.any(is_question_mark) { return :left_out(clause, :question) }
   if sentence[clause.head()..clause.cue.verb + 1].any(is_negation) {
     return :left_out(clause, :negated)

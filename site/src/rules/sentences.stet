@@ -1,6 +1,6 @@
 // Groups words into sentences. A line's end is always a sentence's end.
 import ./date_phrases { is_figure, month_at, weekday_at }
-import ./words { Word, are_in_order, key_at, span_of, word_set }
+import ./words { Word, are_in_order, end_by, key_at, span_of, word_set }
 
 pub const titles = word_set("dr mr mrs ms mx prof")
 
@@ -20,7 +20,7 @@ pub data Sentence { words: List<Word>, begins_line: Bool }
 // Each sentence has words, and they all come after those of the sentences before it.
 pub spec fn are_apart(all: [Sentence], end: Int) -> Bool {
   (every sentence in all {
-    not sentence.words.is_empty() and are_in_order(sentence.words, end)
+    not sentence.words.is_empty() and are_in_order(sentence.words) and end_by(sentence.words, end)
   })
     and every at, sentence in all {
       every earlier in 0..at {
@@ -90,16 +90,19 @@ fn touches(first: Word, second: Word) -> Bool { first.span.end == second.span.st
 
 // Makes the period of "Dr." or "Jan." a part of its word, so that it ends no sentence.
 fn join_abbreviations(all: [Word]) -> List<Word> {
+  claim if are_in_order(all) { are_in_order(result) }
   claim every end: Size {
-    if are_in_order(all, end) { are_in_order(result, end) }
+    if end_by(all, end) { end_by(result, end) }
   }
 
   var joined = List<Word>()
   for at, word in all {
+    invariant if are_in_order(all) {
+      are_in_order(joined) and end_by(joined, if at > 0 { all[at - 1].span.end } else { 0 })
+    }
+
     invariant every end: Size {
-      if are_in_order(all, end) {
-        are_in_order(joined, if at > 0 { all[at - 1].span.end } else { 0 })
-      }
+      if end_by(all, end) { end_by(joined, end) }
     }
 
     if word.key == "." and at > 0 and touches(all[at - 1], word) and is_abbreviation(all, at - 1) {

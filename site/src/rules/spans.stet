@@ -12,6 +12,10 @@ pub fn Span.just_after(self) -> Span { Span { start: @end, end: @end } }
 // An empty span points to no words, so nothing covers it.
 pub fn Span.covers(self, inner: Span) -> Bool { @start <= inner.start < inner.end <= @end }
 
+pub spec fn Span.is_apart_from(self, other: Span) -> Bool {
+  @end <= other.start or other.end <= @start
+}
+
 pub fn Span.text_in(self, notes: Str) -> Text { notes[@start..@end] }
 
 pub data Edit { span: Span, text: Text }

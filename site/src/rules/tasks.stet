@@ -6,7 +6,7 @@ import ./promises { Promise }
 import ./sentences { is_stop }
 import ./spans { Span }
 import ./vocabulary { determiners, fillers, is_small_word, pronouns, work_verbs }
-import ./words { Word, after_any, key_at, span_of }
+import ./words { Word, after_any, are_in_order, key_at, span_of }
 
 // `pieces` say what to do, and there are two if the deadline comes in the middle. "The slides by
 // Monday" has no verb of its own, and so has a `borrowed_verb`.
@@ -17,6 +17,29 @@ pub data Task {
   deadline: Deadline? = none,
   deadline_span: Span? = none,
   done_mark: Span? = none,
+}
+
+// There's something to do, and it and its deadline are among the task's own words, and share none.
+pub spec fn Task.is_whole(self) -> Bool {
+  not @pieces.is_empty()
+    and (every piece in @pieces { @span.covers(piece) })
+    and (if @done_mark is some(mark) { @span.covers(mark) })
+    and (@deadline is none) == (@deadline_span is none)
+    and if @deadline_span is some(deadline) {
+      @span.covers(deadline) and every piece in @pieces { piece.is_apart_from(deadline) }
+    }
+}
+
+// None of what it says to do, or of its deadline, is in `span`.
+pub spec fn Task.is_apart_from(self, span: Span) -> Bool {
+  (every piece in @pieces { piece.is_apart_from(span) })
+    and if @deadline_span is some(deadline) { deadline.is_apart_from(span) }
+}
+
+pub spec fn are_apart(all: [Task]) -> Bool {
+  every at, task in all {
+    every earlier in 0..at { all[earlier].span.end <= task.span.start }
+  }
 }
 
 pub spec fn Task.keeps_weekday(self, sentence: [Word]) -> Bool {
@@ -37,6 +60,17 @@ proof fn later_words_keep_weekday(task: Task, sentence: [Word], size: Size) {
 const done_marks: [Str] = ["( done )", "[ done ]", "✓", "✔", "✅"]
 
 pub fn of(promise: Promise) -> List<Task> {
+  spec sentence = promise.sentence
+  spec own = promise.clause
+  claim not result.is_empty() and are_apart(result)
+  claim every task in result {
+    task.is_whole() and span_of(sentence[own.start..own.end]).covers(task.span)
+  }
+
+  claim every task in result {
+    task.is_apart_from(span_of(sentence[own.subject.start..own.subject.end]))
+  }
+
   claim every task in result { task.keeps_weekday(promise.sentence) }
 
   clause = promise.clause
@@ -49,6 +83,13 @@ pub fn of(promise: Promise) -> List<Task> {
     and has_date_after_on(body[clause.cue.verb..])
   var tasks = List<Task>(), start = clause.cue.verb, verb = clause.cue.verb
   while start < body.size {
+    invariant start >= clause.cue.verb and are_apart(tasks)
+    invariant every task in tasks {
+      task.is_whole()
+        and span_of(body[clause.cue.verb..]).covers(task.span)
+        and if start < body.size { task.span.end <= body[start].span.start }
+    }
+
     invariant every task in tasks { task.keeps_weekday(promise.sentence) }
 
     end = task_end(body, start, has_events)
@@ -113,6 +154,8 @@ fn is_statement(rest: [Word]) -> Bool {
 
 // Leaves off the commas, stops and "and"s that trail a task, and the close of a quotation round it.
 fn without_loose_end(all: [Word], start: Int, from: Int) -> Int {
+  claim result <= from
+
   var end = from
   while end > start + 1 and is_loose_end(all[start..end]) { end -= 1 }
   end
@@ -151,6 +194,8 @@ fn begins_task(body: [Word], at: Int) -> Bool {
 }
 
 fn past_joints(body: [Word], from: Int) -> Int {
+  claim result >= from
+
   var at = from
   while at < body.size and (is_joint(body[at]) or fillers.has(body[at].key)) { at += 1 }
   at
@@ -167,6 +212,8 @@ fn done_mark_start(all: [Word], start: Int) -> Int? {
 // Reads the task that runs from `start` to the end of these words.
 fn task_at(all: [Word], start: Int, has_events: Bool) -> Task {
   claim result.keeps_weekday(all)
+  claim result.span == span_of(all[start..])
+  claim if are_in_order(all) { result.is_whole() }
 
   end = done_mark_start(all, start) else all.size
   var task = Task { span: span_of(all[start..]), pieces: [span_of(all[start..end])] }
@@ -191,6 +238,9 @@ fn Task.set_deadline(edit self, deadline: Deadline, sentence: [Word]) {
 // As in "By Friday, Dana will…".
 fn deadline_in_front(promise: Promise) -> Deadline? {
   claim if result is some(front) { front.ends_on_its_weekday(promise.sentence) }
+  claim if result is some(front) {
+    promise.clause.start <= front.start < front.end <= promise.clause.head()
+  }
 
   clause = promise.clause
   lead_up = promise.sentence[..without_loose_end(promise.sentence, clause.start, clause.head())]

@@ -11,20 +11,24 @@ const contractions = word_set("ll s m re d ve")
 
 pub fn word_set(list: Str) -> Set<Text> { Set.of(list.words().list().map(word => Text(word))) }
 
-// Each word has some bytes of its own, after those of the words before it and no later than `end`.
-pub spec fn are_in_order(words: [Word], end: Int) -> Bool {
+// Each word has some bytes of its own, after those of the words before it.
+pub spec fn are_in_order(words: [Word]) -> Bool {
   every at, word in words {
-    word.span.start < word.span.end <= end
+    word.span.start < word.span.end
       and every earlier in 0..at { words[earlier].span.end <= word.span.start }
   }
 }
 
+pub spec fn end_by(words: [Word], end: Int) -> Bool {
+  every word in words { word.span.end <= end }
+}
+
 pub fn split(text: Str) -> List<Word> {
-  claim are_in_order(result, text.size)
+  claim are_in_order(result) and end_by(result, text.size)
 
   var words = List<Word>(), start = 0
   while char_at(text, start) is some(first) {
-    invariant start <= text.size and are_in_order(words, start)
+    invariant start <= text.size and are_in_order(words) and end_by(words, start)
 
     is_word = is_word_char(first) or begins_contraction(text, start)
     end = if is_word { word_end(text, start) } else { start + first.utf8_size() }
