@@ -100,7 +100,8 @@ fn exact_name_at(words: [Word], at: Int, roster: Roster) -> (Naming, Int)? {
 fn team_at(words: [Word], at: Int, roster: Roster) -> (Naming, Int)? {
   if key_at(words, at) != "the" and key_at(words, at + 1) != "'s" { return none }
   end = try (after(words, at + 1, "team") else after(words, at + 2, "team"))
-  (Naming.outright(roster.identify(name_of(words[at + 1..end]))), end)
+  start = past(words, at, ["the"])
+  (Naming.outright(roster.identify(name_of(words[start..end]))), end)
 }
 
 // A name is the longest run of words that fits an attendee. If more capitals follow it, as in "Dana

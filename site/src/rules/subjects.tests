@@ -36,3 +36,10 @@ test "several people can share a sentence" {
   expect namings(each("Dana, Priya will", "Dana, and Priya will")) == [:outright(:attendee(1))]
   expect subject_at(words.split("Dana or Priya"), 0, roster())?.is_choice == true
 }
+
+test "one person's team isn't another's" {
+  teams =
+    Roster(["Dana's team", "Tom's team", "Design team"][..each(1..=3)].map(name => Text(name)), "")
+  (name, who) = each(("Dana's team", Who.attendee(0)), ("Priya's team", Who.stranger))
+  expect mention_at(words.split(name), 0, teams)?.naming == :outright(who)
+}
