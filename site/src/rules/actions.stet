@@ -1,11 +1,12 @@
 // One line of the action list, and the words that it comes from.
 import ./calendar { Day }
 import ./owners { Owner }
-import ./people { Seat, Who }
+import ./people { Roster, Seat, Who }
 import ./promises { Promise }
 import ./schedule { Plan }
 import ./spans { Span }
 import ./tasks { Task }
+import ./words { span_of }
 
 pub data Action {
   promise: Promise,
@@ -49,4 +50,20 @@ pub fn Action.follows(self) -> Size? {
 
 pub fn Action.has_broken_link(self) -> Bool {
   @plan.base is :unknown(:no_such_action | :several_actions)
+}
+
+// It has an owner. Each is written in its sentence, before its verb, and is no part of its task or
+// its deadline.
+pub spec fn Action.points_to_its_owners(self) -> Bool {
+  lead_up = span_of(@promise.sentence[..@promise.clause.cue.start])
+  not @owners.is_empty() and every owner in @owners {
+    lead_up.covers(owner.span) and @task.is_apart_from(owner.span)
+  }
+}
+
+// Each owner is whoever their own words name.
+pub spec fn Action.guesses_no_owner(self, roster: Roster) -> Bool {
+  subject = @promise.clause.subject
+  subject.has_no_guess(@promise.sentence, roster)
+    and every owner in @owners { owner.is_from(subject) }
 }

@@ -40,13 +40,15 @@ pub spec fn are_apart(all: [Clause]) -> Bool {
 
 pub fn find(sentence: [Word], roster: Roster) -> List<Clause> {
   claim are_apart(result) and every clause in result { clause.is_in(sentence) }
+  claim every clause in result { clause.subject.has_no_guess(sentence, roster) }
 
   var found = List<Clause>(), at = 0
   var topic: Subject? = none
   while at < sentence.size {
     invariant are_apart(found) and every clause in found { clause.is_in(sentence) }
     invariant if found.last() is some(last) { last.cue.verb < at }
-    invariant if topic is some(someone) { someone.is_in(sentence) }
+    invariant every clause in found { clause.subject.has_no_guess(sentence, roster) }
+    invariant if topic is some(someone) { someone.has_no_guess(sentence, roster) }
 
     floor = if found.last() is some(last) { last.cue.verb + 1 } else { 0 }
     subject = subject_at(sentence, at, floor, roster)

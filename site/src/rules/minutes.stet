@@ -33,6 +33,10 @@ pub fn read(held: Meeting) -> Minutes {
     any sentence in sentences.split(held.notes) { action.promise.sentence[..] == sentence.words }
   }
 
+  claim every action in result.actions { action.points_to_its_owners() }
+  claim result.roster == Roster(held.attendees, held.minute_taker)
+  claim every action in result.actions { action.guesses_no_owner(result.roster) }
+
   // No promise is dropped once it's been found.
   claim every sentence in sentences.split(held.notes) {
     has_each_promise(result.actions, sentence.words, result.roster)
@@ -80,6 +84,12 @@ spec fn point_to_own_words(all: [Action], notes: Str) -> Bool {
   }
 }
 
+spec fn is_as_written(action: Action, roster: Roster) -> Bool {
+  action.points_to_its_owners()
+    and action.guesses_no_owner(roster)
+    and action.task.keeps_weekday(action.promise.sentence)
+}
+
 spec fn has_each_promise(all: [Action], sentence: [Word], roster: Roster) -> Bool {
   every verdict in promises.judge(sentence, clauses.find(sentence, roster)) {
     if verdict is :promise(promise) {
@@ -90,7 +100,7 @@ spec fn has_each_promise(all: [Action], sentence: [Word], roster: Roster) -> Boo
 
 fn find_actions(notes: Str, roster: Roster) -> (List<Action>, List<LeftOut>) {
   claim point_to_own_words(result.0, notes)
-  claim every action in result.0 { action.task.keeps_weekday(action.promise.sentence) }
+  claim every action in result.0 { is_as_written(action, roster) }
   claim every action in result.0 {
     any sentence in sentences.split(notes) { action.promise.sentence[..] == sentence.words }
   }
@@ -108,7 +118,7 @@ fn find_actions(notes: Str, roster: Roster) -> (List<Action>, List<LeftOut>) {
 
     invariant every earlier in all[..place] { has_each_promise(found, earlier.words, roster) }
     invariant point_to_own_words(found, notes)
-    invariant every action in found { action.task.keeps_weekday(action.promise.sentence) }
+    invariant every action in found { is_as_written(action, roster) }
     invariant if place < all.size {
       every action in found { action.task.span.end <= span_of(all[place].words).start }
     }
@@ -133,7 +143,7 @@ fn read_sentence(
   claim has_each_promise(result.0, sentence, roster)
   claim point_to_own_words(result.0, notes)
   claim every action in result.0 {
-    action.promise.sentence[..] == sentence and action.task.keeps_weekday(sentence)
+    action.promise.sentence[..] == sentence and is_as_written(action, roster)
   }
 
   var found = List<Action>(), left_out = List<LeftOut>()
@@ -148,7 +158,7 @@ fn read_sentence(
 
     invariant point_to_own_words(found, notes)
     invariant every action in found {
-      action.promise.sentence[..] == sentence and action.task.keeps_weekday(sentence)
+      action.promise.sentence[..] == sentence and is_as_written(action, roster)
     }
 
     invariant if place < shaped.size {

@@ -10,6 +10,15 @@ import ./words { Word, key_at }
 
 pub data Owner { who: Who, span: Span, is_pronoun: Bool = false }
 
+// It's one of the subject's mentions, and is whoever that names. Or it's all of "Dana or Sam", and
+// is unassigned.
+pub spec fn Owner.is_from(self, subject: Subject) -> Bool {
+  if subject.is_choice { return @span == subject.span() and not @who.is_assigned() }
+  any mention in subject.mentions {
+    @span == mention.span and if mention.naming is :outright(who) { @who == who }
+  }
+}
+
 // What the line has said so far. Nothing carries over from one line to the next. It
 // `has_unnamed` if someone with no name may have come up beside those last named, or since.
 pub type Context {
@@ -42,6 +51,9 @@ pub fn Context.leave(edit self, sentence: Sentence, roster: Roster) {
 }
 
 pub fn Context.owners_of(self, subject: Subject, sentence: [Word], roster: Roster) -> List<Owner> {
+  claim result.size == if subject.is_choice { 1 } else { subject.mentions.size }
+  claim every owner in result { owner.is_from(subject) }
+
   owners = subject.mentions.map(mention => Owner {
     who: @resolve(mention.naming, sentence[..subject.start], roster),
     span: mention.span,

@@ -49,6 +49,11 @@ fn Name.may_add(self, key: Str, person: Person) -> Bool {
   key.char_count() == 1 and person.keys.any(part => part.starts_with(key) and not @keys.has(part))
 }
 
+pub spec fn Name.fits_only(self, seat: Seat, roster: Roster) -> Bool {
+  seat < roster.people.size
+    and every other, person in roster.people { @fits(person) == (other == seat) }
+}
+
 pub fn Roster.identify(self, name: Name) -> Who {
   // Work is never given to one attendee if the name could mean another.
   claim if result is :attendee(seat) {

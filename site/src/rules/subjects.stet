@@ -8,7 +8,7 @@ import ./words { Word, after, after_any, key_at, past, span_of }
 // A pronoun means nobody until it's read beside the sentences around it.
 pub type Naming = outright(Who) | i | he_or_she
 
-pub data Mention { naming: Naming, span: Span, end: Int }
+pub data Mention { naming: Naming, span: Span, start: Int, end: Int }
 
 // "Dana and Sam" has two mentions. So has "Dana or Sam", which `is_choice`.
 pub data Subject { mentions: List<Mention>, is_choice: Bool = false, start: Int, end: Int }
@@ -20,7 +20,36 @@ pub fn Subject.span(self) -> Span {
 // It has a mention, and each is among the subject's own words.
 pub spec fn Subject.is_in(self, words: [Word]) -> Bool {
   not @mentions.is_empty()
-    and every mention in @mentions { 0 <= @start < mention.end <= @end <= words.size }
+    and every mention in @mentions {
+      0 <= @start <= mention.start < mention.end <= @end <= words.size
+        and mention.span == span_of(words[mention.start..mention.end])
+    }
+    and @span() == span_of(words[@start..@end])
+}
+
+pub spec fn Subject.has_no_guess(self, words: [Word], roster: Roster) -> Bool {
+  @is_in(words) and every mention in @mentions {
+    is_no_guess(mention.naming, words[mention.start..mention.end], roster)
+  }
+}
+
+// Words only stand for an attendee if they're a pronoun, or a name that fits no other.
+pub spec fn is_no_guess(naming: Naming, mentioned: [Word], roster: Roster) -> Bool {
+  written = if key_at(mentioned, 0) == "@" { mentioned[1..] } else { mentioned }
+  first = key_at(written, 0)
+  match naming {
+    :i => first == "i"
+    :he_or_she => first is "he" | "she"
+    :outright(:everyone) => first is "everyone" | "everybody" | "all" | "each" | "we"
+    :outright(:attendee(seat)) => name_of(written).fits_only(seat, roster)
+      or (first == "the" and name_of(written[1..]).fits_only(seat, roster))
+      or (first == "["
+        and written.size > 2
+        and Name { ..name_of(written[1..written.size - 1]), is_exact: true }.fits_only(
+          seat, roster,
+        ))
+    :outright(_) => true
+  }
 }
 
 pub fn lone_subject_at(words: [Word], at: Int, roster: Roster) -> Subject? {
@@ -30,13 +59,13 @@ pub fn lone_subject_at(words: [Word], at: Int, roster: Roster) -> Subject? {
 
 // A list of people has to end with "and" or "or", so "Thanks to Sam, Dana will" isn't one.
 pub fn subject_at(words: [Word], at: Int, roster: Roster) -> Subject? {
-  claim if result is some(subject) { subject.start == at and subject.is_in(words) }
+  claim if result is some(subject) { subject.start == at and subject.has_no_guess(words, roster) }
 
   var subject = try lone_subject_at(words, at, roster)
   var mentions = subject.mentions, end = subject.end
   loop {
-    invariant subject.start == at and subject.is_in(words)
-    invariant Subject { mentions, start: at, end }.is_in(words)
+    invariant subject.start == at and subject.has_no_guess(words, roster)
+    invariant Subject { mentions, start: at, end }.has_no_guess(words, roster)
 
     joint = if mentions.size > 1 and after_any(words, end, [", and", ", or"]) is not none {
       end + 1
@@ -56,14 +85,20 @@ pub fn subject_at(words: [Word], at: Int, roster: Roster) -> Subject? {
 }
 
 pub fn mention_at(words: [Word], at: Int, roster: Roster) -> Mention? {
-  claim if result is some(mention) { 0 <= at < mention.end <= words.size }
+  claim if result is some(mention) {
+    mention.start == at
+      and 0 <= at < mention.end <= words.size
+      and mention.span == span_of(words[at..mention.end])
+  }
+
+  claim if result is some(mention) { is_no_guess(mention.naming, words[at..mention.end], roster) }
 
   start = past(words, at, ["@"])
   (naming, end) = try (pronoun_at(words, start)
     else exact_name_at(words, start, roster)
     else team_at(words, start, roster)
     else name_at(words, start, roster))
-  Mention { naming, span: span_of(words[at..end]), end }
+  Mention { naming, span: span_of(words[at..end]), start: at, end }
 }
 
 fn pronoun_at(words: [Word], at: Int) -> (Naming, Int)? {
@@ -107,9 +142,18 @@ fn team_at(words: [Word], at: Int, roster: Roster) -> (Naming, Int)? {
 // A name is the longest run of words that fits an attendee. If more capitals follow it, as in "Dana
 // Smith" for Dana Jones, then it's somebody else's.
 fn name_at(words: [Word], at: Int, roster: Roster) -> (Naming, Int)? {
+  claim if result is some((naming, end)) {
+    naming is :outright(:stranger)
+      or (0 <= at < end <= words.size
+        and naming == :outright(roster.identify(name_of(words[at..end]))))
+  }
+
   if not may_be_name(words, at) { return none }
   var who = Who.stranger, end = at
   for last in at..words.size {
+    invariant who is :stranger
+      or (at < end <= words.size and who == roster.identify(name_of(words[at..end])))
+
     found = roster.identify(name_of(words[at..last + 1]))
     if found is :stranger and last > at { break }
     if found is not :stranger and may_be_name(words, last) { (who, end) = (found, last + 1) }
@@ -119,7 +163,7 @@ fn name_at(words: [Word], at: Int, roster: Roster) -> (Naming, Int)? {
   if end > at { (Naming.outright(who), end) } else { none }
 }
 
-fn name_of(words: [Word]) -> Name { Name { keys: words.map(word => word.key) } }
+pub fn name_of(words: [Word]) -> Name { Name { keys: words.map(word => word.key) } }
 
 // Someone may be called Will or May, but not in "it will rain" or "Will need to check".
 fn may_be_name(words: [Word], at: Int) -> Bool {
