@@ -22,6 +22,7 @@ pub fn Action.is_done(self) -> Bool { @task.done_mark is not none }
 pub fn Action.is_owned_by(self, seat: Seat) -> Bool {
   // An action whose owners are all in doubt is on nobody's list.
   claim if @owners.all(owner => owner.who is :ambiguous(_) | :stranger | :nobody) { not result }
+  claim result == any owner in @owners { owner.who == :attendee(seat) or owner.who is :everyone }
 
   @owners.any(owner => owner.who.includes(seat))
 }

@@ -35,7 +35,7 @@ pub spec fn Subject.has_no_guess(self, words: [Word], roster: Roster) -> Bool {
 
 // Words only stand for an attendee if they're a pronoun, or a name that fits no other.
 pub spec fn is_no_guess(naming: Naming, mentioned: [Word], roster: Roster) -> Bool {
-  written = if key_at(mentioned, 0) == "@" { mentioned[1..] } else { mentioned }
+  written = without_at_sign(mentioned)
   first = key_at(written, 0)
   match naming {
     :i => first == "i"
@@ -50,6 +50,10 @@ pub spec fn is_no_guess(naming: Naming, mentioned: [Word], roster: Roster) -> Bo
         ))
     :outright(_) => true
   }
+}
+
+pub spec fn without_at_sign(mentioned: [Word]) -> [Word] {
+  if key_at(mentioned, 0) == "@" { mentioned[1..] } else { mentioned }
 }
 
 pub fn lone_subject_at(words: [Word], at: Int, roster: Roster) -> Subject? {

@@ -3,9 +3,10 @@ import ./actions { Action }
 import ./day_names
 import ./meeting { Meeting }
 import ./minutes { Minutes }
-import ./people { Seat }
+import ./people { Roster, Seat }
+import ./subjects
 import ./wording
-import ./words { span_of }
+import ./words { Word, key_at, span_of }
 
 pub data Entry { title: Text, is_done: Bool, status: Text, details: List<Text> }
 
@@ -18,7 +19,57 @@ pub fn actions_of(seat: Seat, all: [Action]) -> List<Action> {
     .sorted_by(action => (action.is_done(), action.due is none, action.due else 0))
 }
 
+// The harm itself, from the notes to the summaries. If an owner's words are a name that fits two
+// attendees, that owner is unassigned, and the action is only in the summaries of its other owners.
+pub proof fn a_shared_name_is_in_no_summary(
+  held: Meeting,
+  action: Action,
+  slot: Size,
+  start: Size,
+  end: Size,
+) {
+  spec read = minutes.read(held)
+
+  require read.actions.has(action) and slot < action.owners.size
+  require start < end <= action.promise.sentence.size
+  require action.owners[slot].span == span_of(action.promise.sentence[start..end])
+  require is_shared_name(action.promise.sentence[start..end], read.roster)
+
+  claim not action.owners[slot].who.is_assigned() and action.needs_owner()
+  claim every seat: Seat {
+    if actions_of(seat, read.actions).has(action) {
+      any other, owner in action.owners { other != slot and owner.who.includes(seat) }
+    }
+  }
+
+  words.a_span_has_one_run_of_words(action.promise.sentence, start, end)
+  prove action.guesses_no_owner(read.roster)
+  prove every mention in action.promise.clause.subject.mentions {
+    if mention.span == action.owners[slot].span {
+      mention.naming is :outright(who) and not who.is_assigned()
+    }
+  } by {
+    prove mention.start == start and mention.end == end
+    prove subjects.is_no_guess(mention.naming, action.promise.sentence[start..end], read.roster)
+  }
+
+  prove not action.owners[slot].who.is_assigned()
+}
+
+// Words that open like "all of us", "the design team" or "[Sam]" aren't read as a plain name.
+spec fn is_shared_name(mentioned: [Word], roster: Roster) -> Bool {
+  written = subjects.without_at_sign(mentioned)
+  name = subjects.name_of(written)
+  key_at(written, 0) is not "i" | "he" | "she" | "everyone" | "everybody" | "all" | "each" | "we"
+      | "the" | "["
+    and any second, person in roster.people {
+      name.fits(person) and any first in 0..second { name.fits(roster.people[first]) }
+    }
+}
+
 pub fn entries_for(seat: Seat, read: Minutes) -> List<Entry> {
+  claim result.map(it => it.title) == actions_of(seat, read.actions).map(action => action.title)
+
   actions_of(seat, read.actions).map(action => entry(action, seat, read))
 }
 

@@ -1,4 +1,4 @@
-import ./helpers { meeting_with }
+import ./helpers { meeting_with, pick }
 
 test "a summary has an attendee's own actions, with what's needed to follow them" {
   held = meeting_with("""
@@ -20,4 +20,53 @@ test "a summary has an attendee's own actions, with what's needed to follow them
     - Pay (no date yet: “by 3/4”)
     - Call (done)
     """
+}
+
+// With so few names, most meetings have two attendees who share one.
+data Guest { given: u8, family: u8 }
+
+const given_names: [Str] = ["Sam", "Lee", "Zoë"]
+
+const family_names: [Str] = ["Okafor", "O'Neil", "Park"]
+
+fn Guest.name(self) -> Text { "{pick(given_names, @given)} {pick(family_names, @family)}" }
+
+test "a name gives work to the one attendee that it fits, or else to nobody" (
+  guests: [Guest; 4],
+  style: u8,
+) {
+  sentence = pick(
+    [
+      "# will pay.",
+      "- @# to pay",
+      "#: I'll pay.",
+      "# spoke. She'll pay.",
+      "# wrote it and will pay.",
+      "Sam Okafor spoke. # will pay.",
+    ],
+    style,
+  )
+  var held = meeting_with("")
+  held.set_attendees(guests.map(guest => guest.name()))
+  for name in [
+    pick(given_names, guests[0].given),
+    pick(family_names, guests[0].family),
+    guests[0].name(),
+  ] {
+    held.notes = sentence.replace("#", name)
+    read = minutes.read(held)
+    is_shared = held.attendees.count(it => it.contains(name)) > 1
+    for seat, attendee in held.attendees {
+      expect text_for(seat, held, read).contains("- Pay")
+        == (attendee.contains(name) and not is_shared)
+    }
+
+    expect text_for_all(held, read).contains("Still to be assigned:\n- Pay") == is_shared
+  }
+}
+
+test "an action that's shared with one of two Sams is only in the other owner's summary" {
+  read = minutes.read(meeting_with("Sam and Dana will pay."))
+  expect List.filled_by(6, seat => entries_for(seat, read).size) == [0, 1, 0, 0, 0, 0]
+  expect entries_for(1, read)[0].details[0] == "With Sam"
 }

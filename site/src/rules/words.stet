@@ -98,6 +98,15 @@ pub fn past(words: [Word], at: Int, phrases: [Str]) -> Int { after_any(words, at
 
 pub fn span_of(words: [Word]) -> Span { words[0].span.through(words[words.size - 1].span) }
 
+pub proof fn a_span_has_one_run_of_words(words: [Word], start: Size, end: Size) {
+  require are_in_order(words) and start < end <= words.size
+  claim every to in 0..=words.size {
+    every from in 0..to {
+      if span_of(words[from..to]) == span_of(words[start..end]) { from == start and to == end }
+    }
+  }
+}
+
 pub fn capitalized(text: Str) -> Text {
   first = text.first_chars(1)
   unicode.upper(first) + text[first.size..]
