@@ -28,6 +28,7 @@ pub data Minutes {
 
 pub fn read(held: Meeting) -> Minutes {
   claim never uses Clock
+  claim result.notes == held.notes and result.day == held.date.day_number()
   claim point_to_own_words(result.actions, held.notes)
   claim every action in result.actions {
     any sentence in sentences.split(held.notes) { action.promise.sentence[..] == sentence.words }

@@ -5,9 +5,12 @@ import ./calendar { Day }
 import ./meeting { Meeting }
 import ./minutes { Minutes }
 import ./people { Roster, Who }
-import ./spans { Edit, apply }
+import ./reach
+import ./sentences { Sentence }
+import ./spans { Edit, Span, apply }
 import ./subjects
 import ./wording
+import ./words { span_of }
 
 // `slot` says which of an action's owners is meant. `due` keeps a deadline tied to the action that
 // it follows, and `fixed_due` cuts it loose.
@@ -19,28 +22,69 @@ pub fn rewrite(held: Meeting, at: Size, change: Change) -> Text? {
     is_just_that_change(minutes.read(held).actions, reread(held, notes).actions, at, change)
   }
 
-  // Picking a day changes no words outside the deadline.
-  claim if change is :due(_) | :fixed_due(_)
+  // Picking a day changes no words outside the deadline, and a tick none outside its mark.
+  claim if change is :due(_) | :fixed_due(_) | :done(_)
       and result is some(notes)
       and minutes.read(held).actions.get(at) is some(picked) {
-    place = picked.deadline_place()
+    place = if change is :done(_) {
+      reach.tick_place(picked, held.notes)
+    } else {
+      picked.deadline_place()
+    }
+
     notes.bytes.starts_with(held.notes.bytes[..place.start])
-      and notes.bytes.ends_with(held.notes.bytes[place.end..])
+      and notes.bytes[place.start..].ends_with(held.notes.bytes[place.end..])
+  }
+
+  // Whatever the change, all that's out of its reach is as it was, byte for byte and in order.
+  claim if result is some(notes) {
+    spans.keeps_all_but(reach.of(minutes.read(held), at, change), held.notes, notes)
+  }
+
+  // However its reach is worked out, it leaves the sentences of unrelated actions whole.
+  claim if result is some(notes) {
+    every kept: Span {
+      if is_bystander(kept, minutes.read(held), at, change) { kept.survives(held.notes, notes) }
+    }
   }
 
   before = minutes.read(held)
   action = try before.actions.get(at)
   if change is :owner(slot, _) and slot >= action.owners.size { return none }
+  places = reach.of(before, at, change)
   for notes in proposals(held, before, at, change) {
-    if change is :due(_) | :fixed_due(_)
-        and not spans.differ_only_in(action.deadline_place(), held.notes, notes) {
-      continue
+    if not spans.differ_only_in(places, held.notes, notes) { continue }
+    prove every kept: Span {
+      if is_bystander(kept, before, at, change) { kept.survives(held.notes, notes) }
+    } by {
+      spans.the_rest_is_still_there(places, held.notes, notes, kept)
     }
 
     if is_just_that_change(before.actions, reread(held, notes).actions, at, change) { return notes }
   }
 
   none
+}
+
+// A stretch of the notes that's outside the sentence of the changed action, and of any that it
+// draws in.
+spec fn is_bystander(span: Span, read: Minutes, at: Size, change: Change) -> Bool {
+  span.start <= span.end <= read.notes.size and every other, action in read.actions {
+    if other == at or reach.is_drawn_in(action, at, change) {
+      span.is_apart_from(span_of(action.promise.sentence))
+    }
+  }
+}
+
+// The harm itself: no change loses a remark, a question or any other sentence that has no action.
+pub proof fn no_remark_is_lost(held: Meeting, at: Size, change: Change, remark: Sentence) {
+  require sentences.split(held.notes).has(remark)
+  require every action in minutes.read(held).actions { action.promise.sentence[..] != remark.words }
+  claim if rewrite(held, at, change) is some(notes) {
+    span_of(remark.words).survives(held.notes, notes)
+  }
+
+  prove is_bystander(span_of(remark.words), minutes.read(held), at, change)
 }
 
 fn reread(held: Meeting, notes: Str) -> Minutes { minutes.read(Meeting { ..held, notes }) }

@@ -140,3 +140,36 @@ test "picking a day doesn't reword a later pronoun" {
   expect changed("Dana will call by the 15th. She'll write.", 0, :due(january(20)))
     == "Dana will call by January 20. She'll write."
 }
+
+// Each has words that a careless edit might take for an action's.
+const remarks: [Str] = [
+  "Dana liked the café (done).",
+  "Will Sam send the budget by next Friday?",
+  "Priya won't call Sam.",
+  "  - ✓ é",
+  "",
+]
+
+test "no change touches the lines between the actions" (lines: [Line; 3], picks: [u8; 4], at: u8) {
+  between = picks.map(pick => helpers.pick(remarks, pick))
+  notes = List.filled_by(3, row => "{between[row]}\n{lines[row].clause()}.\n").join("") + between[3]
+  change =
+    each(to_priya, Change.due(january(20)), Change.no_due, Change.done(true), Change.done(false))
+  after = rewrite(meeting_with(notes), at % 3, change) else return
+  rows = after.split('\n').list()
+  expect rows.size == 7 and List.filled_by(4, row => Text(rows[row * 2])) == between
+}
+
+test "any lone promise can lose its deadline, and be ticked and unticked" (line: Line) {
+  plain = "{Line { ..line, deadline: 0 }.clause()}."
+  notes = "{line.clause().replace(" (done)", "")}."
+  found = minutes.read(meeting_with(notes)).actions
+  for at in 0..found.size {
+    expect changed(changed(notes, at, :done(true)), at, :done(false)) == notes
+  }
+
+  // An opening "By Friday" would take over as the deadline, so that change may be refused.
+  if found.size == 1 and not plain.contains("Friday") {
+    expect changed(notes, 0, :no_due).replace(" with the board", "") == plain
+  }
+}

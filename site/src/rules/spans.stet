@@ -12,6 +12,9 @@ pub fn Span.just_after(self) -> Span { Span { start: @end, end: @end } }
 // An empty span points to no words, so nothing covers it.
 pub fn Span.covers(self, inner: Span) -> Bool { @start <= inner.start < inner.end <= @end }
 
+// The same, but an empty span counts.
+pub fn Span.holds(self, inner: Span) -> Bool { @start <= inner.start <= inner.end <= @end }
+
 pub spec fn Span.is_apart_from(self, other: Span) -> Bool {
   @end <= other.start or other.end <= @start
 }
@@ -40,9 +43,66 @@ pub fn difference(before: Str, after: Str) -> Span {
   Span { start, end: after.size - after[start..].common_suffix(before[start..]).size }
 }
 
-// Whether `after` keeps all of `before` that's outside `span`.
-pub fn differ_only_in(span: Span, before: [u8], after: [u8]) -> Bool {
-  after.starts_with(before[..span.start]) and after.ends_with(before[span.end..])
+// Whether `after` is `before` with any words at all in these places, and no other change.
+pub spec fn keeps_all_but(places: [Span], before: [u8], after: [u8]) -> Bool {
+  last = places.last() else return after == before
+  (head, tail) = (before[..min(last.start, before.size)], before[min(last.end, before.size)..])
+  after.ends_with(tail) and any size in 0..=after.size - tail.size {
+    keeps_all_but(places[..places.size - 1], head, after[..size])
+  }
+}
+
+// Looks for each stretch between the places, from the last to the first.
+pub fn differ_only_in(places: [Span], before: [u8], after: [u8]) -> Bool {
+  claim if result { keeps_all_but(places, before, after) }
+
+  var was = before, now = after
+  for at in reverse 0..places.size {
+    invariant if keeps_all_but(places[..at], was, now) { keeps_all_but(places, before, after) }
+
+    rest = now.strip_suffix(was[min(places[at].end, was.size)..]) else return false
+    was = was[..min(places[at].start, was.size)]
+    kept = if at == 0 { was } else { was[min(places[at - 1].end, was.size)..] }
+    start =
+      (if at == 0 { rest.find_bytes(kept) } else { rest.find_last_bytes(kept) }) else return false
+    now = rest[..start + kept.size]
+  }
+
+  now == was
+}
+
+// Whether what `before` has in this span is somewhere in `after`.
+pub spec fn Span.survives(self, before: [u8], after: [u8]) -> Bool {
+  if not (@start <= @end <= before.size) { return false }
+  kept = before[@start..@end]
+  any start in 0..=after.size - kept.size { is_at(kept, after, start) }
+}
+
+spec fn is_at(part: [u8], whole: [u8], start: Int) -> Bool {
+  opaque
+  0 <= start <= whole.size - part.size and whole[start..start + part.size] == part
+}
+
+pub proof fn the_rest_is_still_there(places: [Span], before: [u8], after: [u8], kept: Span) {
+  require keeps_all_but(places, before, after) and kept.start <= kept.end <= before.size
+  require every place in places { place.is_apart_from(kept) }
+  claim kept.survives(before, after)
+
+  if places.last() is some(last) and kept.end <= last.start {
+    (others, head) = (places[..places.size - 1], before[..min(last.start, before.size)])
+    prove every size in 0..=after.size {
+      if keeps_all_but(others, head, after[..size]) { kept.survives(before, after) }
+    } by {
+      the_rest_is_still_there(others, head, after[..size], kept)
+      prove every start in 0..=size {
+        if is_at(head[kept.start..kept.end], after[..size], start) {
+          is_at(before[kept.start..kept.end], after, start)
+        }
+      }
+    }
+  } else {
+    prove is_at(before[kept.start..kept.end], after, after.size - before.size + kept.start)
+  }
 }
 
 test "edits may come in any order" {
@@ -55,3 +115,24 @@ test "edits may come in any order" {
 
 expect difference("by Monday.", "by Friday.") == Span { start: 3, end: 6 }
 expect difference("aaa", "aa") == Span { start: 2, end: 2 }
+
+test "only the given places may differ" {
+  places = [Span { start: 4, end: 5 }, Span { start: 10, end: 10 }]
+  expect differ_only_in(
+    places,
+    "Hi. I call. Hi.",
+    each("Hi. I call. Hi.", "Hi. Al will call ✓. Hi."),
+  )
+  spoiled = each(
+    "I call. Hi.",
+    "Hi. I call.",
+    "Hi. I pay. Hi.",
+    "Oh. Hi. I call. Hi.",
+    "Hi. I call. Hi.!",
+    "",
+  )
+  expect not differ_only_in(places, "Hi. I call. Hi.", spoiled)
+}
+
+// The same words can't stand for both what's before a place and what's after it.
+expect not differ_only_in([Span { start: 3, end: 4 }], "Hi. Hi.", "Hi.")

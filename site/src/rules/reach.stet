@@ -1,0 +1,126 @@
+// Says which words a change to an action may touch. rewrite.stet refuses a wording that touches any
+// others, so this shares no code with wording.stet, whose edits it judges.
+import ./actions { Action }
+import ./minutes { Minutes }
+import ./people { Roster }
+import ./rewrite { Change }
+import ./spans { Span }
+import ./subjects
+import ./words { span_of }
+
+// The places that may be reworded, in order. An empty one is where words may be added.
+pub fn of(read: Minutes, at: Size, change: Change) -> List<Span> {
+  claim every place in result {
+    any other, action in read.actions {
+      (other == at or is_drawn_in(action, at, change))
+        and span_of(action.promise.sentence).holds(place)
+    }
+  }
+
+  claim if read.actions.get(at) is some(picked) and change is :due(_) | :fixed_due(_) | :done(_) {
+    result.is_empty()
+      or result == [
+        if change is :done(_) { tick_place(picked, read.notes) } else { picked.deadline_place() },
+      ]
+  }
+
+  var all = List<Span>()
+  for other, action in read.actions {
+    invariant every place in all {
+      any earlier, it in read.actions {
+        (earlier == at or is_drawn_in(it, at, change)) and span_of(it.promise.sentence).holds(place)
+      }
+    }
+
+    invariant if read.actions.get(at) is some(picked)
+        and change is :due(_) | :fixed_due(_) | :done(_) {
+      all.is_empty()
+        or (other > at
+          and all == [
+            if change is :done(_) {
+              tick_place(picked, read.notes)
+            } else {
+              picked.deadline_place()
+            },
+          ])
+    }
+
+    var places = if other == at { asked_for(action, change, read.notes) } else { List<Span>() }
+    if change is :owner(_, _) | :no_due and other >= at { places += to_keep_owners(action) }
+    if change is :owner(_, _)
+        and action.follows() == at
+        and name_in_link(action, read.roster) is some(name) {
+      places.push(name)
+    }
+
+    all += places.filter(place => span_of(action.promise.sentence).holds(place))
+  }
+
+  all.sorted_by(place => (place.start, place.end))
+}
+
+// Whether a change to the action at `at` may need new words in this one too.
+pub spec fn is_drawn_in(action: Action, at: Size, change: Change) -> Bool {
+  borrows_owner = not action.names_its_owner() or any owner in action.owners { owner.is_pronoun }
+  match change {
+    :owner(_, _) => borrows_owner or action.follows() == at
+    :no_due => borrows_owner
+    :due(_) | :fixed_due(_) | :done(_) => false
+  }
+}
+
+fn asked_for(action: Action, change: Change, notes: Str) -> List<Span> {
+  match change {
+    :owner(slot, _) if action.names_its_owner() => [action.owners[slot].span, cue_word(action)]
+    :owner(_, _) => [cue_word(action)]
+    :due(_) | :fixed_due(_) => [action.deadline_place()]
+    :no_due => [deadline_with_joints(action, notes)]
+    :done(_) => [tick_place(action, notes)]
+  }
+}
+
+// A task that shares an owner may have it spelled out, and a pronoun may give way to a name.
+fn to_keep_owners(action: Action) -> List<Span> {
+  if not action.names_its_owner() { return [action.task.span.just_before(), cue_word(action)] }
+  pronouns = action.owners.filter(owner => owner.is_pronoun).map(owner => owner.span)
+  if pronouns.is_empty() { [] } else { pronouns + [cue_word(action)] }
+}
+
+// The "'ll" or the "need" that has to agree with the owner.
+fn cue_word(action: Action) -> Span {
+  action.promise.sentence[action.promise.clause.cue.start].span
+}
+
+// The Dana of "after Dana sends the budget".
+fn name_in_link(action: Action, roster: Roster) -> Span? {
+  :named_action(reference) = (try action.task.deadline).anchor else return none
+  subjects.mention_at(reference, 0, roster)?.span
+}
+
+// A deadline takes with it whatever joins it to the promise, and its closing bracket. If it comes
+// first, the next word may need a capital.
+fn deadline_with_joints(action: Action, notes: Str) -> Span {
+  (deadline, task) = (action.deadline_place(), action.task.pieces[0])
+  if deadline.start < task.start {
+    return deadline.through(action.promise.sentence[action.promise.clause.head()].span)
+  }
+
+  Span {
+    start: task.end,
+    end: if notes.bytes.get(deadline.end) == ')' { deadline.end + 1 } else { deadline.end },
+  }
+}
+
+// The mark and the spaces before it, or else where one would be added.
+pub fn tick_place(action: Action, notes: Str) -> Span {
+  claim if action.task.done_mark is some(mark) {
+    result.end == mark.end
+      and result.start <= mark.start
+      and every byte in notes.bytes[result.start..mark.start] { byte.is_space() }
+  } else {
+    result.start == action.task.span.end and result.end == result.start
+  }
+
+  mark = action.task.done_mark else return action.task.span.just_after()
+  Span { start: notes.bytes[..mark.start].trim_end().size, end: mark.end }
+}
