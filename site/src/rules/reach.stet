@@ -24,6 +24,8 @@ pub fn of(read: Minutes, at: Size, change: Change) -> List<Span> {
       ]
   }
 
+  // A pronoun only depends on the words before it, which may be those of a link to this action.
+  first = min(at, read.actions.find_where(action => action.follows() == at) else at)
   var all = List<Span>()
   for other, action in read.actions {
     invariant every place in all {
@@ -46,7 +48,7 @@ pub fn of(read: Minutes, at: Size, change: Change) -> List<Span> {
     }
 
     var places = if other == at { asked_for(action, change, read.notes) } else { List<Span>() }
-    if change is :owner(_, _) | :no_due and other >= at { places += to_keep_owners(action) }
+    if change is :owner(_, _) | :no_due and other >= first { places += to_keep_owners(action) }
     if change is :owner(_, _)
         and action.follows() == at
         and name_in_link(action, read.roster) is some(name) {

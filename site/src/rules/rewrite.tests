@@ -49,6 +49,8 @@ test "a pronoun keeps its person, and a link follows its task" {
     == "Priya will call. Dana will write too."
   expect changed("Dana will book it. I'll pay a day after Dana is done.", 0, to_priya)
     == "Priya will book it. I'll pay a day after Priya is done."
+  expect changed("After Dana calls, she'll pay.\nDana will call.", 1, to_priya)
+    == "After Priya calls, Dana will pay.\nPriya will call."
 }
 
 test "a new date is written out, and one that follows it needs no new words" {
