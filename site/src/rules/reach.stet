@@ -76,7 +76,7 @@ fn asked_for(action: Action, change: Change, notes: Str) -> List<Span> {
     :owner(slot, _) if action.names_its_owner() => [action.owners[slot].span, cue_word(action)]
     :owner(_, _) => [cue_word(action)]
     :due(_) | :fixed_due(_) => [action.deadline_place()]
-    :no_due => [deadline_with_joints(action, notes)]
+    :no_due => [deadline_with_joints(action)]
     :done(_) => [tick_place(action, notes)]
   }
 }
@@ -99,18 +99,17 @@ fn name_in_link(action: Action, roster: Roster) -> Span? {
   subjects.mention_at(reference, 0, roster)?.span
 }
 
-// A deadline takes with it whatever joins it to the promise, and its closing bracket. If it comes
-// first, the next word may need a capital.
-fn deadline_with_joints(action: Action, notes: Str) -> Span {
+// A deadline takes with it whatever joins it to the promise, and a closing bracket or quote. If it
+// comes first, the next word may need a capital.
+fn deadline_with_joints(action: Action) -> Span {
   (deadline, task) = (action.deadline_place(), action.task.pieces[0])
   if deadline.start < task.start {
     return deadline.through(action.promise.sentence[action.promise.clause.head()].span)
   }
 
-  Span {
-    start: task.end,
-    end: if notes.bytes.get(deadline.end) == ')' { deadline.end + 1 } else { deadline.end },
-  }
+  next = action.promise.sentence.first_where(word => word.span.start >= deadline.end)
+  task.just_after()
+    .through(if next is some(word) and word.key is ")" | "\"" { word.span } else { deadline })
 }
 
 // The mark and the spaces before it, or else where one would be added.

@@ -83,6 +83,21 @@ test "a deadline is removed with its punctuation" {
     == "We'll call and we will write on Friday."
 }
 
+test "removing a deadline never leaves half of a pair of brackets or quotes" {
+  expect changed(each("We'll call ( by Friday ).", "We'll call “by Friday”."), 0, :no_due)
+    == "We'll call."
+  notes = each(
+    "By Friday, \"Dana will call\".",
+    "By Friday (Dana will call).",
+    "(Dana will call) by Friday.",
+    "Dana said \"I'll call\" by Friday.",
+    "Dana will call (by Friday.)",
+  )
+  expect changed(notes, 0, :no_due) == "refused"
+  expect changed("(Dana will call by Friday)", 0, :no_due) == "(Dana will call)"
+  expect changed("Dana said “I'll call by Friday”.", 0, :no_due) == "Dana said “I'll call”."
+}
+
 test "ticking an action and unticking it gives back the same notes" {
   ticked = changed(brief, 0, :done(true))
   expect ticked == brief.replace("Friday,", "Friday (done),")

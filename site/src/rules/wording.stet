@@ -6,7 +6,7 @@ import ./day_names
 import ./deadlines { number_words }
 import ./minutes { Minutes }
 import ./spans { Edit, Span }
-import ./words { capitalized, span_of }
+import ./words { Word, capitalized, span_of }
 
 // Gives an action that shares another's owner a subject of its own, so that either can change
 // alone.
@@ -43,19 +43,28 @@ pub fn set_deadline(action: Action, phrase: Str, notes: Str) -> Edit {
   Edit { span: action.deadline_place(), text: " {phrase}" }
 }
 
+// Returns none if that would take away half of a pair of brackets or quotes.
 pub fn remove_deadline(action: Action, notes: Str) -> Edit? {
   span = try action.task.deadline_span
-  task = action.task.pieces[0]
+  (task, sentence) = (action.task.pieces[0], action.promise.sentence)
   if span.start < task.start {
-    first = action.promise.sentence[action.promise.clause.head()].span
+    first = sentence[action.promise.clause.head()].span
+    if splits_a_pair(span.through(first), sentence) { return none }
     return replacing(span.through(first), first.text_in(notes), notes)
   }
 
-  in_brackets = notes[task.end..span.start].has('(') and notes[span.end..].starts_with(")")
-  Edit {
-    span: Span { start: task.end, end: if in_brackets { span.end + 1 } else { span.end } },
-    text: "",
+  var cut = task.just_after().through(span)
+  if splits_a_pair(cut, sentence) {
+    cut = cut.through((try sentence.get((try action.task.deadline).end)).span)
   }
+
+  if splits_a_pair(cut, sentence) { none } else { Edit { span: cut, text: "" } }
+}
+
+fn splits_a_pair(cut: Span, sentence: [Word]) -> Bool {
+  keys = sentence.filter(word => cut.covers(word.span)).map(word => word.key)
+  keys.count(key => key == "(") != keys.count(key => key == ")")
+    or keys.count(key => key == "\"") % 2 == 1
 }
 
 pub fn toggle_done(action: Action, notes: Str) -> Edit {
