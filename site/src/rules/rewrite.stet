@@ -110,6 +110,25 @@ fn is_just_that_change(before: [Action], after: [Action], at: Size, change: Chan
     }
   }
 
+  // The changed action keeps all that wasn't asked for, and no other is ticked or unticked.
+  claim if result {
+    after.size == before.size and every other, was in before {
+      after[other].is_done() == was.is_done() or (other == at and change is :done(_))
+    }
+  }
+
+  claim if result and before.get(at) is some(was) and after.get(at) is some(now) {
+    keeps_deadline = now.plan == was.plan or was.has_broken_link()
+    keeps_owners = now.assignees() == was.assignees()
+    match change {
+      :owner(slot, _) =>
+        keeps_deadline and now.assignees(except: slot) == was.assignees(except: slot)
+      :due(_) | :no_due => keeps_owners
+      :fixed_due(_) => keeps_owners and now.plan.base is not :action(_)
+      :done(_) => keeps_owners and keeps_deadline
+    }
+  }
+
   if after.size != before.size { return false }
   for other, was in before {
     wanted: Change = if other == at { change } else { :done(was.is_done()) }
