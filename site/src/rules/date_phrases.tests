@@ -40,6 +40,9 @@ test "a period stands for its last day" {
   expect day("the end of February 2028") == "2028-02-29"
   expect day(each("next quarter", "end of Q2")) == "2027-06-30"
   expect day("the end of the year") == "2027-12-31"
+  expect day(each("this quarter", "end of Q1")) == "2027-03-31"
+  expect day("end of Q3") == "2027-09-30" and day("end of Q4") == "2027-12-31"
+  expect day("next year") == "2028-12-31"
 }
 
 test "dates are read in either order" {

@@ -31,11 +31,32 @@ test "lengths of time count from the meeting" {
   expect means("two days before the launch on March 3", "meeting", [:next_date(3, 3), :days(-2)])
   expect means("no later than tomorrow at the latest", "meeting", [:days(1)])
   expect means("in March", "meeting", [:end_of_month(3)])
+  expect rows("Dana will pay by the week after next.") == ["Dana|Pay|Fri, Jan 22"]
+}
+
+test "every count of every unit goes the right way" {
+  (unit, days, months) = each(("days", 1, 0), ("weeks", 7, 0), ("months", 0, 1), ("years", 0, 12))
+  (link, sign) = each(("after", 1), ("from", 1), ("before", -1), ("ahead of", -1), ("prior to", -1))
+  spelled = "one two three four five six seven eight nine ten eleven twelve thirteen fourteen fifteen twenty thirty 45"
+  counts = List.filled_by(15, at => at + 1) + [20, 30, 45]
+  for at, word in spelled.words().list() {
+    count = sign * counts[at]
+    step: Step = if days > 0 {
+      :days(Amount(count * days))
+    } else {
+      :months(Amount(count * months))
+    }
+
+    expect means("{word} {unit} {link} the launch", "the launch", [step])
+    expect means("{word} business days {link} the launch", "the launch", [
+      :working_days(Amount(count)),
+    ])
+  }
 }
 
 test "later and earlier count from the action before" {
   expect means(each("two days later", "a couple of days after that"), "previous", [:days(2)])
-  expect means(each("the next day", "the day after"), "previous", [:days(1)])
+  expect means(each("the next day", "the day after", "the next morning"), "previous", [:days(1)])
   expect means("a week earlier", "previous", [:days(-7)])
   expect means("by the following Monday", "previous", [:days(1), :on_or_after(1)])
   expect means(each("the same day", "after that"), "previous", [])
@@ -65,6 +86,7 @@ test "a day that only describes something isn't a deadline" {
     "check it every Friday",
     "start after Friday",
     "file notes from last Tuesday",
+    "send it soon, not Friday",
   )
   expect found_in(task) is none
 }
@@ -126,6 +148,12 @@ fn long_wordings() -> List<(Text, Text?)> {
     ("a week and two days from now", "Fri, Jan 15"),
     ("a week from Friday (Jan 15)", "Fri, Jan 15"),
     ("5pm EST on Friday", "Fri, Jan 8"),
+    ("noon London time on Friday", "Fri, Jan 8"),
+    ("twenty one days from now", "Wed, Jan 27"),
+    ("Monday after March 3", "Mon, Mar 8"),
+    ("next month by the 15th", "Mon, Feb 15"),
+    ("March 3 in 2028", "Fri, Mar 3, 2028"),
+    ("the twenty second of March", "Mon, Mar 22"),
   ] {
     all.push((phrase, due))
   }
@@ -133,6 +161,7 @@ fn long_wordings() -> List<(Text, Text?)> {
   for phrase in [
     "tomorrow, January 8", "Friday 22nd (Jan 29)", "March 3 or 4", "March 3-5",
     "Monday/Tuesday", "Monday, Tuesday or Wednesday", "mid next week", "two or three days from now",
+    "mid-March", "mid March", "early March", "Monday and Tuesday",
   ] {
     all.push((phrase, none))
   }

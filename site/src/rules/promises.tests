@@ -103,6 +103,7 @@ test "each clause of a sentence gets its own verdict" {
   expect verdicts("Dana won't send it, but Sam will draft it") == ["negated", "draft"]
   expect verdicts("Dana will send it but won't print it") == ["send", "negated"]
   expect verdicts("I don't think Dana will call and Sam will write") == ["negated", "negated"]
+  expect verdicts("I don't think Dana will call or Sam will write") == ["negated", "negated"]
 }
 
 test "a reported or labeled question is marked as one" {

@@ -18,6 +18,8 @@ test "a new owner takes the old one's place, and the verb agrees" {
     == "Dana will send the budget by next Friday, and Priya will review it two days later."
   expect changed("I’m going to call.", 0, to_priya) == "Priya is going to call."
   expect changed("We need to call.", 0, to_priya) == "Priya needs to call."
+  expect changed("I've agreed to call.", 0, to_priya) == "Priya has agreed to call."
+  expect changed("Dana said she'd call.", 0, to_priya) == "Dana said Priya would call."
   expect changed("- Dana to call", 0, :owner(0, :everyone)) == "- Everyone to call"
 }
 
@@ -71,6 +73,8 @@ test "a deadline that follows another stays tied to it" {
   named = "Dana will send the budget by Friday. I'll pay a working day after the budget."
   expect changed(named, 1, :due(january(13)))
     == named.replace("a working day", "three working days")
+  expect changed(named, 1, :due(january(1)))
+    == named.replace("a working day after", "five working days before")
 }
 
 test "a deadline is removed with its punctuation" {
@@ -108,6 +112,7 @@ test "ticking an action and unticking it gives back the same notes" {
 test "a change is refused if its words would mean something more" {
   expect changed("Dana will book the room on Monday by Friday.", 0, :no_due) == "refused"
   expect changed(brief, 2, to_priya) == "refused"
+  expect changed(brief, 0, :owner(1, :everyone)) == "refused"
 }
 
 test "a new owner may mend a link, but may not break one" {
