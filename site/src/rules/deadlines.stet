@@ -53,11 +53,6 @@ pub spec fn Deadline.ends_on_its_weekday(self, words: [Word]) -> Bool {
       or (@anchor is :meeting and calendar.last_weekday(@steps) == weekday))
 }
 
-pub proof fn later_words_change_no_weekday(deadline: Deadline, words: [Word], size: Size) {
-  require deadline.end <= size <= words.size
-  claim deadline.opening_weekday(words[..size]) == deadline.opening_weekday(words)
-}
-
 // Where a task mentions several days, the firmest wording is its deadline. So in "book the room on
 // Monday by Friday" that's Friday.
 fn Deadline.firmness(self, words: [Word]) -> Int {

@@ -29,12 +29,16 @@ pub data Minutes {
 pub fn read(held: Meeting) -> Minutes {
   claim never uses Clock
   claim result.notes == held.notes and result.day == held.date.day_number()
+
+  // Every action points to its own words, in a sentence of these notes.
   claim point_to_own_words(result.actions, held.notes)
   claim every action in result.actions {
     any sentence in sentences.split(held.notes) { action.promise.sentence[..] == sentence.words }
   }
 
   claim every action in result.actions { action.points_to_its_owners() }
+
+  // A name only gives work to the one attendee that it fits. summaries.stet states the harm.
   claim result.roster == Roster(held.attendees, held.minute_taker)
   claim every action in result.actions { action.guesses_no_owner(result.roster) }
 
@@ -43,6 +47,7 @@ pub fn read(held: Meeting) -> Minutes {
     has_each_promise(result.actions, sentence.words, result.roster)
   }
 
+  // A due date is its deadline's own count, from the meeting or from the action that it follows.
   claim every action in result.actions {
     match action.plan.base {
       :meeting => action.due == calendar.walk(held.date.day_number(), action.plan.steps)
@@ -118,8 +123,6 @@ fn find_actions(notes: Str, roster: Roster) -> (List<Action>, List<LeftOut>) {
     }
 
     invariant every earlier in all[..place] { has_each_promise(found, earlier.words, roster) }
-    invariant point_to_own_words(found, notes)
-    invariant every action in found { is_as_written(action, roster) }
     invariant if place < all.size {
       every action in found { action.task.span.end <= span_of(all[place].words).start }
     }

@@ -17,48 +17,47 @@ pub fn of(read: Minutes, at: Size, change: Change) -> List<Span> {
     }
   }
 
-  claim if read.actions.get(at) is some(picked) and change is :due(_) | :fixed_due(_) | :done(_) {
-    result.is_empty()
-      or result == [
-        if change is :done(_) { tick_place(picked, read.notes) } else { picked.deadline_place() },
-      ]
+  claim if read.actions.get(at) is some(picked)
+      and only_place(picked, change, read.notes) is some(place) {
+    result.is_empty() or result == [place]
   }
+
+  var all = in_sentence(asked_for(read.actions[at], change, read.notes), read.actions[at])
+  if change is not :owner(_, _) | :no_due { return all }
 
   // A pronoun only depends on the words before it, which may be those of a link to this action.
   first = min(at, read.actions.find_where(action => action.follows() == at) else at)
-  var all = List<Span>()
-  for other, action in read.actions {
+  for action in read.actions[first..] {
     invariant every place in all {
       any earlier, it in read.actions {
         (earlier == at or is_drawn_in(it, at, change)) and span_of(it.promise.sentence).holds(place)
       }
     }
 
-    invariant if read.actions.get(at) is some(picked)
-        and change is :due(_) | :fixed_due(_) | :done(_) {
-      all.is_empty()
-        or (other > at
-          and all == [
-            if change is :done(_) {
-              tick_place(picked, read.notes)
-            } else {
-              picked.deadline_place()
-            },
-          ])
-    }
-
-    var places = if other == at { asked_for(action, change, read.notes) } else { List<Span>() }
-    if change is :owner(_, _) | :no_due and other >= first { places += to_keep_owners(action) }
+    var places = to_keep_owners(action)
     if change is :owner(_, _)
         and action.follows() == at
         and name_in_link(action, read.roster) is some(name) {
       places.push(name)
     }
 
-    all += places.filter(place => span_of(action.promise.sentence).holds(place))
+    all += in_sentence(places, action)
   }
 
   all.sorted_by(place => (place.start, place.end))
+}
+
+fn in_sentence(places: [Span], action: Action) -> List<Span> {
+  places.filter(place => span_of(action.promise.sentence).holds(place))
+}
+
+// A picked day or a tick needs new words in just one place.
+pub spec fn only_place(action: Action, change: Change, notes: Str) -> Span? {
+  match change {
+    :due(_) | :fixed_due(_) => action.deadline_place()
+    :done(_) => tick_place(action, notes)
+    :owner(_, _) | :no_due => none
+  }
 }
 
 // Whether a change to the action at `at` may need new words in this one too.
@@ -113,7 +112,7 @@ fn deadline_with_joints(action: Action) -> Span {
 }
 
 // The mark and the spaces before it, or else where one would be added.
-pub fn tick_place(action: Action, notes: Str) -> Span {
+fn tick_place(action: Action, notes: Str) -> Span {
   claim if action.task.done_mark is some(mark) {
     result.end == mark.end
       and result.start <= mark.start

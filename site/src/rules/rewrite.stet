@@ -23,15 +23,9 @@ pub fn rewrite(held: Meeting, at: Size, change: Change) -> Text? {
   }
 
   // Picking a day changes no words outside the deadline, and a tick none outside its mark.
-  claim if change is :due(_) | :fixed_due(_) | :done(_)
-      and result is some(notes)
-      and minutes.read(held).actions.get(at) is some(picked) {
-    place = if change is :done(_) {
-      reach.tick_place(picked, held.notes)
-    } else {
-      picked.deadline_place()
-    }
-
+  claim if result is some(notes)
+      and minutes.read(held).actions.get(at) is some(picked)
+      and reach.only_place(picked, change, held.notes) is some(place) {
     notes.bytes.starts_with(held.notes.bytes[..place.start])
       and notes.bytes[place.start..].ends_with(held.notes.bytes[place.end..])
   }
@@ -83,8 +77,6 @@ pub proof fn no_remark_is_lost(held: Meeting, at: Size, change: Change, remark: 
   claim if rewrite(held, at, change) is some(notes) {
     span_of(remark.words).survives(held.notes, notes)
   }
-
-  prove is_bystander(span_of(remark.words), minutes.read(held), at, change)
 }
 
 fn reread(held: Meeting, notes: Str) -> Minutes { minutes.read(Meeting { ..held, notes }) }

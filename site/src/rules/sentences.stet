@@ -101,10 +101,6 @@ fn join_abbreviations(all: [Word]) -> List<Word> {
       are_in_order(joined) and end_by(joined, if at > 0 { all[at - 1].span.end } else { 0 })
     }
 
-    invariant every end: Size {
-      if end_by(all, end) { end_by(joined, end) }
-    }
-
     if word.key == "." and at > 0 and touches(all[at - 1], word) and is_abbreviation(all, at - 1) {
       joined[joined.size - 1].span.end = word.span.end
     } else {

@@ -94,11 +94,6 @@ pub proof fn the_rest_is_still_there(places: [Span], before: [u8], after: [u8], 
       if keeps_all_but(others, head, after[..size]) { kept.survives(before, after) }
     } by {
       the_rest_is_still_there(others, head, after[..size], kept)
-      prove every start in 0..=size {
-        if is_at(head[kept.start..kept.end], after[..size], start) {
-          is_at(before[kept.start..kept.end], after, start)
-        }
-      }
     }
   } else {
     prove is_at(before[kept.start..kept.end], after, after.size - before.size + kept.start)

@@ -68,7 +68,6 @@ pub fn subject_at(words: [Word], at: Int, roster: Roster) -> Subject? {
   var subject = try lone_subject_at(words, at, roster)
   var mentions = subject.mentions, end = subject.end
   loop {
-    invariant subject.start == at and subject.has_no_guess(words, roster)
     invariant Subject { mentions, start: at, end }.has_no_guess(words, roster)
 
     joint = if mentions.size > 1 and after_any(words, end, [", and", ", or"]) is not none {
@@ -155,9 +154,6 @@ fn name_at(words: [Word], at: Int, roster: Roster) -> (Naming, Int)? {
   if not may_be_name(words, at) { return none }
   var who = Who.stranger, end = at
   for last in at..words.size {
-    invariant who is :stranger
-      or (at < end <= words.size and who == roster.identify(name_of(words[at..end])))
-
     found = roster.identify(name_of(words[at..last + 1]))
     if found is :stranger and last > at { break }
     if found is not :stranger and may_be_name(words, last) { (who, end) = (found, last + 1) }

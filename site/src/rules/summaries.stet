@@ -49,7 +49,6 @@ pub proof fn a_shared_name_is_in_no_summary(
       mention.naming is :outright(who) and not who.is_assigned()
     }
   } by {
-    prove mention.start == start and mention.end == end
     prove subjects.is_no_guess(mention.naming, action.promise.sentence[start..end], read.roster)
   }
 

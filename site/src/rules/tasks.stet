@@ -51,10 +51,6 @@ pub spec fn Task.keeps_weekday(self, sentence: [Word]) -> Bool {
 proof fn later_words_keep_weekday(task: Task, sentence: [Word], size: Size) {
   require size <= sentence.size and task.keeps_weekday(sentence[..size])
   claim task.keeps_weekday(sentence)
-
-  if task.deadline is some(deadline) {
-    deadlines.later_words_change_no_weekday(deadline, sentence, size)
-  }
 }
 
 const done_marks: [Str] = ["( done )", "[ done ]", "✓", "✔", "✅"]
@@ -83,7 +79,6 @@ pub fn of(promise: Promise) -> List<Task> {
     and has_date_after_on(body[clause.cue.verb..])
   var tasks = List<Task>(), start = clause.cue.verb, verb = clause.cue.verb
   while start < body.size {
-    invariant start >= clause.cue.verb and are_apart(tasks)
     invariant every task in tasks {
       task.is_whole()
         and span_of(body[clause.cue.verb..]).covers(task.span)
@@ -249,7 +244,6 @@ fn deadline_in_front(promise: Promise) -> Deadline? {
     if begins_phrase
         and deadlines.deadline_at(lead_up, at) is some(found)
         and found.end == lead_up.size {
-      proof deadlines.later_words_change_no_weekday(found, promise.sentence, lead_up.size)
       return found
     }
   }
