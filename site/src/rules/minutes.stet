@@ -37,6 +37,9 @@ pub fn read(held: Meeting) -> Minutes {
   }
 
   claim every action in result.actions { action.points_to_its_owners() }
+  claim every action in result.actions {
+    action.task.has_deadline_as_written(action.promise.sentence)
+  }
 
   // A name only gives work to the one attendee that it fits. summaries.stet states the harm.
   claim result.roster == Roster(held.attendees, held.minute_taker)
@@ -93,7 +96,7 @@ spec fn point_to_own_words(all: [Action], notes: Str) -> Bool {
 spec fn is_as_written(action: Action, roster: Roster) -> Bool {
   action.points_to_its_owners()
     and action.guesses_no_owner(roster)
-    and action.task.keeps_weekday(action.promise.sentence)
+    and action.task.has_deadline_as_written(action.promise.sentence)
 }
 
 spec fn has_each_promise(all: [Action], sentence: [Word], roster: Roster) -> Bool {

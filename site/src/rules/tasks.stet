@@ -42,15 +42,18 @@ pub spec fn are_apart(all: [Task]) -> Bool {
   }
 }
 
-pub spec fn Task.keeps_weekday(self, sentence: [Word]) -> Bool {
+// The deadline's span is the words that it was read from, and it keeps their weekday.
+pub spec fn Task.has_deadline_as_written(self, sentence: [Word]) -> Bool {
   if @deadline is some(deadline) {
-    deadline.end <= sentence.size and deadline.ends_on_its_weekday(sentence)
+    0 <= deadline.start < deadline.end <= sentence.size
+      and @deadline_span == span_of(sentence[deadline.start..deadline.end])
+      and deadline.ends_on_its_weekday(sentence)
   }
 }
 
-proof fn later_words_keep_weekday(task: Task, sentence: [Word], size: Size) {
-  require size <= sentence.size and task.keeps_weekday(sentence[..size])
-  claim task.keeps_weekday(sentence)
+proof fn later_words_change_no_deadline(task: Task, sentence: [Word], size: Size) {
+  require size <= sentence.size and task.has_deadline_as_written(sentence[..size])
+  claim task.has_deadline_as_written(sentence)
 }
 
 const done_marks: [Str] = ["( done )", "[ done ]", "✓", "✔", "✅"]
@@ -67,7 +70,7 @@ pub fn of(promise: Promise) -> List<Task> {
     task.is_apart_from(span_of(sentence[own.subject.start..own.subject.end]))
   }
 
-  claim every task in result { task.keeps_weekday(promise.sentence) }
+  claim every task in result { task.has_deadline_as_written(promise.sentence) }
 
   clause = promise.clause
   body = promise.sentence[..body_end(promise.sentence[..clause.end], clause.cue.verb)]
@@ -85,7 +88,7 @@ pub fn of(promise: Promise) -> List<Task> {
         and if start < body.size { task.span.end <= body[start].span.start }
     }
 
-    invariant every task in tasks { task.keeps_weekday(promise.sentence) }
+    invariant every task in tasks { task.has_deadline_as_written(promise.sentence) }
 
     end = task_end(body, start, has_events)
     if not determiners.has(body[start].key) { verb = start }
@@ -94,7 +97,7 @@ pub fn of(promise: Promise) -> List<Task> {
       borrowed_verb: if verb < start { body[verb].span } else { none },
     })
 
-    proof later_words_keep_weekday(tasks[tasks.size - 1], promise.sentence, end)
+    proof later_words_change_no_deadline(tasks[tasks.size - 1], promise.sentence, end)
     start = past_joints(body, end)
   }
 
@@ -206,7 +209,7 @@ fn done_mark_start(all: [Word], start: Int) -> Int? {
 
 // Reads the task that runs from `start` to the end of these words.
 fn task_at(all: [Word], start: Int, has_events: Bool) -> Task {
-  claim result.keeps_weekday(all)
+  claim result.has_deadline_as_written(all)
   claim result.span == span_of(all[start..])
   claim if are_in_order(all) { result.is_whole() }
 
@@ -221,7 +224,7 @@ fn task_at(all: [Word], start: Int, has_events: Bool) -> Task {
   }
 
   task.set_deadline(deadline, all[..end])
-  proof later_words_keep_weekday(task, all, end)
+  proof later_words_change_no_deadline(task, all, end)
   task
 }
 
