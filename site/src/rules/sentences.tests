@@ -1,3 +1,5 @@
+import ./helpers { rows }
+
 fn texts(notes: Str) -> List<Text> {
   split(notes).map(sentence => words.span_of(sentence.words).text_in(notes))
 }
@@ -25,4 +27,10 @@ test "a period inside a question doesn't cut it off from its question mark" {
 test "an abbreviation or a letter can also end a sentence" {
   expect texts("Send it by Fri. Sam agrees.") == ["Send it by Fri.", "Sam agrees."]
   expect texts("Draft plan B. Sam agrees.") == ["Draft plan B.", "Sam agrees."]
+}
+
+test "an abbreviation neither hides a question mark nor swallows the next promise" {
+  expect rows("Dana will send it to the U.S. Embassy?") == []
+  expect rows("Dana will call Sam O. Tom will pay by Friday.")
+    == ["Dana|Call Sam O|No deadline", "Tom|Pay|Fri, Jan 8"]
 }
