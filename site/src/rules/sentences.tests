@@ -34,3 +34,35 @@ test "an abbreviation neither hides a question mark nor swallows the next promis
   expect rows("Dana will call Sam O. Tom will pay by Friday.")
     == ["Dana|Call Sam O|No deadline", "Tom|Pay|Fri, Jan 8"]
 }
+
+test "whatever abbreviation is inside a sentence, it keeps its question mark and its deadline" {
+  thing = each(
+    "the U.S. Embassy",
+    "the U.K. Home Office",
+    "St. Louis",
+    "Acme Corp. HQ",
+    "the mgmt. team",
+    "the Weds. group",
+    "ext. 42",
+    "Dr. Lee",
+    "J. Smith",
+    "Jo A. Smith",
+  )
+  promise = "Dana {each("will", "to", "is going to")} write to {thing}"
+  expect rows("{promise}{each("", " again", " by Friday", " to ask for it")}?") == []
+  expect rows("{promise} by Friday.") == ["Dana|Write to {thing}|Fri, Jan 8"]
+}
+
+test "whatever abbreviation ends a sentence, the next is read as if it had a line of its own" {
+  first =
+    "Dana will write to {each("the U.S.", "Acme Inc.", "Main St.", "mgmt.", "Sam O.", "site B.")}"
+  second = each(
+    "Tom will pay by Friday.",
+    "I'll pay.",
+    "Tom Becker won't pay by Friday.",
+    "Who will pay?",
+    "Priya will pay?",
+    "It is closed on Monday.",
+  )
+  expect rows("{first} {second}") == rows("{first}\n{second}")
+}
