@@ -1,5 +1,6 @@
 // Groups words into sentences. A line's end is always a sentence's end.
 import ./date_phrases { is_figure, month_at, weekday_at }
+import ./vocabulary { conjunctions, is_helper, is_small_word, prepositions }
 import ./words { Word, are_in_order, end_by, key_at, span_of, word_set }
 
 pub const titles = word_set("dr mr mrs ms mx prof")
@@ -7,9 +8,13 @@ pub const titles = word_set("dr mr mrs ms mx prof")
 const never_last = word_set("e.g i.e vs approx incl excl cf")
 
 const sometimes_last = word_set("""
-  jan feb mar apr jun jul aug sep sept oct nov dec mon tue tues wed thu thur thurs fri sat sun
-  etc a.m p.m inc ltd co corp dept no u.s u.k jr sr
+  jan feb mar apr jun jul aug sep sept oct nov dec mon tue tues wed weds thu thur thurs fri sat sun
+  etc a.m p.m inc ltd co no jr sr acct appt asst attn ave avg bldg ch esp est ext fig govt hrs intl
+  mgmt mgr mins misc mktg mtg p pp qtr rd ref vol yr
   """)
+
+// These may be last too, or else inside a name, as in "St. Louis".
+const in_names = word_set("st mt ft corp dept univ u.s u.s.a u.k u.n e.u")
 
 // After these, a capital letter isn't someone's initial.
 const lettered_things =
@@ -116,7 +121,8 @@ fn is_abbreviation(all: [Word], at: Int) -> Bool {
   next = all.get(at + 2) else return false
   if next.key is "\n" | "." { return false }
   if titles.has(word.key) or never_last.has(word.key) { return true }
-  if sometimes_last.has(word.key) {
+  if in_names.has(word.key) and goes_on_with_name(all[at + 2..]) { return true }
+  if sometimes_last.has(word.key) or in_names.has(word.key) {
     return not next.is_capitalized or next.key.ends_with("day") or leads_to_date(all, at)
   }
 
@@ -124,6 +130,26 @@ fn is_abbreviation(all: [Word], at: Int) -> Bool {
     and word.key.size == 1
     and word.key != "i"
     and not lettered_things.has(key_at(all, at - 1))
+    and not is_between_promises(all, at)
+}
+
+// After "the U.S.", neither "Embassy by Friday" nor "Embassy staff?" is a sentence of its own.
+fn goes_on_with_name(rest: [Word]) -> Bool {
+  if is_small_word(rest[0].key) { return false }
+  ending = rest.first_where(word => is_stop(word) or word.key == "\n" or is_helper(word))
+  if ending is some(mark) and is_question_mark(mark) { return true }
+  next = rest.first_where(word => not word.is_capitalized) else return true
+  is_stop(next) or next.key == "\n" or (prepositions.has(next.key) and next.key != "to")
+}
+
+// As the initial is in "Dana will call Sam O. Tom will pay".
+fn is_between_promises(all: [Word], at: Int) -> Bool {
+  start = all[..at].find_last_where(word => word.is_mark or conjunctions.has(word.key)) else 0
+  ends_task = not is_small_word(key_at(all, at - 1))
+    and all[start..max(start, at - 2)].any(word => word.key is "will" | "'ll" | "to")
+  verb = all[at + 2..].first_where(word => not word.is_capitalized) else return false
+  opens_sentence = is_small_word(all[at + 2].key) or verb.key is "will" | "won't"
+  ends_task and all[at + 2].is_capitalized and opens_sentence
 }
 
 // As the "Fri." does in "Fri. Jan. 22".

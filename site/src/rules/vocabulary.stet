@@ -40,8 +40,11 @@ pub const pronouns = word_set("i we you he she they it me us him them there who 
 
 const helpers = word_set("""
   will may can shall should would could might must is are am was were be been has have had do
-  does did gets if when once after before as 's 'll 'm 're 'd 've
+  does did gets 'll 'm 're 'd 've
   """)
+
+// A verb such as "will" or "isn't".
+pub fn is_helper(word: Word) -> Bool { helpers.has(word.key) or word.key.ends_with("n't") }
 
 // Whether a word is only grammar, and so says nothing about who or what.
 pub fn is_small_word(key: Str) -> Bool {
@@ -51,6 +54,7 @@ pub fn is_small_word(key: Str) -> Bool {
     or pronouns.has(key)
     or helpers.has(key)
     or fillers.has(key)
+    or key is "if" | "when" | "once" | "after" | "before" | "as" | "'s"
 }
 
 // An attendee can promise anything, but it takes one of these verbs to tell "Legal will review it"
