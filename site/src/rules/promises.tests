@@ -206,3 +206,8 @@ test "a question covers both of its halves" {
   )
   expect verdicts(text) == ["question", "question"]
 }
+
+test "a question that opens with has, or that offers a choice, is no action" {
+  expect rows(each("Has Dana agreed to send it", "Tom asked if the vendor or Dana will send it."))
+    == []
+}
