@@ -211,3 +211,32 @@ test "a question that opens with has, or that offers a choice, is no action" {
   expect rows(each("Has Dana agreed to send it", "Tom asked if the vendor or Dana will send it."))
     == []
 }
+
+test "a statement is a promise, and the question that it turns into isn't" {
+  (subject, verb, rest) = each(
+    ("Dana", "has", "agreed to"),
+    ("Dana and Tom", "have", "agreed to"),
+    ("Dana", "is", "going to"),
+    ("I", "am", "going to"),
+    ("it", "was", "agreed that Dana will"),
+    ("we", "were", "told that Dana will"),
+    ("we", "have", "agreed Dana will"),
+    ("the plan", "is", "that Dana will"),
+    ("everyone", "does", "agree that Dana will"),
+    ("Priya", "did", "say Dana will"),
+  )
+  opening = each("", "So ", "But ", "- ", "Budget: ", "Fine, so ")
+  expect verdicts("{opening}{subject} {verb} {rest} send it") == ["send"]
+  expect verdicts("{opening}{verb} {subject} {rest} send it") == ["question"]
+  for mark in ["?", "？", "❓", "❔", "؟"] {
+    expect verdicts("{opening}{subject} {verb} {rest} send it{mark}") == ["question"]
+  }
+}
+
+test "a reported question covers each of its choices" {
+  choice = each("the vendor", "our new agency", "Priya", "Priya will call")
+  for asker in askers {
+    text = "{asker} {each("whether", "how soon")} {choice} or Dana will send it"
+    expect (text, verdicts(text).last()) == (text, some("question"))
+  }
+}
