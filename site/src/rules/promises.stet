@@ -52,6 +52,7 @@ pub fn judge(sentence: [Word], found: [Clause]) -> List<Verdict> {
   var is_still_asking = false
   for clause in found {
     is_asked = questions.is_left_open(sentence[..clause.head()])
+      or is_inverted(sentence, clause.head())
       or (is_still_asking and adds_to_question(sentence, clause))
 
     // "…how soon we could start and Dana will send it" has moved on from what could be.
@@ -113,6 +114,23 @@ fn opens_as_question(sentence: [Word], subject: Int) -> Bool {
   }
 
   false
+}
+
+// As in "Has Dana…" or "So is the plan that Dana…". Notes drop their subjects, so these words only
+// ask something if they run straight on, as those of "Was Friday, Dana will…" don't.
+fn is_inverted(sentence: [Word], subject: Int) -> Bool {
+  phrase = after_last(sentence[..subject], word => word.is_mark)
+  at = words.past(phrase, 0, ["so", "and", "but"])
+  verb = key_at(phrase, at).trim_suffix("n't")
+  if verb is not "am" | "is" | "are" | "was" | "were" | "has" | "have" | "does" | "did"
+      or phrase[at..].any(is_joint) {
+    return false
+  }
+
+  next = phrase.get(at + 1) else return true
+  next.is_capitalized
+    or pronouns.has(next.key)
+    or next.key is "the" | "our" | "anyone" | "anybody" | "everyone"
 }
 
 // As in "…, won't she" or "…, right".

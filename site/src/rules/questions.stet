@@ -85,6 +85,8 @@ fn remark_start(before: [Word]) -> Size? {
 // The "and" of "how soon the vendor and Dana", "asked Al and Sam how soon" or "which food and
 // drink".
 fn joins_nouns(before: [Word], at: Int) -> Bool {
+  // Whoever follows an "or" is another choice in the same question.
+  if before[at].key == "or" and at + 1 == before.size { return true }
   if before[at].key is not "and" | "or" or at < 2 or before[at - 1].key.ends_with("ed") {
     return false
   }

@@ -60,7 +60,7 @@ pub fn split(notes: Str) -> List<Sentence> {
 }
 
 pub fn is_question_mark(word: Word) -> Bool {
-  word.key is "?" | "？" | "¿" | "⁇" | "⁈" | "⁉" | "‽" | "❓"
+  word.key is "?" | "？" | "¿" | "⁇" | "⁈" | "⁉" | "‽" | "❓" | "❔" | "؟"
 }
 
 pub fn is_stop(word: Word) -> Bool { word.key is "." | "!" | "?" | "？" }
