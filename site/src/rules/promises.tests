@@ -240,3 +240,13 @@ test "a reported question covers each of its choices" {
     expect (text, verdicts(text).last()) == (text, some("question"))
   }
 }
+
+test "a negation counts though it's typed oddly, or stands a little way off" {
+  notes = each(
+    "I don´t think Dana will send it.",
+    "We havent agreed that Dana will send it.",
+    "Dana will send out no invitations.",
+    "Dana agreed to send it but now won't.",
+  )
+  expect rows(notes) == []
+}
