@@ -250,3 +250,39 @@ test "a negation counts though it's typed oddly, or stands a little way off" {
   )
   expect rows(notes) == []
 }
+
+test "a denial is one however its apostrophe is typed" {
+  denial = each(
+    "I don't think",
+    "Tom doesn't think",
+    "Tom didn't say",
+    "I wouldn't say",
+    "We couldn't promise",
+    "We shouldn't expect",
+    "We can't say",
+    "We haven't agreed",
+    "We hadn't agreed",
+    "We weren't sure",
+    "It isn't true",
+  )
+  typed = denial.replace("'", each("'", "’", "‘", "´", "`", ""))
+  expect verdicts("{typed} that Dana will send it") == ["negated"]
+}
+
+test "a promise is negated whatever small words come before its negation" {
+  (promised, negated) = each(
+    ("will # send the cards", "will # not send the cards"),
+    ("will send out # the cards", "will send out # no cards"),
+    ("will follow up # no matter what", "will follow up # no leads"),
+    ("will do # everything", "will do # nothing"),
+    ("will next Friday morning # send it", "will next Friday morning # not send it"),
+    ("agreed to # send it but Tom won't", "agreed to # send it but now won't"),
+    (
+      "has promised to # send it, but she can't print it",
+      "has promised to # send it, but she can't.",
+    ),
+  )
+  filler = each("", "absolutely", "almost certainly")
+  expect rows("Dana {promised.replace("#", filler)}").size == 1
+  expect rows("Dana {negated.replace("#", filler)}") == []
+}
