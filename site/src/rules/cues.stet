@@ -102,9 +102,12 @@ fn after_aside(words: [Word], at: Int) -> Int? {
     "at no point",
     "under no circumstances",
   ]
-  is_adverb = fillers.has(word.key) or (word.key.ends_with("ly") and not verbs_in_ly.has(word.key))
   after_any(words, at, phrases)
-    else if is_adverb or hedges.has(word.key) or is_negation(word) { at + 1 } else { none }
+    else if is_adverb(word) or hedges.has(word.key) or is_negation(word) { at + 1 } else { none }
+}
+
+pub fn is_adverb(word: Word) -> Bool {
+  fillers.has(word.key) or (word.key.ends_with("ly") and not verbs_in_ly.has(word.key))
 }
 
 const verbs_in_ly = words.word_set("apply reapply reply supply comply fly tally rally")

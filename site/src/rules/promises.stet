@@ -1,6 +1,8 @@
 // Decides which clauses are promises. Every action is made from a Promise, and only this file can
 // make one.
 import ./clauses { Clause, is_joint }
+import ./cues
+import ./deadlines
 import ./questions
 import ./sentences { is_question_mark }
 import ./vocabulary { doubts, hedges, is_negation, pronouns, work_verbs }
@@ -156,7 +158,11 @@ fn is_joined_closely(sentence: [Word], clause: Clause) -> Bool {
 fn adds_to_question(sentence: [Word], clause: Clause) -> Bool {
   is_joined_closely(sentence, clause)
     and clause.head() == clause.start
-    and sentence[clause.cue.start].key is not "agreed" | "promised" | "offered" | "volunteered"
+    and not is_past_cue(sentence[clause.cue.start])
+}
+
+fn is_past_cue(word: Word) -> Bool {
+  word.key is "agreed" | "promised" | "offered" | "volunteered"
 }
 
 fn objection_in_lead_up(lead_up: [Word]) -> Objection? {
@@ -208,13 +214,19 @@ fn after_last(all: [Word], is_divider: fn(Word) -> Bool) -> [Word] {
 
 fn objection_within(sentence: [Word], clause: Clause) -> Objection? {
   subject = sentence[clause.subject.start..clause.subject.end]
-  if subject.any(is_negation) or negates_itself(sentence[clause.cue.verb..clause.end]) {
+  if subject.any(is_negation)
+      or negates_itself(sentence[clause.cue.verb..clause.end])
+      or is_withdrawn(sentence[clause.cue.start..clause.end]) {
     return :negated
   }
 
   is_hedged = sentence[clause.head()..clause.cue.verb].any(word => hedges.has(word.key))
   if is_hedged or clause.cue.tone is :tentative { :tentative } else { none }
 }
+
+const idioms: [Str] = [
+  "no later than", "not later than", "no earlier than", "not before", "no matter", "not to",
+]
 
 // As in "send no report", "do nothing" and "refuse to sign", but not "reply no later than Friday".
 fn negates_itself(task: [Word]) -> Bool {
@@ -223,13 +235,29 @@ fn negates_itself(task: [Word]) -> Bool {
   if verb.key is "ensure" | "check" | "verify" | "confirm" { return false }
 
   // A word that isn't a known verb may begin an aside, as in "will sure enough not send it".
-  reach = if work_verbs.has(verb.key) and not next.is_capitalized { 2 } else { 3 }
-  for at, word in task[..min(reach, task.size)] {
-    if is_joint(word) { return false }
+  var reach = if work_verbs.has(verb.key) and not next.is_capitalized { 2 } else { 3 }
+  if deadlines.deadline_at(task, 0) is some(day) { reach = day.end + 1 }
+  for at, word in task {
+    if at >= reach or is_joint(word) { return false }
+    if cues.is_adverb(word) or word.key is "out" | "up" | "off" | "over" | "back" { reach += 1 }
     if word.key is "no" | "not" | "never" | "none" | "nothing" | "nobody" | "neither" {
-      return after(task, at + 1, "later than") is none and after(task, at, "not to") is none
+      return words.after_any(task, at, idioms) is none
     }
   }
 
   false
 }
+
+// As in "agreed to send it, but now she won't".
+fn is_withdrawn(promised: [Word]) -> Bool {
+  turn = promised.find_last_where(word => word.key == "but") else return false
+  rest = promised[turn + 1..].filter(word => not word.is_mark)
+  promised[..min(3, turn)].any(is_past_cue)
+    and rest.any(is_negation)
+    and rest.all(word => withdrawal_words.has(word.key))
+}
+
+// "Didn't" isn't one, since that work is still to be done.
+const withdrawal_words = word_set("""
+  i he she we they now won't wont can't cant cannot will can not no longer any more anymore after all
+  """)

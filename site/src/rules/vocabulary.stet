@@ -5,6 +5,7 @@ pub fn is_negation(word: Word) -> Bool {
   match word.key {
     "not" | "never" | "no" | "nobody" | "none" | "nothing" | "neither" | "nor" | "cannot" => true
     "wont" | "cant" | "dont" | "doesnt" | "didnt" | "isnt" | "arent" | "wasnt" | "hasnt" => true
+    "werent" | "havent" | "hadnt" | "wouldnt" | "couldnt" | "shouldnt" | "mustnt" | "shant" => true
     "refused" | "refuses" | "declined" | "declines" | "unable" | "unwilling" | "unlikely"
       | "hardly" => true
     else => word.key.ends_with("n't")

@@ -114,8 +114,16 @@ pub fn capitalized(text: Str) -> Text {
 
 fn key_of(written: Str) -> Text {
   if written is "“" | "”" { return "\"" }
-  text_search.fold(written.replace("’", "'"))
+  var straight = ""
+  for char in written.chars {
+    straight.push_char(if is_apostrophe(char) { '\'' } else { char })
+  }
+
+  text_search.fold(straight)
 }
+
+// On many keyboards, an accent is easier to find than the apostrophe.
+fn is_apostrophe(char: Char) -> Bool { char is '\'' | '’' | '‘' | '´' | '`' }
 
 fn char_at(text: Str, at: Int) -> Char? {
   var rest = text[at..]
@@ -137,7 +145,7 @@ fn letters_end(text: Str, start: Int) -> Int {
 
 fn begins_contraction(text: Str, at: Int) -> Bool {
   mark = char_at(text, at) else return false
-  if mark is not '\'' | '’' or not is_word_char(char_before(text, at) else ' ') { return false }
+  if not is_apostrophe(mark) or not is_word_char(char_before(text, at) else ' ') { return false }
   start = at + mark.utf8_size()
   contractions.has(text[start..letters_end(text, start)].lower_ascii())
 }
@@ -165,7 +173,7 @@ fn joins_word(text: Str, at: Int, mark: Char) -> Bool {
   before = char_before(text, at) else return false
   next = char_at(text, at + mark.utf8_size()) else return false
   is_word_char(next) and match mark {
-    '\'' | '’' => not begins_contraction(text, at)
+    _ if is_apostrophe(mark) => not begins_contraction(text, at)
     '-' | '@' | '_' => true
     '.' => unicode.is_upper(before) or not unicode.is_upper(next)
     ',' | ':' | '/' => before.is_digit() and next.is_digit()
