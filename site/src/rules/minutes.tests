@@ -1,5 +1,6 @@
 import ./helpers { Line, meeting_with, notes_from }
 import ./marks
+import ./rewrite
 
 // Each action's due date, or why it has none.
 fn dues(notes: Str) -> List<Text> {
@@ -95,14 +96,11 @@ fn listed(notes: Str) -> List<Text> {
 }
 
 test "someone who's excused isn't given the work" {
-  notes = each(
-    "Everyone but Dana will pay.",
-    "Everyone except Dana will pay.",
-    "Someone other than Dana will pay.",
-    "Dana will pay, won't she",
-    "It isn't true that Dana will pay, and that Priya will sign.",
-  )
+  notes =
+    each("Dana will pay, won't she", "It isn't true that Dana will pay, and that Priya will sign.")
   expect listed(notes) == []
+  expect listed("{each("Everyone but", "Everyone except", "Someone other than")} Dana will pay.")
+    == ["Unassigned|Pay|No deadline"]
 }
 
 test "a name isn't also the will of a promise" {
@@ -149,4 +147,11 @@ test "later doesn't reach past something else that it could mean" {
   expect dues("Priya will call today. It's urgent. I'll pay a day later.")[1] == "2027-01-07"
   between = each("Dana might send it.", "The audit is on March 3.")
   expect dues("Priya will call today. {between} I'll pay a day later.")[1] == "Counts from which?"
+}
+
+test "nobody is given work that they're excused from, or that may be another's" {
+  owner = each("Everyone except Dana and Priya", "Everyone (except Dana)", "Dana (or Priya)")
+  expect listed("{owner} will sign.") == ["Unassigned|Sign|No deadline"]
+  expect listed(each("None of Alex, Dana and Priya will sign.", "The vendors all agreed to sign."))
+    == []
 }
