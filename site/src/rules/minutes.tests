@@ -155,3 +155,36 @@ test "nobody is given work that they're excused from, or that may be another's" 
   expect listed(each("None of Alex, Dana and Priya will sign.", "The vendors all agreed to sign."))
     == []
 }
+
+test "an owner with any exception or other choice is unassigned, and is replaced whole" {
+  (first, proviso) = each(
+    ("everyone", "except"),
+    ("everyone", "but"),
+    ("everybody", "apart from"),
+    ("all of us", "other than"),
+    ("all", "except for"),
+    ("someone", "besides"),
+    ("Alex", "or"),
+    ("the vendor", "or"),
+  )
+  others = each("Dana", "Dana and Priya", "Dana, Sam or Priya")
+  sentence = each(
+    "Budget: # will sign.",
+    "By Friday # will sign.",
+    "We agreed that # will sign.",
+    "I'll call, and # to sign.",
+  )
+  owners: List<Text> = [
+    "{first} {proviso} {others}",
+    "{first} ({proviso} {others})",
+    "{first}, {proviso} {others},",
+    "Alex and/or {others}",
+  ]
+  for owner in owners {
+    held = meeting_with(sentence.replace("#", owner))
+    found = read(held).actions
+    at = found.size - 1
+    expect (held.notes, found.last()?.assignees()) == (held.notes, some([none]))
+    expect rewrite.rewrite(held, at, :owner(0, :attendee(4))) == sentence.replace("#", "Priya")
+  }
+}
