@@ -5,7 +5,7 @@ import ./date_phrases
 import ./deadlines
 import ./people { Roster }
 import ./subjects { Subject }
-import ./vocabulary { conjunctions, determiners, prepositions, work_verbs }
+import ./vocabulary { conjunctions, determiners, leads_to_clause, prepositions, work_verbs }
 import ./words { Word, key_at }
 
 // A clause runs from `start` up to `end`. The second one in "Dana will call and will write" borrows
@@ -85,11 +85,18 @@ fn subject_at(sentence: [Word], at: Int, floor: Int, roster: Roster) -> Subject?
   // In "Dana will call Sam and Priya will write", Sam is the one who's called.
   is_object =
     prepositions.has(key_at(sentence, at - 1)) or (floor > 0 and not begins_afresh(sentence, at))
-  if is_object {
-    subjects.lone_subject_at(sentence, at, roster)
-  } else {
-    subjects.subject_at(sentence, at, roster)
+  if is_object { return subjects.lone_subject_at(sentence, at, roster) }
+  if opens_phrase(sentence, at)
+      and subjects.unsettled_subject_at(sentence, at, roster) is some(subject) {
+    return subject
   }
+
+  subjects.subject_at(sentence, at, roster)
+}
+
+fn opens_phrase(sentence: [Word], at: Int) -> Bool {
+  before = sentence.get(at - 1) else return true
+  before.is_mark or is_joint(before) or leads_to_clause(before) or is_deadline(sentence[..at])
 }
 
 fn begins_afresh(sentence: [Word], at: Int) -> Bool {
@@ -99,10 +106,7 @@ fn begins_afresh(sentence: [Word], at: Int) -> Bool {
       or deadlines.deadline_at(sentence, at - 2) is not none
   }
 
-  is_joint(before)
-    or vocabulary.doubts.has(before.key)
-    or before.key is "that" | "think" | "thinks" | "believe" | "said" | "says" | "sure" | "if"
-      | "whether" | "neither" | "both"
+  is_joint(before) or leads_to_clause(before)
 }
 
 fn full_clause(sentence: [Word], found: Subject?, floor: Int) -> Clause? {

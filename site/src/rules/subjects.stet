@@ -1,8 +1,10 @@
 // Reads who a sentence is about: "Dana", "I", "Sam O. and Priya" or "the design team".
-import ./date_phrases
+import ./cues
+import ./date_phrases { is_noun_at }
+import ./deadlines
 import ./people { Name, Roster, Who }
 import ./spans { Span }
-import ./vocabulary { hedges, is_negation, is_small_word }
+import ./vocabulary { hedges, is_negation, is_small_word, leads_to_clause }
 import ./words { Word, after, after_any, key_at, past, span_of }
 
 // A pronoun means nobody until it's read beside the sentences around it.
@@ -73,7 +75,7 @@ pub fn subject_at(words: [Word], at: Int, roster: Roster) -> Subject? {
     joint = if mentions.size > 1 and after_any(words, end, [", and", ", or"]) is not none {
       end + 1
     } else {
-      end
+      past(words, end, ["and /"])
     }
 
     word = key_at(words, joint)
@@ -85,6 +87,61 @@ pub fn subject_at(words: [Word], at: Int, roster: Roster) -> Subject? {
       subject = Subject { mentions, is_choice: subject.is_choice or word == "or", start: at, end }
     }
   }
+}
+
+// "Everyone but Dana" and "Dana (or Priya)" name people without saying who's to do the work. Each
+// is one mention, of nobody.
+pub fn unsettled_subject_at(words: [Word], at: Int, roster: Roster) -> Subject? {
+  claim if result is some(subject) { subject.start == at and subject.has_no_guess(words, roster) }
+
+  (start, closer) = try proviso_at(words, at, roster)
+  var end = try party_end(words, start, roster)
+  while after_any(words, end, [", and", ", or", ",", "and", "or", "&"]) is some(next)
+      and party_end(words, next, roster) is some(further) {
+    end = further
+  }
+
+  end = try after(words, end, closer)
+  if cues.cue_at(words, end) is none { return none }
+  mention = Mention { naming: :outright(:nobody), span: span_of(words[at..end]), start: at, end }
+  Subject { mentions: [mention], start: at, end }
+}
+
+const exceptions: [Str] = [
+  "except for", "except", "but not", "but", "apart from", "other than", "besides", "excluding",
+]
+
+// Where the people begin who are left out or are another choice, and the mark that follows them.
+fn proviso_at(words: [Word], at: Int, roster: Roster) -> (Int, Str)? {
+  if after_any(words, at, ["none of", "neither of", "one of"]) is some(start) { return (start, "") }
+  end = try party_end(words, at, roster)
+  closer: Str = match key_at(words, end) {
+    "(" => ")"
+    "," => ","
+    else => ""
+  }
+
+  next = past(words, end, ["(", ","])
+  naming = mention_at(words, at, roster)?.naming
+  if naming is some(:outright(:everyone | :nobody))
+      and after_any(words, next, exceptions) is some(start) {
+    return (start, closer)
+  }
+
+  // A plain "Dana or Priya" is a choice between two mentions.
+  if naming is not none and next == end { none } else { (try after(words, next, "or"), closer) }
+}
+
+// Steps over a mention, or words such as "me" or "the vendor".
+fn party_end(words: [Word], at: Int, roster: Roster) -> Int? {
+  claim if result is some(end) { 0 <= at < end <= words.size }
+
+  if mention_at(words, at, roster) is some(mention) { return mention.end }
+  if key_at(words, at) is "the" | "a" | "an" | "our" | "my" and is_noun_at(words, at + 1) {
+    return at + 2
+  }
+
+  after(words, at, "me")
 }
 
 pub fn mention_at(words: [Word], at: Int, roster: Roster) -> Mention? {
@@ -105,6 +162,7 @@ pub fn mention_at(words: [Word], at: Int, roster: Roster) -> Mention? {
 }
 
 fn pronoun_at(words: [Word], at: Int) -> (Naming, Int)? {
+  if is_all_of_others(words, at) { return none }
   if after_any(words, at, ["everyone", "everybody", "all of us", "each of us", "we all", "all"])
       is some(end) {
     return (Naming.outright(:everyone), end)
@@ -124,6 +182,15 @@ fn pronoun_at(words: [Word], at: Int) -> (Naming, Int)? {
     "he" | "she" => (Naming.he_or_she, at + 1)
     else => none
   }
+}
+
+// "The vendors all agreed" isn't about the attendees, though "in two weeks all will" is.
+fn is_all_of_others(words: [Word], at: Int) -> Bool {
+  key_at(words, at) == "all"
+    and is_noun_at(words, at - 1)
+    and (words[at - 1].key.ends_with("s") or words[at - 1].key is "board" | "staff")
+    and not leads_to_clause(words[at - 1])
+    and deadlines.length_at(words, at - 2) is none
 }
 
 fn exact_name_at(words: [Word], at: Int, roster: Roster) -> (Naming, Int)? {
