@@ -1,4 +1,4 @@
-import ./helpers { roster }
+import ./helpers { roster, rows }
 import ./sentences
 
 fn namings(text: Str) -> List<Naming> {
@@ -42,4 +42,9 @@ test "one person's team isn't another's" {
     Roster(["Dana's team", "Tom's team", "Design team"][..each(1..=3)].map(name => Text(name)), "")
   (name, who) = each(("Dana's team", Who.attendee(0)), ("Priya's team", Who.stranger))
   expect mention_at(words.split(name), 0, teams)?.naming == :outright(who)
+}
+
+test "a list of owners has all of its names, and nothing else" {
+  expect rows("Dana, Priya, Tom to sign.") == ["Dana and Priya and Tom|Sign|No deadline"]
+  expect rows("Meanwhile, Dana and Priya will sign.") == ["Dana and Priya|Sign|No deadline"]
 }
