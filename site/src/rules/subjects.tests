@@ -48,3 +48,19 @@ test "a list of owners has all of its names, and nothing else" {
   expect rows("Dana, Priya, Tom to sign.") == ["Dana and Priya and Tom|Sign|No deadline"]
   expect rows("Meanwhile, Dana and Priya will sign.") == ["Dana and Priya|Sign|No deadline"]
 }
+
+test "everyone in a list owns its action, however the list is joined or led up to" {
+  names: List<Text> = ["Dana", "Priya", "Tom", "Alex"]
+  listed = names[..each(2..=4)]
+  label = each("", "- ", "Action: ")
+  owned = "{listed.join(" and ")}|Sign the lease|No deadline"
+  for joint in [", ", " and ", " & ", " + ", "/"] {
+    expect rows("{label}{listed.join(joint)} to sign the lease") == [owned]
+  }
+
+  for opening in ["Meanwhile,", "Next,", "OK,", "Also,", "Lastly,", "As Noor asked,"] {
+    expect rows("{opening} {listed.join(" and ")} will sign the lease") == [owned]
+  }
+
+  expect rows("{each("Thanks Alex,", "Budget,")} Dana to sign") == ["Dana|Sign|No deadline"]
+}
