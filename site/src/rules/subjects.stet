@@ -63,7 +63,7 @@ pub fn lone_subject_at(words: [Word], at: Int, roster: Roster) -> Subject? {
   Subject { mentions: [mention], start: at, end: mention.end }
 }
 
-// A list of people has to end with "and" or "or", so "Thanks to Sam, Dana will" isn't one.
+// Most lists of people have to end with "and" or "or", so "Thanks Sam, Dana will" isn't one.
 pub fn subject_at(words: [Word], at: Int, roster: Roster) -> Subject? {
   claim if result is some(subject) { subject.start == at and subject.has_no_guess(words, roster) }
 
@@ -83,10 +83,19 @@ pub fn subject_at(words: [Word], at: Int, roster: Roster) -> Subject? {
     mention = mention_at(words, joint + 1, roster) else return subject
     end = mention.end
     mentions.push(mention)
-    if word != "," {
+    if word != "," or is_bare_list(mentions, words) {
       subject = Subject { mentions, is_choice: subject.is_choice or word == "or", start: at, end }
     }
   }
+}
+
+// As in "Dana, Priya, Tom will…" or "Dana, Priya to…". But "Dana, Priya will…" may be said to Dana.
+fn is_bare_list(mentions: [Mention], words: [Word]) -> Bool {
+  (first, last) = (mentions[0], mentions[mentions.size - 1])
+  words.get(first.start - 1)?.is_mark != false
+    and mentions.all(it => it.naming is :outright(:attendee(_) | :ambiguous(_)))
+    and mentions[1..].all(it => key_at(words, it.start - 1) == ",")
+    and (mentions.size > 2 or key_at(words, last.end) is "to" | ":")
 }
 
 // "Everyone but Dana" and "Dana (or Priya)" name people without saying who's to do the work. Each
@@ -239,10 +248,17 @@ fn may_be_name(words: [Word], at: Int) -> Bool {
   word.is_capitalized and (at > 0 or key_at(words, at + 1) is not "need" | "have")
 }
 
+// These open a sentence with a capital, and may look like the first of several names.
+const lead_ins = words.word_set("""
+  meanwhile next ok okay yes great thanks additionally separately lastly firstly secondly similarly
+  likewise otherwise afterwards later anyway overall
+  """)
+
 fn is_unknown_name(words: [Word], at: Int, roster: Roster) -> Bool {
   word = words.get(at) else return false
   word.is_capitalized
     and not (is_small_word(word.key) or is_negation(word) or hedges.has(word.key))
+    and not lead_ins.has(word.key)
     and not roster.people.any(person => person.keys.first() == word.key)
     and date_phrases.day_at(words, at) is none
     and not is_month_of_date(words, at)
