@@ -86,3 +86,8 @@ test "a pronoun that could mean someone with no name is never settled" {
   notes = "{lead_up.replace("#", outsider)} {each("he", "she")} will send it"
   expect owners_in(notes).map(who => who.is_assigned()) == [false]
 }
+
+test "Dana's own promise goes to nobody else" {
+  expect owners_in(each("Dana (Finance): I'll call", "Dana said ‘I’ll call’")) == [:attendee(1)]
+  expect owners_in("Priya spoke. \"I'll call,\" said Dana.") != [:attendee(4)]
+}
