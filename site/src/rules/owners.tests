@@ -91,3 +91,38 @@ test "Dana's own promise goes to nobody else" {
   expect owners_in(each("Dana (Finance): I'll call", "Dana said ‘I’ll call’")) == [:attendee(1)]
   expect owners_in("Priya spoke. \"I'll call,\" said Dana.") != [:attendee(4)]
 }
+
+test "a speaker is known however their label or their quotation is set out" {
+  opening = each("", "- ", "1) ", "10:05 ", "[10:05] ", "Priya spoke. ", "Priya: fine. ")
+  name = each("Dana", "@Dana", "**Dana**", "Dana (Finance)", "Dana Whitfield (10:05)")
+  for said in [": #", " says: #", " said \"#\"", " said “#”", " said '#'", " said, ‘#’"] {
+    for promise in ["I'll call", "Fine. I will call"] {
+      notes = opening + name + said.replace("#", promise)
+      expect (notes, owners_in(notes)) == (notes, [:attendee(1)])
+    }
+  }
+}
+
+test "an I that may be someone else's is never settled" {
+  lead_up = each(
+    "Dana - #",
+    "Dana and Priya: #",
+    "Dana: fine. Noor: #",
+    "Priya spoke. \"#,\" said Dana",
+    "Priya rang the landlord, who said \"#\"",
+  )
+  notes = lead_up.replace("#", each("I'll call", "Fine. I will call"))
+  expect owners_in(notes).map(who => who.is_assigned()) == [false]
+}
+
+test "the minute taker keeps an I that has no speaker" {
+  lead_up = each(
+    "Dana's budget:",
+    "Dana said 'no'.",
+    "In two weeks' time,",
+    "Dana said ‘no’, so",
+    "We met in '26.",
+    "Dana ran `make`, so",
+  )
+  expect owners_in("{lead_up} I'll call") == [:attendee(0)]
+}
