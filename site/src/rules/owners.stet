@@ -1,5 +1,6 @@
 // Turns a promise's subject into its owners, which for "I" and "she" depends on what came before.
-import ./date_phrases { is_noun_at }
+import ./cues
+import ./date_phrases { is_figure, is_noun_at }
 import ./deadlines
 import ./people { Roster, Seat, Who }
 import ./sentences { Sentence }
@@ -25,29 +26,45 @@ pub type Context {
   speaker: Who? = none,
   last_named: List<Who> = [],
   has_unnamed: Bool = false,
-  quote_marks: Int = 0,
+  quotation: Quotation? = none,
 }
+
+// One that's still open, with the mark that will close it and whoever says "I" in it.
+data Quotation { mark: Text, speaker: Who }
 
 pub fn Context.new() -> Context { Context {} }
 
 pub fn Context.enter(edit self, sentence: Sentence, roster: Roster) {
   if sentence.begins_line { self = Context {} }
+  @speaker = @speaker_in_label(sentence.words, roster) else @speaker
+}
 
-  // After "Dana:", it's Dana who says "I".
-  start = sentence.words.find_where(word => not word.is_mark) else return
-  label = mention_at(sentence.words, start, roster) else return
-  if key_at(sentence.words, words.past(sentence.words, label.end, ["said"])) == ":"
-      and label.naming is :outright(who)
-      and who is :attendee(_) | :ambiguous(_) {
-    @speaker = who
-  }
+// After "Dana:" or "10:05 **Dana** (Finance):", it's Dana who says "I".
+fn Context.speaker_in_label(self, sentence: [Word], roster: Roster) -> Who? {
+  start = try sentence.find_where(word => not (word.is_mark or is_figure(word.key)))
+  label = try subjects.subject_at(sentence, start, roster)
+  end = words.past(sentence, cues.past_asides(sentence, label.end), [
+    "said", "says", "added", "replied",
+  ])
+  if key_at(sentence, end) is not ":" | "-" | "–" | "—" { return none }
+  named = label.mentions.filter_map(
+    it => if it.naming is :outright(who) and who is :attendee(_) | :ambiguous(_) {
+      some(who)
+    } else {
+      none
+    }
+  )
+
+  // "Noor:" may be a new speaker or a topic, and so may "Dana -".
+  if named.is_empty() { return any_of([try @speaker]) }
+  if label.mentions.size == 1 and sentence[end].key == ":" { named[0] } else { any_of(named) }
 }
 
 pub fn Context.leave(edit self, sentence: Sentence, roster: Roster) {
+  @quotation = @quotation_after(sentence.words, roster)
   named = named_in(sentence.words, roster)
   if not named.is_empty() { (@last_named, @has_unnamed) = (named, false) }
   @has_unnamed = @has_unnamed or mentions_unnamed(sentence.words)
-  @quote_marks += count_quote_marks(sentence.words)
 }
 
 pub fn Context.owners_of(self, subject: Subject, sentence: [Word], roster: Roster) -> List<Owner> {
@@ -70,11 +87,40 @@ fn Context.resolve(self, naming: Naming, before: [Word], roster: Roster) -> Who 
 
   match naming {
     :outright(who) => who
-    :i if (@quote_marks + count_quote_marks(before)) % 2 == 0 => @speaker
+    :i => @quotation_after(before, roster)?.speaker
+      else @speaker
       else if roster.minute_taker is some(seat) { :attendee(seat) } else { :nobody }
-    :he_or_she if @may_mean_unnamed(before, roster) => any_of([@antecedent(before, roster)])
-    :i | :he_or_she => @antecedent(before, roster)
+    :he_or_she => @third_person(before, roster)
   }
+}
+
+fn Context.third_person(self, before: [Word], roster: Roster) -> Who {
+  who = @antecedent(before, roster)
+  if @may_mean_unnamed(before, roster) { any_of([who]) } else { who }
+}
+
+fn Context.quotation_after(self, all: [Word], roster: Roster) -> Quotation? {
+  var open = copy @quotation
+  for at, word in all {
+    if open?.mark == word.key {
+      open = none
+    } else if open is none and opens_quotation(all, at) {
+      // If nothing leads up to it, its speaker may be named after it.
+      who = @third_person(all[..at], roster)
+      speaker = if all[..at].all(it => it.is_mark) { any_of([who]) } else { who }
+      open = Quotation { mark: word.key, speaker }
+    }
+  }
+
+  open
+}
+
+// The marks in "two weeks' time" and in "'26" open none.
+fn opens_quotation(all: [Word], at: Int) -> Bool {
+  all[at].key == "\""
+    or (all[at].key == "'"
+      and all.get(at - 1)?.span.end != all[at].span.start
+      and not is_figure(key_at(all, at + 1)))
 }
 
 fn Context.may_mean_unnamed(self, before: [Word], roster: Roster) -> Bool {
@@ -158,5 +204,3 @@ fn is_no_name(sentence: [Word], at: Int) -> Bool {
   stands_alone = (at == 0 or sentence[at - 1].is_mark) and sentence.get(at + 1)?.is_mark == true
   stands_alone or determiners.has(key_at(sentence, at - 1))
 }
-
-fn count_quote_marks(all: [Word]) -> Int { all.count(word => word.key == "\"") }
