@@ -125,3 +125,8 @@ test "an opening By is kept when its deadline follows another task" {
   (day, phrase) = each((10, "two days after"), (8, "the same day as"))
   expect picked(notes, day, at: 1) == notes.replace("a week after", phrase)
 }
+
+test "a call at 3pm on Friday isn't due on the meeting's day" {
+  expect rows("On Friday, Dana will call Tom at 3pm.") == ["Dana|Call Tom at 3pm|Fri, Jan 8"]
+  expect rows("Dana will hold a 1:1 with Tom on Friday.") == ["Dana|Hold a 1:1 with Tom|Fri, Jan 8"]
+}
