@@ -130,3 +130,26 @@ test "a call at 3pm on Friday isn't due on the meeting's day" {
   expect rows("On Friday, Dana will call Tom at 3pm.") == ["Dana|Call Tom at 3pm|Fri, Jan 8"]
   expect rows("Dana will hold a 1:1 with Tom on Friday.") == ["Dana|Hold a 1:1 with Tom|Fri, Jan 8"]
 }
+
+test "adding a time to a promise never changes its day" {
+  day = each("on Friday", "tomorrow", "by March 3", "next Tuesday", "in a week", "two days later")
+  sentence = each(
+    "#, Dana will call Tom @",
+    "# Dana will call Tom @ and pay him @",
+    "Dana will speak @ with Tom #",
+    "Dana will speak # with Tom @",
+    "@, Dana will call Tom #",
+    "Dana will call Tom @ #",
+  )
+  notes = "I'll write on Monday. {sentence.replace("#", day)}."
+  due = rows(notes.replace("@", ""))[1].cut_last('|').1 else panic("a row has bars")
+  for time in ["at 3pm", "by noon", "before 17:30", "by 5pm Eastern", "by EOD"] {
+    timed = notes.replace("@", time)
+    expect (timed, rows(timed)[1..].map(row => row.ends_with(due))) == (timed, [true])
+  }
+}
+
+test "a time is on the meeting's day if the task has no other" {
+  notes = "Dana will call at 3pm{each("", " about the party on Friday", " to move it to Monday")}."
+  expect rows(notes)[0].ends_with("|Wed, Jan 6")
+}
