@@ -69,8 +69,9 @@ fn nearby_day_at(words: [Word], at: Int) -> DayPhrase? {
   DayPhrase { steps: [], end }
 }
 
-const time_zones =
-  words.word_set("et est edt ct cst cdt mt mst mdt pt pst pdt gmt utc bst cet cest")
+const time_zones = words.word_set("""
+  et est edt eastern ct cst cdt central mt mst mdt pt pst pdt pacific gmt utc bst cet cest
+  """)
 
 // As in "5pm", "5pm EST" or "noon London time".
 pub fn after_time_of_day(words: [Word], at: Int) -> Int? {
@@ -87,7 +88,11 @@ fn after_hour(words: [Word], at: Int) -> Int? {
   if suffix.size < key.size {
     if suffix is "am" | "pm" { return at + 1 }
     if key_at(words, at + 1) is "am" | "pm" | "a.m" | "p.m" { return at + 2 }
-    if key.has(':') { return at + 1 }
+
+    // "1:1" and "16:9" aren't times.
+    if key.cut(':').1 is some(minutes) and minutes.size >= 2 and minutes[1].is_digit() {
+      return at + 1
+    }
   }
 
   after_any(words, past(words, at, ["the"]), [

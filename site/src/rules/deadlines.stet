@@ -63,6 +63,13 @@ fn Deadline.firmness(self, words: [Word]) -> Int {
   if after_any(words, @start, firm_openers) is none { 1 } else { 2 }
 }
 
+// As in "at 3pm". That's only on the meeting's day if the promise names no other.
+pub fn Deadline.is_time_alone(self, words: [Word]) -> Bool {
+  end = date_phrases.after_time_of_day(words, after_opener(words, @start) else @start)
+    else return false
+  past(words, end, ["at the latest"]) == @end
+}
+
 const firm_openers: [Str] = [
   "no later than", "not later than", "on or before", "due by", "due on", "due", "by", "before",
 ]
@@ -92,7 +99,13 @@ pub fn find(words: [Word], from: Int) -> Deadline? {
     }
   }
 
-  found.min_by(deadline => (-deadline.firmness(words), deadline.start))
+  // The Friday of "call at 3pm about the party on Friday" isn't the call's.
+  has_day = found.any(
+    it => it.firmness(words) > 0
+      and not it.is_time_alone(words)
+      and not long_dates.follows_topic(words[from..it.start])
+  )
+  found.min_by(it => (has_day and it.is_time_alone(words), -it.firmness(words), it.start))
 }
 
 // The days in "Friday's notes", "the March 3 minutes" and "move it to Monday" aren't deadlines.
@@ -136,7 +149,10 @@ fn whole_date_at(words: [Word], at: Int) -> Deadline? {
     deadline.keeps_weekday(words, day_place(words, at))
   }
 
-  first = try first_part_at(words, at)
+  first = Deadline { ..try first_part_at(words, at), start: at }
+
+  // "At 3pm in a week" doesn't name two days.
+  if first.is_time_alone(words) and when_at(words, first.end) is not none { return first }
   end = long_dates.past_rest(words, at, first.end, is_object(words, at))
   if end == first.end {
     return Deadline { ..first, end: past_due_time(words, at, end) }

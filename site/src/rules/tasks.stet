@@ -5,7 +5,7 @@ import ./deadlines { Deadline }
 import ./promises { Promise }
 import ./sentences { is_stop }
 import ./spans { Span }
-import ./vocabulary { determiners, fillers, is_small_word, pronouns, work_verbs }
+import ./vocabulary { determiners, fillers, is_small_word, leads_to_topic, pronouns, work_verbs }
 import ./words { Word, after_any, are_in_order, key_at, span_of }
 
 // `pieces` say what to do, and there are two if the deadline comes in the middle. "The slides by
@@ -58,6 +58,10 @@ proof fn later_words_change_no_deadline(task: Task, sentence: [Word], size: Size
 
 const done_marks: [Str] = ["( done )", "[ done ]", "✓", "✔", "✅"]
 
+// What stays in a task whose deadline comes in front. After "By Friday,", the date in "the party on
+// March 3" is the party's. After "On Friday,", "at 3pm" is a time on that day.
+data Kept { events: Bool, times: Bool }
+
 pub fn of(promise: Promise) -> List<Task> {
   spec sentence = promise.sentence
   spec own = promise.clause
@@ -75,11 +79,14 @@ pub fn of(promise: Promise) -> List<Task> {
   clause = promise.clause
   body = promise.sentence[..body_end(promise.sentence[..clause.end], clause.cue.verb)]
   front = deadline_in_front(promise)
-
-  // After "By Friday,", the date in "the party on March 3" is the party's.
   has_events = front is some(opening)
     and body[opening.start].key == "by"
     and has_date_after_on(body[clause.cue.verb..])
+    and (not opening.is_time_alone(body) or body[clause.cue.verb..].any(leads_to_topic))
+
+  // In "On Monday, Dana agreed to…", that's when she agreed.
+  is_past = body[clause.cue.start].key.ends_with("ed") and not has_events
+  kept = Kept { events: has_events, times: front is not none and not is_past }
   var tasks = List<Task>(), start = clause.cue.verb, verb = clause.cue.verb
   while start < body.size {
     invariant every task in tasks {
@@ -90,10 +97,10 @@ pub fn of(promise: Promise) -> List<Task> {
 
     invariant every task in tasks { task.has_deadline_as_written(promise.sentence) }
 
-    end = task_end(body, start, has_events)
+    end = task_end(body, start, kept)
     if not determiners.has(body[start].key) { verb = start }
     tasks.push(Task {
-      ..task_at(body[..end], start, has_events),
+      ..task_at(body[..end], start, kept),
       borrowed_verb: if verb < start { body[verb].span } else { none },
     })
 
@@ -102,9 +109,6 @@ pub fn of(promise: Promise) -> List<Task> {
   }
 
   tasks[0].span.start = body[clause.head()].span.start
-
-  // In "On Monday, Dana agreed to…", that's when she agreed.
-  is_past = body[clause.cue.start].key.ends_with("ed") and not has_events
   if front is some(opening) and not is_past { tasks[0].take_in(opening, body) }
   tasks
 }
@@ -118,11 +122,11 @@ fn has_date_after_on(all: [Word]) -> Bool {
 }
 
 // The deadline among a task's own words, which run from `start` to the end of these.
-fn deadline_within(all: [Word], start: Int, has_events: Bool) -> Deadline? {
+fn deadline_within(all: [Word], start: Int, kept: Kept) -> Deadline? {
   found = try deadlines.find(all, start + 1)
   is_event =
-    has_events and all[found.start].key != "by" and has_date_after_on(all[found.start..found.end])
-  if is_event { none } else { found }
+    kept.events and all[found.start].key != "by" and has_date_after_on(all[found.start..found.end])
+  if is_event or (kept.times and found.is_time_alone(all)) { none } else { found }
 }
 
 // Where the promise ends, and a reason or another statement begins.
@@ -170,14 +174,15 @@ fn is_loose_end(task: [Word]) -> Bool {
 
 // Another task can only begin once this one has had its deadline. So "draft it and send it by
 // Friday" is one task, all of which is due on Friday.
-fn task_end(body: [Word], start: Int, has_events: Bool) -> Int {
+fn task_end(body: [Word], start: Int, kept: Kept) -> Int {
   for end in start + 1..body.size {
     if not is_joint(body[end]) or not begins_task(body, past_joints(body, end)) { continue }
     task = body[..done_mark_start(body[..end], start) else end]
-    if deadlines.find(task, start + 1)?.end != task.size { continue }
+    last = deadlines.find(task, start + 1) else continue
+    if last.end != task.size or (kept.times and last.is_time_alone(task)) { continue }
 
     // Words whose only date is an event's make no task of their own.
-    if not has_events or deadline_within(body, end, has_events) is not none { return end }
+    if not kept.events or deadline_within(body, end, kept) is not none { return end }
   }
 
   body.size
@@ -208,7 +213,7 @@ fn done_mark_start(all: [Word], start: Int) -> Int? {
 }
 
 // Reads the task that runs from `start` to the end of these words.
-fn task_at(all: [Word], start: Int, has_events: Bool) -> Task {
+fn task_at(all: [Word], start: Int, kept: Kept) -> Task {
   claim result.has_deadline_as_written(all)
   claim result.span == span_of(all[start..])
   claim if are_in_order(all) { result.is_whole() }
@@ -217,7 +222,7 @@ fn task_at(all: [Word], start: Int, has_events: Bool) -> Task {
   var task = Task { span: span_of(all[start..]), pieces: [span_of(all[start..end])] }
   if end < all.size { task.done_mark = span_of(all[end..]) }
 
-  deadline = deadline_within(all[..end], start, has_events) else return task
+  deadline = deadline_within(all[..end], start, kept) else return task
   task.pieces = [span_of(all[start..without_loose_end(all, start, deadline.start)])]
   if deadline.end < end and not all[deadline.end].is_mark {
     task.pieces.push(span_of(all[deadline.end..end]))
@@ -255,13 +260,13 @@ fn deadline_in_front(promise: Promise) -> Deadline? {
 }
 
 fn Task.take_in(edit self, front: Deadline, sentence: [Word]) {
-  if edit @deadline is some(own) {
+  if @deadline is none {
+    @set_deadline(front, sentence)
+  } else if not front.is_time_alone(sentence) and edit @deadline is some(own) {
     // In "Once it's signed, Sam will pay within a week", the week counts from the signing.
     is_length = own.anchor is :previous_action or own.is_bare_length
     if not is_length or front.anchor is :meeting { return }
     own.anchor = front.anchor
-  } else {
-    @set_deadline(front, sentence)
   }
 
   @span.start = sentence[front.start].span.start
