@@ -1,4 +1,6 @@
-import ./helpers { picked, roster, rows }
+import time
+import ./helpers { picked, roster, rows, weekly }
+import ./minutes
 
 fn tasks_in(text: Str) -> List<Task> {
   sentence = sentences.split(text)[0].words
@@ -152,4 +154,13 @@ test "adding a time to a promise never changes its day" {
 test "a time is on the meeting's day if the task has no other" {
   notes = "Dana will call at 3pm{each("", " about the party on Friday", " to move it to Monday")}."
   expect rows(notes)[0].ends_with("|Wed, Jan 6")
+}
+
+test "a date that's written in two places isn't taken from just one" {
+  expect rows("Next week, Dana will send it on Thursday.") == ["Dana|Send it|Thu, Jan 14"]
+  expect rows("Dana will pay by Friday on 1/21.") == ["Dana|Pay|Which date?"]
+  expect rows("Dana will pay by Jan 21, a Friday.") == ["Dana|Pay|Jan 21 is a Thursday"]
+  notes =
+    "Dana will send the budget by Friday. Two days after the budget, Tom will pay within a week."
+  expect rows(notes)[1] == "Tom|Pay|Which date?"
 }
