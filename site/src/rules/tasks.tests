@@ -164,3 +164,39 @@ test "a date that's written in two places isn't taken from just one" {
     "Dana will send the budget by Friday. Two days after the budget, Tom will pay within a week."
   expect rows(notes)[1] == "Tom|Pay|Which date?"
 }
+
+test "a promise that opens with a period is due in it, or asks for a day" {
+  // Here January 1 is day 1.
+  (period, first, last) = each(
+    ("This week", 4, 10),
+    ("Next week", 11, 17),
+    ("Early next week", 11, 17),
+    ("The week after next", 18, 24),
+    ("In two weeks", 18, 24),
+    ("Two weeks later", 39, 45),
+    ("This month", 1, 31),
+    ("Next month", 32, 59),
+    ("In March", 60, 90),
+    ("In the first week of March", 60, 66),
+    ("Next quarter", 91, 181),
+  )
+  new_year = time.Date { year: 2027, month: 1, day: 1 }.day_number()
+  for (day, alone) in [
+    ("on Thursday", 7), ("by Sunday", 10), ("by Monday", 11), ("by the 20th", 20),
+    ("on the 2nd", 33),
+  ] {
+    notes = "I'll call on Jan 25. {period}, Dana will pay {day}."
+    due = minutes.read(weekly(notes)).actions[1].due.map(it => it - new_year + 1)
+    is_right = if due is some(it) { first <= it <= last } else { not (first <= alone <= last) }
+    expect (notes, is_right) == (notes, true)
+    expect rows(picked(notes, 27, at: 1))[1] == "Dana|Pay|Wed, Jan 27"
+  }
+}
+
+test "a weekday and a date that disagree get no date, however they're joined" {
+  pair = each("Friday on #", "#, a Friday", "# (a Friday)", "# - a Friday", "# on Friday")
+  notes = "Dana will pay by {pair.replace("#", each("1/21", "Jan 21", "21 January"))}."
+  expect minutes.read(weekly(notes)).actions.map(it => it.due) == [none]
+  expect picked(notes, 27) == "Dana will pay by January 27."
+  expect rows("Dana will pay by {pair.replace("#", "Jan 8")}.") == ["Dana|Pay|Fri, Jan 8"]
+}
