@@ -12,6 +12,8 @@ pub type Amount = Int where -4_000_000 <= it <= 4_000_000
 
 pub const friday = 5
 
+pub const sunday = 7
+
 // One move along the calendar. A deadline is a few of these, so "two days before March 3" is
 // `next_date(3, 3)` and then `days(-2)`.
 pub type Step =

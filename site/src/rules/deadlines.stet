@@ -183,7 +183,7 @@ fn restated(first: Deadline, words: [Word]) -> Deadline? {
   rest = words[past(words, first.end, ["(", "[", ",", "-", "–", "—"])..].filter(
     word => word.key is not ")" | "]"
   )
-  at = past(rest, 0, ["on", "of"])
+  at = past(rest, 0, ["on", "of", "a"])
   prove if key_at(words, first.end) is "(" | "," and weekday_at(words, first.end + 1) is not none {
     rest.first() == words[first.end + 1] and at == 0
   }
@@ -210,6 +210,35 @@ fn restated(first: Deadline, words: [Word]) -> Deadline? {
   }
 
   whole
+}
+
+// Reads a weekday or a day of the month together with the period that opens its promise, as in
+// "Next week, Dana will pay on Thursday". It gets no date unless it's in that period.
+pub fn Deadline.keep_within(edit self, opening: Deadline, words: [Word]) {
+  is_partial =
+    @anchor is :meeting and @steps is [:days(1), :on_or_after(_)] | [:next_day_of_month(_), ..]
+  if not is_partial or after_any(words, opening.start, firm_openers) is not none { return }
+
+  if opening.anchor is :unread { @anchor = :unread }
+  to_end = opening.step_to_period_end(words) else return
+  if opening.anchor is not :meeting or @cross_check != CrossCheck {} {
+    @anchor = :unread
+  } else if opening.steps is [:in_next_week(_)] and @steps is [_, :on_or_after(weekday)] {
+    @steps = [:in_next_week(weekday)]
+  } else {
+    @cross_check = CrossCheck { first: @steps + [to_end], second: opening.steps + [to_end] }
+  }
+}
+
+// If it names a week or a longer period, the step from a day to the end of such a period.
+fn Deadline.step_to_period_end(self, words: [Word]) -> Step? {
+  match try @steps.last() {
+    :end_of_period(months) => :end_of_period(months)
+    :end_of_month(_) | :months(_) => :end_of_period(1)
+    _ if words[@start..@end].any(word => word.key is "week" | "weeks") =>
+      :on_or_after(calendar.sunday)
+    else => none
+  }
 }
 
 fn first_part_at(words: [Word], at: Int) -> Deadline? {

@@ -134,7 +134,7 @@ fn after_alternative(words: [Word], at: Int) -> Int? {
     else if is_count { ending_at(words, start + 1) } else { none }
 }
 
-const bracket_fillers = word_set("i.e ie that is 's so or on of at the latest probably ideally , =")
+const bracket_fillers = word_set("i.e ie that is 's so or on of at a the latest probably ideally , =")
 
 // Brackets are part of a date if they hold a day and say nothing else.
 fn after_brackets(words: [Word], open: Int) -> Int? {
@@ -161,9 +161,9 @@ fn after_second_day(words: [Word], start: Int, from: Int) -> Int? {
   match key_at(words, at) {
     "and" => if is_adjacent { after_addition(words, at + 1) } else { none }
 
-    // "The party on March 3 next week" and "by Friday on March 3" each have two separate days.
-    _ if is_adjacent and ends_full_date(words, at) and weekday_at(words, at) is none => none
-    "on" if is_adjacent and is_day_name(words, from - 1) and key_at(words, at + 1) != "the" => none
+    // "The party on March 3 next week" has two separate days.
+    _ if is_adjacent and ends_full_date(words, at) and weekday_at(words, past(words, at, ["on"])) is none => none
+    "a" if not is_adjacent and weekday_at(words, at + 1) is not none => ending_at(words, at + 2)
     "today" | "tonight" | "tomorrow" if is_adjacent => none
     "on" => after_day(words, at + 1)
     "by" => {

@@ -265,8 +265,13 @@ fn Task.take_in(edit self, front: Deadline, sentence: [Word]) {
   } else if not front.is_time_alone(sentence) and edit @deadline is some(own) {
     // In "Once it's signed, Sam will pay within a week", the week counts from the signing.
     is_length = own.anchor is :previous_action or own.is_bare_length
-    if not is_length or front.anchor is :meeting { return }
-    own.anchor = front.anchor
+    if not is_length or front.anchor is :meeting {
+      own.keep_within(front, sentence)
+      return
+    }
+
+    // After "Two days after the budget,", that week could start on either day.
+    own.anchor = if front.steps.is_empty() { front.anchor } else { :unclear }
   }
 
   @span.start = sentence[front.start].span.start
