@@ -249,3 +249,9 @@ test "a day that's named twice is due if the two agree" {
   expect rows("Dana will pay {phrase}.") == ["Dana|Pay|{due}"]
   expect picked("Dana will pay {phrase}.", 27) == "Dana will pay by January 27."
 }
+
+test "a due date comes neither from half of a count nor from a number beside it" {
+  expect rows("Dana will pay {each("forty five days", "half a year")} from now.")
+    == ["Dana|Pay|Which date?"]
+  expect rows("Dana will pay by March 3, 1700.") == ["Dana|Pay|Wed, Mar 3"]
+}
