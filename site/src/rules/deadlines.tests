@@ -255,3 +255,32 @@ test "a due date comes neither from half of a count nor from a number beside it"
     == ["Dana|Pay|Which date?"]
   expect rows("Dana will pay by March 3, 1700.") == ["Dana|Pay|Wed, Mar 3"]
 }
+
+test "a count of several words asks for a day, and is replaced whole" {
+  var counts: List<Text> = [
+    "half a month",
+    "2 weeks 3 days",
+    "a hundred and ten days",
+    "two hundred and twenty one days",
+  ]
+  for tens in "twenty thirty forty fifty sixty seventy eighty ninety".words() {
+    counts += number_words[1..10].map(units => "{tens} {units} days")
+  }
+
+  link = each("from now", "later", "after the call", "before March 3")
+  for count in counts {
+    notes = "I'll call on Monday. Dana will pay {count} {link}."
+    expect (notes, rows(notes)[1]) == (notes, "Dana|Pay|Which date?")
+    expect picked(notes, 27, at: 1) == "I'll call on Monday. Dana will pay by January 27."
+  }
+
+  expect rows("Dana will pay in 2 weeks 3 days.") == ["Dana|Pay|Which date?"]
+}
+
+test "an office hour or an amount after a date isn't its year" {
+  (date, due) = each(("March 3", "Mar 3"), ("3 March,", "Mar 3"), ("the end of March", "Mar 31"))
+  for number in List.filled_by(12, hour => "{(hour + 7).zero_pad(2)}30")
+      + ["1500 cards", "5000 cards"] {
+    expect rows("Dana will print by {date} {number}.")[0].ends_with(due)
+  }
+}
