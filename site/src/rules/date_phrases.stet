@@ -294,8 +294,13 @@ fn with_any_year(words: [Word], end: Int, month: Int, day: Int) -> DayPhrase {
   DayPhrase { steps: [:exactly(year, month, day)], end: place + 1 }
 }
 
+// The number in "March 3, 1700" is a time, and that in "March 3 2500 cards" a count.
 fn year_at(words: [Word], at: Int) -> Int? {
-  if key_at(words, at).size == 4 { key_at(words, at).to_int() } else { none }
+  match try key_at(words, at).to_int() {
+    year if 1900 <= year < 2200 => year
+    year if 2200 <= year <= 9999 and may_end_date(words, at + 1) => year
+    else => none
+  }
 }
 
 fn day_number_at(words: [Word], at: Int) -> Int? {

@@ -8,20 +8,28 @@ import ./words { Word, after, after_any, key_at, past, word_set }
 // Where a wording ends that only leads up to a day or a period, as "a week on Friday" does.
 // `opener` is the word that comes first, such as "by", or else "".
 pub fn after_lead_in(words: [Word], at: Int, opener: Str) -> Int? {
-  after_sum(words, at) else after_choice(words, at, opener)
+  after_long_count(words, at) else after_sum(words, at) else after_choice(words, at, opener)
+}
+
+const count_openers = word_set("twenty thirty forty fifty sixty seventy eighty ninety hundred half")
+
+// As in "forty five days later", "a hundred and ten days later" or "half a year from now".
+fn after_long_count(words: [Word], at: Int) -> Int? {
+  has_hundreds = key_at(words, at + 1) == "hundred" and deadlines.count_of(key_at(words, at)) is not none
+  var next = if has_hundreds { at + 1 } else { at }
+  while count_openers.has(key_at(words, next)) {
+    next = after(words, next, "hundred and") else (next + 1)
+    if deadlines.offset_at(words, next) is some(offset) { return offset.end }
+  }
+
+  none
 }
 
 // As in "two or three days later", "a week and a day later" or "a week on Friday".
 fn after_sum(words: [Word], at: Int) -> Int? {
   if key_at(words, at) == "the" or deadlines.count_of(key_at(words, at)) is none { return none }
   if key_at(words, at + 1) is "or" | "to" { return deadlines.offset_at(words, at + 2)?.end }
-  length = deadlines.length_at(words, at)
-    else return if words[at].key is "twenty" | "thirty" {
-      deadlines.offset_at(words, at + 1)?.end
-    } else {
-      none
-    }
-
+  length = try deadlines.length_at(words, at)
   if key_at(words, length.end) == "and" { return deadlines.offset_at(words, length.end + 1)?.end }
 
   // "For a week" says how long, and "once a week" how often.
@@ -29,6 +37,7 @@ fn after_sum(words: [Word], at: Int) -> Int? {
     return none
   }
 
+  if deadlines.offset_at(words, length.end) is some(offset) { return offset.end }
   day = past(words, length.end, ["on"])
   counts_from_day = words[length.end - 1].key is not "day" | "days" | "hours"
     and is_day_name(words, past(words, day, ["this", "next"]))
@@ -160,6 +169,9 @@ fn after_second_day(words: [Word], start: Int, from: Int) -> Int? {
   (last, is_adjacent) = (key_at(words, from - 1), at == from)
   match key_at(words, at) {
     "and" => if is_adjacent { after_addition(words, at + 1) } else { none }
+    _ if is_adjacent
+      and deadlines.length_at(words, at - 2) is not none
+      and after_addition(words, at) is some(end) => end
 
     // "The party on March 3 next week" has two separate days.
     _ if is_adjacent and ends_full_date(words, at) and weekday_at(words, past(words, at, ["on"])) is none => none
