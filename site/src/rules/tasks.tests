@@ -200,3 +200,9 @@ test "a weekday and a date that disagree get no date, however they're joined" {
   expect picked(notes, 27) == "Dana will pay by January 27."
   expect rows("Dana will pay by {pair.replace("#", "Jan 8")}.") == ["Dana|Pay|Fri, Jan 8"]
 }
+
+test "a task isn't cut short before its deadline" {
+  expect rows("Dana will send everything but the budget by Friday.")
+    == ["Dana|Send everything but the budget|Fri, Jan 8"]
+  expect rows("Dana will check in tomorrow.") == ["Dana|Check in|Thu, Jan 7"]
+}
