@@ -206,3 +206,29 @@ test "a task isn't cut short before its deadline" {
     == ["Dana|Send everything but the budget|Fri, Jan 8"]
   expect rows("Dana will check in tomorrow.") == ["Dana|Check in|Thu, Jan 7"]
 }
+
+test "a deadline that ends a promise is found, and all that's before it is the task" {
+  task = each(
+    "send everything but the budget",
+    "invite everyone but Tom",
+    "close all but two",
+    "do so",
+    "share the results so far",
+    "print fifty or so",
+    "send the plan, which Tom wrote,",
+    "send the plan (it is late)",
+    "send the plan - which is late -",
+    "hand it in",
+    "check in",
+  )
+  for deadline in [
+    "by Friday",
+    "tomorrow",
+    "next week",
+    "in two weeks",
+    "once the budget is sent",
+  ] {
+    expect read("Dana will {task} {deadline}.")
+      == ["{task.trim_end_chars(ascii_set(", -"))}|{deadline}"]
+  }
+}
