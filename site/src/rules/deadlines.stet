@@ -122,6 +122,15 @@ fn only_describes(words: [Word], deadline: Deadline) -> Bool {
 // Whether the day at `at` belongs to the word before it, as in "to Monday" or "every Friday".
 fn is_object(words: [Word], at: Int) -> Bool {
   before = key_at(words, at - 1)
+
+  // The "in" of "check in tomorrow" is the verb's.
+  if before == "in"
+      and words[max(0, at - 3)..at].any(
+        word => word.key is "check" | "hand" | "dial" | "it" | "them"
+      ) {
+    return false
+  }
+
   (before is "after" | "starting" | "last" | "every" | "each" or prepositions.has(before))
     and after_opener(words, at) is none
 }

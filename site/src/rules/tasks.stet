@@ -137,10 +137,33 @@ fn body_end(clause: [Word], verb: Int) -> Int {
 }
 
 fn begins_remark(clause: [Word], at: Int) -> Bool {
-  key = clause[at].key
-  if key is ";" | "but" | "because" | "although" | "whereas" | "so" { return true }
-  is_joint(clause[at])
-    and (key_at(clause, at + 1) is "which" | "since" or is_statement(clause[at + 1..]))
+  (before, next) = (key_at(clause, at - 1), key_at(clause, at + 1))
+  match clause[at].key {
+    ";" | "because" | "although" | "whereas" => true
+    "so" => not is_idiom_with_so(clause, at)
+    "but" if before is not "all" | "everything" | "everyone" | "everybody" => true
+    else => is_joint(clause[at])
+      and (next is "which" | "since" or is_statement(clause[at + 1..]))
+      and not is_before_deadline(clause, at)
+  }
+}
+
+// As in "do so", "fifty or so" and "so far".
+fn is_idiom_with_so(all: [Word], so: Int) -> Bool {
+  key_at(all, so - 1) is "do" | "doing" | "or" or key_at(all, so + 1) == "far"
+}
+
+// Whether the remark that opens here only interrupts its task, as in "send the plan, which Tom
+// wrote, by Friday".
+fn is_before_deadline(clause: [Word], open: Int) -> Bool {
+  close = open + 1 + (clause[open + 1..].find_where(word => word.is_mark) else return false)
+  (key_at(clause, open), key_at(clause, close)) is (",", ",")
+      | ("(", ")")
+      | ("-", "-")
+      | ("–", "–")
+      | ("—", "—")
+    and deadlines.find(clause[..close], open) is none
+    and deadlines.deadline_at(clause, close + 1) is not none
 }
 
 // As in "the party is on Friday".
@@ -168,6 +191,7 @@ fn is_loose_end(task: [Word]) -> Bool {
   match last.key {
     "\"" => task.count(word => word.key == "\"") % 2 == 1
     ")" => task.count(word => word.key == ")") > task.count(word => word.key == "(")
+    "so" => not is_idiom_with_so(task, task.size - 1)
     else => is_joint(last) or is_stop(last)
   }
 }
