@@ -284,3 +284,9 @@ test "an office hour or an amount after a date isn't its year" {
     expect rows("Dana will print by {date} {number}.")[0].ends_with(due)
   }
 }
+
+test "picking a day doesn't overwrite what a task is about" {
+  notes = "I'll call on Friday. Dana will draft the plan for the next year."
+  expect rows(notes)[1] == "Dana|Draft the plan for the next year|No deadline"
+  expect picked(notes, 27, at: 1) == notes.replace("year", "year by January 27")
+}
