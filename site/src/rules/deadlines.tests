@@ -290,3 +290,28 @@ test "picking a day doesn't overwrite what a task is about" {
   expect rows(notes)[1] == "Dana|Draft the plan for the next year|No deadline"
   expect picked(notes, 27, at: 1) == notes.replace("year", "year by January 27")
 }
+
+test "a task that only sounds like a time keeps all of its words, with any deadline or none" {
+  task = each(
+    "draft the plan for the next year",
+    "write the rota for the following week",
+    "book the hall for the next day",
+    "send the before and after photos",
+    "do it as before",
+    "call Tom once, then write",
+    "work on 24/7 support",
+    "plan the Black Friday sale",
+    "cover Easter Monday",
+  )
+  (notes, row) = ("I'll call on Friday. Dana will {task}", "Dana|{words.capitalized(task)}")
+  expect rows(notes)[1] == "{row}|No deadline"
+  expect rows("{notes} {each("on Thursday", "by Thursday")}")[1] == "{row}|Thu, Jan 7"
+  expect picked(notes, 27, at: 1) == "{notes} by January 27"
+}
+
+test "the end of a day is that day" {
+  (day, due) =
+    each(("Friday", "Fri, Jan 8"), ("tomorrow", "Thu, Jan 7"), ("the next day", "Tue, Jan 12"))
+  notes = "I'll call on Monday. Dana will pay by {each("end of", "the end of")} {day}."
+  expect rows(notes)[1] == "Dana|Pay|{due}"
+}
