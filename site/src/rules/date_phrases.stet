@@ -311,6 +311,7 @@ fn day_number_at(words: [Word], at: Int) -> Int? {
 }
 
 pub fn slashed_date_at(words: [Word], at: Int) -> DayPhrase? {
+  if key_at(words, at) == "24/7" and is_noun_at(words, at + 1) { return none }
   match readings_of_slashed(key_at(words, at)) {
     [] => none
     [step] => DayPhrase { steps: [step], end: past_time(words, at + 1) }

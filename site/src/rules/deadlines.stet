@@ -91,7 +91,7 @@ pub fn find(words: [Word], from: Int) -> Deadline? {
   while at < words.size {
     invariant every it in found { it.ends_on_its_weekday(words) }
 
-    if deadline_at(words, at) is some(deadline) {
+    if not is_holiday(words, at) and deadline_at(words, at) is some(deadline) {
       at = deadline.end
       if not only_describes(words, deadline) { found.push(deadline) }
     } else {
@@ -112,11 +112,20 @@ pub fn find(words: [Word], from: Int) -> Deadline? {
 fn only_describes(words: [Word], deadline: Deadline) -> Bool {
   before = key_at(words, deadline.start - 1)
   if before == "not" { return true }
-  day = day_at(words, past(words, deadline.start, ["on"]))
-    else return deadline.anchor is :unread and is_object(words, deadline.start)
+  day = day_at(words, past(words, deadline.start, ["on"])) else {
+    may_be_object = deadline.anchor is :unread or words[deadline.start].key == "the"
+    return may_be_object and is_object(words, deadline.start)
+  }
+
   if key_at(words, day.end) == "'s" { return true }
   if words[deadline.start].key == "on" { return false }
   is_object(words, deadline.start) or (determiners.has(before) and is_noun_at(words, deadline.end))
+}
+
+// Black Friday isn't the coming Friday.
+fn is_holiday(words: [Word], at: Int) -> Bool {
+  weekday_at(words, at) is not none
+    and key_at(words, at - 1) is "black" | "cyber" | "good" | "easter" | "ash" | "palm" | "giving"
 }
 
 // Whether the day at `at` belongs to the word before it, as in "to Monday" or "every Friday".
@@ -260,6 +269,7 @@ fn first_part_at(words: [Word], at: Int) -> Deadline? {
     when_at(words, next)
       else date_phrases.slashed_date_at(words, next).map(due_on)
       else month_alone_at(words, at)
+      else when_at(words, past(words, next, ["the end of", "end of"]))
   } else {
     when_at(words, at) else month_alone_at(words, at)
   }
@@ -404,7 +414,11 @@ fn loose_link_at(words: [Word], at: Int) -> Deadline? {
 
   // "After Friday" says when to start and not when to finish, and "once a week" how often.
   if day_at(words, next) is not none or length_at(words, next) is not none { return none }
-  if key_at(words, at) == "once" and key_at(words, next) is "" | "more" | "again" { return none }
+  if key_at(words, at) == "once" and key_at(words, next) is "more" | "again" { return none }
+
+  // Nothing is waited for in "as before", "call once" or "the before and after photos".
+  is_adverb = words[next - 1].key != "after" and (next == words.size or ends_reference(words, next))
+  if is_adverb or after(words, at - 2, "before and after") is not none { return none }
   anchor_at(words, next)
 }
 
