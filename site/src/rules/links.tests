@@ -83,3 +83,8 @@ test "a shared verb doesn't make a topic the task" {
   notes = "Priya will send a reminder about the budget today. I'll pay once the budget is sent."
   expect rows(notes)[1] == "Alex|Pay|Counts from what?"
 }
+
+test "Tom's report isn't Dana's" {
+  expect rows("Dana will send her report by Friday. I'll pay a day after Tom's report.")[1]
+    == "Alex|Pay|Counts from what?"
+}
