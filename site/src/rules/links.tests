@@ -88,3 +88,18 @@ test "Tom's report isn't Dana's" {
   expect rows("Dana will send her report by Friday. I'll pay a day after Tom's report.")[1]
     == "Alex|Pay|Counts from what?"
 }
+
+test "a deadline that names someone's work never counts from another's different work" {
+  (owner, named) = (each("Dana", "Tom", "Dana and Priya"), each("Dana", "Tom", "Priya"))
+  reference =
+    each("#'s report", "# approves the report", "the report from #", "# has read the report")
+  notes =
+    "{owner} will send the report by Friday. I'll pay a day after {reference.replace("#", named)}."
+  expect rows(notes)[1]
+    == if owner.contains(named) { "Alex|Pay|Sat, Jan 9" } else { "Alex|Pay|Counts from what?" }
+}
+
+test "a name in a deadline may be one that's in the task" {
+  expect rows("Dana will print Tom's report by Friday. I'll pay a day after Tom's report.")[1]
+    == "Alex|Pay|Sat, Jan 9"
+}
