@@ -91,10 +91,13 @@ fn is_noun(reference: [Word], at: Int) -> Bool {
 }
 
 // A task has to mention every thing that's named. Verbs and names then only break ties, since
-// people vary them, but where no thing is named they all have to fit.
+// people vary them, but where no thing is named they all have to fit. Nor is a thing enough if
+// someone else is named: neither "Tom's report" nor "Tom approves the report" is Dana's writing
+// one.
 fn Clues.score(self, label: Label) -> Int {
   if not @things.all(thing => label.mentions(thing)) or @fit_only_topic(label) { return 0 }
   others = @verbs.count(verb => label.mentions(verb)) + @names.count(name => label.names.has(name))
+  if others == 0 and not @names.all(name => label.mentions(stem(name))) { return 0 }
   if @things.is_empty() and others < @verbs.size + @names.size { 0 } else { @things.size + others }
 }
 
