@@ -70,3 +70,18 @@ test "an action that's shared with one of two Sams is only in the other owner's 
   expect List.filled_by(6, seat => entries_for(seat, read).size) == [0, 1, 0, 0, 0, 0]
   expect entries_for(1, read)[0].details[0] == "With Sam"
 }
+
+test "a summary has the words that follow a deadline, or that interrupt a promise" {
+  (notes, said) = each(
+    ("Dana will pay by Friday, if Priya agrees.", "if Priya agrees"),
+    ("Dana will pay by Friday, if Priya will sign.", "if Priya will sign"),
+    ("Dana will, if Priya agrees, pay.", "if Priya agrees"),
+    ("Provided Priya agrees, Dana will pay.", "Provided Priya agrees"),
+    ("Dana will send the budget by Friday, and the slides.", "the slides"),
+    ("Dana will pay by Friday $500 to Acme.", "$500 to Acme"),
+    ("Dana will order lunch but only for ten.", "only for ten"),
+    ("Dana will, by Friday, pay.", "by Friday"),
+  )
+  held = meeting_with(notes)
+  expect text_for(1, held, minutes.read(held)).contains(said)
+}
