@@ -15,7 +15,8 @@ const count_openers = word_set("twenty thirty forty fifty sixty seventy eighty n
 
 // As in "forty five days later", "a hundred and ten days later" or "half a year from now".
 fn after_long_count(words: [Word], at: Int) -> Int? {
-  has_hundreds = key_at(words, at + 1) == "hundred" and deadlines.count_of(key_at(words, at)) is not none
+  has_hundreds =
+    key_at(words, at + 1) == "hundred" and deadlines.count_of(key_at(words, at)) is not none
   var next = if has_hundreds { at + 1 } else { at }
   while count_openers.has(key_at(words, next)) {
     next = after(words, next, "hundred and") else (next + 1)
@@ -143,7 +144,8 @@ fn after_alternative(words: [Word], at: Int) -> Int? {
     else if is_count { ending_at(words, start + 1) } else { none }
 }
 
-const bracket_fillers = word_set("i.e ie that is 's so or on of at a the latest probably ideally , =")
+const bracket_fillers =
+  word_set("i.e ie that is 's so or on of at a the latest probably ideally , =")
 
 // Brackets are part of a date if they hold a day and say nothing else.
 fn after_brackets(words: [Word], open: Int) -> Int? {
@@ -169,12 +171,16 @@ fn after_second_day(words: [Word], start: Int, from: Int) -> Int? {
   (last, is_adjacent) = (key_at(words, from - 1), at == from)
   match key_at(words, at) {
     "and" => if is_adjacent { after_addition(words, at + 1) } else { none }
-    _ if is_adjacent
-      and deadlines.length_at(words, at - 2) is not none
-      and after_addition(words, at) is some(end) => end
+    _
+      if is_adjacent
+        and deadlines.length_at(words, at - 2) is not none
+        and after_addition(words, at) is some(end) => end
 
     // "The party on March 3 next week" has two separate days.
-    _ if is_adjacent and ends_full_date(words, at) and weekday_at(words, past(words, at, ["on"])) is none => none
+    _
+      if is_adjacent
+        and ends_full_date(words, at)
+        and weekday_at(words, past(words, at, ["on"])) is none => none
     "a" if not is_adjacent and weekday_at(words, at + 1) is not none => ending_at(words, at + 2)
     "today" | "tonight" | "tomorrow" if is_adjacent => none
     "on" => after_day(words, at + 1)

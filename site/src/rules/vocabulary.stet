@@ -40,8 +40,8 @@ pub fn leads_to_topic(word: Word) -> Bool { word.key is "for" | "about" }
 // A subject may come straight after one of these.
 pub fn leads_to_clause(word: Word) -> Bool {
   doubts.has(word.key)
-    or word.key is "that" | "think" | "thinks" | "believe" | "said" | "says" | "agreed" | "decided" | "sure" | "if"
-      | "whether" | "neither" | "both"
+    or word.key is "that" | "think" | "thinks" | "believe" | "said" | "says" | "agreed" | "decided"
+      | "sure" | "if" | "whether" | "neither" | "both"
 }
 
 pub const pronouns = word_set("i we you he she they it me us him them there who which what")
