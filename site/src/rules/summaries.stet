@@ -4,7 +4,9 @@ import ./day_names
 import ./meeting { Meeting }
 import ./minutes { Minutes }
 import ./people { Roster, Seat }
+import ./spans { Span }
 import ./subjects
+import ./tasks { Task }
 import ./wording
 import ./words { Word, key_at, span_of }
 
@@ -105,6 +107,16 @@ fn section(title: Str, entries: [Entry]) -> Text {
 }
 
 fn entry(action: Action, reader: Seat?, read: Minutes) -> Entry {
+  // Nothing that was promised goes unsaid. If a word from the verb on is in no task, deadline or
+  // tick, and isn't just a mark or an "and then", the whole sentence is quoted.
+  claim every at, word in action.promise.sentence {
+    if action.promise.clause.cue.verb <= at < action.promise.clause.end
+        and not (word.is_mark or word.key is "and" | "then" | "also" | "but" | "so")
+        and every other in read.actions { not is_underlined(word.span, other.task) } {
+      result.details.has(quotation(action, read))
+    }
+  }
+
   details = [company(action, reader, read), dependency(action, read), source(action, read)]
   Entry {
     title: action.title,
@@ -112,6 +124,12 @@ fn entry(action: Action, reader: Seat?, read: Minutes) -> Entry {
     status: status(action, read),
     details: details.filter_map(detail => detail),
   }
+}
+
+spec fn is_underlined(span: Span, task: Task) -> Bool {
+  (any piece in task.pieces { piece.covers(span) })
+    or (task.deadline_span is some(deadline) and deadline.covers(span))
+    or (task.done_mark is some(mark) and mark.covers(span))
 }
 
 fn status(action: Action, read: Minutes) -> Text {
@@ -149,5 +167,9 @@ fn source(action: Action, read: Minutes) -> Text? {
   has_condition =
     sentence[..action.promise.clause.head()].any(word => word.key is "if" | "unless" | "when")
   if not (is_vague or has_condition or action.needs_owner()) { return none }
-  "From the notes: “{span_of(sentence).text_in(read.notes)}”"
+  quotation(action, read)
+}
+
+fn quotation(action: Action, read: Minutes) -> Text {
+  "From the notes: “{span_of(action.promise.sentence).text_in(read.notes)}”"
 }
