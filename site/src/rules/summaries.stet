@@ -159,15 +159,45 @@ fn dependency(action: Action, read: Minutes) -> Text? {
   )
 }
 
-// The sentence is quoted if the task leans on it, as "review it" does, or if it sets a condition.
+// The sentence is quoted if the task leans on it, as "review it" does, or if it has more to say.
 fn source(action: Action, read: Minutes) -> Text? {
-  sentence = action.promise.sentence
   is_vague = action.follows() is none
     and words.split(action.title).any(word => word.key is "it" | "them" | "him" | "her")
-  has_condition =
-    sentence[..action.promise.clause.head()].any(word => word.key is "if" | "unless" | "when")
-  if not (is_vague or has_condition or action.needs_owner()) { return none }
-  quotation(action, read)
+  if is_vague or action.needs_owner() or has_condition(action, read) or says_more(action, read) {
+    quotation(action, read)
+  } else {
+    none
+  }
+}
+
+fn has_condition(action: Action, read: Minutes) -> Bool {
+  sentence = action.promise.sentence
+  sentence[..action.promise.clause.head()].any(sets_condition)
+    or sentence.any(word => sets_condition(word) and not is_listed(word, read))
+}
+
+fn sets_condition(word: Word) -> Bool {
+  word.key is "if" | "unless" | "when" | "provided" | "providing" | "assuming" | "pending"
+    | "subject"
+}
+
+// As in "Dana will, by Friday, pay", or "Dana will send it by Friday, and the slides".
+fn says_more(action: Action, read: Minutes) -> Bool {
+  (sentence, clause) = (action.promise.sentence, action.promise.clause)
+  sentence[max(clause.subject.end, clause.start)..clause.cue.verb].any(
+    word => word.key is "," | "("
+  )
+    or sentence[clause.cue.verb..clause.end].any(
+      word => not (only_joins(word) or is_listed(word, read))
+    )
+}
+
+fn only_joins(word: Word) -> Bool {
+  word.is_mark or word.key is "and" | "then" | "also" | "but" | "so"
+}
+
+fn is_listed(word: Word, read: Minutes) -> Bool {
+  read.actions.any(action => action.task.shows(word.span))
 }
 
 fn quotation(action: Action, read: Minutes) -> Text {

@@ -19,6 +19,13 @@ pub data Task {
   done_mark: Span? = none,
 }
 
+// Whether the list shows these words, as a part of the title, the deadline or the tick.
+pub fn Task.shows(self, span: Span) -> Bool {
+  @pieces.any(piece => piece.covers(span))
+    or @deadline_span?.covers(span) == true
+    or @done_mark?.covers(span) == true
+}
+
 // There's something to do, and it and its deadline are among the task's own words, and share none.
 pub spec fn Task.is_whole(self) -> Bool {
   not @pieces.is_empty()
@@ -248,7 +255,8 @@ fn task_at(all: [Word], start: Int, kept: Kept) -> Task {
 
   deadline = deadline_within(all[..end], start, kept) else return task
   task.pieces = [span_of(all[start..without_loose_end(all, start, deadline.start)])]
-  if deadline.end < end and not all[deadline.end].is_mark {
+  if deadline.end < end
+      and (not all[deadline.end].is_mark or all[deadline.end].key is "$" | "£" | "€" | "@" | "#") {
     task.pieces.push(span_of(all[deadline.end..end]))
   }
 
