@@ -112,8 +112,7 @@ test "a meeting is only deleted after a yes" {
 test "a burst of typing is undone as one step" {
   tab = open_with("One.")
   wait(2s)
-  tab.type("Notes", "One. T")
-  tab.type("Notes", "One. Two.")
+  for key in ["space", "T", "w", "p", "backspace", "o", "."] { tab.press(key) }
   tab.press_in("Notes", "ctrl+z")
   expect tab.value("Notes") == "One."
   tab.click("Redo")
@@ -179,4 +178,11 @@ test "notes that can't be saved stay on the page, which says so" {
 test "no session of random clicks and keys breaks the page" {
   set_time_limit(120s)
   open_tab("/").run_random_steps(120)
+}
+
+test "undo brings back notes that were typed over just after they were pasted" {
+  tab = open_with("Dana will call.")
+  tab.type("Notes", "x")
+  tab.click("Undo")
+  expect tab.value("Notes") == "Dana will call."
 }
