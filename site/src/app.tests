@@ -186,3 +186,14 @@ test "undo brings back notes that were typed over just after they were pasted" {
   tab.click("Undo")
   expect tab.value("Notes") == "Dana will call."
 }
+
+test "whatever wipes out a field, and however soon, one undo brings it all back" {
+  (field, pause) = (each("Notes", "Meeting title"), each(0ms, 2s))
+  tab = open_tab("/")
+  tab.click("New meeting")
+  tab.type(field, "Zoë’s café")
+  wait(pause)
+  tab.type(field, each("", "è", "Oops"))
+  tab.press_in(field, "ctrl+z")
+  expect tab.value(field) == "Zoë’s café"
+}
