@@ -8,6 +8,7 @@ import ./rules/calendar { Day }
 import ./rules/meeting { Meeting }
 import ./rules/minutes { Minutes }
 import ./rules/rewrite
+import ./rules/spans
 import ./sample
 
 live saved = storage.records<Meeting>("meetings", on.outside_change: hear_other_tab())
@@ -82,9 +83,14 @@ pub fn change(take next: Meeting, burst: Burst? = none) {
   now = Clock.now()
   goes_on =
     @last_burst is some((kind, then)) and burst == kind and now - then < pause_between_bursts
-  if not goes_on { @history.record(@stored) }
+  if not goes_on or wipes_out(@stored.notes, next.notes) or wipes_out(@stored.title, next.title) { @history.record(@stored) }
   @last_burst = burst.map(it => (it, now))
   write(next)
+}
+
+// Typing over a selection begins a new step, or undo couldn't bring back what had just been typed.
+fn wipes_out(before: Str, after: Str) -> Bool {
+  spans.difference(after, before).text_in(before).char_count() > 1
 }
 
 pub fn try_out(at: Size, day: Day) { @trial = (at, day) }
