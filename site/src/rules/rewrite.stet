@@ -115,7 +115,8 @@ fn is_just_that_change(before: [Action], after: [Action], at: Size, change: Chan
     match change {
       :owner(slot, _) =>
         keeps_deadline and now.assignees(except: slot) == was.assignees(except: slot)
-      :due(_) | :no_due => keeps_owners
+      :due(_) => keeps_owners and if was.due is not none { now.follows() == was.follows() }
+      :no_due => keeps_owners
       :fixed_due(_) => keeps_owners and now.plan.base is not :action(_)
       :done(_) => keeps_owners and keeps_deadline
     }
@@ -135,7 +136,7 @@ fn Change.is_made(self, was: Action, now: Action) -> Bool {
   is_as_asked = match self {
     :owner(slot, who) => now.owners.get(slot)?.who == who
       and now.assignees(except: slot) == was.assignees(except: slot)
-    :due(day) => now.due == day
+    :due(day) => now.due == day and (was.due is none or now.follows() == was.follows())
     :fixed_due(day) => now.due == day and now.follows() is none
     :no_due => now.task.deadline is none
     :done(is_done) => now.is_done() == is_done
