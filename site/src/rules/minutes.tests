@@ -188,3 +188,8 @@ test "an owner with any exception or other choice is unassigned, and is replaced
     expect rewrite.rewrite(held, at, :owner(0, :attendee(4))) == sentence.replace("#", "Priya")
   }
 }
+
+test "a but or an or that's about no owner leaves the owners alone" {
+  expect listed("Agreed but Dana will check.") == ["Dana|Check|No deadline"]
+  expect listed("The plan or the budget will do.") == []
+}

@@ -96,6 +96,7 @@ test "a negation that's about something else leaves the promise standing" {
   )
   expect verdicts(text) == ["send"]
   expect verdicts("Dana will tell Sam not to worry") == ["tell"]
+  expect verdicts("Dana will report {each("weekly not daily", "back no rush")}") == ["report"]
   expect verdicts("Dana will reply no later than Friday") == ["reply"]
 }
 

@@ -51,6 +51,11 @@ test "a pronoun keeps its person, and a link follows its task" {
     == "Priya will call. Dana will write too."
   expect changed("Dana will book it. I'll pay a day after Dana is done.", 0, to_priya)
     == "Priya will book it. I'll pay a day after Priya is done."
+  for reference in ["the budget from Dana", "receiving Dana's budget"] {
+    notes = "Dana will send the budget. I'll pay a day after {reference}."
+    expect changed(notes, 0, to_priya) == notes.replace("Dana", "Priya")
+  }
+
   expect changed("After Dana calls, she'll pay.\nDana will call.", 1, to_priya)
     == "After Priya calls, Dana will pay.\nPriya will call."
 }

@@ -232,3 +232,29 @@ test "a deadline that ends a promise is found, and all that's before it is the t
       == ["{task.trim_end_chars(ascii_set(", -"))}|{deadline}"]
   }
 }
+
+test "a time keeps the meeting's day if the other day is another clause's" {
+  task = each(
+    "confirm # whether we launch on March 3",
+    "tell Tom # that the launch is next week",
+    "say # if it ships by March 3",
+    "answer the note Tom sent on Monday, with figures, #",
+  )
+  expect rows("Dana will {task.replace("#", each("by EOD", "by noon", "at 3pm"))}.")[0]
+    .ends_with("|Wed, Jan 6")
+}
+
+test "a colon is no time, though it may follow due" {
+  expect read("Dana will buy these: tea and milk") == ["buy these: tea and milk"]
+  expect read("Dana will send it, due: Friday") == ["send it|due: Friday"]
+}
+
+test "an opening period holds each of its promise's tasks" {
+  expect rows("Next week, Dana will call on Thursday and pay on Friday.")
+    == ["Dana|Call|Thu, Jan 14", "Dana|Pay|Fri, Jan 15"]
+}
+
+test "a but that only follows everyone still ends the task" {
+  expect read("Dana will thank everyone but {each("won't name names", "not today")}")
+    == ["thank everyone"]
+}
