@@ -83,7 +83,10 @@ pub fn change(take next: Meeting, burst: Burst? = none) {
   now = Clock.now()
   goes_on =
     @last_burst is some((kind, then)) and burst == kind and now - then < pause_between_bursts
-  if not goes_on or wipes_out(@stored.notes, next.notes) or wipes_out(@stored.title, next.title) { @history.record(@stored) }
+  if not goes_on or wipes_out(@stored.notes, next.notes) or wipes_out(@stored.title, next.title) {
+    @history.record(@stored)
+  }
+
   @last_burst = burst.map(it => (it, now))
   write(next)
 }

@@ -71,7 +71,8 @@ pub fn Deadline.is_time_alone(self, words: [Word]) -> Bool {
 }
 
 const firm_openers: [Str] = [
-  "no later than", "not later than", "on or before", "due by", "due on", "due", "by", "before",
+  "no later than", "not later than", "on or before", "due by", "due on", "due :", "due", "by",
+  "before",
 ]
 
 fn after_opener(words: [Word], at: Int) -> Int? {
@@ -99,13 +100,25 @@ pub fn find(words: [Word], from: Int) -> Deadline? {
     }
   }
 
-  // The Friday of "call at 3pm about the party on Friday" isn't the call's.
   has_day = found.any(
     it => it.firmness(words) > 0
       and not it.is_time_alone(words)
-      and not long_dates.follows_topic(words[from..it.start])
+      and not strays_from_task(words[from..it.start])
   )
   found.min_by(it => (has_day and it.is_time_alone(words), -it.firmness(words), it.start))
+}
+
+// Whether a day after these words may be something else's, as in "call at 3pm about the party on
+// Friday", "say by noon if we launch next week" or "answer the note sent on Monday".
+fn strays_from_task(before: [Word]) -> Bool {
+  last = key_at(before, before.size - 1)
+  last.ends_with("ed")
+    or last == "sent"
+    or before.any(
+      word => vocabulary.leads_to_topic(word)
+        or vocabulary.is_helper(word)
+        or word.key is "that" | "whether" | "if" | "which" | "who" | "what" | "we" | "they"
+    )
 }
 
 // The days in "Friday's notes", "the March 3 minutes" and "move it to Monday" aren't deadlines.

@@ -5,7 +5,7 @@ import ./deadlines
 import ./people { Roster, Seat, Who }
 import ./sentences { Sentence }
 import ./spans { Span }
-import ./subjects { Naming, Subject, mention_at }
+import ./subjects { Naming, Subject }
 import ./vocabulary { determiners }
 import ./words { Word, key_at }
 
@@ -185,15 +185,12 @@ fn any_of(candidates: [Who]) -> Who {
 }
 
 fn named_in(sentence: [Word], roster: Roster) -> List<Who> {
-  var named = List<Who>(), at = 0
-  while at < sentence.size {
-    mention = mention_at(sentence, at, roster)
-    if mention?.naming is some(:outright(who)) and who is not :everyone | :nobody {
-      is_thing = who is :stranger and is_no_name(sentence, at)
+  var named = List<Who>()
+  for mention in subjects.mentions_in(sentence, roster) {
+    if mention.naming is :outright(who) and who is not :everyone | :nobody {
+      is_thing = who is :stranger and is_no_name(sentence, mention.start)
       if not is_thing and not named.has(who) { named.push(who) }
     }
-
-    at = mention?.end else (at + 1)
   }
 
   named

@@ -225,7 +225,8 @@ fn objection_within(sentence: [Word], clause: Clause) -> Objection? {
 }
 
 const idioms: [Str] = [
-  "no later than", "not later than", "no earlier than", "not before", "no matter", "not to",
+  "no later than", "not later than", "no earlier than", "not before", "no matter", "no rush",
+  "not to",
 ]
 
 // As in "send no report", "do nothing" and "refuse to sign", but not "reply no later than Friday".
@@ -238,7 +239,9 @@ fn negates_itself(task: [Word]) -> Bool {
   var reach = if work_verbs.has(verb.key) and not next.is_capitalized { 2 } else { 3 }
   if deadlines.deadline_at(task, 0) is some(day) { reach = day.end + 1 }
   for at, word in task {
-    if at >= reach or is_joint(word) { return false }
+    // "Report weekly not daily" only says how.
+    is_contrast = word.key == "not" and at > 1 and work_verbs.has(verb.key)
+    if at >= reach or is_joint(word) or is_contrast { return false }
     if cues.is_adverb(word) or word.key is "out" | "up" | "off" | "over" | "back" { reach += 1 }
     if word.key is "no" | "not" | "never" | "none" | "nothing" | "nobody" | "neither" {
       return words.after_any(task, at, idioms) is none

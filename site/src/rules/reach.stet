@@ -95,7 +95,7 @@ fn cue_word(action: Action) -> Span {
 // The Dana of "after Dana sends the budget".
 fn name_in_link(action: Action, roster: Roster) -> Span? {
   :named_action(reference) = (try action.task.deadline).anchor else return none
-  subjects.mention_at(reference, 0, roster)?.span
+  subjects.mentions_in(reference, roster).first()?.span
 }
 
 // A deadline takes with it whatever joins it to the promise, and a closing bracket or quote. If it

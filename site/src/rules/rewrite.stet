@@ -204,7 +204,7 @@ fn renamed_in_links(read: Minutes, at: Size, slot: Size, name: Str) -> List<Edit
   former = subjects.Naming.outright(read.actions[at].owners[slot].who)
   read.actions.filter(action => action.follows() == at).filter_map(action => {
     :named_action(reference) = (try action.task.deadline).anchor else return none
-    mention = try subjects.mention_at(reference, 0, read.roster)
+    mention = try subjects.mentions_in(reference, read.roster).first()
     if mention.naming == former { Edit { span: mention.span, text: name } } else { none }
   })
 }

@@ -132,13 +132,18 @@ fn proviso_at(words: [Word], at: Int, roster: Roster) -> (Int, Str)? {
 
   next = past(words, end, ["(", ","])
   naming = mention_at(words, at, roster)?.naming
-  if naming is some(:outright(:everyone | :nobody))
-      and after_any(words, next, exceptions) is some(start) {
-    return (start, closer)
+  is_group = naming is some(:outright(:everyone)) or words[at].key is "we" | "someone" | "somebody"
+  if is_group and after_any(words, next, exceptions) is some(start) { return (start, closer) }
+
+  // A plain "Dana or Priya" is a choice between two mentions, and "the plan or the list" has none.
+  other = try after(words, next, "or")
+  is_unsettled = if naming is none {
+    mention_at(words, other, roster) is not none
+  } else {
+    next > end
   }
 
-  // A plain "Dana or Priya" is a choice between two mentions.
-  if naming is not none and next == end { none } else { (try after(words, next, "or"), closer) }
+  if is_unsettled { (other, closer) } else { none }
 }
 
 // Steps over a mention, or words such as "me" or "the vendor".
@@ -168,6 +173,17 @@ pub fn mention_at(words: [Word], at: Int, roster: Roster) -> Mention? {
     else team_at(words, start, roster)
     else name_at(words, start, roster))
   Mention { naming, span: span_of(words[at..end]), start: at, end }
+}
+
+pub fn mentions_in(words: [Word], roster: Roster) -> List<Mention> {
+  var found = List<Mention>(), at = 0
+  while at < words.size {
+    mention = mention_at(words, at, roster)
+    at = mention?.end else (at + 1)
+    if mention is some(it) { found.push(it) }
+  }
+
+  found
 }
 
 fn pronoun_at(words: [Word], at: Int) -> (Naming, Int)? {

@@ -5,7 +5,9 @@ import ./deadlines { Deadline }
 import ./promises { Promise }
 import ./sentences { is_stop }
 import ./spans { Span }
-import ./vocabulary { determiners, fillers, is_small_word, leads_to_topic, pronouns, work_verbs }
+import ./vocabulary {
+  determiners, fillers, is_helper, is_negation, is_small_word, leads_to_topic, pronouns, work_verbs,
+}
 import ./words { Word, after_any, are_in_order, key_at, span_of }
 
 // `pieces` say what to do, and there are two if the deadline comes in the middle. "The slides by
@@ -106,12 +108,14 @@ pub fn of(promise: Promise) -> List<Task> {
 
     end = task_end(body, start, kept)
     if not determiners.has(body[start].key) { verb = start }
-    tasks.push(Task {
-      ..task_at(body[..end], start, kept),
-      borrowed_verb: if verb < start { body[verb].span } else { none },
-    })
+    var task = task_at(body[..end], start, kept)
+    proof later_words_change_no_deadline(task, promise.sentence, end)
+    if verb < start { task.borrowed_verb = body[verb].span }
+    if front is some(opening) and not is_past and edit task.deadline is some(deadline) {
+      deadline.keep_within(opening, body)
+    }
 
-    proof later_words_change_no_deadline(tasks[tasks.size - 1], promise.sentence, end)
+    tasks.push(task)
     start = past_joints(body, end)
   }
 
@@ -149,6 +153,7 @@ fn begins_remark(clause: [Word], at: Int) -> Bool {
     ";" | "because" | "although" | "whereas" => true
     "so" => not is_idiom_with_so(clause, at)
     "but" if before is not "all" | "everything" | "everyone" | "everybody" => true
+    "but" if clause.get(at + 1) is some(word) and (is_helper(word) or is_negation(word)) => true
     else => is_joint(clause[at])
       and (next is "which" | "since" or is_statement(clause[at + 1..]))
       and not is_before_deadline(clause, at)
@@ -297,10 +302,7 @@ fn Task.take_in(edit self, front: Deadline, sentence: [Word]) {
   } else if not front.is_time_alone(sentence) and edit @deadline is some(own) {
     // In "Once it's signed, Sam will pay within a week", the week counts from the signing.
     is_length = own.anchor is :previous_action or own.is_bare_length
-    if not is_length or front.anchor is :meeting {
-      own.keep_within(front, sentence)
-      return
-    }
+    if not is_length or front.anchor is :meeting { return }
 
     // After "Two days after the budget,", that week could start on either day.
     own.anchor = if front.steps.is_empty() { front.anchor } else { :unclear }

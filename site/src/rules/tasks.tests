@@ -237,8 +237,8 @@ test "a time keeps the meeting's day if the other day is another clause's" {
   task = each(
     "confirm # whether we launch on March 3",
     "tell Tom # that the launch is next week",
-    "say # if it ships by March 3",
-    "answer the note Tom sent on Monday, with figures, #",
+    "say # if it ships on March 3",
+    "answer the note Tom sent on Monday, with figures, by EOD",
   )
   expect rows("Dana will {task.replace("#", each("by EOD", "by noon", "at 3pm"))}.")[0]
     .ends_with("|Wed, Jan 6")
