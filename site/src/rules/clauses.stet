@@ -86,8 +86,8 @@ fn subject_at(sentence: [Word], at: Int, floor: Int, roster: Roster) -> Subject?
   is_object =
     prepositions.has(key_at(sentence, at - 1)) or (floor > 0 and not begins_afresh(sentence, at))
   if is_object { return subjects.lone_subject_at(sentence, at, roster) }
-  if opens_phrase(sentence, at)
-      and subjects.unsettled_subject_at(sentence, at, roster) is some(subject) {
+  if subjects.unsettled_subject_at(sentence, at, roster) is some(subject)
+      and opens_phrase(sentence, at) {
     return subject
   }
 

@@ -100,19 +100,25 @@ fn Context.third_person(self, before: [Word], roster: Roster) -> Who {
 }
 
 fn Context.quotation_after(self, all: [Word], roster: Roster) -> Quotation? {
-  var open = copy @quotation
+  var mark: Text? = @quotation?.mark
+  var opened_at: Size? = none
   for at, word in all {
-    if open?.mark == word.key {
-      open = none
-    } else if open is none and opens_quotation(all, at) {
-      // If nothing leads up to it, its speaker may be named after it.
-      who = @third_person(all[..at], roster)
-      speaker = if all[..at].all(it => it.is_mark) { any_of([who]) } else { who }
-      open = Quotation { mark: word.key, speaker }
+    if mark == word.key {
+      mark = none
+    } else if mark is none and opens_quotation(all, at) {
+      (mark, opened_at) = (word.key, at)
     }
   }
 
-  open
+  closer = try mark
+  lead_up = all[..opened_at else return @quotation]
+
+  // If nothing leads up to it, its speaker may be named after it.
+  who = @third_person(lead_up, roster)
+  Quotation {
+    mark: closer,
+    speaker: if lead_up.all(it => it.is_mark) { any_of([who]) } else { who },
+  }
 }
 
 // The marks in "two weeks' time" and in "'26" open none.

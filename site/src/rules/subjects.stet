@@ -79,14 +79,16 @@ pub fn subject_at(words: [Word], at: Int, roster: Roster) -> Subject? {
     }
 
     word = key_at(words, joint)
-    if word is not "," | "and" | "&" | "+" | "/" | "or" | "nor" { return subject }
-    mention = mention_at(words, joint + 1, roster) else return subject
+    if word is not "," | "and" | "&" | "+" | "/" | "or" | "nor" { break }
+    mention = mention_at(words, joint + 1, roster) else break
     end = mention.end
     mentions.push(mention)
-    if word != "," or is_bare_list(mentions, words) {
+    if word != "," {
       subject = Subject { mentions, is_choice: subject.is_choice or word == "or", start: at, end }
     }
   }
+
+  if is_bare_list(mentions, words) { Subject { mentions, start: at, end } } else { subject }
 }
 
 // As in "Dana, Priya, Tom will…" or "Dana, Priya to…". But "Dana, Priya will…" may be said to Dana.
