@@ -1,6 +1,7 @@
 import ./clauses
 import ./helpers { roster, rows, weekly }
 import ./minutes
+import ./rewrite
 import ./summaries
 
 // The owners of the last clause in the notes.
@@ -125,4 +126,23 @@ test "the minute taker keeps an I that has no speaker" {
     "Dana ran `make`, so",
   )
   expect owners_in("{lead_up} I'll call") == [:attendee(0)]
+}
+
+test "the vendor's promise isn't the minute taker's" {
+  label = each("Noor (vendor):", "Noor:", "DW:", "Danna:", "Budget:")
+  notes = "{label} I'll send the quote by Friday."
+  expect rows(notes) == ["Unassigned|Send the quote|Fri, Jan 8"]
+  expect summaries.entries_for(each(0..4), minutes.read(weekly(notes))) == []
+  expect rewrite.rewrite(weekly(notes), 0, :owner(0, :attendee(0)))
+    == "{label} Alex will send the quote by Friday."
+}
+
+test "a label leaves an owner who's known" {
+  (opening, owner) = each(
+    ("Action: I'll", "Alex"),
+    ("Next steps: I'll", "Alex"),
+    ("Dana: I'll", "Dana"),
+    ("Budget: Dana will", "Dana"),
+  )
+  expect rows("{opening} send the quote by Friday.") == ["{owner}|Send the quote|Fri, Jan 8"]
 }
