@@ -128,7 +128,7 @@ fn full_clause(sentence: [Word], found: Subject?, floor: Int) -> Clause? {
 
 fn is_work(sentence: [Word], cue: Cue) -> Bool { work_verbs.has(sentence[cue.verb].key) }
 
-fn is_known(subject: Subject) -> Bool {
+pub fn is_known(subject: Subject) -> Bool {
   subject.mentions.any(
     it => it.naming is :i | :he_or_she | :outright(:attendee(_) | :ambiguous(_) | :everyone)
   )

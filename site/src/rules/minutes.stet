@@ -130,7 +130,7 @@ fn find_actions(notes: Str, roster: Roster) -> (List<Action>, List<LeftOut>) {
       every action in found { action.task.span.end <= span_of(all[place].words).start }
     }
 
-    context.enter(sentence, roster)
+    context.enter(sentence)
     (promised, unpromised) = read_sentence(sentence.words, context, notes, roster)
     found += promised
     left_out += unpromised

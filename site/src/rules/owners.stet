@@ -2,9 +2,10 @@
 import ./cues
 import ./date_phrases { is_figure, is_noun_at }
 import ./deadlines
-import ./people { Roster, Seat, Who }
+import ./people { Roster, Who, any_of }
 import ./sentences { Sentence }
 import ./spans { Span }
+import ./speakers
 import ./subjects { Naming, Subject }
 import ./vocabulary { determiners }
 import ./words { Word, key_at }
@@ -34,34 +35,13 @@ data Quotation { mark: Text, speaker: Who }
 
 pub fn Context.new() -> Context { Context {} }
 
-pub fn Context.enter(edit self, sentence: Sentence, roster: Roster) {
+pub fn Context.enter(edit self, sentence: Sentence) {
   if sentence.begins_line { self = Context {} }
-  @speaker = @speaker_in_label(sentence.words, roster) else @speaker
-}
-
-// After "Dana:" or "10:05 **Dana** (Finance):", it's Dana who says "I".
-fn Context.speaker_in_label(self, sentence: [Word], roster: Roster) -> Who? {
-  start = try sentence.find_where(word => not (word.is_mark or is_figure(word.key)))
-  label = try subjects.subject_at(sentence, start, roster)
-  end = words.past(sentence, cues.past_asides(sentence, label.end), [
-    "said", "says", "added", "replied",
-  ])
-  if key_at(sentence, end) is not ":" | "-" | "–" | "—" { return none }
-  named = label.mentions.filter_map(
-    it => if it.naming is :outright(who) and who is :attendee(_) | :ambiguous(_) {
-      some(who)
-    } else {
-      none
-    }
-  )
-
-  // "Noor:" may be a new speaker or a topic, and so may "Dana -".
-  if named.is_empty() { return any_of([try @speaker]) }
-  if label.mentions.size == 1 and sentence[end].key == ":" { named[0] } else { any_of(named) }
 }
 
 pub fn Context.leave(edit self, sentence: Sentence, roster: Roster) {
   @quotation = @quotation_after(sentence.words, roster)
+  @speaker = speakers.after(sentence.words, @speaker, roster)
   named = named_in(sentence.words, roster)
   if not named.is_empty() { (@last_named, @has_unnamed) = (named, false) }
   @has_unnamed = @has_unnamed or mentions_unnamed(sentence.words)
@@ -87,11 +67,23 @@ fn Context.resolve(self, naming: Naming, before: [Word], roster: Roster) -> Who 
 
   match naming {
     :outright(who) => who
-    :i => @quotation_after(before, roster)?.speaker
-      else @speaker
-      else if roster.minute_taker is some(seat) { :attendee(seat) } else { :nobody }
+    :i => @first_person(before, roster)
     :he_or_she => @third_person(before, roster)
   }
+}
+
+fn Context.first_person(self, before: [Word], roster: Roster) -> Who {
+  // After a speaker's label, "I" is only the minute taker if the label is theirs.
+  claim if speakers.after(before, @speaker, roster) is some(labeled)
+      and roster.minute_taker is some(seat)
+      and result == :attendee(seat) {
+    labeled == result
+  }
+
+  taker: Who = if roster.minute_taker is some(seat) { :attendee(seat) } else { :nobody }
+  speaker = speakers.after(before, @speaker, roster) else taker
+  quoted = @quotation_after(before, roster)?.speaker else return speaker
+  if quoted == taker and speaker != taker { any_of([quoted]) } else { quoted }
 }
 
 fn Context.third_person(self, before: [Word], roster: Roster) -> Who {
@@ -113,12 +105,22 @@ fn Context.quotation_after(self, all: [Word], roster: Roster) -> Quotation? {
   closer = try mark
   lead_up = all[..opened_at else return @quotation]
 
-  // If nothing leads up to it, its speaker may be named after it.
+  // If nothing leads up to it, its speaker may be named after it. After a label, it may be the
+  // label's, unless someone is said to have spoken.
   who = @third_person(lead_up, roster)
-  Quotation {
-    mark: closer,
-    speaker: if lead_up.all(it => it.is_mark) { any_of([who]) } else { who },
-  }
+  is_in_doubt = lead_up.all(it => it.is_mark)
+    or ((speakers.after(lead_up, @speaker, roster) else who) != who
+      and not is_cited(lead_up, roster))
+  Quotation { mark: closer, speaker: if is_in_doubt { any_of([who]) } else { who } }
+}
+
+const citing_verbs = words.word_set("said says added replied wrote told agreed confirmed promised")
+
+// As in "Budget: Dana said" or "She wrote:".
+fn is_cited(lead_up: [Word], roster: Roster) -> Bool {
+  subjects.mentions_in(lead_up, roster)
+    .filter(it => it.naming is :outright(:attendee(_)) | :he_or_she)
+    .any(it => citing_verbs.has(key_at(lead_up, cues.past_asides(lead_up, it.end))))
 }
 
 // The marks in "two weeks' time" and in "'26" open none.
@@ -173,21 +175,6 @@ fn Context.antecedent(self, before: [Word], roster: Roster) -> Who {
   nearby = named_in(before, roster)
   named = if nearby.is_empty() { @last_named } else { nearby }
   if named is [only] and only is :attendee(_) { only } else { any_of(named) }
-}
-
-fn any_of(candidates: [Who]) -> Who {
-  claim not result.is_assigned()
-
-  var seats = List<Seat>()
-  for candidate in candidates {
-    match candidate {
-      :attendee(seat) => seats.push(seat)
-      :ambiguous(several) => seats.extend(several)
-      else => {}
-    }
-  }
-
-  if seats.is_empty() { :nobody } else { :ambiguous(Set.of(seats).keys()) }
 }
 
 fn named_in(sentence: [Word], roster: Roster) -> List<Who> {

@@ -8,7 +8,7 @@ import ./summaries
 fn owners_in(notes: Str) -> List<Who> {
   var context = Context(), found = List<Who>()
   for sentence in sentences.split(notes) {
-    context.enter(sentence, roster())
+    context.enter(sentence)
     for clause in clauses.find(sentence.words, roster()) {
       found = context.owners_of(clause.subject, sentence.words, roster()).map(owner => owner.who)
     }
@@ -21,7 +21,7 @@ fn owners_in(notes: Str) -> List<Who> {
 
 test "I am whoever takes the minutes, unless someone else is speaking" {
   expect owners_in(
-    each("I'll call", "Budget: I'll call", "Dana: fine\nI'll call", "Dana said \"no\". I'll call")
+    each("I'll call", "Action: I'll call", "Dana: fine\nI'll call", "Dana said \"no\". I'll call")
   ) == [:attendee(0)]
   expect owners_in(
     each("- Dana: I'll call", "Dana: Fine. I'll call", "Dana said \"Fine. I'll call\"")
@@ -107,6 +107,14 @@ test "a speaker is known however their label or their quotation is set out" {
 test "an I that may be someone else's is never settled" {
   lead_up = each(
     "Dana - #",
+    "Budget: #",
+    "Alex: fine, Noor: #",
+    "Dana will pay, Noor: #",
+    "Noor (she will invoice us): #",
+    "Things to do: #",
+    "alex kelly: #",
+    "Alex?: #",
+    "Dana's budget: #",
     "Dana and Priya: #",
     "Dana: fine. Noor: #",
     "Priya spoke. \"#,\" said Dana",
@@ -118,7 +126,6 @@ test "an I that may be someone else's is never settled" {
 
 test "the minute taker keeps an I that has no speaker" {
   lead_up = each(
-    "Dana's budget:",
     "Dana said 'no'.",
     "In two weeks' time,",
     "Dana said ‘no’, so",
@@ -148,16 +155,7 @@ test "a label leaves an owner who's known" {
 }
 
 test "I is nobody's after a label that could be another speaker's, however it's set out" {
-  opening = each(
-    "",
-    "- ",
-    "10:05 ",
-    "Alex spoke. ",
-    "Alex: fine. ",
-    "Dana: fine, ",
-    "Dana will pay; ",
-    "Action: ",
-  )
+  opening = each("", "- ", "10:05 ", "Alex spoke. ", "Alex: fine. ", "Dana will pay; ", "Action: ")
   name = each(
     "Noor",
     "noor haddad",
@@ -177,7 +175,8 @@ test "I is nobody's after a label that could be another speaker's, however it's 
     "Noor (for Alex)",
     "Noor and Alex",
     "Noor van Dijk from the bank",
-    "Noor, who is our vendor",
+    "Noor who is our vendor",
+    "Noor (she is new)",
   )
   labels: List<Text> = ["#:", "# said:", "#: fine.", "#: Next steps:", "# -> Alex:", "# -", "[#]"]
   for label in labels {
@@ -217,7 +216,7 @@ test "a label that introduces actions changes nobody's I" {
 
 test "a label reaches neither back nor past its line, and a colon in a statement is no label" {
   notes = each(
-    "I'll call, Noor: thanks",
+    "I'll call; Noor: thanks",
     "Noor: fine.\nI'll call",
     "Noor: fine. Alex: I'll call",
     "Dana will buy these: tea and milk. I'll call",
@@ -227,10 +226,11 @@ test "a label reaches neither back nor past its line, and a colon in a statement
     "Spoke to Tom - I'll call",
     "Good point - I'll call",
     "OK - I'll call",
-    "10:05 - I'll call",
+    "3 - I'll call",
     "- [x] I'll call",
   )
   expect rows(notes).last() == "Alex|Call|No deadline"
+  expect rows("10:05 - I'll call") == ["Alex|Call|Wed, Jan 6"]
   expect rows(
     each("Dana: fine - I'll call", "Budget: Dana said \"I'll call\"", "Dana wrote: \"I'll call\"")
   ) == ["Dana|Call|No deadline"]

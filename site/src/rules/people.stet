@@ -12,6 +12,22 @@ pub fn Who.is_assigned(self) -> Bool { self is :attendee(_) | :everyone }
 
 pub fn Who.includes(self, seat: Seat) -> Bool { self == :attendee(seat) or self is :everyone }
 
+// One of these, with the choice left open.
+pub fn any_of(candidates: [Who]) -> Who {
+  claim not result.is_assigned()
+
+  var seats = List<Seat>()
+  for candidate in candidates {
+    match candidate {
+      :attendee(seat) => seats.push(seat)
+      :ambiguous(several) => seats.extend(several)
+      else => {}
+    }
+  }
+
+  if seats.is_empty() { :nobody } else { :ambiguous(Set.of(seats).keys()) }
+}
+
 // A name as it's written in the notes. One in square brackets `is_exact`, which is the only way to
 // tell an attendee who's listed as just "Sam" from a "Sam Lee".
 pub data Name { keys: List<Text>, is_exact: Bool = false }

@@ -121,6 +121,9 @@ fn is_abbreviation(all: [Word], at: Int) -> Bool {
   next = all.get(at + 2) else return false
   if next.key is "\n" | "." { return false }
   if titles.has(word.key) or never_last.has(word.key) { return true }
+
+  // Initials may label a speaker, as in "D.W. - I'll call".
+  if word.is_capitalized and word.key.has('.') and next.key is ":" | "-" | "–" | "—" { return true }
   if in_names.has(word.key) and goes_on_with_name(all[at + 2..]) { return true }
   if sometimes_last.has(word.key) or in_names.has(word.key) {
     return not next.is_capitalized or next.key.ends_with("day") or leads_to_date(all, at)

@@ -267,7 +267,7 @@ fn may_be_name(words: [Word], at: Int) -> Bool {
 }
 
 // These open a sentence with a capital, and may look like the first of several names.
-const lead_ins = words.word_set("""
+pub const lead_ins = words.word_set("""
   meanwhile next ok okay yes great thanks additionally separately lastly firstly secondly similarly
   likewise otherwise afterwards later anyway overall
   """)

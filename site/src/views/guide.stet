@@ -10,6 +10,7 @@ const promises: [(Str, Str)] = [
   ("Dana to send it", "Dana"),
   ("I'm going to send it", "the minute taker"),
   ("Dana: I'll send it", "Dana"),
+  ("Vendor: I'll send it", "you choose"),
   ("Dana and Lee agreed to send it", "both"),
   ("Dana or Lee will send it", "you choose"),
   ("Dana will send it?", "no action"),

@@ -25,5 +25,6 @@ test "the guide is right about owners" {
     read.actions.map(action => read.owner_names(action)).join("")
   })
 
-  expect owners == ["Dana", "Dana", "Al", "Dana", "Dana and Lee", "Unassigned", "", "", ""]
+  expect owners
+    == ["Dana", "Dana", "Al", "Dana", "Unassigned", "Dana and Lee", "Unassigned", "", "", ""]
 }

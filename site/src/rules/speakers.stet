@@ -1,0 +1,129 @@
+// Reads the labels on a line, such as "Dana:" or "Noor (vendor):", to tell who says "I" after them.
+import ./clauses
+import ./cues
+import ./date_phrases { is_figure }
+import ./deadlines
+import ./people { Roster, Who, any_of }
+import ./sentences { is_question_mark }
+import ./subjects
+import ./vocabulary { determiners, fillers }
+import ./words { Word, after_any, key_at, word_set }
+
+// These say nothing of who's speaking, with a number or without. README.md lists them.
+const action_labels: [Str] = [
+  "action items", "action item", "action points", "action point", "actions", "action", "to do",
+  "to-do", "todo", "next steps", "next step", "follow up", "follow-up", "agreed",
+]
+
+// Who is speaking after these first words of a sentence, if `earlier` was before it. It's none
+// while the line has had no label.
+pub fn after(opening: [Word], take earlier: Who?, roster: Roster) -> Who? {
+  var speaker = earlier, start = 0, has_label = false
+  for at, word in opening {
+    if word.key == ";" { (start, has_label) = (at + 1, false) }
+    is_colon = word.key == ":"
+    if not is_colon and (has_label or not may_close_label(opening, at)) { continue }
+
+    label = without_numbering(opening[start..=at])
+    if label.is_empty() or introduces_actions(label) or (is_colon and is_prose(label, roster)) {
+      start = at + 1
+    } else if is_colon or could_be_name(label, roster) {
+      // In "Noor: Alex: I'll call", Alex may be the one who's spoken to.
+      known = if is_colon and not has_label { lone_attendee(label, roster) } else { none }
+      speaker = known else in_doubt(label, speaker, roster)
+      (start, has_label) = (at + 1, true)
+    }
+  }
+
+  speaker
+}
+
+// As in "Noor - I'll" or "[Noor] I'll".
+fn may_close_label(all: [Word], at: Int) -> Bool {
+  all[at].key is "-" | "–" | "—"
+    or (all[at].key is "]" | ")" | ">" and all.get(at + 1)?.is_capitalized != false)
+}
+
+// Leaves off any bullet, number, letter or time in front, as in "- 10:05" or "a)".
+pub fn without_numbering(all: [Word]) -> [Word] {
+  var at = 0
+  while all.get(at) is some(word) {
+    is_number = word.key.trim_chars(ascii_set("0123456789./-")).is_empty()
+    is_letter =
+      (word.key.size == 1 or word.key is "ii" | "iii" | "iv") and key_at(all, at + 1) is ")" | "]"
+    at = date_phrases.after_time_of_day(all, at)
+      else if word.is_mark or is_number or is_letter { at + 1 } else { break }
+  }
+
+  all[at..]
+}
+
+fn introduces_actions(label: [Word]) -> Bool {
+  end = after_any(label, 0, action_labels) else return false
+  label[end..].all(word => word.is_mark or is_figure(word.key))
+}
+
+// The colons of "Dana will buy these:", "the plan is simple:" and "due: Friday" end no label.
+fn is_prose(lead_up: [Word], roster: Roster) -> Bool {
+  last = lead_up.size - 1
+  if key_at(lead_up, last - 1) == "due" { return true }
+  phrase = lead_up[(lead_up.find_last_where(word => word.key == ",") else 0)..last]
+  names = subjects.mentions_in(phrase, roster)
+    .filter(it => it.naming is :outright(:attendee(_) | :ambiguous(_) | :stranger))
+  if has_promise(phrase, roster) { return names.last()?.end != phrase.size }
+  is_statement(phrase) and names.is_empty()
+}
+
+// "Things to do" only looks like one.
+fn has_promise(phrase: [Word], roster: Roster) -> Bool {
+  clauses.find(before_remark(phrase), roster)
+    .any(clause => clause.cue.tone is not :terse or clauses.is_known(clause.subject))
+}
+
+fn is_statement(phrase: [Word]) -> Bool {
+  before_remark(phrase)
+    .any(word => word.key is "i" | "we" | "is" | "are" | "was" | "were" | "has" | "have")
+}
+
+// A name may be followed by "(she will invoice us)" or "who is our vendor".
+fn before_remark(phrase: [Word]) -> [Word] {
+  phrase[..phrase.find_where(word => word.key is "(" | "who") else phrase.size]
+}
+
+const name_joints = word_set("and or van von der den de da di del la le al el bin")
+
+// Any label may have a colon, but a dash also follows remarks such as "Good point" or "By Friday".
+fn could_be_name(label: [Word], roster: Roster) -> Bool {
+  if lone_attendee(label, roster) is not none { return true }
+  end = label.find_where(word => word.is_mark or word.key is "'s" | "from" | "of" | "at" | "who")
+  name = label[..end else label.size]
+  first = name.first() else return false
+  is_short = name.size <= 2 and (not first.is_capitalized or determiners.has(first.key))
+  (is_short or name.all(it => it.is_capitalized or is_figure(it.key) or name_joints.has(it.key)))
+    and not (subjects.lead_ins.has(first.key) or fillers.has(first.key))
+    and deadlines.deadline_at(label, 0) is none
+    and not (is_statement(label) or has_promise(label, roster))
+}
+
+// As in "Dana:", "**Dana** (Finance):" or "Dana says:".
+fn lone_attendee(label: [Word], roster: Roster) -> Who? {
+  mention = try subjects.mention_at(label, 0, roster)
+  :outright(who) = mention.naming else return none
+
+  // The "kelly" of "alex kelly" is no adverb.
+  if key_at(label, mention.end).ends_with("ly") { return none }
+  rest = label[cues.past_asides(label, mention.end)..]
+  is_alone = rest.all(word => word.is_mark or word.key is "said" | "says" | "added" | "replied")
+  if is_alone and not rest.any(is_question_mark) and who is :attendee(_) | :ambiguous(_) {
+    who
+  } else {
+    none
+  }
+}
+
+// The likeliest speakers are those that the label names, or else whoever was speaking.
+fn in_doubt(label: [Word], take earlier: Who?, roster: Roster) -> Who {
+  named = subjects.mentions_in(label, roster)
+    .filter_map(it => if it.naming is :outright(who) { some(who) } else { none })
+  if any_of(named) is :nobody and earlier is some(who) { any_of([who]) } else { any_of(named) }
+}
