@@ -1,0 +1,1 @@
+// Finds the promises that the notes call off.
