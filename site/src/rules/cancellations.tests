@@ -1,4 +1,4 @@
-import ./helpers { picked, rows, weekly }
+import ./helpers { Line, meeting_with, pick, picked, rows, weekly }
 import ./marks
 import ./minutes
 import ./summaries
@@ -41,4 +41,96 @@ test "a promise that only mentions a cancellation stands" {
     "Dana will pay.\n(cancelled)",
   )
   expect rows(notes).map(row => row.starts_with("Dana|")) == [true]
+}
+
+const spellings: [Str] = ["cancelled", "Canceled", "DROPPED", "Withdrawn"]
+
+test "a label cancels all of its sentence, and no more" {
+  label = each("#:", "- **#:**", "10:05 #:", "# -", "[#]", "Action 3: #:", "Alex: #:")
+  for word in spellings {
+    off = "{label.replace("#", word)} Dana to pay today and call on Friday, and Tom will sign."
+    notes = "Priya will rest.\n{off} I'll write."
+    expect (notes, rows(notes)) == (notes, ["Priya|Rest|No deadline", "Alex|Write|No deadline"])
+  }
+}
+
+test "brackets cancel their own promise, however it ends, and keep it out of every summary" {
+  ending = each(
+    " (#)",
+    " [#]",
+    " (*#*)",
+    " by Friday (#)",
+    " by Friday, (#)",
+    " (done) (#)",
+    " (#) (done)",
+    " by Friday, if Tom agrees (#)",
+    " (#), if Tom agrees",
+    " because it is late (#)",
+    " (#) - no money",
+    " a day after the audit (#)",
+  )
+  sentence = each(
+    "Priya will call them today, and @. Tom will pay them.",
+    "Priya will call them today; @, and Tom will pay them.",
+    "@ but Priya will call them today and Tom will pay them.",
+  )
+  for word in spellings {
+    held = weekly(sentence.replace("@", "Dana will send the budget{ending.replace("#", word)}"))
+    expect (held.notes, rows(held.notes))
+      == (held.notes, ["Priya|Call them|Wed, Jan 6", "Tom|Pay them|No deadline"])
+    sent = summaries.text_for_all(held, minutes.read(held))
+    expect sent.contains("Priya will call them today") and not sent.contains("budget")
+  }
+}
+
+test "brackets cancel just one of an owner's tasks" {
+  notes = each(
+    "Dana will send the budget by Friday (cancelled) and book the hall by Monday.",
+    "Dana will send the budget (cancelled), then book the hall by Monday.",
+    "Dana will send the budget (Cancelled) and will book the hall by Monday.",
+    "Dana will book the band by Friday (cancelled) and the hall by Monday.",
+    "Dana will book the hall by Monday and send the budget by Friday (cancelled).",
+    "Dana will book the hall by Monday and send the budget. (Cancelled.)",
+  )
+  expect rows(notes) == ["Dana|Book the hall|Mon, Jan 11"]
+  expect rows("Dana will pay today (cancelled) and tidy up.") == ["Dana|Tidy up|No deadline"]
+}
+
+test "a deadline doesn't pass from a cancelled task to one like it" {
+  (deadline, due) = each(
+    ("two days later", "Counts from what?"),
+    ("after Dana sends the budget", "Counts from what?"),
+    ("after the budget", "Counts from which?"),
+  )
+  notes =
+    "Priya will print the budget today. Dana will send the budget today (dropped). Tom will pay"
+  expect rows("{notes} {deadline}.")[1] == "Tom|Pay|{due}"
+}
+
+test "cancelling a promise takes it away, and moves no other's owner or link" (
+  lines: [Line; 4],
+  picks: [u8; 3],
+) {
+  var said = lines.map(line => "{line.clause()}. ")
+  before = minutes.read(meeting_with(said.join(""))).actions
+  place = Int(picks[0]) % 4
+  (start, end) = (said[..place].join("").size, said[..=place].join("").size)
+  form = pick(["#: @. ", "@ (#). ", "@ [#]. ", "@. (#) "], picks[1])
+  said[place] = form.replace("#", pick(spellings, picks[2])).replace("@", lines[place].clause())
+  after = minutes.read(meeting_with(said.join(""))).actions
+
+  kept = List
+    .filled_by(before.size, at => at)
+    .filter(at => not (start <= before[at].task.span.start < end))
+  expect after.map(it => (it.title, it.assignees()))
+    == kept.map(at => (before[at].title, before[at].assignees()))
+  for at, action in after {
+    was = before[kept[at]]
+    if was.follows() is some(base) and not kept.has(base) {
+      expect action.follows() is none and action.due is none
+    } else {
+      expect action.follows().map(base => kept[base]) == was.follows()
+      expect action.follows() is not none or action.due == was.due
+    }
+  }
 }
