@@ -68,6 +68,7 @@ test "brackets cancel their own promise, however it ends, and keep it out of eve
     " because it is late (#)",
     " (#) - no money",
     " a day after the audit (#)",
+    " so we can pay (#)",
   )
   sentence = each(
     "Priya will call them today, and @. Tom will pay them.",
@@ -88,6 +89,8 @@ test "brackets cancel just one of an owner's tasks" {
     "Dana will send the budget by Friday (cancelled) and book the hall by Monday.",
     "Dana will send the budget (cancelled), then book the hall by Monday.",
     "Dana will send the budget (Cancelled) and will book the hall by Monday.",
+    "Dana will send the budget by Friday (cancelled) ✓ - book the hall by Monday.",
+    "Dana will book the hall by Monday. [Cancelled] Dana to send the budget.",
     "Dana will book the band by Friday (cancelled) and the hall by Monday.",
     "Dana will book the hall by Monday and send the budget by Friday (cancelled).",
     "Dana will book the hall by Monday and send the budget. (Cancelled.)",
@@ -107,6 +110,12 @@ test "a deadline doesn't pass from a cancelled task to one like it" {
   expect rows("{notes} {deadline}.")[1] == "Tom|Pay|{due}"
 }
 
+test "the word that cancels a task names neither a task nor a person" {
+  notes = "Priya will cancel the order today. Dana will send the order (cancelled). Tom will pay"
+  expect rows("{notes} once the order is cancelled.")[1] == "Tom|Pay|Wed, Jan 6"
+  expect rows("Dana will call [Cancelled]. She'll write.") == ["Dana|Write|No deadline"]
+}
+
 test "cancelling a promise takes it away, and moves no other's owner or link" (
   lines: [Line; 4],
   picks: [u8; 3],
@@ -119,9 +128,11 @@ test "cancelling a promise takes it away, and moves no other's owner or link" (
   said[place] = form.replace("#", pick(spellings, picks[2])).replace("@", lines[place].clause())
   after = minutes.read(meeting_with(said.join(""))).actions
 
-  kept = List
-    .filled_by(before.size, at => at)
-    .filter(at => not (start <= before[at].task.span.start < end))
+  // Of two tasks in a line, brackets only cancel the last.
+  all = List.filled_by(before.size, at => at)
+  in_line = all.filter(at => start <= before[at].task.span.start < end)
+  kept =
+    all.filter(at => if form.starts_with("#") { not in_line.has(at) } else { in_line.last() != at })
   expect after.map(it => (it.title, it.assignees()))
     == kept.map(at => (before[at].title, before[at].assignees()))
   for at, action in after {

@@ -2,13 +2,14 @@
 // give the same dates on whatever day they're opened.
 import ./actions { Action }
 import ./calendar { Day }
+import ./cancellations { is_cancelled }
 import ./clauses
 import ./day_names
 import ./meeting { Meeting }
 import ./owners { Context }
 import ./people { Roster }
 import ./planning
-import ./promises { Objection }
+import ./promises { Objection, Promise }
 import ./schedule { Plan }
 import ./sentences
 import ./spans { Span }
@@ -45,7 +46,10 @@ pub fn read(held: Meeting) -> Minutes {
   claim result.roster == Roster(held.attendees, held.minute_taker)
   claim every action in result.actions { action.guesses_no_owner(result.roster) }
 
-  // No promise is dropped once it's been found.
+  // The list, the timeline and the summaries are all made of these actions.
+  claim every action in result.actions { not is_cancelled(action.promise, action.task) }
+
+  // No task is dropped once it's been found, unless it's cancelled.
   claim every sentence in sentences.split(held.notes) {
     has_each_promise(result.actions, sentence.words, result.roster)
   }
@@ -73,12 +77,16 @@ pub fn read(held: Meeting) -> Minutes {
   }
 
   roster = Roster(held.attendees, held.minute_taker)
-  (found, left_out) = find_actions(held.notes, roster)
+  (found, unpromised) = find_actions(held.notes, roster)
   day = held.date.day_number()
-  plans = planning.plans_for(found, left_out.map(it => it.span), held.notes, roster, day)
-  days = schedule.due_days(day, plans)
-  dated = List.filled_by(found.size, at => Action { ..found[at], plan: plans[at], due: days[at] })
-  Minutes { notes: held.notes, day, roster, actions: dated, left_out }
+  plans = planning.plans_for(found, unpromised.map(it => it.span), held.notes, roster, day)
+  planned = List.filled_by(found.size, at => Action { ..found[at], plan: plans[at] })
+  kept = cancellations.standing(planned)
+  cancelled =
+    cancellations.spans_in(planned, kept).map(span => LeftOut { span, objection: :cancelled })
+  days = schedule.due_days(day, kept.map(action => action.plan))
+  dated = List.filled_by(kept.size, at => Action { ..kept[at], due: days[at] })
+  Minutes { notes: held.notes, day, roster, actions: dated, left_out: unpromised + cancelled }
 }
 
 spec fn due_after(base: Day?, plan: Plan) -> Day? { calendar.walk(try base, plan.steps) }
@@ -101,9 +109,14 @@ spec fn is_as_written(action: Action, roster: Roster) -> Bool {
 
 spec fn has_each_promise(all: [Action], sentence: [Word], roster: Roster) -> Bool {
   every verdict in promises.judge(sentence, clauses.find(sentence, roster)) {
-    if verdict is :promise(promise) {
-      any action in all { action.promise == promise }
-    }
+    if verdict is :promise(promise) { has_each_task(all, promise) }
+  }
+}
+
+spec fn has_each_task(all: [Action], promise: Promise) -> Bool {
+  every task in tasks.of(promise) {
+    is_cancelled(promise, task)
+      or any action in all { action.promise == promise and action.task == task }
   }
 }
 
@@ -158,9 +171,7 @@ fn read_sentence(
   verdicts = promises.judge(sentence, shaped)
   for place, verdict in verdicts {
     invariant every earlier in verdicts[..place] {
-      if earlier is :promise(promise) {
-        any action in found { action.promise == promise }
-      }
+      if earlier is :promise(promise) { has_each_task(found, promise) }
     }
 
     invariant point_to_own_words(found, notes)

@@ -1,6 +1,7 @@
 // Decides what each action's deadline counts from.
 import ./actions { Action }
 import ./calendar { Day }
+import ./cancellations
 import ./date_phrases
 import ./deadlines { Deadline }
 import ./links { Label }
@@ -79,5 +80,5 @@ fn label_of(action: Action, notes: Str, roster: Roster) -> Label {
     else => people.keys_of(owner.span.text_in(notes))
   })
 
-  Label(words.split(action.title), names)
+  Label(cancellations.without_brackets(words.split(action.title)), names)
 }

@@ -32,6 +32,7 @@ pub table Objection | label: Str {
   question          | "a question"
   negated           | "negated"
   tentative         | "only a maybe"
+  cancelled         | "cancelled"
 }
 
 pub type Verdict = promise(Promise) | left_out(Clause, Objection)

@@ -8,6 +8,7 @@ pub table Gap     | label: Str           | advice: Str {
   unread_date     | "Which date?"        | "The page can't tell which day these words mean. Pick one."
   no_such_action  | "Counts from what?"  | "No action fits these words. Reword them, or pick a day."
   several_actions | "Counts from which?" | "Name the task that this counts from, or pick a day."
+  cancelled       | "Counts from what?"  | "This counts from a promise that's cancelled. Pick a day."
 }
 
 pub type Base = meeting | action(Size) | unknown(Gap)

@@ -1,4 +1,5 @@
 // Groups words into sentences. A line's end is always a sentence's end.
+import ./cancellations
 import ./date_phrases { is_figure, month_at, weekday_at }
 import ./vocabulary { conjunctions, is_helper, is_small_word, prepositions }
 import ./words { Word, are_in_order, end_by, key_at, span_of, word_set }
@@ -79,10 +80,21 @@ fn sentence_end(all: [Word], start: Int) -> Int {
       end += 1
     }
 
-    if not is_pause(all, stop, end) { break }
+    if not is_pause(all, stop, end) {
+      return after_cancellation(all, stop + 1) else after_cancellation(all, end) else end
+    }
   }
 
   end
+}
+
+// A "(cancelled)" that's added after the stop still ends that sentence, unless it's set out as the
+// label of the next.
+fn after_cancellation(all: [Word], open: Int) -> Int? {
+  close = try cancellations.after_brackets(all, open)
+  is_label = key_at(all, close) == ":"
+    or (all[open].key == "[" and all[open + 1].is_capitalized and all.get(close)?.is_mark == false)
+  if is_label { none } else { words.past(all, close, ["."]) }
 }
 
 // A sentence goes on after "(?)", and after dots if the next word has no capital.

@@ -6,7 +6,7 @@ import ./deadlines
 import ./people { Roster, Who, any_of }
 import ./sentences { is_question_mark }
 import ./subjects
-import ./vocabulary { determiners, fillers }
+import ./vocabulary { cancelling_words, determiners, fillers }
 import ./words { Word, after_any, key_at, word_set }
 
 // These say nothing of who's speaking, with a number or without. README.md lists them.
@@ -59,7 +59,8 @@ pub fn without_numbering(all: [Word]) -> [Word] {
 }
 
 fn introduces_actions(label: [Word]) -> Bool {
-  end = after_any(label, 0, action_labels) else return false
+  end = after_any(label, 0, action_labels)
+    else if cancelling_words.has(key_at(label, 0)) { 1 } else { return false }
   label[end..].all(word => word.is_mark or is_figure(word.key))
 }
 

@@ -4,7 +4,7 @@ import ./date_phrases { is_noun_at }
 import ./deadlines
 import ./people { Name, Roster, Who }
 import ./spans { Span }
-import ./vocabulary { hedges, is_negation, is_small_word, leads_to_clause }
+import ./vocabulary { cancelling_words, hedges, is_negation, is_small_word, leads_to_clause }
 import ./words { Word, after, after_any, key_at, past, span_of }
 
 // A pronoun means nobody until it's read beside the sentences around it.
@@ -224,7 +224,8 @@ fn exact_name_at(words: [Word], at: Int, roster: Roster) -> (Naming, Int)? {
   start = try after(words, at, "[")
   end = start + try words[start..].find_where(word => word.is_mark)
   who = roster.identify(Name { ..name_of(words[start..end]), is_exact: true })
-  if end == start or (who is :stranger and not words[start].is_capitalized) { return none }
+  is_like_name = words[start].is_capitalized and not cancelling_words.has(words[start].key)
+  if end == start or (who is :stranger and not is_like_name) { return none }
   (Naming.outright(who), try after(words, end, "]"))
 }
 
@@ -276,7 +277,7 @@ fn is_unknown_name(words: [Word], at: Int, roster: Roster) -> Bool {
   word = words.get(at) else return false
   word.is_capitalized
     and not (is_small_word(word.key) or is_negation(word) or hedges.has(word.key))
-    and not lead_ins.has(word.key)
+    and not (lead_ins.has(word.key) or cancelling_words.has(word.key))
     and not roster.people.any(person => person.keys.first() == word.key)
     and date_phrases.day_at(words, at) is none
     and not is_month_of_date(words, at)

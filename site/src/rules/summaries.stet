@@ -200,6 +200,14 @@ fn is_listed(word: Word, read: Minutes) -> Bool {
   read.actions.any(action => action.task.shows(word.span))
 }
 
+// A cancelled promise isn't sent out, even as a part of another's sentence.
 fn quotation(action: Action, read: Minutes) -> Text {
-  "From the notes: “{span_of(action.promise.sentence).text_in(read.notes)}”"
+  var rest = span_of(action.promise.sentence), quoted = ""
+  for other in read.left_out {
+    if other.objection is not :cancelled or not rest.covers(other.span) { continue }
+    quoted += "{read.notes[rest.start..other.span.start]}…"
+    rest.start = other.span.end
+  }
+
+  "From the notes: “{quoted}{rest.text_in(read.notes)}”"
 }

@@ -1,6 +1,8 @@
 // Finds what a promise is to do, and by when. One promise may hold several tasks, as in "Dana will
 // send the budget by Friday and book the room by Monday".
+import ./cancellations
 import ./clauses { is_joint }
+import ./date_phrases
 import ./deadlines { Deadline }
 import ./promises { Promise }
 import ./sentences { is_stop }
@@ -179,7 +181,7 @@ fn is_before_deadline(clause: [Word], open: Int) -> Bool {
 }
 
 // As in "the party is on Friday".
-fn is_statement(rest: [Word]) -> Bool {
+pub fn is_statement(rest: [Word]) -> Bool {
   [first, ..] = rest else return false
   if not (first.is_capitalized or determiners.has(first.key) or pronouns.has(first.key)) {
     return false
@@ -208,11 +210,13 @@ fn is_loose_end(task: [Word]) -> Bool {
   }
 }
 
-// Another task can only begin once this one has had its deadline. So "draft it and send it by
-// Friday" is one task, all of which is due on Friday.
+// Another task can only begin once this one has had its deadline, or is cancelled. So "draft it
+// and send it by Friday" is one task, all of which is due on Friday.
 fn task_end(body: [Word], start: Int, kept: Kept) -> Int {
   for end in start + 1..body.size {
-    if not is_joint(body[end]) or not begins_task(body, past_joints(body, end)) { continue }
+    if not is_joint(body[end]) { continue }
+    if follows_cancelled_task(body, start, end) { return end }
+    if not begins_task(body, past_joints(body, end)) { continue }
     task = body[..done_mark_start(body[..end], start) else end]
     last = deadlines.find(task, start + 1) else continue
     if last.end != task.size or (kept.times and last.is_time_alone(task)) { continue }
@@ -222,6 +226,20 @@ fn task_end(body: [Word], start: Int, kept: Kept) -> Int {
   }
 
   body.size
+}
+
+// Work that's added after "(cancelled)" mustn't go with it. Once the cancelled task has had its
+// deadline, that goes even for a verb that isn't known.
+fn follows_cancelled_task(body: [Word], start: Int, joint: Int) -> Bool {
+  task = body[start..done_mark_start(body[..joint], start) else joint]
+  if not cancellations.ends_with_brackets(task) { return false }
+  next = past_joints(body, joint)
+  is_added = body[joint..next].any(word => word.key is "and" | "then" | "&" | "plus")
+  has_deadline = deadlines.find(task, 1) is not none
+  if begins_task(body, next) { return is_added or has_deadline or body[joint].key == "," }
+  is_added
+    and has_deadline
+    and (determiners.has(key_at(body, next)) or date_phrases.is_noun_at(body, next))
 }
 
 fn begins_task(body: [Word], at: Int) -> Bool {

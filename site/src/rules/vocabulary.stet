@@ -15,6 +15,9 @@ pub fn is_negation(word: Word) -> Bool {
 // These only negate a promise that comes after them, since someone may well "fix false alarms".
 pub const doubts = word_set("doubt doubts doubted doubtful unsure deny denies denied untrue false")
 
+// One of these calls a promise off, as its label or in brackets at its end.
+pub const cancelling_words = word_set("cancelled canceled dropped withdrawn")
+
 pub const hedges =
   word_set("maybe perhaps probably possibly hopefully ideally likely hope hopes hoping suppose")
 

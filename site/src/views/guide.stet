@@ -16,6 +16,7 @@ const promises: [(Str, Str)] = [
   ("Dana will send it?", "no action"),
   ("Dana won't send it", "no action"),
   ("Dana might send it", "no action"),
+  ("Dana to send it (cancelled)", "no action"),
 ]
 
 const days: [Str] = [

@@ -26,5 +26,5 @@ test "the guide is right about owners" {
   })
 
   expect owners
-    == ["Dana", "Dana", "Al", "Dana", "Unassigned", "Dana and Lee", "Unassigned", "", "", ""]
+    == ["Dana", "Dana", "Al", "Dana", "Unassigned", "Dana and Lee", "Unassigned", "", "", "", ""]
 }
