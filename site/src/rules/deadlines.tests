@@ -315,3 +315,15 @@ test "the end of a day is that day" {
   notes = "I'll call on Monday. Dana will pay by {each("end of", "the end of")} {day}."
   expect rows(notes)[1] == "Dana|Pay|{due}"
 }
+
+test "a count from a date that has just passed isn't a year late" {
+  (phrase, due) = each(
+    ("within 30 days of December 20", "Tue, Jan 19"),
+    ("two weeks after January 4", "Mon, Jan 18"),
+    ("two weeks after Monday, January 4", "Mon, Jan 18"),
+    ("two days after December 20", "Wed, Dec 22"),
+    ("a year after March 3", "Fri, Mar 3, 2028"),
+    ("by January 4", "Tue, Jan 4, 2028"),
+  )
+  expect rows("Tom will pay {phrase}.") == ["Tom|Pay|{due}"]
+}
