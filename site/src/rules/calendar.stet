@@ -97,6 +97,34 @@ pub fn misnamed_day(from: Day, steps: [Step]) -> Day? {
   if steps[check].taken_from(day) is none { day } else { none }
 }
 
+// If the steps count from a date with no year, such as "December 20", the last such day before
+// `from`. It's none unless that's nearer than the next one, and the count from it reaches `from`.
+pub fn recent_start(from: Day, steps: [Step]) -> Day? {
+  claim if result is some(start) {
+    start < from and steps[0].leads(start, start) and every next: Day {
+      if steps[0].leads(from, next) { from - start < next - from }
+    }
+  }
+
+  date = try steps.first()
+  if date is not :next_date(_, _) | :next_day_of_month(_) | :end_of_month(_) { return none }
+  wait = (try date.taken_from(from)) - from
+  var last: Day? = none, earliest = from - wait + 1
+  while Day.of(earliest) is some(day) and date.taken_from(day) is some(found) and found < from {
+    invariant earliest > from - wait and if last is some(it) { it > from - wait }
+
+    (last, earliest) = (found, found + 1)
+  }
+
+  // A weekday only checks its date, so a wrong one doesn't choose another year.
+  start = try last
+  if (try walk(start, steps.filter(step => step is not :must_be(_)))) >= from {
+    start
+  } else {
+    none
+  }
+}
+
 fn Step.taken_from(self, from: Day) -> Day? {
   claim if result is some(day) { @leads(from, day) }
   claim every day: Day {

@@ -27,6 +27,29 @@ pub fn CrossCheck.holds(self, meeting_day: Day) -> Bool {
   calendar.walk(meeting_day, @first) == calendar.walk(meeting_day, @second)
 }
 
+// In January, "30 days after December 20" first goes back to the December that has just been.
+pub fn Deadline.as_of(self, meeting_day: Day) -> Deadline {
+  claim result.anchor == @anchor
+  claim calendar.last_weekday(result.steps) == calendar.last_weekday(@steps)
+  claim result.steps == @steps
+    or (calendar.recent_start(meeting_day, @steps) is some(start)
+      and result.steps == [Step.days(start - meeting_day)] + @steps)
+
+  start = calendar.recent_start(meeting_day, @steps) else return self
+  (first, second) = (@cross_check.first, @cross_check.second)
+
+  // Other words may settle the year, as in "two weeks after January 4 next year".
+  if not second.is_empty() and not second.starts_with(@steps) and @cross_check.holds(meeting_day) {
+    return self
+  }
+
+  back: List<Step> = [:days(start - meeting_day)]
+  var moved = Deadline { ..self, steps: back + @steps }
+  if first.starts_with(@steps) { moved.cross_check.first = back + first }
+  if second.starts_with(@steps) { moved.cross_check.second = back + second }
+  moved
+}
+
 // Where the day is named in a deadline such as "by Friday".
 spec fn day_place(words: [Word], at: Int) -> Int {
   if key_at(words, at) is "by" | "on" | "before" | "due" { at + 1 } else { at }

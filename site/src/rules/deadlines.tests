@@ -377,6 +377,7 @@ test "a recent date is checked against whatever else is said of the day" {
     ("two weeks after January 4 (Jan 19)", "Which date?"),
     ("two weeks after January 4, 2028", "Tue, Jan 18, 2028"),
     ("two weeks after January 4 next year", "Tue, Jan 18, 2028"),
+    ("two weeks after the 4th (Feb 18)", "Thu, Feb 18"),
     ("by January 4 (this week)", "Which date?"),
   )
   expect rows("Tom will pay {phrase}.") == ["Tom|Pay|{due}"]

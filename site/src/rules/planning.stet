@@ -20,11 +20,17 @@ pub fn plans_for(
 ) -> List<Plan> {
   claim result.size == found.size
   claim every at, action in found { is_plan_for(action.task.deadline, result[at], day) }
+  claim every at, action in found {
+    if action.task.deadline is some(deadline) and deadline.anchor is :meeting | :unclear | :unread {
+      calendar.last_weekday(result[at].steps) == calendar.last_weekday(deadline.steps)
+        and (deadline.anchor is :meeting or result[at].base is :unknown(_))
+    }
+  }
 
   labels = found.map(action => label_of(action, notes, roster))
   all_names = roster.people.flat_map(person => person.keys) + labels.flat_map(label => label.names)
   List.filled_by(found.size, at => {
-    deadline = found[at].task.deadline else return Plan {}
+    deadline = found[at].task.deadline?.as_of(day) else return Plan {}
     base: Base = match deadline.anchor {
       :meeting if deadline.cross_check.holds(day) => :meeting
       :unclear => :unknown(:unclear_date)
@@ -40,7 +46,7 @@ pub fn plans_for(
 
 // A plan takes its deadline's steps, from what the deadline says. One in doubt counts from nothing.
 pub spec fn is_plan_for(written: Deadline?, plan: Plan, meeting_day: Day) -> Bool {
-  deadline = written else return plan.base is :unknown(:no_deadline)
+  deadline = written?.as_of(meeting_day) else return plan.base is :unknown(:no_deadline)
   plan.steps == deadline.steps and match deadline.anchor {
     :meeting if deadline.cross_check.holds(meeting_day) => plan.base is :meeting
     :meeting | :unclear | :unread => plan.base is :unknown(_)
