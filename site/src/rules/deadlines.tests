@@ -392,3 +392,33 @@ test "of two dates that are as near, the next is used" {
   due = minutes.read(held).actions[0].due else panic("it has a date")
   expect calendar.date_of(due).year == if held.date.day == 1 { 2029 } else { 2030 }
 }
+
+test "early next week isn't its Friday" {
+  phrase = each(
+    "early next week",
+    "early this week",
+    "early next month",
+    "before next week",
+    "before next month",
+  )
+  notes = "Dana will send the budget {phrase}."
+  expect rows(notes) == ["Dana|Send the budget|Which date?"]
+  expect picked(notes, 12) == "Dana will send the budget by January 12."
+}
+
+test "early or before still has a date if a day is named" {
+  (notes, due) = each(
+    ("Early next week, Dana will pay on Tuesday.", "Tue, Jan 12"),
+    ("Early next month, Dana will pay on the 2nd.", "Tue, Feb 2"),
+    ("Dana will pay early next week on Tuesday.", "Tue, Jan 12"),
+    ("Dana will pay before the end of next week.", "Fri, Jan 15"),
+    ("Dana will pay before this month's end.", "Sun, Jan 31"),
+    ("Dana will pay on or before next week.", "Fri, Jan 15"),
+    ("Dana will pay late next week.", "Fri, Jan 15"),
+    ("Dana will pay before Friday.", "Fri, Jan 8"),
+    ("Dana will pay before next Friday.", "Fri, Jan 15"),
+    ("Dana will pay before March 3.", "Wed, Mar 3"),
+    ("Dana will pay early tomorrow.", "Thu, Jan 7"),
+  )
+  expect rows(notes) == ["Dana|Pay|{due}"]
+}
