@@ -422,3 +422,34 @@ test "early or before still has a date if a day is named" {
   )
   expect rows(notes) == ["Dana|Pay|{due}"]
 }
+
+test "early or before with any whole period asks for a day, and is replaced whole" {
+  sentence = each(
+    "Dana will send it to Tom #.",
+    "Dana will send it # to Tom.",
+    "Dana will send it to Tom (# at the latest).",
+    "Budget: #, Dana will send it to Tom.",
+  )
+  var periods: List<Text> = [
+    "the week after next",
+    "the following month",
+    "March",
+    "May 2028",
+    "Q2",
+  ]
+  for unit in ["week", "month", "quarter", "year"] { periods += ["this {unit}", "next {unit}"] }
+  opener = each("early", "early in", "by early", "before")
+  for period in periods {
+    notes = "I'll call today.\n{sentence.replace("#", "{opener} {period}")}"
+    expect (notes, rows(notes)[1]) == (notes, "Dana|Send it to Tom|Which date?")
+    expect picked(notes, 12, at: 1)
+      == "I'll call today.\n{sentence.replace("#", "by January 12").replace(" at the latest", "")}"
+  }
+}
+
+test "an early month that only describes something stays in the task" {
+  task =
+    each("Check the early March figures", "Move it to early March", "File what came before March")
+  expect rows("Dana will {task} by Friday.") == ["Dana|{task}|Fri, Jan 8"]
+  expect rows("Dana will move it to early March.") == ["Dana|Move it to early March|No deadline"]
+}
