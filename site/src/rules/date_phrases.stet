@@ -238,7 +238,7 @@ pub fn whole_month(words: [Word], at: Int, month: time.Month) -> DayPhrase {
   DayPhrase { steps: [:exactly(year, month, 1), :end_of_period(1)], end: at + 2 }
 }
 
-table last_month_of(quarter: Str) -> time.Month? {
+pub table last_month_of(quarter: Str) -> time.Month? {
   "q1" => 3
   "q2" => 6
   "q3" => 9

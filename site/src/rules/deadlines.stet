@@ -10,12 +10,14 @@ import ./words { Word, after, after_any, key_at, past }
 pub type Anchor = meeting | previous_action | named_action(List<Word>) | unclear | unread
 
 // The deadline's words run from `start` up to `end`. One that `is_bare_length`, as "within a week"
-// is, doesn't say what it counts from.
+// is, doesn't say what it counts from. One that `is_vague`, as "early next week" is, gets no date.
+// Its steps only say which period it speaks of.
 pub data Deadline {
   anchor: Anchor,
   steps: List<Step>,
   cross_check: CrossCheck = CrossCheck {},
   is_bare_length: Bool = false,
+  is_vague: Bool = false,
   start: Int = 0,
   end: Int,
 }
@@ -81,8 +83,8 @@ pub spec fn Deadline.ends_on_its_weekday(self, words: [Word]) -> Bool {
 fn Deadline.firmness(self, words: [Word]) -> Int {
   if @anchor is :named_action(_) and @steps.is_empty() { return 0 }
 
-  // "The sales in the first week of March" may be what the task is about.
-  if @anchor is :unread and words[@start].key is "in" | "during" { return 0 }
+  // "The sales in the first week of March" or "before March" may be what the task is about.
+  if @anchor is :unread and (@is_vague or words[@start].key is "in" | "during") { return 0 }
   if after_any(words, @start, firm_openers) is none { 1 } else { 2 }
 }
 
@@ -203,7 +205,7 @@ fn whole_date_at(words: [Word], at: Int) -> Deadline? {
     deadline.keeps_weekday(words, day_place(words, at))
   }
 
-  first = Deadline { ..try first_part_at(words, at), start: at }
+  first = Deadline { ..try (vague_part_at(words, at) else first_part_at(words, at)), start: at }
 
   // "At 3pm in a week" doesn't name two days.
   if first.is_time_alone(words) and when_at(words, first.end) is not none { return first }
@@ -293,6 +295,32 @@ fn Deadline.step_to_period_end(self, words: [Word]) -> Step? {
       :on_or_after(calendar.sunday)
     else => none
   }
+}
+
+// The last day of next week is neither early in it nor before it.
+fn vague_part_at(words: [Word], at: Int) -> Deadline? {
+  claim if result is some(deadline) and opens_with_weekday(words, day_place(words, at)) {
+    deadline.keeps_weekday(words, day_place(words, at))
+  }
+
+  end = try long_dates.after_vague_period(words, at)
+  named = if key_at(words, at + 1) == "in" {
+    when_at(words, at + 2) else month_alone_at(words, at + 1)
+  } else {
+    none
+  }
+
+  if (named else first_part_at(words, at)) is some(period) {
+    return Deadline { ..period, is_vague: period.anchor is not :unread }
+  }
+
+  // "Move it to early March" has no deadline, and "before May is done" is about a person.
+  before = key_at(words, at - 1)
+  stands_alone = not (prepositions.has(before) or determiners.has(before))
+    and date_phrases.may_end_date(words, end)
+    and not (words.get(end) is some(next) and vocabulary.is_helper(next))
+    and after(words, at, "before jan") is none
+  if stands_alone { Deadline { anchor: :unread, steps: [], is_vague: true, end } } else { none }
 }
 
 fn first_part_at(words: [Word], at: Int) -> Deadline? {
@@ -421,7 +449,11 @@ pub fn offset_at(words: [Word], at: Int) -> Deadline? {
           end: day.end,
         }
     "after" | "from" => anchor_at(words, next).moved_by(length.forward)
-    "before" => anchor_at(words, next).moved_by(length.backward)
+    "before" => Deadline {
+      ..anchor_at(words, next).moved_by(length.backward),
+      is_vague: day_at(words, next) is not none
+        and long_dates.after_vague_period(words, length.end) is not none,
+    }
     "ahead" | "prior" => anchor_at(words, past(words, next, ["of", "to"])).moved_by(length.backward)
     else => none
   }

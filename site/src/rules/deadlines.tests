@@ -400,6 +400,9 @@ test "early next week isn't its Friday" {
     "early next month",
     "before next week",
     "before next month",
+    "before next week's meeting",
+    "two days before next month",
+    "early in the week",
   )
   notes = "Dana will send the budget {phrase}."
   expect rows(notes) == ["Dana|Send the budget|Which date?"]
@@ -421,6 +424,7 @@ test "early or before still has a date if a day is named" {
     ("Dana will pay early tomorrow.", "Thu, Jan 7"),
   )
   expect rows(notes) == ["Dana|Pay|{due}"]
+  expect rows("Dana will pay by or before next week.")[0].ends_with("|Fri, Jan 15")
 }
 
 test "early or before with any whole period asks for a day, and is replaced whole" {

@@ -83,11 +83,30 @@ fn after_stretch(words: [Word], at: Int) -> Int? {
     "start" | "beginning" | "middle" => after_period(words, at + 1)
     "week" =>
       after_day(words, try after_any(words, at + 1, ["of", "commencing", "beginning", "starting"]))
-    "early" | "late" => after_period(words, at + 1) else after_month(words, at + 1)
+    "early" | "late" =>
+      after_period(words, at + 1) else after_month(words, at + 1) else after_vague_period(words, at)
     key if key.strip_prefix("mid-") is some(rest) and date_phrases.month_named(rest) is not none =>
       at + 1
     else => after_mid(words, at)
   }
+}
+
+// As in "early next week", "before March" or "before next week's meeting", but not "before March 3"
+// or "before this month's end".
+pub fn after_vague_period(words: [Word], at: Int) -> Int? {
+  if key_at(words, at) is not "early" | "before" or after(words, at - 2, "by or") is not none {
+    return none
+  }
+
+  name = past(words, at + 1, ["in"])
+  month = month_at(words, name) else date_phrases.last_month_of(key_at(words, name))
+  end = try (month.map(it => date_phrases.whole_month(words, name, it).end) else after_period(
+    if key_at(words, name + 2) == "'s" { words[..name + 2] } else { words },
+    at + 1,
+  ))
+  names_day = (date_phrases.day_at(words, name) is some(day) and day.end > past_time(words, end))
+    or after_any(words, end, ["end", "'s end"]) is not none
+  if names_day { none } else { end }
 }
 
 fn after_mid(words: [Word], at: Int) -> Int? {

@@ -32,6 +32,7 @@ pub fn plans_for(
   List.filled_by(found.size, at => {
     deadline = found[at].task.deadline?.as_of(day) else return Plan {}
     base: Base = match deadline.anchor {
+      _ if deadline.is_vague => :unknown(:unread_date)
       :meeting if deadline.cross_check.holds(day) => :meeting
       :unclear => :unknown(:unclear_date)
       :meeting | :unread => :unknown(:unread_date)
@@ -48,6 +49,7 @@ pub fn plans_for(
 pub spec fn is_plan_for(written: Deadline?, plan: Plan, meeting_day: Day) -> Bool {
   deadline = written?.as_of(meeting_day) else return plan.base is :unknown(:no_deadline)
   plan.steps == deadline.steps and match deadline.anchor {
+    _ if deadline.is_vague => plan.base is :unknown(_)
     :meeting if deadline.cross_check.holds(meeting_day) => plan.base is :meeting
     :meeting | :unclear | :unread => plan.base is :unknown(_)
     :named_action(_) | :previous_action => plan.base is not :meeting
