@@ -71,3 +71,29 @@ test "a wording that can't be read is underlined whole, and replaced whole" {
   pick(tab, 2, "Friday, January 22, 2027")
   expect tab.value("Notes") == "Dana will pay by January 27. I'll call by January 22."
 }
+
+const party = "Dana will book the hall for the party on March 3."
+
+test "the picker and its message quote the words that are overwritten" {
+  tab = open_with(party)
+  expect tab.texts(css(".due")) == ["Wed, Mar 3"]
+  tab.click("Due date of action 1")
+  expect tab.texts(css(".replaces")) == ["Picking a day will replace “on March 3”."]
+  for choice in ["Previous month", "Previous month", "Wednesday, January 20, 2027"] {
+    tab.click(choice)
+  }
+
+  expect tab.is_visible(
+    "Replaced “on March 3”. Now reads “Dana will book the hall for the party on January 20”"
+  )
+  tab.click("Change back")
+  expect tab.value("Notes") == party
+}
+
+test "nothing is quoted if there's no deadline" {
+  tab = open_with("Dana will book the hall.")
+  tab.click("Due date of action 1")
+  expect not tab.has_text(css(".extras"), "“")
+  tab.click("Wednesday, January 20, 2027")
+  expect tab.is_visible("Now reads “Dana will book the hall by January 20”")
+}

@@ -54,3 +54,20 @@ test "an arrow key moves a deadline by a day" {
   tab.press_in(first_slider, "left")
   expect tab.texts(css(".due")) == ["Thu, Jan 14", "Sun, Jan 17"]
 }
+
+test "after a drag, the message has the words from before it began" {
+  party = "Dana will book the hall for the party on March 3."
+  tab = open_with(party)
+  bar = tab.bounding_box(css(".bar"))
+  tab.point_at(css(".track"), bar.width, 15.0)
+  tab.pointer_down()
+
+  // January 20 is a quarter of the way from the meeting to March 3.
+  for share in [0.5, 0.25] { tab.point_at(css(".track"), bar.width * share, 15.0) }
+  tab.pointer_up()
+  expect tab.is_visible(
+    "Replaced “on March 3”. Now reads “Dana will book the hall for the party on January 20”"
+  )
+  tab.click("Change back")
+  expect tab.value("Notes") == party
+}
