@@ -1,4 +1,4 @@
-import test_tabs { BrowserTab, css }
+import test_tabs { BrowserTab, css, wait }
 import ../helpers { brief, open_with }
 
 with test_tabs
@@ -96,4 +96,58 @@ test "nothing is quoted if there's no deadline" {
   expect not tab.has_text(css(".extras"), "“")
   tab.click("Wednesday, January 20, 2027")
   expect tab.is_visible("Now reads “Dana will book the hall by January 20”")
+}
+
+test "what's quoted is, letter for letter, all that a pick or a removal takes away" {
+  (front, old_words, back, new_words) = each(
+    ("Priya will pay ", "a day after the budget to the board", ".", "by January 20"),
+    ("Priya will pay Zoë ", "BY  Friday (Jan 22)", " in cash.", "by January 20"),
+    ("", "Before Friday’s standup", ", Priya will pay.", "By January 20"),
+    ("Priya will pay ", "two days later", " (done).", "12 days later"),
+    ("Priya will pay (", "early next week", ").", "by January 20"),
+  )
+  first = "Dana will send the budget by Friday. "
+  tab = open_with(first + front + old_words + back)
+  tab.click("Due date of action 2")
+  expect tab.texts(css(".replaces")) == ["Picking a day will replace “{old_words}”."]
+  tab.click("Wednesday, January 20, 2027")
+  expect tab.value("Notes") == first + front + new_words + back
+  expect tab.has_text(css(".toast"), "Replaced “{old_words}”. Now reads “")
+  expect tab.has_text(css(".toast"), new_words)
+  tab.click("Change back")
+  pick(tab, 2, "Remove deadline")
+  expect not tab.value("Notes").contains(old_words)
+  expect tab.has_text(css(".toast"), "Removed “{old_words}”. Now reads “Priya will pay")
+}
+
+test "untying a deadline quotes it, and a tick doesn't" {
+  tab = open_with(brief)
+  pick(tab, 2, "Untie from #1")
+  expect tab.is_visible("Replaced “two days later”. Now reads “I'll review it by January 17”")
+  tab.click("Action 2 is done")
+  expect tab.is_visible("Now reads “I'll review it by January 17 (done)”")
+}
+
+fn fits_phone(tab: BrowserTab, selector: Str) -> Bool {
+  box = tab.bounding_box(css(selector))
+  box.x >= 0.0
+    and box.y >= 0.0
+    and box.x + box.width <= 360.0
+    and box.y + box.height <= 640.0
+    and not tab.overflows_horizontally(css(selector))
+}
+
+test "a long wording fits on a phone, in the picker and in the message" {
+  rest = each("and_its_appendix".repeat(8), "to the members of the board ".repeat(30))
+  tab = open_with("Dana will pay a day after the budget {rest}")
+  tab.resize(360, 640)
+  tab.click("Due date of action 1")
+  expect tab.has_text(css(".replaces"), rest.trim())
+  expect fits_phone(tab, `[aria-label="Choose a due date"]`)
+  expect not tab.overflows_horizontally(css(".replaces"))
+  tab.click("Wednesday, January 20, 2027")
+  wait(1s)
+  expect tab.has_text(css(".toast"), rest.trim()) and fits_phone(tab, ".toast")
+  tab.click("Change back")
+  expect tab.value("Notes").ends_with(rest)
 }
