@@ -84,6 +84,15 @@ main {
 .pick.in-doubt { background: var(--warning-soft); color: var(--warning); font-weight: 600 }
 
 .toasts { --toasts-inset: auto auto 1rem 1rem; width: min(32rem, 100vw - 2rem) }
+
+/* A long message scrolls, so that "Change back" stays on a phone's screen. */
+.toast > :not(button) {
+  max-height: 40dvh;
+  overflow-y: auto;
+  overflow-wrap: anywhere;
+  white-space: pre-wrap;
+}
+
 .listing { display: grid; padding-block: 0.25rem; text-align: start }
 .done { color: var(--muted-foreground); text-decoration: line-through }
 

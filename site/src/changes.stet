@@ -14,18 +14,29 @@ pub fn make(at: Size, change: Change) {
   }
 
   if notes == notebook.current.notes { return }
+  loss = what_is_lost(at, change)
   notebook.change(Meeting { ..notebook.current, notes })
-  announce(notebook.read.actions[at].task.span.text_in(notebook.read.notes))
+  announce("{loss}Now reads “{notebook.read.actions[at].task.span.text_in(notebook.read.notes)}”")
+}
+
+// The page may have taken more words for the deadline than were meant as one.
+fn what_is_lost(at: Size, change: Change) -> Text {
+  words = notebook.read.deadline_words(at) else return ""
+  match change {
+    :due(_) | :fixed_due(_) => "Replaced “{words}”. "
+    :no_due => "Removed “{words}”. "
+    :owner(_, _) | :done(_) => ""
+  }
 }
 
 // The meeting as it was when the toast appeared.
 var announced: Meeting? = none
 
-action announce(words: Text) {
+action announce(message: Text) {
   restart if running
 
   @announced = notebook.current
-  if await toasts.show_with_button("Now reads “{words}”", "Change back", duration: 6s) {
+  if await toasts.show_with_button(message, "Change back", duration: 6s) {
     notebook.step_back()
   }
 }

@@ -216,6 +216,11 @@ pub fn Minutes.base_day(self, action: Action) -> Day? {
   (try @actions.get(try action.follows())).due
 }
 
+// The deadline of the action at this position, just as it's written.
+pub fn Minutes.deadline_words(self, at: Size) -> Text? {
+  (try (try @actions.get(at)).task.deadline_span).text_in(@notes)
+}
+
 // The due date of the action at this position, or else why it has none.
 pub fn Minutes.due_text(self, at: Size) -> Text {
   if @actions[at].due is some(due) { day_names.short(due, @day) } else { @why_undated(at) }

@@ -193,3 +193,8 @@ test "a but or an or that's about no owner leaves the owners alone" {
   expect listed("Agreed but Dana will check.") == ["Dana|Check|No deadline"]
   expect listed("The plan or the budget will do.") == []
 }
+
+test "a deadline's words keep their capitals and their spaces" {
+  found = read(meeting_with("Zoë will pay BY  Friday. Dana will call."))
+  expect found.deadline_words(0) == "BY  Friday" and found.deadline_words(1) is none
+}

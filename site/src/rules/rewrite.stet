@@ -79,6 +79,19 @@ pub proof fn no_remark_is_lost(held: Meeting, at: Size, change: Change, remark: 
   }
 }
 
+// Picking a day rewrites nothing but the words that the picker quotes.
+pub proof fn only_the_quoted_words_are_replaced(held: Meeting, at: Size, day: Day, span: Span) {
+  spec read = minutes.read(held)
+
+  require at < read.actions.size and read.actions[at].task.deadline_span == span
+  claim read.deadline_words(at) is some(quoted)
+    and quoted.bytes == held.notes.bytes[span.start..span.end]
+  claim if rewrite(held, at, :due(day)) is some(notes) {
+    notes.bytes.starts_with(held.notes.bytes[..span.start])
+      and notes.bytes[span.start..].ends_with(held.notes.bytes[span.end..])
+  }
+}
+
 fn reread(held: Meeting, notes: Str) -> Minutes { minutes.read(Meeting { ..held, notes }) }
 
 fn is_just_that_change(before: [Action], after: [Action], at: Size, change: Change) -> Bool {

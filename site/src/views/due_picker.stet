@@ -40,6 +40,9 @@ view Choices(at: Size, item: Action) {
     changes.make(at, change)
   }
 
+  if notebook.read.deadline_words(at) is some(words) {
+    <p class="replaces">"Picking a day will replace “{words}”, or you can remove it."</p>
+  }
   <MonthGrid chosen={item.due} origin={@base else notebook.read.day} on.pick={choose(:due(value))}/>
   <div class="extras">
     if item.follows() is some(other) and @base is not none {

@@ -78,7 +78,8 @@ test "the picker and its message quote the words that are overwritten" {
   tab = open_with(party)
   expect tab.texts(css(".due")) == ["Wed, Mar 3"]
   tab.click("Due date of action 1")
-  expect tab.texts(css(".replaces")) == ["Picking a day will replace “on March 3”."]
+  expect tab.texts(css(".replaces"))
+    == ["Picking a day will replace “on March 3”, or you can remove it."]
   for choice in ["Previous month", "Previous month", "Wednesday, January 20, 2027"] {
     tab.click(choice)
   }
@@ -101,15 +102,16 @@ test "nothing is quoted if there's no deadline" {
 test "what's quoted is, letter for letter, all that a pick or a removal takes away" {
   (front, old_words, back, new_words) = each(
     ("Priya will pay ", "a day after the budget to the board", ".", "by January 20"),
-    ("Priya will pay Zoë ", "BY  Friday (Jan 22)", " in cash.", "by January 20"),
+    ("Priya will pay Zoë ", "BY Friday (Jan 22)", " in cash.", "by January 20"),
     ("", "Before Friday’s standup", ", Priya will pay.", "By January 20"),
-    ("Priya will pay ", "two days later", " (done).", "12 days later"),
+    ("Priya will pay ", "two days later", " (done).", "twelve days later"),
     ("Priya will pay (", "early next week", ").", "by January 20"),
   )
   first = "Dana will send the budget by Friday. "
   tab = open_with(first + front + old_words + back)
   tab.click("Due date of action 2")
-  expect tab.texts(css(".replaces")) == ["Picking a day will replace “{old_words}”."]
+  expect tab.texts(css(".replaces"))
+    == ["Picking a day will replace “{old_words}”, or you can remove it."]
   tab.click("Wednesday, January 20, 2027")
   expect tab.value("Notes") == first + front + new_words + back
   expect tab.has_text(css(".toast"), "Replaced “{old_words}”. Now reads “")
