@@ -84,6 +84,7 @@ pub proof fn only_the_quoted_words_are_replaced(held: Meeting, at: Size, day: Da
   spec read = minutes.read(held)
 
   require at < read.actions.size and read.actions[at].task.deadline_span == span
+
   claim read.deadline_words(at) is some(quoted)
     and quoted.bytes == held.notes.bytes[span.start..span.end]
   claim if rewrite(held, at, :due(day)) is some(notes) {

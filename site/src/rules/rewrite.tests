@@ -1,5 +1,6 @@
 import time
 import ./helpers { Line, meeting_with, notes_from }
+import ./summaries
 
 const brief = "Dana will send the budget by next Friday, and I'll review it two days later."
 
@@ -199,4 +200,11 @@ test "any lone promise can lose its deadline, and be ticked and unticked" (line:
   if found.size == 1 and not plain.contains("Friday") {
     expect changed(notes, 0, :no_due).replace(" with the board", "") == plain
   }
+}
+
+test "a deadline can be removed from before its condition" {
+  notes = changed("Dana will send the budget by Friday, if Tom agrees.", 0, :no_due)
+  expect notes == "Dana will send the budget, if Tom agrees."
+  held = meeting_with(notes)
+  expect summaries.text_for(1, held, minutes.read(held)).contains("if Tom agrees")
 }
