@@ -36,9 +36,7 @@ action announce(message: Text) {
   restart if running
 
   @announced = notebook.current
-  if await toasts.show_with_button(message, "Change back", duration: 6s) {
-    notebook.step_back()
-  }
+  if await toasts.show_with_button(message, "Change back", duration: 6s) { notebook.step_back() }
 }
 
 // After any other change, the toast's button would undo the wrong thing.

@@ -208,3 +208,27 @@ test "a deadline can be removed from before its condition" {
   held = meeting_with(notes)
   expect summaries.text_for(1, held, minutes.read(held)).contains("if Tom agrees")
 }
+
+test "any deadline can be removed from before any condition, which the summary keeps" {
+  deadline = each(" by Friday", " (due March 3)", ", by 3/4", " two days later", " early next week")
+  aside = each(", #", " (#)", " - #", ", # (done)", ", #, and Priya will sign today")
+  for condition in [
+    "if Legal agrees", "only if it's ready", "unless Priya objects", "provided that we can",
+    "assuming all is well", "subject to approval", "pending review", "as long as Legal agrees",
+    "depending on the price", "on condition that Legal agrees", "time permitting",
+  ] {
+    rest = aside.replace("#", condition)
+    held = meeting_with(changed("I'll call today. Dana will pay{deadline}{rest}.", 1, :no_due))
+    expect held.notes == "I'll call today. Dana will pay{rest}."
+    expect summaries.text_for(1, held, minutes.read(held)).contains(condition)
+  }
+}
+
+test "a removal is still refused if more than a condition would change" {
+  notes = each(
+    "Dana will send the budget by Friday, and the slides.",
+    "Dana will pay by Friday, if Legal agrees on Monday.",
+    "Dana will pay by Friday, if the plan is fine. I'll draft the plan. Priya will call after the plan.",
+  )
+  expect changed(notes, 0, :no_due) == "refused"
+}
