@@ -9,6 +9,7 @@ import ./reach
 import ./sentences { Sentence }
 import ./spans { Edit, Span, apply }
 import ./subjects
+import ./vocabulary { sets_condition }
 import ./wording
 import ./words { span_of }
 
@@ -97,10 +98,12 @@ fn reread(held: Meeting, notes: Str) -> Minutes { minutes.read(Meeting { ..held,
 
 fn is_just_that_change(before: [Action], after: [Action], at: Size, change: Change) -> Bool {
   // No action is gained, lost or renamed, and no other gets a new owner or a new deadline.
-  // But a new owner may settle which task "after Dana sends it" means.
+  // But a new owner may settle which task "after Dana sends it" means, and a condition may join
+  // the title that loses its deadline.
   claim if result {
     after.size == before.size and every other, was in before {
-      after[other].title == was.title
+      (after[other].title == was.title
+          or (other == at and change is :no_due and adds_condition(was.title, after[other].title)))
         and (other == at
           or ((after[other].plan == was.plan or was.has_broken_link())
             and after[other].assignees() == was.assignees()))
@@ -157,10 +160,24 @@ fn Change.is_made(self, was: Action, now: Action) -> Bool {
   }
 
   is_as_asked
-    and now.title == was.title
+    and (now.title == was.title or (self is :no_due and adds_condition(was.title, now.title)))
     and (self is :owner(_, _) or now.assignees() == was.assignees())
     and (self is :due(_) | :fixed_due(_) | :no_due or now.plan == was.plan or was.has_broken_link())
     and (self is :done(_) or now.is_done() == was.is_done())
+}
+
+// Without its "by Friday", "pay by Friday, if Tom agrees" is all one task.
+fn adds_condition(title: Str, longer: Str) -> Bool {
+  claim if result { longer.starts_with(title) }
+
+  added = words.split(longer.strip_prefix(title) else return false)
+  for at, word in added {
+    phrase =
+      words.after_any(added, at, ["as long as", "depending on", "on condition", "permitting"])
+    if sets_condition(word) or phrase is not none { return true }
+  }
+
+  false
 }
 
 // The notes as they might be reworded, with the smallest change first.

@@ -7,6 +7,7 @@ import ./people { Roster, Seat }
 import ./spans { Span }
 import ./subjects
 import ./tasks { Task }
+import ./vocabulary { sets_condition }
 import ./wording
 import ./words { Word, key_at, span_of }
 
@@ -174,11 +175,6 @@ fn has_condition(action: Action, read: Minutes) -> Bool {
   sentence = action.promise.sentence
   sentence[..action.promise.clause.head()].any(sets_condition)
     or sentence.any(word => sets_condition(word) and not is_listed(word, read))
-}
-
-fn sets_condition(word: Word) -> Bool {
-  word.key is "if" | "unless" | "when" | "provided" | "providing" | "assuming" | "pending"
-    | "subject"
 }
 
 // As in "Dana will, by Friday, pay", or "Dana will send it by Friday, and the slides".
