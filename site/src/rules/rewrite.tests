@@ -232,3 +232,15 @@ test "a removal is still refused if more than a condition would change" {
   )
   expect changed(notes, 0, :no_due) == "refused"
 }
+
+fn with_two_called(surname: Str, notes: Str) -> Meeting {
+  var held = meeting_with(notes)
+  held.attendees += ["Li {surname}", "Wen {surname}"]
+  held
+}
+
+test "a He who could be Li or Wen isn't Dana" {
+  held = with_two_called("He", "Dana agreed, and He will send the budget.")
+  expect minutes.read(held).actions[0].owners[0].who == :ambiguous([6, 7])
+  expect rewrite(held, 0, :owner(0, :attendee(6))) == "Dana agreed, and Li will send the budget."
+}
