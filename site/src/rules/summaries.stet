@@ -62,8 +62,8 @@ pub proof fn a_shared_name_is_in_no_summary(
 spec fn is_shared_name(mentioned: [Word], roster: Roster) -> Bool {
   written = subjects.without_at_sign(mentioned)
   name = subjects.name_of(written)
-  key_at(written, 0) is not "i" | "he" | "she" | "everyone" | "everybody" | "all" | "each" | "we"
-      | "the" | "["
+  key_at(written, 0) is not "i" | "everyone" | "everybody" | "all" | "each" | "we" | "the" | "["
+    and (key_at(written, 0) is not "he" | "she" or written[0].is_capitalized)
     and any second, person in roster.people {
       name.fits(person) and any first in 0..second { name.fits(roster.people[first]) }
     }
