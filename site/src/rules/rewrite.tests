@@ -244,3 +244,17 @@ test "a He who could be Li or Wen isn't Dana" {
   expect minutes.read(held).actions[0].owners[0].who == :ambiguous([6, 7])
   expect rewrite(held, 0, :owner(0, :attendee(6))) == "Dana agreed, and Li will send the budget."
 }
+
+test "He or She is only a name with its capital, which a rewrite keeps" {
+  name = each("He", "She")
+  (notes, who) = each(
+    ("Dana agreed. #'ll pay.", Who.ambiguous([6, 7])),
+    ("#: I'll pay.", Who.ambiguous([6, 7])),
+    ("Dana agreed. # Wen will pay.", Who.attendee(7)),
+    ("Dana agreed, and @ will pay.", Who.attendee(1)),
+  )
+  held = with_two_called(name, notes.replace("#", name).replace("@", name.lower_ascii()))
+  expect minutes.read(held).actions[0].owners[0].who == who
+  expect rewrite(with_two_called(name, "{name} will pay and will call."), 0, to_priya)
+    == "Priya will pay and {name} will call."
+}

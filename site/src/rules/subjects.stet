@@ -42,6 +42,8 @@ pub spec fn is_no_guess(naming: Naming, mentioned: [Word], roster: Roster) -> Bo
   match naming {
     :i => first == "i"
     :he_or_she => first is "he" | "she"
+      and written.size == 1
+      and not (written[0].is_capitalized and roster.identify(name_of(written)) is :ambiguous(_))
     :outright(:everyone) => first is "everyone" | "everybody" | "all" | "each" | "we"
     :outright(:attendee(seat)) => name_of(written).fits_only(seat, roster)
       or (first == "the" and name_of(written[1..]).fits_only(seat, roster))
@@ -170,7 +172,8 @@ pub fn mention_at(words: [Word], at: Int, roster: Roster) -> Mention? {
   claim if result is some(mention) { is_no_guess(mention.naming, words[at..mention.end], roster) }
 
   start = past(words, at, ["@"])
-  (naming, end) = try (pronoun_at(words, start)
+  (naming, end) = try (shared_he_or_she_at(words, start, roster)
+    else pronoun_at(words, start)
     else exact_name_at(words, start, roster)
     else team_at(words, start, roster)
     else name_at(words, start, roster))
@@ -186,6 +189,14 @@ pub fn mentions_in(words: [Word], roster: Roster) -> List<Mention> {
   }
 
   found
+}
+
+// With Li He and Wen He attending, "He" is a name.
+fn shared_he_or_she_at(words: [Word], at: Int, roster: Roster) -> (Naming, Int)? {
+  if key_at(words, at) is not "he" | "she" or not words[at].is_capitalized { return none }
+  who = roster.identify(name_of(words[at..at + 1]))
+  if who is not :ambiguous(_) { return none }
+  name_at(words, at, roster) else (Naming.outright(who), at + 1)
 }
 
 fn pronoun_at(words: [Word], at: Int) -> (Naming, Int)? {

@@ -16,7 +16,8 @@ pub fn spell_out_owner(action: Action, notes: Str) -> Edit {
   if not action.task.span.covers(action.promise.sentence[clause.cue.start].span) { text += "will " }
   if action.task.borrowed_verb is some(verb) { text += "{verb.text_in(notes)} " }
   first = action.promise.sentence[clause.subject.start].key
-  if first is "he" | "she" | "we" | "you" | "they" | "the" | "everyone" | "someone" {
+  if clause.subject.mentions[0].naming is :he_or_she
+      or first is "we" | "you" | "they" | "the" | "everyone" | "someone" {
     text = first + text[text.find(' ') else 0..]
   }
 
