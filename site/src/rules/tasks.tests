@@ -258,3 +258,9 @@ test "a but that only follows everyone still ends the task" {
   expect read("Dana will thank everyone but {each("won't name names", "not today")}")
     == ["thank everyone"]
 }
+
+test "the so that leads to Tom's promise isn't in Dana's title" {
+  expect rows("Dana will see what she can do so Tom will call the bank.")
+    == ["Dana|See what she can do|No deadline", "Tom|Call the bank|No deadline"]
+  expect rows("Dana will do so by Friday.") == ["Dana|Do so|Fri, Jan 8"]
+}
