@@ -264,3 +264,27 @@ test "the so that leads to Tom's promise isn't in Dana's title" {
     == ["Dana|See what she can do|No deadline", "Tom|Call the bank|No deadline"]
   expect rows("Dana will do so by Friday.") == ["Dana|Do so|Fri, Jan 8"]
 }
+
+test "a task is the same whatever joins it to the next promise" {
+  task = each(
+    "see what she can do",
+    "decide what to do",
+    "ask what Priya is doing",
+    "list the jobs to do",
+    "do so",
+    "ask Priya to do so",
+    "ask what it costs to do so",
+    "print fifty or so",
+  )
+  for joint in [" so", " so that", ", so", " and", ",", ";", " then", " but", " and so"] {
+    notes = "Dana will {task}{joint} Tom will call."
+    expect (notes, read(notes)) == (notes, [Text(task), "call"])
+  }
+}
+
+test "words before the next owner don't decide whose the so is" {
+  lead_up = each("tomorrow", "then", "I think", "by Friday,")
+  expect read("Dana will see what she can do so {lead_up} Tom will call.")[0]
+    == "see what she can do"
+  expect read("Dana will ask Priya to do so if Tom will sign.") == ["ask Priya to do so"]
+}
