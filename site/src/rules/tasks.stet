@@ -88,7 +88,7 @@ pub fn of(promise: Promise) -> List<Task> {
   claim every task in result { task.has_deadline_as_written(promise.sentence) }
 
   clause = promise.clause
-  body = promise.sentence[..body_end(promise.sentence[..clause.end], clause.cue.verb)]
+  body = promise.sentence[..body_end(promise.sentence[..own_end(promise)], clause.cue.verb)]
   front = deadline_in_front(promise)
   has_events = front is some(opening)
     and body[opening.start].key == "by"
@@ -140,6 +140,27 @@ fn deadline_within(all: [Word], start: Int, kept: Kept) -> Deadline? {
   is_event =
     kept.events and all[found.start].key != "by" and has_date_after_on(all[found.start..found.end])
   if is_event or (kept.times and found.is_time_alone(all)) { none } else { found }
+}
+
+// The clause's end, short of a "so" that only looks like the idiom and leads on to the next clause.
+// That's so if the next subject comes straight after it, or if "do" has a "what" for its object.
+fn own_end(promise: Promise) -> Int {
+  claim promise.clause.cue.verb < result <= promise.clause.end
+
+  (sentence, verb, end) = (promise.sentence, promise.clause.cue.verb, promise.clause.end)
+  next = sentence.get(end) else return end
+  task = sentence[verb..end]
+  last = task.find_last_where(word => not is_joint(word)) else return end
+  so_end = after_any(task, last, ["do so", "doing so"]) else return end
+  if last == 0 { return end }
+
+  is_before_subject = so_end == task.size
+    and (next.is_capitalized or pronouns.has(next.key) or next.key is "that" | "everyone")
+  before = task[last - 1]
+  has_object = task.any(word => word.key is "what" | "whatever")
+    and not (is_joint(before) or before.key is "before" | "after")
+    and (before.key != "to" or key_at(task, last - 2) == "what")
+  if is_before_subject or has_object { verb + last + 1 } else { end }
 }
 
 // Where the promise ends, and a reason or another statement begins.
