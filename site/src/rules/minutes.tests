@@ -72,6 +72,7 @@ const scraps = """
   Dana Sam I she Will will 'll to not send review it the budget by on Friday two days later after
   before and or but then once that , . ? ; : ( ) [ ] " @ - done March 3 is of in é 's if ✓
   1/22 3/4 22nd first next week month a noon tomorrow for about asked how which open question
+  cancelled Dropped early Q2 He do so what Noor Action said due > *
   """
 
 test "no jumble of words breaks the reader" (picks: List<u8>) {

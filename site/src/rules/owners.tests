@@ -108,6 +108,9 @@ test "an I that may be someone else's is never settled" {
   lead_up = each(
     "Dana - #",
     "Budget: #",
+    "Dana will pay (vendor: #)",
+    "Dana will pay - vendor: #",
+    "Dana will pay and Noor (vendor): #",
     "Alex: fine, Noor: #",
     "Dana will pay, Noor: #",
     "Noor (she will invoice us): #",
@@ -223,6 +226,8 @@ test "a label reaches neither back nor past its line, and a colon in a statement
     "Dana will send it, due: Friday. I'll call",
     "The plan is simple: I'll call",
     "Dana is away - I'll call",
+    "Tom (Finance) will pay - I'll call",
+    "The budget is late - Action: I'll call",
     "Spoke to Tom - I'll call",
     "Good point - I'll call",
     "OK - I'll call",

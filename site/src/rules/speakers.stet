@@ -64,11 +64,24 @@ fn introduces_actions(label: [Word]) -> Bool {
   label[end..].all(word => word.is_mark or is_figure(word.key))
 }
 
-// The colons of "Dana will buy these:", "the plan is simple:" and "due: Friday" end no label.
+// The colons of "Dana will buy these:", "the plan is simple:" and "due: Friday" end no label. Nor
+// does that of "it is late - Action:" end a speaker's.
 fn is_prose(lead_up: [Word], roster: Roster) -> Bool {
   last = lead_up.size - 1
   if key_at(lead_up, last - 1) == "due" { return true }
-  phrase = lead_up[(lead_up.find_last_where(word => word.key == ",") else 0)..last]
+  joint = lead_up[..last].find_last_where(clauses.is_joint) else 0
+  if introduces_actions(lead_up[joint + 1..]) {
+    return is_statement(lead_up[..joint]) or has_promise(lead_up[..joint], roster)
+  }
+
+  // A label may open a remark, as in "Dana will pay (vendor: I'll…)".
+  start = if lead_up[joint].key is "(" | "-" | "–" | "—" {
+    joint
+  } else {
+    lead_up.find_last_where(word => word.key == ",") else 0
+  }
+
+  phrase = lead_up[start..last]
   names = subjects.mentions_in(phrase, roster)
     .filter(it => it.naming is :outright(:attendee(_) | :ambiguous(_) | :stranger))
   if has_promise(phrase, roster) { return names.last()?.end != phrase.size }
@@ -77,18 +90,28 @@ fn is_prose(lead_up: [Word], roster: Roster) -> Bool {
 
 // "Things to do" only looks like one.
 fn has_promise(phrase: [Word], roster: Roster) -> Bool {
-  clauses.find(before_remark(phrase), roster)
+  clauses.find(without_remarks(phrase), roster)
     .any(clause => clause.cue.tone is not :terse or clauses.is_known(clause.subject))
 }
 
 fn is_statement(phrase: [Word]) -> Bool {
-  before_remark(phrase)
+  without_remarks(phrase)
     .any(word => word.key is "i" | "we" | "is" | "are" | "was" | "were" | "has" | "have")
 }
 
 // A name may be followed by "(she will invoice us)" or "who is our vendor".
-fn before_remark(phrase: [Word]) -> [Word] {
-  phrase[..phrase.find_where(word => word.key is "(" | "who") else phrase.size]
+fn without_remarks(phrase: [Word]) -> List<Word> {
+  var kept = List<Word>(), is_in_brackets = false
+  for word in phrase {
+    if word.key == "who" { break }
+    if word.key is "(" | ")" {
+      is_in_brackets = word.key == "("
+    } else if not is_in_brackets {
+      kept.push(word)
+    }
+  }
+
+  kept
 }
 
 const name_joints = word_set("and or van von der den de da di del la le al el bin")
