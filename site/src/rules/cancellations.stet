@@ -105,7 +105,7 @@ fn cancelled_words(promise: Promise, task: Task) -> Span? {
     if task.span.covers(mark) and ends_task(mark, task, sentence) { return task.span }
     if task.span.end < mark.end
         and ends_clause(own, clause.cue.verb, open, close)
-        and tasks.of(promise).last()?.span == task.span {
+        and task.is_last_of(promise) {
       return task.span.through(mark)
     }
   }

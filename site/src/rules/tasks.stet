@@ -126,6 +126,11 @@ pub fn of(promise: Promise) -> List<Task> {
   tasks
 }
 
+pub fn Task.is_last_of(self, promise: Promise) -> Bool {
+  end = body_end(promise.sentence[..own_end(promise)], promise.clause.cue.verb)
+  @span.end == promise.sentence[end - 1].span.end
+}
+
 fn has_date_after_on(all: [Word]) -> Bool {
   for at, word in all {
     if word.key == "on" and deadlines.deadline_at(all, at) is not none { return true }
