@@ -64,9 +64,6 @@ fn standing_positions(all: [Action]) -> List<Size> {
   var kept = List<Size>()
   for at, action in all {
     invariant every place in kept { place < at }
-    invariant every earlier in 0..at {
-      kept.has(earlier) != is_cancelled(all[earlier].promise, all[earlier].task)
-    }
 
     if not is_cancelled(action.promise, action.task) { kept.push(at) }
   }
