@@ -19,6 +19,11 @@ pub data Action {
 
 pub fn Action.is_done(self) -> Bool { @task.done_mark is not none }
 
+// It goes by the meeting's date, and not by the day when the page is opened.
+pub fn Action.is_overdue(self, meeting_day: Day) -> Bool {
+  not @is_done() and @due is some(day) and day < meeting_day
+}
+
 pub fn Action.is_owned_by(self, seat: Seat) -> Bool {
   // An action whose owners are all in doubt is on nobody's list.
   claim if @owners.all(owner => owner.who is :ambiguous(_) | :stranger | :nobody) { not result }

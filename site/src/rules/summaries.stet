@@ -134,8 +134,15 @@ spec fn is_underlined(span: Span, task: Task) -> Bool {
 }
 
 fn status(action: Action, read: Minutes) -> Text {
+  claim result.starts_with("overdue")
+    == (action.task.done_mark is none and action.due is some(day) and day < read.day)
+
   if action.is_done() { return "done" }
-  if action.due is some(day) { return "due {day_names.short(day, read.day)}" }
+  if action.due is some(day) {
+    date = day_names.short(day, read.day)
+    return if action.is_overdue(read.day) { "overdue, was due {date}" } else { "due {date}" }
+  }
+
   span = action.task.deadline_span else return "no deadline"
   "no date yet: “{span.text_in(read.notes)}”"
 }

@@ -85,3 +85,16 @@ test "a summary has the words that follow a deadline, or that interrupt a promis
   held = meeting_with(notes)
   expect text_for(1, held, minutes.read(held)).contains(said)
 }
+
+test "only an open action that's due before the meeting's day is overdue" {
+  (ending, said) = each(
+    ("by January 5, 2027", "overdue, was due Tue, Jan 5"),
+    ("by December 31, 2026", "overdue, was due Thu, Dec 31, 2026"),
+    ("by January 5, 2027 (done)", "done"),
+    ("today", "due Wed, Jan 6"),
+    ("tomorrow", "due Thu, Jan 7"),
+    ("by Friday 1/5/2027", "no date yet: “by Friday 1/5/2027”"),
+  )
+  held = meeting_with("Dana will pay {ending}.")
+  expect text_for(1, held, minutes.read(held)).ends_with("- Pay ({said})")
+}

@@ -26,6 +26,7 @@ view DueLabel(at: Size, item: Action) {
   <Icon name={if item.follows() is none { icons.calendar } else { icons.link }}/>
   <span class="lines" id="due-{at}">
     <span class="due" class.muted={item.task.deadline is none}>{notebook.read.due_text(at)}</span>
+    if item.is_overdue(notebook.read.day) { <small class="overdue">"Overdue"</small> }
     if item.follows() is some(other) and wording.distance(notebook.read, item) is some(distance) {
       <small class="tie">"{distance} #{other + 1}"</small>
     }

@@ -31,10 +31,21 @@ h2 { margin: 0; font-size: 0.9375rem }
 }
 
 .finished { --ink: var(--input) }
+.late { --ink: var(--danger); --corners: 4px }
 .lit { background: var(--highlight); box-shadow: -0.5rem 0 var(--highlight) }
 
-.name {
+.label {
+  display: grid;
+  grid-template-columns: auto minmax(0, 1fr);
+  align-items: baseline;
+  column-gap: 0.25rem;
   padding-right: 1rem;
+  line-height: 1.2;
+}
+
+.overdue { grid-column: 2; color: var(--danger); font-size: 0.6875rem; font-weight: 600; line-height: 1 }
+
+.name {
   overflow: hidden;
   font-size: 0.8125rem;
   text-overflow: ellipsis;
@@ -81,7 +92,7 @@ input::-webkit-slider-thumb {
   height: 18px;
   margin: 0;
   border: 2px solid var(--background);
-  border-radius: 50%;
+  border-radius: var(--corners, 50%);
   box-shadow: var(--halo, none);
   background: var(--ink);
   appearance: none;
@@ -94,7 +105,7 @@ input::-moz-range-thumb {
   width: 18px;
   height: 18px;
   border: 2px solid var(--background);
-  border-radius: 50%;
+  border-radius: var(--corners, 50%);
   box-shadow: var(--halo, none);
   background: var(--ink);
   cursor: ew-resize;

@@ -39,6 +39,7 @@ pub view Timeline() {
 // The bar runs from what the deadline counts from, and a dashed line leads to that action's dot.
 view Lane(at: Size, item: Action, days: Scale, lanes_to_base: Int) {
   due = item.due else return
+  is_overdue = item.is_overdue(notebook.read.day)
   (from, to) =
     (days.percent(notebook.read.base_day(item) else notebook.read.day), days.percent(due))
 
@@ -46,10 +47,15 @@ view Lane(at: Size, item: Action, days: Scale, lanes_to_base: Int) {
     class="lane"
     class.lit={spotlight.lit == at}
     class.finished={item.is_done()}
+    class.late={is_overdue}
     on.pointerenter={spotlight.point_at(at)}
     on.pointerleave={spotlight.point_at(none)}
   >
-    <span class="name"><small class="muted">"{at + 1} "</small>{item.title}</span>
+    <span class="label">
+      <small class="muted">"{at + 1}"</small>
+      <span class="name">{item.title}</span>
+      if is_overdue { <small class="overdue">"Overdue"</small> }
+    </span>
     <div class="track">
       <span class="bar" style.left="{min(from, to)}%" style.width="{(to - from).abs()}%"></span>
       if lanes_to_base != 0 {
@@ -63,7 +69,7 @@ view Lane(at: Size, item: Action, days: Scale, lanes_to_base: Int) {
       <input
         type="range"
         aria-label="Move the deadline of action {at + 1}"
-        aria-valuetext={day_names.full(due)}
+        aria-valuetext="{day_names.full(due)}{if is_overdue { ", overdue" } else { "" }}"
         min={days.first}
         max={days.last}
         value={Int(due)}

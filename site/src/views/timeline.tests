@@ -71,3 +71,14 @@ test "after a drag, the message has the words from before it began" {
   tab.click("Change back")
   expect tab.value("Notes") == party
 }
+
+test "the list and the timeline say in words that an action is overdue, until it's ticked" {
+  tab = open_with("Dana will pay by January 5, 2027. Priya will call a day later.")
+  expect tab.texts(css("#action-0 .overdue")) == ["Overdue"]
+  expect tab.texts(css(".late .name")) == ["Pay"]
+    and tab.texts(css(".lane .overdue")) == ["Overdue"]
+  expect tab.attribute(first_slider, "aria-valuetext") == "Tuesday, January 5, 2027, overdue"
+  expect tab.count(css(".overdue")) == 2
+  tab.click("Action 1 is done")
+  expect tab.count(css(".overdue")) == 0
+}
