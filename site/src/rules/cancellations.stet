@@ -122,7 +122,7 @@ fn end_with_reason(promise: Promise) -> Int {
 
 // As in "Cancelled:", "Action 3: Dropped:" or an opening "Cancelled -". "Party: cancelled -" and
 // "3 cancelled:" are about something else.
-fn has_label(lead_up: [Word]) -> Bool {
+pub fn has_label(lead_up: [Word]) -> Bool {
   var start = 0
   for at, word in lead_up {
     if word.key is ":" | ";" { start = at + 1 }
@@ -161,7 +161,7 @@ pub fn without_brackets(all: [Word]) -> List<Word> {
   all
 }
 
-fn past_emphasis(all: [Word], from: Int) -> Int {
+pub fn past_emphasis(all: [Word], from: Int) -> Int {
   var at = from
   while key_at(all, at) is "*" | "_" { at += 1 }
   at

@@ -1,10 +1,12 @@
 // Cuts the notes into the pieces that are underlined, and the plain text between them.
+import ./day_names
 import ./minutes { Minutes }
+import ./next_meeting { Announcement }
 import ./owners { Owner }
 import ./people { Roster }
 import ./spans { Span }
 
-pub type Role = plain | owner | task | deadline | done | left_out
+pub type Role = plain | owner | task | deadline | done | left_out | next_meeting
 
 // `action` is a position in the list, and `note` is written in small letters above the words.
 pub data Mark {
@@ -63,7 +65,22 @@ fn underlines(read: Minutes) -> List<Mark> {
     }
   }
 
+  // In "Dana will say that the next meeting is on Friday", the date is already underlined.
   found
+    + read.announcements
+      .filter(it => found.all(mark => mark.span.is_apart_from(it.span)))
+      .map(it => Mark {
+        span: it.span,
+        role: :next_meeting,
+        note: note_on_date(it, read),
+        is_in_doubt: read.next_meeting is none,
+      })
+}
+
+fn note_on_date(announcement: Announcement, read: Minutes) -> Text {
+  if read.next_meeting is some(day) { return day_names.short(day, read.day) }
+  is_early = announcement.day is some(day) and day <= read.day
+  if is_early { "Not after this meeting" } else { "Which date?" }
 }
 
 fn note_on(owner: Owner, roster: Roster) -> Text {

@@ -6,6 +6,7 @@ import ./cancellations { is_cancelled }
 import ./clauses
 import ./day_names
 import ./meeting { Meeting }
+import ./next_meeting { Announcement }
 import ./owners { Context }
 import ./people { Roster }
 import ./planning
@@ -25,11 +26,15 @@ pub data Minutes {
   roster: Roster,
   actions: List<Action>,
   left_out: List<LeftOut>,
+  announcements: List<Announcement>,
+  next_meeting: Day?,
 }
 
 pub fn read(held: Meeting) -> Minutes {
   claim never uses Clock
   claim result.notes == held.notes and result.day == held.date.day_number()
+
+  claim result.next_meeting == next_meeting.day_of(result.announcements, result.day)
 
   // Every action points to its own words, in a sentence of these notes.
   claim point_to_own_words(result.actions, held.notes)
@@ -77,8 +82,9 @@ pub fn read(held: Meeting) -> Minutes {
   }
 
   roster = Roster(held.attendees, held.minute_taker)
-  (found, unpromised) = find_actions(held.notes, roster)
   day = held.date.day_number()
+  (found, unpromised, announcements) = find_actions(held.notes, roster, day)
+  next = next_meeting.day_of(announcements, day)
   plans = planning.plans_for(found, unpromised.map(it => it.span), held.notes, roster, day)
   planned = List.filled_by(found.size, at => Action { ..found[at], plan: plans[at] })
   kept = cancellations.standing(planned)
@@ -86,7 +92,15 @@ pub fn read(held: Meeting) -> Minutes {
     cancellations.spans_in(planned, kept).map(span => LeftOut { span, objection: :cancelled })
   days = schedule.due_days(day, kept.map(action => action.plan))
   dated = List.filled_by(kept.size, at => Action { ..kept[at], due: days[at] })
-  Minutes { notes: held.notes, day, roster, actions: dated, left_out: unpromised + cancelled }
+  Minutes {
+    notes: held.notes,
+    day,
+    roster,
+    actions: dated,
+    left_out: unpromised + cancelled,
+    announcements,
+    next_meeting: next,
+  }
 }
 
 spec fn due_after(base: Day?, plan: Plan) -> Day? { calendar.walk(try base, plan.steps) }
@@ -120,7 +134,11 @@ spec fn has_each_task(all: [Action], promise: Promise) -> Bool {
   }
 }
 
-fn find_actions(notes: Str, roster: Roster) -> (List<Action>, List<LeftOut>) {
+fn find_actions(
+  notes: Str,
+  roster: Roster,
+  day: Day,
+) -> (List<Action>, List<LeftOut>, List<Announcement>) {
   claim point_to_own_words(result.0, notes)
   claim every action in result.0 { is_as_written(action, roster) }
   claim every action in result.0 {
@@ -132,6 +150,7 @@ fn find_actions(notes: Str, roster: Roster) -> (List<Action>, List<LeftOut>) {
   }
 
   var found = List<Action>(), left_out = List<LeftOut>(), context = Context()
+  var announcements = List<Announcement>()
   all = sentences.split(notes)
   for place, sentence in all {
     invariant every action in found {
@@ -147,10 +166,11 @@ fn find_actions(notes: Str, roster: Roster) -> (List<Action>, List<LeftOut>) {
     (promised, unpromised) = read_sentence(sentence.words, context, notes, roster)
     found += promised
     left_out += unpromised
+    announcements += next_meeting.announced_in(sentence.words, day)
     context.leave(sentence, roster)
   }
 
-  (found, left_out)
+  (found, left_out, announcements)
 }
 
 fn read_sentence(

@@ -97,6 +97,15 @@ fn verdict_on(
   :promise(Promise { sentence, clause })
 }
 
+// Whether the statement that opens at `head` is made outright, as far as the words around it show.
+pub fn is_stated(sentence: [Word], head: Int) -> Bool {
+  lead_up = sentence[..head]
+  objection_in_lead_up(lead_up) is none
+    and not (questions.is_left_open(lead_up) or questions.has_label(lead_up))
+    and not (is_inverted(sentence, head) or opens_as_question(sentence, head))
+    and not ends_as_question(sentence)
+}
+
 const asking_verbs = word_set("""
   will won't can can't could would should shall do does did don't doesn't didn't is isn't are aren't
   """)

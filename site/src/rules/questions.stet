@@ -116,6 +116,14 @@ pub fn is_labeled(sentence: [Word], clause: Clause) -> Bool {
   words.after(sentence, last - 1, "open question") is not none and sentence[last - 2].is_mark
 }
 
+pub fn has_label(before: [Word]) -> Bool {
+  for at in 0..before.size {
+    if after_label(before, at) is not none { return true }
+  }
+
+  false
+}
+
 // Whether the sentence leaves its question between the label and this clause.
 fn has_turned(between: [Word], clause: Clause) -> Bool {
   // "Who pays, Dana to check" is a whole question, and then a promise.

@@ -15,9 +15,7 @@ pub fn Span.covers(self, inner: Span) -> Bool { @start <= inner.start < inner.en
 // The same, but an empty span counts.
 pub fn Span.holds(self, inner: Span) -> Bool { @start <= inner.start <= inner.end <= @end }
 
-pub spec fn Span.is_apart_from(self, other: Span) -> Bool {
-  @end <= other.start or other.end <= @start
-}
+pub fn Span.is_apart_from(self, other: Span) -> Bool { @end <= other.start or other.end <= @start }
 
 pub fn Span.text_in(self, notes: Str) -> Text { notes[@start..@end] }
 

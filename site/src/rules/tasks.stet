@@ -4,6 +4,7 @@ import ./cancellations
 import ./clauses { is_joint }
 import ./date_phrases
 import ./deadlines { Deadline }
+import ./next_meeting
 import ./promises { Promise }
 import ./sentences { is_stop }
 import ./spans { Span }
@@ -183,7 +184,9 @@ fn begins_remark(clause: [Word], at: Int) -> Bool {
     "but" if before is not "all" | "everything" | "everyone" | "everybody" => true
     "but" if clause.get(at + 1) is some(word) and (is_helper(word) or is_negation(word)) => true
     else => is_joint(clause[at])
-      and (next is "which" | "since" or is_statement(clause[at + 1..]))
+      and (next is "which" | "since"
+        or is_statement(clause[at + 1..])
+        or next_meeting.date_start(clause, at + 1) is not none)
       and not is_before_deadline(clause, at)
   }
 }

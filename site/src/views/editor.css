@@ -47,13 +47,14 @@ textarea:focus-visible { box-shadow: inset 3px 0 var(--ring) }
 
 .as-owner { --ink: var(--owner) }
 .as-task { --ink: var(--task) }
-.as-deadline { --ink: var(--deadline) }
+.as-deadline, .as-next_meeting { --ink: var(--deadline) }
 .as-left_out { --ink: var(--muted-foreground) }
 .in-doubt { --ink: var(--warning) }
 
 .as-owner,
 .as-task,
-.as-deadline {
+.as-deadline,
+.as-next_meeting {
   text-decoration: underline 2px var(--ink);
   text-decoration-skip-ink: none;
   text-underline-offset: 5px;

@@ -1,0 +1,119 @@
+import ./day_names
+import ./helpers { rows, weekly }
+import ./marks
+import ./minutes
+
+fn announced(notes: Str) -> Text {
+  read = minutes.read(weekly(notes))
+  read.next_meeting.map(day => day_names.short_date(day, read.day)) else "none"
+}
+
+// The words that are marked as the next meeting's date, each with its note.
+fn marked(notes: Str) -> List<Text> {
+  marks.of(minutes.read(weekly(notes)))
+    .filter(mark => mark.role is :next_meeting)
+    .map(mark => "{mark.span.text_in(notes)}|{mark.note}")
+}
+
+test "each way of announcing it takes each wording of the date, and a time or a place" {
+  for opening in ["Next meeting:", "The next meeting is", "The next meeting will be"] {
+    for date in [
+      "January 20",
+      "on January 20",
+      "Wednesday, January 20",
+      "Jan. 20th",
+      "20 January 2027",
+      "1/20",
+      "Wednesday 1/20",
+      "the 20th",
+      "in two weeks",
+      "a week from next Wednesday",
+      "2027-01-20",
+      "at 10am on January 20",
+      "10am, January 20",
+      "Wednesday at 10am, January 20",
+    ] {
+      for rest in [
+        "", ".", " at 10am, room 4.", " - 10:30", ", 2-3pm", " in room 4", " (Zoom)", ", room TBC",
+        ", 2nd floor", " from 10am to 11am", " at 10am or 11am", ", not January 27",
+      ] {
+        notes = "{opening} {date}{rest}"
+        expect (notes, announced(notes)) == (notes, "Jan 20")
+      }
+    }
+  }
+}
+
+test "it may be anywhere in the notes" {
+  notes = each(
+    "Dana will call.\n- **Next meeting:** January 20\nTom will pay.",
+    "We talked. Our next meeting is on January 20. Any questions?",
+    "7. Date of next meeting - January 20",
+    "We agreed that the next meeting is on January 20.",
+    "Dana will call, and the next meeting will be held on January 20.",
+    "Next meeting: January 20\nThe next meeting is in two weeks.\nThe next meeting is at 10am.",
+  )
+  expect announced(notes) == "Jan 20"
+}
+
+test "a question, a negation or a remark about something else gives nothing" {
+  notes = each(
+    "Is the next meeting on January 20?",
+    "Next meeting: January 20?",
+    "Tom asked whether the next meeting is on January 20.",
+    "Open question: the next meeting is on January 20",
+    "The next meeting is on January 20, right",
+    "The next meeting is not on January 20.",
+    "The next meeting won't be on January 20.",
+    "I don't think the next meeting is on January 20.",
+    "No next meeting: January 20 is a holiday.",
+    "Next meeting: January 20 won't work.",
+    "Next meeting: January 20, room 4 (cancelled)",
+    "Cancelled: the next meeting is on January 20.",
+    "If the next meeting is on January 20, we're late.",
+    "The deadline for the next meeting is January 20.",
+    "The board's next meeting is on January 20.",
+    "Next meeting: Friday's figures",
+    "Tom will schedule the next meeting - Friday",
+  )
+  expect announced(notes) == "none" and marked(notes) == []
+  expect announced("{notes}\nNext meeting: January 27") == "Jan 27"
+}
+
+test "a date in doubt settles nothing, even beside a firm one" {
+  date = each(
+    "3/4",
+    "February 30",
+    "Friday 1/21",
+    "January 20 or 27",
+    "January 20 or later",
+    "January 20 (tbc)",
+    "maybe January 20",
+    "early next week",
+    "before January 20",
+    "a week after the launch",
+  )
+  expect announced("Next meeting: {date}") == "none"
+  expect announced("Next meeting: {date}\nNext meeting: January 20") == "none"
+}
+
+test "its date is marked, with the day or with what's wrong" {
+  expect marked("Next meeting: next Friday at 10am, room 4.") == ["next Friday|Fri, Jan 15"]
+  expect marked("Next meeting: 3/4") == ["3/4|Which date?"]
+  expect marked("Next meeting: January 20\nNext meeting: January 27")
+    == ["January 20|Which date?", "January 27|Which date?"]
+  date = each("today", "January 6", "January 5, 2027")
+  expect marked("Next meeting: {date}") == ["{date}|Not after this meeting"]
+  expect announced("Next meeting: {date}") == "none"
+}
+
+test "its date isn't the deadline of a promise before it" {
+  notes = each(
+    "Dana will call (next meeting: January 20).",
+    "Dana will call, next meeting is January 20.",
+  )
+  expect rows(notes) == ["Dana|Call|No deadline"] and announced(notes) == "Jan 20"
+}
+
+expect rows("Tom will fix the venue and date of next meeting - by Friday.")
+  == ["Tom|Fix the venue and date of next meeting|Fri, Jan 8"]
