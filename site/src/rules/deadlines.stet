@@ -7,7 +7,13 @@ import ./words { Word, after, after_any, key_at, past }
 
 // What a deadline counts from. One that's `unclear` could be two days, and one that's `unread` has
 // a wording that's only known in part.
-pub type Anchor = meeting | previous_action | named_action(List<Word>) | unclear | unread
+pub type Anchor =
+  | meeting
+  | next_meeting
+  | previous_action
+  | named_action(List<Word>)
+  | unclear
+  | unread
 
 // The deadline's words run from `start` up to `end`. One that `is_bare_length`, as "within a week"
 // is, doesn't say what it counts from. One that `is_vague`, as "early next week" is, gets no date.
@@ -83,9 +89,18 @@ pub spec fn Deadline.ends_on_its_weekday(self, words: [Word]) -> Bool {
 fn Deadline.firmness(self, words: [Word]) -> Int {
   if @anchor is :named_action(_) and @steps.is_empty() { return 0 }
 
+  // "Tomorrow, before the next meeting" is due tomorrow, unlike "the party on March 3 before…".
+  if @anchor is :next_meeting and @steps.is_empty() {
+    if words[@start].key == "before" {
+      return if long_dates.follows_topic(words[..@start]) { 2 } else { 1 }
+    }
+
+    if words[@start].key != "at" and after_any(words, @start, firm_openers) is none { return 0 }
+  }
+
   // "The sales in the first week of March" or "before March" may be what the task is about.
   if @anchor is :unread and (@is_vague or words[@start].key is "in" | "during") { return 0 }
-  if after_any(words, @start, firm_openers) is none { 1 } else { 2 }
+  if after_any(words, @start, firm_openers) is none { 1 } else { 3 }
 }
 
 // As in "at 3pm". That's only on the meeting's day if the promise names no other.
@@ -334,6 +349,7 @@ fn first_part_at(words: [Word], at: Int) -> Deadline? {
       else date_phrases.slashed_date_at(words, next).map(due_on)
       else month_alone_at(words, at)
       else when_at(words, past(words, next, ["the end of", "end of"]))
+      else due_at_next_meeting(words, at)
   } else {
     when_at(words, at) else month_alone_at(words, at)
   }
@@ -343,6 +359,35 @@ fn first_part_at(words: [Word], at: Int) -> Deadline? {
     else return known
   if known is some(read) and long_dates.past_rest(words, at, read.end, true) >= end { return read }
   Deadline { anchor: :unread, steps: [], end: date_phrases.past_time(words, end) }
+}
+
+// As in "by the next meeting". In "at the next meeting (January 20)", the date decides it.
+fn due_at_next_meeting(words: [Word], at: Int) -> Deadline? {
+  name = try (after_any(words, at, firm_openers) else after(words, at, "at"))
+  due = try next_meeting_at(words, past(words, name, ["the end of", "end of"]))
+  date = own_date_at(words, past(words, due.end, ["(", ", on", ","])) else return due
+  if due.anchor is not :next_meeting { return due }
+  if key_at(words, due.end) != "(" { return date }
+  Deadline { ..date, end: after(words, date.end, ")") else return due }
+}
+
+// "The next meeting with Acme" is another one, and "the next meeting is booked" is about a task.
+fn next_meeting_at(words: [Word], at: Int) -> Deadline? {
+  name_end = try after(words, past(words, at, ["the", "our"]), "next meeting")
+  end = date_phrases.past_time(words, past(words, name_end, [
+    "starts", "begins", "ends", "is over",
+  ]))
+  if key_at(words, end) == "on" and own_date_at(words, end + 1) is some(date) { return date }
+  goes_on =
+    words.get(end) is some(next) and (vocabulary.is_helper(next) or next.key is "with" | "of")
+  if goes_on or not date_phrases.may_end_date(words, end) { return none }
+  Deadline { anchor: :next_meeting, steps: [], end }
+}
+
+fn own_date_at(words: [Word], at: Int) -> Deadline? {
+  if date_phrases.after_time_of_day(words, at) is not none { return none }
+  date = try (when_at(words, at) else date_phrases.slashed_date_at(words, at).map(due_on))
+  if date.anchor is :meeting | :unclear and key_at(words, date.end) != "'s" { date } else { none }
 }
 
 // Left to itself, the "before noon" of "on Friday before noon" would mean the meeting's own day.
@@ -490,9 +535,9 @@ fn loose_link_at(words: [Word], at: Int) -> Deadline? {
   anchor_at(words, next)
 }
 
-// Reads what comes after "after": a day, the meeting, "that", or some words about another task.
+// Reads what comes after "after": a day, a meeting, "that", or some words about another task.
 pub fn anchor_at(words: [Word], at: Int) -> Deadline {
-  if fixed_day_at(words, at) is some(day) { return day }
+  if (fixed_day_at(words, at) else next_meeting_at(words, at)) is some(day) { return day }
   if after_any(words, at, ["now", "the meeting", "this meeting"]) is some(end)
       and not is_noun_at(words, end)
       and key_at(words, end) is not "with" | "on" {

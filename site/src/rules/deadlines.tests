@@ -10,6 +10,7 @@ fn found_in(task: Str) -> (Text, Text, List<Step>)? {
   deadline = try find(all, 1)
   anchor: Text = match deadline.anchor {
     :meeting => "meeting"
+    :next_meeting => "next meeting"
     :previous_action => "previous"
     :named_action(reference) => words.span_of(reference).text_in(task)
     :unclear => "unclear"

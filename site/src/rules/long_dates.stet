@@ -256,7 +256,8 @@ fn after_day(words: [Word], at: Int) -> Int? {
   if date_phrases.after_time_of_day(words, at) is not none { return none }
   if deadlines.when_at(words, at) is some(known) {
     // In "by Friday, two days before the launch", the rest only says why.
-    is_reason = known.anchor is :named_action(_) or key_at(words, known.end - 1) == "meeting"
+    is_reason =
+      known.anchor is :named_action(_) | :next_meeting or key_at(words, known.end - 1) == "meeting"
     return if is_reason and after(words, at, "the week") is none {
       none
     } else {

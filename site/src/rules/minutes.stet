@@ -59,17 +59,24 @@ pub fn read(held: Meeting) -> Minutes {
     has_each_promise(result.actions, sentence.words, result.roster)
   }
 
-  // A due date is its deadline's own count, from the meeting or from the action that it follows.
+  // A due date is its deadline's own count, from a meeting or from the action that it follows.
   claim every action in result.actions {
     match action.plan.base {
       :meeting => action.due == calendar.walk(held.date.day_number(), action.plan.steps)
+      :next_meeting(day) =>
+        result.next_meeting == day and action.due == calendar.walk(day, action.plan.steps)
       :action(other) => action.due == due_after(result.actions.get(other)?.due, action.plan)
       :unknown(_) => action.due is none
     }
   }
 
   claim every action in result.actions {
-    planning.is_plan_for(action.task.deadline, action.plan, held.date.day_number())
+    planning.is_plan_for(
+      action.task.deadline,
+      action.plan,
+      held.date.day_number(),
+      result.next_meeting,
+    )
   }
 
   // Nothing that's promised "by Friday", with a date or without, is due on another weekday.
@@ -85,7 +92,7 @@ pub fn read(held: Meeting) -> Minutes {
   day = held.date.day_number()
   (found, unpromised, announcements) = find_actions(held.notes, roster, day)
   next = next_meeting.day_of(announcements, day)
-  plans = planning.plans_for(found, unpromised.map(it => it.span), held.notes, roster, day)
+  plans = planning.plans_for(found, unpromised.map(it => it.span), held.notes, roster, day, next)
   planned = List.filled_by(found.size, at => Action { ..found[at], plan: plans[at] })
   kept = cancellations.standing(planned)
   cancelled =

@@ -29,13 +29,9 @@ test "a deadline can count from a task that comes later in the notes" {
 
 test "a deadline that can't be worked out says why" {
   expect dues("Dana will call. I'll write two days later.") == ["No deadline", "Waits for #1"]
-  expect dues(
-    each(
-      "I'll write two days later.",
-      "I'll write a day after the audit.",
-      "I'll write before the next meeting.",
-    )
-  ) == ["Counts from what?"]
+  expect dues(each("I'll write two days later.", "I'll write a day after the audit."))
+    == ["Counts from what?"]
+  expect dues("I'll write before the next meeting.") == ["Which date?"]
   expect dues("I'll write by February 30. I'll call by 3/4.") == ["No such date", "Which date?"]
   expect dues("I'll draft the plan. Dana will sign the plan. I'll rest after the plan.")[2]
     == "Counts from which?"

@@ -1,5 +1,5 @@
 import ./day_names
-import ./helpers { rows, weekly }
+import ./helpers { picked, rows, weekly }
 import ./marks
 import ./minutes
 
@@ -117,3 +117,79 @@ test "its date isn't the deadline of a promise before it" {
 
 expect rows("Tom will fix the venue and date of next meeting - by Friday.")
   == ["Tom|Fix the venue and date of next meeting|Fri, Jan 8"]
+
+const three_promises = "Tom will schedule the next meeting by Friday. Dana will report at the next meeting. Priya will send the agenda two days before the next meeting."
+
+test "deadlines move with the next meeting, and not with a task to schedule it" {
+  (date, report, agenda) = each(
+    ("Wednesday, January 20 at 10am, room 4.", "Wed, Jan 20", "Mon, Jan 18"),
+    ("January 27", "Wed, Jan 27", "Mon, Jan 25"),
+  )
+  notes = "{three_promises}\nNext meeting: {date}"
+  expect rows(notes) == [
+    "Tom|Schedule the next meeting|Fri, Jan 8",
+    "Dana|Report|{report}",
+    "Priya|Send the agenda|{agenda}",
+  ]
+  expect picked(notes, 12, at: 1) == notes.replace("at the next meeting", "by January 12")
+}
+
+test "they ask for a date unless the notes settle one" {
+  line = each(
+    "",
+    "Next meeting: 3/4",
+    "Is the next meeting on January 20?",
+    "Next meeting: January 20\nNext meeting: January 27",
+    "Next meeting: January 6",
+  )
+  expect rows("{three_promises}\n{line}")[1..]
+    == ["Dana|Report|Which date?", "Priya|Send the agenda|Which date?"]
+}
+
+test "each count from the next meeting is read, in front or behind" {
+  (count, due) = each(
+    ("by", "Wed, Jan 20"),
+    ("at", "Wed, Jan 20"),
+    ("before", "Wed, Jan 20"),
+    ("no later than", "Wed, Jan 20"),
+    ("right after", "Wed, Jan 20"),
+    ("a week after", "Wed, Jan 27"),
+    ("the day before", "Tue, Jan 19"),
+    ("by three working days before", "Fri, Jan 15"),
+    ("within two days of", "Fri, Jan 22"),
+  )
+  deadline = "{count} {each("the ", "our ", "")}next meeting"
+  promise = each("Dana will pay {deadline}.", "{deadline}, Dana will pay.")
+  expect rows("Next meeting: January 20\nTom will book the next meeting today. {promise}")[1]
+    == "Dana|Pay|{due}"
+}
+
+test "other words about the next meeting keep their meaning" {
+  (promise, row) = each(
+    ("book a room for the next meeting", "Book a room for the next meeting|No deadline"),
+    ("look at the next meeting's agenda", "Look at the next meeting's agenda|No deadline"),
+    ("pay at the next meeting with Acme", "Pay at the next meeting with Acme|No deadline"),
+    ("pay a day after the next meeting is booked", "Pay|Thu, Jan 7"),
+    ("pay tomorrow before the next meeting", "Pay before the next meeting|Thu, Jan 7"),
+    (
+      "plan for the party on March 3 before the next meeting",
+      "Plan for the party on March 3|Wed, Jan 20",
+    ),
+    ("present at 3pm at the next meeting", "Present at 3pm|Wed, Jan 20"),
+    ("report at the next meeting on the budget", "Report on the budget|Wed, Jan 20"),
+    ("report at the next meeting on January 21", "Report|Thu, Jan 21"),
+    ("report at the next meeting (January 21)", "Report|Thu, Jan 21"),
+    ("report two days before the next meeting on January 21", "Report|Tue, Jan 19"),
+  )
+  notes = "Next meeting: January 20\nTom will book the next meeting today. Dana will {promise}."
+  expect rows(notes)[1] == "Dana|{row}"
+}
+
+test "a length only counts from an opening that comes after the next meeting" {
+  (opening, due) = each(("After", "Wed, Jan 27"), ("Before", "Wed, Jan 13"))
+  expect rows("Next meeting: January 20\n{opening} the next meeting, Dana will pay within a week.")
+    == ["Dana|Pay|{due}"]
+}
+
+// Here the same words are a deadline and the next meeting's date.
+expect picked("Next meeting: January 20, Dana will chair.", 12) == "refused"

@@ -17,9 +17,13 @@ pub fn plans_for(
   notes: Str,
   roster: Roster,
   day: Day,
+  next_meeting: Day?,
 ) -> List<Plan> {
   claim result.size == found.size
-  claim every at, action in found { is_plan_for(action.task.deadline, result[at], day) }
+  claim every at, action in found {
+    is_plan_for(action.task.deadline, result[at], day, next_meeting)
+  }
+
   claim every at, action in found {
     if action.task.deadline is some(deadline) and deadline.anchor is :meeting | :unclear | :unread {
       calendar.last_weekday(result[at].steps) == calendar.last_weekday(deadline.steps)
@@ -34,6 +38,8 @@ pub fn plans_for(
     base: Base = match deadline.anchor {
       _ if deadline.is_vague => :unknown(:unread_date)
       :meeting if deadline.cross_check.holds(day) => :meeting
+      :next_meeting if next_meeting is some(next) => :next_meeting(next)
+      :next_meeting => :unknown(:no_next_meeting)
       :unclear => :unknown(:unclear_date)
       :meeting | :unread => :unknown(:unread_date)
       :named_action(reference) if not links.is_vague(reference) =>
@@ -46,13 +52,20 @@ pub fn plans_for(
 }
 
 // A plan takes its deadline's steps, from what the deadline says. One in doubt counts from nothing.
-pub spec fn is_plan_for(written: Deadline?, plan: Plan, meeting_day: Day) -> Bool {
+pub spec fn is_plan_for(
+  written: Deadline?,
+  plan: Plan,
+  meeting_day: Day,
+  next_meeting: Day?,
+) -> Bool {
   deadline = written?.as_of(meeting_day) else return plan.base is :unknown(:no_deadline)
   plan.steps == deadline.steps and match deadline.anchor {
     _ if deadline.is_vague => plan.base is :unknown(_)
     :meeting if deadline.cross_check.holds(meeting_day) => plan.base is :meeting
     :meeting | :unclear | :unread => plan.base is :unknown(_)
-    :named_action(_) | :previous_action => plan.base is not :meeting
+    :next_meeting if next_meeting is some(next) => plan.base == :next_meeting(next)
+    :next_meeting => plan.base is :unknown(:no_next_meeting)
+    :named_action(_) | :previous_action => plan.base is :action(_) | :unknown(_)
   }
 }
 

@@ -23,6 +23,11 @@ pub fn rewrite(held: Meeting, at: Size, change: Change) -> Text? {
     is_just_that_change(minutes.read(held).actions, reread(held, notes).actions, at, change)
   }
 
+  // No change to an action moves the next meeting.
+  claim if result is some(notes) {
+    reread(held, notes).next_meeting == minutes.read(held).next_meeting
+  }
+
   // Picking a day changes no words outside the deadline, and a tick none outside its mark.
   claim if result is some(notes)
       and minutes.read(held).actions.get(at) is some(picked)
@@ -55,7 +60,9 @@ pub fn rewrite(held: Meeting, at: Size, change: Change) -> Text? {
       spans.the_rest_is_still_there(places, held.notes, notes, kept)
     }
 
-    if is_just_that_change(before.actions, reread(held, notes).actions, at, change) { return notes }
+    after = reread(held, notes)
+    if after.next_meeting != before.next_meeting { continue }
+    if is_just_that_change(before.actions, after.actions, at, change) { return notes }
   }
 
   none

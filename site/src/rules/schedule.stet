@@ -9,9 +9,10 @@ pub table Gap     | label: Str           | advice: Str {
   no_such_action  | "Counts from what?"  | "No action fits these words. Reword them, or pick a day."
   several_actions | "Counts from which?" | "Name the task that this counts from, or pick a day."
   cancelled       | "Counts from what?"  | "This counts from a promise that's cancelled. Pick a day."
+  no_next_meeting | "Which date?"        | "The notes settle no day for the next meeting. Write one, as in “Next meeting: March 3”, or pick a day."
 }
 
-pub type Base = meeting | action(Size) | unknown(Gap)
+pub type Base = meeting | next_meeting(Day) | action(Size) | unknown(Gap)
 
 pub data Plan { base: Base = :unknown(:no_deadline), steps: List<Step> = [] }
 
@@ -19,6 +20,7 @@ pub data Plan { base: Base = :unknown(:no_deadline), steps: List<Step> = [] }
 pub fn Plan.day(self, meeting_day: Day, days: [Day?]) -> Day? {
   match @base {
     :meeting => walk(meeting_day, @steps)
+    :next_meeting(day) => walk(day, @steps)
     :action(other) => walk(try try days.get(other), @steps)
     :unknown(_) => none
   }

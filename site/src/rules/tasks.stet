@@ -349,7 +349,10 @@ fn Task.take_in(edit self, front: Deadline, sentence: [Word]) {
   } else if not front.is_time_alone(sentence) and edit @deadline is some(own) {
     // In "Once it's signed, Sam will pay within a week", the week counts from the signing.
     is_length = own.anchor is :previous_action or own.is_bare_length
-    if not is_length or front.anchor is :meeting { return }
+    is_limit = front.anchor is :meeting
+      or (front.anchor is :next_meeting
+        and not sentence[front.start..front.end].any(word => word.key is "after" | "once" | "when"))
+    if not is_length or is_limit { return }
 
     // After "Two days after the budget,", that week could start on either day.
     own.anchor = if front.steps.is_empty() { front.anchor } else { :unclear }
