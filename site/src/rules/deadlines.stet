@@ -203,7 +203,7 @@ pub fn deadline_at(words: [Word], at: Int) -> Deadline? {
     deadline.keeps_weekday(words, day_place(words, at))
   }
 
-  found = try (whole_date_at(words, at) else loose_link_at(words, at))
+  found = try (unset_at(words, at) else whole_date_at(words, at) else loose_link_at(words, at))
 
   // "Before Friday's standup" is all one deadline.
   names_event = key_at(words, found.end) == "'s" and is_noun_at(words, found.end + 1)
@@ -212,6 +212,22 @@ pub fn deadline_at(words: [Word], at: Int) -> Deadline? {
     start: at,
     end: if names_event { found.end + 2 } else { past(words, found.end, ["at the latest"]) },
   }
+}
+
+// A deadline that asks for a day in any meeting, and shows the words that it once had.
+pub fn unset(former_words: Str) -> Text { "by a date to be set (was “{former_words}”)" }
+
+pub fn unset_at(words: [Word], at: Int) -> Deadline? {
+  claim if opens_with_weekday(words, day_place(words, at)) { result is none }
+
+  quotation = try after_any(words, at, ["by a date to be set ( was \""])
+  for close in quotation..words.size {
+    if after(words, close, "\" )") is some(end) {
+      return Deadline { anchor: :unread, steps: [], end }
+    }
+  }
+
+  none
 }
 
 // A date only gets steps if all of its wording was read.
