@@ -54,6 +54,10 @@ pub fn Action.follows(self) -> Size? {
   if @plan.base is :action(other) { other } else { none }
 }
 
+pub fn Action.counts_from_next_meeting(self) -> Bool {
+  @plan.base is :next_meeting(_) | :unknown(:no_next_meeting)
+}
+
 pub fn Action.has_broken_link(self) -> Bool {
   @plan.base is :unknown(:no_such_action | :several_actions)
 }

@@ -1,4 +1,5 @@
 import time
+import ./follow_up
 import ./meeting { Meeting }
 import ./minutes
 import ./people { Roster }
@@ -30,8 +31,10 @@ pub fn weekly(notes: Str) -> Meeting {
 }
 
 // Each of that meeting's actions, as its owner, title and date.
-pub fn rows(notes: Str) -> List<Text> {
-  found = minutes.read(weekly(notes))
+pub fn rows(notes: Str) -> List<Text> { rows_in(weekly(notes)) }
+
+pub fn rows_in(held: Meeting) -> List<Text> {
+  found = minutes.read(held)
   List.filled_by(
     found.actions.size,
     at => "{found.owner_names(found.actions[at])}|{found.actions[at].title}|{found.due_text(at)}",
@@ -43,6 +46,20 @@ pub fn picked(notes: Str, day: time.Day, at: Size = 0) -> Text {
   date = time.Date { year: 2027, month: 1, day }
   rewrite.rewrite(weekly(notes), at, :due(date.day_number())) else "refused"
 }
+
+// The same again, with two Sams as well.
+pub fn standup(notes: Str) -> Meeting {
+  Meeting { ..weekly(notes), attendees: weekly(notes).attendees + ["Sam Okafor", "Sam Lindqvist"] }
+}
+
+const january_20 = time.Date { year: 2027, month: 1, day: 20 }
+
+pub fn followed(held: Meeting, date: time.Date = january_20) -> Meeting {
+  follow_up.of(held, date)?.meeting else panic("the date is too early")
+}
+
+// A follow-up's lines, after its heading.
+pub fn lines_of(next: Meeting) -> List<Text> { next.notes.lines()[1..].map(line => Text(line)) }
 
 // Parts from which generated tests build notes that are mostly promises.
 pub data Line { subject: u8, cue: u8, task: u8, deadline: u8, ending: u8 }

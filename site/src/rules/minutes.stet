@@ -7,7 +7,7 @@ import ./clauses
 import ./day_names
 import ./meeting { Meeting }
 import ./next_meeting { Announcement }
-import ./owners { Context }
+import ./owners { Context, Owner }
 import ./people { Roster }
 import ./planning
 import ./promises { Objection, Promise }
@@ -236,6 +236,11 @@ fn title_of(task: Task, notes: Str) -> Text {
 // As in "Dana and Priya".
 pub fn Minutes.owner_names(self, action: Action) -> Text {
   action.owners.map(owner => @roster.label(owner.who)).join(" and ")
+}
+
+// An owner's name, or their own words if they're unassigned.
+pub fn Minutes.owner_name(self, owner: Owner) -> Text {
+  if owner.who.is_assigned() { @roster.label(owner.who) } else { owner.span.text_in(@notes) }
 }
 
 // When the action that this one follows is due.

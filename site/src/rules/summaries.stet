@@ -151,13 +151,7 @@ fn company(action: Action, reader: Seat?, read: Minutes) -> Text? {
   seat = try reader
   others = action.owners.filter(owner => not owner.who.includes(seat))
   if others.is_empty() { return none }
-  names = others.map(owner => if owner.who.is_assigned() {
-    read.roster.label(owner.who)
-  } else {
-    owner.span.text_in(read.notes)
-  })
-
-  "With {names.join(" and ")}"
+  "With {others.map(owner => read.owner_name(owner)).join(" and ")}"
 }
 
 fn dependency(action: Action, read: Minutes) -> Text? {

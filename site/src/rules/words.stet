@@ -112,6 +112,13 @@ pub fn capitalized(text: Str) -> Text {
   unicode.upper(first) + text[first.size..]
 }
 
+// A word with other capitals, such as "EOD", keeps them all.
+pub fn uncapitalized(text: Str) -> Text {
+  first = text.first_chars(1)
+  rest = text[first.size..].cut(' ').0
+  if unicode.lower(rest) == rest { unicode.lower(first) + text[first.size..] } else { text }
+}
+
 fn key_of(written: Str) -> Text {
   if written is "“" | "”" { return "\"" }
   var straight = ""

@@ -1,0 +1,153 @@
+import ./helpers { followed, lines_of, rows_in, standup }
+import ./rewrite
+
+fn january(day: time.Day) -> time.Date { time.Date { year: 2027, month: 1, day } }
+
+const february_3 = time.Date { year: 2027, month: 2, day: 3 }
+
+fn changed(held: Meeting, at: Size, change: rewrite.Change) -> Meeting {
+  Meeting { ..held, notes: rewrite.rewrite(held, at, change) else panic("the change was refused") }
+}
+
+const first_notes = "Dana will send the budget by next Friday, and I'll review it two days later. Priya will book the hall in three weeks. Tom will call the bank tomorrow (done). Tom will order the cake (cancelled). Will Dana hire a band?"
+
+test "open actions are carried in order, by name, on the same days and with the same ties" {
+  next = followed(standup(first_notes))
+  expect next == Meeting {
+    ..standup("""
+      Carried over from January 6, 2027:
+      Dana will send the budget by January 15, 2027.
+      Alex will review it two days later.
+      Priya will book the hall by January 27.
+
+      """),
+    date: january(20),
+  }
+
+  expect rows_in(Meeting { ..next, minute_taker: "Tom Becker" })[1] == "Alex|Review it|Sun, Jan 17"
+  expect rows_in(changed(next, 0, :due(january(22).day_number())))[1]
+    == "Alex|Review it|Sun, Jan 24"
+}
+
+test "a follow-up comes after its meeting, on the next meeting's day or else a week later" {
+  expect of(standup(first_notes), january(each(5, 6))) is none
+  expect of(standup(first_notes), january(7))?.carried == [0, 1, 2]
+  expect offered_date(minutes.read(standup("Next meeting: 3/4"))) == january(13)
+  expect offered_date(minutes.read(standup("Next meeting: January 27"))) == january(27)
+}
+
+test "with nothing to carry, the notes are empty" {
+  notes = each("", "We talked.", "Tom will call (done). Dana will pay (cancelled).")
+  expect followed(standup(notes)).notes == ""
+}
+
+test "a deadline that counted from the next meeting counts from the follow-up, and then stays" {
+  line = each(
+    "",
+    "Next meeting: January 20",
+    "Next meeting: 3/4",
+    "Is the next meeting on January 20?",
+    "Next meeting: January 20\nNext meeting: January 27",
+  )
+  notes = "Tom will schedule the next meeting by Friday. Dana will report at the next meeting. Priya will send the agenda two days before the next meeting. I'll print it a day later.\n{line}"
+  next = followed(standup(notes), february_3)
+  expect rows_in(next) == [
+    "Tom|Schedule the next meeting|Fri, Jan 8",
+    "Dana|Report|Wed, Feb 3",
+    "Priya|Send the agenda|Mon, Feb 1",
+    "Alex|Print it|Tue, Feb 2",
+  ]
+  expect rows_in(Meeting { ..next, notes: "{next.notes}Next meeting: February 17" })
+    == rows_in(next)
+}
+
+test "a deadline with no date still asks for one, and shows its old words" {
+  next = followed(
+    standup(
+      "Priya will call the bank tomorrow. Dana will send the budget by Friday (cancelled). Tom will review it two days later. Dana will pay early next week. Priya will book the hall by Friday 1/21."
+    )
+  )
+  expect lines_of(next) == [
+    "Priya will call the bank by January 7, 2027.",
+    "Tom will review it by a date to be set (was “two days later”).",
+    "Dana will pay by a date to be set (was “early next week”).",
+    "Priya will book the hall by a date to be set (was “by Friday 1/21”).",
+  ]
+  expect rows_in(changed(next, 1, :due(january(29).day_number()))) == [
+    "Priya|Call the bank|Thu, Jan 7",
+    "Tom|Review it|Fri, Jan 29",
+    "Dana|Pay|Which date?",
+    "Priya|Book the hall|Which date?",
+  ]
+  expect lines_of(followed(next, february_3)) == lines_of(next)
+}
+
+test "words that fitted two tasks don't settle on the one that's left" {
+  next = followed(
+    standup(
+      "Dana will draft the plan today (done). Priya will sign the plan by Friday. Tom will pay after the plan."
+    )
+  )
+  expect rows_in(next)[1] == "Tom|Pay|Which date?"
+}
+
+test "a tie to a later action holds" {
+  next = followed(
+    standup(
+      "Tom will pay a week after the budget. Priya will call the bank tomorrow (done). Dana will send the budget by January 22."
+    )
+  )
+  expect rows_in(next) == ["Tom|Pay|Fri, Jan 29", "Dana|Send the budget|Fri, Jan 22"]
+  expect rows_in(changed(next, 1, :due(january(25).day_number())))[0] == "Tom|Pay|Mon, Feb 1"
+}
+
+test "each shape of promise becomes a plain sentence" {
+  (notes, lines) = each(
+    ("- Dana to call on Friday", "Dana will call on January 8, 2027."),
+    ("Sam O: Send the plan", "Sam Okafor will send the plan."),
+    ("Priya spoke. She'll call in a year.", "Priya will call by January 6, 2028."),
+    ("Dana, Priya and I agreed to call.", "Dana, Priya and Alex will call."),
+    ("We all need to call tomorrow with news.", "Everyone will call by January 7, 2027 with news."),
+    (
+      "Dana will send the plan by 1/21 and the slides by 1/22.",
+      "Dana will send the plan by January 21. Dana will send the slides by January 22.",
+    ),
+    (
+      "Dana will call. Two days later, Tom will pay.",
+      "Dana will call. Tom will pay two days later.",
+    ),
+    (
+      "By Friday, Dana will book the hall for the party on March 3.",
+      "Dana will book the hall for the party on March 3 by January 8, 2027.",
+    ),
+  )
+  expect lines_of(followed(standup(notes))).join(" ") == lines
+}
+
+test "an action that can't be worded is listed as no action, and what followed it keeps its day" {
+  // Any sentence that names this minute taker is negated.
+  held = Meeting {
+    ..standup(
+      "I'll send the budget by Friday. Tom will pay a day later. I'll check it and Kim will come."
+    ),
+    attendees: ["No", "Tom Becker", "Never Kim"],
+    minute_taker: "No",
+  }
+
+  plan = of(held, january(20)) else panic("no follow-up")
+  expect (plan.carried, plan.left_behind) == ([1, 3], [0, 2])
+  expect rows_in(plan.meeting) == ["Tom|Pay|Sat, Jan 9", "Never|Come|No deadline"]
+  expect lines_of(plan.meeting)[2..]
+    == ["Not carried over:", "- “Send the budget” (No, due January 8, 2027)", "- “Check it” (No)"]
+}
+
+test "a promise inside a title that's left behind doesn't become an action" {
+  held = Meeting {
+    ..standup("I'll check that Tom will pay."),
+    attendees: ["No", "Tom"],
+    minute_taker: "No",
+  }
+
+  expect lines_of(followed(held))
+    == ["Not carried over:", "- Still to do: “Check that Tom will pay” (No)?"]
+}
