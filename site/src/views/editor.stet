@@ -34,7 +34,7 @@ pub view Editor() {
 view Legend() {
   var shows_guide = false
 
-  <p class="legend">
+  <p class="legend" id="end-of-notes">
     <span class="as-owner">"who"</span>
     <span class="as-task">"does what"</span>
     <span class="as-deadline">"by when"</span>

@@ -5,6 +5,7 @@ import widgets/menus
 import ../notebook
 import ../rules/day_names
 import ../rules/meeting { Meeting }
+import ./follow_up_dialog { FollowUpDialog }
 import ./undo_controls { UndoButtons }
 
 pub view TopBar() {
@@ -23,6 +24,9 @@ pub view TopBar() {
 }
 
 view MeetingsMenu() {
+  // The question goes if its meeting does, as when another tab deletes it.
+  var following_up: Text? = none
+
   <menus.Menu class="ghost" aria-label="Meetings" placement={floating.Placement { align: :end }}>
     view label() {
       <Icon name={icons.library}/><span class="wide-only">"Meetings"</span>
@@ -39,6 +43,9 @@ view MeetingsMenu() {
       </menus.RadioItem>
     }
     <hr/>
+    <menus.MenuItem on.click={@following_up = notebook.open_id}>
+      <Icon name={icons.calendar_plus}/>"Follow up this meeting"
+    </menus.MenuItem>
     <menus.MenuItem
       on.click={begin(Meeting { ..notebook.current, title: "", date: notebook.today(), notes: "" })}
     >
@@ -48,6 +55,7 @@ view MeetingsMenu() {
       <Icon name={icons.trash}/>"Delete this meeting"
     </menus.MenuItem>
   </menus.Menu>
+  if notebook.is_ready and @following_up == notebook.open_id { <FollowUpDialog on.close={@following_up = none}/> }
 }
 
 fn begin(held: Meeting) {
