@@ -4,11 +4,13 @@ import time
 import ./actions { Action }
 import ./calendar { Day }
 import ./day_names
+import ./extras
 import ./meeting { Meeting }
 import ./minutes { Minutes }
 import ./retelling { Goal }
 import ./sentences { is_stop }
 import ./spans { Edit }
+import ./summaries
 import ./words
 
 // Both lists are of positions among the old meeting's actions. Those that are `left_behind` are
@@ -99,11 +101,13 @@ fn says_the_same(was: Action, now: Action, goal: Goal) -> Bool {
 fn line_for(before: Minutes, at: Size, carried: [Size], next: Meeting, refused: Int) -> Text? {
   (was, day) = (before.actions[at], next.date.day_number())
   goal = goal_of(was, carried, day)
+  more = extras.of(before, was, goal)
   var passed = 0
-  for line in retelling.proposals(before, was, goal, day) {
+  for line in retelling.proposals(before, was, more, goal, day) {
     alone = reread(next, line)
     [now] = alone.actions else continue
     if not says_the_same(was, now, goal) or not alone.announcements.is_empty() { continue }
+    if more.say_more() and not summaries.has_more_to_say(now, alone) { continue }
     if passed == refused { return line }
     passed += 1
   }

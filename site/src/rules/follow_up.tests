@@ -151,3 +151,25 @@ test "a promise inside a title that's left behind doesn't become an action" {
   expect lines_of(followed(held))
     == ["Not carried over:", "- Still to do: “Check that Tom will pay” (No)?"]
 }
+
+test "a deadline that was tied to a finished action keeps its day, and names that task" {
+  second = changed(followed(standup(first_notes)), 0, :due(january(22).day_number()))
+  third = followed(changed(second, 0, :done(true)), february_3)
+  expect third.notes == """
+    Carried over from January 20, 2027:
+    Alex will review it by January 24, 2027 (follows “Send the budget”).
+    Priya will book the hall by January 27, 2027.
+
+    """
+  read = minutes.read(third)
+  expect read.actions.all(action => action.follows() is none and action.is_overdue(read.day))
+  expect summaries.text_for(0, third, read).ends_with("""
+    - Review it (overdue, was due Sun, Jan 24)
+      From the notes: “Alex will review it by January 24, 2027 (follows “Send the budget”).”
+    """)
+  expect summaries.entries_for(1, read).is_empty()
+
+  march_3 = time.Date { ..february_3, month: 3 }
+  expect lines_of(followed(third, march_3)) == lines_of(third)
+  expect followed(changed(changed(third, 0, :done(true)), 1, :done(true)), march_3).notes == ""
+}

@@ -4,6 +4,7 @@ import ./actions { Action }
 import ./calendar { Day }
 import ./day_names
 import ./deadlines
+import ./extras { Extras }
 import ./minutes { Minutes }
 import ./naming
 import ./words { capitalized, uncapitalized }
@@ -12,16 +13,45 @@ import ./words { capitalized, uncapitalized }
 // one that's `unset` asks for a day.
 pub type Goal = no_deadline | day(Day) | tied | unset
 
+// What goes before the promise, straight after its deadline, and at its end.
+data Frame { opening: Text = "", bracket: Text = "", ending: Text }
+
 // Sentences for the meeting on `day`, with the best first.
-pub fn proposals(before: Minutes, action: Action, goal: Goal, day: Day) -> List<Text> {
-  var all = List<Text>()
-  for subject in naming.subjects_for(before, action) {
-    for deadline in deadline_phrases(before, action, goal, day) {
-      all += arrangements(action, before.notes, subject, deadline).map(it => "{capitalized(it)}.")
+pub fn proposals(
+  before: Minutes,
+  action: Action,
+  extras: Extras,
+  goal: Goal,
+  day: Day,
+) -> List<Text> {
+  var all = Set<Text>()
+  for frame in frames(extras) {
+    for subject in naming.subjects_for(before, action) {
+      will = "{subject}{extras.owner_aside} will{extras.verb_aside}"
+      for deadline in deadline_phrases(before, action, goal, day) {
+        for promise in arrangements(action, before.notes, will, deadline) {
+          all.add(capitalized("{frame.opening}{promise}{frame.bracket}{frame.ending}."))
+        }
+      }
     }
   }
 
-  all
+  all.keys()
+}
+
+// Brackets read best, but only a semicolon is sure to keep words out of the title.
+fn frames(extras: Extras) -> List<Frame> {
+  remarks = extras.remarks.join(", ")
+  bare_tail = extras.tail.trim_start_chars(ascii_set(" ,;"))
+  [
+    Frame { bracket: framed(" (", remarks, ")"), ending: extras.tail },
+    Frame { ending: extras.tail + framed("; ", remarks, "") },
+    Frame { ending: framed("; ", bare_tail, "") + framed("; ", remarks, "") },
+  ]
+}
+
+fn framed(opener: Str, text: Str, closer: Str) -> Text {
+  if text.is_empty() { "" } else { "{opener}{text}{closer}" }
 }
 
 fn deadline_phrases(before: Minutes, action: Action, goal: Goal, day: Day) -> List<Text> {
@@ -43,16 +73,17 @@ fn deadline_phrases(before: Minutes, action: Action, goal: Goal, day: Day) -> Li
 }
 
 // The deadline may go where it was, after the task, or in front.
-fn arrangements(action: Action, notes: Str, subject: Str, deadline: Str) -> List<Text> {
+fn arrangements(action: Action, notes: Str, will: Str, deadline: Str) -> List<Text> {
   task = action.task
   verb = task.borrowed_verb.map(span => "{span.text_in(notes)} ") else ""
   pieces = task.pieces.map(piece => piece.text_in(notes))
-  promise = "{subject} will {uncapitalized(verb + pieces.join(" "))}"
+  promise = "{will} {uncapitalized(verb + pieces.join(" "))}"
   if deadline.is_empty() { return [promise] }
 
   var all: List<Text> = ["{promise} {deadline}", "{deadline}, {promise}"]
   if pieces is [first, second] {
-    all.insert(0, "{subject} will {uncapitalized(verb + first)} {deadline} {second}")
+    joint = notes[task.pieces[0].end..action.deadline_place().start]
+    all.insert(0, "{will} {uncapitalized(verb + first)}{joint}{deadline} {second}")
   }
 
   all

@@ -165,11 +165,15 @@ fn dependency(action: Action, read: Minutes) -> Text? {
 fn source(action: Action, read: Minutes) -> Text? {
   is_vague = action.follows() is none
     and words.split(action.title).any(word => word.key is "it" | "them" | "him" | "her")
-  if is_vague or action.needs_owner() or has_condition(action, read) or says_more(action, read) {
+  if is_vague or action.needs_owner() or has_more_to_say(action, read) {
     quotation(action, read)
   } else {
     none
   }
+}
+
+pub fn has_more_to_say(action: Action, read: Minutes) -> Bool {
+  has_condition(action, read) or says_more(action, read)
 }
 
 fn has_condition(action: Action, read: Minutes) -> Bool {
@@ -189,7 +193,7 @@ fn says_more(action: Action, read: Minutes) -> Bool {
     )
 }
 
-fn only_joins(word: Word) -> Bool {
+pub fn only_joins(word: Word) -> Bool {
   word.is_mark or word.key is "and" | "then" | "also" | "but" | "so"
 }
 

@@ -221,7 +221,7 @@ pub fn is_statement(rest: [Word]) -> Bool {
 }
 
 // Leaves off the commas, stops and "and"s that trail a task, and the close of a quotation round it.
-fn without_loose_end(all: [Word], start: Int, from: Int) -> Int {
+pub fn without_loose_end(all: [Word], start: Int, from: Int) -> Int {
   claim result <= from
 
   var end = from

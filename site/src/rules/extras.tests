@@ -1,0 +1,58 @@
+import time
+import ./helpers { followed, lines_of, standup }
+import ./minutes
+
+// The last line of the follow-up, which Tom's summary has to quote, and a second follow-up to keep.
+fn toms_line(notes: Str) -> Text {
+  next = followed(standup(notes))
+  line = lines_of(next).last() else panic("nothing was carried")
+  expect summaries.text_for(3, next, minutes.read(next)).contains("From the notes: “{line}”")
+  expect lines_of(followed(next, time.Date { year: 2027, month: 1, day: 21 })) == lines_of(next)
+  line
+}
+
+test "a time of day stays, and reaches the summary" {
+  (deadline, carried) = each(
+    ("by 3pm on Friday", "by January 8, 2027 (by 3pm)"),
+    ("on Friday at 10:30 EST", "on January 8, 2027 (at 10:30 EST)"),
+    ("on Friday before noon", "on January 8, 2027 (before noon)"),
+    ("tomorrow morning", "by January 7, 2027 (in the morning)"),
+    ("by EOD", "by January 6, 2027 (by EOD)"),
+    ("tonight", "by January 6, 2027 (at night)"),
+    ("before Friday's standup", "by January 8, 2027 (before the standup)"),
+    ("the next morning", "the next morning (in the morning)"),
+  )
+  expect toms_line("Dana will call today. Tom will sign {deadline}.") == "Tom will sign {carried}."
+}
+
+test "what follows a deadline or interrupts a promise stays, and reaches the summary" {
+  (promise, carried) = each(
+    ("will sign by 1/29, if Legal agrees", "will sign by January 29, if Legal agrees"),
+    ("will sign by 1/29 at 3pm, if asked", "will sign by January 29 (at 3pm), if asked"),
+    ("will send it by 1/29, and the slides", "will send it by January 29, and the slides"),
+    ("will sign (by 1/29) if asked", "will sign by January 29, if asked"),
+    ("will order lunch but only for ten", "will order lunch but only for ten"),
+    ("has agreed, if Legal agrees, to sign", "will, if Legal agrees, sign"),
+    ("(Finance) to sign", "(Finance) will sign"),
+  )
+  expect toms_line("Tom {promise}.") == "Tom {carried}."
+}
+
+test "a finished task is named, whichever way the deadline stood to it" {
+  (budget, deadline, carried) = each(
+    (" by Friday", "the day before the budget", "by January 7, 2027 (precedes “Send the budget”)"),
+    (
+      " by Friday",
+      "once the budget is approved",
+      "by January 8, 2027 (follows “Send the budget”, once the budget is approved)",
+    ),
+    ("", "a day later", "by a date to be set (was “a day later”) (follows “Send the budget”)"),
+  )
+  expect toms_line("Dana will send the budget{budget} (done). Tom will pay {deadline}.")
+    == "Tom will pay {carried}."
+}
+
+test "an old date for the next meeting isn't carried" {
+  next = followed(standup("Tom will sign by 1/29, and the next meeting is on January 27."))
+  expect lines_of(next) == ["Tom will sign by January 29."]
+}
