@@ -1,17 +1,23 @@
 // Finds what has to go with a carried action beside its owner, its task and its day.
 import ./actions { Action }
 import ./date_phrases
+import ./deadlines { Deadline }
+import ./lead_ups { Phrase }
 import ./minutes { Minutes }
 import ./next_meeting
 import ./retelling { Goal }
+import ./scenes { Scene }
 import ./summaries
 import ./tasks
+import ./vocabulary { is_small_word }
 import ./words { Word, key_at, span_of }
 
-// The asides are those of "Dana (Finance) will, as agreed, pay". The `tail` is whatever follows the
-// task and its deadline, as it was joined to them. `remarks` are new words, or words that have
-// moved.
+// The `opening` is a label, or a link that the deadline counts from. The asides are those of "Dana
+// (Finance) will, as agreed, pay". The `tail` is whatever follows the task and its deadline, as it
+// was joined to them. `remarks` are new words, or words that have moved.
 pub data Extras {
+  opening: Text = "",
+  conditions: List<Text> = [],
   owner_aside: Text = "",
   verb_aside: Text = "",
   tail: Text = "",
@@ -20,12 +26,23 @@ pub data Extras {
 
 // Whether a summary has to quote the sentence.
 pub fn Extras.say_more(self) -> Bool {
-  not @remarks.is_empty() or words.split(@tail).any(word => not summaries.only_joins(word))
+  not (@conditions.is_empty() and @remarks.is_empty() and @tail.is_empty())
 }
 
-pub fn of(before: Minutes, action: Action, goal: Goal) -> Extras {
+pub fn of(before: Minutes, action: Action, scene: Scene, goal: Goal) -> Extras {
   (sentence, clause) = (action.promise.sentence, action.promise.clause)
-  var extras = Extras { tail: tail_of(action, before.notes) }
+  lead_up = lead_ups.of(scene.promises, scene.place, before.roster)
+  var extras = Extras {
+    conditions: lead_up.conditions.map(phrase => moved(phrase, action, before)),
+    tail: tail_of(action, scene, before),
+  }
+
+  // An unassigned "I" has the label as its name.
+  if lead_up.label is some(label)
+      and not (action.needs_owner() and action.owners.any(it => it.is_pronoun)) {
+    extras.opening = "{text_of(label, action, before)}: "
+  }
+
   for aside in [
     aside_in(sentence[max(clause.subject.end, clause.start)..clause.cue.start], before.notes),
     aside_in(sentence[clause.cue.start..clause.cue.verb], before.notes),
@@ -44,7 +61,72 @@ pub fn of(before: Minutes, action: Action, goal: Goal) -> Extras {
   }
 
   if goal is not :tied { extras.remarks += cut_tie(before, action) }
+  if tasks.deadline_in_front(action.promise) is some(front) {
+    extras.keep_front(front, action, goal, before)
+  }
+
+  extras.remarks += lead_up.asides.map(phrase => moved(phrase, action, before))
+  extras.remarks += from_other_promises(action, scene, before)
   extras
+}
+
+fn text_of(phrase: Phrase, action: Action, before: Minutes) -> Text {
+  span_of(action.promise.sentence[phrase.start..phrase.end]).text_in(before.notes)
+}
+
+// Words that no longer open their sentence lose their capital, unless they may be a name.
+fn moved(phrase: Phrase, action: Action, before: Minutes) -> Text {
+  opener = action.promise.sentence[phrase.start..phrase.start + 1]
+  text = text_of(phrase, action, before)
+  is_common = (is_small_word(opener[0].key) and opener[0].key is not "i" | "will" | "may")
+    or lead_ups.has_condition(opener)
+  if is_common { words.uncapitalized(text) } else { text }
+}
+
+// Keeps an opening deadline that isn't the action's own, unless its due date says it all.
+fn Extras.keep_front(edit self, front: Deadline, action: Action, goal: Goal, before: Minutes) {
+  own = action.task.deadline
+  if own?.start == front.start { return }
+  written =
+    words.uncapitalized(text_of(Phrase { start: front.start, end: front.end }, action, before))
+  if goal is :tied and own?.anchor == front.anchor {
+    @opening += "{written}, "
+  } else if front.anchor is :named_action(_) {
+    @conditions.push(written)
+  } else if front.is_time_alone(action.promise.sentence) or goal is :unset {
+    @remarks.push(written)
+  }
+}
+
+// A condition may come at the end of a later task, or be another promise, or turn on one.
+fn from_other_promises(action: Action, scene: Scene, before: Minutes) -> List<Text> {
+  var remarks = List<Text>()
+  (sentence, all) = (action.promise.sentence, scene.promises)
+  last = before.actions.last_where(other => other.promise == action.promise) else action
+  if last.task != action.task {
+    shared = tail_of(last, scene, before).trim_start_chars(ascii_set(" ,;"))
+    if lead_ups.has_condition(words.split(shared)) { remarks.push(shared) }
+  }
+
+  lead_up = sentence[lead_ups.start_of(all, scene.place)..action.promise.clause.head()]
+  is_otherwise = lead_up.any(word => word.key is "otherwise" | "failing" | "not")
+    and lead_ups.has_condition(lead_up)
+  for place, promise in all {
+    link: Text = if place + 1 == scene.place and is_otherwise {
+      "instead of"
+    } else if (place == scene.place + 1 or (place, scene.place) == (0, 1))
+        and lead_ups.is_a_condition(promise.clause, sentence) {
+      "depends on"
+    } else {
+      continue
+    }
+
+    if before.actions.first_where(other => other.promise == promise) is some(other) {
+      remarks.push("{link} “{other.title}”")
+    }
+  }
+
+  remarks
 }
 
 fn aside_in(between: [Word], notes: Str) -> Text {
@@ -53,12 +135,12 @@ fn aside_in(between: [Word], notes: Str) -> Text {
   if open < close { span_of(between[open..=close]).text_in(notes) } else { "" }
 }
 
-fn tail_of(action: Action, notes: Str) -> Text {
+fn tail_of(action: Action, scene: Scene, before: Minutes) -> Text {
   (sentence, task) = (action.promise.sentence, action.task)
   shown = max(task.pieces[task.pieces.size - 1].end, task.deadline_span?.end else 0)
   start = sentence.partition_point(word => word.span.start < shown)
   var end = if task.is_last_of(action.promise) {
-    Int(action.promise.clause.end)
+    promise_end(scene)
   } else {
     sentence.partition_point(word => word.span.start < task.span.end)
   }
@@ -73,7 +155,17 @@ fn tail_of(action: Action, notes: Str) -> Text {
   end = tasks.without_loose_end(sentence, first, max(first, end))
   if sentence[first..end].all(summaries.only_joins) { return "" }
   joint = if first > start and not sentence[first].is_mark { "," } else { "" }
-  joint + notes[sentence[first - 1].span.end..sentence[end - 1].span.end]
+  joint + before.notes[sentence[first - 1].span.end..sentence[end - 1].span.end]
+}
+
+// It takes in a clause that's no promise if that's a condition, as in "…, if Priya can sign".
+fn promise_end(scene: Scene) -> Int {
+  (sentence, clause) = (scene.promises[scene.place].sentence, scene.promises[scene.place].clause)
+  is_last = scene.place + 1 == scene.promises.size
+  limit = if is_last { sentence.size } else { lead_ups.start_of(scene.promises, scene.place + 1) }
+  goes_on = clause.end < limit
+    and lead_ups.has_condition(sentence[clause.end - 1..min(clause.end + 3, limit)])
+  if goes_on { limit } else { min(clause.end, limit) }
 }
 
 // The "at 3pm" of "on Friday at 3pm", or the event in "before Friday's standup".

@@ -56,3 +56,83 @@ test "an old date for the next meeting isn't carried" {
   next = followed(standup("Tom will sign by 1/29, and the next meeting is on January 27."))
   expect lines_of(next) == ["Tom will sign by January 29."]
 }
+
+test "a condition in front stays, and reaches the summary" {
+  (notes, line) = each(
+    (
+      "If Legal agrees, Tom will sign the lease by 3pm on Friday.",
+      "If Legal agrees, Tom will sign the lease by January 8, 2027 (by 3pm).",
+    ),
+    ("2) Dana: if Legal agrees then Tom to sign", "If Legal agrees, Tom will sign."),
+    ("If Legal agrees, by 1/29, Tom will sign.", "If Legal agrees, Tom will sign by January 29."),
+    (
+      "If Priya can pay, and soon enough, Tom will sign.",
+      "If Priya can pay, and soon enough, Tom will sign.",
+    ),
+    ("Legal may agree. If so, Tom will sign.", "If so, Tom will sign."),
+    ("As long as it's dry, Tom will paint.", "Tom will paint; as long as it's dry."),
+    (
+      "Weather permitting, Tom will paint by 1/29.",
+      "Tom will paint by January 29 (Weather permitting).",
+    ),
+    (
+      "With Legal's approval, Tom will sign by 1/29.",
+      "Tom will sign by January 29 (with Legal's approval).",
+    ),
+    (
+      "Once Legal agrees, Tom will sign by 1/29.",
+      "Tom will sign by January 29 (once Legal agrees).",
+    ),
+    ("At 3pm, Tom will sign on 1/29.", "Tom will sign on January 29 (at 3pm)."),
+  )
+  expect toms_line(notes) == line
+}
+
+test "in a sentence of several promises, a condition goes with those that it covers" {
+  (notes, lines) = each(
+    (
+      "If Legal agrees, Dana will call (done) and Tom will sign; Priya will pay.",
+      "If Legal agrees, Tom will sign. Priya will pay.",
+    ),
+    (
+      "Dana will call by 1/29, and if Legal agrees, Tom will sign.",
+      "Dana will call by January 29. If Legal agrees, Tom will sign.",
+    ),
+    (
+      "Dana will call by 1/29, if Priya can come, and Tom will sign.",
+      "Dana will call by January 29, if Priya can come. Tom will sign.",
+    ),
+    (
+      "Tom will call by 1/28 and sign by 1/29, if Legal agrees.",
+      "Tom will call by January 28 (if Legal agrees). Tom will sign by January 29, if Legal agrees.",
+    ),
+    (
+      "Dana will pay by 1/29, provided Tom will sign.",
+      "Dana will pay by January 29 (depends on “Sign”). Tom will sign.",
+    ),
+    (
+      "If it's dry, Dana will paint by 1/28, and if not, Tom will call by 1/29.",
+      "If it's dry, Dana will paint by January 28. If not, Tom will call by January 29 (instead of “Paint”).",
+    ),
+    (
+      "Dana will pay by 1/29. Once Dana pays, Tom will sign within a week.",
+      "Dana will pay by January 29. Once Dana pays, Tom will sign within a week.",
+    ),
+  )
+  expect lines_of(followed(standup(notes))).join(" ") == lines
+}
+
+test "words that only lead in are left, and a topic's label stays" {
+  lead_up = each(
+    "Thanks Sam, ",
+    "Action 3: ",
+    "Priya: ",
+    "We agreed that ",
+    "The hall is small, so ",
+    "Next week, ",
+    "Next meeting: January 27, ",
+  )
+  expect lines_of(followed(standup("{lead_up}Tom will sign on 1/15.")))
+    == ["Tom will sign on January 15, 2027."]
+  expect lines_of(followed(standup("- **Lease:** Tom to sign it"))) == ["Lease: Tom will sign it."]
+}

@@ -8,6 +8,7 @@ import ./extras
 import ./meeting { Meeting }
 import ./minutes { Minutes }
 import ./retelling { Goal }
+import ./scenes { Scene }
 import ./sentences { is_stop }
 import ./spans { Edit }
 import ./summaries
@@ -25,13 +26,14 @@ pub fn offered_date(old_minutes: Minutes) -> time.Date? {
 pub fn of(held: Meeting, date: time.Date) -> FollowUp? {
   if date.day_number() <= held.date.day_number() { return none }
   before = minutes.read(held)
+  surroundings = scenes.of(before)
   blank = Meeting { ..held, date, notes: "" }
   open = open_positions(before.actions)
   var carried = copy open, refusals = List.filled(before.actions.size, 0)
   loop {
     var worded = List<Size>(), lines = List<Text>()
     for at in carried {
-      line = line_for(before, at, carried, blank, refusals[at]) else continue
+      line = line_for(before, at, surroundings[at], carried, blank, refusals[at]) else continue
       worded.push(at)
       lines.push(line)
     }
@@ -98,10 +100,17 @@ fn says_the_same(was: Action, now: Action, goal: Goal) -> Bool {
 }
 
 // The best sentence that reads back well alone, passing over those that have been `refused`.
-fn line_for(before: Minutes, at: Size, carried: [Size], next: Meeting, refused: Int) -> Text? {
+fn line_for(
+  before: Minutes,
+  at: Size,
+  scene: Scene,
+  carried: [Size],
+  next: Meeting,
+  refused: Int,
+) -> Text? {
   (was, day) = (before.actions[at], next.date.day_number())
   goal = goal_of(was, carried, day)
-  more = extras.of(before, was, goal)
+  more = extras.of(before, was, scene, goal)
   var passed = 0
   for line in retelling.proposals(before, was, more, goal, day) {
     alone = reread(next, line)

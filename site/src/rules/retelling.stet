@@ -14,7 +14,7 @@ import ./words { capitalized, uncapitalized }
 pub type Goal = no_deadline | day(Day) | tied | unset
 
 // What goes before the promise, straight after its deadline, and at its end.
-data Frame { opening: Text = "", bracket: Text = "", ending: Text }
+data Frame { opening: Text, bracket: Text = "", ending: Text }
 
 // Sentences for the meeting on `day`, with the best first.
 pub fn proposals(
@@ -39,15 +39,18 @@ pub fn proposals(
   all.keys()
 }
 
-// Brackets read best, but only a semicolon is sure to keep words out of the title.
+// Conditions read best in front and remarks in brackets. But a summary only notices some conditions
+// there, and only a semicolon is sure to keep words out of the title.
 fn frames(extras: Extras) -> List<Frame> {
-  remarks = extras.remarks.join(", ")
+  conditions = extras.conditions.join(", ")
   bare_tail = extras.tail.trim_start_chars(ascii_set(" ,;"))
-  [
-    Frame { bracket: framed(" (", remarks, ")"), ending: extras.tail },
-    Frame { ending: extras.tail + framed("; ", remarks, "") },
-    Frame { ending: framed("; ", bare_tail, "") + framed("; ", remarks, "") },
-  ]
+  in_front = (extras.opening + framed("", conditions, ", "), extras.remarks.join(", "))
+  behind = (extras.opening, (extras.conditions + extras.remarks).join(", "))
+  [in_front, behind].flat_map(((opening, remarks)) => [
+    Frame { opening, bracket: framed(" (", remarks, ")"), ending: extras.tail },
+    Frame { opening, ending: extras.tail + framed("; ", remarks, "") },
+    Frame { opening, ending: framed("; ", bare_tail, "") + framed("; ", remarks, "") },
+  ])
 }
 
 fn framed(opener: Str, text: Str, closer: Str) -> Text {

@@ -58,7 +58,7 @@ pub fn without_numbering(all: [Word]) -> [Word] {
   all[at..]
 }
 
-fn introduces_actions(label: [Word]) -> Bool {
+pub fn introduces_actions(label: [Word]) -> Bool {
   end = after_any(label, 0, action_labels)
     else if cancelling_words.has(key_at(label, 0)) { 1 } else { return false }
   label[end..].all(word => word.is_mark or is_figure(word.key))

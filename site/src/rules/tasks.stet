@@ -323,7 +323,7 @@ fn Task.set_deadline(edit self, deadline: Deadline, sentence: [Word]) {
 }
 
 // As in "By Friday, Dana will…".
-fn deadline_in_front(promise: Promise) -> Deadline? {
+pub fn deadline_in_front(promise: Promise) -> Deadline? {
   claim if result is some(front) { front.ends_on_its_weekday(promise.sentence) }
   claim if result is some(front) {
     promise.clause.start <= front.start < front.end <= promise.clause.head()
