@@ -112,7 +112,7 @@ fn line_for(
   goal = goal_of(was, carried, day)
   more = extras.of(before, was, scene, goal)
   var passed = 0
-  for line in retelling.proposals(before, was, more, goal, day) {
+  for line in retelling.proposals(before, was, scene, more, goal, day) {
     alone = reread(next, line)
     [now] = alone.actions else continue
     if not says_the_same(was, now, goal) or not alone.announcements.is_empty() { continue }

@@ -72,7 +72,7 @@ fn Context.resolve(self, naming: Naming, before: [Word], roster: Roster) -> Who 
   }
 }
 
-fn Context.first_person(self, before: [Word], roster: Roster) -> Who {
+pub fn Context.first_person(self, before: [Word], roster: Roster) -> Who {
   // After a speaker's label, "I" is only the minute taker if the label is theirs.
   claim if speakers.after(before, @speaker, roster) is some(labeled)
       and roster.minute_taker is some(seat)
@@ -190,7 +190,7 @@ fn named_in(sentence: [Word], roster: Roster) -> List<Who> {
 }
 
 // The capitals in "the Acme deal" and in "Fine, then" aren't people's.
-fn is_no_name(sentence: [Word], at: Int) -> Bool {
+pub fn is_no_name(sentence: [Word], at: Int) -> Bool {
   stands_alone = (at == 0 or sentence[at - 1].is_mark) and sentence.get(at + 1)?.is_mark == true
   stands_alone or determiners.has(key_at(sentence, at - 1))
 }

@@ -7,6 +7,7 @@ import ./deadlines
 import ./extras { Extras }
 import ./minutes { Minutes }
 import ./naming
+import ./scenes { Scene }
 import ./words { capitalized, uncapitalized }
 
 // What a carried deadline has to come to. One that's `tied` counts from another carried action, and
@@ -20,17 +21,20 @@ data Frame { opening: Text, bracket: Text = "", ending: Text }
 pub fn proposals(
   before: Minutes,
   action: Action,
+  scene: Scene,
   extras: Extras,
   goal: Goal,
   day: Day,
 ) -> List<Text> {
   var all = Set<Text>()
-  for frame in frames(extras) {
-    for subject in naming.subjects_for(before, action) {
-      will = "{subject}{extras.owner_aside} will{extras.verb_aside}"
+  for owners in naming.wordings(before, action, scene) {
+    will = "{owners.subject}{extras.owner_aside} will{extras.verb_aside}"
+    for frame in frames(extras, owners.remark) {
       for deadline in deadline_phrases(before, action, goal, day) {
         for promise in arrangements(action, before.notes, will, deadline) {
-          all.add(capitalized("{frame.opening}{promise}{frame.bracket}{frame.ending}."))
+          all.add(
+            capitalized("{owners.label}{frame.opening}{promise}{frame.bracket}{frame.ending}.")
+          )
         }
       }
     }
@@ -41,11 +45,12 @@ pub fn proposals(
 
 // Conditions read best in front and remarks in brackets. But a summary only notices some conditions
 // there, and only a semicolon is sure to keep words out of the title.
-fn frames(extras: Extras) -> List<Frame> {
+fn frames(extras: Extras, on_owner: Str) -> List<Frame> {
+  asides = extras.remarks + if on_owner.is_empty() { [] } else { [Text(on_owner)] }
   conditions = extras.conditions.join(", ")
   bare_tail = extras.tail.trim_start_chars(ascii_set(" ,;"))
-  in_front = (extras.opening + framed("", conditions, ", "), extras.remarks.join(", "))
-  behind = (extras.opening, (extras.conditions + extras.remarks).join(", "))
+  in_front = (extras.opening + framed("", conditions, ", "), asides.join(", "))
+  behind = (extras.opening, (extras.conditions + asides).join(", "))
   [in_front, behind].flat_map(((opening, remarks)) => [
     Frame { opening, bracket: framed(" (", remarks, ")"), ending: extras.tail },
     Frame { opening, ending: extras.tail + framed("; ", remarks, "") },

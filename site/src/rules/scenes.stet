@@ -1,30 +1,69 @@
 // What was said around each action, which a line of its own in a follow-up no longer has.
 import ./clauses
 import ./minutes { Minutes }
+import ./owners { Context }
 import ./promises { Promise }
 import ./sentences
+import ./speakers
+import ./subjects
+import ./words { Word }
 
 // `promises` are all those of the action's sentence, even any that are cancelled, and its own is at
-// `place`.
-pub data Scene { promises: Frozen<List<Promise>>, place: Size }
+// `place`. The `context` is as that sentence began. The last `label` and `names` are those before
+// its subject, on its line.
+pub data Scene {
+  promises: Frozen<List<Promise>>,
+  place: Size,
+  context: Context,
+  label: List<Word>,
+  names: List<Text>,
+}
 
 // There's one for each action.
 pub fn of(read: Minutes) -> List<Scene> {
-  var scenes = List<Scene>()
+  var scenes = List<Scene>(), context = Context(), label = List<Word>(), names = List<Text>()
   for sentence in sentences.split(read.notes) {
-    verdicts = promises.judge(sentence.words, clauses.find(sentence.words, read.roster))
-    made = Frozen.of(verdicts.filter_map(it => if it is :promise(promise) {
-      some(promise)
-    } else {
-      none
-    }))
-
+    context.enter(sentence)
+    if sentence.begins_line { (label, names) = ([], []) }
+    made = promises_in(sentence.words, read)
     for place, promise in made {
+      before = sentence.words[..promise.clause.subject.start]
       while read.actions.get(scenes.size)?.promise == promise {
-        scenes.push(Scene { promises: made, place })
+        scenes.push(Scene {
+          promises: made,
+          place,
+          context: copy context,
+          label: label_in(before, read) else copy label,
+          names: names_in(before, read) else copy names,
+        })
       }
     }
+
+    context.leave(sentence, read.roster)
+    if label_in(sentence.words, read) is some(newer) { label = newer }
+    if names_in(sentence.words, read) is some(newer) { names = newer }
   }
 
   scenes
+}
+
+fn promises_in(sentence: [Word], read: Minutes) -> Frozen<List<Promise>> {
+  verdicts = promises.judge(sentence, clauses.find(sentence, read.roster))
+  Frozen.of(verdicts.filter_map(it => if it is :promise(promise) { some(promise) } else { none }))
+}
+
+fn label_in(said: [Word], read: Minutes) -> List<Word>? {
+  (_, label) = speakers.with_label(said, none, read.roster)
+  if label.is_empty() { none } else { copy label }
+}
+
+fn names_in(said: [Word], read: Minutes) -> List<Text>? {
+  names = subjects.mentions_in(said, read.roster)
+    .filter(it => match it.naming {
+      :outright(:attendee(_) | :ambiguous(_)) => true
+      :outright(:stranger) => not owners.is_no_name(said, it.start)
+      else => false
+    })
+    .map(it => it.span.text_in(read.notes))
+  if names.is_empty() { none } else { Set.of(names).keys() }
 }

@@ -18,7 +18,12 @@ const action_labels: [Str] = [
 // Who is speaking after these first words of a sentence, if `earlier` was before it. It's none
 // while the line has had no label.
 pub fn after(opening: [Word], take earlier: Who?, roster: Roster) -> Who? {
-  var speaker = earlier, start = 0, has_label = false
+  with_label(opening, earlier, roster).0
+}
+
+// The same, with the words of the last speaker's label among these, or of the last few in a row.
+pub fn with_label(opening: [Word], take earlier: Who?, roster: Roster) -> (Who?, [Word]) {
+  var speaker = earlier, start = 0, has_label = false, label_start = 0, label_end = 0
   for at, word in opening {
     if word.key == ";" { (start, has_label) = (at + 1, false) }
     is_colon = word.key == ":"
@@ -31,11 +36,12 @@ pub fn after(opening: [Word], take earlier: Who?, roster: Roster) -> Who? {
       // In "Noor: Alex: I'll call", Alex may be the one who's spoken to.
       known = if is_colon and not has_label { lone_attendee(label, roster) } else { none }
       speaker = known else in_doubt(label, speaker, roster)
-      (start, has_label) = (at + 1, true)
+      if not has_label { label_start = at + 1 - label.size }
+      (start, has_label, label_end) = (at + 1, true, at)
     }
   }
 
-  speaker
+  (speaker, opening[label_start..label_end])
 }
 
 // As in "Noor - I'll" or "[Noor] I'll".

@@ -1,0 +1,61 @@
+import time
+import ./helpers { followed, lines_of, rows_in, standup }
+import ./meeting { Meeting }
+import ./minutes
+
+test "owners are named, and what was unassigned stays so" {
+  next = followed(standup("""
+    Sam will print the badges by Friday.
+    Noor (vendor): I'll send the quote.
+    Dana: I'll call the bank.
+    Dana and Priya will draft the plan.
+    Everyone will test the site.
+    """))
+  expect lines_of(next) == [
+    "Sam will print the badges by January 8, 2027.",
+    "Noor (vendor) will send the quote.",
+    "Dana will call the bank.",
+    "Dana and Priya will draft the plan.",
+    "Everyone will test the site.",
+  ]
+  expect rows_in(next) == [
+    "Unassigned|Print the badges|Fri, Jan 8",
+    "Unassigned|Send the quote|No deadline",
+    "Dana|Call the bank|No deadline",
+    "Dana and Priya|Draft the plan|No deadline",
+    "Everyone|Test the site|No deadline",
+  ]
+  expect minutes.read(next).actions[0].owners[0].who == :ambiguous([4, 5])
+}
+
+test "an unassigned action keeps any name, however often it's carried" {
+  (notes, line) = each(
+    ("Sam: I'll call.", "Sam will call."),
+    ("Noor: Priya is late. I'll call.", "Someone (Noor) will call."),
+    ("**Budget:** I'll send it.", "Someone (Budget) will send it."),
+    ("[Noor] I'll call.", "Someone (Noor) will call."),
+    ("Dana - I'll call.", "Someone (Dana) will call."),
+    ("Noor: Priya and I will call.", "Priya and someone (Noor) will call."),
+    ("Noor said \"I'll call.\"", "Someone (Noor) will call."),
+    ("Priya met Noor. She'll call.", "Someone (Priya or Noor) will call."),
+    ("She'll call.", "Someone will call."),
+    ("Noor: I'll grab coffee.", "Noor: I will grab coffee."),
+    ("Noor spoke. She'll grab coffee.", "Noor: she will grab coffee."),
+    ("TODO: call the bank", "Someone will call the bank."),
+    ("Dana or Priya to call.", "Dana or Priya will call."),
+    ("Everyone but Dana will call.", "Everyone but Dana will call."),
+    ("The design team needs to call.", "The design team will call."),
+  )
+  next = followed(standup(notes))
+  expect lines_of(next) == [line]
+  expect minutes.read(next).actions[0].needs_owner()
+  expect lines_of(followed(next, time.Date { year: 2027, month: 2, day: 3 })) == [line]
+}
+
+test "an I that was nobody's doesn't go to a later minute taker" {
+  next =
+    followed(Meeting { ..standup("Priya spoke. I'll call. I'll grab coffee."), minute_taker: "" })
+  expect lines_of(next) == ["Someone will call.", "Unassigned: I will grab coffee."]
+  expect minutes.read(Meeting { ..next, minute_taker: "Tom Becker" }).actions
+    .all(it => it.needs_owner())
+}
