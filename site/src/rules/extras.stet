@@ -5,6 +5,7 @@ import ./deadlines { Deadline }
 import ./lead_ups { Phrase }
 import ./minutes { Minutes }
 import ./next_meeting
+import ./restating
 import ./retelling { Goal }
 import ./scenes { Scene }
 import ./summaries
@@ -33,19 +34,19 @@ pub fn of(before: Minutes, action: Action, scene: Scene, goal: Goal) -> Extras {
   (sentence, clause) = (action.promise.sentence, action.promise.clause)
   lead_up = lead_ups.of(scene.promises, scene.place, before.roster)
   var extras = Extras {
-    conditions: lead_up.conditions.map(phrase => moved(phrase, action, before)),
+    conditions: lead_up.conditions.map(phrase => moved(phrase, scene, before)),
     tail: tail_of(action, scene, before),
   }
 
   // An unassigned "I" has the label as its name.
   if lead_up.label is some(label)
       and not (action.needs_owner() and action.owners.any(it => it.is_pronoun)) {
-    extras.opening = "{text_of(label, action, before)}: "
+    extras.opening = "{restating.with_names(label.start, label.end, scene, before)}: "
   }
 
   for aside in [
-    aside_in(sentence[max(clause.subject.end, clause.start)..clause.cue.start], before.notes),
-    aside_in(sentence[clause.cue.start..clause.cue.verb], before.notes),
+    aside_in(max(clause.subject.end, clause.start), clause.cue.start, scene, before),
+    aside_in(clause.cue.start, clause.cue.verb, scene, before),
   ] {
     if aside.starts_with("(") and extras.owner_aside.is_empty() {
       extras.owner_aside = " {aside}"
@@ -62,33 +63,35 @@ pub fn of(before: Minutes, action: Action, scene: Scene, goal: Goal) -> Extras {
 
   if goal is not :tied { extras.remarks += cut_tie(before, action) }
   if tasks.deadline_in_front(action.promise) is some(front) {
-    extras.keep_front(front, action, goal, before)
+    extras.keep_front(front, action, scene, goal, before)
   }
 
-  extras.remarks += lead_up.asides.map(phrase => moved(phrase, action, before))
+  extras.remarks += lead_up.asides.map(phrase => moved(phrase, scene, before))
   extras.remarks += from_other_promises(action, scene, before)
   extras
 }
 
-fn text_of(phrase: Phrase, action: Action, before: Minutes) -> Text {
-  span_of(action.promise.sentence[phrase.start..phrase.end]).text_in(before.notes)
-}
-
 // Words that no longer open their sentence lose their capital, unless they may be a name.
-fn moved(phrase: Phrase, action: Action, before: Minutes) -> Text {
-  opener = action.promise.sentence[phrase.start..phrase.start + 1]
-  text = text_of(phrase, action, before)
-  is_common = (is_small_word(opener[0].key) and opener[0].key is not "i" | "will" | "may")
+fn moved(phrase: Phrase, scene: Scene, before: Minutes) -> Text {
+  opener = scene.sentence()[phrase.start..phrase.start + 1]
+  text = restating.with_names_and_dates(phrase.start, phrase.end, scene, before)
+  is_common = (is_small_word(opener[0].key) and opener[0].key is not "i" | "my" | "will" | "may")
     or lead_ups.has_condition(opener)
   if is_common { words.uncapitalized(text) } else { text }
 }
 
 // Keeps an opening deadline that isn't the action's own, unless its due date says it all.
-fn Extras.keep_front(edit self, front: Deadline, action: Action, goal: Goal, before: Minutes) {
+fn Extras.keep_front(
+  edit self,
+  front: Deadline,
+  action: Action,
+  scene: Scene,
+  goal: Goal,
+  before: Minutes,
+) {
   own = action.task.deadline
   if own?.start == front.start { return }
-  written =
-    words.uncapitalized(text_of(Phrase { start: front.start, end: front.end }, action, before))
+  written = words.uncapitalized(restating.with_names(front.start, front.end, scene, before))
   if goal is :tied and own?.anchor == front.anchor {
     @opening += "{written}, "
   } else if front.anchor is :named_action(_) {
@@ -129,10 +132,15 @@ fn from_other_promises(action: Action, scene: Scene, before: Minutes) -> List<Te
   remarks
 }
 
-fn aside_in(between: [Word], notes: Str) -> Text {
+fn aside_in(start: Int, end: Int, scene: Scene, before: Minutes) -> Text {
+  between = scene.sentence()[start..end]
   open = between.find_where(word => word.key is "," | "(") else return ""
   close = between.find_last_where(word => word.key is "," | ")") else return ""
-  if open < close { span_of(between[open..=close]).text_in(notes) } else { "" }
+  if open < close {
+    restating.with_names(start + open, start + close + 1, scene, before)
+  } else {
+    ""
+  }
 }
 
 fn tail_of(action: Action, scene: Scene, before: Minutes) -> Text {
@@ -155,7 +163,8 @@ fn tail_of(action: Action, scene: Scene, before: Minutes) -> Text {
   end = tasks.without_loose_end(sentence, first, max(first, end))
   if sentence[first..end].all(summaries.only_joins) { return "" }
   joint = if first > start and not sentence[first].is_mark { "," } else { "" }
-  joint + before.notes[sentence[first - 1].span.end..sentence[end - 1].span.end]
+  space = before.notes[sentence[first - 1].span.end..sentence[first].span.start]
+  joint + space + restating.with_names_and_dates(first, end, scene, before)
 }
 
 // It takes in a clause that's no promise if that's a condition, as in "…, if Priya can sign".

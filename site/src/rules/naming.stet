@@ -4,6 +4,7 @@ import ./actions { Action }
 import ./minutes { Minutes }
 import ./owners { Owner }
 import ./people { Name, Roster, Seat }
+import ./restating
 import ./scenes { Scene }
 import ./subjects
 import ./vocabulary { is_negation }
@@ -14,14 +15,14 @@ pub data Wording { label: Text = "", subject: Text, remark: Text = "" }
 
 // Ways to write the subject, with the best first.
 pub fn wordings(before: Minutes, action: Action, scene: Scene) -> List<Wording> {
-  plain = subject_with("someone", action, before)
+  plain = subject_with("someone", action, scene, before)
   pronoun = action.owners.first_where(owner => owner.is_pronoun and not owner.who.is_assigned())
     else return [Wording { subject: plain }]
   written = pronoun.span.text_in(before.notes).lower_ascii()
   is_speaker = written == "i"
 
   // A verb that the page doesn't know is only work after an attendee's name or a pronoun.
-  kept = subject_with(if is_speaker { "I" } else { written }, action, before)
+  kept = subject_with(if is_speaker { "I" } else { written }, action, scene, before)
   clue = clue_to(is_speaker, scene, before) else return [
     Wording { subject: plain },
     Wording { label: if is_speaker { "Unassigned: " } else { "" }, subject: kept },
@@ -33,7 +34,7 @@ pub fn wordings(before: Minutes, action: Action, scene: Scene) -> List<Wording> 
     Wording { label: "{clue}: ", subject: kept },
   ]
   if is_speaker and is_a_person(scene.label, before.roster) {
-    all.insert(0, Wording { subject: subject_with(clue, action, before) })
+    all.insert(0, Wording { subject: subject_with(clue, action, scene, before) })
   }
 
   all
@@ -46,7 +47,7 @@ fn clue_to(is_speaker: Bool, scene: Scene, before: Minutes) -> Text? {
   }
 
   // With no label, "I" is in a quotation, or else is only waiting for a minute taker.
-  is_quoted = scene.promises[0].sentence.any(word => word.key == "\"")
+  is_quoted = scene.sentence().any(word => word.key == "\"")
   is_takers = is_speaker and before.roster.minute_taker is none and not is_quoted
   if is_takers or scene.names.is_empty() { none } else { scene.names.join(" or ") }
 }
@@ -59,17 +60,19 @@ fn is_a_person(label: [Word], roster: Roster) -> Bool {
 }
 
 // `unknown` stands for a pronoun that's unassigned.
-fn subject_with(unknown: Str, action: Action, before: Minutes) -> Text {
+fn subject_with(unknown: Str, action: Action, scene: Scene, before: Minutes) -> Text {
+  subject = action.promise.clause.subject
   listed(action.owners.map(owner => match owner.who {
     :attendee(seat) => attendee(seat, before.roster)
     :everyone => "everyone"
     _ if owner.is_pronoun => unknown
-    else => as_written(owner, before)
+    _ if subject.is_choice =>
+      as_written(restating.with_names(subject.start, subject.end, scene, before), owner)
+    else => as_written(owner.span.text_in(before.notes), owner)
   }))
 }
 
-fn as_written(owner: Owner, before: Minutes) -> Text {
-  written = owner.span.text_in(before.notes)
+fn as_written(written: Str, owner: Owner) -> Text {
   first = words.split(written)[0]
   match first.key {
     "todo" | "action" | "need" | "remember" | "agreed" if owner.who is :nobody => "someone"

@@ -7,6 +7,7 @@ import ./deadlines
 import ./extras { Extras }
 import ./minutes { Minutes }
 import ./naming
+import ./restating
 import ./scenes { Scene }
 import ./words { capitalized, uncapitalized }
 
@@ -30,7 +31,7 @@ pub fn proposals(
   for owners in naming.wordings(before, action, scene) {
     will = "{owners.subject}{extras.owner_aside} will{extras.verb_aside}"
     for frame in frames(extras, owners.remark) {
-      for deadline in deadline_phrases(before, action, goal, day) {
+      for deadline in deadline_phrases(before, action, scene, goal, day) {
         for promise in arrangements(action, before.notes, will, deadline) {
           all.add(
             capitalized("{owners.label}{frame.opening}{promise}{frame.bracket}{frame.ending}.")
@@ -62,7 +63,13 @@ fn framed(opener: Str, text: Str, closer: Str) -> Text {
   if text.is_empty() { "" } else { "{opener}{text}{closer}" }
 }
 
-fn deadline_phrases(before: Minutes, action: Action, goal: Goal, day: Day) -> List<Text> {
+fn deadline_phrases(
+  before: Minutes,
+  action: Action,
+  scene: Scene,
+  goal: Goal,
+  day: Day,
+) -> List<Text> {
   deadline = action.task.deadline else return [""]
   written = action.deadline_place().text_in(before.notes)
   match goal {
@@ -72,7 +79,10 @@ fn deadline_phrases(before: Minutes, action: Action, goal: Goal, day: Day) -> Li
       said_on = action.promise.sentence[deadline.start].key == "on"
       (if said_on { dates.map(date => "on {date}") } else { [] }) + dates.map(date => "by {date}")
     }
-    :tied => [uncapitalized(written)]
+    :tied => [
+      uncapitalized(restating.with_names(deadline.start, deadline.end, scene, before)),
+      uncapitalized(written),
+    ]
     :unset if deadlines.unset_at(action.promise.sentence, deadline.start) is not none => [
       uncapitalized(written),
     ]

@@ -19,6 +19,8 @@ pub data Scene {
   names: List<Text>,
 }
 
+pub fn Scene.sentence(self) -> [Word] { @promises[@place].sentence }
+
 // There's one for each action.
 pub fn of(read: Minutes) -> List<Scene> {
   var scenes = List<Scene>(), context = Context(), label = List<Word>(), names = List<Text>()

@@ -18,7 +18,7 @@ const sometimes_last = word_set("""
 const in_names = word_set("st mt ft corp dept univ u.s u.s.a u.k u.n e.u")
 
 // After these, a capital letter isn't someone's initial.
-const lettered_things =
+pub const lettered_things =
   word_set("plan option appendix room section series team group phase part version project")
 
 pub data Sentence { words: List<Word>, begins_line: Bool }

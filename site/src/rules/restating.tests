@@ -1,0 +1,29 @@
+import time
+import ./helpers { followed, lines_of, standup }
+
+test "beside a carried action, I is named, and a day that counted from the meeting gets its date" {
+  (notes, lines) = each(
+    ("If I get the figures, I'll pay.", "If Alex gets the figures, Alex will pay."),
+    ("Dana: If I'm back, I'll pay.", "If Dana is back, Dana will pay."),
+    ("If I really don't reply, Tom will pay.", "If Alex really doesn't reply, Tom will pay."),
+    ("If Dana and I agree, Tom will pay.", "If Dana and Alex agree, Tom will pay."),
+    ("If phase I is over, Tom will pay.", "If phase I is over, Tom will pay."),
+    ("Tom will pay; my team told me.", "Tom will pay; Alex's team told Alex."),
+    ("Dana or I will pay.", "Dana or Alex will pay."),
+    (
+      "I'll send the budget by 1/29. Tom will pay a day after I send it.",
+      "Alex will send the budget by January 29. Tom will pay a day after Alex sends it.",
+    ),
+    (
+      "If Legal agrees by Friday, Tom will pay.",
+      "If Legal agrees by Friday (January 8, 2027), Tom will pay.",
+    ),
+    (
+      "Tom will pay because the audit is tomorrow, as we said on Monday.",
+      "Tom will pay because the audit is tomorrow (January 7, 2027), as we said on Monday.",
+    ),
+  )
+  next = followed(standup(notes))
+  expect lines_of(next).join(" ") == lines
+  expect lines_of(followed(next, time.Date { year: 2027, month: 1, day: 21 })) == lines_of(next)
+}
