@@ -61,7 +61,7 @@ pub fn of(before: Minutes, action: Action, scene: Scene, goal: Goal) -> Extras {
       .filter(time => not extras.tail.contains(time))
   }
 
-  if goal is not :tied { extras.remarks += cut_tie(before, action) }
+  if goal is not :tied { extras.name_base(action, scene, before) }
   if tasks.deadline_in_front(action.promise) is some(front) {
     extras.keep_front(front, action, scene, goal, before)
   }
@@ -91,8 +91,9 @@ fn Extras.keep_front(
 ) {
   own = action.task.deadline
   if own?.start == front.start { return }
-  written = words.uncapitalized(restating.with_names(front.start, front.end, scene, before))
-  if goal is :tied and own?.anchor == front.anchor {
+  written =
+    words.uncapitalized(restating.with_names_and_dates(front.start, front.end, scene, before))
+  if goal is :tied and own?.anchor == front.anchor and front.steps.is_empty() {
     @opening += "{written}, "
   } else if front.anchor is :named_action(_) {
     @conditions.push(written)
@@ -119,7 +120,7 @@ fn from_other_promises(action: Action, scene: Scene, before: Minutes) -> List<Te
       "instead of"
     } else if (place == scene.place + 1 or (place, scene.place) == (0, 1))
         and lead_ups.is_a_condition(promise.clause, sentence) {
-      "depends on"
+      "this depends on"
     } else {
       continue
     }
@@ -205,13 +206,15 @@ fn times_in(deadline: [Word], notes: Str) -> List<Text> {
 
 // Names the task that a deadline counted from, so that "Review it" still makes sense. "Once the
 // budget is approved" may ask for more than that task, so it stays too.
-fn cut_tie(before: Minutes, action: Action) -> List<Text> {
-  base = before.actions[action.follows() else return []]
+fn Extras.name_base(edit self, action: Action, scene: Scene, before: Minutes) {
+  base = before.actions[action.follows() else return]
   is_earlier = action.plan.steps.any(
     step => step is :days(count) | :working_days(count) | :months(count) and count < 0
   )
-  named = "{if is_earlier { "precedes" } else { "follows" }} “{base.title}”"
-  written = words.uncapitalized(action.deadline_place().text_in(before.notes))
-  is_condition = action.due is not none and written.cut(' ').0 is "once" | "when" | "as"
-  if is_condition { [named, written] } else { [named] }
+  @remarks.push("this {if is_earlier { "precedes" } else { "follows" }} “{base.title}”")
+  if action.due is not none
+      and action.task.deadline is some(deadline)
+      and scene.sentence()[deadline.start].key is "once" | "when" | "as" {
+    @conditions.push(moved(Phrase { start: deadline.start, end: deadline.end }, scene, before))
+  }
 }

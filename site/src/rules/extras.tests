@@ -16,6 +16,7 @@ test "a time of day stays, and reaches the summary" {
     ("by 3pm on Friday", "by January 8, 2027 (by 3pm)"),
     ("on Friday at 10:30 EST", "on January 8, 2027 (at 10:30 EST)"),
     ("on Friday before noon", "on January 8, 2027 (before noon)"),
+    ("at 9am tomorrow", "on January 7, 2027 (at 9am)"),
     ("tomorrow morning", "by January 7, 2027 (in the morning)"),
     ("by EOD", "by January 6, 2027 (by EOD)"),
     ("tonight", "by January 6, 2027 (at night)"),
@@ -29,6 +30,7 @@ test "what follows a deadline or interrupts a promise stays, and reaches the sum
   (promise, carried) = each(
     ("will sign by 1/29, if Legal agrees", "will sign by January 29, if Legal agrees"),
     ("will sign by 1/29 at 3pm, if asked", "will sign by January 29 (at 3pm), if asked"),
+    ("will sign by 3pm on 1/29 if asked", "will sign if asked, by January 29 (by 3pm)"),
     ("will send it by 1/29, and the slides", "will send it by January 29, and the slides"),
     ("will sign (by 1/29) if asked", "will sign by January 29, if asked"),
     ("will order lunch but only for ten", "will order lunch but only for ten"),
@@ -40,16 +42,26 @@ test "what follows a deadline or interrupts a promise stays, and reaches the sum
 
 test "a finished task is named, whichever way the deadline stood to it" {
   (budget, deadline, carried) = each(
-    (" by Friday", "the day before the budget", "by January 7, 2027 (precedes “Send the budget”)"),
     (
       " by Friday",
-      "once the budget is approved",
-      "by January 8, 2027 (follows “Send the budget”, once the budget is approved)",
+      "the day before the budget",
+      "by January 7, 2027 (this precedes “Send the budget”)",
     ),
-    ("", "a day later", "by a date to be set (was “a day later”) (follows “Send the budget”)"),
+    ("", "a day later", "by a date to be set (was “a day later”) (this follows “Send the budget”)"),
   )
   expect toms_line("Dana will send the budget{budget} (done). Tom will pay {deadline}.")
     == "Tom will pay {carried}."
+}
+
+test "what a finished task had to come to stays as a condition" {
+  expect toms_line(
+    "Dana will send the budget by 1/29 (done). Tom will pay once the budget is approved."
+  ) == "Once the budget is approved, Tom will pay by January 29 (this follows “Send the budget”)."
+}
+
+test "a promise inside the finished task's title doesn't become an action" {
+  expect toms_line("Dana will check that Priya will come by 1/28 (done). Tom will pay a day later.")
+    == "Tom will pay by January 29 (this follows “Check that Priya will come”)."
 }
 
 test "an old date for the next meeting isn't carried" {
@@ -108,7 +120,7 @@ test "in a sentence of several promises, a condition goes with those that it cov
     ),
     (
       "Dana will pay by 1/29, provided Tom will sign.",
-      "Dana will pay by January 29 (depends on “Sign”). Tom will sign.",
+      "Dana will pay by January 29 (this depends on “Sign”). Tom will sign.",
     ),
     (
       "If it's dry, Dana will paint by 1/28, and if not, Tom will call by 1/29.",
@@ -126,6 +138,7 @@ test "words that only lead in are left, and a topic's label stays" {
   lead_up = each(
     "Thanks Sam, ",
     "Action 3: ",
+    "Open question: who signs; ",
     "Priya: ",
     "We agreed that ",
     "The hall is small, so ",

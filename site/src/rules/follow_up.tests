@@ -1,4 +1,4 @@
-import ./helpers { followed, lines_of, rows_in, standup }
+import ./helpers { Line, followed, lines_of, meeting_with, notes_from, pick, rows_in, standup }
 import ./rewrite
 
 fn january(day: time.Day) -> time.Date { time.Date { year: 2027, month: 1, day } }
@@ -157,7 +157,7 @@ test "a deadline that was tied to a finished action keeps its day, and names tha
   third = followed(changed(second, 0, :done(true)), february_3)
   expect third.notes == """
     Carried over from January 20, 2027:
-    Alex will review it by January 24, 2027 (follows “Send the budget”).
+    Alex will review it by January 24, 2027 (this follows “Send the budget”).
     Priya will book the hall by January 27, 2027.
 
     """
@@ -165,11 +165,99 @@ test "a deadline that was tied to a finished action keeps its day, and names tha
   expect read.actions.all(action => action.follows() is none and action.is_overdue(read.day))
   expect summaries.text_for(0, third, read).ends_with("""
     - Review it (overdue, was due Sun, Jan 24)
-      From the notes: “Alex will review it by January 24, 2027 (follows “Send the budget”).”
+      From the notes: “Alex will review it by January 24, 2027 (this follows “Send the budget”).”
     """)
   expect summaries.entries_for(1, read).is_empty()
 
   march_3 = time.Date { ..february_3, month: 3 }
   expect lines_of(followed(third, march_3)) == lines_of(third)
   expect followed(changed(changed(third, 0, :done(true)), 1, :done(true)), march_3).notes == ""
+}
+
+// Compares the two meetings as someone would who has both lists, and returns how many were left.
+fn left_after_checking(held: Meeting, date: time.Date) -> Int {
+  plan = of(held, date) else panic("no follow-up")
+  (was, now) = (minutes.read(held), minutes.read(plan.meeting))
+
+  // With the confirmed date announced, the old notes give the days that the new ones have to.
+  announced = "{held.notes}\nNext meeting: {date}"
+  dated = minutes.read(Meeting { ..held, notes: announced }).actions
+  open = was.actions.filter(action => not action.is_done())
+  expect now.actions.size + plan.left_behind.size == open.size
+  for at in plan.left_behind {
+    expect plan.meeting.notes.contains(was.actions[at].title.cut(' ').0)
+  }
+
+  for place, at in plan.carried {
+    (old_one, new_one) = (was.actions[at], now.actions[place])
+    expect (new_one.title, new_one.assignees()) == (old_one.title, old_one.assignees())
+    expect (new_one.task.deadline is none) == (old_one.task.deadline is none)
+    expect new_one.due == dated[at].due
+      or (new_one.due == old_one.due and hangs_from_the_past(was, at, plan))
+  }
+
+  retaken = minutes.read(Meeting { ..plan.meeting, minute_taker: "Priya Raman" })
+  expect retaken.actions.map(it => it.assignees()) == now.actions.map(it => it.assignees())
+  plan.left_behind.size
+}
+
+// Whether its deadline counts from an action that isn't carried, directly or through others.
+fn hangs_from_the_past(was: Minutes, at: Size, plan: FollowUp) -> Bool {
+  var next = at
+  for _ in was.actions {
+    next = was.actions[next].follows() else return false
+    if not plan.carried.has(next) { return true }
+  }
+
+  false
+}
+
+const lead_ups: [Str] = [
+  "", "", "", "If Legal agrees by Friday, ", "Noor: ", "Dana: ", "Before the next meeting, ",
+  "Once the plan is ready, ", "With luck, ", "Cancelled: ",
+]
+
+const tails: [Str] = [
+  "",
+  "",
+  "",
+  " (done)",
+  " (cancelled)",
+  ", if I can",
+  " at 3pm",
+  " because it's late",
+  " a day before the next meeting",
+]
+
+test "whatever is promised, it's all carried, and is the same after a second follow-up" (
+  promises: [(u8, Line, u8); 4],
+  days_on: u8,
+) {
+  notes = promises
+    .map(((lead_up, line, tail)) => "{pick(lead_ups, lead_up)}{line.clause()}{pick(tails, tail)}.")
+    .join(each(" ", "\n"))
+  date = calendar.date_of(Day(january(7).day_number() + days_on))
+  expect (notes, left_after_checking(meeting_with(notes), date)) == (notes, 0)
+  next = followed(meeting_with(notes), date)
+  expect (next.notes, left_after_checking(next, time.Date { ..date, year: 2028 }))
+    == (next.notes, 0)
+}
+
+test "promises that share a sentence are carried as they were" (lines: [Line; 5]) {
+  _ = left_after_checking(meeting_with(notes_from(lines)), january(20))
+}
+
+const scraps = """
+  Dana Sam I she my Will will 'll to not send review it the budget by on Friday two days later after
+  before and or but then once that if so otherwise , . ; : ( ) [ ] " - * done March 3 is 's ✓ 1/22
+  next meeting at 3pm noon morning tomorrow for cancelled Noor Action said question provided é
+  """
+
+test "no jumble of words breaks a follow-up" (picks: [u8; 48], size: u8) {
+  choices = scraps.words().list()
+  jumble = picks[..size % 49].map(pick => choices[Int(pick) % choices.size]).join(" ")
+  held =
+    meeting_with("Dana will send {jumble}\n{jumble} I will call\nSam will pay by Friday {jumble}")
+  if minutes.read(held).announcements.is_empty() { _ = left_after_checking(held, january(20)) }
+  _ = of(held, january(20))
 }

@@ -4,6 +4,7 @@ import ./date_phrases { is_figure }
 import ./next_meeting
 import ./people { Roster }
 import ./promises { Promise }
+import ./questions
 import ./speakers
 import ./subjects { lead_ins }
 import ./tasks
@@ -43,11 +44,17 @@ fn turns_away(first: Promise, second: Promise) -> Bool {
 pub fn start_of(all: [Promise], place: Size) -> Int {
   if place == 0 { return 0 }
   (sentence, start) = (all[place].sentence, all[place].clause.start)
-  if key_at(sentence, start - 1) is not "," | "then" { return start }
+  has_label = key_at(sentence, start - 1) == ":"
+  if not has_label and key_at(sentence, start - 1) is not "," | "then" { return start }
   for joint in reverse all[place - 1].clause.cue.verb + 1..start - 1 {
     next = words.past(sentence, joint + 1, [","])
     if (sentence[joint].key == ";" or conjunctions.has(sentence[joint].key))
         and (after_condition(sentence, next) is not none or key_at(sentence, next) == "with") {
+      return next
+    }
+
+    if has_label
+        and (sentence[joint].key == ";" or words.after(sentence, joint - 1, ", and") is not none) {
       return next
     }
 
@@ -116,7 +123,7 @@ fn own(all: [Promise], place: Size, roster: Roster) -> LeadUp {
     } else if says_something(said, roster) and closer != ";" {
       if closer == "," or prepositions.has(said[0].key) {
         lead_up.asides.push(phrase)
-      } else if closer != "" and is_topic(said, roster) {
+      } else if closer != "" and is_topic(before[phrase.start..=whole.end], roster) {
         lead_up.label = phrase
       }
     }
@@ -173,6 +180,8 @@ fn says_something(phrase: [Word], roster: Roster) -> Bool {
     or next_meeting.date_start(said, 0) is not none)
 }
 
+// The label ends with its colon or dash. "Open question:" would cover the promise.
 fn is_topic(label: [Word], roster: Roster) -> Bool {
   subjects.mentions_in(label, roster).all(mention => mention.naming is :outright(:stranger))
+    and not questions.has_label(label)
 }

@@ -59,3 +59,8 @@ test "an I that was nobody's doesn't go to a later minute taker" {
   expect minutes.read(Meeting { ..next, minute_taker: "Tom Becker" }).actions
     .all(it => it.needs_owner())
 }
+
+test "a label in the middle of a sentence doesn't bring the promise before it along" {
+  expect lines_of(followed(standup("Dana will pay by 1/29, and Noor: I'll call.")))
+    == ["Dana will pay by January 29.", "Someone (Noor) will call."]
+}

@@ -3,6 +3,7 @@ import ./calendar
 import ./cues
 import ./day_names
 import ./deadlines
+import ./lead_ups
 import ./minutes { Minutes }
 import ./naming
 import ./scenes { Scene }
@@ -42,7 +43,7 @@ fn name_edits(start: Int, end: Int, scene: Scene, before: Minutes) -> List<Edit>
         and said[at + 1..].first_where(word => not cues.is_adverb(word)) is some(verb)
         and not verb.is_mark {
       is_plural = key_at(said, at - 1) == "and" and at > 1 and said[at - 2].is_capitalized
-      agreed = agreeing(verb.key, is_plural) else continue
+      agreed = agreeing(verb, is_plural) else continue
       edits.push(Edit {
         span: verb.span,
         text: if verb.key.starts_with("'") { " {agreed}" } else { agreed },
@@ -59,8 +60,15 @@ const past_verbs = word_set("""
   got said sent made took told gave found thought left met went saw wrote forgot heard knew lost
   """)
 
+fn is_past(word: Word) -> Bool {
+  word.key.ends_with("ed")
+    or past_verbs.has(word.key)
+    or word.key is "was" | "were" | "did" | "didn't"
+}
+
 // The verb that followed "I", if it changes after a name.
-fn agreeing(key: Str, is_plural: Bool) -> Text? {
+fn agreeing(verb: Word, is_plural: Bool) -> Text? {
+  key = verb.key
   if is_plural and key != "'ll" { return none }
   if cues.after_a_name(key) is some(agreed) { return agreed }
   match key {
@@ -68,7 +76,7 @@ fn agreeing(key: Str, is_plural: Bool) -> Text? {
     "haven't" => "hasn't"
     "do" | "go" => "{key}es"
     _ if vocabulary.is_small_word(key) or key.ends_with("n't") or key == "cannot" => none
-    _ if key.ends_with("ed") or past_verbs.has(key) => none
+    _ if is_past(verb) => none
     _ if ["s", "x", "ch", "sh"].any(ending => key.ends_with(ending)) => "{key}es"
     _ if key.ends_with("y") and not ["ay", "ey", "oy", "uy"].any(ending => key.ends_with(ending)) =>
       "{key.trim_suffix("y")}ies"
@@ -76,7 +84,8 @@ fn agreeing(key: Str, is_plural: Bool) -> Text? {
   }
 }
 
-// "On Monday" may be the Monday that has been, so that gets no date unless it follows an "is".
+// "On Monday" may be the Monday that has been, so that gets no date unless it follows an "is" or
+// is in a condition.
 fn date_edits(said: [Word], start: Int, before: Minutes) -> List<Edit> {
   var edits = List<Edit>(), at = start
   while at < said.size {
@@ -87,6 +96,9 @@ fn date_edits(said: [Word], start: Int, before: Minutes) -> List<Edit> {
 
     phrase = said[at..found.end]
     is_ahead = key_at(said, at - 1) is "is" | "are" | "be"
+      or (phrase[0].key == "on"
+        and lead_ups.has_condition(said[start..at])
+        and not said[start..at].any(is_past))
       or phrase.any(word => word.key is "by" | "before" | "today" | "tomorrow" | "next" | "within")
     is_relative = found.anchor is :meeting
       and not (found.is_vague or found.is_time_alone(said) or phrase.any(word => word.key == "("))

@@ -9,6 +9,8 @@ test "beside a carried action, I is named, and a day that counted from the meeti
     ("If Dana and I agree, Tom will pay.", "If Dana and Alex agree, Tom will pay."),
     ("If phase I is over, Tom will pay.", "If phase I is over, Tom will pay."),
     ("Tom will pay; my team told me.", "Tom will pay; Alex's team told Alex."),
+    ("Tom will pay; if asked on Monday.", "Tom will pay; if asked on Monday."),
+    ("If we win on Monday, Tom will pay.", "If we win on Monday (January 11, 2027), Tom will pay."),
     ("Dana or I will pay.", "Dana or Alex will pay."),
     (
       "I'll send the budget by 1/29. Tom will pay a day after I send it.",

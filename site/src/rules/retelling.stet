@@ -5,6 +5,7 @@ import ./calendar { Day }
 import ./day_names
 import ./deadlines
 import ./extras { Extras }
+import ./lead_ups
 import ./minutes { Minutes }
 import ./naming
 import ./restating
@@ -76,7 +77,12 @@ fn deadline_phrases(
     :no_deadline => [""]
     :day(due) => {
       dates: List<Text> = [day_names.plain(due, day), day_names.with_year(due)]
-      said_on = action.promise.sentence[deadline.start].key == "on"
+      said = action.promise.sentence[deadline.start..deadline.end]
+      said_on = said[0].key == "on"
+        or (deadline.anchor is :meeting
+          and said[0].key != "by"
+          and said.any(word => word.key == "at")
+          and said[said.size - 1].key != "latest")
       (if said_on { dates.map(date => "on {date}") } else { [] }) + dates.map(date => "by {date}")
     }
     :tied => [
@@ -98,7 +104,15 @@ fn arrangements(action: Action, notes: Str, will: Str, deadline: Str) -> List<Te
   promise = "{will} {uncapitalized(verb + pieces.join(" "))}"
   if deadline.is_empty() { return [promise] }
 
-  var all: List<Text> = ["{promise} {deadline}", "{deadline}, {promise}"]
+  // The day in "sign if Legal agrees by Friday" would seem to be Legal's.
+  is_in_place = pieces.size == 1 and action.deadline_place().start == task.pieces[0].end + 1
+  pause: Str = if not is_in_place and lead_ups.has_condition(words.split(action.title)) {
+    ","
+  } else {
+    ""
+  }
+
+  var all: List<Text> = ["{promise}{pause} {deadline}", "{deadline}, {promise}"]
   if pieces is [first, second] {
     joint = notes[task.pieces[0].end..action.deadline_place().start]
     all.insert(0, "{will} {uncapitalized(verb + first)}{joint}{deadline} {second}")

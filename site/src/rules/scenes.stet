@@ -6,6 +6,7 @@ import ./promises { Promise }
 import ./sentences
 import ./speakers
 import ./subjects
+import ./vocabulary { conjunctions }
 import ./words { Word }
 
 // `promises` are all those of the action's sentence, even any that are cancelled, and its own is at
@@ -56,7 +57,12 @@ fn promises_in(sentence: [Word], read: Minutes) -> Frozen<List<Promise>> {
 
 fn label_in(said: [Word], read: Minutes) -> List<Word>? {
   (_, label) = speakers.with_label(said, none, read.roster)
-  if label.is_empty() { none } else { copy label }
+
+  // In "Dana will pay, and Noor: I'll call", the label doesn't reach back over Dana's promise.
+  has_promise = not clauses.find(label, read.roster).is_empty()
+  joint = label.find_last_where(word => word.key == "," or conjunctions.has(word.key))
+  own = label[if has_promise and joint is some(at) { at + 1 } else { 0 }..]
+  if own.is_empty() { none } else { copy own }
 }
 
 fn names_in(said: [Word], read: Minutes) -> List<Text>? {
