@@ -2,6 +2,7 @@
 import widgets/dialog
 import ../notebook
 import ../rules/day_names
+import ../rules/deadlines
 import ../rules/meeting { Meeting }
 import ../rules/minutes
 
@@ -40,6 +41,15 @@ const links: [Str] = [
 
 const budget = "Dana will send the budget by next Friday."
 
+const from_next_meeting: [Str] = [
+  "by the next meeting",
+  "at the next meeting",
+  "two days before the next meeting",
+  "a week after the next meeting",
+]
+
+const announcement = "Next meeting: in two weeks."
+
 pub view Guide(on.close) {
   <dialog.Dialog class="guide" aria-label="What you can write" on.close={on.close()}>
     <header>
@@ -62,6 +72,25 @@ pub view Guide(on.close) {
         <p class="muted">"After “{budget}”"</p>
         <Deadlines phrases={links}/>
       </section>
+      <section class="whole-row">
+        <h3>"The next meeting"</h3>
+        <p class="muted">
+          "Give its date anywhere, as in “Next meeting: March 3” or “The next meeting is on March 3”. After “{announcement}”"
+        </p>
+        <Deadlines phrases={from_next_meeting}/>
+      </section>
+      <section>
+        <h3>"Following up"</h3>
+        <p class="muted">
+          "“Follow up this meeting”, under Meetings, opens the next one with each action that isn't done or cancelled. Dates are written out, so they stay put. A deadline with no date becomes “{deadlines.unset("…")}”, until you pick one."
+        </p>
+      </section>
+      <section>
+        <h3>"Overdue"</h3>
+        <p class="muted">
+          "An action is overdue if it isn't done, and is due before the date of its meeting. Tick it, or pick a new day."
+        </p>
+      </section>
     </div>
   </dialog.Dialog>
 }
@@ -73,6 +102,6 @@ view Deadlines(phrases: [Str]) {
 }
 
 fn meaning_of(phrase: Str) -> Text {
-  notes = "{budget} I'll review it {phrase}."
+  notes = "{announcement}\n{budget} I'll review it {phrase}."
   minutes.read(Meeting { date: notebook.current.date, attendees: ["Dana"], notes }).due_text(1)
 }
