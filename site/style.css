@@ -8,6 +8,7 @@
   --owner: light-dark(#3557c7, #8fa9ff);
   --task: light-dark(#1c8a63, #56c79d);
   --deadline: light-dark(#b5307a, #f48fc4);
+  --overdue: light-dark(#b3261e, #ff9a8f);
   --highlight: light-dark(#fdf3c4, #3b3414);
   --margin: clamp(1rem, 3vw, 2.5rem);
 }

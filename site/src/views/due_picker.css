@@ -3,7 +3,7 @@
 .pick.in-doubt > :global(svg) { color: inherit }
 .lines { display: grid; line-height: 1.25 }
 small { color: var(--muted-foreground); font-size: 0.75rem; font-weight: 400 }
-.overdue { color: var(--danger); font-weight: 600 }
+.overdue { color: var(--overdue); font-weight: 600 }
 
 /* It takes its width from the calendar, and half a line shows that long words scroll. */
 .replaces {

@@ -31,7 +31,7 @@ h2 { margin: 0; font-size: 0.9375rem }
 }
 
 .finished { --ink: var(--input) }
-.late { --ink: var(--danger); --corners: 4px }
+.late { --ink: var(--overdue); --corners: 4px }
 .lit { background: var(--highlight); box-shadow: -0.5rem 0 var(--highlight) }
 
 .label {
@@ -43,7 +43,7 @@ h2 { margin: 0; font-size: 0.9375rem }
   line-height: 1.2;
 }
 
-.overdue { grid-column: 2; color: var(--danger); font-size: 0.6875rem; font-weight: 600; line-height: 1 }
+.overdue { grid-column: 2; color: var(--overdue); font-size: 0.6875rem; font-weight: 600; line-height: 1 }
 
 .name {
   overflow: hidden;
