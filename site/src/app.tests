@@ -197,3 +197,25 @@ test "whatever wipes out a field, and however soon, one undo brings it all back"
   tab.press_in(field, "ctrl+z")
   expect tab.value(field) == "Zoë’s café"
 }
+
+test "tasks line up in the list and on the timeline, however many digits their numbers have" {
+  tab = open_with("Dana will call today.\n".repeat(each(11, 101)))
+  for width in [1280, 360] {
+    tab.resize(width, 800)
+    for tasks in [tab.bounding_boxes(css("td .title")), tab.bounding_boxes(css(".lane .name"))] {
+      expect tasks.size > 10 and tasks.all(it => it.x == tasks[0].x)
+    }
+  }
+}
+
+test "there's always room for the words that ask for a name" {
+  tab = open_with("Hello.")
+  enter(tab, "Attendees", "Tom Becker")
+
+  // Only typed words can be seen to overflow, and these are as wide as the placeholder.
+  tab.type("Attendees", "Add a name…")
+  for width in [320, 360, 390, 480, 600, 768, 1100, 1280, 1440] {
+    tab.resize(width, 800)
+    expect (width, tab.overflows_horizontally("Attendees")) == (width, false)
+  }
+}

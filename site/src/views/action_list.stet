@@ -66,6 +66,13 @@ view Cell(row: Row, field: Text) {
   }
 }
 
+// Every number is as wide as the last, so that the tasks beside them line up.
+pub view Position(at: Size) {
+  live digits = "{notebook.read.actions.size}".size
+
+  <span class="position" style.width="{@digits}ch">"{at + 1}"</span>
+}
+
 view TaskCell(at: Size, item: Action) {
   <div class="task">
     <input
@@ -74,7 +81,7 @@ view TaskCell(at: Size, item: Action) {
       checked={item.is_done()}
       on.change={changes.make(at, :done(checked))}
     />
-    <span class="position">"{at + 1}"</span>
+    <Position at={at}/>
     <button
       class="plain title"
       class.done={item.is_done()}

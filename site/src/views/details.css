@@ -33,3 +33,6 @@ label { color: var(--muted-foreground); font-weight: 400 }
   border-color: var(--border);
   box-shadow: none;
 }
+
+/* With less room than its placeholder needs, the field takes a row of its own. */
+.details :global(.multi-select input) { min-width: min(9em, 100%) }

@@ -6,6 +6,7 @@ import ../rules/calendar { Day }
 import ../rules/day_names
 import ../rules/scale { Scale }
 import ../spotlight
+import ./action_list { Position }
 
 pub view Timeline() {
   // The scale ignores a drag until it's over, or it would slide away under the pointer.
@@ -52,7 +53,7 @@ view Lane(at: Size, item: Action, days: Scale, lanes_to_base: Int) {
     on.pointerleave={spotlight.point_at(none)}
   >
     <span class="label">
-      <small class="muted">"{at + 1}"</small>
+      <Position at={at}/>
       <span class="name">{item.title}</span>
       if is_overdue { <small class="overdue">"Overdue"</small> }
     </span>
