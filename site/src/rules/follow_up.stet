@@ -24,6 +24,44 @@ pub fn offered_date(old_minutes: Minutes) -> time.Date? {
 
 // Returns none unless the date is after the meeting's.
 pub fn of(held: Meeting, date: time.Date) -> FollowUp? {
+  spec was = minutes.read(held).actions
+  claim never uses Clock
+  claim (result is none) == (date.day_number() <= held.date.day_number())
+  claim if result is some(plan) {
+    plan.meeting == Meeting { ..held, date, notes: plan.meeting.notes }
+  }
+
+  // Each open action is either carried or left behind, and a finished one is neither.
+  claim if result is some(plan) {
+    every at, action in was {
+      Int(plan.carried.has(at)) + Int(plan.left_behind.has(at))
+        == Int(action.task.done_mark is none)
+    }
+  }
+
+  // The new notes have the carried actions, once each and in order, and no others.
+  claim if result is some(plan) {
+    are_positions(plan.carried, was.size)
+      and minutes.read(plan.meeting).actions.size == plan.carried.size
+  }
+
+  claim if result is some(plan) {
+    every place, now in minutes.read(plan.meeting).actions {
+      is_carried_as(was[plan.carried[place]], now, plan.carried, date.day_number())
+    }
+  }
+
+  // The harm itself: no due date moves, unless it counts from the next meeting, or from an action
+  // whose own date has moved.
+  claim if result is some(plan) {
+    every place, now in minutes.read(plan.meeting).actions {
+      now.due == was[plan.carried[place]].due
+        or was[plan.carried[place]].counts_from_next_meeting()
+        or (now.follows() is some(base)
+          and minutes.read(plan.meeting).actions[base].due != was[plan.carried[base]].due)
+    }
+  }
+
   if date.day_number() <= held.date.day_number() { return none }
   before = minutes.read(held)
   surroundings = scenes.of(before)
@@ -31,12 +69,9 @@ pub fn of(held: Meeting, date: time.Date) -> FollowUp? {
   open = open_positions(before.actions)
   var carried = copy open, refusals = List.filled(before.actions.size, 0)
   loop {
-    var worded = List<Size>(), lines = List<Text>()
-    for at in carried {
-      line = line_for(before, at, surroundings[at], carried, blank, refusals[at]) else continue
-      worded.push(at)
-      lines.push(line)
-    }
+    invariant are_positions(carried, was.size) and every at in carried { open.has(at) }
+
+    (worded, lines) = lines_for(before, surroundings, carried, blank, refusals)
 
     // Whatever was tied to an action that's left behind now needs a date of its own.
     if worded.size < carried.size {
@@ -51,19 +86,44 @@ pub fn of(held: Meeting, date: time.Date) -> FollowUp? {
     if after.actions.size != carried.size { panic("a carried line was read differently alone") }
 
     // A link can only be judged among all of the lines.
-    var is_faithful = true
-    for place, at in carried {
-      if not is_kept(before.actions[at], after.actions[place], carried, after.day) {
-        refusals[at] += 1
-        is_faithful = false
-      }
-    }
-
-    if is_faithful { return FollowUp { meeting, carried, left_behind } }
+    wrong = wrongly_carried(before.actions, after.actions, carried, after.day)
+    if wrong.is_empty() { return FollowUp { meeting, carried, left_behind } }
+    for at in wrong { refusals[at] += 1 }
   }
 }
 
+spec fn are_positions(all: [Size], size: Int) -> Bool {
+  every place, at in all {
+    at < size and every earlier in 0..place { all[earlier] < at }
+  }
+}
+
+spec fn is_carried_as(was: Action, now: Action, carried: [Size], day: Day) -> Bool {
+  keeps_deadline = match was.plan.base {
+    :action(base) if carried.has(base) => now.plan.base is :action(place)
+      and carried.get(place) == base
+      and now.plan.steps == was.plan.steps
+    :next_meeting(_) | :unknown(:no_next_meeting) =>
+      now.due == calendar.walk(day, was.plan.steps) and stands_alone(now)
+    else => now.due == was.due and stands_alone(now)
+  }
+
+  keeps_deadline
+    and (now.task.deadline is none) == (was.task.deadline is none)
+    and now.title == was.title
+    and now.assignees() == was.assignees()
+    and now.task.done_mark is none
+}
+
+// Its deadline counts from no task, and from no later meeting.
+spec fn stands_alone(action: Action) -> Bool {
+  action.plan.base is :meeting | :unknown(:no_deadline | :unread_date)
+}
+
 fn open_positions(all: [Action]) -> List<Size> {
+  claim are_positions(result, all.size)
+  claim every at, action in all { result.has(at) != action.is_done() }
+
   var open = List<Size>()
   for at, action in all {
     if not action.is_done() { open.push(at) }
@@ -77,6 +137,19 @@ fn goal_of(was: Action, carried: [Size], day: Day) -> Goal {
   if was.follows() is some(base) and carried.has(base) { return :tied }
   due = if was.counts_from_next_meeting() { calendar.walk(day, was.plan.steps) } else { was.due }
   if due is some(it) { :day(it) } else { :unset }
+}
+
+fn wrongly_carried(before: [Action], after: [Action], carried: [Size], day: Day) -> List<Size> {
+  claim if result.is_empty() {
+    every place, at in carried { is_kept(before[at], after[place], carried, day) }
+  }
+
+  var wrong = List<Size>()
+  for place, at in carried {
+    if not is_kept(before[at], after[place], carried, day) { wrong.push(at) }
+  }
+
+  wrong
 }
 
 fn is_kept(was: Action, now: Action, carried: [Size], day: Day) -> Bool {
@@ -95,8 +168,33 @@ fn says_the_same(was: Action, now: Action, goal: Goal) -> Bool {
       :day(day) => now.plan.base is :meeting and now.due == day
       :tied => now.task.deadline?.anchor is some(:previous_action | :named_action(_))
         and now.plan.steps == was.plan.steps
-      :unset => now.task.deadline?.anchor is some(:unread)
+      :unset =>
+        now.task.deadline?.anchor is some(:unread) and now.plan.base is :unknown(:unread_date)
     }
+}
+
+// Those of the actions that can be worded, and a line for each.
+fn lines_for(
+  before: Minutes,
+  surroundings: [Scene],
+  carried: [Size],
+  next: Meeting,
+  refusals: [Int],
+) -> (List<Size>, List<Text>) {
+  proved require are_positions(carried, before.actions.size)
+  claim are_positions(result.0, before.actions.size) and every at in result.0 { carried.has(at) }
+
+  var worded = List<Size>(), lines = List<Text>()
+  for place, at in carried {
+    invariant are_positions(worded, before.actions.size)
+    invariant every it in worded { carried[..place].has(it) }
+
+    line = line_for(before, at, surroundings[at], carried, next, refusals[at]) else continue
+    worded.push(at)
+    lines.push(line)
+  }
+
+  (worded, lines)
 }
 
 // The best sentence that reads back well alone, passing over those that have been `refused`.

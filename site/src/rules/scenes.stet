@@ -51,6 +51,8 @@ pub fn of(read: Minutes) -> List<Scene> {
 }
 
 fn promises_in(sentence: [Word], read: Minutes) -> Frozen<List<Promise>> {
+  proved require words.are_in_order(sentence)
+
   verdicts = promises.judge(sentence, clauses.find(sentence, read.roster))
   Frozen.of(verdicts.filter_map(it => if it is :promise(promise) { some(promise) } else { none }))
 }

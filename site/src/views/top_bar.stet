@@ -55,7 +55,9 @@ view MeetingsMenu() {
       <Icon name={icons.trash}/>"Delete this meeting"
     </menus.MenuItem>
   </menus.Menu>
-  if notebook.is_ready and @following_up == notebook.open_id { <FollowUpDialog on.close={@following_up = none}/> }
+  if notebook.is_ready and @following_up == notebook.open_id {
+    <FollowUpDialog on.close={@following_up = none}/>
+  }
 }
 
 fn begin(held: Meeting) {
