@@ -1,6 +1,8 @@
 import time
-import ./helpers { followed, lines_of, standup }
+import ./helpers { followed, lines_of, rows_in, standup }
+import ./meeting { Meeting }
 import ./minutes
+import ./rewrite
 
 // The last line of the follow-up, which Tom's summary has to quote, and a second follow-up to keep.
 fn toms_line(notes: Str) -> Text {
@@ -148,4 +150,19 @@ test "words that only lead in are left, and a topic's label stays" {
   expect lines_of(followed(standup("{lead_up}Tom will sign on 1/15.")))
     == ["Tom will sign on January 15, 2027."]
   expect lines_of(followed(standup("- **Lease:** Tom to sign it"))) == ["Lease: Tom will sign it."]
+}
+
+test "a carried line can be ticked, moved, reassigned or cancelled, and keeps its remarks" {
+  next = followed(
+    standup(
+      "Dana will send the budget by 1/28 (done). If Legal agrees, Tom will review it the next morning."
+    )
+  )
+  remarks = "(in the morning, this follows “Send the budget”)"
+  expect lines_of(next) == ["If Legal agrees, Tom will review it by January 29 {remarks}."]
+  day = time.Date { year: 2027, month: 2, day: 1 }.day_number()
+  expect rewrite.rewrite(next, 0, :due(day)) == next.notes.replace("January 29", "February 1")
+  expect rewrite.rewrite(next, 0, :owner(0, :attendee(2))) == next.notes.replace("Tom", "Priya")
+  expect rewrite.rewrite(next, 0, :done(true)) == next.notes.replace(").", ") (done).")
+  expect rows_in(Meeting { ..next, notes: next.notes.replace(").", ") (cancelled).") }) == []
 }

@@ -3,11 +3,11 @@
 import ./actions { Action }
 import ./minutes { Minutes }
 import ./owners { Owner }
-import ./people { Name, Roster, Seat }
+import ./people { Roster, Seat }
 import ./restating
 import ./scenes { Scene }
 import ./subjects
-import ./vocabulary { is_negation }
+import ./vocabulary { hedges, is_negation }
 import ./words { Word }
 
 // A sentence opens with the `label` if it has one, and may need a `remark` to keep a name.
@@ -93,15 +93,19 @@ fn label_text(label: [Word], notes: Str) -> Text {
   }
 }
 
-// "No Kim will call" would be negated, so she goes by the rest of her name.
+// "No Kim will call" would be negated, "Hope will call" a maybe, and "He will call" anyone's. So
+// they go by another part of their name.
 pub fn attendee(seat: Seat, roster: Roster) -> Text {
-  usual = roster.wording(seat)
-  if not words.split(usual).any(is_negation) { return usual }
   name = roster.people[seat].name
-  part = words.split(name).first_where(
-    word => not is_negation(word) and roster.identify(Name { keys: [word.key] }) == :attendee(seat)
-  )
-  part?.span.text_in(name) else usual
+  parts = words.split(name).map(part => part.span.text_in(name))
+  choices = [roster.wording(seat)] + parts + [roster.exact_wording(seat)]
+  choices.first_where(choice => can_promise(choice, seat, roster)) else choices[0]
+}
+
+fn can_promise(name: Str, seat: Seat, roster: Roster) -> Bool {
+  said = words.split(name)
+  subjects.mention_at(said, 0, roster)?.naming == :outright(:attendee(seat))
+    and not said.any(word => is_negation(word) or hedges.has(word.key))
 }
 
 // As in "Dana, Priya and Tom".

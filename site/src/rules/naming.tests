@@ -64,3 +64,23 @@ test "a label in the middle of a sentence doesn't bring the promise before it al
   expect lines_of(followed(standup("Dana will pay by 1/29, and Noor: I'll call.")))
     == ["Dana will pay by January 29.", "Someone (Noor) will call."]
 }
+
+test "an attendee is named by words that can only mean them" {
+  (name, written) = each(
+    ("Hope Smith", "Smith"),
+    ("No Kim", "Kim"),
+    ("He Wen", "Wen"),
+    ("Sam", "[Sam]"),
+    ("Will Chen", "Will"),
+    ("May Lee", "May"),
+    ("Dr. Zoë O'Neil", "Dr Zoë"),
+    ("李 明", "李"),
+  )
+  held = Meeting {
+    ..standup("If so, I'll pay."),
+    attendees: [name, "Sam Okafor"],
+    minute_taker: name,
+  }
+
+  expect lines_of(followed(held)) == ["If so, {written} will pay."]
+}

@@ -129,6 +129,6 @@ fn casts_doubt(rest: [Word]) -> Bool {
   hedges.has(rest[at].key)
     or after_any(rest, at, [
       "or", "if", "unless", "tbc", "tbd", "tentative", "tentatively", "provisional",
-      "provisionally", "to be confirmed",
+      "provisionally", "to be confirmed", "isn't it",
     ]) is not none
 }

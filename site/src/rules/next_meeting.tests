@@ -89,6 +89,7 @@ test "a date in doubt settles nothing, even beside a firm one" {
     "January 20 or later",
     "January 20 (tbc)",
     "maybe January 20",
+    "January 20, isn't it",
     "early next week",
     "before January 20",
     "a week after the launch",
