@@ -38,6 +38,10 @@ test "an unassigned action keeps any name, however often it's carried" {
     ("Noor: Priya and I will call.", "Priya and someone (Noor) will call."),
     ("Noor said \"I'll call.\"", "Someone (Noor) will call."),
     ("Priya met Noor. She'll call.", "Someone (Priya or Noor) will call."),
+    (
+      "Priya spoke. If Legal agrees, she'll call.",
+      "If Legal agrees, someone (Priya or Legal) will call.",
+    ),
     ("She'll call.", "Someone will call."),
     ("Noor: I'll grab coffee.", "Noor: I will grab coffee."),
     ("Noor spoke. She'll grab coffee.", "Noor: she will grab coffee."),

@@ -31,13 +31,20 @@ pub fn of(read: Minutes) -> List<Scene> {
     made = promises_in(sentence.words, read)
     for place, promise in made {
       before = sentence.words[..promise.clause.subject.start]
+
+      // In "Priya spoke. If Legal agrees, she'll sign", the nearest name isn't the likeliest.
+      is_third_person = promise.clause.subject.mentions.any(it => it.naming is :he_or_she)
       while read.actions.get(scenes.size)?.promise == promise {
         scenes.push(Scene {
           promises: made,
           place,
           context: copy context,
           label: label_in(before, read) else copy label,
-          names: names_in(before, read) else copy names,
+          names: match names_in(before, read) {
+            some(nearer) if is_third_person => Set.of((copy names) + nearer).keys()
+            some(nearer) => nearer
+            none => copy names
+          },
         })
       }
     }
