@@ -57,6 +57,8 @@ test "a deadline that counted from the next meeting counts from the follow-up, a
     "Priya|Send the agenda|Mon, Feb 1",
     "Alex|Print it|Tue, Feb 2",
   ]
+  read = minutes.read(next)
+  expect read.actions.map(it => it.is_overdue(read.day)) == [true, false, true, true]
   expect rows_in(Meeting { ..next, notes: "{next.notes}Next meeting: February 17" })
     == rows_in(next)
 }
@@ -99,6 +101,28 @@ test "a tie to a later action holds" {
   )
   expect rows_in(next) == ["Tom|Pay|Fri, Jan 29", "Dana|Send the budget|Fri, Jan 22"]
   expect rows_in(changed(next, 1, :due(january(25).day_number())))[0] == "Tom|Pay|Mon, Feb 1"
+}
+
+test "a tie is reworded if a new remark would come between its two ends" {
+  next = followed(
+    standup(
+      "By 1/27, Dana will book the party on March 3 (done). Tom will pay the band a day later. Priya will call a day later."
+    )
+  )
+  expect lines_of(next) == [
+    "Tom will pay the band by January 28; this follows “Book the party on March 3”.",
+    "Priya will call a day after Tom pays the band.",
+  ]
+}
+
+test "an overdue action with a condition and a time has both in its summary, until it's ticked" {
+  next = followed(standup("If Legal agrees, Tom will sign the lease by 3pm on Friday."))
+  expect summaries.text_for(3, next, minutes.read(next)).ends_with("""
+    - Sign the lease (overdue, was due Fri, Jan 8)
+      From the notes: “If Legal agrees, Tom will sign the lease by January 8, 2027 (by 3pm).”
+    """)
+  ticked = minutes.read(changed(next, 0, :done(true)))
+  expect not ticked.actions[0].is_overdue(ticked.day)
 }
 
 test "each shape of promise becomes a plain sentence" {

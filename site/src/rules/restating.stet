@@ -67,7 +67,7 @@ fn is_past(word: Word) -> Bool {
 }
 
 // The verb that followed "I", if it changes after a name.
-fn agreeing(verb: Word, is_plural: Bool) -> Text? {
+pub fn agreeing(verb: Word, is_plural: Bool) -> Text? {
   key = verb.key
   if is_plural and key != "'ll" { return none }
   if cues.after_a_name(key) is some(agreed) { return agreed }

@@ -2,6 +2,7 @@
 // reads.
 import ./actions { Action }
 import ./calendar { Day }
+import ./clauses
 import ./day_names
 import ./deadlines
 import ./extras { Extras }
@@ -10,6 +11,7 @@ import ./minutes { Minutes }
 import ./naming
 import ./restating
 import ./scenes { Scene }
+import ./wording
 import ./words { capitalized, uncapitalized }
 
 // What a carried deadline has to come to. One that's `tied` counts from another carried action, and
@@ -85,15 +87,32 @@ fn deadline_phrases(
           and said[said.size - 1].key != "latest")
       (if said_on { dates.map(date => "on {date}") } else { [] }) + dates.map(date => "by {date}")
     }
-    :tied => [
-      uncapitalized(restating.with_names(deadline.start, deadline.end, scene, before)),
-      uncapitalized(written),
-    ]
+    :tied => {
+      as_written: List<Text> = [
+        uncapitalized(restating.with_names(deadline.start, deadline.end, scene, before)),
+        uncapitalized(written),
+      ]
+      named = named_link(before, action)
+      has_pronoun = words.split(written).any(word => word.key is "he" | "she")
+      if has_pronoun { named + as_written } else { as_written + named }
+    }
     :unset if deadlines.unset_at(action.promise.sentence, deadline.start) is not none => [
       uncapitalized(written),
     ]
     :unset => [deadlines.unset(written)]
   }
+}
+
+// "A day later" can't reach past a remark that names a day, but "a day after Tom pays" can.
+fn named_link(before: Minutes, action: Action) -> List<Text> {
+  distance = wording.distance(before, action) else return []
+  base = before.actions[action.follows() else return []]
+  task = words.split(base.title)
+  end = task.find_where(word => word.is_mark or clauses.is_joint(word)) else task.size
+  object = if end > 1 { " {words.span_of(task[1..end]).text_in(base.title)}" } else { "" }
+  :attendee(seat) = base.owners[0].who else return ["{distance} they {task[0].key}{object}"]
+  verb = restating.agreeing(task[0], false) else task[0].key
+  ["{distance} {naming.attendee(seat, before.roster)} {verb}{object}"]
 }
 
 // The deadline may go where it was, after the task, or in front.
