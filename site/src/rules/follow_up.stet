@@ -185,10 +185,7 @@ fn lines_for(
   claim are_positions(result.0, before.actions.size) and every at in result.0 { carried.has(at) }
 
   var worded = List<Size>(), lines = List<Text>()
-  for place, at in carried {
-    invariant are_positions(worded, before.actions.size)
-    invariant every it in worded { carried[..place].has(it) }
-
+  for at in carried {
     line = line_for(before, at, surroundings[at], carried, next, refusals[at]) else continue
     worded.push(at)
     lines.push(line)
