@@ -285,3 +285,41 @@ test "no jumble of words breaks a follow-up" (picks: [u8; 48], size: u8) {
   if minutes.read(held).announcements.is_empty() { _ = left_after_checking(held, january(20)) }
   _ = of(held, january(20))
 }
+
+const hall_notes = """
+  Priya will book the hall by January 22. Tom will print the badges two days later. Dana will report at the next meeting.
+  Next meeting: January 20
+  """
+
+test "postponing a follow-up leaves its deadlines where they were, and so shows them as overdue" {
+  next = followed(standup(hall_notes))
+  put_off = Meeting { ..next, date: january(27) }
+  expect rows_in(put_off) == [
+    "Priya|Book the hall|Fri, Jan 22",
+    "Tom|Print the badges|Sun, Jan 24",
+    "Dana|Report|Wed, Jan 20",
+  ]
+  (before, after) = (minutes.read(next), minutes.read(put_off))
+  expect not before.actions.any(action => action.is_overdue(before.day))
+  expect after.actions.all(action => action.is_overdue(after.day))
+  expect next.notes == """
+    Carried over from January 6, 2027:
+    Priya will book the hall by January 22, 2027.
+    Tom will print the badges two days later.
+    Dana will report by January 20, 2027.
+
+    """
+}
+
+test "a day that's picked for a carried deadline stays put too" {
+  to_25th = rewrite.Change.due(january(25).day_number())
+  next = changed(followed(standup(hall_notes)), 0, to_25th)
+  expect rows_in(Meeting { ..next, date: each(january(20), february_3) })[..2]
+    == ["Priya|Book the hall|Mon, Jan 25", "Tom|Print the badges|Wed, Jan 27"]
+  expect lines_of(next)[0] == "Priya will book the hall by January 25, 2027."
+  expect changed(standup(hall_notes), 0, to_25th).notes == hall_notes.replace("22", "25")
+
+  unset = followed(standup("Dana will pay early next week."))
+  expect lines_of(changed(unset, 0, :due(january(29).day_number())))
+    == ["Dana will pay by January 29, 2027."]
+}
