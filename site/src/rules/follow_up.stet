@@ -62,6 +62,18 @@ pub fn of(held: Meeting, date: time.Date) -> FollowUp? {
     }
   }
 
+  // Putting the follow-up off moves nothing. A carried deadline that doesn't count from another
+  // action comes to the same day, whichever day it's counted from.
+  claim if result is some(plan) {
+    every now in minutes.read(plan.meeting).actions {
+      match now.plan.base {
+        :meeting => every other: Day { calendar.walk(other, now.plan.steps) == now.due }
+        :next_meeting(_) => false
+        :action(_) | :unknown(_) => true
+      }
+    }
+  }
+
   if date.day_number() <= held.date.day_number() { return none }
   before = minutes.read(held)
   surroundings = scenes.of(before)

@@ -222,6 +222,14 @@ fn left_after_checking(held: Meeting, date: time.Date) -> Int {
 
   retaken = minutes.read(Meeting { ..plan.meeting, minute_taker: "Priya Raman" })
   expect retaken.actions.map(it => it.assignees()) == now.actions.map(it => it.assignees())
+
+  // Nor does a new date for the follow-up move a deadline.
+  for shift in [-400, -1, 1, 7, 40, 400] {
+    moved = Meeting { ..plan.meeting, date: calendar.date_of(Day(date.day_number() + shift)) }
+    expect (moved.notes, minutes.read(moved).actions.map(it => it.due))
+      == (moved.notes, now.actions.map(it => it.due))
+  }
+
   plan.left_behind.size
 }
 

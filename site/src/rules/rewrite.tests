@@ -1,4 +1,5 @@
 import time
+import ./calendar
 import ./helpers { Line, meeting_with, notes_from }
 import ./summaries
 
@@ -257,4 +258,34 @@ test "He or She is only a name with its capital, which a rewrite keeps" {
   expect minutes.read(held).actions[0].owners[0].who == who
   expect rewrite(with_two_called(name, "{name} will pay and will call."), 0, to_priya)
     == "Priya will pay and {name} will call."
+}
+
+// The one action's due date once `day` has been picked, if the meeting is then moved to `moved_to`.
+fn due_after_moving(notes: Str, day: Day, moved_to: Day) -> Day? {
+  picked = meeting_with(changed(notes, 0, :due(day)))
+  minutes.read(Meeting { ..picked, date: calendar.date_of(moved_to) }).actions.first()?.due
+}
+
+test "a day that replaces a year, or a date to be set, doesn't move with the meeting" (
+  day: u8,
+  moved_to: i16,
+) {
+  for deadline in [
+    "by January 2, 2027", "on 2 Jan 2027", "by 13/1/27", "by 3/4/2027", "by 2027-01-02",
+    "by Saturday 1/2/2027", "by Friday (Jan 2, 2027)", "by February 30, 2027", "in December 2027",
+    "by the end of Q4 2027", "a week after January 2, 2026", "by the first Monday in March 2027",
+    "by January 22 of 2027", "by Friday 22-Jan-27", "by a date to be set (was “soon”)",
+  ] {
+    notes = "Dana will pay {deadline}."
+    picked = january(Int(day) + 14)
+    expect (notes, due_after_moving(notes, picked, january(moved_to))) == (notes, some(picked))
+  }
+}
+
+test "any other picked day only has its year where that's needed" {
+  deadline = each("", " by January 22", " by 3/4", " next year", " in 2000 days", " by 20:27")
+  expect changed("Dana will pay the 2027 fees{deadline}.", 0, :due(january(25)))
+    == "Dana will pay the 2027 fees by January 25."
+  expect changed("Dana will pay after the 2027 audit.", 0, :due(january(25)))
+    == "Dana will pay by January 25."
 }
