@@ -261,7 +261,7 @@ table period_end(unit: Str, is_next: Bool) -> List<Step>? {
 fn date_at(words: [Word], at: Int) -> DayPhrase? {
   if key_at(words, at).size == 10
       and numbers_in(key_at(words, at), '-') is [year, month, day]
-      and year > 999 {
+      and key_at(words, at).find('-') == 4 {
     return DayPhrase { steps: [:exactly(year, month, day)], end: at + 1 }
   }
 

@@ -133,8 +133,9 @@ test "any weekday beside any date is due on that date or not at all" (
     expected: calendar.Day? = if is_right and not is_twofold { due } else { none }
     expect (notes, minutes.read(meeting).actions.map(it => (it.title, it.due)))
       == (notes, [("Send it to Tom", expected)])
-    expect rewrite.rewrite(meeting, 0, :due(due + 2))
-      == sentence.replace("#", day_names.plain(due + 2, held))
+    has_year = date.contains("{calendar.date_of(due).year}")
+    written = if has_year { day_names.with_year(due + 2) } else { day_names.plain(due + 2, held) }
+    expect rewrite.rewrite(meeting, 0, :due(due + 2)) == sentence.replace("#", written)
   }
 }
 

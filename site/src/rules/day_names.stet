@@ -24,6 +24,9 @@ pub fn plain(day: Day, seen_from: Day) -> Text {
 // As in "January 15, 2027".
 pub fn with_year(day: Day) -> Text { "{month(day)} {date_of(day).day}, {date_of(day).year}" }
 
+// Ways to write a day that mean it in any meeting. A year before 1900 is only read in the second.
+pub fn pinned(day: Day) -> List<Text> { [with_year(day), "{date_of(day)}"] }
+
 // As in "Friday, January 15, 2027".
 pub fn full(day: Day) -> Text { "{weekday(day)}, {with_year(day)}" }
 

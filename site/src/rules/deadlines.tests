@@ -189,7 +189,8 @@ test "a long wording is due on its own day or asks for one, wherever it's writte
       expect (notes, rows(notes)) == (notes, ["Dana|Send it to Tom|Which date?"])
     }
 
-    expect picked(notes, 27) == sentence.replace("#", "January 27")
+    year = if phrase.contains("2027") or phrase.contains("2028") { ", 2027" } else { "" }
+    expect picked(notes, 27) == sentence.replace("#", "January 27{year}")
   }
 }
 
@@ -447,8 +448,9 @@ test "early or before with any whole period asks for a day, and is replaced whol
   for period in periods {
     notes = "I'll call today.\n{sentence.replace("#", "{opener} {period}")}"
     expect (notes, rows(notes)[1]) == (notes, "Dana|Send it to Tom|Which date?")
+    year = if period == "May 2028" { ", 2027" } else { "" }
     expect picked(notes, 12, at: 1)
-      == "I'll call today.\n{sentence.replace("#", "by January 12").replace(" at the latest", "")}"
+      == "I'll call today.\n{sentence.replace("#", "by January 12{year}").replace(" at the latest", "")}"
   }
 }
 
@@ -464,5 +466,5 @@ test "a date that's still to be set asks for one, whatever its old words would m
   budget = "Dana will send the budget today."
   notes = "{budget} Tom will pay {unset(former)}."
   expect rows(notes)[1] == "Tom|Pay|Which date?"
-  expect picked(notes, 29, at: 1) == "{budget} Tom will pay by January 29."
+  expect picked(notes, 29, at: 1) == "{budget} Tom will pay by January 29, 2027."
 }

@@ -30,11 +30,11 @@ test "a time of day stays, and reaches the summary" {
 
 test "what follows a deadline or interrupts a promise stays, and reaches the summary" {
   (promise, carried) = each(
-    ("will sign by 1/29, if Legal agrees", "will sign by January 29, if Legal agrees"),
-    ("will sign by 1/29 at 3pm, if asked", "will sign by January 29 (at 3pm), if asked"),
-    ("will sign by 3pm on 1/29 if asked", "will sign if asked, by January 29 (by 3pm)"),
-    ("will send it by 1/29, and the slides", "will send it by January 29, and the slides"),
-    ("will sign (by 1/29) if asked", "will sign by January 29, if asked"),
+    ("will sign by 1/29, if Legal agrees", "will sign by January 29, 2027, if Legal agrees"),
+    ("will sign by 1/29 at 3pm, if asked", "will sign by January 29, 2027 (at 3pm), if asked"),
+    ("will sign by 3pm on 1/29 if asked", "will sign if asked, by January 29, 2027 (by 3pm)"),
+    ("will send it by 1/29, and the slides", "will send it by January 29, 2027, and the slides"),
+    ("will sign (by 1/29) if asked", "will sign by January 29, 2027, if asked"),
     ("will order lunch but only for ten", "will order lunch but only for ten"),
     ("has agreed, if Legal agrees, to sign", "will, if Legal agrees, sign"),
     ("(Finance) to sign", "(Finance) will sign"),
@@ -58,17 +58,18 @@ test "a finished task is named, whichever way the deadline stood to it" {
 test "what a finished task had to come to stays as a condition" {
   expect toms_line(
     "Dana will send the budget by 1/29 (done). Tom will pay once the budget is approved."
-  ) == "Once the budget is approved, Tom will pay by January 29 (this follows “Send the budget”)."
+  )
+    == "Once the budget is approved, Tom will pay by January 29, 2027 (this follows “Send the budget”)."
 }
 
 test "a promise inside the finished task's title doesn't become an action" {
   expect toms_line("Dana will check that Priya will come by 1/28 (done). Tom will pay a day later.")
-    == "Tom will pay by January 29 (this follows “Check that Priya will come”)."
+    == "Tom will pay by January 29, 2027 (this follows “Check that Priya will come”)."
 }
 
 test "an old date for the next meeting isn't carried" {
   next = followed(standup("Tom will sign by 1/29, and the next meeting is on January 27."))
-  expect lines_of(next) == ["Tom will sign by January 29."]
+  expect lines_of(next) == ["Tom will sign by January 29, 2027."]
 }
 
 test "a condition in front stays, and reaches the summary" {
@@ -78,7 +79,10 @@ test "a condition in front stays, and reaches the summary" {
       "If Legal agrees, Tom will sign the lease by January 8, 2027 (by 3pm).",
     ),
     ("2) Dana: if Legal agrees then Tom to sign", "If Legal agrees, Tom will sign."),
-    ("If Legal agrees, by 1/29, Tom will sign.", "If Legal agrees, Tom will sign by January 29."),
+    (
+      "If Legal agrees, by 1/29, Tom will sign.",
+      "If Legal agrees, Tom will sign by January 29, 2027.",
+    ),
     (
       "If Priya can pay, and soon enough, Tom will sign.",
       "If Priya can pay, and soon enough, Tom will sign.",
@@ -87,17 +91,17 @@ test "a condition in front stays, and reaches the summary" {
     ("As long as it's dry, Tom will paint.", "Tom will paint; as long as it's dry."),
     (
       "Weather permitting, Tom will paint by 1/29.",
-      "Tom will paint by January 29 (Weather permitting).",
+      "Tom will paint by January 29, 2027 (Weather permitting).",
     ),
     (
       "With Legal's approval, Tom will sign by 1/29.",
-      "Tom will sign by January 29 (with Legal's approval).",
+      "Tom will sign by January 29, 2027 (with Legal's approval).",
     ),
     (
       "Once Legal agrees, Tom will sign by 1/29.",
-      "Tom will sign by January 29 (once Legal agrees).",
+      "Tom will sign by January 29, 2027 (once Legal agrees).",
     ),
-    ("At 3pm, Tom will sign on 1/29.", "Tom will sign on January 29 (at 3pm)."),
+    ("At 3pm, Tom will sign on 1/29.", "Tom will sign on January 29, 2027 (at 3pm)."),
   )
   expect toms_line(notes) == line
 }
@@ -110,27 +114,27 @@ test "in a sentence of several promises, a condition goes with those that it cov
     ),
     (
       "Dana will call by 1/29, and if Legal agrees, Tom will sign.",
-      "Dana will call by January 29. If Legal agrees, Tom will sign.",
+      "Dana will call by January 29, 2027. If Legal agrees, Tom will sign.",
     ),
     (
       "Dana will call by 1/29, if Priya can come, and Tom will sign.",
-      "Dana will call by January 29, if Priya can come. Tom will sign.",
+      "Dana will call by January 29, 2027, if Priya can come. Tom will sign.",
     ),
     (
       "Tom will call by 1/28 and sign by 1/29, if Legal agrees.",
-      "Tom will call by January 28 (if Legal agrees). Tom will sign by January 29, if Legal agrees.",
+      "Tom will call by January 28, 2027 (if Legal agrees). Tom will sign by January 29, 2027, if Legal agrees.",
     ),
     (
       "Dana will pay by 1/29, provided Tom will sign.",
-      "Dana will pay by January 29 (this depends on “Sign”). Tom will sign.",
+      "Dana will pay by January 29, 2027 (this depends on “Sign”). Tom will sign.",
     ),
     (
       "If it's dry, Dana will paint by 1/28, and if not, Tom will call by 1/29.",
-      "If it's dry, Dana will paint by January 28. If not, Tom will call by January 29 (instead of “Paint”).",
+      "If it's dry, Dana will paint by January 28, 2027. If not, Tom will call by January 29, 2027 (instead of “Paint”).",
     ),
     (
       "Dana will pay by 1/29. Once Dana pays, Tom will sign within a week.",
-      "Dana will pay by January 29. Once Dana pays, Tom will sign within a week.",
+      "Dana will pay by January 29, 2027. Once Dana pays, Tom will sign within a week.",
     ),
   )
   expect lines_of(followed(standup(notes))).join(" ") == lines
@@ -159,7 +163,7 @@ test "a carried line can be ticked, moved, reassigned or cancelled, and keeps it
     )
   )
   remarks = "(in the morning, this follows “Send the budget”)"
-  expect lines_of(next) == ["If Legal agrees, Tom will review it by January 29 {remarks}."]
+  expect lines_of(next) == ["If Legal agrees, Tom will review it by January 29, 2027 {remarks}."]
   day = time.Date { year: 2027, month: 2, day: 1 }.day_number()
   expect rewrite.rewrite(next, 0, :due(day)) == next.notes.replace("January 29", "February 1")
   expect rewrite.rewrite(next, 0, :owner(0, :attendee(2))) == next.notes.replace("Tom", "Priya")

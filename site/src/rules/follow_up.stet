@@ -4,6 +4,7 @@ import time
 import ./actions { Action }
 import ./calendar { Day }
 import ./day_names
+import ./deadlines { CrossCheck }
 import ./extras
 import ./meeting { Meeting }
 import ./minutes { Minutes }
@@ -177,12 +178,19 @@ fn says_the_same(was: Action, now: Action, goal: Goal) -> Bool {
     and not now.is_done()
     and match goal {
       :no_deadline => now.task.deadline is none
-      :day(day) => now.plan.base is :meeting and now.due == day
+      :day(day) => is_pinned(now) and now.due == day
       :tied => now.task.deadline?.anchor is some(:previous_action | :named_action(_))
         and now.plan.steps == was.plan.steps
       :unset =>
         now.task.deadline?.anchor is some(:unread) and now.plan.base is :unknown(:unread_date)
     }
+}
+
+// Its deadline is a date with its year, and has nothing beside it such as "(tomorrow)".
+fn is_pinned(action: Action) -> Bool {
+  action.plan.base is :meeting
+    and action.plan.steps is [:exactly(_, _, _)]
+    and action.task.deadline?.cross_check == CrossCheck {}
 }
 
 // Those of the actions that can be worded, and a line for each.
@@ -215,11 +223,11 @@ fn line_for(
   next: Meeting,
   refused: Int,
 ) -> Text? {
-  (was, day) = (before.actions[at], next.date.day_number())
-  goal = goal_of(was, carried, day)
+  was = before.actions[at]
+  goal = goal_of(was, carried, next.date.day_number())
   more = extras.of(before, was, scene, goal)
   var passed = 0
-  for line in retelling.proposals(before, was, scene, more, goal, day) {
+  for line in retelling.proposals(before, was, scene, more, goal) {
     alone = reread(next, line)
     [now] = alone.actions else continue
     if not says_the_same(was, now, goal) or not alone.announcements.is_empty() { continue }

@@ -18,7 +18,7 @@ test "open actions are carried in order, by name, on the same days and with the 
       Carried over from January 6, 2027:
       Dana will send the budget by January 15, 2027.
       Alex will review it two days later.
-      Priya will book the hall by January 27.
+      Priya will book the hall by January 27, 2027.
 
       """),
     date: january(20),
@@ -110,7 +110,7 @@ test "a tie is reworded if a new remark would come between its two ends" {
     )
   )
   expect lines_of(next) == [
-    "Tom will pay the band by January 28; this follows “Book the party on March 3”.",
+    "Tom will pay the band by January 28, 2027; this follows “Book the party on March 3”.",
     "Priya will call a day after Tom pays the band.",
   ]
 }
@@ -134,7 +134,7 @@ test "each shape of promise becomes a plain sentence" {
     ("We all need to call tomorrow with news.", "Everyone will call by January 7, 2027 with news."),
     (
       "Dana will send the plan by 1/21 and the slides by 1/22.",
-      "Dana will send the plan by January 21. Dana will send the slides by January 22.",
+      "Dana will send the plan by January 21, 2027. Dana will send the slides by January 22, 2027.",
     ),
     (
       "Dana will call. Two days later, Tom will pay.",
@@ -330,4 +330,19 @@ test "a day that's picked for a carried deadline stays put too" {
   unset = followed(standup("Dana will pay early next week."))
   expect lines_of(changed(unset, 0, :due(january(29).day_number())))
     == ["Dana will pay by January 29, 2027."]
+}
+
+test "a deadline is carried in any year, even one that was mistyped" {
+  year: time.Year = each(27, 1850, 2500)
+  held = Meeting {
+    ..standup("Dana will pay by January 22."),
+    date: time.Date { ..january(6), year },
+  }
+
+  expect left_after_checking(held, time.Date { ..january(20), year }) == 0
+}
+
+test "a remark that names a day doesn't become a part of a carried deadline" {
+  held = standup("This week, Dana said, if Legal agrees, Tom will pay by January 8.")
+  expect left_after_checking(held, january(7)) == 0
 }

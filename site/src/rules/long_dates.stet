@@ -285,6 +285,21 @@ fn is_joined_date(key: Str) -> Bool {
     and not (key.has('.') and parts is [_, "00" | "15" | "30" | "45"])
 }
 
+// As "March 3, 2027", "3/4/27" and "2027-03-03" have, and "in 2000 days" hasn't.
+pub fn has_year(date: [Word]) -> Bool {
+  for at, word in date {
+    joined = word.key.replace("/", "-").replace(".", "-")
+    parts = joined.split('-').list()
+    is_year = parts.any(part => part.size == 4 and part.to_int() is not none)
+    if (is_year and deadlines.length_at(date, at) is none)
+        or (parts.size == 3 and is_joined_date(joined)) {
+      return true
+    }
+  }
+
+  false
+}
+
 // As in "of next month", "in March", "the following week" or "2028".
 fn after_period(words: [Word], at: Int) -> Int? {
   start = past(words, at, ["of", "in"])

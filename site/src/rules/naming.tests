@@ -66,7 +66,7 @@ test "an I that was nobody's doesn't go to a later minute taker" {
 
 test "a label in the middle of a sentence doesn't bring the promise before it along" {
   expect lines_of(followed(standup("Dana will pay by 1/29, and Noor: I'll call.")))
-    == ["Dana will pay by January 29.", "Someone (Noor) will call."]
+    == ["Dana will pay by January 29, 2027.", "Someone (Noor) will call."]
 }
 
 test "an attendee is named by words that can only mean them" {

@@ -13,12 +13,12 @@ test "beside a carried action, I is named, and a day that counted from the meeti
     ("If we win on Monday, Tom will pay.", "If we win on Monday (January 11, 2027), Tom will pay."),
     (
       "Dana will send the budget by 1/29. Tom will pay a day after she sends it.",
-      "Dana will send the budget by January 29. Tom will pay a day after Dana sends the budget.",
+      "Dana will send the budget by January 29, 2027. Tom will pay a day after Dana sends the budget.",
     ),
     ("Dana or I will pay.", "Dana or Alex will pay."),
     (
       "I'll send the budget by 1/29. Tom will pay a day after I send it.",
-      "Alex will send the budget by January 29. Tom will pay a day after Alex sends it.",
+      "Alex will send the budget by January 29, 2027. Tom will pay a day after Alex sends it.",
     ),
     (
       "If Legal agrees by Friday, Tom will pay.",

@@ -21,20 +21,19 @@ pub type Goal = no_deadline | day(Day) | tied | unset
 // What goes before the promise, straight after its deadline, and at its end.
 data Frame { opening: Text, bracket: Text = "", ending: Text }
 
-// Sentences for the meeting on `day`, with the best first.
+// Sentences for the action, with the best first.
 pub fn proposals(
   before: Minutes,
   action: Action,
   scene: Scene,
   extras: Extras,
   goal: Goal,
-  day: Day,
 ) -> List<Text> {
   var all = Set<Text>()
   for owners in naming.wordings(before, action, scene) {
     will = "{owners.subject}{extras.owner_aside} will{extras.verb_aside}"
     for frame in frames(extras, owners.remark) {
-      for deadline in deadline_phrases(before, action, scene, goal, day) {
+      for deadline in deadline_phrases(before, action, scene, goal) {
         for promise in arrangements(action, before.notes, will, deadline) {
           all.add(
             capitalized("{owners.label}{frame.opening}{promise}{frame.bracket}{frame.ending}.")
@@ -66,19 +65,13 @@ fn framed(opener: Str, text: Str, closer: Str) -> Text {
   if text.is_empty() { "" } else { "{opener}{text}{closer}" }
 }
 
-fn deadline_phrases(
-  before: Minutes,
-  action: Action,
-  scene: Scene,
-  goal: Goal,
-  day: Day,
-) -> List<Text> {
+fn deadline_phrases(before: Minutes, action: Action, scene: Scene, goal: Goal) -> List<Text> {
   deadline = action.task.deadline else return [""]
   written = action.deadline_place().text_in(before.notes)
   match goal {
     :no_deadline => [""]
     :day(due) => {
-      dates: List<Text> = [day_names.plain(due, day), day_names.with_year(due)]
+      dates = day_names.pinned(due)
       said = action.promise.sentence[deadline.start..deadline.end]
       said_on = said[0].key == "on"
         or (deadline.anchor is :meeting

@@ -4,6 +4,7 @@ import ./calendar { Amount, Day }
 import ./cues
 import ./day_names
 import ./deadlines { number_words }
+import ./long_dates
 import ./minutes { Minutes }
 import ./spans { Edit, Span }
 import ./words { Word, capitalized, span_of }
@@ -80,7 +81,19 @@ pub fn fixed_phrases(action: Action, day: Day, meeting_day: Day) -> List<Text> {
   said_on =
     action.task.deadline is some(deadline) and action.promise.sentence[deadline.start].key == "on"
   opener = if said_on { "on" } else { "by" }
-  ["{opener} {day_names.plain(day, meeting_day)}", "{opener} {day_names.with_year(day)}"]
+  var dates = day_names.pinned(day)
+  if not keeps_year(action) { dates.insert(0, day_names.plain(day, meeting_day)) }
+  dates.map(date => "{opener} {date}")
+}
+
+// Whether its deadline has a year or is still to be set, as one that's been carried over is.
+fn keeps_year(action: Action) -> Bool {
+  deadline = action.task.deadline else return false
+  said = action.promise.sentence[deadline.start..deadline.end]
+
+  // The number in "after the 2027 audit" is a task's.
+  deadline.anchor is not :named_action(_)
+    and (long_dates.has_year(said) or deadlines.unset_at(said, 0) is not none)
 }
 
 // Ways to reach a day from the action that this one follows, which is due on `base`.

@@ -11,7 +11,7 @@ const carried_notes = """
   Carried over from January 6, 2027:
   Dana will send the budget by January 15, 2027.
   Alex will review it two days later.
-  Priya will book the hall by January 27.
+  Priya will book the hall by January 27, 2027.
 
   """
 
@@ -121,4 +121,15 @@ test "on a phone the question fits, and the end of long notes is in view" {
   notes = tab.bounding_box("Notes")
   expect tab.is_focused("Notes") and 0.0 < notes.y + notes.height <= 701.0
   expect not tab.overflows_horizontally(css("html"))
+}
+
+test "a follow-up that's put off shows what has become overdue, even after a day was picked" {
+  tab = open_with("Priya will book the hall by January 22. Dana will print the badges a day later.")
+  follow_up_on(tab, "2027-01-20")
+  tab.click("Due date of action 1")
+  tab.click("Monday, January 25, 2027")
+  expect tab.count(css(".overdue")) == 0
+  tab.type("Date", "2027-02-03")
+  expect tab.texts(css("td .due")) == ["Mon, Jan 25", "Tue, Jan 26"]
+  expect tab.count(css("td .overdue")) == 2
 }

@@ -82,7 +82,7 @@ pub view Guide(on.close) {
       <section>
         <h3>"Following up"</h3>
         <p class="muted">
-          "“Follow up this meeting”, under Meetings, opens the next one with each action that isn't done or cancelled. Dates are written out, so they stay put. A deadline with no date becomes “{deadlines.unset("…")}”, until you pick one."
+          "“Follow up this meeting”, under Meetings, opens the next one with each action that isn't done or cancelled. Dates are written with their year, so they stay put if you change the meeting's date. A deadline with no date becomes “{deadlines.unset("…")}”, until you pick one."
         </p>
       </section>
       <section>
