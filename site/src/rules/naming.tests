@@ -2,6 +2,7 @@ import time
 import ./helpers { followed, lines_of, rows_in, standup }
 import ./meeting { Meeting }
 import ./minutes
+import ./summaries
 
 test "owners are named, and what was unassigned stays so" {
   next = followed(standup("""
@@ -53,7 +54,7 @@ test "an unassigned action keeps any name, however often it's carried" {
   next = followed(standup(notes))
   expect lines_of(next) == [line]
   expect minutes.read(next).actions[0].needs_owner()
-  expect lines_of(followed(next, time.Date { year: 2027, month: 2, day: 3 })) == [line]
+  expect lines_of(followed(next, february_3)) == [line]
 }
 
 test "an I that was nobody's doesn't go to a later minute taker" {
@@ -87,4 +88,17 @@ test "an attendee is named by words that can only mean them" {
   }
 
   expect lines_of(followed(held)) == ["If so, {written} will pay."]
+}
+
+const february_3 = time.Date { year: 2027, month: 2, day: 3 }
+
+test "an outsider's promise isn't carried under an attendee's name" {
+  next = followed(standup("Priya spoke to the landlord and he will send the lease on Monday."))
+  expect lines_of(next) == ["Someone (was “he”) will send the lease on January 11, 2027."]
+  expect summaries.text_for_all(next, minutes.read(next)).ends_with("""
+    Still to be assigned:
+    - Send the lease (overdue, was due Mon, Jan 11)
+      From the notes: “Someone (was “he”) will send the lease on January 11, 2027.”
+    """)
+  expect lines_of(followed(next, february_3)) == lines_of(next)
 }
