@@ -102,3 +102,39 @@ test "an outsider's promise isn't carried under an attendee's name" {
     """)
   expect lines_of(followed(next, february_3)) == lines_of(next)
 }
+
+// Each leaves open who "#" is. Any name may stand at "@".
+const unsettled: [Str] = [
+  "@ spoke to the landlord and # will %.",
+  "@ met a vendor. #'ll %.",
+  "@ met Kim. If so, # agreed to %.",
+  "@ met the vendor. Tom and # will %.",
+  "@ met the vendor. # or Tom will %.",
+  "@: The landlord rang. # will %.",
+  "@ - our agent said # would %.",
+]
+
+// In these, it's somebody else who says "I".
+const quoted: [Str] = [
+  "@ called and the landlord said \"I'll %.\"",
+  "@ called a vendor. “I will %.”",
+  "@: We rang him. The landlord said “It's late. I'll %.”",
+]
+
+test "no carried line names anyone for an unassigned pronoun, whoever was named near it" {
+  (shape, pronoun) = each(
+    unsettled.flat_map(it => [(Text(it), Text("he")), (Text(it), Text("she"))])
+      + quoted.map(it => (Text(it), Text("I")))
+  )
+  for name in ["Priya", "Sam", "Dana Whitfield", "Noor", "Noor (vendor)"] {
+    for task in ["send the lease", "grab coffee"] {
+      notes = shape.replace("@", name).replace("#", pronoun).replace("%", task)
+      next = followed(standup(notes))
+      [line] = lines_of(next) else panic("{notes} wasn't carried")
+      expect (notes, line.contains(name.cut(' ').0)) == (notes, false)
+      expect line.contains("Someone (was “{pronoun}”)")
+      expect minutes.read(next).actions[0].needs_owner()
+      expect lines_of(followed(next, february_3)) == [line]
+    }
+  }
+}
