@@ -2,6 +2,7 @@ import time
 import ./helpers { followed, lines_of, rows_in, standup }
 import ./meeting { Meeting }
 import ./minutes
+import ./rewrite
 import ./summaries
 
 test "owners are named, and what was unassigned stays so" {
@@ -137,4 +138,29 @@ test "no carried line names anyone for an unassigned pronoun, whoever was named 
       expect lines_of(followed(next, february_3)) == [line]
     }
   }
+}
+
+// The first owner of the action at `at` becomes the attendee in `seat`.
+fn given(held: Meeting, at: Size, seat: Seat) -> Meeting {
+  notes = rewrite.rewrite(held, at, :owner(0, :attendee(seat))) else panic("the change was refused")
+  Meeting { ..held, notes }
+}
+
+test "choosing an owner leaves a clean line, with its label and its other brackets" {
+  next = followed(standup("""
+    Dana will send the budget by Friday. She'll also book the hall.
+    Budget: I'll send the figures.
+    Sam (if free) will print the badges.
+    Noor (vendor): I'll send the quote.
+    """))
+  expect minutes.read(next).actions.map(it => it.needs_owner()) == [false, true, true, true, true]
+  expect lines_of(given(given(given(next, 1, 1), 2, 3), 3, 4))[1..] == [
+    "Dana will book the hall.",
+    "Budget: Tom will send the figures.",
+    "Sam Okafor (if free) will print the badges.",
+    "Noor (vendor) will send the quote.",
+  ]
+
+  lease = followed(standup("Priya spoke to the landlord and he will send the lease on Monday."))
+  expect lines_of(given(lease, 0, 3)) == ["Tom will send the lease on January 11, 2027."]
 }
