@@ -164,3 +164,11 @@ test "choosing an owner leaves a clean line, with its label and its other bracke
   lease = followed(standup("Priya spoke to the landlord and he will send the lease on Monday."))
   expect lines_of(given(lease, 0, 3)) == ["Tom will send the lease on January 11, 2027."]
 }
+
+test "choosing an owner before following up, or after it, gives the same line" {
+  lead_up =
+    each("", "Budget: ", "Budget: If Legal agrees, ", "Dana met Priya. ", "Dana met Priya. If so, ")
+  subject = each("he", "She", "She (if free)", "she and Priya", "she or Priya", "I", "we", "Sam")
+  held = standup("{lead_up}{subject} will send the budget by Friday.")
+  expect lines_of(given(followed(held), 0, 3)) == lines_of(followed(given(held, 0, 3)))
+}
