@@ -121,7 +121,11 @@ fn full_clause(sentence: [Word], found: Subject?, floor: Int) -> Clause? {
   if is_left_out or prepositions.has(key_at(sentence, subject.start - 1)) { return none }
   cue = try cue_at(sentence, subject.end)
   if cue.tone is :terse and not is_shorthand(sentence, subject, cue) { return none }
-  if not (cue.tone is :firm and is_known(subject)) and not is_work(sentence, cue) { return none }
+
+  // "Someone (was “she”)" may promise whatever "she" could.
+  is_person = is_known(subject)
+    or subject.mentions.any(it => subjects.after_stand_in(sentence, it.start) is not none)
+  if not (cue.tone is :firm and is_person) and not is_work(sentence, cue) { return none }
   start = if floor == 0 { 0 } else { try later_start(sentence, floor, subject.start) }
   Clause { start, subject, cue, end: sentence.size }
 }

@@ -289,3 +289,11 @@ test "any other picked day only has its year where that's needed" {
   expect changed("Dana will pay after the 2027 audit.", 0, :due(january(25)))
     == "Dana will pay by January 25."
 }
+
+test "a new owner replaces all of a stand-in for a pronoun" {
+  owner = each("Someone (was “he”)", "someone (was \"I\")", "Someone (was “the landlord”)")
+  line = each("# will grab it.", "Budget: # (if free) will pay.", "If so, # and Dana will pay.")
+  notes = "Dana called.\n{line.replace("#", owner)}"
+  expect minutes.read(meeting_with(notes)).actions.map(it => it.owners[0].who) == [:nobody]
+  expect changed(notes, 0, to_priya) == notes.replace(owner, "Priya")
+}

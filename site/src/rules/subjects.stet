@@ -209,7 +209,7 @@ fn pronoun_at(words: [Word], at: Int) -> (Naming, Int)? {
   if after_any(words, at, [
     "we", "you", "they", "someone", "somebody", "one of us", "nobody", "no one",
   ]) is some(end) {
-    return (Naming.outright(:nobody), end)
+    return (Naming.outright(:nobody), after_stand_in(words, at) else end)
   }
 
   match key_at(words, at) {
@@ -220,6 +220,15 @@ fn pronoun_at(words: [Word], at: Int) -> (Naming, Int)? {
     "he" | "she" => (Naming.he_or_she, at + 1)
     else => none
   }
+}
+
+// What a follow-up writes for an unassigned pronoun. It's all one mention, of nobody, so a new
+// owner replaces all of it.
+pub fn stand_in(pronoun: Str) -> Text { "Someone (was “{pronoun}”)" }
+
+pub fn after_stand_in(words: [Word], at: Int) -> Int? {
+  start = try after(words, at, "someone ( was \"")
+  after(words, start + try words[start..].find_where(word => word.key == "\""), "\" )")
 }
 
 // "The vendors all agreed" isn't about the attendees, though "in two weeks all will" is.
