@@ -6,7 +6,7 @@ import ./promises { Promise }
 import ./schedule { Plan }
 import ./spans { Span }
 import ./tasks { Task }
-import ./words { span_of }
+import ./words { Word, span_of }
 
 pub data Action {
   promise: Promise,
@@ -45,6 +45,9 @@ pub fn Action.needs_owner(self) -> Bool { not @owners.all(owner => owner.who.is_
 
 // It's false for the "book the room" of "Dana will call today and book the room".
 pub fn Action.names_its_owner(self) -> Bool { @task.span.covers(@promise.clause.subject.span()) }
+
+// The first word of its title.
+pub fn Action.verb(self) -> Word { words.split(@title)[0] }
 
 // The deadline's words, or else where they'd be added.
 pub fn Action.deadline_place(self) -> Span { @task.deadline_span else @task.pieces[0].just_after() }

@@ -123,8 +123,7 @@ fn full_clause(sentence: [Word], found: Subject?, floor: Int) -> Clause? {
   if cue.tone is :terse and not is_shorthand(sentence, subject, cue) { return none }
 
   // "Someone (was “she”)" may promise whatever "she" could.
-  is_person = is_known(subject)
-    or subject.mentions.any(it => subjects.after_stand_in(sentence, it.start) is not none)
+  is_person = is_known(subject) or subjects.has_stand_in(sentence[subject.start..subject.end])
   if not (cue.tone is :firm and is_person) and not is_work(sentence, cue) { return none }
   start = if floor == 0 { 0 } else { try later_start(sentence, floor, subject.start) }
   Clause { start, subject, cue, end: sentence.size }

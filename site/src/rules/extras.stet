@@ -13,10 +13,11 @@ import ./tasks
 import ./vocabulary { is_small_word }
 import ./words { Word, key_at, span_of }
 
-// The `opening` is a label, or a link that the deadline counts from. The asides are those of "Dana
-// (Finance) will, as agreed, pay". The `tail` is whatever follows the task and its deadline, as it
-// was joined to them. `remarks` are new words, or words that have moved.
+// The `topic` is a label, and the `opening` a link that the deadline counts from. The asides are
+// those of "Dana (Finance) will, as agreed, pay". The `tail` is whatever follows the task and its
+// deadline, as it was joined to them. `remarks` are new words, or words that have moved.
 pub data Extras {
+  topic: Text = "",
   opening: Text = "",
   conditions: List<Text> = [],
   owner_aside: Text = "",
@@ -38,10 +39,8 @@ pub fn of(before: Minutes, action: Action, scene: Scene, goal: Goal) -> Extras {
     tail: tail_of(action, scene, before),
   }
 
-  // An unassigned "I" has the label as its name.
-  if lead_up.label is some(label)
-      and not (action.needs_owner() and action.owners.any(it => it.is_pronoun)) {
-    extras.opening = "{restating.with_names(label.start, label.end, scene, before)}: "
+  if lead_up.label is some(label) {
+    extras.topic = "{restating.with_names(label.start, label.end, scene, before)}: "
   }
 
   for aside in [
@@ -94,7 +93,7 @@ fn Extras.keep_front(
   written =
     words.uncapitalized(restating.with_names_and_dates(front.start, front.end, scene, before))
   if goal is :tied and own?.anchor == front.anchor and front.steps.is_empty() {
-    @opening += "{written}, "
+    @opening = "{written}, "
   } else if front.anchor is :named_action(_) {
     @conditions.push(written)
   } else if front.is_time_alone(action.promise.sentence) or goal is :unset {

@@ -6,75 +6,104 @@ import ./owners { Owner }
 import ./people { Roster, Seat }
 import ./restating
 import ./scenes { Scene }
-import ./subjects
-import ./vocabulary { hedges, is_negation }
+import ./spans { Edit }
+import ./speakers
+import ./subjects { stand_in }
+import ./vocabulary { hedges, is_negation, work_verbs }
 import ./words { Word }
 
-// A sentence opens with the `label` if it has one, and may need a `remark` to keep a name.
-pub data Wording { label: Text = "", subject: Text, remark: Text = "" }
+// A sentence opens with the `label` if it has one.
+pub data Wording { label: Text = "", subject: Text }
 
-// Ways to write the subject, with the best first.
-pub fn wordings(before: Minutes, action: Action, scene: Scene) -> List<Wording> {
-  plain = subject_with("someone", action, scene, before)
-  pronoun = action.owners.first_where(owner => owner.is_pronoun and not owner.who.is_assigned())
-    else return [Wording { subject: plain }]
-  written = pronoun.span.text_in(before.notes).lower_ascii()
-  is_speaker = written == "i"
+// Ways to write the subject, with the best first. `topic` is a label such as "Budget: ", or empty.
+pub fn wordings(before: Minutes, action: Action, scene: Scene, topic: Str) -> List<Wording> {
+  subject = subject_with(stand_in("I"), action, scene, before)
+  if not subjects.has_stand_in(words.split(subject)) { return [Wording { label: topic, subject }] }
 
-  // A verb that the page doesn't know is only work after an attendee's name or a pronoun.
-  kept = subject_with(if is_speaker { "I" } else { written }, action, scene, before)
-  clue = clue_to(is_speaker, scene, before) else return [
-    Wording { subject: plain },
-    Wording { label: if is_speaker { "Unassigned: " } else { "" }, subject: kept },
-  ]
+  // Nothing says who "he" was, or who said a quoted "I". Whoever is speaking is no more likely.
+  is_person = is_a_person(scene.label, before.roster)
+  if not subject.contains(stand_in("I")) or is_hearsay(action, scene, before) {
+    return [Wording { label: if is_person { "" } else { topic }, subject }, Wording { subject }]
+  }
 
-  var all: List<Wording> = [
-    Wording { subject: "{plain} ({clue})" },
-    Wording { subject: plain, remark: "may be {clue}" },
-    Wording { label: "{clue}: ", subject: kept },
-  ]
-  if is_speaker and is_a_person(scene.label, before.roster) {
-    all.insert(0, Wording { subject: subject_with(clue, action, scene, before) })
+  // With no label, "I" is only waiting for a minute taker.
+  kept = subject_with("I", action, scene, before)
+  if scene.label.is_empty() {
+    return [
+      Wording { subject: subject_with("someone", action, scene, before) },
+      Wording { label: "Unassigned: ", subject: kept },
+    ]
+  }
+
+  speaker = label_text(scene.label, before.notes)
+  label = as_label(speaker, before.roster)
+  var all: List<Wording> = [Wording { label, subject }, Wording { subject }]
+  if kept == subject { return all }
+
+  // Before a verb that the page doesn't know, "I" stays as it was written.
+  if not work_verbs.has(action.verb().key) { all.insert(0, Wording { label, subject: kept }) }
+  if is_person {
+    all.insert(0, Wording { subject: subject_with(speaker, action, scene, before) })
   }
 
   all
 }
 
-// Whoever an unassigned pronoun may have meant.
-fn clue_to(is_speaker: Bool, scene: Scene, before: Minutes) -> Text? {
-  if not scene.label.is_empty() and (is_speaker or scene.names.is_empty()) {
-    return label_text(scene.label, before.notes)
-  }
-
-  // With no label, "I" is in a quotation, or else is only waiting for a minute taker.
-  is_quoted = scene.sentence().any(word => word.key == "\"")
-  is_takers = is_speaker and before.roster.minute_taker is none and not is_quoted
-  if is_takers or scene.names.is_empty() { none } else { scene.names.join(" or ") }
+// Whether the promise is in a quotation that may not be the label's, as it is in `Sam: The landlord
+// said "I'll call"`.
+fn is_hearsay(action: Action, scene: Scene, before: Minutes) -> Bool {
+  subject = action.promise.clause.subject
+  if not scene.context.is_quoting(scene.sentence()[..subject.start], before.roster) { return false }
+  label = scene.label.last() else return true
+  between = words.split(before.notes[label.span.end..subject.span().start])
+  first = between.find_where(word => not word.is_mark) else return false
+  between[first..].any(word => word.key is "\"" | "'")
 }
 
-// "Sam:" and "Noor (vendor):" are, but "Budget:" may not be.
+// "Sam:" and "Noor (vendor):" are, but "Budget:" may not be, and "Sam: Noor:" is two.
 fn is_a_person(label: [Word], roster: Roster) -> Bool {
   mention = subjects.mention_at(label, 0, roster) else return false
   next = label.get(mention.end) else return mention.naming is :outright(:ambiguous(_))
-  next.key == "("
+  next.key == "(" and not label.any(word => word.key == ":")
 }
 
-// `unknown` stands for a pronoun that's unassigned.
-fn subject_with(unknown: Str, action: Action, scene: Scene, before: Minutes) -> Text {
+// "Dana - I'll call" leaves the speaker in doubt, which a colon would settle.
+fn as_label(speaker: Str, roster: Roster) -> Text {
+  is_settled = speakers.after(words.split("{speaker}:"), none, roster) is some(:attendee(_))
+  if is_settled { "{speaker} - " } else { "{speaker}: " }
+}
+
+// `speaker` is written for an "I" that's unassigned.
+fn subject_with(speaker: Str, action: Action, scene: Scene, before: Minutes) -> Text {
   subject = action.promise.clause.subject
   listed(action.owners.map(owner => match owner.who {
     :attendee(seat) => attendee(seat, before.roster)
     :everyone => "everyone"
-    _ if owner.is_pronoun => unknown
-    _ if subject.is_choice =>
-      as_written(restating.with_names(subject.start, subject.end, scene, before), owner)
+    _ if owner.is_pronoun =>
+      without_pronouns(owner.span.text_in(before.notes), speaker, before.roster)
+    _ if subject.is_choice => {
+      choice = restating.with_names(subject.start, subject.end, scene, before)
+      without_pronouns(as_written(choice, owner), speaker, before.roster)
+    }
     else => as_written(owner.span.text_in(before.notes), owner)
   }))
 }
 
+fn without_pronouns(text: Str, speaker: Str, roster: Roster) -> Text {
+  said = words.split(text)
+  edits = subjects.mentions_in(said, roster).filter_map(mention => match mention.naming {
+    :i => Edit { span: mention.span, text: speaker }
+    :he_or_she => Edit { span: mention.span, text: stand_in(said[mention.end - 1].key) }
+    :outright(_) => none
+  })
+
+  spans.apply(text, edits)
+}
+
 fn as_written(written: Str, owner: Owner) -> Text {
-  first = words.split(written)[0]
-  match first.key {
+  said = words.split(written)
+  match said[0].key {
+    _ if subjects.after_stand_in(said, 0) is not none => written
     "todo" | "action" | "need" | "remember" | "agreed" if owner.who is :nobody => "someone"
     "we" | "you" | "they" | "the" | "someone" | "somebody" | "everyone" | "everybody" | "all"
       | "one" => words.uncapitalized(written)
@@ -85,7 +114,7 @@ fn as_written(written: Str, owner: Owner) -> Text {
 // The marks that dress a label, as in "**Noor**" or "[Noor]", aren't a part of the name.
 fn label_text(label: [Word], notes: Str) -> Text {
   if label.is_empty() { return "" }
-  text = words.span_of(label).text_in(notes).replace("*", "").replace("]", "").replace(":", "")
+  text = words.span_of(label).text_in(notes).replace("*", "").replace("]", "")
   if label.count(word => word.key == "(") > label.count(word => word.key == ")") {
     "{text})"
   } else {

@@ -30,23 +30,31 @@ test "owners are named, and what was unassigned stays so" {
   expect minutes.read(next).actions[0].owners[0].who == :ambiguous([4, 5])
 }
 
-test "an unassigned action keeps any name, however often it's carried" {
+test "an unassigned action keeps its own name or label, however often it's carried" {
   (notes, line) = each(
     ("Sam: I'll call.", "Sam will call."),
-    ("Noor: Priya is late. I'll call.", "Someone (Noor) will call."),
-    ("**Budget:** I'll send it.", "Someone (Budget) will send it."),
-    ("[Noor] I'll call.", "Someone (Noor) will call."),
-    ("Dana - I'll call.", "Someone (Dana) will call."),
-    ("Noor: Priya and I will call.", "Priya and someone (Noor) will call."),
-    ("Noor said \"I'll call.\"", "Someone (Noor) will call."),
-    ("Priya met Noor. She'll call.", "Someone (Priya or Noor) will call."),
+    ("Noor: Priya is late. I'll call.", "Noor: Someone (was “I”) will call."),
+    ("**Budget:** I'll send it.", "Budget: Someone (was “I”) will send it."),
+    ("[Noor] I'll call.", "Noor: Someone (was “I”) will call."),
+    ("Dana - I'll call.", "Dana - Someone (was “I”) will call."),
+    ("Dana (Finance) - I'll call.", "Dana (Finance) - Someone (was “I”) will call."),
+    ("Budget: Dana: I'll call.", "Budget: Dana: Someone (was “I”) will call."),
+    ("Open question: who signs; I'll call.", "Someone (was “I”) will call."),
+    ("Sam: “I'll call.”", "Sam will call."),
+    ("Sam: Dana or I will call.", "Dana or Sam will call."),
+    ("Noor: Priya and I will call.", "Noor: Priya and Someone (was “I”) will call."),
+    ("Noor said \"I'll call.\"", "Someone (was “I”) will call."),
+    ("Priya met Noor. She'll call.", "Someone (was “she”) will call."),
     (
       "Priya spoke. If Legal agrees, she'll call.",
-      "If Legal agrees, someone (Priya or Legal) will call.",
+      "If Legal agrees, Someone (was “she”) will call.",
     ),
-    ("She'll call.", "Someone will call."),
+    ("She'll call.", "Someone (was “she”) will call."),
+    ("Budget: She'll call.", "Budget: Someone (was “she”) will call."),
+    ("They'll call.", "They will call."),
+    ("Budget: We'll call.", "Budget: we will call."),
     ("Noor: I'll grab coffee.", "Noor: I will grab coffee."),
-    ("Noor spoke. She'll grab coffee.", "Noor: she will grab coffee."),
+    ("Noor spoke. She'll grab coffee.", "Someone (was “she”) will grab coffee."),
     ("TODO: call the bank", "Someone will call the bank."),
     ("Dana or Priya to call.", "Dana or Priya will call."),
     ("Everyone but Dana will call.", "Everyone but Dana will call."),
@@ -68,7 +76,7 @@ test "an I that was nobody's doesn't go to a later minute taker" {
 
 test "a label in the middle of a sentence doesn't bring the promise before it along" {
   expect lines_of(followed(standup("Dana will pay by 1/29, and Noor: I'll call.")))
-    == ["Dana will pay by January 29, 2027.", "Someone (Noor) will call."]
+    == ["Dana will pay by January 29, 2027.", "Noor: Someone (was “I”) will call."]
 }
 
 test "an attendee is named by words that can only mean them" {
@@ -132,7 +140,11 @@ test "no carried line names anyone for an unassigned pronoun, whoever was named 
       notes = shape.replace("@", name).replace("#", pronoun).replace("%", task)
       next = followed(standup(notes))
       [line] = lines_of(next) else panic("{notes} wasn't carried")
-      expect (notes, line.contains(name.cut(' ').0)) == (notes, false)
+
+      // The sentence's own label stays if it could be a topic, as "Budget -" is.
+      has_topic = notes.starts_with("Noor - ")
+      expect line.starts_with("Noor: ") == has_topic
+      expect (notes, line.trim_prefix("Noor: ").contains(name.cut(' ').0)) == (notes, false)
       expect line.contains("Someone (was “{pronoun}”)")
       expect minutes.read(next).actions[0].needs_owner()
       expect lines_of(followed(next, february_3)) == [line]

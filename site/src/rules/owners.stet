@@ -86,6 +86,11 @@ pub fn Context.first_person(self, before: [Word], roster: Roster) -> Who {
   if quoted == taker and speaker != taker { any_of([quoted]) } else { quoted }
 }
 
+// Whether a quotation is open after these first words of a sentence.
+pub fn Context.is_quoting(self, before: [Word], roster: Roster) -> Bool {
+  @quotation_after(before, roster) is not none
+}
+
 fn Context.third_person(self, before: [Word], roster: Roster) -> Who {
   who = @antecedent(before, roster)
   if @may_mean_unnamed(before, roster) { any_of([who]) } else { who }
@@ -190,7 +195,7 @@ fn named_in(sentence: [Word], roster: Roster) -> List<Who> {
 }
 
 // The capitals in "the Acme deal" and in "Fine, then" aren't people's.
-pub fn is_no_name(sentence: [Word], at: Int) -> Bool {
+fn is_no_name(sentence: [Word], at: Int) -> Bool {
   stands_alone = (at == 0 or sentence[at - 1].is_mark) and sentence.get(at + 1)?.is_mark == true
   stands_alone or determiners.has(key_at(sentence, at - 1))
 }

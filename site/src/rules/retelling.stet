@@ -30,9 +30,9 @@ pub fn proposals(
   goal: Goal,
 ) -> List<Text> {
   var all = Set<Text>()
-  for owners in naming.wordings(before, action, scene) {
+  for owners in naming.wordings(before, action, scene, extras.topic) {
     will = "{owners.subject}{extras.owner_aside} will{extras.verb_aside}"
-    for frame in frames(extras, owners.remark) {
+    for frame in frames(extras) {
       for deadline in deadline_phrases(before, action, scene, goal) {
         for promise in arrangements(action, before.notes, will, deadline) {
           all.add(
@@ -48,12 +48,11 @@ pub fn proposals(
 
 // Conditions read best in front and remarks in brackets. But a summary only notices some conditions
 // there, and only a semicolon is sure to keep words out of the title.
-fn frames(extras: Extras, on_owner: Str) -> List<Frame> {
-  asides = extras.remarks + if on_owner.is_empty() { [] } else { [Text(on_owner)] }
+fn frames(extras: Extras) -> List<Frame> {
   conditions = extras.conditions.join(", ")
   bare_tail = extras.tail.trim_start_chars(ascii_set(" ,;"))
-  in_front = (extras.opening + framed("", conditions, ", "), asides.join(", "))
-  behind = (extras.opening, (extras.conditions + asides).join(", "))
+  in_front = (extras.opening + framed("", conditions, ", "), extras.remarks.join(", "))
+  behind = (extras.opening, (extras.conditions + extras.remarks).join(", "))
   [in_front, behind].flat_map(((opening, remarks)) => [
     Frame { opening, bracket: framed(" (", remarks, ")"), ending: extras.tail },
     Frame { opening, ending: extras.tail + framed("; ", remarks, "") },

@@ -5,53 +5,37 @@ import ./owners { Context }
 import ./promises { Promise }
 import ./sentences
 import ./speakers
-import ./subjects
 import ./vocabulary { conjunctions }
 import ./words { Word }
 
 // `promises` are all those of the action's sentence, even any that are cancelled, and its own is at
-// `place`. The `context` is as that sentence began. The last `label` and `names` are those before
-// its subject, on its line.
-pub data Scene {
-  promises: Frozen<List<Promise>>,
-  place: Size,
-  context: Context,
-  label: List<Word>,
-  names: List<Text>,
-}
+// `place`. The `context` is as that sentence began. The `label` is the last one before its
+// subject, on its line.
+pub data Scene { promises: Frozen<List<Promise>>, place: Size, context: Context, label: List<Word> }
 
 pub fn Scene.sentence(self) -> [Word] { @promises[@place].sentence }
 
 // There's one for each action.
 pub fn of(read: Minutes) -> List<Scene> {
-  var scenes = List<Scene>(), context = Context(), label = List<Word>(), names = List<Text>()
+  var scenes = List<Scene>(), context = Context(), label = List<Word>()
   for sentence in sentences.split(read.notes) {
     context.enter(sentence)
-    if sentence.begins_line { (label, names) = ([], []) }
+    if sentence.begins_line { label = [] }
     made = promises_in(sentence.words, read)
     for place, promise in made {
       before = sentence.words[..promise.clause.subject.start]
-
-      // In "Priya spoke. If Legal agrees, she'll sign", the nearest name isn't the likeliest.
-      is_third_person = promise.clause.subject.mentions.any(it => it.naming is :he_or_she)
       while read.actions.get(scenes.size)?.promise == promise {
         scenes.push(Scene {
           promises: made,
           place,
           context: copy context,
           label: label_in(before, read) else copy label,
-          names: match names_in(before, read) {
-            some(nearer) if is_third_person => Set.of((copy names) + nearer).keys()
-            some(nearer) => nearer
-            none => copy names
-          },
         })
       }
     }
 
     context.leave(sentence, read.roster)
     if label_in(sentence.words, read) is some(newer) { label = newer }
-    if names_in(sentence.words, read) is some(newer) { names = newer }
   }
 
   scenes
@@ -72,15 +56,4 @@ fn label_in(said: [Word], read: Minutes) -> List<Word>? {
   joint = label.find_last_where(word => word.key == "," or conjunctions.has(word.key))
   own = label[if has_promise and joint is some(at) { at + 1 } else { 0 }..]
   if own.is_empty() { none } else { copy own }
-}
-
-fn names_in(said: [Word], read: Minutes) -> List<Text>? {
-  names = subjects.mentions_in(said, read.roster)
-    .filter(it => match it.naming {
-      :outright(:attendee(_) | :ambiguous(_)) => true
-      :outright(:stranger) => not owners.is_no_name(said, it.start)
-      else => false
-    })
-    .map(it => it.span.text_in(read.notes))
-  if names.is_empty() { none } else { Set.of(names).keys() }
 }

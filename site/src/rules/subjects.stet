@@ -231,6 +231,14 @@ pub fn after_stand_in(words: [Word], at: Int) -> Int? {
   after(words, start + try words[start..].find_where(word => word.key == "\""), "\" )")
 }
 
+pub fn has_stand_in(words: [Word]) -> Bool {
+  for at in 0..words.size {
+    if after_stand_in(words, at) is not none { return true }
+  }
+
+  false
+}
+
 // "The vendors all agreed" isn't about the attendees, though "in two weeks all will" is.
 fn is_all_of_others(words: [Word], at: Int) -> Bool {
   key_at(words, at) == "all"

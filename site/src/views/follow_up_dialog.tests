@@ -133,3 +133,13 @@ test "a follow-up that's put off shows what has become overdue, even after a day
   expect tab.texts(css("td .due")) == ["Mon, Jan 25", "Tue, Jan 26"]
   expect tab.count(css("td .overdue")) == 2
 }
+
+test "a carried he asks for an owner, and choosing one leaves a plain sentence" {
+  tab = open_with("Priya spoke to the landlord and he will send the lease.")
+  follow_up_on(tab, "2027-01-20")
+  expect tab.texts(css(".as-owner .words")) == ["Someone (was “he”)"]
+  expect tab.texts(css(".owner")) == ["Who will?"]
+  tab.click("Owner of action 1")
+  tab.click(css(".choice", text: "Dana Whitfield"))
+  expect tab.value("Notes") == "Carried over from January 6, 2027:\nDana will send the lease.\n"
+}
