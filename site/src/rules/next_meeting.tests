@@ -1,4 +1,6 @@
+import time
 import ./day_names
+import ./follow_up
 import ./helpers { picked, rows, weekly }
 import ./marks
 import ./minutes
@@ -194,3 +196,16 @@ test "a length only counts from an opening that comes after the next meeting" {
 
 // Here the same words are a deadline and the next meeting's date.
 expect picked("Next meeting: January 20, Dana will chair.", 12) == "refused"
+
+test "next week gives the next meeting no day, though it's still a deadline's Friday" {
+  (date, report, offered) = each(
+    ("next week", "Which date?", "2027-01-13"),
+    ("next month", "Which date?", "2027-01-13"),
+    ("end of the month", "Which date?", "2027-01-13"),
+    ("Wednesday next week", "Wed, Jan 13", "2027-01-13"),
+    ("in two weeks", "Wed, Jan 20", "2027-01-20"),
+  )
+  notes = "Dana will report at the next meeting. Tom will pay next week.\nNext meeting: {date}"
+  expect rows(notes) == ["Dana|Report|{report}", "Tom|Pay|Fri, Jan 15"]
+  expect follow_up.offered_date(minutes.read(weekly(notes))) == time.Date.parse(offered)
+}
