@@ -209,3 +209,48 @@ test "next week gives the next meeting no day, though it's still a deadline's Fr
   expect rows(notes) == ["Dana|Report|{report}", "Tom|Pay|Fri, Jan 15"]
   expect follow_up.offered_date(minutes.read(weekly(notes))) == time.Date.parse(offered)
 }
+
+fn whole_periods() -> List<Text> {
+  var all: List<Text> = [
+    "in March", "in March 2028", "the end of March", "end of Q1", "EOW", "EOM",
+    "the week after next", "in the next week", "within the next month", "a week after next week",
+    "next week (end of next week)", "in March (Wednesday)",
+  ]
+  for unit in ["week", "month", "quarter", "year"] {
+    for opener in ["this", "next", "end of", "end of the", "end of this", "the end of next"] {
+      all.push("{opener} {unit}")
+    }
+  }
+
+  all
+}
+
+test "no whole period, and no end of one, is a day for the next meeting" {
+  line = each(
+    "Next meeting: #",
+    "The next meeting is # at 10am, room 4.",
+    "Our next meeting will be at 10am # (Zoom).",
+  )
+  for period in whole_periods() {
+    notes = line.replace("#", period)
+    expect (notes, marked(notes)) == (notes, ["{period}|Which date?"])
+    expect announced("{notes}\nNext meeting: January 15") == "none"
+    expect (period, minutes.read(weekly("Dana will pay {period}.")).actions[0].due is none)
+      == (period, false)
+  }
+}
+
+test "a day that's named in a period is still the next meeting's, even if it's the last" {
+  (date, day) = each(
+    ("Friday next week", "Jan 15"),
+    ("next week on Wednesday", "Jan 13"),
+    ("next week, Friday", "Jan 15"),
+    ("next week (January 15)", "Jan 15"),
+    ("January 13 (next week)", "Jan 13"),
+    ("end of the month (January 31)", "Jan 31"),
+    ("the Monday after the end of the month", "Feb 1"),
+    ("in a week", "Jan 13"),
+    ("in a month", "Feb 6"),
+  )
+  expect announced("Next meeting: {date}") == day
+}
