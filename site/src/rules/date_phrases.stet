@@ -6,8 +6,16 @@ import ./vocabulary { is_small_word }
 import ./words { Word, after, after_any, key_at, past }
 
 // `steps` lead from the meeting to the day, and `end` is the place after the phrase. One that
-// `is_unclear` could be two days, and has no steps.
-pub data DayPhrase { steps: List<Step>, end: Int, is_unclear: Bool = false }
+// `is_unclear` could be two days, and has no steps. One that `is_period` names a whole week or
+// longer, or its end, and its steps lead to the last day.
+pub data DayPhrase {
+  steps: List<Step>,
+  end: Int,
+  is_unclear: Bool = false,
+  is_period: Bool = false,
+}
+
+fn period(steps: List<Step>, end: Int) -> DayPhrase { DayPhrase { steps, end, is_period: true } }
 
 // A time of day is part of the phrase, though deadlines are whole days.
 pub fn day_at(words: [Word], at: Int) -> DayPhrase? {
@@ -212,11 +220,8 @@ pub fn month_named(key: Str) -> time.Month? {
 
 // A week, a month, a quarter or a year stands for its last day, which for a week is its Friday.
 fn period_at(words: [Word], at: Int) -> DayPhrase? {
-  if key_at(words, at) == "eow" {
-    return DayPhrase { steps: [:on_or_after(friday)], end: at + 1 }
-  }
-
-  if key_at(words, at) == "eom" { return DayPhrase { steps: [:end_of_period(1)], end: at + 1 } }
+  if key_at(words, at) == "eow" { return period([:on_or_after(friday)], at + 1) }
+  if key_at(words, at) == "eom" { return period([:end_of_period(1)], at + 1) }
 
   start = past(words, at, ["the end of", "end of"])
   if start > at
@@ -226,16 +231,13 @@ fn period_at(words: [Word], at: Int) -> DayPhrase? {
 
   if start == at and key_at(words, at) is not "this" | "next" { return none }
   unit = past(words, start, ["the", "this", "next"])
-  DayPhrase {
-    steps: try period_end(key_at(words, unit), key_at(words, start) == "next"),
-    end: unit + 1,
-  }
+  period(try period_end(key_at(words, unit), key_at(words, start) == "next"), unit + 1)
 }
 
 // The last day of the month that's named at `at`, which a year may follow.
 pub fn whole_month(words: [Word], at: Int, month: time.Month) -> DayPhrase {
-  year = year_at(words, at + 1) else return DayPhrase { steps: [:end_of_month(month)], end: at + 1 }
-  DayPhrase { steps: [:exactly(year, month, 1), :end_of_period(1)], end: at + 2 }
+  year = year_at(words, at + 1) else return period([:end_of_month(month)], at + 1)
+  period([:exactly(year, month, 1), :end_of_period(1)], at + 2)
 }
 
 pub table last_month_of(quarter: Str) -> time.Month? {

@@ -17,13 +17,15 @@ pub type Anchor =
 
 // The deadline's words run from `start` up to `end`. One that `is_bare_length`, as "within a week"
 // is, doesn't say what it counts from. One that `is_vague`, as "early next week" is, gets no date.
-// Its steps only say which period it speaks of.
+// Its steps only say which period it speaks of. One that `is_period`, as "next week" is, sets a
+// last day without naming one.
 pub data Deadline {
   anchor: Anchor,
   steps: List<Step>,
   cross_check: CrossCheck = CrossCheck {},
   is_bare_length: Bool = false,
   is_vague: Bool = false,
+  is_period: Bool = false,
   start: Int = 0,
   end: Int,
 }
@@ -279,7 +281,11 @@ fn restated(first: Deadline, words: [Word]) -> Deadline? {
   if first.anchor is not :meeting or second.is_unclear or second.end < rest.size { return none }
 
   var whole = Deadline { ..first, is_bare_length: false, end: words.size }
+  whole.is_period = first.is_period and second.is_period
   if weekday_at(rest, at) is some(weekday) and second.steps == [:days(1), :on_or_after(weekday)] {
+    // A week has one Wednesday, but a month has several.
+    whole.is_period =
+      first.is_period and first.steps.last() is not some(:on_or_after(_) | :in_next_week(_))
     checked = whole.moved_by(:must_be(weekday))
     if first.steps is [:next_date(_, _) | :exactly(_, _, _) | :next_day_of_month(_)] {
       return checked
@@ -433,6 +439,7 @@ fn due_on(day: DayPhrase) -> Deadline {
   Deadline {
     anchor: if day.is_unclear { :unclear } else { :meeting },
     steps: day.steps,
+    is_period: day.is_period,
     end: day.end,
   }
 }
@@ -448,7 +455,8 @@ fn sequel_at(words: [Word], at: Int) -> Deadline? {
   claim if opens_with_weekday(words, at) { result is none }
 
   if after(words, at, "the week after next") is some(end) and weekday_at(words, end) is none {
-    return Deadline { anchor: :meeting, steps: [:days(7), :in_next_week(calendar.friday)], end }
+    steps: List<Step> = [:days(7), :in_next_week(calendar.friday)]
+    return Deadline { anchor: :meeting, steps, is_period: true, end }
   }
 
   if after_any(words, at, ["the same day", "that same day"]) is some(end) {
@@ -457,7 +465,7 @@ fn sequel_at(words: [Word], at: Int) -> Deadline? {
   }
 
   if key_at(words, at) == "the" and weekday_at(words, at + 1) is some(weekday) {
-    base = anchor_at(words, try after(words, at + 2, "after"))
+    base = Deadline { ..anchor_at(words, try after(words, at + 2, "after")), is_period: false }
     return base.moved_by(:days(1)).moved_by(:on_or_after(weekday))
   }
 
@@ -476,8 +484,8 @@ fn within_at(words: [Word], at: Int) -> Deadline? {
   claim if opens_with_weekday(words, at) { result is none }
 
   start = try after_any(words, at, ["in the next", "within the next", "in", "within"])
-  length = try (length_at(words, start)
-    else if start == at + 3 { units_at(words, start, 1) } else { none })
+  counted = length_at(words, start)
+  length = try (counted else if start == at + 3 { units_at(words, start, 1) } else { none })
   base = if key_at(words, length.end) is "of" | "after" | "from" {
     anchor_at(words, length.end + 1)
   } else {
@@ -485,6 +493,7 @@ fn within_at(words: [Word], at: Int) -> Deadline? {
       anchor: :meeting,
       steps: [],
       is_bare_length: true,
+      is_period: counted is none,
       end: past(words, length.end, ["' time", "'s time", "time"]),
     }
   }

@@ -100,7 +100,7 @@ fn read_date(said: [Word], meeting_day: Day) -> Announcement? {
 
   is_sure = date.anchor is :meeting
     and date.cross_check.holds(meeting_day)
-    and not (is_hedged or is_rough or date.is_vague)
+    and not (is_hedged or is_rough or date.is_vague or date.is_period)
     and not casts_doubt(phrase[date.end..])
   Announcement {
     span: span_of(phrase[..date.end]),

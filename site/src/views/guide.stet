@@ -76,7 +76,7 @@ pub view Guide(on.close) {
       <section class="whole-row">
         <h3>"The next meeting"</h3>
         <p class="muted">
-          "Give its date anywhere, as in “Next meeting: March 3” or “The next meeting is on March 3”. After “{announcement}”"
+          "Give its date anywhere, as in “Next meeting: March 3” or “The next meeting is on March 3”. It has to name a day, so “next week” or “the end of the month” leaves it open. After “{announcement}”"
         </p>
         <Deadlines phrases={from_next_meeting}/>
       </section>
