@@ -1,7 +1,7 @@
 import time
 import ./day_names
 import ./follow_up
-import ./helpers { picked, rows, weekly }
+import ./helpers { followed, lines_of, picked, rows, weekly }
 import ./marks
 import ./minutes
 
@@ -253,4 +253,14 @@ test "a day that's named in a period is still the next meeting's, even if it's t
     ("in a month", "Feb 6"),
   )
   expect announced("Next meeting: {date}") == day
+}
+
+test "at least a week before the next meeting is all one deadline" {
+  notes =
+    "Dana will send the figures at least a week before the next meeting.\nNext meeting: January 20"
+  expect rows(notes) == ["Dana|Send the figures|Wed, Jan 13"]
+  expect lines_of(followed(weekly(notes))) == ["Dana will send the figures by January 13, 2027."]
+  expect picked(notes, 12) == "Dana will send the figures by January 12.\nNext meeting: January 20"
+  expect rows("Dana will order at least 20 chairs by Friday.")
+    == ["Dana|Order at least 20 chairs|Fri, Jan 8"]
 }
