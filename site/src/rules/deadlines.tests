@@ -468,3 +468,48 @@ test "a date that's still to be set asks for one, whatever its old words would m
   expect rows(notes)[1] == "Tom|Pay|Which date?"
   expect picked(notes, 29, at: 1) == "{budget} Tom will pay by January 29, 2027."
 }
+
+// The promise's row, the notes once a day is picked for it, and the follow-up's lines.
+fn effects_of(promise: Str) -> (Text, Text, List<Text>) {
+  notes = "Next meeting: January 20\nTom will launch the site on January 28.\n{promise}"
+  carried = helpers.followed(helpers.weekly(notes))
+  lines = helpers.lines_of(carried).map(line => line.lower_ascii().replace("at least ", ""))
+  (rows(notes)[1], picked(notes, 12, at: 1), lines)
+}
+
+test "at least changes nothing in front of any count that ends in before" {
+  sentence = each(
+    "Dana will send it to Tom #.",
+    "Dana will send it # to Tom.",
+    "Dana will send it to Tom (#).",
+    "Dana will send it to Tom by #.",
+    "Dana will send it to Tom, due #.",
+    "Budget: #, Dana will send it to Tom.",
+  )
+  count = each(
+    "a week",
+    "2 days",
+    "the day",
+    "three working days",
+    "a couple of days",
+    "48 hours",
+    "a month",
+    "two or three days",
+    "forty five days",
+  )
+  for base in ["the next meeting", "March 3", "Friday", "the launch", "the audit", "next month"] {
+    notes = sentence.replace("#", "at least {count} before {base}")
+    expect (notes, effects_of(notes)) == (notes, effects_of(notes.replace("at least ", "")))
+  }
+}
+
+test "at least stays in the task anywhere else" {
+  (task, deadline) = each(
+    ("Order at least 20 chairs", "a week before March 3"),
+    ("Order at least 20", "before Friday"),
+    ("Book at least two days", "by Friday"),
+    ("Call at least", "two days after March 3"),
+    ("Call at least", "by Friday"),
+  )
+  expect rows("Dana will {task} {deadline}.")[0].starts_with("Dana|{task}|")
+}
