@@ -205,7 +205,10 @@ pub fn deadline_at(words: [Word], at: Int) -> Deadline? {
     deadline.keeps_weekday(words, day_place(words, at))
   }
 
-  found = try (unset_at(words, at) else whole_date_at(words, at) else loose_link_at(words, at))
+  found = try (unset_at(words, at)
+    else at_least_at(words, at)
+    else whole_date_at(words, at)
+    else loose_link_at(words, at))
 
   // "Before Friday's standup" is all one deadline.
   names_event = key_at(words, found.end) == "'s" and is_noun_at(words, found.end + 1)
@@ -230,6 +233,21 @@ pub fn unset_at(words: [Word], at: Int) -> Deadline? {
   }
 
   none
+}
+
+// As in "at least a week before the launch", whose last day is a week before it.
+fn at_least_at(words: [Word], at: Int) -> Deadline? {
+  claim if opens_with_weekday(words, day_place(words, at)) { result is none }
+
+  count = try after_any(words, past(words, at, firm_openers), ["at least"])
+  found = try whole_date_at(words, count)
+  link = count + try words[count..found.end].find_where(word => word.key == "before")
+
+  // The count may be one that's only known in part, such as "two or three days".
+  is_count = length_at(words, count)?.end == link
+    or (long_dates.after_lead_in(words, count, "") is not none
+      and step_of(key_at(words, link - 1), 1) is not none)
+  if is_count { found } else { none }
 }
 
 // A date only gets steps if all of its wording was read.

@@ -494,7 +494,7 @@ test "at least changes nothing in front of any count that ends in before" {
     "a couple of days",
     "48 hours",
     "a month",
-    "two or three days",
+    "two or three working days",
     "forty five days",
   )
   for base in ["the next meeting", "March 3", "Friday", "the launch", "the audit", "next month"] {

@@ -75,6 +75,7 @@ fn deadline_phrases(before: Minutes, action: Action, scene: Scene, goal: Goal) -
       said_on = said[0].key == "on"
         or (deadline.anchor is :meeting
           and said[0].key != "by"
+          and not said.any(word => word.key == "least")
           and said.any(word => word.key == "at")
           and said[said.size - 1].key != "latest")
       (if said_on { dates.map(date => "on {date}") } else { [] }) + dates.map(date => "by {date}")

@@ -46,6 +46,7 @@ const from_next_meeting: [Str] = [
   "by the next meeting",
   "at the next meeting",
   "two days before the next meeting",
+  "at least a week before the next meeting",
   "a week after the next meeting",
 ]
 
