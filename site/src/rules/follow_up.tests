@@ -346,3 +346,9 @@ test "a remark that names a day doesn't become a part of a carried deadline" {
   held = standup("This week, Dana said, if Legal agrees, Tom will pay by January 8.")
   expect left_after_checking(held, january(7)) == 0
 }
+
+test "a promise that was a commitment to doing something is carried as a proper sentence" {
+  next = followed(standup("Dana committed to sending the budget by Friday."))
+  expect rows_in(next) == ["Dana|Sending the budget|Fri, Jan 8"]
+  expect lines_of(next) == ["Dana committed to sending the budget by January 8, 2027."]
+}
