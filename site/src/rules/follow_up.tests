@@ -352,3 +352,40 @@ test "a promise that was a commitment to doing something is carried as a proper 
   expect rows_in(next) == ["Dana|Sending the budget|Fri, Jan 8"]
   expect lines_of(next) == ["Dana committed to sending the budget by January 8, 2027."]
 }
+
+// The follow-up's notes, and these notes once each action in turn has been given to Priya.
+fn all_written_for(held: Meeting) -> Text {
+  expect (held.notes, left_after_checking(held, january(20))) == (held.notes, 0)
+  var text = followed(held).notes
+  for at in 0..minutes.read(held).actions.size {
+    text += "{changed(held, at, :owner(0, :attendee(2))).notes}\n"
+  }
+
+  text
+}
+
+test "wherever the page writes a task's verb, the word before it fits its form" {
+  owner = each("Dana", "I", "She", "Dana and Tom", "Budget: I", "Noor (vendor): I")
+  cue = each("committed to", "agreed to", "commits to")
+  for shape in [
+    "# the budget.",
+    "If Legal agrees, # the budget by 3pm on Friday.",
+    "# the budget by Friday and the slides by Monday.",
+    "By Friday, # the cake for the party on March 3.",
+    "Tom will call on Friday.\nTwo days later, # the forms in.",
+    "# the budget on Friday.\nTom will pay a day after she sent the budget.",
+  ] {
+    notes = shape.replace("#", "{owner} {cue} sending")
+    said = words.split(all_written_for(standup(notes)))
+    for at, word in said {
+      if not word.key.starts_with("send") { continue }
+      pair = "{said[at - 1].key} {word.key}"
+      expect (notes, pair, pair is "to sending" | "finishes sending" | "finish sending")
+        == (notes, pair, true)
+    }
+
+    // Some plain verbs end as "sending" does.
+    expect followed(standup(shape.replace("#", "{owner} {cue} bring"))).notes
+      .contains(" will bring ")
+  }
+}
