@@ -112,6 +112,15 @@ pub fn is_adverb(word: Word) -> Bool {
 
 const verbs_in_ly = words.word_set("apply reapply reply supply comply fly tally rally")
 
+// As "sending" is, which may follow "committed to" but not "will".
+pub fn is_gerund(verb: Word) -> Bool {
+  verb.key.ends_with("ing") and not verbs_in_ing.has(verb.key)
+}
+
+const verbs_in_ing = words.word_set(
+  "bring cling ding fling ping re-ping ring sing sling spring sting string swing wing wring"
+)
+
 // "Will be away" is no task, but "will be sending it" and "will have it ready" are.
 fn is_doing(words: [Word], verb: Int) -> Bool {
   word = words.get(verb) else return false

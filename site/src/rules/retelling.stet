@@ -3,6 +3,7 @@
 import ./actions { Action }
 import ./calendar { Day }
 import ./clauses
+import ./cues
 import ./day_names
 import ./deadlines
 import ./extras { Extras }
@@ -31,10 +32,10 @@ pub fn proposals(
 ) -> List<Text> {
   var all = Set<Text>()
   for owners in naming.wordings(before, action, scene, extras.topic) {
-    will = "{owners.subject}{extras.owner_aside} will{extras.verb_aside}"
+    leads = leads_to_verb(action, owners.subject, extras)
     for frame in frames(extras) {
       for deadline in deadline_phrases(before, action, scene, goal) {
-        for promise in arrangements(action, before.notes, will, deadline) {
+        for promise in leads.flat_map(lead => arrangements(action, before.notes, lead, deadline)) {
           all.add(
             capitalized("{owners.label}{frame.opening}{promise}{frame.bracket}{frame.ending}.")
           )
@@ -44,6 +45,14 @@ pub fn proposals(
   }
 
   all.keys()
+}
+
+// As in "Dana will". A day in front of "Dana committed to" is when she did, so that may need "has".
+fn leads_to_verb(action: Action, subject: Str, extras: Extras) -> List<Text> {
+  (owner, aside) = ("{subject}{extras.owner_aside}", extras.verb_aside)
+  if not cues.is_gerund(action.verb()) { return ["{owner} will{aside}"] }
+  has = if action.owners.size > 1 or subject == "I" { "have" } else { "has" }
+  ["{owner} committed{aside} to", "{owner} {has} committed{aside} to"]
 }
 
 // Conditions read best in front and remarks in brackets. But a summary only notices some conditions
@@ -103,17 +112,22 @@ fn named_link(before: Minutes, action: Action) -> List<Text> {
   task = words.split(base.title)
   end = task.find_where(word => word.is_mark or clauses.is_joint(word)) else task.size
   object = if end > 1 { " {words.span_of(task[1..end]).text_in(base.title)}" } else { "" }
-  :attendee(seat) = base.owners[0].who else return ["{distance} they {task[0].key}{object}"]
-  verb = restating.agreeing(task[0], false) else task[0].key
-  ["{distance} {naming.attendee(seat, before.roster)} {verb}{object}"]
+  (plural, singular) = if cues.is_gerund(task[0]) {
+    ("finish {task[0].key}", "finishes {task[0].key}")
+  } else {
+    (task[0].key, restating.agreeing(task[0], false) else task[0].key)
+  }
+
+  :attendee(seat) = base.owners[0].who else return ["{distance} they {plural}{object}"]
+  ["{distance} {naming.attendee(seat, before.roster)} {singular}{object}"]
 }
 
 // The deadline may go where it was, after the task, or in front.
-fn arrangements(action: Action, notes: Str, will: Str, deadline: Str) -> List<Text> {
+fn arrangements(action: Action, notes: Str, lead: Str, deadline: Str) -> List<Text> {
   task = action.task
   verb = task.borrowed_verb.map(span => "{span.text_in(notes)} ") else ""
   pieces = task.pieces.map(piece => piece.text_in(notes))
-  promise = "{will} {uncapitalized(verb + pieces.join(" "))}"
+  promise = "{lead} {uncapitalized(verb + pieces.join(" "))}"
   if deadline.is_empty() { return [promise] }
 
   // The day in "sign if Legal agrees by Friday" would seem to be Legal's.
@@ -127,7 +141,7 @@ fn arrangements(action: Action, notes: Str, will: Str, deadline: Str) -> List<Te
   var all: List<Text> = ["{promise}{pause} {deadline}", "{deadline}, {promise}"]
   if pieces is [first, second] {
     joint = notes[task.pieces[0].end..action.deadline_place().start]
-    all.insert(0, "{will} {uncapitalized(verb + first)}{joint}{deadline} {second}")
+    all.insert(0, "{lead} {uncapitalized(verb + first)}{joint}{deadline} {second}")
   }
 
   all

@@ -14,7 +14,10 @@ import ./words { Word, capitalized, span_of }
 pub fn spell_out_owner(action: Action, notes: Str) -> Edit {
   clause = action.promise.clause
   var text = "{clause.subject.span().text_in(notes)} "
-  if not action.task.span.covers(action.promise.sentence[clause.cue.start].span) { text += "will " }
+  if not action.task.span.covers(action.promise.sentence[clause.cue.start].span) {
+    text += if cues.is_gerund(action.verb()) { "committed to " } else { "will " }
+  }
+
   if action.task.borrowed_verb is some(verb) { text += "{verb.text_in(notes)} " }
   first = action.promise.sentence[clause.subject.start].key
   if clause.subject.mentions[0].naming is :he_or_she
