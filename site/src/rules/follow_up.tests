@@ -389,3 +389,9 @@ test "wherever the page writes a task's verb, the word before it fits its form" 
       .contains(" will bring ")
   }
 }
+
+test "a summary quotes just the old words of a date that's to be set" {
+  next = followed(standup("Dana will pay early next week."))
+  expect summaries.text_for(1, next, minutes.read(next))
+    .ends_with("\n- Pay (no date yet: “early next week”)")
+}
