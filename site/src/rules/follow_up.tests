@@ -395,3 +395,27 @@ test "a summary quotes just the old words of a date that's to be set" {
   expect summaries.text_for(1, next, minutes.read(next))
     .ends_with("\n- Pay (no date yet: “early next week”)")
 }
+
+// All that's said to a reader about the last action's deadline, outside the notes.
+fn told_about_deadline(held: Meeting) -> (Text, Text) {
+  read = minutes.read(held)
+  (summaries.entries_for(1, read)[0].status, describe(read, read.actions.size - 1))
+}
+
+test "an undated deadline is quoted as its first meeting quoted it, however often it's carried" {
+  sentence = each("Dana will pay #.", "#, Dana will pay.", "If so, Dana will pay (#) (see Tom).")
+  deadline = each(
+    "Early next week",
+    "by 3/4",
+    "by Friday (Jan 21)",
+    "by February 30 at the latest",
+    "before next week's meeting",
+    "a day after the audit",
+    "two days later",
+  )
+  held = standup("Tom will call (done).\n{sentence.replace("#", deadline)}")
+  next = followed(held)
+  expect told_about_deadline(held).0 == "no date yet: “{deadline}”"
+  expect told_about_deadline(next) == told_about_deadline(held)
+  expect told_about_deadline(followed(next, february_3)) == told_about_deadline(held)
+}
