@@ -220,12 +220,21 @@ pub fn deadline_at(words: [Word], at: Int) -> Deadline? {
 }
 
 // A deadline that asks for a day in any meeting, and shows the words that it once had.
-pub fn unset(former_words: Str) -> Text { "by a date to be set (was “{former_words}”)" }
+pub fn unset(former: Str) -> Text { "by a date to be set (was “{former}”)" }
+
+// The words that such a deadline once had.
+pub fn former_words(deadline: [Word]) -> [Word]? {
+  close = (try unset_at(deadline, 0)).end - 2
+  start = try after(deadline, 0, unset_opening)
+  if start < close { deadline[start..close] } else { none }
+}
+
+const unset_opening = "by a date to be set ( was \""
 
 pub fn unset_at(words: [Word], at: Int) -> Deadline? {
   claim if opens_with_weekday(words, day_place(words, at)) { result is none }
 
-  quotation = try after_any(words, at, ["by a date to be set ( was \""])
+  quotation = try after_any(words, at, [unset_opening])
   for close in quotation..words.size {
     if after(words, close, "\" )") is some(end) {
       return Deadline { anchor: :unread, steps: [], end }

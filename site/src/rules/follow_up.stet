@@ -256,7 +256,7 @@ pub fn describe(before: Minutes, at: Size) -> Text {
   deadline = if action.due is some(day) {
     ", due {day_names.with_year(day)}"
   } else {
-    before.deadline_words(at).map(written => ", “{written}”") else ""
+    before.undated_words(action).map(written => ", “{written}”") else ""
   }
 
   owners = action.owners.map(owner => before.owner_name(owner)).join(" and ")

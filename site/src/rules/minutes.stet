@@ -5,6 +5,7 @@ import ./calendar { Day }
 import ./cancellations { is_cancelled }
 import ./clauses
 import ./day_names
+import ./deadlines
 import ./meeting { Meeting }
 import ./next_meeting { Announcement }
 import ./owners { Context, Owner }
@@ -251,6 +252,13 @@ pub fn Minutes.base_day(self, action: Action) -> Day? {
 // The deadline of the action at this position, just as it's written.
 pub fn Minutes.deadline_words(self, at: Size) -> Text? {
   (try (try @actions.get(at)).task.deadline_span).text_in(@notes)
+}
+
+// What to quote for a deadline that has no date. For "a date to be set", that's its old words.
+pub fn Minutes.undated_words(self, action: Action) -> Text? {
+  deadline = try action.task.deadline
+  said = action.promise.sentence[deadline.start..deadline.end]
+  span_of(deadlines.former_words(said) else said).text_in(@notes)
 }
 
 // The due date of the action at this position, or else why it has none.

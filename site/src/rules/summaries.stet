@@ -143,8 +143,8 @@ fn status(action: Action, read: Minutes) -> Text {
     return if action.is_overdue(read.day) { "overdue, was due {date}" } else { "due {date}" }
   }
 
-  span = action.task.deadline_span else return "no deadline"
-  "no date yet: “{span.text_in(read.notes)}”"
+  written = read.undated_words(action) else return "no deadline"
+  "no date yet: “{written}”"
 }
 
 fn company(action: Action, reader: Seat?, read: Minutes) -> Text? {
