@@ -1,6 +1,7 @@
 // Words a carried action's owners so that they mean the same on a line of their own, whoever takes
 // the notes.
 import ./actions { Action }
+import ./deadlines
 import ./minutes { Minutes }
 import ./owners { Owner }
 import ./people { Roster, Seat }
@@ -34,6 +35,9 @@ pub fn wordings(before: Minutes, action: Action, scene: Scene, topic: Str) -> Li
       Wording { label: "Unassigned: ", subject: kept },
     ]
   }
+
+  // In a later meeting, "Friday:" would be another day.
+  if deadlines.deadline_at(scene.label, 0)?.end == scene.label.size { return [Wording { subject }] }
 
   speaker = label_text(scene.label, before.notes)
   label = as_label(speaker, before.roster)

@@ -40,6 +40,7 @@ test "an unassigned action keeps its own name or label, however often it's carri
     ("Dana (Finance) - I'll call.", "Dana (Finance) - Someone (was “I”) will call."),
     ("Budget: Dana: I'll call.", "Budget: Dana: Someone (was “I”) will call."),
     ("Open question: who signs; I'll call.", "Someone (was “I”) will call."),
+    ("Friday: I'll call.", "Someone (was “I”) will call by January 8, 2027."),
     ("Sam: “I'll call.”", "Sam will call."),
     ("Sam: Dana or I will call.", "Dana or Sam will call."),
     ("Noor: Priya and I will call.", "Noor: Priya and Someone (was “I”) will call."),
@@ -183,4 +184,15 @@ test "choosing an owner before following up, or after it, gives the same line" {
   subject = each("he", "She", "She (if free)", "she and Priya", "she or Priya", "I", "we", "Sam")
   held = standup("{lead_up}{subject} will send the budget by Friday.")
   expect lines_of(given(followed(held), 0, 3)) == lines_of(followed(given(held, 0, 3)))
+}
+
+test "a carried line's I stays unnamed, and its label adds nothing, in a later follow-up" {
+  notes = each(
+    "Noor said \"If I can, Dana or I will call.",
+    "Dana or Someone (was “I”) will call.",
+    "Friday: I'll call by 3/4.",
+  )
+  next = followed(standup(notes))
+  expect next.notes.contains("Someone (was “I”)")
+  expect lines_of(followed(next, february_3)) == lines_of(next)
 }

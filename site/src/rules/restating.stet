@@ -9,6 +9,7 @@ import ./naming
 import ./scenes { Scene }
 import ./sentences
 import ./spans { Edit }
+import ./subjects
 import ./vocabulary
 import ./words { Word, key_at, span_of, word_set }
 
@@ -36,6 +37,9 @@ fn name_edits(start: Int, end: Int, scene: Scene, before: Minutes) -> List<Edit>
 
     // The numeral in "phase I" is nobody.
     if key is not "i" | "me" | "my" or (key == "i" and is_numeral(said, at)) { continue }
+
+    // Nor is the one in "Someone (was “I”)" whoever is speaking now.
+    if subjects.after_stand_in(said, at - 4) is not none { continue }
     :attendee(seat) = scene.context.first_person(said[..at], before.roster) else continue
     name = naming.attendee(seat, before.roster)
     edits.push(Edit { span: said[at].span, text: if key == "my" { "{name}'s" } else { name } })
