@@ -419,3 +419,12 @@ test "an undated deadline is quoted as its first meeting quoted it, however ofte
   expect told_about_deadline(next) == told_about_deadline(held)
   expect told_about_deadline(followed(next, february_3)) == told_about_deadline(held)
 }
+
+test "a year doesn't run into the rest of the task, when it's carried or picked" {
+  held = standup("Dana will book the party on March 3 next month, and the cake.")
+  next = followed(held)
+  expect lines_of(next)
+    == ["Dana will book the party by March 3, 2027 at the latest next month, and the cake."]
+  expect changed(next, 0, :due(january(25).day_number())).notes
+    == next.notes.replace("March 3", "January 25")
+}

@@ -87,7 +87,10 @@ fn deadline_phrases(before: Minutes, action: Action, scene: Scene, goal: Goal) -
           and not said.any(word => word.key == "least")
           and said.any(word => word.key == "at")
           and said[said.size - 1].key != "latest")
-      (if said_on { dates.map(date => "on {date}") } else { [] }) + dates.map(date => "by {date}")
+      var phrases = dates.map(date => "by {date}")
+      if said_on { phrases = dates.map(date => "on {date}") + phrases }
+      if action.task.pieces.size > 1 { phrases.push(wording.closed_phrase(due)) }
+      phrases
     }
     :tied => {
       as_written: List<Text> = [

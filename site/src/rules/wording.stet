@@ -84,10 +84,16 @@ pub fn fixed_phrases(action: Action, day: Day, meeting_day: Day) -> List<Text> {
   said_on =
     action.task.deadline is some(deadline) and action.promise.sentence[deadline.start].key == "on"
   opener = if said_on { "on" } else { "by" }
-  var dates = day_names.pinned(day)
-  if not keeps_year(action) { dates.insert(0, day_names.plain(day, meeting_day)) }
-  dates.map(date => "{opener} {date}")
+  pinned = day_names.pinned(day).map(date => "{opener} {date}")
+  if not keeps_year(action) {
+    return ["{opener} {day_names.plain(day, meeting_day)}"] + pinned
+  }
+
+  if action.task.pieces.size > 1 { pinned + [closed_phrase(day)] } else { pinned }
 }
+
+// For the middle of a task, where a date with its year would run into words such as "next month".
+pub fn closed_phrase(day: Day) -> Text { "by {day_names.with_year(day)} at the latest" }
 
 // Whether its deadline has a year or is still to be set, as one that's been carried over is.
 fn keeps_year(action: Action) -> Bool {
