@@ -80,6 +80,13 @@ pub proof fn a_weekday_only_checks_its_date(date: [Step], weekday: Weekday, from
     == (leads(date, from, to) and date_of(to).weekday() == weekday)
 }
 
+// A date with its year is the same day, wherever it's counted from.
+pub proof fn a_full_date_stays_put(steps: [Step], from: Day) {
+  claim if steps is [:exactly(_, _, _)] {
+    every other: Day { walk(other, steps) == walk(from, steps) }
+  }
+}
+
 // If the first few steps lead nowhere, then so do all of them.
 proof fn no_way_round(steps: [Step], count: Int, from: Day) {
   require 0 <= count <= steps.size

@@ -63,16 +63,9 @@ pub fn of(held: Meeting, date: time.Date) -> FollowUp? {
     }
   }
 
-  // Putting the follow-up off moves nothing. A carried deadline that doesn't count from another
-  // action comes to the same day, whichever day it's counted from.
+  // Putting the follow-up off moves no due date.
   claim if result is some(plan) {
-    every now in minutes.read(plan.meeting).actions {
-      match now.plan.base {
-        :meeting => every other: Day { calendar.walk(other, now.plan.steps) == now.due }
-        :next_meeting(_) => false
-        :action(_) | :unknown(_) => true
-      }
-    }
+    every now in minutes.read(plan.meeting).actions { stays_put(now) }
   }
 
   if date.day_number() <= held.date.day_number() { return none }
@@ -100,7 +93,15 @@ pub fn of(held: Meeting, date: time.Date) -> FollowUp? {
 
     // A link can only be judged among all of the lines.
     wrong = wrongly_carried(before.actions, after.actions, carried, after.day)
-    if wrong.is_empty() { return FollowUp { meeting, carried, left_behind } }
+    if wrong.is_empty() {
+      prove every place, now in after.actions { stays_put(now) } by {
+        prove is_kept(before.actions[carried[place]], now, carried, after.day)
+        calendar.a_full_date_stays_put(now.plan.steps, after.day)
+      }
+
+      return FollowUp { meeting, carried, left_behind }
+    }
+
     for at in wrong { refusals[at] += 1 }
   }
 }
@@ -131,6 +132,15 @@ spec fn is_carried_as(was: Action, now: Action, carried: [Size], day: Day) -> Bo
 // Its deadline counts from no task, and from no later meeting.
 spec fn stands_alone(action: Action) -> Bool {
   action.plan.base is :meeting | :unknown(:no_deadline | :unread_date)
+}
+
+// If its deadline has a date, it counts from another action or comes to that date from any day.
+spec fn stays_put(action: Action) -> Bool {
+  match action.plan.base {
+    :meeting => every other: Day { calendar.walk(other, action.plan.steps) == action.due }
+    :next_meeting(_) => false
+    :action(_) | :unknown(_) => true
+  }
 }
 
 fn open_positions(all: [Action]) -> List<Size> {
