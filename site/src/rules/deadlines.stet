@@ -210,6 +210,11 @@ pub fn deadline_at(words: [Word], at: Int) -> Deadline? {
     else whole_date_at(words, at)
     else loose_link_at(words, at))
 
+  // This step isn't needed, but it spares the prover a long search.
+  prove if opens_with_weekday(words, day_place(words, at)) {
+    found.keeps_weekday(words, day_place(words, at))
+  }
+
   // "Before Friday's standup" is all one deadline.
   names_event = key_at(words, found.end) == "'s" and is_noun_at(words, found.end + 1)
   Deadline {

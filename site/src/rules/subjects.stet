@@ -200,6 +200,15 @@ fn shared_he_or_she_at(words: [Word], at: Int, roster: Roster) -> (Naming, Int)?
 }
 
 fn pronoun_at(words: [Word], at: Int) -> (Naming, Int)? {
+  claim if result is some((naming, end)) {
+    0 <= at < end <= words.size and match naming {
+      :i => words[at].key == "i"
+      :he_or_she => words[at].key is "he" | "she" and end == at + 1
+      :outright(:everyone) => words[at].key is "everyone" | "everybody" | "all" | "each" | "we"
+      :outright(who) => who is :nobody
+    }
+  }
+
   if is_all_of_others(words, at) { return none }
   if after_any(words, at, ["everyone", "everybody", "all of us", "each of us", "we all", "all"])
       is some(end) {
