@@ -1,4 +1,5 @@
 // Decides which attendee a name means, and what to call an attendee so that there's no doubt.
+import unicode
 import ./sentences { titles }
 import ./words { Word }
 
@@ -46,6 +47,39 @@ pub fn Roster.new(names: [Text], minute_taker: Str) -> Roster {
 pub fn keys_of(name: Str) -> List<Text> { parts_of(name).map(part => part.key) }
 
 fn parts_of(name: Str) -> List<Word> { words.split(name).filter(word => not word.is_mark) }
+
+// These aren't read as titles in the notes, but they're nobody's first name.
+const long_titles = words.word_set("doctor professor miss sir dame rev")
+
+// A name's own parts, without a title, a "Jr" or a remark such as "(Acme)".
+fn own_parts(name: Str) -> List<Text> {
+  var parts = List<Text>(), is_in_brackets = false
+  for word in words.split(name) {
+    if word.key is "(" | ")" { is_in_brackets = word.key == "(" }
+    is_title = parts.is_empty() and (titles.has(word.key) or long_titles.has(word.key))
+    if word.is_mark or is_in_brackets or is_title or word.key is "jr" | "sr" { continue }
+    parts.push(word.span.text_in(name))
+  }
+
+  parts
+}
+
+// There are none for one name alone, or for a name in a script that has no capitals.
+pub fn initials_of(name: Str) -> Text? {
+  [first, .., last] = own_parts(name) else return none
+  initials = unicode.upper(first.first_chars(1) + last.first_chars(1))
+  for char in initials.chars {
+    if not unicode.is_upper(char) { return none }
+  }
+
+  initials
+}
+
+// A badge shows the first letters of this name's first and last words.
+pub fn badge_name(name: Str) -> Text {
+  parts = own_parts(name)
+  if parts.is_empty() { name } else { parts.join(" ") }
+}
 
 // "Sam", "Lee", "Sam Lee", "Sam L" and "Dr Lee" all fit Sam Lee.
 pub fn Name.fits(self, person: Person) -> Bool {

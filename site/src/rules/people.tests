@@ -29,3 +29,22 @@ test "each attendee has a wording of their own" {
     == ["Zoë", "Sam Okafor", "Sam Smith", "Dr Lee", "[Jo]", "Jo Park"]
   expect roster().identify(Name { keys: ["jo"], is_exact: true }) == :attendee(4)
 }
+
+test "initials are the first letters of the first and last names" {
+  (name, initials) = each(
+    ("Dana Whitfield", "DW"),
+    ("Mary-Jane Ng", "MN"),
+    ("Dr Ana van Berg", "AB"),
+    ("Prof. Dr. Ana Berg", "AB"),
+    ("Professor Zoë O'Neil", "ZO"),
+    ("émile zola", "ÉZ"),
+    ("Tom Becker, Jr.", "TB"),
+    ("Robert (Bob) Lee (Acme)", "RL"),
+  )
+  expect initials_of(name) == initials
+}
+
+test "someone who's listed by one name has no initials" {
+  expect initials_of(each("Kofi", "Mary-Jane", "Dr. Lee", "Sam (Finance)", "Guest 2", "李 明", ""))
+    is none
+}

@@ -5,7 +5,7 @@ import ../changes
 import ../notebook
 import ../rules/actions { Action }
 import ../rules/owners { Owner }
-import ../rules/people { Who }
+import ../rules/people { Who, badge_name }
 import ./details
 
 pub view OwnerPickers(at: Size, item: Action) {
@@ -93,7 +93,7 @@ fn full_name(who: Who) -> Text {
 
 pub view Face(who: Who) {
   match who {
-    :attendee(_) => <Avatar class="face" aria-hidden="true" name={full_name(who)}/>
+    :attendee(_) => <Avatar class="face" aria-hidden="true" name={badge_name(full_name(who))}/>
     :everyone => <span class="face blank"><Icon name={icons.users}/></span>
     else => <span class="face blank unknown" aria-hidden="true">"?"</span>
   }

@@ -1,5 +1,5 @@
 import test_tabs { css }
-import ../helpers { brief, open_with }
+import ../helpers { brief, enter, open_with }
 
 with test_tabs
 
@@ -51,4 +51,17 @@ test "one of two owners can be changed alone" {
   tab.click(css(".owner", text: "Dana"))
   expect tab.texts(css(".choice"))
     == ["Alex Moreno", "Dana Whitfield", "Priya Raman", "Sam Lindqvist"]
+}
+
+test "a badge shows its attendee's initials, without a title" {
+  (name, badge) = each(
+    ("Dr Ana van Berg", "AB"),
+    ("Mary-Jane Ng", "MN"),
+    ("Rob Lee (Acme)", "RL"),
+    ("Dr Kofi", "K"),
+    ("Doctor", "D"),
+  )
+  tab = open_with("[{name.replace("(Acme)", "Acme")}] will call.")
+  enter(tab, "Attendees", name)
+  expect tab.texts(css(".face")).first() == badge
 }
