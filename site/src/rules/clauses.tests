@@ -3,7 +3,7 @@ import ./sentences
 
 // Each clause's subject and verb.
 fn found_in(text: Str) -> List<Text> {
-  sentence = sentences.split(text)[0].words
+  sentence = sentences.split(text, roster())[0].words
   find(sentence, roster())
     .map(it => "{it.subject.span().text_in(text)}: {sentence[it.cue.verb].key}")
 }

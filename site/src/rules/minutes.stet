@@ -40,7 +40,9 @@ pub fn read(held: Meeting) -> Minutes {
   // Every action points to its own words, in a sentence of these notes.
   claim point_to_own_words(result.actions, held.notes)
   claim every action in result.actions {
-    any sentence in sentences.split(held.notes) { action.promise.sentence[..] == sentence.words }
+    any sentence in sentences.split(held.notes, result.roster) {
+      action.promise.sentence[..] == sentence.words
+    }
   }
 
   claim every action in result.actions { action.points_to_its_owners() }
@@ -56,7 +58,7 @@ pub fn read(held: Meeting) -> Minutes {
   claim every action in result.actions { not is_cancelled(action.promise, action.task) }
 
   // No task is dropped once it's been found, unless it's cancelled.
-  claim every sentence in sentences.split(held.notes) {
+  claim every sentence in sentences.split(held.notes, result.roster) {
     has_each_promise(result.actions, sentence.words, result.roster)
   }
 
@@ -150,16 +152,16 @@ fn find_actions(
   claim point_to_own_words(result.0, notes)
   claim every action in result.0 { is_as_written(action, roster) }
   claim every action in result.0 {
-    any sentence in sentences.split(notes) { action.promise.sentence[..] == sentence.words }
+    any sentence in sentences.split(notes, roster) { action.promise.sentence[..] == sentence.words }
   }
 
-  claim every sentence in sentences.split(notes) {
+  claim every sentence in sentences.split(notes, roster) {
     has_each_promise(result.0, sentence.words, roster)
   }
 
   var found = List<Action>(), left_out = List<LeftOut>(), context = Context()
   var announcements = List<Announcement>()
-  all = sentences.split(notes)
+  all = sentences.split(notes, roster)
   for place, sentence in all {
     invariant every action in found {
       any it in all { action.promise.sentence[..] == it.words }

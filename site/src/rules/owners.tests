@@ -7,7 +7,7 @@ import ./summaries
 // The owners of the last clause in the notes.
 fn owners_in(notes: Str) -> List<Who> {
   var context = Context(), found = List<Who>()
-  for sentence in sentences.split(notes) {
+  for sentence in sentences.split(notes, roster()) {
     context.enter(sentence)
     for clause in clauses.find(sentence.words, roster()) {
       found = context.owners_of(clause.subject, sentence.words, roster()).map(owner => owner.who)
@@ -139,7 +139,7 @@ test "the minute taker keeps an I that has no speaker" {
 }
 
 test "the vendor's promise isn't the minute taker's" {
-  label = each("Noor (vendor):", "Noor:", "DW:", "Danna:", "Budget:")
+  label = each("Noor (vendor):", "Noor:", "HR:", "Danna:", "Budget:")
   notes = "{label} I'll send the quote by Friday."
   expect rows(notes) == ["Unassigned|Send the quote|Fri, Jan 8"]
   expect summaries.entries_for(each(0..4), minutes.read(weekly(notes))) == []
@@ -162,7 +162,7 @@ test "I is nobody's after a label that could be another speaker's, however it's 
   name = each(
     "Noor",
     "noor haddad",
-    "DW",
+    "HR",
     "D.W.",
     "3M",
     "IT",

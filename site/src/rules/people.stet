@@ -33,15 +33,41 @@ pub fn any_of(candidates: [Who]) -> Who {
 // tell an attendee who's listed as just "Sam" from a "Sam Lee".
 pub data Name { keys: List<Text>, is_exact: Bool = false }
 
-pub data Person { name: Text, keys: List<Text> }
+// `capitals` are the keys of the initials that fit them. Those are their own, and any that spell a
+// part of their name, as Ann Lee's do for Al.
+pub data Person { name: Text, keys: List<Text>, capitals: List<Text> }
 
-pub data Roster { people: List<Person>, minute_taker: Seat? }
+// `initials` has the key of each attendee's, in lower case.
+pub data Roster { people: List<Person>, minute_taker: Seat?, initials: Set<Text> }
 
 pub fn Roster.new(names: [Text], minute_taker: Str) -> Roster {
+  initials = Set.of(names.flat_map(initials_keys))
   Roster {
-    people: names.map(name => Person { name, keys: keys_of(name) }),
+    people: names.map(name => Person(name, initials)),
     minute_taker: names.find_where(name => name == minute_taker),
+    initials,
   }
+}
+
+fn Person.new(name: Text, all_initials: Set<Text>) -> Person {
+  keys = keys_of(name)
+  spelled_alike = keys.filter(key => all_initials.has(key) and not titles.has(key))
+  Person {
+    name,
+    keys,
+    capitals: (initials_keys(name) + spelled_alike).map(key => unicode.upper(key)),
+  }
+}
+
+fn Person.goes_by(self, key: Text) -> Bool { @keys.has(key) or @capitals.has(key) }
+
+fn initials_keys(name: Str) -> List<Text> { keys_of(initials_of(name) else "") }
+
+// Whether a word of `text` is written as an attendee's initials are.
+pub fn Roster.are_initials(self, word: Word, text: Str) -> Bool {
+  word.is_capitalized
+    and @initials.has(word.key)
+    and word.span.text_in(text) == unicode.upper(word.span.text_in(text))
 }
 
 pub fn keys_of(name: Str) -> List<Text> { parts_of(name).map(part => part.key) }
@@ -81,16 +107,16 @@ pub fn badge_name(name: Str) -> Text {
   if parts.is_empty() { name } else { parts.join(" ") }
 }
 
-// "Sam", "Lee", "Sam Lee", "Sam L" and "Dr Lee" all fit Sam Lee.
+// "Sam", "Lee", "Sam Lee", "Sam L", "SL" and "Dr Lee" all fit Sam Lee.
 pub fn Name.fits(self, person: Person) -> Bool {
   claim if not @is_exact and @keys is [key] and not titles.has(key) {
-    result == person.keys.has(key)
+    result == (person.keys.has(key) or person.capitals.has(key))
   }
 
-  if @is_exact { return @keys == person.keys }
+  if @is_exact { return @keys.map(key => unicode.lower(key)) == person.keys }
   if @keys.count(key => not titles.has(key)) > person.keys.size { return false }
-  @keys.any(key => person.keys.has(key))
-    and @keys.all(key => person.keys.has(key) or @may_add(key, person))
+  @keys.any(key => person.goes_by(key))
+    and @keys.all(key => person.goes_by(key) or @may_add(key, person))
 }
 
 // A name may have an initial for a part that it leaves out, or a title that the list doesn't give.
@@ -136,13 +162,28 @@ pub proof fn a_shared_name_picks_nobody(roster: Roster, key: Text, first: Seat, 
   claim not roster.identify(Name { keys: [key] }).is_assigned()
 }
 
+// Nor does "DW", if it's both Dana Whitfield's and David Wong's.
+pub proof fn shared_initials_pick_nobody(roster: Roster, key: Text, first: Seat, second: Seat) {
+  require first < second < roster.people.size and not titles.has(key)
+  require roster.people[first].capitals.has(key) and roster.people[second].capitals.has(key)
+  claim not roster.identify(Name { keys: [key] }).is_assigned()
+}
+
 // The shortest wording that means this attendee and no other.
 pub fn Roster.wording(self, seat: Seat) -> Text {
   person = @people[seat]
   parts = parts_of(person.name)
+
+  // The "TJ" of TJ Miller is read as initials if Tom Jones is there.
+  keys = parts.map(part => if @are_initials(part, person.name) {
+    part.as_initials().key
+  } else {
+    part.key
+  })
+
   for count in 1..=parts.size {
     if titles.has(parts[count - 1].key) { continue }
-    if @identify(Name { keys: person.keys[..count] }) == :attendee(seat) {
+    if @identify(Name { keys: keys[..count] }) == :attendee(seat) {
       return spelled(parts[..count], person.name)
     }
   }

@@ -3,7 +3,7 @@ import ./minutes
 
 // For each clause, the verb that's promised or else the objection to it.
 fn verdicts(text: Str) -> List<Text> {
-  sentence = sentences.split(text)[0].words
+  sentence = sentences.split(text, roster())[0].words
   judge(sentence, clauses.find(sentence, roster())).map(verdict => match verdict {
     :promise(promise) => sentence[promise.clause.cue.verb].key
     :left_out(_, objection) => Text(objection.name)

@@ -80,7 +80,7 @@ spec fn is_bystander(span: Span, read: Minutes, at: Size, change: Change) -> Boo
 
 // The harm itself: no change loses a remark, a question or any other sentence that has no action.
 pub proof fn no_remark_is_lost(held: Meeting, at: Size, change: Change, remark: Sentence) {
-  require sentences.split(held.notes).has(remark)
+  require sentences.split(held.notes, minutes.read(held).roster).has(remark)
   require every action in minutes.read(held).actions { action.promise.sentence[..] != remark.words }
   claim if rewrite(held, at, change) is some(notes) {
     span_of(remark.words).survives(held.notes, notes)

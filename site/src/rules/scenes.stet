@@ -18,7 +18,7 @@ pub fn Scene.sentence(self) -> [Word] { @promises[@place].sentence }
 // There's one for each action.
 pub fn of(read: Minutes) -> List<Scene> {
   var scenes = List<Scene>(), context = Context(), label = List<Word>()
-  for sentence in sentences.split(read.notes) {
+  for sentence in sentences.split(read.notes, read.roster) {
     context.enter(sentence)
     if sentence.begins_line { label = [] }
     made = promises_in(sentence.words, read)

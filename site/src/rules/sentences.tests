@@ -1,13 +1,14 @@
+import ./helpers
 import ./helpers { rows }
 
 fn texts(notes: Str) -> List<Text> {
-  split(notes).map(sentence => words.span_of(sentence.words).text_in(notes))
+  split(notes, helpers.roster()).map(sentence => words.span_of(sentence.words).text_in(notes))
 }
 
 test "a sentence ends at a stop or at the end of its line" {
   expect texts("One. two?! \"Three.\" Four\n\nFive")
     == ["One.", "two?!", "\"Three.\"", "Four", "Five"]
-  expect split("One. Two\nThree").map(it => it.begins_line) == [true, false, true]
+  expect split("One. Two\nThree", helpers.roster()).map(it => it.begins_line) == [true, false, true]
   expect texts("One.\n- Two") == ["One.", "- Two"]
   expect texts(" \n ") == []
 }

@@ -315,7 +315,7 @@ fn is_unknown_name(words: [Word], at: Int, roster: Roster) -> Bool {
   word.is_capitalized
     and not (is_small_word(word.key) or is_negation(word) or hedges.has(word.key))
     and not (lead_ins.has(word.key) or cancelling_words.has(word.key))
-    and not roster.people.any(person => person.keys.first() == word.key)
+    and not (word.is_initials or roster.people.any(person => person.keys.first() == word.key))
     and date_phrases.day_at(words, at) is none
     and not is_month_of_date(words, at)
 }

@@ -2,7 +2,7 @@ import ./helpers { roster, rows }
 import ./sentences
 
 fn namings(text: Str) -> List<Naming> {
-  subject = subject_at(sentences.split(text)[0].words, 0, roster()) else return []
+  subject = subject_at(sentences.split(text, roster())[0].words, 0, roster()) else return []
   subject.mentions.map(mention => mention.naming)
 }
 

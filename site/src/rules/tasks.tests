@@ -3,7 +3,7 @@ import ./helpers { picked, roster, rows, weekly }
 import ./minutes
 
 fn tasks_in(text: Str) -> List<Task> {
-  sentence = sentences.split(text)[0].words
+  sentence = sentences.split(text, roster())[0].words
   promises.judge(sentence, clauses.find(sentence, roster())).flat_map(verdict => match verdict {
     :promise(promise) => of(promise)
     else => List<Task>()

@@ -3,8 +3,19 @@ import text_search
 import unicode
 import ./spans { Span }
 
-// `key` is the word in lower case, without accents, and with straight quotes.
-pub data Word { span: Span, key: Text, is_mark: Bool, is_capitalized: Bool }
+// `key` is the word in lower case, without accents, and with straight quotes. If it `is_initials`,
+// its key is in capitals, and so is on no list of words.
+pub data Word {
+  span: Span,
+  key: Text,
+  is_mark: Bool,
+  is_capitalized: Bool,
+  is_initials: Bool = false,
+}
+
+pub fn Word.as_initials(self) -> Word {
+  Word { ..self, key: unicode.upper(@key), is_initials: true }
+}
 
 // These are words of their own, so "I'll" is read as "I" and "'ll".
 const contractions = word_set("ll s m re d ve")

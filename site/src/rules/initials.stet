@@ -1,0 +1,73 @@
+// Finds the words that stand for an attendee as initials. Their keys keep their capitals, so every
+// later reader takes "SO" for a name, and none takes it for "so".
+import ./clauses { is_joint }
+import ./cues { cue_at }
+import ./date_phrases { after_time_of_day, is_figure, is_noun_at }
+import ./people { Roster }
+import ./sentences { is_stop, lettered_things }
+import ./words { Word, are_in_order, end_by, key_at }
+
+// The words of `text`, with initials told from the rest.
+pub fn split(text: Str, roster: Roster) -> List<Word> {
+  spec plain = words.split(text)
+  claim are_in_order(result) and end_by(result, text.size)
+
+  // A word is only read in a new way if it's written as an attendee's initials.
+  claim result.size == plain.size and every at, word in plain {
+    result[at] == word or (roster.are_initials(word, text) and result[at] == word.as_initials())
+  }
+
+  all = words.split(text)
+  List.filled_by(all.size, at => {
+    is_person = roster.are_initials(all[at], text) and not (is_thing(all, at) or is_time(all, at))
+    if is_person { all[at].as_initials() } else { all[at] }
+  })
+}
+
+// No name stands where the "PR" of "the PR agency" or of "Dana's PR" does.
+fn is_thing(all: [Word], at: Int) -> Bool {
+  // Read as a word, the "SO" of "send the SO report" would end its task.
+  if all[at].key == "so" and is_noun_at(all, at + 1) { return false }
+  match key_at(all, at - 1) {
+    "the" | "an" | "my" | "our" | "your" | "his" | "their" | "its" => true
+    "a" => not lettered_things.has(key_at(all, at - 2))
+    "'s" => is_noun_at(all, at - 2)
+    else => false
+  }
+}
+
+// As in "10 AM", "pay on Friday AM" or "5pm PT", but not "By January 10 AM will pay".
+fn is_time(all: [Word], at: Int) -> Bool {
+  is_half_of_day = all[at].key is "am" | "pm"
+  if is_half_of_day and is_hour(all, at - 1) { return true }
+  follows_time = if is_half_of_day {
+    is_figure(key_at(all, at - 1)) or date_phrases.day_at(all, at - 1) is not none
+  } else {
+    after_time_of_day(all, at - 1) == at + 1 or after_time_of_day(all, at - 2) == at + 1
+  }
+
+  if not follows_time or cue_at(all, at + 1)?.tone is some(:firm | :tentative) { return false }
+  is_in_task(all, at)
+    or not (is_half_of_day or key_at(all, at + 1) is "and" | "or" | "/" | "&" | "+" | ":")
+}
+
+// As in "10", "10:30" or "9-10". That of "January 10" is a day, but not in "8 January 10 AM".
+fn is_hour(all: [Word], at: Int) -> Bool {
+  key = key_at(all, at)
+  if not is_figure(key) or key.ends_with("m") { return false }
+  if key.has(':') { return true }
+  is_day = date_phrases.month_at(all, at - 1) is not none
+    and not (is_figure(key_at(all, at - 2)) or key_at(all, at - 2) == "of")
+  (first, last) = key.cut('-')
+  not is_day and (last else first).cut('.').0.to_int() is some(0..=12)
+}
+
+// Whether a cue such as "will" comes earlier in this word's phrase.
+fn is_in_task(all: [Word], at: Int) -> Bool {
+  for earlier in reverse 0..at {
+    if is_joint(all[earlier]) or is_stop(all[earlier]) or all[earlier].key == "\n" { break }
+    if cue_at(all, earlier) is not none { return true }
+  }
+
+  false
+}
