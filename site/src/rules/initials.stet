@@ -3,8 +3,12 @@
 import ./clauses { is_joint }
 import ./cues { cue_at }
 import ./date_phrases { after_time_of_day, is_figure, is_noun_at }
+import ./deadlines
 import ./people { Roster }
-import ./sentences { is_stop, lettered_things }
+import ./restating
+import ./sentences { is_stop, lettered_things, titles }
+import ./subjects
+import ./vocabulary { is_helper, pronouns, work_verbs }
 import ./words { Word, are_in_order, end_by, key_at }
 
 // The words of `text`, with initials told from the rest.
@@ -19,7 +23,8 @@ pub fn split(text: Str, roster: Roster) -> List<Word> {
 
   all = words.split(text)
   List.filled_by(all.size, at => {
-    is_person = roster.are_initials(all[at], text) and not (is_thing(all, at) or is_time(all, at))
+    is_person = roster.are_initials(all[at], text)
+      and not (is_thing(all, at) or is_time(all, at) or is_stressed(all, at, roster))
     if is_person { all[at].as_initials() } else { all[at] }
   })
 }
@@ -70,4 +75,39 @@ fn is_in_task(all: [Word], at: Int) -> Bool {
   }
 
   false
+}
+
+// Whether it's an ordinary word in capitals, as in "I AM going to pay BY Friday".
+fn is_stressed(all: [Word], at: Int, roster: Roster) -> Bool {
+  match all[at].key {
+    "no" => is_negating(all, at)
+    "am" => key_at(all, at - 1) == "i" or (opens_phrase(all, at) and leads_to_subject(all, at))
+    "is" if cue_at(all, at) is not none and subjects.mention_at(all, at - 1, roster) is not none =>
+      true
+    "so" | "is" | "do" => opens_phrase(all, at) and leads_to_subject(all, at)
+    "or" | "if" => leads_to_subject(all, at)
+    "to" => work_verbs.has(key_at(all, at + 1))
+    "by" | "on" | "in" | "at" => deadlines.deadline_at(all, at) is not none
+    key => titles.has(key) and leads_to_subject(all, at)
+  }
+}
+
+fn opens_phrase(all: [Word], at: Int) -> Bool { all.get(at - 1)?.is_mark != false }
+
+// A name or a pronoun comes next, and not the "WILL" or the "AND" that may follow an owner.
+fn leads_to_subject(all: [Word], at: Int) -> Bool {
+  next = all.get(at + 1) else return false
+  (next.is_capitalized or pronouns.has(next.key))
+    and next.key is not "and" | "or"
+    and cue_at(all, at + 1) is none
+}
+
+// A negated promise is never an action, so "NO need to call" and "send NO report" keep their "no".
+fn is_negating(all: [Word], at: Int) -> Bool {
+  if not is_noun_at(all, at + 1) or is_helper(all[at + 1]) { return false }
+  is_verb = (restating.is_past(all[at + 1]) and all[at + 1].key != "need")
+    or all[at + 1].key is "agrees" | "intends" | "needs" | "going" | "says"
+  (is_in_task(all, at) or not is_verb)
+    and deadlines.deadline_at(all, at + 1) is none
+    and key_at(all, at - 1) is not "after" | "before" | "once" | "when" | "as"
 }

@@ -1,4 +1,4 @@
-import ./helpers { rows_in, standup }
+import ./helpers { Line, notes_from, rows_in, standup }
 import ./meeting { Meeting }
 import ./minutes
 import ./people { Who }
@@ -127,4 +127,101 @@ test "initials that fit two attendees are neither's" {
   read = minutes.read(joined_by(["David Wong", "TJ Miller", "Tom Jones", "Al", "Ann Lee"], notes))
   expect read.actions.map(action => action.owners[0].who) == [who]
   expect read.roster.wording(7) == "TJ Miller"
+}
+
+// Between them, their initials spell most of the short words that the page knows.
+const word_owners: List<Text> = [
+  "Nina Olsen", "Ivy Shah", "Ian Fox", "Olga Ruiz", "Tariq Osei", "Bo Yu", "Omar Noor", "Dev Oak",
+  "Dara Rai", "Wendy Evans", "Hana Endo", "Ida Tan", "Mei Yang", "Olive Kerr", "Li Young",
+  "Ava Toth",
+]
+
+test "initials that spell any word can own a task, or speak" {
+  name = each(word_owners + ["Sam Okafor", "Alex Moreno"])
+  initials = people.initials_of(name) else panic("each has two names")
+  for line in [
+    "# will call.", "# to call.", "# agreed to call.", "# is going to call.", "#'ll call.",
+    "#: I'll call.", "# said \"I'll call\".", "Dana spoke, so # will call.", "# WILL call.",
+    "# wrote it and will call.", "Dana spoke. # agreed. She'll call.",
+  ] {
+    read = minutes.read(joined_by(word_owners, line.replace("#", initials)))
+    seat = read.roster.people.find_where(person => person.name == name) else panic("they attend")
+    expect (read.notes, read.actions.map(it => (it.title, it.owners.map(owner => owner.who))))
+      == (read.notes, [("Call", [Who.attendee(seat)])])
+  }
+}
+
+test "a word that's stressed with capitals is still that word" {
+  notes = each(
+    "I AM going to call.",
+    "Dana IS going to call.",
+    "SO Dana to call.",
+    "Dana OR Tom will call.",
+    "DANA TO SEND IT BY FRIDAY.",
+    "Dana agreed TO call ON Friday.",
+    "DR Dana will call.",
+  )
+  expect (notes, rows_in(joined_by(word_owners, notes))) == (notes, rows_without_initials(notes))
+}
+
+test "capitals make no action of a negated promise or a question" {
+  notes = each(
+    "NO one will call.",
+    "NO need to call.",
+    "NO plans to hire a band.",
+    "NO way Dana will call.",
+    "Dana will NO longer call.",
+    "Dana will send NO printed copies.",
+    "NO won't call.",
+    "IS Dana going to call",
+    "AM I going to call",
+    "DO we think Dana will call",
+    "Tom asked IF Dana will call.",
+  )
+  expect (notes, rows_in(joined_by(word_owners, notes))) == (notes, [])
+}
+
+test "initials in a deadline find their attendee's task" {
+  held = standup("DW: I'll send the budget by Friday.\nTB will pay two days after DW's budget.")
+  expect rows_in(held) == ["Dana|Send the budget|Fri, Jan 8", "Tom|Pay|Sun, Jan 10"]
+  expect minutes.read(held).actions[1].follows() == 0
+}
+
+test "a name and its initials find the same task, whichever of them the task has" {
+  forms = each(["Dana", "DW"], ["Sam Okafor", "SO"], ["Alex", "AM"])
+  task =
+    each("# will send the budget", "Priya will send #'s budget", "# or Priya will send the budget")
+  notes = """
+    {task.replace("#", forms[each(0, 1)])} by Friday.
+    Lindqvist will send the plan by Monday.
+    Tom will pay two days after {forms[each(0, 1)]}'s budget.
+    """
+  expect (notes, rows(notes).last()) == (notes, some("Tom|Pay|Sun, Jan 10"))
+}
+
+test "initials don't find somebody else's task" {
+  link = each("SO's budget", "SO sends the budget to Tom", "TO's budget", "DW is done")
+  notes = "SL will write the budget to plan by Friday.\nTB will pay two days after {link}."
+  expect rows_in(joined_by(["Tariq Osei"], notes)).last() == "Tom|Pay|Counts from what?"
+}
+
+test "a deadline still finds a task by its own capitals" {
+  task = each("run PR training", "run the PR training")
+  link = each("PR training", "the PR training")
+  expect rows("Tom will {task} by Friday.\nDana will pay two days after {link}.").last()
+    == "Dana|Pay|Sun, Jan 10"
+}
+
+// The tasks' own words have no such name, so only owners and deadlines change.
+fn with_initials(notes: Str) -> Text {
+  notes.replace("Dana", "DW").replace("Priya", "PR").replace("Okafor", "SO").replace("Alex", "AM")
+}
+
+test "writing initials in place of names changes no owner, task or due date" (lines: [Line; 4]) {
+  named = notes_from(lines).replace("Sam O.", "Okafor").replace("Zoë", "Alex")
+  (was, now) = (minutes.read(standup(named)), minutes.read(standup(with_initials(named))))
+  expect now.actions.map(it => (it.title, it.plan, it.due, it.owners.map(owner => owner.who)))
+    == was.actions.map(
+      it => (with_initials(it.title), it.plan, it.due, it.owners.map(owner => owner.who))
+    )
 }

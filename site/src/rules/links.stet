@@ -4,8 +4,14 @@ import ./vocabulary { determiners, is_small_word, leads_to_topic, pronouns, work
 import ./words { Word, word_set }
 
 // What an action can be recognized by: the stems of its task's words, and its owners' names. The
-// stems of what the task is "for" or "about" are kept apart, as its `topic`.
-pub data Label { stems: List<Text> = [], topic: List<Text> = [], names: List<Text> }
+// stems of what the task is "for" or "about" are kept apart, as its `topic`. Its `aliases` let "DW"
+// find a task that mentions Dana, and "Dana" one that mentions DW.
+pub data Label {
+  stems: List<Text> = [],
+  topic: List<Text> = [],
+  names: List<Text>,
+  aliases: List<Text> = [],
+}
 
 pub fn Label.new(task: [Word], names: List<Text>) -> Label {
   var label = Label { names }, is_in_topic = false
@@ -70,7 +76,7 @@ fn clues_in(reference: [Word], all_names: [Text]) -> Clues {
   var clues = Clues { gives_topic: reference.any(leads_to_topic) }
   for at, word in reference {
     if not is_telling(word) { continue }
-    if all_names.has(word.key) {
+    if word.is_initials or all_names.has(word.key) {
       clues.names.push(word.key)
     } else if work_stems.has(stem(word.key)) and not is_noun(reference, at) {
       clues.verbs.push(stem(word.key))
@@ -97,7 +103,10 @@ fn is_noun(reference: [Word], at: Int) -> Bool {
 fn Clues.score(self, label: Label) -> Int {
   if not @things.all(thing => label.mentions(thing)) or @fit_only_topic(label) { return 0 }
   others = @verbs.count(verb => label.mentions(verb)) + @names.count(name => label.names.has(name))
-  if others == 0 and not @names.all(name => label.mentions(stem(name))) { return 0 }
+  if others == 0 and not @names.all(name => label.mentions(stem(name)) or label.aliases.has(name)) {
+    return 0
+  }
+
   if @things.is_empty() and others < @verbs.size + @names.size { 0 } else { @things.size + others }
 }
 

@@ -4,11 +4,13 @@ import ./calendar { Day }
 import ./cancellations
 import ./date_phrases
 import ./deadlines { Deadline }
+import ./initials
 import ./links { Label }
 import ./people { Roster }
 import ./schedule { Base, Plan }
 import ./spans { Span }
-import ./words
+import ./subjects
+import ./words { Word }
 
 // `left_out` are the clauses that looked like promises and weren't.
 pub fn plans_for(
@@ -44,7 +46,7 @@ pub fn plans_for(
       :meeting | :unread => :unknown(:unread_date)
       :named_action(reference) if not links.is_vague(reference) =>
         only_one(links.best_matches(reference, labels, at, all_names))
-      :named_action(_) | :previous_action => action_before(found, at, left_out, notes)
+      :named_action(_) | :previous_action => action_before(found, at, left_out, notes, roster)
     }
 
     Plan { base, steps: deadline.steps }
@@ -79,15 +81,14 @@ fn only_one(matches: [Size]) -> Base {
 
 // "Later" means later than the action before, unless something has come between them that it could
 // as well mean: another day, or a promise that wasn't made.
-fn action_before(found: [Action], at: Size, left_out: [Span], notes: Str) -> Base {
+fn action_before(found: [Action], at: Size, left_out: [Span], notes: Str, roster: Roster) -> Base {
   if at == 0 { return :unknown(:no_such_action) }
   between = Span { start: found[at - 1].task.span.end, end: found[at].task.span.start }
-  is_interrupted = left_out.any(span => between.covers(span)) or names_a_day(between.text_in(notes))
+  is_interrupted = left_out.any(span => between.covers(span)) or names_a_day(initials.split(between.text_in(notes), roster))
   if is_interrupted { :unknown(:several_actions) } else { :action(at - 1) }
 }
 
-fn names_a_day(text: Str) -> Bool {
-  all = words.split(text)
+fn names_a_day(all: [Word]) -> Bool {
   for at in 0..all.size {
     if date_phrases.day_at(all, at) is not none { return true }
   }
@@ -97,9 +98,28 @@ fn names_a_day(text: Str) -> Bool {
 
 fn label_of(action: Action, notes: Str, roster: Roster) -> Label {
   names = action.owners.flat_map(owner => match owner.who {
-    :attendee(seat) => roster.people[seat].keys
-    else => people.keys_of(owner.span.text_in(notes))
+    :attendee(seat) => roster.people[seat].keys + roster.people[seat].capitals
+    else => people.keys_of(owner.span.text_in(notes)) + aliases_in(owner.span.text_in(notes), roster)
   })
 
-  Label(cancellations.without_brackets(words.split(action.title)), names)
+  task = cancellations.without_brackets(words.split(action.title))
+  Label { ..Label(task, names), aliases: aliases_in(action.title, roster) }
+}
+
+// The initials of each attendee who may be mentioned, and the names of those who go by initials.
+fn aliases_in(text: Str, roster: Roster) -> List<Text> {
+  said = initials.split(text, roster)
+
+  // "After PR training" has initials, though "run the PR training" has none.
+  var aliases = said.filter(word => roster.are_initials(word, text)).map(word => word.as_initials().key)
+  for mention in subjects.mentions_in(said, roster) {
+    :outright(who) = mention.naming else continue
+    :ambiguous(seats) = people.any_of([who]) else continue
+    for seat in seats {
+      aliases += roster.people[seat].capitals
+      if said[mention.end - 1].is_initials { aliases += roster.people[seat].keys }
+    }
+  }
+
+  aliases
 }

@@ -64,7 +64,7 @@ const past_verbs = word_set("""
   got said sent made took told gave found thought left met went saw wrote forgot heard knew lost
   """)
 
-fn is_past(word: Word) -> Bool {
+pub fn is_past(word: Word) -> Bool {
   word.key.ends_with("ed")
     or past_verbs.has(word.key)
     or word.key is "was" | "were" | "did" | "didn't"
