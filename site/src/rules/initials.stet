@@ -7,6 +7,7 @@ import ./deadlines
 import ./people { Roster }
 import ./restating
 import ./sentences { is_stop, lettered_things, titles }
+import ./spans { Span }
 import ./subjects
 import ./vocabulary { is_helper, pronouns, work_verbs }
 import ./words { Word, are_in_order, end_by, key_at }
@@ -27,6 +28,11 @@ pub fn split(text: Str, roster: Roster) -> List<Word> {
       and not (is_thing(all, at) or is_time(all, at) or is_stressed(all, at, roster))
     if is_person { all[at].as_initials() } else { all[at] }
   })
+}
+
+// Whether the words in `span` are just someone's initials, as "DW" and "@DW" are.
+pub fn are_at(span: Span, all: [Word]) -> Bool {
+  all.filter(word => span.covers(word.span) and word.key != "@") is [only] and only.is_initials
 }
 
 // No name stands where the "PR" of "the PR agency" or of "Dana's PR" does.

@@ -1,7 +1,8 @@
-import ./helpers { Line, notes_from, rows_in, standup }
+import ./helpers { Line, notes_from, picked, rows_in, standup }
 import ./meeting { Meeting }
 import ./minutes
 import ./people { Who }
+import ./rewrite { Change }
 import ./summaries
 
 // The attendees are AM, who takes the notes, DW, PR, TB, SO and SL.
@@ -214,7 +215,12 @@ test "a deadline still finds a task by its own capitals" {
 
 // The tasks' own words have no such name, so only owners and deadlines change.
 fn with_initials(notes: Str) -> Text {
-  notes.replace("Dana", "DW").replace("Priya", "PR").replace("Okafor", "SO").replace("Alex", "AM")
+  notes
+    .replace("Dana", "DW")
+    .replace("Priya", "PR")
+    .replace("Sam Okafor", "SO")
+    .replace("Okafor", "SO")
+    .replace("Alex", "AM")
 }
 
 test "writing initials in place of names changes no owner, task or due date" (lines: [Line; 4]) {
@@ -224,4 +230,57 @@ test "writing initials in place of names changes no owner, task or due date" (li
     == was.actions.map(
       it => (with_initials(it.title), it.plan, it.due, it.owners.map(owner => owner.who))
     )
+}
+
+const others: List<Text> = ["Mary-Jane Ng", "Kofi", "Tara Brook", "Émile Zola"]
+
+// The notes once the attendee with this name has been chosen for an action's first owner.
+fn given_to(name: Str, notes: Str, at: Size = 0) -> Text {
+  held = joined_by(others, notes)
+  seat = held.attendees.find(name) else panic("they attend")
+  rewrite.rewrite(held, at, :owner(0, :attendee(seat))) else "refused"
+}
+
+test "a new owner gets initials in place of initials, and a name in place of anything else" {
+  notes = "DW will send the budget by next Friday, and TB will review it two days later."
+  expect picked(notes, 20) == notes.replace("next Friday", "January 20")
+  expect rewrite.rewrite(standup(notes), 1, :owner(0, :attendee(2))) == notes.replace("TB", "PR")
+  expect given_to("Sam Lindqvist", "SO to print the badges.") == "SL to print the badges."
+  expect given_to("Émile Zola", "DW/PR to draft the plan.") == "ÉZ/PR to draft the plan."
+  expect given_to("Priya Raman", each("DW'll call.", "@DW will call.", "TB will call."))
+    == "PR will call."
+  expect given_to("Priya Raman", "DW: I'll call.") == "DW: Priya will call."
+  expect given_to("Tom Becker", each("Priya", "HR", "DW or PR") + " will book the hall.")
+    == "Tom will book the hall."
+}
+
+test "a new owner gets a name if initials wouldn't mean them" {
+  expect given_to("Kofi", "MN to call the bank.") == "Kofi to call the bank."
+  expect given_to("Tara Brook", each("DW will call.", "TB will call.")) == "Tara will call."
+  expect given_to("Alex Moreno", "Item 10 DW will call.") == "Item 10 Alex will call."
+}
+
+test "each place that names the old owner keeps its own style" {
+  (before, after) = (["Dana", "DW"], ["Sam Okafor", "SO"])
+  (owner, link) = (each(0, 1), each(0, 1))
+  notes = "# will send the budget by Friday.\nPR will pay two days after @'s budget."
+  expect given_to("Sam Okafor", notes.replace("#", before[owner]).replace("@", before[link]))
+    == notes.replace("#", after[owner]).replace("@", after[link])
+}
+
+test "a new owner changes no other task's initials, and none of the task's own" {
+  expect given_to("Priya Raman", "DW will call today and pay on Friday.", at: 1)
+    == "DW will call today and PR will pay on Friday."
+  expect given_to("Priya Raman", "DW will call. She'll pay.") == "PR will call. Dana will pay."
+  link = each("PR training", "the PR training")
+  notes = "will run PR training by Friday. DW will pay a day after {link}."
+  expect given_to("Sam Okafor", "PR {notes}") == "SO {notes}"
+}
+
+test "a change does to initials what it does to names" (lines: [Line; 3], at: u8, day: u8) {
+  named = notes_from(lines).replace("Sam O.", "Okafor").replace("Zoë", "Alex")
+  date = standup("").date.day_number() + day
+  change = each(Change.owner(0, :attendee(0)), Change.due(date), Change.no_due, Change.done(true))
+  expect rewrite.rewrite(standup(with_initials(named)), at % 3, change).map(it => with_initials(it))
+    == rewrite.rewrite(standup(named), at % 3, change).map(it => with_initials(it))
 }

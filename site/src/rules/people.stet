@@ -196,6 +196,14 @@ pub fn Roster.exact_wording(self, seat: Seat) -> Text {
   "[{spelled(parts_of(name), name)}]"
 }
 
+// An attendee's initials, unless they have none or those would fit someone else too.
+pub fn Roster.own_initials(self, who: Who) -> Text? {
+  :attendee(seat) = who else return none
+  initials = try initials_of(@people[seat].name)
+  keys = words.split(initials).map(word => word.as_initials().key)
+  if @identify(Name { keys }) == who { initials } else { none }
+}
+
 // What to call an attendee where there's little room.
 pub fn Roster.short_name(self, seat: Seat) -> Text { @wording(seat).trim_chars(ascii_set("[]")) }
 

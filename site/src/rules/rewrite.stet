@@ -2,6 +2,8 @@
 // list and the notes can't disagree.
 import ./actions { Action }
 import ./calendar { Day }
+import ./date_phrases
+import ./initials
 import ./meeting { Meeting }
 import ./minutes { Minutes }
 import ./people { Roster, Who }
@@ -208,12 +210,16 @@ fn rewordings(read: Minutes, at: Size, change: Change) -> List<Text> {
   match change {
     :owner(slot, who) => {
       if not action.names_its_owner() or slot >= action.owners.size { return [] }
-      names_for(who, read.roster).map(
-        name => apply(
-          notes,
-          wording.name_owner(action, slot, name, notes) + renamed_in_links(read, at, slot, name),
-        )
-      )
+      names = names_for(who, read.roster)
+      var drafts = names.map(name => with_owner(read, at, slot, name, name))
+
+      // The notes keep their style, unless it doesn't read back, as "At 10 AM will…" wouldn't.
+      if read.roster.own_initials(who) is some(short) {
+        in_style = with_owner(read, at, slot, names[0], short)
+        if in_style != drafts[0] { drafts.insert(0, in_style) }
+      }
+
+      drafts
     }
     :due(day) | :fixed_due(day) => {
       phrases = if change is :due(_) and read.base_day(action) is some(base) {
@@ -229,6 +235,22 @@ fn rewordings(read: Minutes, at: Size, change: Change) -> List<Text> {
   }
 }
 
+// The notes with `short` in place of the old owner's initials, and `name` in place of other words.
+fn with_owner(read: Minutes, at: Size, slot: Size, name: Str, short: Str) -> Text {
+  action = read.actions[at]
+  written = if initials.are_at(action.owners[slot].span, action.promise.sentence) {
+    short
+  } else {
+    name
+  }
+
+  apply(
+    read.notes,
+    wording.name_owner(action, slot, written, read.notes)
+      + renamed_in_links(read, at, slot, name, short),
+  )
+}
+
 fn names_for(who: Who, roster: Roster) -> List<Text> {
   match who {
     :attendee(seat) => [roster.wording(seat), roster.exact_wording(seat)]
@@ -238,12 +260,21 @@ fn names_for(who: Who, roster: Roster) -> List<Text> {
 }
 
 // When the budget goes to Priya, "after Dana sends the budget" has to say so too.
-fn renamed_in_links(read: Minutes, at: Size, slot: Size, name: Str) -> List<Edit> {
+fn renamed_in_links(read: Minutes, at: Size, slot: Size, name: Str, short: Str) -> List<Edit> {
   former = subjects.Naming.outright(read.actions[at].owners[slot].who)
   read.actions.filter(action => action.follows() == at).filter_map(action => {
     :named_action(reference) = (try action.task.deadline).anchor else return none
     mention = try subjects.mentions_in(reference, read.roster).first()
-    if mention.naming == former { Edit { span: mention.span, text: name } } else { none }
+    if mention.naming != former { return none }
+    if not initials.are_at(mention.span, reference) {
+      return Edit { span: mention.span, text: name }
+    }
+
+    // The "PR" of "after PR training" is the task's, even if that was Priya's.
+    phrase = span_of(reference[mention.start..min(mention.end + 1, reference.size)])
+    is_tasks = date_phrases.is_noun_at(reference, mention.end)
+      and read.actions[at].title.contains(phrase.text_in(read.notes))
+    if is_tasks { none } else { Edit { span: mention.span, text: short } }
   })
 }
 
