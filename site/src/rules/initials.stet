@@ -24,11 +24,18 @@ pub fn split(text: Str, roster: Roster) -> List<Word> {
 
   all = words.split(text)
   List.filled_by(all.size, at => {
-    is_person = roster.are_initials(all[at], text)
-      and not (is_thing(all, at) or is_time(all, at) or is_stressed(all, at, roster))
+    is_person = roster.are_initials(all[at], text) and not has_other_sense(all, at, roster)
     if is_person { all[at].as_initials() } else { all[at] }
   })
 }
+
+// No later sentence has a say, since a follow-up has to read a line alone as it does among others.
+fn has_other_sense(all: [Word], at: Int, roster: Roster) -> Bool {
+  said = all[..at + (all[at..].find_where(ends_sentence) else (all.size - at))]
+  is_thing(said, at) or is_time(said, at) or is_stressed(said, at, roster)
+}
+
+fn ends_sentence(word: Word) -> Bool { is_stop(word) or word.key == "\n" }
 
 // Whether the words in `span` are just someone's initials, as "DW" and "@DW" are.
 pub fn are_at(span: Span, all: [Word]) -> Bool {
@@ -76,7 +83,7 @@ fn is_hour(all: [Word], at: Int) -> Bool {
 // Whether a cue such as "will" comes earlier in this word's phrase.
 fn is_in_task(all: [Word], at: Int) -> Bool {
   for earlier in reverse 0..at {
-    if is_joint(all[earlier]) or is_stop(all[earlier]) or all[earlier].key == "\n" { break }
+    if is_joint(all[earlier]) or ends_sentence(all[earlier]) { break }
     if cue_at(all, earlier) is not none { return true }
   }
 

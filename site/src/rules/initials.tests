@@ -1,4 +1,4 @@
-import ./helpers { Line, notes_from, picked, rows_in, standup }
+import ./helpers { Line, followed, lines_of, notes_from, picked, rows_in, standup }
 import ./meeting { Meeting }
 import ./minutes
 import ./people { Who }
@@ -283,4 +283,34 @@ test "a change does to initials what it does to names" (lines: [Line; 3], at: u8
   change = each(Change.owner(0, :attendee(0)), Change.due(date), Change.no_due, Change.done(true))
   expect rewrite.rewrite(standup(with_initials(named)), at % 3, change).map(it => with_initials(it))
     == rewrite.rewrite(standup(named), at % 3, change).map(it => with_initials(it))
+}
+
+test "a follow-up names the owners that had initials" {
+  notes = "DW will send the budget by next Friday, and TB will review it two days later."
+  expect lines_of(followed(standup(notes)))
+    == ["Dana will send the budget by January 15, 2027.", "Tom will review it two days later."]
+}
+
+test "a carried line has names for its owners, and keeps its other initials" {
+  (notes, line) = each(
+    ("SO to print the badges.", "Sam Okafor will print the badges."),
+    ("DW/PR to brief SO.", "Dana and Priya will brief SO."),
+    ("AM: I'll brief the PR agency.", "Alex will brief the PR agency."),
+    ("AM to call by 10 AM on Friday.", "Alex will call by January 8, 2027 (by 10 AM)."),
+    ("HE or SO will call.", "Hana or Sam Okafor will call."),
+    ("Everyone but DW will call.", "Everyone but Dana will call."),
+    ("SO - I'll call.", "SO - Someone (was “I”) will call."),
+    ("TB will call.", "TB will call."),
+    ("TB: I'll call.", "TB will call."),
+    ("DW to draft it. PR to pay a day after DW is done.", "Priya will pay a day after DW is done."),
+  )
+  next = followed(joined_by(["Hana Endo", "Tara Brook"], notes))
+  expect lines_of(next).last() == line
+  expect rows_in(next) == rows_in(Meeting { ..next, date: standup("").date, notes })
+}
+
+test "the same actions are carried with initials as with names" (lines: [Line; 3]) {
+  named = notes_from(lines).replace("Sam O.", "Okafor").replace("Zoë", "Alex")
+  expect with_initials(followed(standup(with_initials(named))).notes)
+    == with_initials(followed(standup(named)).notes)
 }

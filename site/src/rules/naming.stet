@@ -2,6 +2,7 @@
 // the notes.
 import ./actions { Action }
 import ./deadlines
+import ./initials
 import ./minutes { Minutes }
 import ./owners { Owner }
 import ./people { Roster, Seat }
@@ -73,7 +74,8 @@ fn is_a_person(label: [Word], roster: Roster) -> Bool {
 
 // "Dana - I'll call" leaves the speaker in doubt, which a colon would settle.
 fn as_label(speaker: Str, roster: Roster) -> Text {
-  is_settled = speakers.after(words.split("{speaker}:"), none, roster) is some(:attendee(_))
+  is_settled =
+    speakers.after(initials.split("{speaker}:", roster), none, roster) is some(:attendee(_))
   if is_settled { "{speaker} - " } else { "{speaker}: " }
 }
 
@@ -87,14 +89,14 @@ fn subject_with(speaker: Str, action: Action, scene: Scene, before: Minutes) -> 
       without_pronouns(owner.span.text_in(before.notes), speaker, before.roster)
     _ if subject.is_choice => {
       choice = restating.with_names(subject.start, subject.end, scene, before)
-      without_pronouns(as_written(choice, owner), speaker, before.roster)
+      without_pronouns(as_written(choice, owner, before.roster), speaker, before.roster)
     }
-    else => as_written(owner.span.text_in(before.notes), owner)
+    else => as_written(owner.span.text_in(before.notes), owner, before.roster)
   }))
 }
 
 fn without_pronouns(text: Str, speaker: Str, roster: Roster) -> Text {
-  said = words.split(text)
+  said = initials.split(text, roster)
   edits = subjects.mentions_in(said, roster).filter_map(mention => match mention.naming {
     :i => Edit { span: mention.span, text: speaker }
     :he_or_she => Edit { span: mention.span, text: stand_in(said[mention.end - 1].key) }
@@ -104,8 +106,18 @@ fn without_pronouns(text: Str, speaker: Str, roster: Roster) -> Text {
   spans.apply(text, edits)
 }
 
-fn as_written(written: Str, owner: Owner) -> Text {
-  said = words.split(written)
+// Only initials give way to names, as in "DW or TB" and "everyone but DW".
+fn as_written(text: Str, owner: Owner, roster: Roster) -> Text {
+  said = initials.split(text, roster)
+  written = spans.apply(text, subjects.mentions_in(said, roster).filter_map(mention => {
+    :outright(:attendee(seat)) = mention.naming else return none
+    if initials.are_at(mention.span, said) {
+      Edit { span: mention.span, text: attendee(seat, roster) }
+    } else {
+      none
+    }
+  }))
+
   match said[0].key {
     _ if subjects.after_stand_in(said, 0) is not none => written
     "todo" | "action" | "need" | "remember" | "agreed" if owner.who is :nobody => "someone"
@@ -136,7 +148,7 @@ pub fn attendee(seat: Seat, roster: Roster) -> Text {
 }
 
 fn can_promise(name: Str, seat: Seat, roster: Roster) -> Bool {
-  said = words.split(name)
+  said = initials.split(name, roster)
   subjects.mention_at(said, 0, roster)?.naming == :outright(:attendee(seat))
     and not said.any(word => is_negation(word) or hedges.has(word.key))
 }
