@@ -119,8 +119,9 @@ fn leads_to_subject(all: [Word], at: Int) -> Bool {
 fn is_negating(all: [Word], at: Int) -> Bool {
   if not is_noun_at(all, at + 1) or is_helper(all[at + 1]) { return false }
   is_verb = (restating.is_past(all[at + 1]) and all[at + 1].key != "need")
-    or all[at + 1].key is "agrees" | "intends" | "needs" | "going" | "says"
-  (is_in_task(all, at) or not is_verb)
+    or all[at + 1].key is "agrees" | "intends" | "needs" | "going" | "says" | "spoke"
+  is_subject = is_verb and (key_at(all, at - 1) == "that" or not is_in_task(all, at))
+  not is_subject
     and deadlines.deadline_at(all, at + 1) is none
     and key_at(all, at - 1) is not "after" | "before" | "once" | "when" | "as"
 }

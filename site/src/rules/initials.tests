@@ -143,7 +143,7 @@ test "initials that spell any word can own a task, or speak" {
   for line in [
     "# will call.", "# to call.", "# agreed to call.", "# is going to call.", "#'ll call.",
     "#: I'll call.", "# said \"I'll call\".", "Dana spoke, so # will call.", "# WILL call.",
-    "# wrote it and will call.", "Dana spoke. # agreed. She'll call.",
+    "# wrote it and will call.", "Dana agreed. # spoke. She'll call.",
   ] {
     read = minutes.read(joined_by(word_owners, line.replace("#", initials)))
     seat = read.roster.people.find_where(person => person.name == name) else panic("they attend")
@@ -313,4 +313,10 @@ test "the same actions are carried with initials as with names" (lines: [Line; 3
   named = notes_from(lines).replace("Sam O.", "Okafor").replace("Zoë", "Alex")
   expect with_initials(followed(standup(with_initials(named))).notes)
     == with_initials(followed(standup(named)).notes)
+}
+
+test "initials neither take nor lose the promise that comes after them" {
+  expect rows_in(joined_by(word_owners, "I told IS I'll call.")) == ["Alex|Call|No deadline"]
+  expect rows_in(joined_by(word_owners, "Dana will confirm that NO agrees and will call.")).last()
+    == "Nina|Call|No deadline"
 }

@@ -122,7 +122,9 @@ pub fn Name.fits(self, person: Person) -> Bool {
 // A name may have an initial for a part that it leaves out, or a title that the list doesn't give.
 fn Name.may_add(self, key: Str, person: Person) -> Bool {
   if titles.has(key) { return not person.keys.any(part => titles.has(part)) }
-  key.char_count() == 1 and person.keys.any(part => part.starts_with(key) and not @keys.has(part))
+  key.char_count() == 1
+    and person.keys.any(part => part.starts_with(key) and not @keys.has(part))
+    and not @keys.any(other => person.capitals.has(other))
 }
 
 pub spec fn Name.fits_only(self, seat: Seat, roster: Roster) -> Bool {
