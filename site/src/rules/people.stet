@@ -41,27 +41,22 @@ pub data Person { name: Text, keys: List<Text>, capitals: List<Text> }
 pub data Roster { people: List<Person>, minute_taker: Seat?, initials: Set<Text> }
 
 pub fn Roster.new(names: [Text], minute_taker: Str) -> Roster {
-  initials = Set.of(names.flat_map(initials_keys))
+  own = names.map(name => keys_of(initials_of(name) else ""))
+  initials = Set.of(own.flat_map(keys => keys))
   Roster {
-    people: names.map(name => Person(name, initials)),
+    people: List.filled_by(names.size, seat => Person(names[seat], own[seat], initials)),
     minute_taker: names.find_where(name => name == minute_taker),
     initials,
   }
 }
 
-fn Person.new(name: Text, all_initials: Set<Text>) -> Person {
+fn Person.new(name: Text, initials: List<Text>, all_initials: Set<Text>) -> Person {
   keys = keys_of(name)
   spelled_alike = keys.filter(key => all_initials.has(key) and not titles.has(key))
-  Person {
-    name,
-    keys,
-    capitals: (initials_keys(name) + spelled_alike).map(key => unicode.upper(key)),
-  }
+  Person { name, keys, capitals: (initials + spelled_alike).map(key => unicode.upper(key)) }
 }
 
 fn Person.goes_by(self, key: Text) -> Bool { @keys.has(key) or @capitals.has(key) }
-
-fn initials_keys(name: Str) -> List<Text> { keys_of(initials_of(name) else "") }
 
 // Whether a word of `text` is written as an attendee's initials are.
 pub fn Roster.are_initials(self, word: Word, text: Str) -> Bool {

@@ -33,7 +33,12 @@ pub fn plans_for(
     }
   }
 
-  labels = found.map(action => label_of(action, notes, roster))
+  has_initials = found.any(action => action.promise.sentence.any(word => word.is_initials))
+  labels = found.map(action => {
+    label = label_of(action, notes, roster)
+    if has_initials { with_aliases(label, action, notes, roster) } else { label }
+  })
+
   all_names = roster.people.flat_map(person => person.keys) + labels.flat_map(label => label.names)
   List.filled_by(found.size, at => {
     deadline = found[at].task.deadline?.as_of(day) else return Plan {}
@@ -98,12 +103,22 @@ fn names_a_day(all: [Word]) -> Bool {
 
 fn label_of(action: Action, notes: Str, roster: Roster) -> Label {
   names = action.owners.flat_map(owner => match owner.who {
-    :attendee(seat) => roster.people[seat].keys + roster.people[seat].capitals
-    else => people.keys_of(owner.span.text_in(notes)) + aliases_in(owner.span.text_in(notes), roster)
+    :attendee(seat) => roster.people[seat].keys
+    else => people.keys_of(owner.span.text_in(notes))
   })
 
-  task = cancellations.without_brackets(words.split(action.title))
-  Label { ..Label(task, names), aliases: aliases_in(action.title, roster) }
+  Label(cancellations.without_brackets(words.split(action.title)), names)
+}
+
+fn with_aliases(take label: Label, action: Action, notes: Str, roster: Roster) -> Label {
+  for owner in action.owners {
+    label.names += match owner.who {
+      :attendee(seat) => copy roster.people[seat].capitals
+      else => aliases_in(owner.span.text_in(notes), roster)
+    }
+  }
+
+  Label { ..label, aliases: aliases_in(action.title, roster) }
 }
 
 // The initials of each attendee who may be mentioned, and the names of those who go by initials.
