@@ -10,6 +10,7 @@ import ../rules/subjects
 const promises: [(Str, Str)] = [
   ("Dana will send it", "Dana"),
   ("Dana to send it", "Dana"),
+  ("DW to send it", "Dana Whitfield"),
   ("I'm going to send it", "the minute taker"),
   ("Dana: I'll send it", "Dana"),
   ("Vendor: I'll send it", "you choose"),
@@ -80,6 +81,12 @@ pub view Guide(on.close) {
           "Give its date anywhere, as in “Next meeting: March 3” or “The next meeting is on March 3”. It has to name a day, so “next week” or “the end of the month” leaves it open. After “{announcement}”"
         </p>
         <Deadlines phrases={from_next_meeting}/>
+      </section>
+      <section class="whole-row">
+        <h3>"Initials"</h3>
+        <p class="muted">
+          "An attendee's initials work wherever their name does: “DW/TB to draft it”, “DW: I'll send it” or “two days after DW's budget”. Write the first letters of their first and last names as two capitals, with no dots or spaces, and no title. SO and AM are people, but “So” and “10 AM” aren't. If you choose a new owner in place of initials, the notes get theirs."
+        </p>
       </section>
       <section>
         <h3>"Following up"</h3>

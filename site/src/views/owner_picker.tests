@@ -65,3 +65,12 @@ test "a badge shows its attendee's initials, without a title" {
   enter(tab, "Attendees", name)
   expect tab.texts(css(".face")).first() == badge
 }
+
+test "the list names an owner who's written as initials, and the notes keep their style" {
+  tab = open_with("PR to update the risk register by Friday.\nSO to print the badges.")
+  expect tab.texts(css(".owner")) == ["Priya", "Sam Okafor"]
+  tab.click("Owner of action 2")
+  tab.click(css(".choice", text: "Sam Lindqvist"))
+  expect tab.value("Notes") == "PR to update the risk register by Friday.\nSL to print the badges."
+  expect tab.texts(css(".owner")) == ["Priya", "Sam Lindqvist"]
+}
