@@ -34,15 +34,17 @@ pub fn any_of(candidates: [Who]) -> Who {
 pub data Name { keys: List<Text>, is_exact: Bool = false }
 
 // `capitals` are the keys of the initials that fit them. Those are their own, and any that spell a
-// part of their name, as Ann Lee's do for Al.
-pub data Person { name: Text, keys: List<Text>, capitals: List<Text> }
+// part of their name, as Ann Lee's do for Al. `keys_in_capitals` is their name with such parts
+// written that way.
+pub data Person { name: Text, keys: List<Text>, capitals: List<Text>, keys_in_capitals: List<Text> }
+  where capitals.is_empty() or not keys.is_empty()
 
 // `initials` has the key of each attendee's, in lower case.
-pub data Roster { people: List<Person>, minute_taker: Seat?, initials: Set<Text> }
+pub data Roster { people: List<Person>, minute_taker: Seat?, initials: List<Text> }
 
 pub fn Roster.new(names: [Text], minute_taker: Str) -> Roster {
   own = names.map(name => keys_of(initials_of(name) else ""))
-  initials = Set.of(own.flat_map(keys => keys))
+  initials = own.flat_map(keys => keys)
   Roster {
     people: List.filled_by(names.size, seat => Person(names[seat], own[seat], initials)),
     minute_taker: names.find_where(name => name == minute_taker),
@@ -50,10 +52,19 @@ pub fn Roster.new(names: [Text], minute_taker: Str) -> Roster {
   }
 }
 
-fn Person.new(name: Text, initials: List<Text>, all_initials: Set<Text>) -> Person {
+fn Person.new(name: Text, initials: List<Text>, all_initials: [Text]) -> Person {
   keys = keys_of(name)
   spelled_alike = keys.filter(key => all_initials.has(key) and not titles.has(key))
-  Person { name, keys, capitals: (initials + spelled_alike).map(key => unicode.upper(key)) }
+  Person {
+    name,
+    keys,
+    capitals: (initials + spelled_alike).map(key => unicode.upper(key)),
+    keys_in_capitals: keys.map(key => if spelled_alike.has(key) {
+      unicode.upper(key)
+    } else {
+      key
+    }),
+  }
 }
 
 fn Person.goes_by(self, key: Text) -> Bool { @keys.has(key) or @capitals.has(key) }
@@ -108,7 +119,10 @@ pub fn Name.fits(self, person: Person) -> Bool {
     result == (person.keys.has(key) or person.capitals.has(key))
   }
 
-  if @is_exact { return @keys.map(key => unicode.lower(key)) == person.keys }
+  if @is_exact {
+    return @keys == person.keys or @keys == person.keys_in_capitals
+  }
+
   if @keys.count(key => not titles.has(key)) > person.keys.size { return false }
   @keys.any(key => person.goes_by(key))
     and @keys.all(key => person.goes_by(key) or @may_add(key, person))
@@ -180,7 +194,7 @@ pub fn Roster.wording(self, seat: Seat) -> Text {
 
   for count in 1..=parts.size {
     if titles.has(parts[count - 1].key) { continue }
-    if @identify(Name { keys: keys[..count] }) == :attendee(seat) {
+    if @identify(Name { keys: copy keys[..count] }) == :attendee(seat) {
       return spelled(parts[..count], person.name)
     }
   }

@@ -89,7 +89,8 @@ fn only_one(matches: [Size]) -> Base {
 fn action_before(found: [Action], at: Size, left_out: [Span], notes: Str, roster: Roster) -> Base {
   if at == 0 { return :unknown(:no_such_action) }
   between = Span { start: found[at - 1].task.span.end, end: found[at].task.span.start }
-  is_interrupted = left_out.any(span => between.covers(span)) or names_a_day(initials.split(between.text_in(notes), roster))
+  is_interrupted = left_out.any(span => between.covers(span))
+    or names_a_day(initials.split(between.text_in(notes), roster))
   if is_interrupted { :unknown(:several_actions) } else { :action(at - 1) }
 }
 
@@ -126,7 +127,8 @@ fn aliases_in(text: Str, roster: Roster) -> List<Text> {
   said = initials.split(text, roster)
 
   // "After PR training" has initials, though "run the PR training" has none.
-  var aliases = said.filter(word => roster.are_initials(word, text)).map(word => word.as_initials().key)
+  var aliases =
+    said.filter(word => roster.are_initials(word, text)).map(word => word.as_initials().key)
   for mention in subjects.mentions_in(said, roster) {
     :outright(who) = mention.naming else continue
     :ambiguous(seats) = people.any_of([who]) else continue
