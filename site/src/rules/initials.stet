@@ -57,27 +57,34 @@ fn is_thing(all: [Word], at: Int) -> Bool {
 // As in "10 AM", "pay on Friday AM" or "5pm PT", but not "By January 10 AM will pay".
 fn is_time(all: [Word], at: Int) -> Bool {
   is_half_of_day = all[at].key is "am" | "pm"
-  if is_half_of_day and is_hour(all, at - 1) { return true }
+  has_cue = cue_at(all, at + 1)?.tone is some(:firm | :tentative)
+  if is_half_of_day and is_hour(all, at - 1) { return not (has_cue and is_numbered(all, at - 2)) }
   follows_time = if is_half_of_day {
     is_figure(key_at(all, at - 1)) or date_phrases.day_at(all, at - 1) is not none
   } else {
     after_time_of_day(all, at - 1) == at + 1 or after_time_of_day(all, at - 2) == at + 1
   }
 
-  if not follows_time or cue_at(all, at + 1)?.tone is some(:firm | :tentative) { return false }
+  if not follows_time or has_cue { return false }
   is_in_task(all, at)
     or not (is_half_of_day or key_at(all, at + 1) is "and" | "or" | "/" | "&" | "+" | ":")
 }
 
-// As in "10", "10:30" or "9-10". That of "January 10" is a day, but not in "8 January 10 AM".
+// As in "ten", "10:30" or "9-10". That of "January 10" is a day, but not in "8 January 10 AM".
 fn is_hour(all: [Word], at: Int) -> Bool {
   key = key_at(all, at)
+  if deadlines.number_words.has(key) { return true }
   if not is_figure(key) or key.ends_with("m") { return false }
   if key.has(':') { return true }
   is_day = date_phrases.month_at(all, at - 1) is not none
     and not (is_figure(key_at(all, at - 2)) or key_at(all, at - 2) == "of")
   (first, last) = key.cut('-')
   not is_day and (last else first).cut('.').0.to_int() is some(0..=12)
+}
+
+// As in "In phase 2 AM will pay".
+fn is_numbered(all: [Word], at: Int) -> Bool {
+  lettered_things.has(key_at(all, at)) or key_at(all, at) is "item" | "action" | "step" | "week"
 }
 
 // Whether a cue such as "will" comes earlier in this word's phrase.

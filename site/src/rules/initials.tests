@@ -72,6 +72,7 @@ test "a time is nobody, whoever is attending" {
     "Dana will call by the 15th # and Tom will write.",
     "Dana will call on 8 January 10 #.",
     "By 10 #, Dana and Tom will call.",
+    "At ten #, Dana and Tom will call.",
     "10:05 #: Dana will call. I'll write.",
     "9-10 # to review the budget.",
     "The standup at 9.30 # will review the budget.",
@@ -104,6 +105,11 @@ test "initials after a date or a time are still an owner" {
   (owner, name) =
     each(("AM", "Alex"), ("PT", "Pat"), ("AM and DW", "Alex and Dana"), ("PT/TB", "Pat and Tom"))
   expect rows_in(joined_by(["Pat Tan"], "{opening} {owner} will call.")) == ["{name}|Call|{due}"]
+}
+
+test "a number that isn't an hour leaves AM an owner" {
+  expect rows("{each("In phase 2", "For item 10", "In 2027")} AM will call.")
+    == ["Alex|Call|No deadline"]
 }
 
 test "a hyphen, a title or an accent is no obstacle" {
@@ -257,7 +263,7 @@ test "a new owner gets initials in place of initials, and a name in place of any
 test "a new owner gets a name if initials wouldn't mean them" {
   expect given_to("Kofi", "MN to call the bank.") == "Kofi to call the bank."
   expect given_to("Tara Brook", each("DW will call.", "TB will call.")) == "Tara will call."
-  expect given_to("Alex Moreno", "Item 10 DW will call.") == "Item 10 Alex will call."
+  expect given_to("Alex Moreno", "At 10 DW will call.") == "At 10 Alex will call."
 }
 
 test "each place that names the old owner keeps its own style" {
