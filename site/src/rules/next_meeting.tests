@@ -264,3 +264,12 @@ test "at least a week before the next meeting is all one deadline" {
   expect rows("Dana will order at least 20 chairs by Friday.")
     == ["Dana|Order at least 20 chairs|Fri, Jan 8"]
 }
+
+test "within two weeks gives the next meeting a day, and next week in brackets is its Friday" {
+  notes = """
+    Next meeting: within two weeks.
+    Dana will report at the next meeting.
+    Tom will pay at the next meeting (next week).
+    """
+  expect rows(notes) == ["Dana|Report|Wed, Jan 20", "Tom|Pay|Fri, Jan 15"]
+}
