@@ -52,6 +52,13 @@ pub fn standup(notes: Str) -> Meeting {
   Meeting { ..weekly(notes), attendees: weekly(notes).attendees + ["Sam Okafor", "Sam Lindqvist"] }
 }
 
+// Its notes, once the attendee with this name has been chosen for an action's first owner.
+pub fn reassigned(notes: Str, name: Str, at: Size = 0) -> Text {
+  held = standup(notes)
+  seat = held.attendees.find_where(it => it.starts_with(name)) else panic("{name} isn't there")
+  rewrite.rewrite(held, at, :owner(0, :attendee(seat))) else "refused"
+}
+
 const january_20 = time.Date { year: 2027, month: 1, day: 20 }
 
 pub fn followed(held: Meeting, date: time.Date = january_20) -> Meeting {

@@ -1,5 +1,7 @@
 import ./helpers
-import ./helpers { rows }
+import ./helpers { reassigned, rows, rows_in, standup }
+import ./minutes
+import ./summaries
 
 fn texts(notes: Str) -> List<Text> {
   split(notes, helpers.roster()).map(sentence => words.span_of(sentence.words).text_in(notes))
@@ -66,4 +68,29 @@ test "whatever abbreviation ends a sentence, the next is read as if it had a lin
     "It is closed on Monday.",
   )
   expect rows("{first} {second}") == rows("{first}\n{second}")
+}
+
+test "a list's markers hide no action, choose no owner, and survive a change" {
+  notes = """
+    A. Dana to send the budget.
+    B. Tom will book the hall.
+    4.2.1 DW to call the bank.
+    ACTION Priya to pay the band.
+    o\tSam will print the badges.
+    L. Sam will order the cake.
+    S. Okafor will draft the plan.
+    """
+  expect rows_in(standup(notes)) == [
+    "Dana|Send the budget|No deadline",
+    "Tom|Book the hall|No deadline",
+    "Dana|Call the bank|No deadline",
+    "Priya|Pay the band|No deadline",
+    "Unassigned|Print the badges|No deadline",
+    "Unassigned|Order the cake|No deadline",
+    "Sam Okafor|Draft the plan|No deadline",
+  ]
+  read = minutes.read(standup(notes))
+  expect read.actions[4..6].all(action => action.owners[0].who == :ambiguous([4, 5]))
+  expect List.filled_by(6, seat => summaries.entries_for(seat, read).size) == [0, 2, 1, 1, 1, 0]
+  expect reassigned(notes, "Dana", at: 1) == notes.replace("B. Tom", "B. Dana")
 }
