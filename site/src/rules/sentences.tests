@@ -1,6 +1,7 @@
 import ./helpers
-import ./helpers { reassigned, rows, rows_in, standup }
+import ./helpers { followed, pick, reassigned, rows, rows_in, standup }
 import ./minutes
+import ./rewrite { Change }
 import ./summaries
 
 fn texts(notes: Str) -> List<Text> {
@@ -93,4 +94,64 @@ test "a list's markers hide no action, choose no owner, and survive a change" {
   expect read.actions[4..6].all(action => action.owners[0].who == :ambiguous([4, 5]))
   expect List.filled_by(6, seat => summaries.entries_for(seat, read).size) == [0, 2, 1, 1, 1, 0]
   expect reassigned(notes, "Dana", at: 1) == notes.replace("B. Tom", "B. Dana")
+}
+
+const list_markers: [Str] = [
+  "A. ", "B. ", "D. ", "I. ", "L. ", "O. ", "S. ", "W.\t", "l. ", "O) ", "(l) ", "iv. ", "XII) ",
+  "12) ", "(3) ", "3\t", "1.1 ", "1.1. ", "4.2.1 ", "2.10\t", "3a. ", "A.1 ", "o\t", "  o   ",
+  "O\t", "§\t", "v\t", "Ø\t", "ACTION ", "Action 3 ", "ACTION ITEM\t", "- L. ", "1. O. ",
+  "2.1 ACTION ",
+]
+
+const listed_lines: [Str] = [
+  "Dana to send the budget by Friday.",
+  "Tom will book the hall.",
+  "Sam will print the badges.",
+  "Sam to order the cake.",
+  "Sam: I'll call the bank.",
+  "Priya: pay the band.",
+  "Whitfield and Becker to draft the plan.",
+  "S. Lindqvist to sign it a day later.",
+  "AM to circulate the minutes.",
+  "AM: I'll book the room a day later.",
+  "I'll call. She'll write.",
+  "Noor will send the quote.",
+  "By Monday, we need to call.",
+  "Cancelled: Dana to call.",
+  "Can Dana call",
+  "Next meeting: January 20",
+]
+
+// All that's made of two lines that have this marker, with "#" in its place in any new notes.
+fn outcome(marker: Str, first: Str, second: Str) -> List<Text> {
+  held = standup("{marker}{first}\n{marker}{second}")
+  read = minutes.read(held)
+  changes: List<Change> = [
+    :owner(0, :attendee(2)),
+    :owner(0, :everyone),
+    :due(read.day + 14),
+    :no_due,
+  ]
+  rewritten = changes.map(change => {
+    notes = rewrite.rewrite(held, 0, change) else "refused"
+    "\n{notes}".replace("\n{marker}", "\n#")
+  })
+
+  rewritten
+    + [summaries.text_for_all(held, read), followed(held).notes, "{read.next_meeting else 0}"]
+}
+
+test "whatever its marker, a line is read and changed as it is after 1." (picks: [u8; 3]) {
+  marker = pick(list_markers, picks[0])
+  (first, second) = (pick(listed_lines, picks[1]), pick(listed_lines, picks[2]))
+  expect (marker, outcome(marker, first, second)) == (marker, outcome("1. ", first, second))
+}
+
+test "no letter in front of a shared first name chooses between its attendees" {
+  shape = each("#. ", "#.\t", "#) ", "(#) ", "#\t", "# ", "- #. ", "We met. #. ", "Actions: # ")
+  for letter in "ABLOSZlos".chars {
+    notes = "{shape.replace("#", "{letter}")}Sam will print the badges."
+    owners = minutes.read(standup(notes)).actions.map(action => action.owners[0].who)
+    expect (notes, owners) == (notes, [:ambiguous([4, 5])])
+  }
 }
