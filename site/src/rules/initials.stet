@@ -13,16 +13,18 @@ import ./vocabulary { is_helper, pronouns, work_verbs }
 import ./words { Word, are_in_order, end_by, key_at }
 
 // The words of `text`, with initials told from the rest.
-pub fn split(text: Str, roster: Roster) -> List<Word> {
-  spec plain = words.split(text)
-  claim are_in_order(result) and end_by(result, text.size)
+pub fn split(text: Str, roster: Roster) -> List<Word> { among(words.split(text), text, roster) }
+
+// The same, for `all` the words of `text` that are to be read.
+pub fn among(all: [Word], text: Str, roster: Roster) -> List<Word> {
+  claim if are_in_order(all) { are_in_order(result) }
+  claim if end_by(all, text.size) { end_by(result, text.size) }
 
   // A word is only read in a new way if it's written as an attendee's initials.
-  claim result.size == plain.size and every at, word in plain {
+  claim result.size == all.size and every at, word in all {
     result[at] == word or (roster.are_initials(word, text) and result[at] == word.as_initials())
   }
 
-  all = words.split(text)
   List.filled_by(all.size, at => {
     is_person = roster.are_initials(all[at], text) and not has_other_sense(all, at, roster)
     if is_person { all[at].as_initials() } else { all[at] }

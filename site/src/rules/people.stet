@@ -113,7 +113,7 @@ pub fn badge_name(name: Str) -> Text {
   if parts.is_empty() { name } else { parts.join(" ") }
 }
 
-// "Sam", "Lee", "Sam Lee", "Sam L", "SL" and "Dr Lee" all fit Sam Lee.
+// "Sam", "Lee", "Sam Lee", "Sam L", "S Lee", "SL" and "Dr Lee" all fit Sam Lee.
 pub fn Name.fits(self, person: Person) -> Bool {
   claim if not @is_exact and @keys is [key] and not titles.has(key) {
     result == (person.keys.has(key) or person.capitals.has(key))
@@ -125,7 +125,21 @@ pub fn Name.fits(self, person: Person) -> Bool {
 
   if @keys.count(key => not titles.has(key)) > person.keys.size { return false }
   @keys.any(key => person.goes_by(key))
+    and not @opens_with_stray_letter(person)
     and @keys.all(key => person.goes_by(key) or @may_add(key, person))
+}
+
+// A letter that comes first is only their initial before their last name, so "L. Sam" isn't Sam
+// Lee.
+fn Name.opens_with_stray_letter(self, person: Person) -> Bool {
+  [letter, next, ..] = @keys else return false
+  if letter.char_count() > 1 or person.goes_by(letter) { return false }
+  parts = own_parts(person.name).flat_map(part => words.split(part))
+  place = parts.find_last_where(part => part.key == next) else return true
+
+  // The last name of Ana van Berg begins at its "van".
+  is_last_name = place + 1 == parts.size or not parts[place].is_capitalized
+  not (is_last_name and parts[..place].any(part => part.key.starts_with(letter)))
 }
 
 // A name may have an initial for a part that it leaves out, or a title that the list doesn't give.

@@ -48,3 +48,13 @@ test "someone who's listed by one name has no initials" {
   expect initials_of(each("Kofi", "Mary-Jane", "Dr. Lee", "Sam (Finance)", "Guest 2", "李 明", ""))
     is none
 }
+
+test "a letter that comes first is only an initial before a last name" {
+  guests = Roster(["Dr Ana van Berg", "Mary Jane Ng", "Tom Becker (Acme)"], "")
+  expect guests.identify(Name {
+    keys: keys_of(each("A. van Berg", "A. Berg", "M Ng", "T. Becker")),
+  }) is :attendee(_)
+
+  expect guests.identify(Name { keys: keys_of(each("B. Ana", "D. Ana", "M. Jane", "A. Becker")) })
+    is :stranger
+}

@@ -6,6 +6,7 @@ import ./date_phrases
 import ./deadlines { Deadline }
 import ./initials
 import ./links { Label }
+import ./markers
 import ./people { Roster }
 import ./schedule { Base, Plan }
 import ./spans { Span }
@@ -90,7 +91,7 @@ fn action_before(found: [Action], at: Size, left_out: [Span], notes: Str, roster
   if at == 0 { return :unknown(:no_such_action) }
   between = Span { start: found[at - 1].task.span.end, end: found[at].task.span.start }
   is_interrupted = left_out.any(span => between.covers(span))
-    or names_a_day(initials.split(between.text_in(notes), roster))
+    or names_a_day(markers.words_without(between.text_in(notes), roster))
   if is_interrupted { :unknown(:several_actions) } else { :action(at - 1) }
 }
 

@@ -1,7 +1,8 @@
-// Groups words into sentences. A line's end is always a sentence's end.
+// Groups words into sentences. A line's end is always a sentence's end, and a list's marker is in
+// no sentence.
 import ./cancellations
 import ./date_phrases { is_figure, month_at, weekday_at }
-import ./initials
+import ./markers
 import ./people { Roster }
 import ./vocabulary { conjunctions, is_helper, is_small_word, prepositions }
 import ./words { Word, are_in_order, end_by, key_at, span_of, word_set }
@@ -40,7 +41,7 @@ pub spec fn are_apart(all: [Sentence], end: Int) -> Bool {
 pub fn split(notes: Str, roster: Roster) -> List<Sentence> {
   claim are_apart(result, notes.size)
 
-  all = join_abbreviations(initials.split(notes, roster))
+  all = join_abbreviations(markers.words_without(notes, roster))
   var sentences = List<Sentence>(), start = 0
   while start < all.size {
     invariant are_apart(sentences, notes.size)

@@ -155,3 +155,31 @@ test "no letter in front of a shared first name chooses between its attendees" {
     expect (notes, owners) == (notes, [:ambiguous([4, 5])])
   }
 }
+
+test "a number or a letter that says something is no marker" {
+  notes = each(
+    "S. Okafor will call.",
+    "S Okafor will call.",
+    "I will call.",
+    "I\twill call.",
+    "A vendor will call.",
+    "A PR will fix it.",
+    "T. - I'll call.",
+    "Q: Dana to call.",
+    "ACTION: call the bank.",
+    "ACTION to call the bank.",
+    "10 AM Dana will call.",
+    "9.30 AM to review the budget.",
+    "1.5 days later, Dana will call.",
+    "3.5% of it is late.",
+    "- Dana to call.",
+  )
+  expect texts(notes) == [notes]
+}
+
+test "initials after an item's number are no time of day" {
+  expect rows(
+    each("4.2 AM: I'll call.", "4.4 AM will call.", "4.10 AM will call.", "4\tAM to call.")
+  ) == ["Alex|Call|No deadline"]
+  expect rows("3.1 AM and DW will call.") == ["Alex and Dana|Call|No deadline"]
+}

@@ -30,7 +30,7 @@ pub fn spell_out_owner(action: Action, notes: Str) -> Edit {
 
 // Replaces one of the owners, and makes the verb agree, so that "I'll" becomes "Dana will".
 pub fn name_owner(action: Action, slot: Size, name: Str, notes: Str) -> List<Edit> {
-  var edits: List<Edit> = [replacing(action.owners[slot].span, name, notes)]
+  var edits: List<Edit> = [replacing(action.owners[slot].span, name, action, notes)]
   cue = action.promise.sentence[action.promise.clause.cue.start]
   is_plural = action.owners.size > 1
   if cues.after_a_name(cue.key) is some(agreed) and (not is_plural or cue.key == "'ll") {
@@ -44,7 +44,7 @@ pub fn name_owner(action: Action, slot: Size, name: Str, notes: Str) -> List<Edi
 }
 
 pub fn set_deadline(action: Action, phrase: Str, notes: Str) -> Edit {
-  if action.task.deadline_span is some(span) { return replacing(span, phrase, notes) }
+  if action.task.deadline_span is some(span) { return replacing(span, phrase, action, notes) }
   Edit { span: action.deadline_place(), text: " {phrase}" }
 }
 
@@ -55,7 +55,7 @@ pub fn remove_deadline(action: Action, notes: Str) -> Edit? {
   if span.start < task.start {
     first = sentence[action.promise.clause.head()].span
     if splits_a_pair(span.through(first), sentence) { return none }
-    return replacing(span.through(first), first.text_in(notes), notes)
+    return replacing(span.through(first), first.text_in(notes), action, notes)
   }
 
   var cut = task.just_after().through(span)
@@ -171,8 +171,9 @@ fn counted(count: Int, unit: Str) -> Text {
 }
 
 // New words take a capital where they begin a sentence, a line or a list's item.
-fn replacing(span: Span, text: Str, notes: Str) -> Edit {
+fn replacing(span: Span, text: Str, action: Action, notes: Str) -> Edit {
+  start = action.promise.sentence[0].span.start
   before = notes[..span.start].trim_end_chars(ascii_set(" \t-*\""))
-  begins_sentence = before.bytes.last() is none | some('\n' | '.' | '!' | '?')
+  begins_sentence = before.size <= start or before.bytes.last() is some('.' | '!' | '?')
   Edit { span, text: if begins_sentence { capitalized(text) } else { text } }
 }
