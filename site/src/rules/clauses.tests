@@ -1,4 +1,5 @@
-import ./helpers { roster }
+import ./helpers { followed, lines_of, roster, rows, weekly }
+import ./minutes
 import ./sentences
 
 // Each clause's subject and verb.
@@ -47,4 +48,36 @@ test "things that merely happen aren't promises" {
   )
   expect found_in(text) == []
   expect found_in("Legal will review it") == ["Legal: review"]
+}
+
+test "Dana to reconcile is an action, which others can follow" {
+  notes = """
+    Dana to reconcile the accounts by Friday.
+    Tom to amend them two days later.
+    Priya to countersign them a day later.
+    """
+  expect rows(notes) == [
+    "Dana|Reconcile the accounts|Fri, Jan 8",
+    "Tom|Amend them|Sun, Jan 10",
+    "Priya|Countersign them|Mon, Jan 11",
+  ]
+  expect minutes.read(weekly(notes)).actions.map(it => it.follows()) == [none, some(0), some(1)]
+  expect lines_of(followed(weekly(notes))) == [
+    "Dana will reconcile the accounts by January 8, 2027.",
+    "Tom will amend them two days later.",
+    "Priya will countersign them a day later.",
+  ]
+  expect rows("Dana to send the budget and Tom to amend the policy by Monday.")
+    == ["Dana|Send the budget|No deadline", "Tom|Amend the policy|Mon, Jan 11"]
+}
+
+test "a name and to are no action without a verb, or in a question or a negation" {
+  notes = each(
+    "Dana to the airport on Friday.",
+    "Dana to Berlin on Friday.",
+    "Handover from Dana to Tom by Friday.",
+    "Dana not to amend the policy.",
+    "Dana to amend the policy?",
+  )
+  expect rows(notes) == []
 }
