@@ -1,4 +1,4 @@
-import ./helpers { followed, lines_of, roster, rows, weekly }
+import ./helpers { followed, lines_of, pick, reassigned, roster, rows, rows_in, standup, weekly }
 import ./minutes
 import ./sentences
 
@@ -80,4 +80,30 @@ test "a name and to are no action without a verb, or in a question or a negation
     "Dana to amend the policy?",
   )
   expect rows(notes) == []
+}
+
+const syllables: [Str] = ["ka", "tor", "li", "ven", "dress", "pro", "cus", "em", "re-", "zé"]
+
+test "after an attendee's name, to promises whatever will does" (picks: [u8; 5]) {
+  // No list can hold a verb that's made up.
+  verb = pick(syllables, picks[0]) + pick(["ise", "ify", "ate", "end", "ocus", "ess"], picks[1])
+  owner = pick(["Dana", "DW", "Sam", "Dana and Tom", "Priya or Tom", "Everyone"], picks[2])
+  shape = pick(
+    [
+      "#.",
+      "Budget: # by Friday.",
+      "If Legal agrees, #.",
+      "Alex to call today and # a day later.",
+      "Alex to call Priya, and # by Friday.",
+      "Alex to call; # (done).",
+    ],
+    picks[3],
+  )
+  task = verb + pick(["", " it", " the accounts", " with Acme", " 20 forms"], picks[4])
+  terse = shape.replace("#", "{owner} to {task}")
+  firm = shape.replace("#", "{owner} will {task}")
+  expect (terse, rows_in(standup(terse))) == (terse, rows_in(standup(firm)))
+  last = rows_in(standup(terse)).size - 1
+  expect reassigned(terse, "Alex", at: last)
+    == reassigned(firm, "Alex", at: last).replace(" will ", " to ")
 }
