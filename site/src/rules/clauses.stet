@@ -52,7 +52,7 @@ pub fn find(sentence: [Word], roster: Roster) -> List<Clause> {
 
     floor = if found.last() is some(last) { last.cue.verb + 1 } else { 0 }
     subject = subject_at(sentence, at, floor, roster)
-    if (full_clause(sentence, subject, floor) else borrowing_clause(sentence, at, topic))
+    if (full_clause(sentence, subject, floor, roster) else borrowing_clause(sentence, at, topic))
         is some(clause) {
       if not found.is_empty() { found[found.size - 1].end = clause.start }
       at = clause.cue.verb + 1
@@ -109,7 +109,7 @@ fn begins_afresh(sentence: [Word], at: Int) -> Bool {
   is_joint(before) or leads_to_clause(before)
 }
 
-fn full_clause(sentence: [Word], found: Subject?, floor: Int) -> Clause? {
+fn full_clause(sentence: [Word], found: Subject?, floor: Int, roster: Roster) -> Clause? {
   claim if result is some(clause) and found is some(subject) and subject.is_in(sentence) {
     clause.is_in(sentence) and clause.start >= floor and clause.subject == subject
   }
@@ -124,12 +124,58 @@ fn full_clause(sentence: [Word], found: Subject?, floor: Int) -> Clause? {
 
   // "Someone (was “she”)" may promise whatever "she" could.
   is_person = is_known(subject) or subjects.has_stand_in(sentence[subject.start..subject.end])
-  if not (cue.tone is :firm and is_person) and not is_work(sentence, cue) { return none }
+  has_verb = is_work(sentence, cue)
+    or (is_person and match cue.tone {
+      :firm => true
+      :terse => sentence[cue.start].key == "to"
+        and may_be_verb(sentence, cue, roster)
+        and not may_end_objects(sentence, subject, floor, roster)
+      :tentative => false
+    })
+
+  if not has_verb { return none }
   start = if floor == 0 { 0 } else { try later_start(sentence, floor, subject.start) }
   Clause { start, subject, cue, end: sentence.size }
 }
 
-fn is_work(sentence: [Word], cue: Cue) -> Bool { work_verbs.has(sentence[cue.verb].key) }
+pub fn is_work(sentence: [Word], cue: Cue) -> Bool { work_verbs.has(sentence[cue.verb].key) }
+
+// These may follow the "to" of a journey or a handover, and are no small words.
+const not_verbs = words.word_set("""
+  any another other either several many few next last half twenty thirty hundred everything
+  anyone anybody yesterday here over under between
+  """)
+
+// Whatever follows "Dana to" is a verb, unless it's clearly a name, a number, a day or a thing.
+fn may_be_verb(sentence: [Word], cue: Cue, roster: Roster) -> Bool {
+  (verb, next) = (sentence[cue.verb], cue.verb + 1)
+
+  // The Italy of "Dana to Italy next week" has been stepped over, as if it were an adverb.
+  looks_like_name = verb.is_capitalized
+    or sentence[cue.start + 1].is_capitalized
+    or subjects.mention_at(sentence, cue.verb, roster) is not none
+
+  // An object tells "Dana to mark the papers" from a handover to Mark.
+  has_object = (key_at(sentence, next) is "the" | "a" | "an" | "our" | "it" | "them" | "up"
+      or (not verb.is_capitalized and sentence.get(next)?.is_capitalized == true))
+    and deadlines.deadline_at(sentence, next) is none
+  is_plural = verb.key.ends_with("s") and not ["ss", "us"].any(ending => verb.key.ends_with(ending))
+  (has_object or not (looks_like_name or is_plural))
+    and not (cues.is_gerund(verb) or verb.is_initials or not_verbs.has(verb.key))
+    and not (date_phrases.is_figure(verb.key) or deadlines.number_words.has(verb.key))
+    and date_phrases.day_at(sentence, cue.verb) is none
+    and key_at(sentence, next) != "'s"
+}
+
+// As Tom does in "Dana will meet Priya and Tom to agree a date". After another "Dana to", he's more
+// likely to be the next owner.
+fn may_end_objects(sentence: [Word], subject: Subject, floor: Int, roster: Roster) -> Bool {
+  if key_at(sentence, subject.start - 1) is not "and" | "or" | "&" { return false }
+  other = subjects.lone_subject_at(sentence, subject.start - 2, roster) else return false
+  is_known(other)
+    and (key_at(sentence, floor - 2) != "to"
+      or key_at(sentence, other.start - 1) is "with" | "meet")
+}
 
 pub fn is_known(subject: Subject) -> Bool {
   subject.mentions.any(

@@ -1,4 +1,5 @@
 import ./helpers { followed, lines_of, pick, reassigned, roster, rows, rows_in, standup, weekly }
+import ./meeting { Meeting }
 import ./minutes
 import ./sentences
 
@@ -106,4 +107,38 @@ test "after an attendee's name, to promises whatever will does" (picks: [u8; 5])
   last = rows_in(standup(terse)).size - 1
   expect reassigned(terse, "Alex", at: last)
     == reassigned(firm, "Alex", at: last).replace(" will ", " to ")
+}
+
+test "a name, a number, a day or a thing is no verb" {
+  rest = each(
+    "tom by Friday",
+    "TB by Friday",
+    "Tom the next day",
+    "everyone by Friday",
+    "Italy next week",
+    "Acme's office",
+    "3 sites",
+    "two sites",
+    "another team",
+    "sales on Monday",
+    "marketing on Monday",
+    "tomorrow",
+  )
+  expect rows("Dana to {rest}.") == []
+  expect rows(each("Noor to amend it.", "Prices to rise.", "Dana: amend the policy.")) == []
+}
+
+test "a verb that looks like a name is told by its object" {
+  expect rows("Dana to Amend the policy.") == ["Dana|Amend the policy|No deadline"]
+  client = each("the client", "Acme")
+  expect rows_in(Meeting { ..weekly("Dana to bill {client}."), attendees: ["Dana", "Bill"] })
+    == ["Dana|Bill {client}|No deadline"]
+}
+
+test "someone who's met, or spoken to, doesn't own what follows their to" {
+  (cue, task) = each(("will", "Call"), ("to", "Meet"), ("to", "Liaise with"))
+  expect rows("Dana {cue} {task.lower_ascii()} Priya and Tom to agree a date.")
+    == ["Dana|{task} Priya and Tom to agree a date|No deadline"]
+  expect rows("Handover from Dana and Priya to finance by Friday.") == []
+  expect rows("Dana to finance: I'll call.").last() == "Unassigned|Call|No deadline"
 }

@@ -94,10 +94,13 @@ fn is_prose(lead_up: [Word], roster: Roster) -> Bool {
   is_statement(phrase) and names.is_empty()
 }
 
-// "Things to do" only looks like one.
+// "Things to do" only looks like one, and "Dana to finance" may say who's speaking to whom.
 fn has_promise(phrase: [Word], roster: Roster) -> Bool {
-  clauses.find(without_remarks(phrase), roster)
-    .any(clause => clause.cue.tone is not :terse or clauses.is_known(clause.subject))
+  said = without_remarks(phrase)
+  clauses.find(said, roster).any(
+    clause => clause.cue.tone is not :terse
+      or (clauses.is_known(clause.subject) and clauses.is_work(said, clause.cue))
+  )
 }
 
 fn is_statement(phrase: [Word]) -> Bool {

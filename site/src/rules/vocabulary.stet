@@ -74,7 +74,7 @@ pub fn is_small_word(key: Str) -> Bool {
 }
 
 // An attendee can promise anything, but it takes one of these verbs to tell "Legal will review it"
-// from "Prices will rise", or "Dana to call" from "Dana to London".
+// from "Prices will rise", or "Noor to call" from "Road to nowhere".
 pub const work_verbs = word_set("""
   add analyse analyze announce answer approve arrange ask assess audit book brief bring build buy
   call cancel chair chase check choose circulate clean close collect compare compile complete
