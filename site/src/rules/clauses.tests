@@ -142,3 +142,8 @@ test "someone who's met, or spoken to, doesn't own what follows their to" {
   expect rows("Handover from Dana and Priya to finance by Friday.") == []
   expect rows("Dana to finance: I'll call.").last() == "Unassigned|Call|No deadline"
 }
+
+test "asking Priya and Tom is Dana's one action" {
+  expect rows("Dana will ask Priya and Tom to send the budget.")
+    == ["Dana|Ask Priya and Tom to send the budget|No deadline"]
+}
