@@ -147,3 +147,22 @@ test "asking Priya and Tom is Dana's one action" {
   expect rows("Dana will ask Priya and Tom to send the budget.")
     == ["Dana|Ask Priya and Tom to send the budget|No deadline"]
 }
+
+test "nobody who's only asked, told or reminded is given the work" {
+  verb = each("ask", "tell", "remind")
+  for asked in [
+    "Priya", "Priya and Tom", "Priya or Tom", "Priya & Tom", "PR/TB", "both Priya and Tom",
+    "Priya Raman and Tom Becker", "Alex, Priya and Tom", "Alex, Priya, and Tom", "Alex, Priya, Tom",
+    "Noor and @Tom", "me and Tom", "her and Tom",
+  ] {
+    for work in ["to send the budget", "to amend it", "not to pay"] {
+      task = "{verb} {asked} {work}"
+      for cue in ["will", "to"] {
+        expect rows("Dana {cue} {task} by Friday.") == ["Dana|{words.capitalized(task)}|Fri, Jan 8"]
+      }
+
+      past = "Dana {verb.replace("tell", "told").replace("ask", "asked").replace("nd", "nded")}"
+      expect rows("{past} {asked} {work}.") == []
+    }
+  }
+}
