@@ -82,6 +82,8 @@ fn takes_over(sentence: [Word], at: Int, is_first: Bool) -> Bool {
 
 // `floor` is where the task of the clause before begins, or 0 if there's none.
 fn subject_at(sentence: [Word], at: Int, floor: Int, roster: Roster) -> Subject? {
+  if is_only_asked(sentence, at, roster) { return none }
+
   // In "Dana will call Sam and Priya will write", Sam is the one who's called.
   is_object =
     prepositions.has(key_at(sentence, at - 1)) or (floor > 0 and not begins_afresh(sentence, at))
@@ -92,6 +94,52 @@ fn subject_at(sentence: [Word], at: Int, floor: Int, roster: Roster) -> Subject?
   }
 
   subjects.subject_at(sentence, at, roster)
+}
+
+const asking_verbs = words.word_set("""
+  ask asks asked asking tell tells told telling remind reminds reminded reminding
+  """)
+
+// Whether `at` is among the people of "ask Priya and Tom to call", who have promised nothing.
+fn is_only_asked(sentence: [Word], at: Int, roster: Roster) -> Bool {
+  if key_at(sentence, at - 1) is not "and" | "or" | "," | "&" | "+" | "/" | "@" { return false }
+  verb = sentence[..at].find_last_where(word => asking_verbs.has(word.key)) else return false
+
+  // "Dana to tell the staff and Tom to call" is more likely to be two promises.
+  takes_nouns = key_at(sentence, verb - 1) != "to"
+  first = words.past(sentence, verb + 1, ["both", "either"])
+  var end = after_asked(sentence, first, takes_nouns, roster) else return false
+  var count = 1
+  while words.after_any(sentence, end, [", and", ", or", ",", "and", "or", "&", "+", "/"])
+        is some(next)
+      and after_asked(sentence, next, takes_nouns, roster) is some(further) {
+    (end, count) = (further, count + 1)
+  }
+
+  // So is "Dana to ask Priya, and Tom to call".
+  is_list = count > 2 or not sentence[first..end].any(word => word.key == ",")
+  at < end and is_list and key_at(sentence, cues.past_asides(sentence, end)) == "to"
+}
+
+// Steps over one of those who are asked, such as "Priya", "me" or "the new vendor".
+fn after_asked(sentence: [Word], at: Int, takes_nouns: Bool, roster: Roster) -> Int? {
+  if subjects.mention_at(sentence, at, roster) is some(mention) {
+    return if mention.naming is :outright(:everyone) { none } else { mention.end }
+  }
+
+  start = if determiners.has(key_at(sentence, at)) { at + 1 } else { at }
+  var end = start
+  while takes_nouns
+      and date_phrases.is_noun_at(sentence, end)
+      and deadlines.deadline_at(sentence, end) is none {
+    end += 1
+  }
+
+  if end > start {
+    end
+  } else {
+    words.after_any(sentence, at, ["me", "him", "her", "us", "them"])
+  }
 }
 
 fn opens_phrase(sentence: [Word], at: Int) -> Bool {

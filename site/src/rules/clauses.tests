@@ -166,3 +166,17 @@ test "nobody who's only asked, told or reminded is given the work" {
     }
   }
 }
+
+test "a promise may still follow an ask, a tell or a remind" {
+  notes = each(
+    "Dana will ask Priya and Tom will send the budget.",
+    "Dana to ask Priya, Tom to send the budget.",
+    "Dana to ask Priya, and Tom to send the budget.",
+    "Dana to ask about it and Tom to send the budget.",
+    "Dana to tell the staff and Tom to send the budget.",
+    "Dana to remind everyone and Tom to send the budget.",
+    "Dana will tell the staff tomorrow and Tom to send the budget.",
+  )
+  expect rows(notes)[1..] == ["Tom|Send the budget|No deadline"]
+  expect rows("Dana will ask the new vendor and Tom to send it.").size == 1
+}
