@@ -288,3 +288,10 @@ test "words before the next owner don't decide whose the so is" {
     == "see what she can do"
   expect read("Dana will ask Priya to do so if Tom will sign.") == ["ask Priya to do so"]
 }
+
+test "the day on which the staff are told is the deadline, and not the forms' day" {
+  expect rows("Dana will tell the staff tomorrow that the forms are due by March 3.")
+    == ["Dana|Tell the staff that the forms are due by March 3|Thu, Jan 7"]
+  expect rows("Dana will confirm that the forms are in by March 3.")
+    == ["Dana|Confirm that the forms are in|Wed, Mar 3"]
+}
