@@ -295,3 +295,26 @@ test "the day on which the staff are told is the deadline, and not the forms' da
   expect rows("Dana will confirm that the forms are in by March 3.")
     == ["Dana|Confirm that the forms are in|Wed, Mar 3"]
 }
+
+test "nothing that follows a day's that takes the deadline from it" {
+  day = each(
+    "tomorrow",
+    "on Friday",
+    "by Monday",
+    "next week",
+    "in 3 days",
+    "two days later",
+    "at 3pm",
+  )
+  opening = "Tom will call today. Dana will tell the staff {day}"
+  due = rows("{opening}.")[1].cut_last('|').1 else panic("a row has bars")
+  for other in [
+    "by March 3", "due March 3", "before the 20th", "on March 3", "no later than 1/29",
+  ] {
+    said = "that the forms are wanted {other}"
+    notes = "{opening} {said} and book the hall by January 15."
+    expect (notes, rows(notes)[1..])
+      == (notes, ["Dana|Tell the staff {said}|{due}", "Dana|Book the hall|Fri, Jan 15"])
+    expect picked(notes, 20, at: 1).ends_with("{said} and book the hall by January 15.")
+  }
+}
