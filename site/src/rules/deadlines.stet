@@ -136,7 +136,11 @@ pub fn find(words: [Word], from: Int) -> Deadline? {
 
     if not is_holiday(words, at) and deadline_at(words, at) is some(deadline) {
       at = deadline.end
-      if not only_describes(words, deadline) { found.push(deadline) }
+      if only_describes(words, deadline) { continue }
+      found.push(deadline)
+
+      // The rest of "tell them tomorrow that it's due by March 3" is only what they're told.
+      if key_at(words, at) == "that" and deadline.firmness(words) > 0 { break }
     } else {
       at += 1
     }

@@ -247,7 +247,7 @@ fn task_end(body: [Word], start: Int, kept: Kept) -> Int {
     if follows_cancelled_task(body, start, end) { return end }
     if not begins_task(body, past_joints(body, end)) { continue }
     task = body[..done_mark_start(body[..end], start) else end]
-    last = deadlines.find(task, start + 1) else continue
+    last = last_deadline(task, start + 1) else continue
     if last.end != task.size or (kept.times and last.is_time_alone(task)) { continue }
 
     // Words whose only date is an event's make no task of their own.
@@ -255,6 +255,13 @@ fn task_end(body: [Word], start: Int, kept: Kept) -> Int {
   }
 
   body.size
+}
+
+// A task's own deadline, or else the one that ends it in "say today that it's due by March 3".
+fn last_deadline(task: [Word], from: Int) -> Deadline? {
+  var last = try deadlines.find(task, from)
+  while key_at(task, last.end) == "that" { last = try deadlines.find(task, last.end) }
+  last
 }
 
 // Work that's added after "(cancelled)" mustn't go with it. Once the cancelled task has had its
