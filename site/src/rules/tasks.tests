@@ -318,3 +318,9 @@ test "nothing that follows a day's that takes the deadline from it" {
     expect picked(notes, 20, at: 1).ends_with("{said} and book the hall by January 15.")
   }
 }
+
+test "within two days once the budget is sent counts from the budget" {
+  notes = "Dana will send the budget by March 3. Tom will review it within two days once the budget is sent."
+  expect rows(notes)[1] == "Tom|Review it|Fri, Mar 5"
+  expect minutes.read(weekly(notes)).actions[1].follows() == 0
+}
