@@ -324,3 +324,20 @@ test "within two days once the budget is sent counts from the budget" {
   expect rows(notes)[1] == "Tom|Review it|Fri, Mar 5"
   expect minutes.read(weekly(notes)).actions[1].follows() == 0
 }
+
+test "a length counts from its event, wherever in the promise each of them stands" {
+  (length, due) = each(
+    ("within two days", "Fri, Mar 5"),
+    ("within a week", "Wed, Mar 10"),
+    ("within 3 working days", "Mon, Mar 8"),
+  )
+  event = each("once the budget is sent", "as soon as Dana sends the budget")
+  for shape in [
+    "@, Tom will pay #", "Tom will pay # @", "Tom will pay #, @", "Tom will pay # at the latest @",
+    "Tom will pay # by card @", "Tom will pay @, #", "# @, Tom will pay",
+  ] {
+    promise = shape.replace("#", length).replace("@", event)
+    notes = "Dana will send the budget by March 3. Priya will call today. {promise}."
+    expect (notes, rows(notes)[2].cut_last('|').1) == (notes, some(due))
+  }
+}
