@@ -151,7 +151,20 @@ pub fn find(words: [Word], from: Int) -> Deadline? {
       and not it.is_time_alone(words)
       and not strays_from_task(words[from..it.start])
   )
-  found.min_by(it => (has_day and it.is_time_alone(words), -it.firmness(words), it.start))
+  best =
+    try found.min_by(it => (has_day and it.is_time_alone(words), -it.firmness(words), it.start))
+  if not best.is_bare_length { return best }
+
+  // Other words may part a length from its event, as in "within a week by card once it's signed".
+  for it in found {
+    if event_at(words, it.start) is some(event)
+        and event.steps.is_empty()
+        and not (best.end < it.start and strays_from_task(words[best.end..it.start])) {
+      return Deadline { ..best, anchor: event.anchor, is_bare_length: false }
+    }
+  }
+
+  best
 }
 
 // Whether a day after these words may be something else's, as in "call at 3pm about the party on
@@ -515,26 +528,34 @@ fn sequel_at(words: [Word], at: Int) -> Deadline? {
   Deadline { anchor: :previous_action, steps, end: unit + 1 }
 }
 
-// As in "in two weeks" or "within three days of the launch".
+// As in "in two weeks", "within three days of the launch" or "within a day once it's signed".
 fn within_at(words: [Word], at: Int) -> Deadline? {
   claim if opens_with_weekday(words, at) { result is none }
 
   start = try after_any(words, at, ["in the next", "within the next", "in", "within"])
   counted = length_at(words, start)
   length = try (counted else if start == at + 3 { units_at(words, start, 1) } else { none })
-  base = if key_at(words, length.end) is "of" | "after" | "from" {
-    anchor_at(words, length.end + 1)
-  } else {
-    Deadline {
-      anchor: :meeting,
-      steps: [],
-      is_bare_length: true,
-      is_period: counted is none,
-      end: past(words, length.end, ["' time", "'s time", "time"]),
-    }
+  if key_at(words, length.end) is "of" | "after" | "from" {
+    return anchor_at(words, length.end + 1).moved_by(length.forward)
+  }
+
+  end = past(words, length.end, ["' time", "'s time", "time"])
+  base = event_at(words, past(words, past(words, end, ["at the latest"]), [","])) else Deadline {
+    anchor: :meeting,
+    steps: [],
+    is_bare_length: true,
+    is_period: counted is none,
+    end,
   }
 
   base.moved_by(length.forward)
+}
+
+// What a bare length counts from, as in "within two days once the budget is sent".
+fn event_at(words: [Word], at: Int) -> Deadline? {
+  if after_any(words, at, ["once", "as soon as"]) is none { return none }
+  event = try loose_link_at(words, at)
+  if key_at(words, event.end - 1) is "possible" | "can" { none } else { event }
 }
 
 // As in "two days later", "a week from Friday" or "the day before the launch".

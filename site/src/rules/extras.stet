@@ -211,9 +211,15 @@ fn Extras.name_base(edit self, action: Action, scene: Scene, before: Minutes) {
     step => step is :days(count) | :working_days(count) | :months(count) and count < 0
   )
   @remarks.push("this {if is_earlier { "precedes" } else { "follows" }} “{base.title}”")
-  if action.due is not none
-      and action.task.deadline is some(deadline)
-      and scene.sentence()[deadline.start].key is "once" | "when" | "as" {
-    @conditions.push(moved(Phrase { start: deadline.start, end: deadline.end }, scene, before))
+  deadline = action.task.deadline else return
+  said = scene.sentence()[deadline.start..deadline.end]
+  event = if said[0].key is "in" | "within" {
+    said.find_where(word => word.key is "once" | "as")
+  } else {
+    said[..1].find_where(word => word.key is "once" | "when" | "as")
+  }
+
+  if action.due is not none and event is some(at) {
+    @conditions.push(moved(Phrase { start: deadline.start + at, end: deadline.end }, scene, before))
   }
 }

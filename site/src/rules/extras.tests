@@ -56,8 +56,9 @@ test "a finished task is named, whichever way the deadline stood to it" {
 }
 
 test "what a finished task had to come to stays as a condition" {
+  (sent, length) = each(("1/29", ""), ("1/27", " within two days"))
   expect toms_line(
-    "Dana will send the budget by 1/29 (done). Tom will pay once the budget is approved."
+    "Dana will send the budget by {sent} (done). Tom will pay{length} once the budget is approved."
   )
     == "Once the budget is approved, Tom will pay by January 29, 2027 (this follows “Send the budget”)."
 }

@@ -339,5 +339,17 @@ test "a length counts from its event, wherever in the promise each of them stand
     promise = shape.replace("#", length).replace("@", event)
     notes = "Dana will send the budget by March 3. Priya will call today. {promise}."
     expect (notes, rows(notes)[2].cut_last('|').1) == (notes, some(due))
+    expect rows(picked(notes.replace("March 3", "January 8"), 20, at: 2))[2].ends_with("Jan 20")
   }
+}
+
+test "a length that has no event of its own still counts from the meeting" {
+  rest = each(
+    ", as soon as possible",
+    " once more",
+    " when he's back",
+    " and say that it ships once the budget is sent",
+  )
+  expect rows("Dana will send the budget by March 3. Tom will pay within two days{rest}.")[1]
+    .ends_with("|Fri, Jan 8")
 }

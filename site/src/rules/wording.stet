@@ -135,6 +135,8 @@ pub fn linked_phrases(action: Action, day: Day, base: Day, notes: Str) -> List<T
     phrases.push("by the same day as {span.text_in(notes)}")
   }
 
+  // If its event is named elsewhere in the task, "later" would count from the action before.
+  if day > base { phrases.push("within {length}") }
   phrases
 }
 
