@@ -353,3 +353,10 @@ test "a length that has no event of its own still counts from the meeting" {
   expect rows("Dana will send the budget by March 3. Tom will pay within two days{rest}.")[1]
     .ends_with("|Fri, Jan 8")
 }
+
+test "By Friday, I need to call has its deadline" {
+  (subject, owner) = each(("I", "Alex"), ("we", "Unassigned"))
+  notes = "By Friday, {subject} need to call the bank."
+  expect rows(notes) == ["{owner}|Call the bank|Fri, Jan 8"]
+  expect picked(notes, 20) == notes.replace("Friday", "January 20")
+}
