@@ -171,3 +171,9 @@ test "a carried line can be ticked, moved, reassigned or cancelled, and keeps it
   expect rewrite.rewrite(next, 0, :done(true)) == next.notes.replace(").", ") (done).")
   expect rows_in(Meeting { ..next, notes: next.notes.replace(").", ") (cancelled).") }) == []
 }
+
+test "a verb that only ends as a past one does is carried as any other" {
+  verb = each("need", "proceed", "feed", "want")
+  expect toms_line("If I {verb} on Friday, Tom will sign.")
+    == "If Alex {verb}s on Friday (January 8, 2027), Tom will sign."
+}

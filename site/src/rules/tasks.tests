@@ -360,3 +360,16 @@ test "By Friday, I need to call has its deadline" {
   expect rows(notes) == ["{owner}|Call the bank|Fri, Jan 8"]
   expect picked(notes, 20) == notes.replace("Friday", "January 20")
 }
+
+test "an opening day is the deadline of every promise that isn't in the past" {
+  opener = each("By", "On")
+  for promise in [
+    "I will", "I'll", "I shall", "I must", "I am to", "I'm going to", "I am due to", "I have to",
+    "I need to", "I plan to", "I intend to", "I agree to", "I promise to", "I will need to",
+    "Dana to", "Dana needs to", "Dana offers to", "Dana and Tom need to", "Need to",
+  ] {
+    notes = "{opener} Friday, {promise} call the bank."
+    expect (notes, rows(notes).map(row => row.ends_with("|Call the bank|Fri, Jan 8")))
+      == (notes, [true])
+  }
+}
