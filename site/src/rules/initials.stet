@@ -127,7 +127,7 @@ fn leads_to_subject(all: [Word], at: Int) -> Bool {
 // A negated promise is never an action, so "NO need to call" and "send NO report" keep their "no".
 fn is_negating(all: [Word], at: Int) -> Bool {
   if not is_noun_at(all, at + 1) or is_helper(all[at + 1]) { return false }
-  is_verb = (restating.is_past(all[at + 1]) and all[at + 1].key != "need")
+  is_verb = restating.is_past(all[at + 1])
     or all[at + 1].key is "agrees" | "intends" | "needs" | "going" | "says" | "spoke"
   is_subject = is_verb and (key_at(all, at - 1) == "that" or not is_in_task(all, at))
   not is_subject

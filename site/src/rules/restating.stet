@@ -65,7 +65,7 @@ const past_verbs = word_set("""
   """)
 
 pub fn is_past(word: Word) -> Bool {
-  word.key.ends_with("ed")
+  vocabulary.is_regular_past(word)
     or past_verbs.has(word.key)
     or word.key is "was" | "were" | "did" | "didn't"
 }

@@ -97,7 +97,7 @@ pub fn of(promise: Promise) -> List<Task> {
     and (not opening.is_time_alone(body) or body[clause.cue.verb..].any(leads_to_topic))
 
   // In "On Monday, Dana agreed to…", that's when she agreed.
-  is_past = body[clause.cue.start].key.ends_with("ed") and not has_events
+  is_past = vocabulary.is_regular_past(body[clause.cue.start]) and not has_events
   kept = Kept { events: has_events, times: front is not none and not is_past }
   var tasks = List<Task>(), start = clause.cue.verb, verb = clause.cue.verb
   while start < body.size {

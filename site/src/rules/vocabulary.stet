@@ -62,6 +62,13 @@ const helpers = word_set("""
 // A verb such as "will" or "isn't".
 pub fn is_helper(word: Word) -> Bool { helpers.has(word.key) or word.key.ends_with("n't") }
 
+// As "agreed" is, and "need" isn't.
+pub fn is_regular_past(word: Word) -> Bool {
+  word.key.ends_with("ed") and not verbs_in_ed.has(word.key)
+}
+
+const verbs_in_ed = word_set("embed exceed feed heed need proceed seed shred speed succeed")
+
 // Whether a word is only grammar, and so says nothing about who or what.
 pub fn is_small_word(key: Str) -> Bool {
   conjunctions.has(key)
