@@ -373,3 +373,9 @@ test "an opening day is the deadline of every promise that isn't in the past" {
       == (notes, [true])
   }
 }
+
+test "the PM of Friday PM is a part of the deadline" {
+  notes = "Tom will call the bank by Friday PM."
+  expect rows(notes) == ["Tom|Call the bank|Fri, Jan 8"]
+  expect picked(notes, 20) == "Tom will call the bank by January 20."
+}
