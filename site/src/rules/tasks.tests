@@ -1,5 +1,5 @@
 import time
-import ./helpers { picked, roster, rows, weekly }
+import ./helpers { followed, picked, roster, rows, weekly }
 import ./minutes
 
 fn tasks_in(text: Str) -> List<Task> {
@@ -378,4 +378,22 @@ test "the PM of Friday PM is a part of the deadline" {
   notes = "Tom will call the bank by Friday PM."
   expect rows(notes) == ["Tom|Call the bank|Fri, Jan 8"]
   expect picked(notes, 20) == "Tom will call the bank by January 20."
+}
+
+test "any half of a day is read as afternoon is, and is carried over" {
+  half = each("PM", "AM", "pm", "am", "p.m.", "A.M.")
+  for day in ["Friday", "tomorrow", "next Tuesday", "March 3", "1/22", "Friday 22nd"] {
+    for shape in [
+      "Tom will call by #; thanks",
+      "Tom will call on # about it",
+      "Tom to call by #, if free",
+    ] {
+      (notes, plain) = (shape.replace("#", "{day} {half}"), shape.replace("#", "{day} afternoon"))
+      expect (notes, rows(notes), picked(notes, 20)) == (notes, rows(plain), picked(plain, 20))
+      expect (notes, followed(weekly(notes)).notes.contains("({half})")) == (notes, true)
+    }
+  }
+
+  expect rows("By Friday {each("PM", "pm")}, Dana and Tom will call.")
+    == ["Dana and Tom|Call|Fri, Jan 8"]
 }
