@@ -56,9 +56,13 @@ pub spec fn keeps_weekday(words: [Word], at: Int, steps: [Step]) -> Bool {
 }
 
 pub fn past_time(words: [Word], at: Int) -> Int {
-  end = past(words, at, ["morning", "afternoon", "evening", "night"])
+  is_part_of_day = is_half_of_day(key_at(words, at))
+    or key_at(words, at) is "morning" | "afternoon" | "evening" | "night"
+  end = if is_part_of_day { at + 1 } else { at }
   after_time_of_day(words, past(words, end, ["at", "by"])) else end
 }
+
+pub fn is_half_of_day(key: Str) -> Bool { key is "am" | "pm" | "a.m" | "p.m" }
 
 fn bare_day_at(words: [Word], at: Int) -> DayPhrase? {
   nearby_day_at(words, at)
@@ -95,7 +99,10 @@ fn after_hour(words: [Word], at: Int) -> Int? {
   suffix = key.trim_start_chars(ascii_set("0123456789:."))
   if suffix.size < key.size {
     if suffix is "am" | "pm" { return at + 1 }
-    if key_at(words, at + 1) is "am" | "pm" | "a.m" | "p.m" { return at + 2 }
+
+    // "9-10 AM" has hours, but "1/22 PM" and "22nd PM" have a day.
+    is_day = key.has('/') or key.count("-") > 1 or suffix is "st" | "nd" | "rd" | "th"
+    if is_half_of_day(key_at(words, at + 1)) and not is_day { return at + 2 }
 
     // "1:1" and "16:9" aren't times.
     if key.cut(':').1 is some(minutes) and minutes.size >= 2 and minutes[1].is_digit() {
@@ -187,6 +194,7 @@ const afterthoughts = words.word_set("""
 pub fn may_end_date(words: [Word], at: Int) -> Bool {
   if not is_noun_at(words, at) { return key_at(words, at) != "'s" }
   afterthoughts.has(words[at].key)
+    or is_half_of_day(words[at].key)
     or words[at].key.ends_with("ly")
     or after_time_of_day(words, at) is not none
 }
@@ -282,7 +290,8 @@ fn date_at(words: [Word], at: Int) -> DayPhrase? {
 
   // "The 3rd" is a day, but "the 3rd floor" isn't.
   is_ordinal = start > at and key_at(words, start).to_int() is none
-  if not is_ordinal or is_noun_at(words, start + 1) { return none }
+  is_rank = is_noun_at(words, start + 1) and not is_half_of_day(words[start + 1].key)
+  if not is_ordinal or is_rank { return none }
   DayPhrase { steps: [:next_day_of_month(number)], end: start + 1 }
 }
 

@@ -73,7 +73,7 @@ fn is_time(all: [Word], at: Int) -> Bool {
 }
 
 // As in "ten", "10:30" or "9-10". That of "January 10" is a day, but not in "8 January 10 AM".
-fn is_hour(all: [Word], at: Int) -> Bool {
+pub fn is_hour(all: [Word], at: Int) -> Bool {
   key = key_at(all, at)
   if deadlines.number_words.has(key) { return true }
   if not is_figure(key) or key.ends_with("m") { return false }
