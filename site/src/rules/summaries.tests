@@ -1,4 +1,4 @@
-import ./helpers { meeting_with, pick }
+import ./helpers { meeting_with, pick, standup }
 
 test "a summary has an attendee's own actions, with what's needed to follow them" {
   held = meeting_with("""
@@ -97,4 +97,29 @@ test "only an open action that's due before the meeting's day is overdue" {
   )
   held = meeting_with("Dana will pay {ending}.")
   expect text_for(1, held, minutes.read(held)).ends_with("- Pay ({said})")
+}
+
+// What an attendee of the standup is sent, after the heading with their name.
+fn sent_to(name: Str, notes: Str) -> Text {
+  held = standup(notes)
+  seat = held.attendees.find_where(it => it.starts_with(name)) else panic("{name} isn't there")
+  section_for(seat, minutes.read(held)).cut('\n').1 else ""
+}
+
+test "a condition that comes first is quoted, and a harmless opening isn't" {
+  rain = "In the event of rain, Dana will cancel the party."
+  expect sent_to("Dana", rain) == "- Cancel the party (no deadline)\n  From the notes: “{rain}”"
+
+  (lease, entry) = ("Dana will sign the lease by Friday.", "- Sign the lease (due Fri, Jan 8)")
+  for condition in [
+    "As long as Legal agrees,", "Once Legal agrees,", "Should the board agree,",
+    "With Legal's approval,", "Weather permitting,",
+  ] {
+    expect sent_to("Dana", "{condition} {lease}")
+      == "{entry}\n  From the notes: “{condition} {lease}”"
+  }
+
+  for opening in ["Also,", "We agreed that", "1.1"] {
+    expect sent_to("Dana", "{opening} {lease}") == entry
+  }
 }
