@@ -123,3 +123,35 @@ test "a condition that comes first is quoted, and a harmless opening isn't" {
     expect sent_to("Dana", "{opening} {lease}") == entry
   }
 }
+
+const condition_words: [Str] = [
+  "barring", "given", "come", "failing", "with", "in", "upon", "where", "rain", "funds", "approval",
+  "Legal", "Priya", "the", "we", "that", "agreed", "next", "allows", "2", "€50", "zoë",
+]
+
+test "whatever words are put on a promise, they reach its owner" (picks: [u8; 3], size: u8) {
+  // No list can hold the last word, which is made up.
+  opening = picks[..size % 4].map(it => "{pick(condition_words, it)} ").join("")
+  condition = "{opening}blorvex"
+  for shape in [
+    "#, Tom will pay.",
+    "# Tom will pay by Friday.",
+    "B. Also, #, Tom to pay.",
+    "We agreed that, #, Tom will pay.",
+    "#: Tom: I'll pay.",
+    "#, by Friday, Tom will pay.",
+    "#, Dana will call and Tom will pay.",
+    "#, Dana will call (cancelled) and Tom will pay.",
+    "Once #, Dana will call and Tom will pay.",
+    "Dana will call by Friday. Once #, Tom will pay within a week.",
+    "Dana will call, and #, Tom will pay.",
+    "Dana will call by Friday; #, Tom will pay.",
+    "Tom spoke, and #, will pay.",
+    "Tom will pay, as long as #, Dana will call.",
+    "Tom will pay by Friday, once # Dana can call.",
+  ] {
+    notes = shape.replace("#", condition)
+    sent = sent_to("Tom", notes)
+    expect (notes, sent.is_empty() or sent.contains(condition)) == (notes, true)
+  }
+}
