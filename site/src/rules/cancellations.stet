@@ -79,12 +79,18 @@ fn relinked(plan: Plan, kept: [Size]) -> Plan {
   }
 }
 
-// The words of each cancelled action, without an owner that it shares with one that stands.
+// The words of each cancelled action, without an owner or an opening deadline that it shares with
+// one that stands.
 pub fn spans_in(all: [Action], kept: [Action]) -> List<Span> {
   all.filter_map(action => {
     span = try cancelled_words(action.promise, action.task)
     is_shared = kept.any(other => span.covers(other.promise.clause.subject.span()))
-    if is_shared { action.task.pieces[0].through(span) } else { span }
+    if is_shared { return action.task.pieces[0].through(span) }
+    sentence = action.promise.sentence
+    rest = span.just_after().through(words.span_of(sentence))
+    is_followed = kept.any(other => rest.covers(other.task.span))
+    head = sentence[action.promise.clause.head()].span
+    if is_followed and span.covers(head) { head.through(span) } else { span }
   })
 }
 

@@ -55,8 +55,8 @@ fn leads_to_verb(action: Action, subject: Str, extras: Extras) -> List<Text> {
   ["{owner} committed{aside} to", "{owner} {has} committed{aside} to"]
 }
 
-// Conditions read best in front and remarks in brackets. But a summary only notices some conditions
-// there, and only a semicolon is sure to keep words out of the title.
+// Conditions read best in front and remarks in brackets. But only a plain condition such as "if" is
+// kept there, and only a semicolon is sure to keep words out of the title.
 fn frames(extras: Extras) -> List<Frame> {
   conditions = extras.conditions.join(", ")
   bare_tail = extras.tail.trim_start_chars(ascii_set(" ,;"))

@@ -3,6 +3,7 @@ import ./actions { Action }
 import ./day_names
 import ./meeting { Meeting }
 import ./minutes { Minutes }
+import ./omissions
 import ./people { Roster, Seat }
 import ./spans { Span }
 import ./subjects
@@ -118,6 +119,19 @@ fn entry(action: Action, reader: Seat?, read: Minutes) -> Entry {
     }
   }
 
+  // So it is for a word in front of the owner that's in no action, unless that's a harmless
+  // opening.
+  claim every at, word in action.promise.sentence {
+    if at < action.promise.clause.subject.start
+        and not (word.is_mark or omissions.is_harmless(at, action, read.roster))
+        and (every other in read.actions { not other.task.span.covers(word.span) })
+        and every it in read.left_out {
+          it.objection is not :cancelled or not it.span.covers(word.span)
+        } {
+      result.details.has(quotation(action, read))
+    }
+  }
+
   details = [company(action, reader, read), dependency(action, read), source(action, read)]
   Entry {
     title: action.title,
@@ -165,13 +179,11 @@ fn dependency(action: Action, read: Minutes) -> Text? {
 fn source(action: Action, read: Minutes) -> Text? {
   is_vague = action.follows() is none
     and words.split(action.title).any(word => word.key is "it" | "them" | "him" | "her")
-  if is_vague or action.needs_owner() or has_more_to_say(action, read) {
-    quotation(action, read)
-  } else {
-    none
-  }
+  is_partial = has_more_to_say(action, read) or omissions.are_around(action, read)
+  if is_vague or action.needs_owner() or is_partial { quotation(action, read) } else { none }
 }
 
+// Whether it has a plain condition such as "if", an aside or a remark.
 pub fn has_more_to_say(action: Action, read: Minutes) -> Bool {
   has_condition(action, read) or says_more(action, read)
 }

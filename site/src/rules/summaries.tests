@@ -143,6 +143,7 @@ test "whatever words are put on a promise, they reach its owner" (picks: [u8; 3]
     "#, Dana will call and Tom will pay.",
     "#, Dana will call (cancelled) and Tom will pay.",
     "Once #, Dana will call and Tom will pay.",
+    "Once #, Dana will call (cancelled) and Tom will pay.",
     "Dana will call by Friday. Once #, Tom will pay within a week.",
     "Dana will call, and #, Tom will pay.",
     "Dana will call by Friday; #, Tom will pay.",
@@ -154,4 +155,32 @@ test "whatever words are put on a promise, they reach its owner" (picks: [u8; 3]
     sent = sent_to("Tom", notes)
     expect (notes, sent.is_empty() or sent.contains(condition)) == (notes, true)
   }
+}
+
+test "markers, harmless openings and other actions are no reason to quote" {
+  notes = each(
+    "- Tom will pay.",
+    "o\tOK, so Tom will pay.",
+    "**Action item #3:** Tom to pay.",
+    "**Tom Becker**: I'll pay.",
+    "It was agreed that Dana will call and that Tom will pay.",
+    "Dana will call by January 8, 2027, Tom to pay, Priya to sign.",
+    "Dana to draft and send it (done), Tom to pay.",
+    "Dana will call (cancelled), and then Tom will pay.",
+    "Tom will pay, and by Friday, Dana will call, weather permitting.",
+    "Tom has kindly agreed to pay.",
+    "It may rain. Tom will pay.",
+  )
+  expect sent_to("Tom", notes) == "- Pay (no deadline)"
+}
+
+test "a time that's in nobody's task, or only in another's, is quoted" {
+  notes = each(
+    "By Friday, Dana will call and Tom will pay.",
+    "On Monday, Tom agreed to pay.",
+    "Next week, Tom will pay on Thursday.",
+    "Tom will immediately pay.",
+    "Tom will pay, but we can't before March.",
+  )
+  expect sent_to("Tom", notes).ends_with("From the notes: “{notes}”")
 }
