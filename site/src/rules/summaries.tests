@@ -184,3 +184,16 @@ test "a time that's in nobody's task, or only in another's, is quoted" {
   )
   expect sent_to("Tom", notes).ends_with("From the notes: “{notes}”")
 }
+
+test "a deadline's time, approval or event reaches the summary" {
+  notes = "Dana will send the bid by 9am on Friday. Tom will pay the band once the bid is approved. Priya will call the bank before Monday's standup."
+  read = minutes.read(standup(notes))
+  expect List.filled_by(3, at => read.due_text(at)) == ["Fri, Jan 8", "Fri, Jan 8", "Mon, Jan 11"]
+  expect read.actions[1].follows() == 0
+  for (name, said) in [("Dana", "9am"), ("Tom", "approved"), ("Priya", "standup")] {
+    expect sent_to(name, notes).contains(said)
+  }
+
+  brief = standup("Dana will send the budget by next Friday, and I'll review it two days later.")
+  expect not text_for_all(brief, minutes.read(brief)).contains("From the notes")
+}
