@@ -1,5 +1,6 @@
 // What each attendee is sent. It has to make sense to someone who hasn't got the notes.
 import ./actions { Action }
+import ./date_phrases
 import ./day_names
 import ./meeting { Meeting }
 import ./minutes { Minutes }
@@ -129,6 +130,15 @@ fn entry(action: Action, reader: Seat?, read: Minutes) -> Entry {
           it.objection is not :cancelled or not it.span.covers(word.span)
         } {
       result.details.has(quotation(action, read))
+    }
+  }
+
+  // A due date has no time of day, so a deadline that has one is quoted too.
+  claim if action.due is not none and action.task.deadline is some(deadline) {
+    every at in deadline.start..deadline.end {
+      if date_phrases.after_time_of_day(action.promise.sentence, at) is not none {
+        result.details.has(quotation(action, read))
+      }
     }
   }
 

@@ -197,3 +197,81 @@ test "a deadline's time, approval or event reaches the summary" {
   brief = standup("Dana will send the budget by next Friday, and I'll review it two days later.")
   expect not text_for_all(brief, minutes.read(brief)).contains("From the notes")
 }
+
+const budget = "Next meeting: January 20\nDana will send the budget by March 3.\n"
+
+const plain_days: [Str] = [
+  "Friday", "next Friday", "tomorrow", "March 3", "the 20th", "Friday 1/22", "Jan 22, 2027",
+]
+
+test "all that a deadline says beside its day or its count reaches the summary" {
+  day = each(plain_days)
+  for (shape, said) in [
+    ("by # on @", "9am"),
+    ("by # @", "end of day"),
+    ("on @ at #", "17:30"),
+    ("by @ #", "PM"),
+    ("by @ #", "morning"),
+    ("by @ by #", "close of business"),
+    ("on @ before #", "noon"),
+    ("before @'s #", "blorvex"),
+    ("before @'s #", "meeting"),
+    ("two days before the # on @", "blorvex"),
+    ("once the # on @", "vote"),
+    ("by #", "EOD"),
+    ("#", "tonight"),
+    ("the next #", "morning"),
+    ("# next week", "late"),
+    ("# the next meeting", "before"),
+    ("at the next # on @", "meeting"),
+    ("once the budget is #", "approved"),
+    ("once the budget is #", "final"),
+    ("two days after the budget is #", "signed"),
+    ("a week after Dana # the budget", "approves"),
+    ("a day after the budget is #", "in"),
+    ("a day after # sends the budget", "Priya"),
+    ("within a week once the budget is #", "approved"),
+    ("a day after it #", "arrives"),
+    ("# Dana sends the budget", "before"),
+    ("# the budget is sent", "once"),
+  ] {
+    deadline = shape.replace("#", said).replace("@", day)
+    for promise in ["Tom will pay {deadline}.", "{deadline}, Tom will pay."] {
+      expect (promise, sent_to("Tom", budget + promise).contains(said)) == (promise, true)
+    }
+  }
+}
+
+test "a deadline that's only a day or a count isn't quoted" {
+  for deadline in plain_days.flat_map(day => ["by {day}", "on {day}", "no later than {day}"]) + [
+    "today",
+    "before Friday",
+    "(due Friday)",
+    "by Friday (Jan 8) at the latest",
+    "next week",
+    "by the end of the month",
+    "by the end of Q2",
+    "by 2027-03-03",
+    "in two weeks' time",
+    "in a week's time",
+    "in a couple of days",
+    "within 3 working days",
+    "within a week of the meeting",
+    "two days later",
+    "the following Monday",
+    "the same day",
+    "the same day as the budget",
+    "two days after the budget",
+    "the day before Dana's budget",
+    "a week after DW sends the budget",
+    "a day after it's done",
+    "a day after the budget is sent",
+    "within two days once the budget has been sent",
+    "by the next meeting",
+    "at least a week before the next meeting",
+  ] {
+    sent = sent_to("Tom", "{budget}Tom will pay {deadline}.")
+    expect (deadline, sent.starts_with("- Pay (due "), sent.contains("From the notes"))
+      == (deadline, true, false)
+  }
+}
