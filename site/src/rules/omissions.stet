@@ -4,12 +4,15 @@ import ./actions { Action }
 import ./cancellations { past_emphasis }
 import ./clauses { is_joint }
 import ./cues
+import ./date_phrases { is_figure }
+import ./deadlines { Deadline }
+import ./links { stem }
 import ./minutes { Minutes }
 import ./people { Roster }
 import ./speakers
 import ./subjects
-import ./vocabulary { fillers, work_verbs }
-import ./words { Word, after_any, key_at }
+import ./vocabulary { determiners, fillers, work_verbs }
+import ./words { Word, after_any, key_at, word_set }
 
 // Whether words in front of its task, or after its clause, may put something on the promise.
 pub fn are_around(action: Action, read: Minutes) -> Bool {
@@ -87,5 +90,75 @@ fn may_open_in_other_task(action: Action, read: Minutes) -> Bool {
       other => other.task.span.covers(span)
         and other.promise.clause.cue.verb < joint
         and other.task.deadline_span?.covers(span) != true
+    )
+}
+
+// Whether its deadline says more than its day or its count. One with no date is quoted anyway, in
+// place of that date.
+pub fn are_in_deadline(action: Action, read: Minutes) -> Bool {
+  deadline = action.task.deadline else return false
+  if action.due is none { return false }
+  sentence = action.promise.sentence
+  for at in deadline.start..deadline.end {
+    if date_phrases.after_time_of_day(sentence, at) is not none { return true }
+  }
+
+  // "The same day as" doesn't say which of the two comes first, as "once" and "before" do.
+  said = sentence[deadline.start..deadline.end]
+  has_no_count = deadline.steps.is_empty()
+    and (deadline.anchor is not :meeting or said.any(word => word.key == "meeting"))
+  if has_no_count and said[0].key != "by" and not said.any(word => word.key == "same") {
+    return true
+  }
+
+  for at, word in said {
+    is_plain = if deadline.anchor is :named_action(reference) and reference.has(word) {
+      action.follows() is some(base) and only_names(word, read.actions[base], read)
+    } else {
+      only_counts(said, at, deadline)
+    }
+
+    if not is_plain { return true }
+  }
+
+  false
+}
+
+const counting_words = word_set("""
+  by on due before after no not later than or this that next coming following same of end in within
+  from today tomorrow now day days week weeks fortnight month months quarter year years hours
+  working business couple time latest least earlier ahead prior to beforehand afterward afterwards
+  eow eom once as soon
+  """)
+
+fn only_counts(said: [Word], at: Size, deadline: Deadline) -> Bool {
+  match said[at].key {
+    "'s" => key_at(said, at + 1) == "time"
+    "at" => not is_figure(key_at(said, at + 1))
+    "meeting" => deadline.anchor is :next_meeting or key_at(said, at - 1) != "next"
+    key => said[at].is_mark
+      or counting_words.has(key)
+      or is_figure(key)
+      or deadlines.count_of(key) is not none
+      or date_phrases.weekday_at(said, at) is not none
+      or (date_phrases.month_named(key) else date_phrases.last_month_of(key)) is not none
+  }
+}
+
+const naming_words = word_set("""
+  i he she we they it them is are has have been 's from by done finish finishes finished complete
+  completes completed
+  """)
+
+// Whether a word of a link only says which task is meant, as the "sent" of "the budget is sent"
+// does. "Ask Tom to sign it" is over before Tom signs.
+fn only_names(word: Word, base: Action, read: Minutes) -> Bool {
+  title = words.split(base.title)
+  end = title.find_where(it => it.key is "to" | "that" | "if" | "whether") else title.size
+  naming_words.has(word.key)
+    or determiners.has(word.key)
+    or title[..end].any(it => stem(it.key) == stem(word.key))
+    or base.owners.any(
+      owner => owner.who is :attendee(seat) and read.roster.people[seat].goes_by(word.key)
     )
 }

@@ -67,7 +67,7 @@ fn Person.new(name: Text, initials: List<Text>, all_initials: [Text]) -> Person 
   }
 }
 
-fn Person.goes_by(self, key: Text) -> Bool { @keys.has(key) or @capitals.has(key) }
+pub fn Person.goes_by(self, key: Text) -> Bool { @keys.has(key) or @capitals.has(key) }
 
 // Whether a word of `text` is written as an attendee's initials are.
 pub fn Roster.are_initials(self, word: Word, text: Str) -> Bool {

@@ -189,7 +189,9 @@ fn dependency(action: Action, read: Minutes) -> Text? {
 fn source(action: Action, read: Minutes) -> Text? {
   is_vague = action.follows() is none
     and words.split(action.title).any(word => word.key is "it" | "them" | "him" | "her")
-  is_partial = has_more_to_say(action, read) or omissions.are_around(action, read)
+  is_partial = has_more_to_say(action, read)
+    or omissions.are_around(action, read)
+    or omissions.are_in_deadline(action, read)
   if is_vague or action.needs_owner() or is_partial { quotation(action, read) } else { none }
 }
 
