@@ -1,6 +1,6 @@
 import time
 import ./calendar
-import ./helpers { Line, meeting_with, notes_from }
+import ./helpers { Line, meeting_with, notes_from, reassigned }
 import ./summaries
 
 const brief = "Dana will send the budget by next Friday, and I'll review it two days later."
@@ -296,4 +296,16 @@ test "a new owner replaces all of a stand-in for a pronoun" {
   notes = "Dana called.\n{line.replace("#", owner)}"
   expect minutes.read(meeting_with(notes)).actions.map(it => it.owners[0].who) == [:nobody]
   expect changed(notes, 0, to_priya) == notes.replace(owner, "Priya")
+}
+
+test "a new owner doesn't take over an approval, an opinion or an office" {
+  notes = each(
+    "Dana will send the budget by Friday. Tom will pay once Dana approves the budget.",
+    "Dana, our treasurer, will send the budget.",
+    "Our treasurer, Dana, will send the budget.",
+  )
+  expect reassigned(notes, "Priya") == "refused"
+  expect reassigned("Dana: send the budget by Friday. I think the plan is too costly.", "Priya")
+    == "Dana: Priya to send the budget by Friday. I think the plan is too costly."
+  expect reassigned("Dana: send the budget by Friday.", "Tom") == "Tom: send the budget by Friday."
 }

@@ -74,3 +74,21 @@ test "the list names an owner who's written as initials, and the notes keep thei
   expect tab.value("Notes") == "PR to update the risk register by Friday.\nSL to print the badges."
   expect tab.texts(css(".owner")) == ["Priya", "Sam Lindqvist"]
 }
+
+test "the message has every sentence that a new owner changed" {
+  notes = "Dana will send the budget by Friday. Tom will pay two days after Dana sends the budget."
+  tab = open_with(notes)
+  tab.click("Owner of action 1")
+  tab.click(css(".choice", text: "Priya Raman"))
+  expect tab.value("Notes") == notes.replace("Dana", "Priya")
+  expect tab.is_visible("Now reads “{notes.replace("Dana", "Priya")}”")
+}
+
+test "the page says so if a new owner would falsify the notes" {
+  notes = "Dana, our treasurer, will send the budget."
+  tab = open_with(notes)
+  tab.click("Owner of action 1")
+  tab.click(css(".choice", text: "Priya Raman"))
+  expect tab.value("Notes") == notes and tab.texts(css(".owner")) == ["Dana"]
+  expect tab.has_text(css(".toast"), "can't be reworded")
+}
