@@ -309,3 +309,69 @@ test "a new owner doesn't take over an approval, an opinion or an office" {
     == "Dana: Priya to send the budget by Friday. I think the plan is too costly."
   expect reassigned("Dana: send the budget by Friday.", "Tom") == "Tom: send the budget by Friday."
 }
+
+// Each says something else of Dana, in the words between its angle brackets. "#" is her promise,
+// without its subject.
+const about_dana: [Str] = [
+  "Dana #. Tom will pay <once Dana approves the budget>.",
+  "Dana #. Tom will pay a day <after Dana has the budget>.",
+  "Dana #. Tom will pay <once the budget is sent to Dana>.",
+  "Dana #. Tom will pay <once the budget is approved by Dana>.",
+  "Dana #. Tom will pay <once Dana is back>.",
+  "Dana #. Tom will pay <once Dana is sent the budget>.",
+  "Dana #. Tom will pay <after Dana and Alex approve> it.",
+  "<Dana #. Tom will pay once she approves> the budget.",
+  "<Dana #. She thinks> it's too costly.",
+  "<Dana #. It's late. Her view> is that it's too costly.",
+  "<Dana #. She won't sign> the lease.",
+  "<Dana #. She'll book> the hall.",
+  "<Dana # because she is> the treasurer.",
+  "<Dana #, as she wrote> it.",
+  "<Since she wrote it, Dana> #.",
+  "<Dana # and won't sign> the lease.",
+  "<Dana #, but is away> next week.",
+  "<Dana # and thinks> it's too costly.",
+  "<Dana # and also said> that it's too costly.",
+  "<Dana # and will sign> it (cancelled).",
+  "<Dana, our treasurer,> #.",
+  "<Dana (Finance)> #.",
+  "<Dana, who wrote it,> #.",
+  "<Dana, who has been our treasurer for many years, #>.",
+  "<Our treasurer, Dana, #>.",
+  "<Our treasurer, Dana> #.",
+  "<Treasurer Dana> #.",
+  "We agreed that <our treasurer Dana> #.",
+  "<As treasurer, Dana> #.",
+  "<Having written it, Dana> #.",
+]
+
+test "whatever else the notes say of the old owner isn't then said of the new one" {
+  promise =
+    each("will send the budget by Friday", "needs to send the budget", "will send the budget")
+  (old_name, new_name) = each(("Dana", "Priya"), ("DW", "Priya"), ("Dana", "Sam Okafor"))
+  for shape in about_dana {
+    marked = shape.replace("#", promise).replace("Dana", old_name)
+    notes = marked.replace("<", "").replace(">", "")
+    said = (marked.cut('<').1 else "").cut('>').0
+    after = reassigned(notes, new_name)
+    for name in [new_name, "PR"] {
+      is_moved = after.contains(said.replace(old_name, name))
+      is_garbled = after.contains("{old_name}, {name}") or after.contains("years, {name}")
+      expect (after, is_moved or is_garbled) == (after, false)
+    }
+  }
+}
+
+test "whatever follows a speaker's label stays after it" {
+  label = each("Dana:", "DW:", "Action:", "Tom: Fine. Dana:")
+  rest = each(
+    ". I think it's too costly.",
+    ". The plan is too costly.",
+    ". Tom will pay. That's my view.",
+    "; it is too costly.",
+    " and my notes.",
+  )
+  notes = "{label} send the budget by Friday{rest}"
+  after = reassigned(notes, "Priya")
+  expect after == "refused" or (after.starts_with(label) and after.ends_with(rest))
+}
