@@ -45,7 +45,7 @@ pub fn is_vague(reference: [Word]) -> Bool {
     and reference.any(word => word.key is "it" | "that" | "this" | "done")
 }
 
-fn is_telling(word: Word) -> Bool { not is_small_word(word.key) and not endings.has(word.key) }
+pub fn is_telling(word: Word) -> Bool { not is_small_word(word.key) and not endings.has(word.key) }
 
 // The actions that fit best, leaving out the one at `own`. There's no link unless that's just one.
 pub fn best_matches(

@@ -1,11 +1,10 @@
 // Says which words a change to an action may touch. rewrite.stet refuses a wording that touches any
 // others, so this shares no code with wording.stet, whose edits it judges.
 import ./actions { Action }
+import ./doers
 import ./minutes { Minutes }
-import ./people { Roster }
 import ./rewrite { Change }
 import ./spans { Span }
-import ./subjects
 import ./words { span_of }
 
 // The places that may be reworded, in order. An empty one is where words may be added.
@@ -35,10 +34,8 @@ pub fn of(read: Minutes, at: Size, change: Change) -> List<Span> {
     }
 
     var places = to_keep_owners(action)
-    if change is :owner(_, _)
-        and action.follows() == at
-        and name_in_link(action, read.roster) is some(name) {
-      places.push(name)
+    if change is :owner(_, _) and action.follows() == at {
+      places += doers.in_link(action, read.actions[at], read.roster).map(doer => doer.span)
     }
 
     all += in_sentence(places, action)
@@ -90,12 +87,6 @@ fn to_keep_owners(action: Action) -> List<Span> {
 // The "'ll" or the "need" that has to agree with the owner.
 fn cue_word(action: Action) -> Span {
   action.promise.sentence[action.promise.clause.cue.start].span
-}
-
-// The Dana of "after Dana sends the budget".
-fn name_in_link(action: Action, roster: Roster) -> Span? {
-  :named_action(reference) = (try action.task.deadline).anchor else return none
-  subjects.mentions_in(reference, roster).first()?.span
 }
 
 // A deadline takes with it whatever joins it to the promise, and a closing bracket or quote. If it

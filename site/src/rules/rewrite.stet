@@ -2,15 +2,16 @@
 // list and the notes can't disagree.
 import ./actions { Action }
 import ./calendar { Day }
-import ./date_phrases
+import ./doers
 import ./initials
 import ./meeting { Meeting }
 import ./minutes { Minutes }
-import ./people { Roster, Who }
+import ./owners { Owner }
+import ./people { Roster, Who, keys_of }
 import ./reach
 import ./sentences { Sentence }
 import ./spans { Edit, Span, apply }
-import ./subjects
+import ./subjects { Mention }
 import ./vocabulary { sets_condition }
 import ./wording
 import ./words { span_of }
@@ -261,21 +262,23 @@ fn names_for(who: Who, roster: Roster) -> List<Text> {
 
 // When the budget goes to Priya, "after Dana sends the budget" has to say so too.
 fn renamed_in_links(read: Minutes, at: Size, slot: Size, name: Str, short: Str) -> List<Edit> {
-  former = subjects.Naming.outright(read.actions[at].owners[slot].who)
-  read.actions.filter(action => action.follows() == at).filter_map(action => {
-    :named_action(reference) = (try action.task.deadline).anchor else return none
-    mention = try subjects.mentions_in(reference, read.roster).first()
-    if mention.naming != former { return none }
-    if not initials.are_at(mention.span, reference) {
-      return Edit { span: mention.span, text: name }
-    }
-
-    // The "PR" of "after PR training" is the task's, even if that was Priya's.
-    phrase = span_of(reference[mention.start..min(mention.end + 1, reference.size)])
-    is_tasks = date_phrases.is_noun_at(reference, mention.end)
-      and read.actions[at].title.contains(phrase.text_in(read.notes))
-    if is_tasks { none } else { Edit { span: mention.span, text: short } }
+  base = read.actions[at]
+  former = base.owners[slot]
+  read.actions.filter(action => action.follows() == at).flat_map(action => {
+    doers.in_link(action, base, read.roster)
+      .filter(mention => is_same_name(mention, former, read.notes))
+      .map(mention => Edit {
+        span: mention.span,
+        text: if initials.are_at(mention.span, action.promise.sentence) { short } else { name },
+      })
   })
+}
+
+// Two strangers are only the same if they're written the same.
+fn is_same_name(mention: Mention, owner: Owner, notes: Str) -> Bool {
+  mention.naming == :outright(owner.who)
+    and (owner.who is not :stranger | :nobody
+      or keys_of(mention.span.text_in(notes)) == keys_of(owner.span.text_in(notes)))
 }
 
 // A "she" means whoever was named before it, so a new name can change another action's owner. Each
