@@ -13,6 +13,12 @@ pub fn Who.is_assigned(self) -> Bool { self is :attendee(_) | :everyone }
 
 pub fn Who.includes(self, seat: Seat) -> Bool { self == :attendee(seat) or self is :everyone }
 
+// Whether `other` is no more than a narrowing of this choice.
+pub fn Who.may_be(self, other: Who) -> Bool {
+  :ambiguous(seats) = self else return false
+  any_of([other]) is :ambiguous(others) and others.all(seat => seats.has(seat))
+}
+
 // One of these, with the choice left open.
 pub fn any_of(candidates: [Who]) -> Who {
   claim not result.is_assigned()

@@ -1,6 +1,7 @@
 // Makes a change to an action by rewording the notes. Nothing else holds an owner or a date, so the
 // list and the notes can't disagree.
 import ./actions { Action }
+import ./attribution
 import ./calendar { Day }
 import ./doers
 import ./initials
@@ -12,7 +13,7 @@ import ./reach
 import ./sentences { Sentence }
 import ./spans { Edit, Span, apply }
 import ./subjects { Mention }
-import ./vocabulary { sets_condition }
+import ./vocabulary { sets_condition, work_verbs }
 import ./wording
 import ./words { span_of }
 
@@ -29,6 +30,11 @@ pub fn rewrite(held: Meeting, at: Size, change: Change) -> Text? {
   // No change to an action moves the next meeting.
   claim if result is some(notes) {
     reread(held, notes).next_meeting == minutes.read(held).next_meeting
+  }
+
+  // A new owner takes over nothing else that's found to be said of the old one.
+  claim if result is some(notes) and change is :owner(slot, _) {
+    not attribution.passes_on(minutes.read(held), reread(held, notes), at, slot)
   }
 
   // Picking a day changes no words outside the deadline, and a tick none outside its mark.
@@ -65,7 +71,9 @@ pub fn rewrite(held: Meeting, at: Size, change: Change) -> Text? {
 
     after = reread(held, notes)
     if after.next_meeting != before.next_meeting { continue }
-    if is_just_that_change(before.actions, after.actions, at, change) { return notes }
+    if not is_just_that_change(before.actions, after.actions, at, change) { continue }
+    if change is :owner(slot, _) and attribution.passes_on(before, after, at, slot) { continue }
+    return notes
   }
 
   none
@@ -195,7 +203,7 @@ fn proposals(held: Meeting, before: Minutes, at: Size, change: Change) -> List<T
   if change.is_made(before.actions[at], before.actions[at]) { return [before.notes] }
 
   sharers = before.actions[at..min(at + 2, before.actions.size)].filter(
-    action => not action.names_its_owner()
+    action => not action.names_its_owner() and wording.can_spell_out_owner(action)
   )
   apart = apply(before.notes, sharers.map(action => wording.spell_out_owner(action, before.notes)))
   var drafts = rewordings(before, at, change)
@@ -220,7 +228,7 @@ fn rewordings(read: Minutes, at: Size, change: Change) -> List<Text> {
         if in_style != drafts[0] { drafts.insert(0, in_style) }
       }
 
-      drafts
+      drafts + names.filter_map(name => after_label(read, at, name))
     }
     :due(day) | :fixed_due(day) => {
       phrases = if change is :due(_) and read.base_day(action) is some(base) {
@@ -250,6 +258,16 @@ fn with_owner(read: Minutes, at: Size, slot: Size, name: Str, short: Str) -> Tex
     wording.name_owner(action, slot, written, read.notes)
       + renamed_in_links(read, at, slot, name, short),
   )
+}
+
+// "Dana: send it" may become "Dana: Priya to send it", so that the rest of the line is still
+// Dana's.
+fn after_label(read: Minutes, at: Size, name: Str) -> Text? {
+  action = read.actions[at]
+  colon = action.promise.sentence[action.promise.clause.cue.start]
+  if colon.key != ":" { return none }
+  promise = Edit { span: colon.span, text: ": {name} to" }
+  apply(read.notes, [promise] + renamed_in_links(read, at, 0, name, name))
 }
 
 fn names_for(who: Who, roster: Roster) -> List<Text> {
@@ -290,11 +308,22 @@ fn with_owners_kept(held: Meeting, draft: Str, before: Minutes, changed: Size?) 
     for slot, owner in was.owners {
       now = read.actions.get(at) else return draft
       if now.owners.size != was.owners.size or not now.names_its_owner() { break }
-      if now.assignees()[slot] == was.assignees()[slot] { continue }
-      edits = wording.name_owner(now, slot, names_for(owner.who, read.roster)[0], read.notes)
+
+      // An unassigned "she" mustn't come to suggest someone that she didn't.
+      meant = now.owners[slot].who
+      is_suggestive = owner.is_pronoun and meant is :ambiguous(_) and not owner.who.may_be(meant)
+      if now.assignees()[slot] == was.assignees()[slot] and not is_suggestive { continue }
+      edits = wording.name_owner(now, slot, kept_name(owner, was, before), read.notes)
       read = reread(held, apply(read.notes, edits))
     }
   }
 
   read.notes
+}
+
+// A plain "someone" is only read before a verb that the page knows.
+fn kept_name(owner: Owner, action: Action, read: Minutes) -> Text {
+  is_plain = owner.who.is_assigned() or not owner.is_pronoun or work_verbs.has(action.verb().key)
+  if is_plain { return names_for(owner.who, read.roster)[0] }
+  subjects.stand_in(owner.span.text_in(read.notes))
 }

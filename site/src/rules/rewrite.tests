@@ -148,6 +148,12 @@ test "any action can be given any owner or date" (lines: [Line; 3], pick: u8, se
     refused.retain(change => change is not :owner(_, _))
   }
 
+  // So it is if a new owner would become the "She" of a later refusal.
+  without_refusal = meeting_with(held.notes.replace("She won't", "We won't"))
+  refused.retain(
+    change => change is not :owner(_, _) or rewrite(without_refusal, at, change) is none
+  )
+
   // So it is for a day, if the deadline mentions someone and only a "She" stands in the way.
   if minutes.read(held).actions[at].task.deadline?.anchor is some(:named_action(_)) {
     without_she = meeting_with(held.notes.replace("She ", "Everyone "))
@@ -406,4 +412,46 @@ test "a name in a link is left if it's somebody else's, or a thing's" {
 
   // The link only fits by taking the hall for Jo, so it would break.
   expect rewrite(held, 0, :owner(0, :attendee(1))) is none
+}
+
+test "words that say nothing else of the old owner are no reason to refuse" {
+  for notes in [
+    "Dana, as agreed, will send the budget.",
+    "Dana (if free) will, of course, send the budget.",
+    "Dana, with Tom, will send the budget.",
+    "As Tom asked, Dana will send the budget.",
+    "The hall is booked, Dana will send the budget.",
+    "The next day Dana will send the budget.",
+    "If Legal agrees Dana will send the budget.",
+    "For the launch Dana will send the budget.",
+    "Meanwhile Dana will send the budget.",
+    "Budget: Dana will send her figures if she can.",
+    "Dana will send the budget and updated slides, signed by Tom.",
+    "Dana will send the budget and notes the same day.",
+    "Dana will confirm that the hall is free and has a stage.",
+    "Dana will send the budget and will tidy up.",
+    "Dana will send the budget. Tom will pay after she sends the budget.",
+    "Dana will send the budget. Tom will send his notes. He is away.",
+    "Dana will send the budget. Tom said he is away.",
+    "Dana will send the budget.\nShe is away.",
+    "Dana: send the budget. Tom: I think it's too costly.",
+    "Dana: send the budget. Also, Tom will pay.\nI think it's too costly.",
+    "I think it's too costly. Dana: send the budget.",
+  ] {
+    expect reassigned(notes, "Priya") == notes.replace("Dana", "Priya")
+  }
+}
+
+test "saying which Sam was meant is never refused for what's said of him" {
+  notes = each(
+    "Sam, our treasurer, will send the budget.",
+    "Sam: send the budget. I think it's too costly.",
+    "Sam will send the budget. He is away. He'll book the hall.",
+  )
+  expect reassigned(notes, "Sam Okafor") == notes.replace("Sam", "Sam Okafor")
+}
+
+test "an unassigned she doesn't come to suggest the new owner" {
+  expect reassigned("Dana will send the budget. She'll book the hall.", "Priya")
+    == "Priya will send the budget. Someone will book the hall."
 }

@@ -9,6 +9,14 @@ import ./minutes { Minutes }
 import ./spans { Edit, Span }
 import ./words { Word, capitalized, span_of }
 
+// There's no room for a second subject in "Our treasurer, Dana, will send it".
+pub fn can_spell_out_owner(action: Action) -> Bool {
+  (sentence, clause) = (action.promise.sentence, action.promise.clause)
+  clause.has_own_subject()
+    or sentence[clause.start - 1].key != ","
+    or sentence[clause.subject.end].key is not "," | "(" | ")" | "-" | "–" | "—"
+}
+
 // Gives an action that shares another's owner a subject of its own, so that either can change
 // alone.
 pub fn spell_out_owner(action: Action, notes: Str) -> Edit {
