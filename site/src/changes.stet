@@ -3,6 +3,7 @@ import widgets/toasts
 import ./notebook
 import ./rules/meeting { Meeting }
 import ./rules/rewrite { Change }
+import ./rules/wording
 
 pub fn make(at: Size, change: Change) {
   notes = rewrite.rewrite(notebook.current, at, change) else {
@@ -15,8 +16,9 @@ pub fn make(at: Size, change: Change) {
 
   if notes == notebook.current.notes { return }
   loss = what_is_lost(at, change)
+  before = notebook.read
   notebook.change(Meeting { ..notebook.current, notes })
-  announce("{loss}Now reads “{notebook.read.actions[at].task.span.text_in(notebook.read.notes)}”")
+  announce("{loss}Now reads “{wording.changed_passage(before, notebook.read, at)}”")
 }
 
 // The page may have taken more words for the deadline than were meant as one.

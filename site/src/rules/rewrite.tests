@@ -455,3 +455,25 @@ test "an unassigned she doesn't come to suggest the new owner" {
   expect reassigned("Dana will send the budget. She'll book the hall.", "Priya")
     == "Priya will send the budget. Someone will book the hall."
 }
+
+fn shown(held: Meeting, at: Size, change: Change) -> Text? {
+  after = reread(held, try rewrite(held, at, change))
+  wording.changed_passage(minutes.read(held), after, at)
+}
+
+test "the message leaves out the sentences that are as they were" {
+  notes = "Dana will call. It is late. She'll write.\nA. Will to pay after Dana calls. That's all."
+  expect shown(meeting_with(notes), 0, to_priya)
+    == "Priya will call. … Dana will write. … Will to pay after Priya calls."
+}
+
+test "the message has every action whose words changed" (lines: [Line; 4], at: u8) {
+  held = meeting_with(notes_from(lines))
+  change = each(to_priya, Change.no_due)
+  message = shown(held, at % 4, change) else return
+  (before, after) = (minutes.read(held), reread(held, changed(held.notes, at % 4, change)))
+  for place, action in after.actions {
+    said = action.task.span.text_in(after.notes)
+    expect message.contains(said) or said == before.actions[place].task.span.text_in(held.notes)
+  }
+}

@@ -6,6 +6,7 @@ import ./day_names
 import ./deadlines { number_words }
 import ./long_dates
 import ./minutes { Minutes }
+import ./sentences
 import ./spans { Edit, Span }
 import ./words { Word, capitalized, span_of }
 
@@ -178,6 +179,31 @@ fn length_between(base: Day, day: Day, in_working_days: Bool) -> Text {
 fn counted(count: Int, unit: Str) -> Text {
   if count == 1 { return "a {unit}" }
   if number_words.get(count) is some(word) { "{word} {unit}s" } else { "{count} {unit}s" }
+}
+
+// What to show of a change to the action at `at`. That's just its own words, unless others changed
+// too. Then it's every sentence that did.
+pub fn changed_passage(before: Minutes, after: Minutes, at: Size) -> Text {
+  changed = spans.difference(before.notes, after.notes)
+  own = after.actions[at].task.span
+  if own.holds(changed) { return own.text_in(after.notes) }
+
+  was = sentences.split(before.notes, before.roster)
+  now = sentences.split(after.notes, after.roster)
+  var passage = "", last: Size? = none
+  for place, sentence in now {
+    span = span_of(sentence.words)
+    text = span.text_in(after.notes)
+    is_kept = span.end < changed.start
+      or changed.end < span.start
+      or (was.size == now.size and span_of(was[place].words).text_in(before.notes) == text)
+    if is_kept { continue }
+    if last is some(previous) { passage += if previous + 1 == place and not sentence.begins_line { " " } else { " … " } }
+    passage += text
+    last = place
+  }
+
+  passage
 }
 
 // New words take a capital where they begin a sentence, a line or a list's item.
