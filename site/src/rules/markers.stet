@@ -26,7 +26,7 @@ pub fn words_without(text: Str, roster: Roster) -> List<Word> {
 }
 
 // A line may have several, as in "- 2.1 ACTION". A bullet that's only punctuation misleads no
-// reader, so it stays unless another marker follows it.
+// reader, so it stays unless a tab or another marker follows it.
 fn after_markers(all: [Word], line: Int, text: Str, roster: Roster) -> Int {
   var end = line, at = line
   while all.get(at) is some(word) {
@@ -35,6 +35,7 @@ fn after_markers(all: [Word], line: Int, text: Str, roster: Roster) -> Int {
       (at, end) = (next, next)
     } else if is_bullet(word) {
       at += 1
+      if at < all.size and has_tab_before(all, at, text) { end = at }
     } else {
       break
     }

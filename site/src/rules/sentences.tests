@@ -1,5 +1,5 @@
 import ./helpers
-import ./helpers { followed, pick, reassigned, rows, rows_in, standup }
+import ./helpers { followed, pick, picked, reassigned, rows, rows_in, standup }
 import ./minutes
 import ./rewrite { Change }
 import ./summaries
@@ -175,6 +175,12 @@ test "a number or a letter that says something is no marker" {
     "- Dana to call.",
   )
   expect texts(notes) == [notes]
+}
+
+test "new words take a capital after a bullet" {
+  bullet = each("• ", "•\t", "§\t", "> ")
+  expect picked("{bullet}By Friday, Dana will call.", 20)
+    == "{bullet}By January 20, Dana will call."
 }
 
 test "initials after an item's number are no time of day" {

@@ -198,7 +198,10 @@ pub fn changed_passage(before: Minutes, after: Minutes, at: Size) -> Text {
       or changed.end < span.start
       or (was.size == now.size and span_of(was[place].words).text_in(before.notes) == text)
     if is_kept { continue }
-    if last is some(previous) { passage += if previous + 1 == place and not sentence.begins_line { " " } else { " … " } }
+    if last is some(previous) {
+      passage += if previous + 1 == place and not sentence.begins_line { " " } else { " … " }
+    }
+
     passage += text
     last = place
   }
@@ -208,8 +211,8 @@ pub fn changed_passage(before: Minutes, after: Minutes, at: Size) -> Text {
 
 // New words take a capital where they begin a sentence, a line or a list's item.
 fn replacing(span: Span, text: Str, action: Action, notes: Str) -> Edit {
-  start = action.promise.sentence[0].span.start
+  first = action.promise.sentence.first_where(word => not word.is_mark) else panic("it has a verb")
   before = notes[..span.start].trim_end_chars(ascii_set(" \t-*\""))
-  begins_sentence = before.size <= start or before.bytes.last() is some('.' | '!' | '?')
+  begins_sentence = span.start <= first.span.start or before.bytes.last() is some('.' | '!' | '?')
   Edit { span, text: if begins_sentence { capitalized(text) } else { text } }
 }
