@@ -74,6 +74,7 @@ fn after_numbering(all: [Word], at: Int, text: Str, roster: Roster) -> Int? {
   } else {
     names_someone(all, at + 1, text, roster)
       and date_phrases.day_at(all, at) is none
+      and word.key != "i"
       and not (word.key == "a" and roster.are_initials(next, text))
       and not is_initial_before(all, at, at + 1, text, roster)
   }
@@ -127,12 +128,15 @@ fn has_tab_before(all: [Word], at: Int, text: Str) -> Bool {
   text[all[at - 1].span.end..all[at].span.start].has('\t')
 }
 
-// As in "1.5 days" or "9.30 AM". An item's number is no hour in "4.2 AM to call" or "4.10 AM will".
+// As in "1.5 days" or "9.30 AM". An item's number is no hour in "4.2 AM to call", "9.12 AM to call",
+// "4.10 AM to call" or "9.30 AM will".
 fn is_measure(all: [Word], at: Int) -> Bool {
-  [_, fraction] = all[at].key.split('.').list() else return false
+  [whole, fraction] = all[at].key.split('.').list() else return false
   next = all[at + 1]
   if date_phrases.after_time_of_day(all, at) is some(end) {
-    return fraction.size == 2 and cue_at(all, end)?.tone is not some(:firm)
+    is_round = fraction.size == 2 and (fraction.ends_with("0") or fraction.ends_with("5"))
+    is_too_early = next.key == "am" and whole.to_int() is some(1..=6)
+    return is_round and not is_too_early and cue_at(all, end)?.tone is not some(:firm)
   }
 
   not next.is_capitalized

@@ -110,7 +110,7 @@ const listed_lines: [Str] = [
   "Sam to order the cake.",
   "Sam: I'll call the bank.",
   "Priya: pay the band.",
-  "Whitfield and Becker to draft the plan.",
+  "Raman and Becker to draft the plan.",
   "S. Lindqvist to sign it a day later.",
   "AM to circulate the minutes.",
   "AM: I'll book the room a day later.",
@@ -162,6 +162,8 @@ test "a number or a letter that says something is no marker" {
     "S Okafor will call.",
     "I will call.",
     "I\twill call.",
+    "I WILL CALL.",
+    "I AM going to call.",
     "A vendor will call.",
     "A PR will fix it.",
     "T. - I'll call.",
@@ -185,7 +187,13 @@ test "new words take a capital after a bullet" {
 
 test "initials after an item's number are no time of day" {
   expect rows(
-    each("4.2 AM: I'll call.", "4.4 AM will call.", "4.10 AM will call.", "4\tAM to call.")
+    each(
+      "4.2 AM: I'll call.",
+      "4.4 AM will call.",
+      "4.10 AM to call.",
+      "9.30 AM will call.",
+      "4\tAM to call.",
+    )
   ) == ["Alex|Call|No deadline"]
   expect rows("3.1 AM and DW will call.") == ["Alex and Dana|Call|No deadline"]
 }
