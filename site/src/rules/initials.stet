@@ -34,7 +34,7 @@ pub fn among(all: [Word], text: Str, roster: Roster) -> List<Word> {
 // No later sentence has a say, since a follow-up has to read a line alone as it does among others.
 fn has_other_sense(all: [Word], at: Int, roster: Roster) -> Bool {
   said = all[..at + (all[at..].find_where(ends_sentence) else (all.size - at))]
-  is_thing(said, at) or is_time(said, at) or is_stressed(said, at, roster)
+  is_thing(said, at) or is_time(said, at, roster) or is_stressed(said, at, roster)
 }
 
 fn ends_sentence(word: Word) -> Bool { is_stop(word) or word.key == "\n" }
@@ -57,7 +57,7 @@ fn is_thing(all: [Word], at: Int) -> Bool {
 }
 
 // As in "10 AM", "pay on Friday AM" or "5pm PT", but not "By January 10 AM will pay".
-fn is_time(all: [Word], at: Int) -> Bool {
+fn is_time(all: [Word], at: Int, roster: Roster) -> Bool {
   is_half_of_day = all[at].key is "am" | "pm"
   has_cue = cue_at(all, at + 1)?.tone is some(:firm | :tentative)
   if is_half_of_day and is_hour(all, at - 1) { return not (has_cue and is_numbered(all, at - 2)) }
@@ -69,7 +69,15 @@ fn is_time(all: [Word], at: Int) -> Bool {
 
   if not follows_time or has_cue { return false }
   is_in_task(all, at)
+    or (is_half_of_day and precedes_lone_owner(all, at, roster))
     or not (is_half_of_day or key_at(all, at + 1) is "and" | "or" | "/" | "&" | "+" | ":")
+}
+
+// "AM, Tom will" is no list of owners, unlike "AM, Tom to" and "AM, Dana and Tom will".
+fn precedes_lone_owner(all: [Word], at: Int, roster: Roster) -> Bool {
+  key_at(all, at + 1) == ","
+    and subjects.mention_at(all, at + 2, roster) is some(owner)
+    and cue_at(all, owner.end)?.tone is some(:firm)
 }
 
 // As in "ten", "10:30" or "9-10". That of "January 10" is a day, but not in "8 January 10 AM".

@@ -396,5 +396,6 @@ test "any half of a day is read as afternoon is, and is carried over" {
 
   expect rows("By Friday {each("PM", "pm")}, Dana and Tom will call.")
     == ["Dana and Tom|Call|Fri, Jan 8"]
+  expect rows("By Friday AM, Tom will call.") == ["Tom|Call|Fri, Jan 8"]
   expect rows("Tom will call by {each("the 22nd", "2027-01-22")} PM.") == ["Tom|Call|Fri, Jan 22"]
 }
