@@ -139,14 +139,17 @@ fn is_predicate(said: [Word], joint: Int, verb: Int, action: Action) -> Bool {
 
   if is_helper(word) or attitudes.has(word.key) { return true }
 
+  is_inflected = is_past(word) or (word.key.ends_with("s") and not word.key.ends_with("ss"))
+  if not is_inflected or is_small_word(word.key) { return false }
+  if said[joint].key == "but" { return not action.task.shows(word.span) }
+
   // Without an object, "updated" and "slides" are more things to send.
-  next = said.get(verb + 1) else return false
-  has_object = next.key is "the" | "a" | "an" | "it" | "them" | "we" | "they" | "our"
-    or (is_past(word) and next.key is "that" | "him" | "her" | "us" | "everyone")
-  said[joint].key is "and" | "but"
-    and (is_past(word) or (word.key.ends_with("s") and not word.key.ends_with("ss")))
-    and not is_small_word(word.key)
+  next = key_at(said, verb + 1)
+  has_object = next is "the" | "a" | "an" | "it" | "them" | "we" | "they" | "our"
+    or (is_past(word) and next is "that" | "him" | "her" | "us" | "everyone" | "for" | "to" | "about")
+  said[joint].key == "and"
     and has_object
+    and not is_past(said[joint - 1])
     and deadlines.deadline_at(said, verb + 1) is none
 }
 
@@ -191,7 +194,7 @@ fn is_meant_by_pronoun(name: Span, action: Action, read: Minutes) -> Bool {
       // Neither "if she can" nor "Tom said he" says anything of the old owner.
       "he" | "she" => key_at(rest, at + 1) is not "can" | "could"
         and not (clause.covers(word.span) and key_at(rest, at - 1) is "if" | "unless")
-        and not (has_other_name and reports(rest[at - 1]))
+        and not (has_other_name and at > 0 and reports(rest[at - 1]))
         and not is_doer(word, read)
       "him" | "his" | "her" | "hers" => not (has_other_name or action.task.span.covers(word.span))
       else => false

@@ -45,12 +45,25 @@ fn does_task(rest: [Word], title: [Word]) -> Bool {
   first = rest.first() else return true
   if first.is_mark or is_joint(first) { return true }
   helper = cues.past_asides(rest, 0)
-  verb = rest.get(cues.past_asides(rest, past(rest, helper, ["has", "have", "is", "are"])))
-    else return false
+  place = cues.past_asides(rest, past(rest, helper, ["has", "have", "is", "are"]))
+  verb = rest.get(place) else return false
 
   // "Dana is paid" isn't Dana paying.
   is_passive = key_at(rest, helper) is "is" | "are" and not cues.is_gerund(verb)
-  finishes(verb) or (is_verb_of(verb, title) and not is_passive)
+  (finishes(verb) or (is_verb_of(verb, title) and not is_passive))
+    and not does_more(rest[place..], title)
+}
+
+// As in "finishes reviewing it" or "sends it and approves it".
+fn does_more(deed: [Word], title: [Word]) -> Bool {
+  for at, word in deed {
+    if word.is_mark { break }
+    is_verb = (at == 1 and cues.is_gerund(word))
+      or (key_at(deed, at - 1) is "and" | "or" and (word.key.ends_with("s") or is_helper(word)))
+    if is_verb and not is_in(word, title) { return true }
+  }
+
+  false
 }
 
 fn finishes(word: Word) -> Bool {

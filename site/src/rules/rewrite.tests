@@ -324,6 +324,11 @@ const about_dana: [Str] = [
   "Dana #. Tom will pay <once the budget is sent to Dana>.",
   "Dana #. Tom will pay <once the budget is approved by Dana>.",
   "Dana #. Tom will pay <once Dana is back>.",
+  "Dana #. Tom will pay <once Dana finishes reviewing> the budget.",
+  "Dana #. Tom will pay <once Dana sends the budget and approves it>.",
+  "<Dana # but objects> to the plan.",
+  "<Dana # and apologised> for the delay.",
+  "<Tom's assistant, Dana, #>.",
   "Dana #. Tom will pay <once Dana is sent the budget>.",
   "Dana #. Tom will pay <after Dana and Alex approve> it.",
   "<Dana #. Tom will pay once she approves> the budget.",
@@ -476,4 +481,24 @@ test "the message has every action whose words changed" (lines: [Line; 4], at: u
     said = action.task.span.text_in(after.notes)
     expect message.contains(said) or said == before.actions[place].task.span.text_in(held.notes)
   }
+}
+
+const scraps = """
+  Dana Dana Tom I she He her my our will will 'll to won't send sends sent finishes approves it the
+  budget by from Friday two days after once and or but as that if so , , . ; : ( ) - 's is has who
+  ask tell within PM A. 1.1 ACTION o DW said thinks é
+  """
+
+test "no jumble of words breaks a change of owner, its message or a summary" (
+  picks: [u8; 24],
+  size: u8,
+) {
+  choices = scraps.words().list()
+  jumble = picks[..size % 25].map(pick => choices[Int(pick) % choices.size]).join(" ")
+  held = meeting_with(
+    "{jumble} Dana will send the budget {jumble}\nDana: call. {jumble}\nI'll pay after {jumble}"
+  )
+  read = minutes.read(held)
+  expect summaries.text_for_all(held, read).starts_with("Kickoff")
+  for at in 0..read.actions.size { expect shown(held, at, to_priya) != "" }
 }

@@ -13,9 +13,11 @@ import ./words { Word, capitalized, span_of }
 // There's no room for a second subject in "Our treasurer, Dana, will send it".
 pub fn can_spell_out_owner(action: Action) -> Bool {
   (sentence, clause) = (action.promise.sentence, action.promise.clause)
-  clause.has_own_subject()
-    or sentence[clause.start - 1].key != ","
-    or sentence[clause.subject.end].key is not "," | "(" | ")" | "-" | "–" | "—"
+  if clause.has_own_subject() or sentence[clause.start - 1].key != "," { return true }
+
+  // Nor is there if Tom has been taken for the owner, in "Tom's assistant, Dana, will send it".
+  last = sentence[..clause.start - 1].last_where(word => word.is_mark or not word.is_capitalized)
+  last?.key != "," and sentence[clause.subject.end].key is not "," | "(" | ")" | "-" | "–" | "—"
 }
 
 // Gives an action that shares another's owner a subject of its own, so that either can change
