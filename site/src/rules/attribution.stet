@@ -31,10 +31,11 @@ pub fn passes_on(before: Minutes, after: Minutes, at: Size, slot: Size) -> Bool 
 
   // An older follow-up's "Someone (Priya)" describes nobody.
   is_placeholder = people.keys_of(former.span.text_in(before.notes)) == ["someone"]
+  naming = subjects.Naming.outright(owner.who)
   names = after.actions
     .filter(link => link.follows() == at)
     .flat_map(link => doers.in_link(link, action, after.roster))
-    .filter(doer => doer.naming == :outright(owner.who))
+    .filter(doer => doer.naming == naming)
   has_description_in_front(action)
     or (has_description_behind(action) and not is_placeholder)
     or has_other_predicate(action, after)
@@ -60,8 +61,9 @@ fn has_description_in_front(action: Action) -> Bool {
   }
 
   last = phrase[phrase.size - 1]
-  is_noun_at(phrase, phrase.size - 1)
-    and not (prepositions.has(first.key) or last.key is "confirmed" | "promised")
+  last.key is "the" | "a" | "an" | "our"
+    or (is_noun_at(phrase, phrase.size - 1)
+      and not (prepositions.has(first.key) or last.key is "confirmed" | "promised"))
 }
 
 // As "said" and "that" do.
@@ -146,7 +148,8 @@ fn is_predicate(said: [Word], joint: Int, verb: Int, action: Action) -> Bool {
   // Without an object, "updated" and "slides" are more things to send.
   next = key_at(said, verb + 1)
   has_object = next is "the" | "a" | "an" | "it" | "them" | "we" | "they" | "our"
-    or (is_past(word) and next is "that" | "him" | "her" | "us" | "everyone" | "for" | "to" | "about")
+    or (is_past(word)
+      and next is "that" | "him" | "her" | "us" | "everyone" | "for" | "to" | "about")
   said[joint].key == "and"
     and has_object
     and not is_past(said[joint - 1])

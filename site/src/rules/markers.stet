@@ -128,8 +128,8 @@ fn has_tab_before(all: [Word], at: Int, text: Str) -> Bool {
   text[all[at - 1].span.end..all[at].span.start].has('\t')
 }
 
-// As in "1.5 days" or "9.30 AM". An item's number is no hour in "4.2 AM to call", "9.12 AM to call",
-// "4.10 AM to call" or "9.30 AM will".
+// As in "1.5 days" or "9.30 AM". An item's number is no hour in "4.2 AM to call", "9.12 AM to
+// call", "4.10 AM to call" or "9.30 AM will".
 fn is_measure(all: [Word], at: Int) -> Bool {
   [whole, fraction] = all[at].key.split('.').list() else return false
   next = all[at + 1]

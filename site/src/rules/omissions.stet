@@ -16,6 +16,10 @@ import ./words { Word, after_any, key_at, word_set }
 
 // Whether words in front of its task, or after its clause, may put something on the promise.
 pub fn are_around(action: Action, read: Minutes) -> Bool {
+  has_stray_word(action, read) or says_how(action) or may_open_in_other_task(action, read)
+}
+
+fn has_stray_word(action: Action, read: Minutes) -> Bool {
   (sentence, clause) = (action.promise.sentence, action.promise.clause)
   for at, word in sentence {
     if word.is_mark or clause.head() <= at < clause.end { continue }
@@ -24,8 +28,7 @@ pub fn are_around(action: Action, read: Minutes) -> Bool {
     }
   }
 
-  sentence[clause.head()..clause.cue.verb].any(word => says_how(word, action))
-    or may_open_in_other_task(action, read)
+  false
 }
 
 // A deadline in front of the first promise may cover the others too, so it only counts for its own.
@@ -71,10 +74,12 @@ pub fn is_harmless(at: Size, action: Action, roster: Roster) -> Bool {
 }
 
 // As in "Dana will only sign" or "Dana will immediately call".
-fn says_how(word: Word, action: Action) -> Bool {
-  cues.is_adverb(word)
-    and (word.key is "soon" | "quickly" or not (fillers.has(word.key) or word.key == "kindly"))
-    and not action.promise.clause.subject.span().covers(word.span)
+fn says_how(action: Action) -> Bool {
+  clause = action.promise.clause
+  action.promise.sentence[max(clause.subject.end, clause.start)..clause.cue.verb].any(
+    word => cues.is_adverb(word)
+      and (word.key is "soon" | "quickly" or not (fillers.has(word.key) or word.key == "kindly"))
+  )
 }
 
 // In "Dana will call, and come rain, Tom will cancel", Tom's opening has been read as Dana's task.
@@ -96,6 +101,12 @@ fn may_open_in_other_task(action: Action, read: Minutes) -> Bool {
 // Whether its deadline says more than its day or its count. One with no date is quoted anyway, in
 // place of that date.
 pub fn are_in_deadline(action: Action, read: Minutes) -> Bool {
+  claim if action.due is not none and action.task.deadline is some(deadline) {
+    every at in deadline.start..deadline.end {
+      if date_phrases.after_time_of_day(action.promise.sentence, at) is not none { result }
+    }
+  }
+
   deadline = action.task.deadline else return false
   if action.due is none { return false }
   sentence = action.promise.sentence

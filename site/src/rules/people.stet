@@ -41,9 +41,14 @@ pub data Name { keys: List<Text>, is_exact: Bool = false }
 
 // `capitals` are the keys of the initials that fit them. Those are their own, and any that spell a
 // part of their name, as Ann Lee's do for Al. `keys_in_capitals` is their name with such parts
-// written that way.
-pub data Person { name: Text, keys: List<Text>, capitals: List<Text>, keys_in_capitals: List<Text> }
-  where capitals.is_empty() or not keys.is_empty()
+// written that way. `last_name` has the keys of their last name.
+pub data Person {
+  name: Text,
+  keys: List<Text>,
+  last_name: List<Text>,
+  capitals: List<Text>,
+  keys_in_capitals: List<Text>,
+} where capitals.is_empty() or not keys.is_empty()
 
 // `initials` has the key of each attendee's, in lower case.
 pub data Roster { people: List<Person>, minute_taker: Seat?, initials: List<Text> }
@@ -64,6 +69,7 @@ fn Person.new(name: Text, initials: List<Text>, all_initials: [Text]) -> Person 
   Person {
     name,
     keys,
+    last_name: last_name_of(name),
     capitals: (initials + spelled_alike).map(key => unicode.upper(key)),
     keys_in_capitals: keys.map(key => if spelled_alike.has(key) {
       unicode.upper(key)
@@ -100,6 +106,13 @@ fn own_parts(name: Str) -> List<Text> {
   }
 
   parts
+}
+
+// That of Ana van Berg begins at its "van".
+fn last_name_of(name: Str) -> List<Text> {
+  parts = own_parts(name).flat_map(part => words.split(part))
+  start = parts.find_where(part => not part.is_capitalized) else max(0, parts.size - 1)
+  parts[start..].map(part => part.key)
 }
 
 // There are none for one name alone, or for a name in a script that has no capitals.
@@ -140,12 +153,9 @@ pub fn Name.fits(self, person: Person) -> Bool {
 fn Name.opens_with_stray_letter(self, person: Person) -> Bool {
   [letter, next, ..] = @keys else return false
   if letter.char_count() > 1 or person.goes_by(letter) { return false }
-  parts = own_parts(person.name).flat_map(part => words.split(part))
-  place = parts.find_last_where(part => part.key == next) else return true
-
-  // The last name of Ana van Berg begins at its "van".
-  is_last_name = place + 1 == parts.size or not parts[place].is_capitalized
-  not (is_last_name and parts[..place].any(part => part.key.starts_with(letter)))
+  place = person.keys.find(next) else return true
+  not (person.last_name.has(next)
+    and person.keys[..place].any(part => part.starts_with(letter) and not titles.has(part)))
 }
 
 // A name may have an initial for a part that it leaves out, or a title that the list doesn't give.

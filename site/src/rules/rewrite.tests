@@ -351,6 +351,7 @@ const about_dana: [Str] = [
   "<Our treasurer, Dana, #>.",
   "<Our treasurer, Dana> #.",
   "<Treasurer Dana> #.",
+  "<Our Dana> #.",
   "We agreed that <our treasurer Dana> #.",
   "<As treasurer, Dana> #.",
   "<Having written it, Dana> #.",
