@@ -10,6 +10,9 @@ import ../rules/subjects
 const promises: [(Str, Str)] = [
   ("Dana will send it", "Dana"),
   ("Dana to send it", "Dana"),
+  ("Dana to countersign it", "Dana, with any verb"),
+  ("Dana to Berlin", "no action"),
+  ("Dana will ask Al and Lee to send it", "Dana"),
   ("DW to send it", "Dana Whitfield"),
   ("I'm going to send it", "the minute taker"),
   ("Dana: I'll send it", "Dana"),
@@ -25,6 +28,7 @@ const promises: [(Str, Str)] = [
 const days: [Str] = [
   "by tomorrow",
   "by Friday",
+  "by Friday PM",
   "by next Friday",
   "next week",
   "in three working days",
@@ -39,6 +43,7 @@ const links: [Str] = [
   "the following Monday",
   "a week after Dana sends the budget",
   "once the budget is sent",
+  "within two days once the budget is sent",
 ]
 
 const budget = "Dana will send the budget by next Friday."
@@ -69,6 +74,9 @@ pub view Guide(on.close) {
       <section>
         <h3>"When, counting from {day_names.short(notebook.read.day, notebook.read.day)}"</h3>
         <Deadlines phrases={days}/>
+        <p class="muted">
+          "A deadline may come first, as in “By Friday, I need to call”. A day just before “that” wins, so “tell them tomorrow that it's due on March 3” is due tomorrow."
+        </p>
       </section>
       <section class="whole-row">
         <h3>"Deadlines that move with another"</h3>
@@ -86,6 +94,24 @@ pub view Guide(on.close) {
         <h3>"Initials"</h3>
         <p class="muted">
           "An attendee's initials work wherever their name does: “DW/TB to draft it”, “DW: I'll send it” or “two days after DW's budget”. Write the first letters of their first and last names as two capitals, with no dots or spaces, and no title. SO and AM are people, but “So” and “10 AM” aren't. If you choose a new owner in place of initials, the notes get theirs."
+        </p>
+      </section>
+      <section class="whole-row">
+        <h3>"Lists"</h3>
+        <p class="muted">
+          "A line may open with “1.”, “1.1”, “A.”, “ACTION” or a bullet, which changes nothing about it. A letter is only an initial before that attendee's last name, as in “D. Whitfield”."
+        </p>
+      </section>
+      <section>
+        <h3>"Summaries"</h3>
+        <p class="muted">
+          "A summary quotes the sentence if other words come before the owner, such as “In the event of rain,”, but not for “Also” or “We agreed that”. It does too if the deadline says more than its day, as “by 9am on Friday” and “once the bid is approved” do."
+        </p>
+      </section>
+      <section>
+        <h3>"Choosing an owner"</h3>
+        <p class="muted">
+          "That changes only who does the task, there and in “after Dana sends the budget”. It's refused if more would pass to them, as in “Dana, our treasurer, will…” or “once Dana approves the budget”. Edit the sentence instead."
         </p>
       </section>
       <section>

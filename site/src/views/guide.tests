@@ -6,11 +6,14 @@ test "the guide gives its dates for the open meeting" with test_tabs {
   tab = open_with("Hello.")
   tab.click("What can I write?")
   expect tab.texts(css("dl:not(.who) dd")).map(date => Text(date[5..])) == [
-    "Jan 7", "Jan 8", "Jan 15", "Jan 15", "Jan 11", "Jan 20", "Jan 31", "Jan 20", "Mar 3", "Jan 17",
-    "Jan 18", "Jan 22", "Jan 15", "Jan 20", "Jan 20", "Jan 18", "Jan 13", "Jan 27",
+    "Jan 7", "Jan 8", "Jan 8", "Jan 15", "Jan 15", "Jan 11", "Jan 20", "Jan 31", "Jan 20", "Mar 3",
+    "Jan 17", "Jan 18", "Jan 22", "Jan 15", "Jan 17", "Jan 20", "Jan 20", "Jan 18", "Jan 13",
+    "Jan 27",
   ]
-  expect tab.texts(css("dialog h3"))[3..]
-    == ["The next meeting", "Initials", "Following up", "Overdue"]
+  expect tab.texts(css("dialog h3"))[3..] == [
+    "The next meeting", "Initials", "Lists", "Summaries", "Choosing an owner", "Following up",
+    "Overdue",
+  ]
   tab.click("Close")
   expect tab.count(css("dd")) == 0
 }
@@ -28,7 +31,7 @@ test "the guide is right about owners" {
   })
 
   expect owners == [
-    "Dana", "Dana", "Dana", "Al", "Dana", "Unassigned", "Dana and Lee", "Unassigned", "", "", "",
-    "",
+    "Dana", "Dana", "Dana", "", "Dana", "Dana", "Al", "Dana", "Unassigned", "Dana and Lee",
+    "Unassigned", "", "", "", "",
   ]
 }
