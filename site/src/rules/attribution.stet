@@ -30,7 +30,9 @@ pub fn passes_on(before: Minutes, after: Minutes, at: Size, slot: Size) -> Bool 
   if is_same_person { return false }
 
   // An older follow-up's "Someone (Priya)" describes nobody.
-  is_placeholder = people.keys_of(former.span.text_in(before.notes)) == ["someone"]
+  written = people.keys_of(former.span.text_in(before.notes))
+  is_placeholder = written == ["someone"]
+  was_speaker = written == ["i"] or written == ["we"]
   naming = subjects.Naming.outright(owner.who)
   names = after.actions
     .filter(link => link.follows() == at)
@@ -40,8 +42,8 @@ pub fn passes_on(before: Minutes, after: Minutes, at: Size, slot: Size) -> Bool 
     or (has_description_behind(action) and not is_placeholder)
     or has_other_predicate(action, after)
     or speaks_on(action, after)
-    or is_meant_by_pronoun(owner.span, action, after)
-    or names.any(name => is_meant_by_pronoun(name.span, action, after))
+    or is_meant_by_pronoun(owner.span, action, was_speaker, after)
+    or names.any(name => is_meant_by_pronoun(name.span, action, was_speaker, after))
 }
 
 // As in "Our treasurer, Dana will", "As treasurer, Dana will" or "Treasurer Dana will".
@@ -63,7 +65,7 @@ fn has_description_in_front(action: Action) -> Bool {
   last = phrase[phrase.size - 1]
   last.key is "the" | "a" | "an" | "our"
     or (is_noun_at(phrase, phrase.size - 1)
-      and not (prepositions.has(first.key) or last.key is "confirmed" | "promised"))
+      and not (prepositions.has(first.key) or last.key is "confirmed" | "promised" | "either"))
 }
 
 // As "said" and "that" do.
@@ -101,12 +103,9 @@ fn is_circumstance(phrase: [Word]) -> Bool {
 // As in "Dana will pay and won't sign", "…and is away" or "…and thinks it's too much".
 fn has_other_predicate(action: Action, read: Minutes) -> Bool {
   (sentence, clause) = (action.promise.sentence, action.promise.clause)
-  own = words.span_of(sentence[clause.cue.verb..clause.end])
-  if read.left_out.any(it => own.covers(it.span))
-      or clauses.find(sentence, read.roster)
-        .any(other => other.subject == clause.subject and other.start > clause.start) {
-    return true
-  }
+  is_shared = clauses.find(sentence, read.roster)
+    .any(other => other.subject == clause.subject and other.start > clause.start)
+  if is_shared { return true }
 
   // The second verb of "confirm that the hall is free and has a stage" is the hall's.
   var has_other_subject = false
@@ -114,7 +113,10 @@ fn has_other_predicate(action: Action, read: Minutes) -> Bool {
   for at in clause.cue.verb + 1..said.size {
     if said[at].key is "," | "but" { has_other_subject = false }
     verb = cues.past_asides(said, at + 1)
-    if is_joint(said[at]) and not has_other_subject and is_predicate(said, at, verb, action) {
+
+    // What's in brackets is about the task, as in "by a date to be set (was “soon”)".
+    may_go_on = is_joint(said[at]) and said[at].key != "("
+    if may_go_on and not has_other_subject and is_predicate(said, at, verb, action) {
       return true
     }
 
@@ -176,13 +178,14 @@ fn speaks_on(action: Action, read: Minutes) -> Bool {
 }
 
 // Whether a "he" or "she" after this name may mean it. The page doesn't guess at genders, so one
-// may until the end of the next sentence that names someone.
-fn is_meant_by_pronoun(name: Span, action: Action, read: Minutes) -> Bool {
+// may until the end of the next sentence that names someone. If the old owner was an "I", which no
+// "she" could mean, only one that comes before the next name would go astray.
+fn is_meant_by_pronoun(name: Span, action: Action, was_speaker: Bool, read: Minutes) -> Bool {
   clause = words.span_of(action.promise.clause.words_in(action.promise.sentence))
   rest = rest_of_line(name, read)
   var has_other_name = false
   for at, word in rest {
-    if has_other_name and is_stop(word) { break }
+    if has_other_name and (was_speaker or is_stop(word)) { break }
     if not clause.covers(word.span) and name_at(rest, at, read) is not none {
       has_other_name = true
     }

@@ -428,3 +428,12 @@ test "a year doesn't run into the rest of the task, when it's carried or picked"
   expect changed(next, 0, :due(january(25).day_number())).notes
     == next.notes.replace("March 3", "January 25")
 }
+
+test "a carried line can be given a new owner, whatever was added to it" (lines: [Line; 3]) {
+  notes = lines.map(line => "{line.clause()}.\n").join("")
+  for line in followed(meeting_with("Priya will call by 3pm (done).\n{notes}")).notes.lines() {
+    if line.starts_with("Carried over") { continue }
+    after = rewrite.rewrite(meeting_with(line), 0, :owner(0, :attendee(3)))
+    expect (line, after is none) == (line, false)
+  }
+}

@@ -311,7 +311,9 @@ fn with_owners_kept(held: Meeting, draft: Str, before: Minutes, changed: Size?) 
 
       // An unassigned "she" mustn't come to suggest someone that she didn't.
       meant = now.owners[slot].who
-      is_suggestive = owner.is_pronoun and meant is :ambiguous(_) and not owner.who.may_be(meant)
+      is_suggestive = keys_of(owner.span.text_in(before.notes)) is ["he" | "she"]
+        and meant is :ambiguous(_)
+        and not owner.who.may_be(meant)
       if now.assignees()[slot] == was.assignees()[slot] and not is_suggestive { continue }
       edits = wording.name_owner(now, slot, kept_name(owner, was, before), read.notes)
       read = reread(held, apply(read.notes, edits))

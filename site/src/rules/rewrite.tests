@@ -436,6 +436,10 @@ test "words that say nothing else of the old owner are no reason to refuse" {
     "Dana will send the budget and notes the same day.",
     "Dana will confirm that the hall is free and has a stage.",
     "Dana will send the budget and will tidy up.",
+    "Dana will pay by a date to be set (was “early next week”).",
+    "Dana will pay by Monday and send the budget (cancelled).",
+    "Dana will pay, and Noor: I'll call.",
+    "Either Dana will pay or Tom will pay.",
     "Dana will send the budget. Tom will pay after she sends the budget.",
     "Dana will send the budget. Tom will send his notes. He is away.",
     "Dana will send the budget. Tom said he is away.",
@@ -446,6 +450,9 @@ test "words that say nothing else of the old owner are no reason to refuse" {
   ] {
     expect reassigned(notes, "Priya") == notes.replace("Dana", "Priya")
   }
+
+  expect reassigned("I'll call. Dana will pay once she is back.", "Priya")
+    == "Priya will call. Dana will pay once she is back."
 }
 
 test "saying which Sam was meant is never refused for what's said of him" {
