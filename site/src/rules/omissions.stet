@@ -34,18 +34,16 @@ fn has_stray_word(action: Action, read: Minutes) -> Bool {
 // A deadline in front of the first promise may cover the others too, so it only counts for its own.
 fn is_accounted_for(at: Size, action: Action, read: Minutes) -> Bool {
   span = action.promise.sentence[at].span
-  read.left_out.any(it => it.objection is :cancelled and it.span.covers(span))
-    or read.actions.any(other => {
-      clause = other.promise.clause
-      if at >= action.promise.clause.end {
-        words.span_of(other.promise.sentence).covers(span)
-          and (other.task.shows(span) or clause.head() <= at < clause.end)
-      } else {
-        other.task.span.covers(span)
-          and (other.task == action.task or clause.head() <= at)
-          and (other.task.shows(span) or clause.head() <= at < clause.cue.verb)
-      }
-    })
+  if read.left_out.any(it => it.objection is :cancelled and it.span.covers(span)) { return true }
+
+  // Actions are in order, so the word can only be in the last one that begins by then.
+  place = read.actions.partition_point(it => it.task.span.start <= span.start)
+  other = read.actions.get(place - 1) else return false
+  clause = other.promise.clause
+  if at >= action.promise.clause.end { return other.task.shows(span) or clause.head() <= at < clause.end }
+  other.task.span.covers(span)
+    and (other.task == action.task or clause.head() <= at)
+    and (other.task.shows(span) or clause.head() <= at < clause.cue.verb)
 }
 
 // README.md lists these.
