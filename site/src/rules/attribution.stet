@@ -93,7 +93,7 @@ const circumstances: [Str] = [
 
 // Whether these words say when or how the work is done, and nothing of who does it.
 fn is_circumstance(phrase: [Word]) -> Bool {
-  lead_ups.has_condition(phrase)
+  (lead_ups.has_condition(phrase) and phrase[0].key is not "who" | "our" | "a" | "an")
     or phrase.all(word => cues.is_adverb(word) or subjects.lead_ins.has(word.key))
     or deadlines.deadline_at(phrase, 0) is not none
     or words.after_any(phrase, 0, circumstances) is not none

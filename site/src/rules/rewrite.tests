@@ -347,6 +347,8 @@ const about_dana: [Str] = [
   "<Dana, our treasurer,> #.",
   "<Dana (Finance)> #.",
   "<Dana, who wrote it,> #.",
+  "<Dana, who should know,> #.",
+  "<Dana, our subject expert,> #.",
   "<Dana, who has been our treasurer for many years, #>.",
   "<Our treasurer, Dana, #>.",
   "<Our treasurer, Dana> #.",
