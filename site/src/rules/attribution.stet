@@ -116,9 +116,7 @@ fn has_other_predicate(action: Action, read: Minutes) -> Bool {
 
     // What's in brackets is about the task, as in "by a date to be set (was “soon”)".
     may_go_on = is_joint(said[at]) and said[at].key != "("
-    if may_go_on and not has_other_subject and is_predicate(said, at, verb, action) {
-      return true
-    }
+    if may_go_on and not has_other_subject and is_predicate(said, at, verb, action) { return true }
 
     if said[at].key is "that" | "which" | "who" | "if" | "whether" | "is" | "are" {
       has_other_subject = true

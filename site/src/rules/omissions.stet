@@ -40,7 +40,10 @@ fn is_accounted_for(at: Size, action: Action, read: Minutes) -> Bool {
   place = read.actions.partition_point(it => it.task.span.start <= span.start)
   other = read.actions.get(place - 1) else return false
   clause = other.promise.clause
-  if at >= action.promise.clause.end { return other.task.shows(span) or clause.head() <= at < clause.end }
+  if at >= action.promise.clause.end {
+    return other.task.shows(span) or clause.head() <= at < clause.end
+  }
+
   other.task.span.covers(span)
     and (other.task == action.task or clause.head() <= at)
     and (other.task.shows(span) or clause.head() <= at < clause.cue.verb)
