@@ -5,7 +5,6 @@ import ./date_phrases { is_figure }
 import ./initials
 import ./people { Roster }
 import ./sentences { is_question_mark }
-import ./speakers
 import ./subjects
 import ./words { Word, after_any, are_in_order, end_by, key_at, past }
 
@@ -144,10 +143,13 @@ fn is_measure(all: [Word], at: Int) -> Bool {
     and (next.key.ends_with("s") or next.key is "million" | "billion" | "percent")
 }
 
+// Other labels, such as "Agreed" and "Follow up", may be ordinary words if they have no colon.
+const bare_labels: [Str] = ["action item", "action point", "actions", "action", "todo"]
+
 // As in "ACTION Dana to call" or "Action 3 Dana to call". With a colon it's read as a label, and in
 // "ACTION to call" it stands for the owner.
 fn after_label(all: [Word], at: Int, text: Str, roster: Roster) -> Int? {
-  number = past(all, try after_any(all, at, speakers.action_labels), ["#"])
+  number = past(all, try after_any(all, at, bare_labels), ["#"])
   end = if is_figure(key_at(all, number)) and is_number(all[number].key) {
     number + 1
   } else {

@@ -170,6 +170,7 @@ test "a number or a letter that says something is no marker" {
     "Q: Dana to call.",
     "ACTION: call the bank.",
     "ACTION to call the bank.",
+    "Agreed Legal terms permitting, Tom will pay.",
     "10 AM Dana will call.",
     "9.30 AM to review the budget.",
     "1.5 days later, Dana will call.",

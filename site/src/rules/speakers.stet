@@ -10,7 +10,7 @@ import ./vocabulary { cancelling_words, determiners, fillers }
 import ./words { Word, after_any, key_at, word_set }
 
 // These say nothing of who's speaking, with a number or without. README.md lists them.
-pub const action_labels: [Str] = [
+const action_labels: [Str] = [
   "action items", "action item", "action points", "action point", "actions", "action", "to do",
   "to-do", "todo", "next steps", "next step", "follow up", "follow-up", "agreed",
 ]
