@@ -269,10 +269,20 @@ test "whatever is promised, it's all carried, and is the same after a second fol
     .map(((lead_up, line, tail)) => "{pick(lead_ups, lead_up)}{line.clause()}{pick(tails, tail)}.")
     .join(each(" ", "\n"))
   date = calendar.date_of(Day(january(7).day_number() + days_on))
-  expect (notes, left_after_checking(meeting_with(notes), date)) == (notes, 0)
+
+  // No line reads back as a time in a title with no deadline. README.md gives that limit.
+  timed = minutes.read(meeting_with(notes)).actions
+    .count(it => it.task.deadline is none and it.title.contains("at 3pm"))
+  expect (notes, left_after_checking(meeting_with(notes), date)) == (notes, timed)
   next = followed(meeting_with(notes), date)
   expect (next.notes, left_after_checking(next, time.Date { ..date, year: 2028 }))
     == (next.notes, 0)
+}
+
+test "a task that has a time but no deadline is named, and not carried" {
+  notes = "Before the next meeting, Dana will fix the site today and test it at 3pm."
+  expect lines_of(followed(standup(notes)))[1..]
+    == ["Not carried over:", "- “Test it at 3pm” (Dana)"]
 }
 
 test "promises that share a sentence are carried as they were" (lines: [Line; 5]) {
