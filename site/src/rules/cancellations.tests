@@ -1,4 +1,4 @@
-import ./helpers { Line, meeting_with, pick, picked, rows, weekly }
+import ./helpers { Line, dana, pick, picked, rows, with_tom, with_will_and_sams }
 import ./marks
 import ./minutes
 import ./summaries
@@ -6,7 +6,7 @@ import ./summaries
 test "cancelled work is in no summary, and what counted from it asks for a day" {
   notes = "Priya will call the bank tomorrow, and Dana will send the budget by Friday (cancelled). Tom will review it two days later."
   expect rows(notes) == ["Priya|Call the bank|Thu, Jan 7", "Tom|Review it|Counts from what?"]
-  expect summaries.entries_for(1, minutes.read(weekly(notes))) == []
+  expect summaries.entries_for(dana, minutes.read(with_tom(notes))) == []
   expect picked(notes, 20, at: 1) == notes.replace("two days later", "by January 20")
   expect rows(notes.replace(" (cancelled)", ""))[1..]
     == ["Dana|Send the budget|Fri, Jan 8", "Tom|Review it|Sun, Jan 10"]
@@ -19,7 +19,7 @@ test "the notes mark a promise as cancelled" {
     ("Tom will call, and Dana will pay today [dropped].", "Dana will pay today [dropped]"),
     ("Dana will pay (withdrawn) and call today.", "pay (withdrawn)"),
   )
-  drawn = marks.of(minutes.read(weekly(notes))).filter(mark => mark.note == "cancelled")
+  drawn = marks.of(minutes.read(with_tom(notes))).filter(mark => mark.note == "cancelled")
   expect drawn.map(mark => mark.span.text_in(notes)) == [Text(marked)]
 }
 
@@ -76,7 +76,7 @@ test "brackets cancel their own promise, however it ends, and keep it out of eve
     "@ but Priya will call them today and Tom will pay them.",
   )
   for word in spellings {
-    held = weekly(sentence.replace("@", "Dana will send the budget{ending.replace("#", word)}"))
+    held = with_tom(sentence.replace("@", "Dana will send the budget{ending.replace("#", word)}"))
     expect (held.notes, rows(held.notes))
       == (held.notes, ["Priya|Call them|Wed, Jan 6", "Tom|Pay them|No deadline"])
     sent = summaries.text_for_all(held, minutes.read(held))
@@ -121,12 +121,12 @@ test "cancelling a promise takes it away, and moves no other's owner or link" (
   picks: [u8; 3],
 ) {
   var said = lines.map(line => "{line.clause()}. ")
-  before = minutes.read(meeting_with(said.join(""))).actions
+  before = minutes.read(with_will_and_sams(said.join(""))).actions
   place = Int(picks[0]) % 4
   (start, end) = (said[..place].join("").size, said[..=place].join("").size)
   form = pick(["#: @. ", "@ (#). ", "@ [#]. ", "@. (#) "], picks[1])
   said[place] = form.replace("#", pick(spellings, picks[2])).replace("@", lines[place].clause())
-  after = minutes.read(meeting_with(said.join(""))).actions
+  after = minutes.read(with_will_and_sams(said.join(""))).actions
 
   // Of two tasks in a line, brackets only cancel the last.
   all = List.filled_by(before.size, at => at)

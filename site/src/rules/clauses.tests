@@ -1,12 +1,14 @@
-import ./helpers { followed, lines_of, pick, reassigned, roster, rows, rows_in, standup, weekly }
+import ./helpers {
+  followed, lines_of, pick, reassigned, rows, rows_in, will_and_sams, with_tom, with_tom_and_sams,
+}
 import ./meeting { Meeting }
 import ./minutes
 import ./sentences
 
 // Each clause's subject and verb.
 fn found_in(text: Str) -> List<Text> {
-  sentence = sentences.split(text, roster())[0].words
-  find(sentence, roster())
+  sentence = sentences.split(text, will_and_sams)[0].words
+  find(sentence, will_and_sams)
     .map(it => "{it.subject.span().text_in(text)}: {sentence[it.cue.verb].key}")
 }
 
@@ -62,8 +64,8 @@ test "Dana to reconcile is an action, which others can follow" {
     "Tom|Amend them|Sun, Jan 10",
     "Priya|Countersign them|Mon, Jan 11",
   ]
-  expect minutes.read(weekly(notes)).actions.map(it => it.follows()) == [none, some(0), some(1)]
-  expect lines_of(followed(weekly(notes))) == [
+  expect minutes.read(with_tom(notes)).actions.map(it => it.follows()) == [none, some(0), some(1)]
+  expect lines_of(followed(with_tom(notes))) == [
     "Dana will reconcile the accounts by January 8, 2027.",
     "Tom will amend them two days later.",
     "Priya will countersign them a day later.",
@@ -103,8 +105,8 @@ test "after an attendee's name, to promises whatever will does" (picks: [u8; 5])
   task = verb + pick(["", " it", " the accounts", " with Acme", " 20 forms"], picks[4])
   terse = shape.replace("#", "{owner} to {task}")
   firm = shape.replace("#", "{owner} will {task}")
-  expect (terse, rows_in(standup(terse))) == (terse, rows_in(standup(firm)))
-  last = rows_in(standup(terse)).size - 1
+  expect (terse, rows_in(with_tom_and_sams(terse))) == (terse, rows_in(with_tom_and_sams(firm)))
+  last = rows_in(with_tom_and_sams(terse)).size - 1
   expect reassigned(terse, "Alex", at: last)
     == reassigned(firm, "Alex", at: last).replace(" will ", " to ")
 }
@@ -131,7 +133,7 @@ test "a name, a number, a day or a thing is no verb" {
 test "a verb that looks like a name is told by its object" {
   expect rows("Dana to Amend the policy.") == ["Dana|Amend the policy|No deadline"]
   client = each("the client", "Acme")
-  expect rows_in(Meeting { ..weekly("Dana to bill {client}."), attendees: ["Dana", "Bill"] })
+  expect rows_in(Meeting { ..with_tom("Dana to bill {client}."), attendees: ["Dana", "Bill"] })
     == ["Dana|Bill {client}|No deadline"]
 }
 

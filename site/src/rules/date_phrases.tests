@@ -1,5 +1,5 @@
 import ./day_names
-import ./helpers { picked, rows }
+import ./helpers { picked, rows, with_tom }
 import ./meeting { Meeting }
 import ./minutes
 import ./rewrite
@@ -129,7 +129,7 @@ test "any weekday beside any date is due on that date or not at all" (
   )
   for (date, is_twofold) in spellings(due) {
     notes = sentence.replace("#", weekday + joint.replace("#", date))
-    meeting = Meeting { ..helpers.weekly(notes), date: calendar.date_of(held) }
+    meeting = Meeting { ..with_tom(notes), date: calendar.date_of(held) }
     expected: calendar.Day? = if is_right and not is_twofold { due } else { none }
     expect (notes, minutes.read(meeting).actions.map(it => (it.title, it.due)))
       == (notes, [("Send it to Tom", expected)])

@@ -1,6 +1,6 @@
 import time
 import ./day_names
-import ./helpers { picked, rows, weekly }
+import ./helpers { picked, rows, with_tom }
 import ./meeting { Meeting }
 import ./minutes
 
@@ -363,7 +363,7 @@ test "a count from a date with no year starts at the nearer, unless it would be 
   )
   notes =
     "Tom will pay {each("within # days of", "# days after").replace("#", "{count}")} {phrase}."
-  held = Meeting { ..weekly(notes), date: calendar.date_of(held_on) }
+  held = Meeting { ..with_tom(notes), date: calendar.date_of(held_on) }
   expect minutes.read(held).actions[0].due == due
 }
 
@@ -387,7 +387,7 @@ test "a recent date is checked against whatever else is said of the day" {
 
 test "of two dates that are as near, the next is used" {
   held = Meeting {
-    ..weekly("Tom will pay a year after January 1."),
+    ..with_tom("Tom will pay a year after January 1."),
     date: time.Date { year: 2028, month: 7, day: each(1, 2) },
   }
 
@@ -472,7 +472,7 @@ test "a date that's still to be set asks for one, whatever its old words would m
 // The promise's row, the notes once a day is picked for it, and the follow-up's lines.
 fn effects_of(promise: Str) -> (Text, Text, List<Text>) {
   notes = "Next meeting: January 20\nTom will launch the site on January 28.\n{promise}"
-  carried = helpers.followed(helpers.weekly(notes))
+  carried = helpers.followed(with_tom(notes))
   lines = helpers.lines_of(carried).map(line => line.lower_ascii().replace("at least ", ""))
   (rows(notes)[1], picked(notes, 12, at: 1), lines)
 }

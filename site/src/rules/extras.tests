@@ -1,14 +1,14 @@
 import time
-import ./helpers { followed, lines_of, rows_in, standup }
+import ./helpers { followed, lines_of, priya, rows_in, tom, with_tom_and_sams }
 import ./meeting { Meeting }
 import ./minutes
 import ./rewrite
 
 // The last line of the follow-up, which Tom's summary has to quote, and a second follow-up to keep.
 fn toms_line(notes: Str) -> Text {
-  next = followed(standup(notes))
+  next = followed(with_tom_and_sams(notes))
   line = lines_of(next).last() else panic("nothing was carried")
-  expect summaries.text_for(3, next, minutes.read(next)).contains("From the notes: “{line}”")
+  expect summaries.text_for(tom, next, minutes.read(next)).contains("From the notes: “{line}”")
   expect lines_of(followed(next, time.Date { year: 2027, month: 1, day: 21 })) == lines_of(next)
   line
 }
@@ -69,7 +69,8 @@ test "a promise inside the finished task's title doesn't become an action" {
 }
 
 test "an old date for the next meeting isn't carried" {
-  next = followed(standup("Tom will sign by 1/29, and the next meeting is on January 27."))
+  next =
+    followed(with_tom_and_sams("Tom will sign by 1/29, and the next meeting is on January 27."))
   expect lines_of(next) == ["Tom will sign by January 29, 2027."]
 }
 
@@ -138,7 +139,7 @@ test "in a sentence of several promises, a condition goes with those that it cov
       "Dana will pay by January 29, 2027. Once Dana pays, Tom will sign within a week.",
     ),
   )
-  expect lines_of(followed(standup(notes))).join(" ") == lines
+  expect lines_of(followed(with_tom_and_sams(notes))).join(" ") == lines
 }
 
 test "words that only lead in are left, and a topic's label stays" {
@@ -152,14 +153,15 @@ test "words that only lead in are left, and a topic's label stays" {
     "Next week, ",
     "Next meeting: January 27, ",
   )
-  expect lines_of(followed(standup("{lead_up}Tom will sign on 1/15.")))
+  expect lines_of(followed(with_tom_and_sams("{lead_up}Tom will sign on 1/15.")))
     == ["Tom will sign on January 15, 2027."]
-  expect lines_of(followed(standup("- **Lease:** Tom to sign it"))) == ["Lease: Tom will sign it."]
+  expect lines_of(followed(with_tom_and_sams("- **Lease:** Tom to sign it")))
+    == ["Lease: Tom will sign it."]
 }
 
 test "a carried line can be ticked, moved, reassigned or cancelled, and keeps its remarks" {
   next = followed(
-    standup(
+    with_tom_and_sams(
       "Dana will send the budget by 1/28 (done). If Legal agrees, Tom will review it the next morning."
     )
   )
@@ -167,7 +169,7 @@ test "a carried line can be ticked, moved, reassigned or cancelled, and keeps it
   expect lines_of(next) == ["If Legal agrees, Tom will review it by January 29, 2027 {remarks}."]
   day = time.Date { year: 2027, month: 2, day: 1 }.day_number()
   expect rewrite.rewrite(next, 0, :due(day)) == next.notes.replace("January 29", "February 1")
-  expect rewrite.rewrite(next, 0, :owner(0, :attendee(2))) == next.notes.replace("Tom", "Priya")
+  expect rewrite.rewrite(next, 0, :owner(0, :attendee(priya))) == next.notes.replace("Tom", "Priya")
   expect rewrite.rewrite(next, 0, :done(true)) == next.notes.replace(").", ") (done).")
   expect rows_in(Meeting { ..next, notes: next.notes.replace(").", ") (cancelled).") }) == []
 }

@@ -1,4 +1,7 @@
-import ./helpers { Line, followed, lines_of, meeting_with, notes_from, pick, rows_in, standup }
+import ./helpers {
+  Line, alex, dana, followed, lines_of, notes_from, pick, priya, rows_in, sam_lindqvist, tom,
+  with_tom_and_sams, with_will_and_sams,
+}
 import ./rewrite
 
 fn january(day: time.Day) -> time.Date { time.Date { year: 2027, month: 1, day } }
@@ -12,9 +15,9 @@ fn changed(held: Meeting, at: Size, change: rewrite.Change) -> Meeting {
 const first_notes = "Dana will send the budget by next Friday, and I'll review it two days later. Priya will book the hall in three weeks. Tom will call the bank tomorrow (done). Tom will order the cake (cancelled). Will Dana hire a band?"
 
 test "open actions are carried in order, by name, on the same days and with the same ties" {
-  next = followed(standup(first_notes))
+  next = followed(with_tom_and_sams(first_notes))
   expect next == Meeting {
-    ..standup("""
+    ..with_tom_and_sams("""
       Carried over from January 6, 2027:
       Dana will send the budget by January 15, 2027.
       Alex will review it two days later.
@@ -30,15 +33,15 @@ test "open actions are carried in order, by name, on the same days and with the 
 }
 
 test "a follow-up comes after its meeting, on the next meeting's day or else a week later" {
-  expect of(standup(first_notes), january(each(5, 6))) is none
-  expect of(standup(first_notes), january(7))?.carried == [0, 1, 2]
-  expect offered_date(minutes.read(standup("Next meeting: 3/4"))) == january(13)
-  expect offered_date(minutes.read(standup("Next meeting: January 27"))) == january(27)
+  expect of(with_tom_and_sams(first_notes), january(each(5, 6))) is none
+  expect of(with_tom_and_sams(first_notes), january(7))?.carried == [0, 1, 2]
+  expect offered_date(minutes.read(with_tom_and_sams("Next meeting: 3/4"))) == january(13)
+  expect offered_date(minutes.read(with_tom_and_sams("Next meeting: January 27"))) == january(27)
 }
 
 test "with nothing to carry, the notes are empty" {
   notes = each("", "We talked.", "Tom will call (done). Dana will pay (cancelled).")
-  expect followed(standup(notes)).notes == ""
+  expect followed(with_tom_and_sams(notes)).notes == ""
 }
 
 test "a deadline that counted from the next meeting counts from the follow-up, and then stays" {
@@ -50,7 +53,7 @@ test "a deadline that counted from the next meeting counts from the follow-up, a
     "Next meeting: January 20\nNext meeting: January 27",
   )
   notes = "Tom will schedule the next meeting by Friday. Dana will report at the next meeting. Priya will send the agenda two days before the next meeting. I'll print it a day later.\n{line}"
-  next = followed(standup(notes), february_3)
+  next = followed(with_tom_and_sams(notes), february_3)
   expect rows_in(next) == [
     "Tom|Schedule the next meeting|Fri, Jan 8",
     "Dana|Report|Wed, Feb 3",
@@ -65,7 +68,7 @@ test "a deadline that counted from the next meeting counts from the follow-up, a
 
 test "a deadline with no date still asks for one, and shows its old words" {
   next = followed(
-    standup(
+    with_tom_and_sams(
       "Priya will call the bank tomorrow. Dana will send the budget by Friday (cancelled). Tom will review it two days later. Dana will pay early next week. Priya will book the hall by Friday 1/21."
     )
   )
@@ -86,7 +89,7 @@ test "a deadline with no date still asks for one, and shows its old words" {
 
 test "words that fitted two tasks don't settle on the one that's left" {
   next = followed(
-    standup(
+    with_tom_and_sams(
       "Dana will draft the plan today (done). Priya will sign the plan by Friday. Tom will pay after the plan."
     )
   )
@@ -95,7 +98,7 @@ test "words that fitted two tasks don't settle on the one that's left" {
 
 test "a tie to a later action holds" {
   next = followed(
-    standup(
+    with_tom_and_sams(
       "Tom will pay a week after the budget. Priya will call the bank tomorrow (done). Dana will send the budget by January 22."
     )
   )
@@ -105,7 +108,7 @@ test "a tie to a later action holds" {
 
 test "a tie is reworded if a new remark would come between its two ends" {
   next = followed(
-    standup(
+    with_tom_and_sams(
       "By 1/27, Dana will book the party on March 3 (done). Tom will pay the band a day later. Priya will call a day later."
     )
   )
@@ -116,8 +119,8 @@ test "a tie is reworded if a new remark would come between its two ends" {
 }
 
 test "an overdue action with a condition and a time has both in its summary, until it's ticked" {
-  next = followed(standup("If Legal agrees, Tom will sign the lease by 3pm on Friday."))
-  expect summaries.text_for(3, next, minutes.read(next)).ends_with("""
+  next = followed(with_tom_and_sams("If Legal agrees, Tom will sign the lease by 3pm on Friday."))
+  expect summaries.text_for(tom, next, minutes.read(next)).ends_with("""
     - Sign the lease (overdue, was due Fri, Jan 8)
       From the notes: “If Legal agrees, Tom will sign the lease by January 8, 2027 (by 3pm).”
     """)
@@ -145,13 +148,13 @@ test "each shape of promise becomes a plain sentence" {
       "Dana will book the hall for the party on March 3 by January 8, 2027.",
     ),
   )
-  expect lines_of(followed(standup(notes))).join(" ") == lines
+  expect lines_of(followed(with_tom_and_sams(notes))).join(" ") == lines
 }
 
 test "an action that can't be worded is listed as no action, and what followed it keeps its day" {
   // Any sentence that names this minute taker is negated.
   held = Meeting {
-    ..standup(
+    ..with_tom_and_sams(
       "I'll send the budget by Friday. Tom will pay a day later. I'll check it and Kim will come."
     ),
     attendees: ["No", "Tom Becker", "Never Kim"],
@@ -167,7 +170,7 @@ test "an action that can't be worded is listed as no action, and what followed i
 
 test "a promise inside a title that's left behind doesn't become an action" {
   held = Meeting {
-    ..standup("I'll check that Tom will pay."),
+    ..with_tom_and_sams("I'll check that Tom will pay."),
     attendees: ["No", "Tom"],
     minute_taker: "No",
   }
@@ -177,7 +180,7 @@ test "a promise inside a title that's left behind doesn't become an action" {
 }
 
 test "a deadline that was tied to a finished action keeps its day, and names that task" {
-  second = changed(followed(standup(first_notes)), 0, :due(january(22).day_number()))
+  second = changed(followed(with_tom_and_sams(first_notes)), 0, :due(january(22).day_number()))
   third = followed(changed(second, 0, :done(true)), february_3)
   expect third.notes == """
     Carried over from January 20, 2027:
@@ -187,11 +190,11 @@ test "a deadline that was tied to a finished action keeps its day, and names tha
     """
   read = minutes.read(third)
   expect read.actions.all(action => action.follows() is none and action.is_overdue(read.day))
-  expect summaries.text_for(0, third, read).ends_with("""
+  expect summaries.text_for(alex, third, read).ends_with("""
     - Review it (overdue, was due Sun, Jan 24)
       From the notes: “Alex will review it by January 24, 2027 (this follows “Send the budget”).”
     """)
-  expect summaries.entries_for(1, read).is_empty()
+  expect summaries.entries_for(dana, read).is_empty()
 
   march_3 = time.Date { ..february_3, month: 3 }
   expect lines_of(followed(third, march_3)) == lines_of(third)
@@ -271,22 +274,22 @@ test "whatever is promised, it's all carried, and is the same after a second fol
   date = calendar.date_of(Day(january(7).day_number() + days_on))
 
   // No line reads back as a time in a title with no deadline. README.md gives that limit.
-  timed = minutes.read(meeting_with(notes)).actions
+  timed = minutes.read(with_will_and_sams(notes)).actions
     .count(it => it.task.deadline is none and it.title.contains("at 3pm"))
-  expect (notes, left_after_checking(meeting_with(notes), date)) == (notes, timed)
-  next = followed(meeting_with(notes), date)
+  expect (notes, left_after_checking(with_will_and_sams(notes), date)) == (notes, timed)
+  next = followed(with_will_and_sams(notes), date)
   expect (next.notes, left_after_checking(next, time.Date { ..date, year: 2028 }))
     == (next.notes, 0)
 }
 
 test "a task that has a time but no deadline is named, and not carried" {
   notes = "Before the next meeting, Dana will fix the site today and test it at 3pm."
-  expect lines_of(followed(standup(notes)))[1..]
+  expect lines_of(followed(with_tom_and_sams(notes)))[1..]
     == ["Not carried over:", "- “Test it at 3pm” (Dana)"]
 }
 
 test "promises that share a sentence are carried as they were" (lines: [Line; 5]) {
-  _ = left_after_checking(meeting_with(notes_from(lines)), january(20))
+  _ = left_after_checking(with_will_and_sams(notes_from(lines)), january(20))
 }
 
 const scraps = """
@@ -298,8 +301,9 @@ const scraps = """
 test "no jumble of words breaks a follow-up" (picks: [u8; 48], size: u8) {
   choices = scraps.words().list()
   jumble = picks[..size % 49].map(pick => choices[Int(pick) % choices.size]).join(" ")
-  held =
-    meeting_with("Dana will send {jumble}\n{jumble} I will call\nSam will pay by Friday {jumble}")
+  held = with_will_and_sams(
+    "Dana will send {jumble}\n{jumble} I will call\nSam will pay by Friday {jumble}"
+  )
   if minutes.read(held).announcements.is_empty() { _ = left_after_checking(held, january(20)) }
   _ = of(held, january(20))
 }
@@ -310,7 +314,7 @@ const hall_notes = """
   """
 
 test "postponing a follow-up leaves its deadlines where they were, and so shows them as overdue" {
-  next = followed(standup(hall_notes))
+  next = followed(with_tom_and_sams(hall_notes))
   put_off = Meeting { ..next, date: january(27) }
   expect rows_in(put_off) == [
     "Priya|Book the hall|Fri, Jan 22",
@@ -331,13 +335,13 @@ test "postponing a follow-up leaves its deadlines where they were, and so shows 
 
 test "a day that's picked for a carried deadline stays put too" {
   to_25th = rewrite.Change.due(january(25).day_number())
-  next = changed(followed(standup(hall_notes)), 0, to_25th)
+  next = changed(followed(with_tom_and_sams(hall_notes)), 0, to_25th)
   expect rows_in(Meeting { ..next, date: each(january(20), february_3) })[..2]
     == ["Priya|Book the hall|Mon, Jan 25", "Tom|Print the badges|Wed, Jan 27"]
   expect lines_of(next)[0] == "Priya will book the hall by January 25, 2027."
-  expect changed(standup(hall_notes), 0, to_25th).notes == hall_notes.replace("22", "25")
+  expect changed(with_tom_and_sams(hall_notes), 0, to_25th).notes == hall_notes.replace("22", "25")
 
-  unset = followed(standup("Dana will pay early next week."))
+  unset = followed(with_tom_and_sams("Dana will pay early next week."))
   expect lines_of(changed(unset, 0, :due(january(29).day_number())))
     == ["Dana will pay by January 29, 2027."]
 }
@@ -345,7 +349,7 @@ test "a day that's picked for a carried deadline stays put too" {
 test "a deadline is carried in any year, even one that was mistyped" {
   year: time.Year = each(27, 1850, 2500)
   held = Meeting {
-    ..standup("Dana will pay by January 22."),
+    ..with_tom_and_sams("Dana will pay by January 22."),
     date: time.Date { ..january(6), year },
   }
 
@@ -353,12 +357,12 @@ test "a deadline is carried in any year, even one that was mistyped" {
 }
 
 test "a remark that names a day doesn't become a part of a carried deadline" {
-  held = standup("This week, Dana said, if Legal agrees, Tom will pay by January 8.")
+  held = with_tom_and_sams("This week, Dana said, if Legal agrees, Tom will pay by January 8.")
   expect left_after_checking(held, january(7)) == 0
 }
 
 test "a promise that was a commitment to doing something is carried as a proper sentence" {
-  next = followed(standup("Dana committed to sending the budget by Friday."))
+  next = followed(with_tom_and_sams("Dana committed to sending the budget by Friday."))
   expect rows_in(next) == ["Dana|Sending the budget|Fri, Jan 8"]
   expect lines_of(next) == ["Dana committed to sending the budget by January 8, 2027."]
 }
@@ -368,7 +372,7 @@ fn all_written_for(held: Meeting) -> Text {
   expect (held.notes, left_after_checking(held, january(20))) == (held.notes, 0)
   var text = followed(held).notes
   for at in 0..minutes.read(held).actions.size {
-    text += "{changed(held, at, :owner(0, :attendee(2))).notes}\n"
+    text += "{changed(held, at, :owner(0, :attendee(priya))).notes}\n"
   }
 
   text
@@ -386,7 +390,7 @@ test "wherever the page writes a task's verb, the word before it fits its form" 
     "# the budget on Friday.\nTom will pay a day after she sent the budget.",
   ] {
     notes = shape.replace("#", "{owner} {cue} sending")
-    said = words.split(all_written_for(standup(notes)))
+    said = words.split(all_written_for(with_tom_and_sams(notes)))
     for at, word in said {
       if not word.key.starts_with("send") { continue }
       pair = "{said[at - 1].key} {word.key}"
@@ -395,21 +399,21 @@ test "wherever the page writes a task's verb, the word before it fits its form" 
     }
 
     // Some plain verbs end as "sending" does.
-    expect followed(standup(shape.replace("#", "{owner} {cue} bring"))).notes
+    expect followed(with_tom_and_sams(shape.replace("#", "{owner} {cue} bring"))).notes
       .contains(" will bring ")
   }
 }
 
 test "a summary quotes just the old words of a date that's to be set" {
-  next = followed(standup("Dana will pay early next week."))
-  expect summaries.text_for(1, next, minutes.read(next))
+  next = followed(with_tom_and_sams("Dana will pay early next week."))
+  expect summaries.text_for(dana, next, minutes.read(next))
     .ends_with("\n- Pay (no date yet: “early next week”)")
 }
 
 // All that's said to a reader about the last action's deadline, outside the notes.
 fn told_about_deadline(held: Meeting) -> (Text, Text) {
   read = minutes.read(held)
-  (summaries.entries_for(1, read)[0].status, describe(read, read.actions.size - 1))
+  (summaries.entries_for(dana, read)[0].status, describe(read, read.actions.size - 1))
 }
 
 test "an undated deadline is quoted as its first meeting quoted it, however often it's carried" {
@@ -423,7 +427,7 @@ test "an undated deadline is quoted as its first meeting quoted it, however ofte
     "a day after the audit",
     "two days later",
   )
-  held = standup("Tom will call (done).\n{sentence.replace("#", deadline)}")
+  held = with_tom_and_sams("Tom will call (done).\n{sentence.replace("#", deadline)}")
   next = followed(held)
   expect told_about_deadline(held).0 == "no date yet: “{deadline}”"
   expect told_about_deadline(next) == told_about_deadline(held)
@@ -431,7 +435,7 @@ test "an undated deadline is quoted as its first meeting quoted it, however ofte
 }
 
 test "a year doesn't run into the rest of the task, when it's carried or picked" {
-  held = standup("Dana will book the party on March 3 next month, and the cake.")
+  held = with_tom_and_sams("Dana will book the party on March 3 next month, and the cake.")
   next = followed(held)
   expect lines_of(next)
     == ["Dana will book the party by March 3, 2027 at the latest next month, and the cake."]
@@ -441,9 +445,10 @@ test "a year doesn't run into the rest of the task, when it's carried or picked"
 
 test "a carried line can be given a new owner, whatever was added to it" (lines: [Line; 3]) {
   notes = lines.map(line => "{line.clause()}.\n").join("")
-  for line in followed(meeting_with("Priya will call by 3pm (done).\n{notes}")).notes.lines() {
+  for line in followed(with_will_and_sams("Priya will call by 3pm (done).\n{notes}")).notes
+      .lines() {
     if line.starts_with("Carried over") { continue }
-    after = rewrite.rewrite(meeting_with(line), 0, :owner(0, :attendee(3)))
+    after = rewrite.rewrite(with_will_and_sams(line), 0, :owner(0, :attendee(sam_lindqvist)))
     expect (line, after is none) == (line, false)
   }
 }

@@ -2,36 +2,45 @@ import time
 import ./follow_up
 import ./meeting { Meeting }
 import ./minutes
-import ./people { Roster }
+import ./people { Roster, Seat }
 import ./rewrite
 
-pub const attendees: List<Text> = [
-  "Alex Moreno", "Dana Whitfield", "Sam Okafor", "Sam Lindqvist", "Priya Raman", "Will Chen",
-]
+// Everyone has the same seat in each meeting that they attend. Will only comes in place of Tom.
+pub const alex: Seat = 0
+pub const dana: Seat = 1
+pub const priya: Seat = 2
+pub const tom: Seat = 3
+pub const will: Seat = 3
+pub const sam_okafor: Seat = 4
+pub const sam_lindqvist: Seat = 5
 
-pub fn roster() -> Roster { Roster(attendees, "Alex Moreno") }
+const regulars: List<Text> = ["Alex Moreno", "Dana Whitfield", "Priya Raman"]
 
-// A meeting on Wednesday, January 6, 2027, at which Alex takes the minutes.
-pub fn meeting_with(notes: Str) -> Meeting {
+const sams: List<Text> = ["Sam Okafor", "Sam Lindqvist"]
+
+// Each meeting is on Wednesday, January 6, 2027. Alex takes the minutes, Dana and Priya always
+// come, and the helper's name says who else does.
+fn meeting_with(guests: List<Text>, notes: Str) -> Meeting {
   Meeting {
     title: "Kickoff",
     date: time.Date { year: 2027, month: 1, day: 6 },
-    attendees,
+    attendees: regulars + guests,
     minute_taker: "Alex Moreno",
     notes,
   }
 }
 
-// The same meeting, with attendees whose first names all differ.
-pub fn weekly(notes: Str) -> Meeting {
-  Meeting {
-    ..meeting_with(notes),
-    attendees: ["Alex Moreno", "Dana Whitfield", "Priya Raman", "Tom Becker"],
-  }
-}
+pub fn with_tom(notes: Str) -> Meeting { meeting_with(["Tom Becker"], notes) }
 
-// Each of that meeting's actions, as its owner, title and date.
-pub fn rows(notes: Str) -> List<Text> { rows_in(weekly(notes)) }
+pub fn with_tom_and_sams(notes: Str) -> Meeting { meeting_with(["Tom Becker"] + sams, notes) }
+
+// Will's name is also a word, and Tom is a stranger here.
+pub fn with_will_and_sams(notes: Str) -> Meeting { meeting_with(["Will Chen"] + sams, notes) }
+
+pub const will_and_sams = Roster(with_will_and_sams("").attendees, "Alex Moreno")
+
+// Each action of a meeting with Tom, as its owner, title and date.
+pub fn rows(notes: Str) -> List<Text> { rows_in(with_tom(notes)) }
 
 pub fn rows_in(held: Meeting) -> List<Text> {
   found = minutes.read(held)
@@ -44,17 +53,12 @@ pub fn rows_in(held: Meeting) -> List<Text> {
 // Its notes, once a day in January has been picked for an action.
 pub fn picked(notes: Str, day: time.Day, at: Size = 0) -> Text {
   date = time.Date { year: 2027, month: 1, day }
-  rewrite.rewrite(weekly(notes), at, :due(date.day_number())) else "refused"
-}
-
-// The same again, with two Sams as well.
-pub fn standup(notes: Str) -> Meeting {
-  Meeting { ..weekly(notes), attendees: weekly(notes).attendees + ["Sam Okafor", "Sam Lindqvist"] }
+  rewrite.rewrite(with_tom(notes), at, :due(date.day_number())) else "refused"
 }
 
 // Its notes, once the attendee with this name has been chosen for an action's first owner.
 pub fn reassigned(notes: Str, name: Str, at: Size = 0) -> Text {
-  held = standup(notes)
+  held = with_tom_and_sams(notes)
   seat = held.attendees.find_where(it => it.starts_with(name)) else panic("{name} isn't there")
   rewrite.rewrite(held, at, :owner(0, :attendee(seat))) else "refused"
 }

@@ -1,4 +1,6 @@
-import ./helpers { Line, followed, lines_of, notes_from, picked, rows_in, standup }
+import ./helpers {
+  Line, alex, dana, followed, lines_of, notes_from, picked, priya, rows_in, with_tom_and_sams,
+}
 import ./meeting { Meeting }
 import ./minutes
 import ./people { Who }
@@ -6,18 +8,24 @@ import ./rewrite { Change }
 import ./summaries
 
 // The attendees are AM, who takes the notes, DW, PR, TB, SO and SL.
-fn rows(notes: Str) -> List<Text> { rows_in(standup(notes)) }
+fn rows(notes: Str) -> List<Text> { rows_in(with_tom_and_sams(notes)) }
 
 fn joined_by(names: [Text], notes: Str) -> Meeting {
-  Meeting { ..standup(notes), attendees: standup(notes).attendees + names }
+  Meeting { ..with_tom_and_sams(notes), attendees: with_tom_and_sams(notes).attendees + names }
 }
 
 fn rows_without_initials(notes: Str) -> List<Text> {
-  rows_in(Meeting { ..standup(notes), attendees: ["Alex", "Dana", "Tom"], minute_taker: "Alex" })
+  rows_in(Meeting {
+    ..with_tom_and_sams(notes),
+    attendees: ["Alex", "Dana", "Tom"],
+    minute_taker: "Alex",
+  })
 }
 
 test "initials own their actions, which reach their summaries" {
-  held = standup("DW will send the budget by next Friday, and TB will review it two days later.")
+  held = with_tom_and_sams(
+    "DW will send the budget by next Friday, and TB will review it two days later."
+  )
   expect rows_in(held) == ["Dana|Send the budget|Fri, Jan 15", "Tom|Review it|Sun, Jan 17"]
   read = minutes.read(held)
   expect List.filled_by(6, seat => summaries.entries_for(seat, read).map(it => it.title).join(""))
@@ -123,8 +131,8 @@ test "a hyphen, a title or an accent is no obstacle" {
 
 test "initials that fit two attendees are neither's" {
   (notes, who) = each(
-    ("DW will call.", Who.ambiguous([1, 6])),
-    ("DW: I'll call.", Who.ambiguous([1, 6])),
+    ("DW will call.", Who.ambiguous([dana, 6])),
+    ("DW: I'll call.", Who.ambiguous([dana, 6])),
     ("TJ will call.", Who.ambiguous([7, 8])),
     ("AL will call.", Who.ambiguous([9, 10])),
     ("TJ Miller will call.", Who.attendee(7)),
@@ -189,7 +197,9 @@ test "capitals make no action of a negated promise or a question" {
 }
 
 test "initials in a deadline find their attendee's task" {
-  held = standup("DW: I'll send the budget by Friday.\nTB will pay two days after DW's budget.")
+  held = with_tom_and_sams(
+    "DW: I'll send the budget by Friday.\nTB will pay two days after DW's budget."
+  )
   expect rows_in(held) == ["Dana|Send the budget|Fri, Jan 8", "Tom|Pay|Sun, Jan 10"]
   expect minutes.read(held).actions[1].follows() == 0
 }
@@ -231,7 +241,8 @@ fn with_initials(notes: Str) -> Text {
 
 test "writing initials in place of names changes no owner, task or due date" (lines: [Line; 4]) {
   named = notes_from(lines).replace("Sam O.", "Okafor").replace("Zoë", "Alex")
-  (was, now) = (minutes.read(standup(named)), minutes.read(standup(with_initials(named))))
+  (was, now) =
+    (minutes.read(with_tom_and_sams(named)), minutes.read(with_tom_and_sams(with_initials(named))))
   expect now.actions.map(it => (it.title, it.plan, it.due, it.owners.map(owner => owner.who)))
     == was.actions.map(
       it => (with_initials(it.title), it.plan, it.due, it.owners.map(owner => owner.who))
@@ -250,7 +261,8 @@ fn given_to(name: Str, notes: Str, at: Size = 0) -> Text {
 test "a new owner gets initials in place of initials, and a name in place of anything else" {
   notes = "DW will send the budget by next Friday, and TB will review it two days later."
   expect picked(notes, 20) == notes.replace("next Friday", "January 20")
-  expect rewrite.rewrite(standup(notes), 1, :owner(0, :attendee(2))) == notes.replace("TB", "PR")
+  expect rewrite.rewrite(with_tom_and_sams(notes), 1, :owner(0, :attendee(priya)))
+    == notes.replace("TB", "PR")
   expect given_to("Sam Lindqvist", "SO to print the badges.") == "SL to print the badges."
   expect given_to("Émile Zola", "DW/PR to draft the plan.") == "ÉZ/PR to draft the plan."
   expect given_to("Priya Raman", each("DW'll call.", "@DW will call.", "TB will call."))
@@ -285,15 +297,17 @@ test "a new owner changes no other task's initials, and none of the task's own" 
 
 test "a change does to initials what it does to names" (lines: [Line; 3], at: u8, day: u8) {
   named = notes_from(lines).replace("Sam O.", "Okafor").replace("Zoë", "Alex")
-  date = standup("").date.day_number() + day
-  change = each(Change.owner(0, :attendee(0)), Change.due(date), Change.no_due, Change.done(true))
-  expect rewrite.rewrite(standup(with_initials(named)), at % 3, change).map(it => with_initials(it))
-    == rewrite.rewrite(standup(named), at % 3, change).map(it => with_initials(it))
+  date = with_tom_and_sams("").date.day_number() + day
+  change =
+    each(Change.owner(0, :attendee(alex)), Change.due(date), Change.no_due, Change.done(true))
+  expect rewrite.rewrite(with_tom_and_sams(with_initials(named)), at % 3, change)
+      .map(it => with_initials(it))
+    == rewrite.rewrite(with_tom_and_sams(named), at % 3, change).map(it => with_initials(it))
 }
 
 test "a follow-up names the owners that had initials" {
   notes = "DW will send the budget by next Friday, and TB will review it two days later."
-  expect lines_of(followed(standup(notes)))
+  expect lines_of(followed(with_tom_and_sams(notes)))
     == ["Dana will send the budget by January 15, 2027.", "Tom will review it two days later."]
 }
 
@@ -312,13 +326,13 @@ test "a carried line has names for its owners, and keeps its other initials" {
   )
   next = followed(joined_by(["Hana Endo", "Tara Brook"], notes))
   expect lines_of(next).last() == line
-  expect rows_in(next) == rows_in(Meeting { ..next, date: standup("").date, notes })
+  expect rows_in(next) == rows_in(Meeting { ..next, date: with_tom_and_sams("").date, notes })
 }
 
 test "the same actions are carried with initials as with names" (lines: [Line; 3]) {
   named = notes_from(lines).replace("Sam O.", "Okafor").replace("Zoë", "Alex")
-  expect with_initials(followed(standup(with_initials(named))).notes)
-    == with_initials(followed(standup(named)).notes)
+  expect with_initials(followed(with_tom_and_sams(with_initials(named))).notes)
+    == with_initials(followed(with_tom_and_sams(named)).notes)
 }
 
 test "initials neither take nor lose the promise that comes after them" {

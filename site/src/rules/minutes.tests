@@ -1,10 +1,10 @@
-import ./helpers { Line, meeting_with, notes_from }
+import ./helpers { Line, alex, dana, notes_from, priya, with_will_and_sams }
 import ./marks
 import ./rewrite
 
 // Each action's due date, or why it has none.
 fn dues(notes: Str) -> List<Text> {
-  found = read(meeting_with(notes))
+  found = read(with_will_and_sams(notes))
   List.filled_by(found.actions.size, at => if found.actions[at].due is some(day) {
     "{calendar.date_of(day)}"
   } else {
@@ -14,9 +14,9 @@ fn dues(notes: Str) -> List<Text> {
 
 test "the sentence from the brief" {
   notes = "Dana will send the budget by next Friday, and I'll review it two days later."
-  found = read(meeting_with(notes)).actions
+  found = read(with_will_and_sams(notes)).actions
   expect found.map(it => it.title) == ["Send the budget", "Review it"]
-  expect found.map(it => it.owners[0].who) == [:attendee(1), :attendee(0)]
+  expect found.map(it => it.owners[0].who) == [:attendee(dana), :attendee(alex)]
   expect found.map(it => it.task.span.text_in(notes))
     == ["Dana will send the budget by next Friday", "I'll review it two days later"]
   expect dues(notes) == ["2027-01-15", "2027-01-17"]
@@ -40,7 +40,7 @@ test "a deadline that can't be worked out says why" {
 }
 
 test "the same sentence twice is two actions, each with its own words" {
-  found = read(meeting_with("Dana will call. Dana will call.")).actions
+  found = read(with_will_and_sams("Dana will call. Dana will call.")).actions
   expect found.map(it => (it.task.span.start, it.task.span.end)) == [(0, 14), (16, 30)]
 }
 
@@ -52,7 +52,7 @@ test "each promise is found, and a question mark takes it away" (line: Line) {
 
 // The page skips an underline that overlaps another.
 fn is_all_underlined(notes: Str) -> Bool {
-  found = read(meeting_with(notes))
+  found = read(with_will_and_sams(notes))
   drawn = marks.of(found)
   drawn.filter(mark => mark.role is :task).map(mark => mark.span)
       == found.actions.flat_map(it => it.task.pieces)
@@ -80,12 +80,12 @@ test "no jumble of words breaks the reader" (picks: List<u8>) {
 
 test "notes can be read at every keystroke" (first: Line, second: Line) {
   notes = notes_from([first, second])
-  for size in 0..notes.size { _ = read(meeting_with(notes.first_bytes(size))) }
+  for size in 0..notes.size { _ = read(with_will_and_sams(notes.first_bytes(size))) }
 }
 
 // Each action's owner, title and date.
 fn listed(notes: Str) -> List<Text> {
-  found = read(meeting_with(notes))
+  found = read(with_will_and_sams(notes))
   List.filled_by(
     found.actions.size,
     at => "{found.owner_names(found.actions[at])}|{found.actions[at].title}|{found.due_text(at)}",
@@ -178,11 +178,11 @@ test "an owner with any exception or other choice is unassigned, and is replaced
     "Alex and/or {others}",
   ]
   for owner in owners {
-    held = meeting_with(sentence.replace("#", owner))
+    held = with_will_and_sams(sentence.replace("#", owner))
     found = read(held).actions
     at = found.size - 1
     expect (held.notes, found.last()?.assignees()) == (held.notes, some([none]))
-    expect rewrite.rewrite(held, at, :owner(0, :attendee(4))) == sentence.replace("#", "Priya")
+    expect rewrite.rewrite(held, at, :owner(0, :attendee(priya))) == sentence.replace("#", "Priya")
   }
 }
 
@@ -192,6 +192,6 @@ test "a but or an or that's about no owner leaves the owners alone" {
 }
 
 test "a deadline's words keep their capitals and their spaces" {
-  found = read(meeting_with("Zoë will pay BY  Friday. Dana will call."))
+  found = read(with_will_and_sams("Zoë will pay BY  Friday. Dana will call."))
   expect found.deadline_words(0) == "BY  Friday" and found.deadline_words(1) is none
 }

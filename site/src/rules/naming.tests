@@ -1,12 +1,12 @@
 import time
-import ./helpers { followed, lines_of, rows_in, standup }
+import ./helpers { followed, lines_of, rows_in, sam_lindqvist, sam_okafor, with_tom_and_sams }
 import ./meeting { Meeting }
 import ./minutes
 import ./rewrite
 import ./summaries
 
 test "owners are named, and what was unassigned stays so" {
-  next = followed(standup("""
+  next = followed(with_tom_and_sams("""
     Sam will print the badges by Friday.
     Noor (vendor): I'll send the quote.
     Dana: I'll call the bank.
@@ -27,7 +27,7 @@ test "owners are named, and what was unassigned stays so" {
     "Dana and Priya|Draft the plan|No deadline",
     "Everyone|Test the site|No deadline",
   ]
-  expect minutes.read(next).actions[0].owners[0].who == :ambiguous([4, 5])
+  expect minutes.read(next).actions[0].owners[0].who == :ambiguous([sam_okafor, sam_lindqvist])
 }
 
 test "an unassigned action keeps its own name or label, however often it's carried" {
@@ -61,22 +61,25 @@ test "an unassigned action keeps its own name or label, however often it's carri
     ("Everyone but Dana will call.", "Everyone but Dana will call."),
     ("The design team needs to call.", "The design team will call."),
   )
-  next = followed(standup(notes))
+  next = followed(with_tom_and_sams(notes))
   expect lines_of(next) == [line]
   expect minutes.read(next).actions[0].needs_owner()
   expect lines_of(followed(next, february_3)) == [line]
 }
 
 test "an I that was nobody's doesn't go to a later minute taker" {
-  next =
-    followed(Meeting { ..standup("Priya spoke. I'll call. I'll grab coffee."), minute_taker: "" })
+  next = followed(Meeting {
+    ..with_tom_and_sams("Priya spoke. I'll call. I'll grab coffee."),
+    minute_taker: "",
+  })
+
   expect lines_of(next) == ["Someone will call.", "Unassigned: I will grab coffee."]
   expect minutes.read(Meeting { ..next, minute_taker: "Tom Becker" }).actions
     .all(it => it.needs_owner())
 }
 
 test "a label in the middle of a sentence doesn't bring the promise before it along" {
-  expect lines_of(followed(standup("Dana will pay by 1/29, and Noor: I'll call.")))
+  expect lines_of(followed(with_tom_and_sams("Dana will pay by 1/29, and Noor: I'll call.")))
     == ["Dana will pay by January 29, 2027.", "Noor: Someone (was “I”) will call."]
 }
 
@@ -92,7 +95,7 @@ test "an attendee is named by words that can only mean them" {
     ("李 明", "李"),
   )
   held = Meeting {
-    ..standup("If so, I'll pay."),
+    ..with_tom_and_sams("If so, I'll pay."),
     attendees: [name, "Sam Okafor"],
     minute_taker: name,
   }
@@ -103,7 +106,8 @@ test "an attendee is named by words that can only mean them" {
 const february_3 = time.Date { year: 2027, month: 2, day: 3 }
 
 test "an outsider's promise isn't carried under an attendee's name" {
-  next = followed(standup("Priya spoke to the landlord and he will send the lease on Monday."))
+  next =
+    followed(with_tom_and_sams("Priya spoke to the landlord and he will send the lease on Monday."))
   expect lines_of(next) == ["Someone (was “he”) will send the lease on January 11, 2027."]
   expect summaries.text_for_all(next, minutes.read(next)).ends_with("""
     Still to be assigned:
@@ -139,7 +143,7 @@ test "no carried line names anyone for an unassigned pronoun, whoever was named 
   for name in ["Priya", "Sam", "Dana Whitfield", "Noor", "Noor (vendor)"] {
     for task in ["send the lease", "grab coffee"] {
       notes = shape.replace("@", name).replace("#", pronoun).replace("%", task)
-      next = followed(standup(notes))
+      next = followed(with_tom_and_sams(notes))
       [line] = lines_of(next) else panic("{notes} wasn't carried")
 
       // The sentence's own label stays if it could be a topic, as "Budget -" is.
@@ -160,7 +164,7 @@ fn given(held: Meeting, at: Size, seat: Seat) -> Meeting {
 }
 
 test "choosing an owner leaves a clean line, with its label and its other brackets" {
-  next = followed(standup("""
+  next = followed(with_tom_and_sams("""
     Dana will send the budget by Friday. She'll also book the hall.
     Budget: I'll send the figures.
     Sam (if free) will print the badges.
@@ -174,7 +178,8 @@ test "choosing an owner leaves a clean line, with its label and its other bracke
     "Noor (vendor) will send the quote.",
   ]
 
-  lease = followed(standup("Priya spoke to the landlord and he will send the lease on Monday."))
+  lease =
+    followed(with_tom_and_sams("Priya spoke to the landlord and he will send the lease on Monday."))
   expect lines_of(given(lease, 0, 3)) == ["Tom will send the lease on January 11, 2027."]
 }
 
@@ -182,7 +187,7 @@ test "choosing an owner before following up, or after it, gives the same line" {
   lead_up =
     each("", "Budget: ", "Budget: If Legal agrees, ", "Dana met Priya. ", "Dana met Priya. If so, ")
   subject = each("he", "She", "She (if free)", "she and Priya", "she or Priya", "I", "we", "Sam")
-  held = standup("{lead_up}{subject} will send the budget by Friday.")
+  held = with_tom_and_sams("{lead_up}{subject} will send the budget by Friday.")
   expect lines_of(given(followed(held), 0, 3)) == lines_of(followed(given(held, 0, 3)))
 }
 
@@ -192,7 +197,7 @@ test "a carried line's I stays unnamed, and its label adds nothing, in a later f
     "Dana or Someone (was “I”) will call.",
     "Friday: I'll call by 3/4.",
   )
-  next = followed(standup(notes))
+  next = followed(with_tom_and_sams(notes))
   expect next.notes.contains("Someone (was “I”)")
   expect lines_of(followed(next, february_3)) == lines_of(next)
 }

@@ -1,18 +1,18 @@
 import time
 import ./day_names
 import ./follow_up
-import ./helpers { followed, lines_of, picked, rows, weekly }
+import ./helpers { followed, lines_of, picked, rows, with_tom }
 import ./marks
 import ./minutes
 
 fn announced(notes: Str) -> Text {
-  read = minutes.read(weekly(notes))
+  read = minutes.read(with_tom(notes))
   read.next_meeting.map(day => day_names.short_date(day, read.day)) else "none"
 }
 
 // The words that are marked as the next meeting's date, each with its note.
 fn marked(notes: Str) -> List<Text> {
-  marks.of(minutes.read(weekly(notes)))
+  marks.of(minutes.read(with_tom(notes)))
     .filter(mark => mark.role is :next_meeting)
     .map(mark => "{mark.span.text_in(notes)}|{mark.note}")
 }
@@ -207,7 +207,7 @@ test "next week gives the next meeting no day, though it's still a deadline's Fr
   )
   notes = "Dana will report at the next meeting. Tom will pay next week.\nNext meeting: {date}"
   expect rows(notes) == ["Dana|Report|{report}", "Tom|Pay|Fri, Jan 15"]
-  expect follow_up.offered_date(minutes.read(weekly(notes))) == time.Date.parse(offered)
+  expect follow_up.offered_date(minutes.read(with_tom(notes))) == time.Date.parse(offered)
 }
 
 fn whole_periods() -> List<Text> {
@@ -235,7 +235,7 @@ test "no whole period, and no end of one, is a day for the next meeting" {
     notes = line.replace("#", period)
     expect (notes, marked(notes)) == (notes, ["{period}|Which date?"])
     expect announced("{notes}\nNext meeting: January 15") == "none"
-    expect (period, minutes.read(weekly("Dana will pay {period}.")).actions[0].due is none)
+    expect (period, minutes.read(with_tom("Dana will pay {period}.")).actions[0].due is none)
       == (period, false)
   }
 }
@@ -259,7 +259,7 @@ test "at least a week before the next meeting is all one deadline" {
   notes =
     "Dana will send the figures at least a week before the next meeting.\nNext meeting: January 20"
   expect rows(notes) == ["Dana|Send the figures|Wed, Jan 13"]
-  expect lines_of(followed(weekly(notes))) == ["Dana will send the figures by January 13, 2027."]
+  expect lines_of(followed(with_tom(notes))) == ["Dana will send the figures by January 13, 2027."]
   expect picked(notes, 12) == "Dana will send the figures by January 12.\nNext meeting: January 20"
   expect rows("Dana will order at least 20 chairs by Friday.")
     == ["Dana|Order at least 20 chairs|Fri, Jan 8"]

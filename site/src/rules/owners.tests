@@ -1,5 +1,5 @@
 import ./clauses
-import ./helpers { roster, rows, weekly }
+import ./helpers { alex, dana, priya, rows, sam_lindqvist, sam_okafor, will_and_sams, with_tom }
 import ./minutes
 import ./rewrite
 import ./summaries
@@ -7,13 +7,14 @@ import ./summaries
 // The owners of the last clause in the notes.
 fn owners_in(notes: Str) -> List<Who> {
   var context = Context(), found = List<Who>()
-  for sentence in sentences.split(notes, roster()) {
+  for sentence in sentences.split(notes, will_and_sams) {
     context.enter(sentence)
-    for clause in clauses.find(sentence.words, roster()) {
-      found = context.owners_of(clause.subject, sentence.words, roster()).map(owner => owner.who)
+    for clause in clauses.find(sentence.words, will_and_sams) {
+      found =
+        context.owners_of(clause.subject, sentence.words, will_and_sams).map(owner => owner.who)
     }
 
-    context.leave(sentence, roster())
+    context.leave(sentence, will_and_sams)
   }
 
   found
@@ -22,11 +23,11 @@ fn owners_in(notes: Str) -> List<Who> {
 test "I am whoever takes the minutes, unless someone else is speaking" {
   expect owners_in(
     each("I'll call", "Action: I'll call", "Dana: fine\nI'll call", "Dana said \"no\". I'll call")
-  ) == [:attendee(0)]
+  ) == [:attendee(alex)]
   expect owners_in(
     each("- Dana: I'll call", "Dana: Fine. I'll call", "Dana said \"Fine. I'll call\"")
-  ) == [:attendee(1)]
-  expect owners_in("Sam: I'll call") == [:ambiguous([2, 3])]
+  ) == [:attendee(dana)]
+  expect owners_in("Sam: I'll call") == [:ambiguous([sam_okafor, sam_lindqvist])]
 }
 
 test "she is the one person who was just named" {
@@ -36,29 +37,30 @@ test "she is the one person who was just named" {
       "Dana will call by the end of the month. She'll send it",
       "Priya left. Dana said she'd send it",
     )
-  ) == [:attendee(1)]
+  ) == [:attendee(dana)]
 }
 
 test "a pronoun that could mean two people means neither" {
-  expect owners_in("Dana met Priya. She'll send it") == [:ambiguous([1, 4])]
-  expect owners_in("Tom met Dana. He'll send it") == [:ambiguous([1])]
-  expect owners_in("Dana showed the Q3 plan. She'll send it") == [:ambiguous([1])]
+  expect owners_in("Dana met Priya. She'll send it") == [:ambiguous([dana, priya])]
+  expect owners_in("Tom met Dana. He'll send it") == [:ambiguous([dana])]
+  expect owners_in("Dana showed the Q3 plan. She'll send it") == [:ambiguous([dana])]
   expect owners_in(each("Dana spoke.\nShe'll send it", "Dana spoke. They'll send it")) == [:nobody]
 }
 
 test "an earlier full name doesn't settle a first name" {
-  expect owners_in("Sam Okafor spoke. Sam will send it") == [:ambiguous([2, 3])]
+  expect owners_in("Sam Okafor spoke. Sam will send it")
+    == [:ambiguous([sam_okafor, sam_lindqvist])]
 }
 
 test "and makes two owners, and or makes a choice" {
-  expect owners_in("Dana and I will send it") == [:attendee(1), :attendee(0)]
-  expect owners_in("Dana or I will send it") == [:ambiguous([1, 0])]
+  expect owners_in("Dana and I will send it") == [:attendee(dana), :attendee(alex)]
+  expect owners_in("Dana or I will send it") == [:ambiguous([dana, alex])]
 }
 
 test "the landlord's promise is in no attendee's summary" {
   notes = "Priya spoke to the landlord and he will send the lease on Monday."
   expect rows(notes) == ["Unassigned|Send the lease|Mon, Jan 11"]
-  expect summaries.entries_for(each(0..4), minutes.read(weekly(notes))) == []
+  expect summaries.entries_for(each(0..4), minutes.read(with_tom(notes))) == []
   expect rows("Priya showed three venues. She'll book the hall.")
     == ["Priya|Book the hall|No deadline"]
 }
@@ -89,8 +91,8 @@ test "a pronoun that could mean someone with no name is never settled" {
 }
 
 test "Dana's own promise goes to nobody else" {
-  expect owners_in(each("Dana (Finance): I'll call", "Dana said ‘I’ll call’")) == [:attendee(1)]
-  expect owners_in("Priya spoke. \"I'll call,\" said Dana.") != [:attendee(4)]
+  expect owners_in(each("Dana (Finance): I'll call", "Dana said ‘I’ll call’")) == [:attendee(dana)]
+  expect owners_in("Priya spoke. \"I'll call,\" said Dana.") != [:attendee(priya)]
 }
 
 test "a speaker is known however their label or their quotation is set out" {
@@ -99,7 +101,7 @@ test "a speaker is known however their label or their quotation is set out" {
   for said in [": #", " says: #", " said \"#\"", " said “#”", " said '#'", " said, ‘#’"] {
     for promise in ["I'll call", "Fine. I will call"] {
       notes = opening + name + said.replace("#", promise)
-      expect (notes, owners_in(notes)) == (notes, [:attendee(1)])
+      expect (notes, owners_in(notes)) == (notes, [:attendee(dana)])
     }
   }
 }
@@ -135,15 +137,15 @@ test "the minute taker keeps an I that has no speaker" {
     "We met in '26.",
     "Dana ran `make`, so",
   )
-  expect owners_in("{lead_up} I'll call") == [:attendee(0)]
+  expect owners_in("{lead_up} I'll call") == [:attendee(alex)]
 }
 
 test "the vendor's promise isn't the minute taker's" {
   label = each("Noor (vendor):", "Noor:", "HR:", "Danna:", "Budget:")
   notes = "{label} I'll send the quote by Friday."
   expect rows(notes) == ["Unassigned|Send the quote|Fri, Jan 8"]
-  expect summaries.entries_for(each(0..4), minutes.read(weekly(notes))) == []
-  expect rewrite.rewrite(weekly(notes), 0, :owner(0, :attendee(0)))
+  expect summaries.entries_for(each(0..4), minutes.read(with_tom(notes))) == []
+  expect rewrite.rewrite(with_tom(notes), 0, :owner(0, :attendee(alex)))
     == "{label} Alex will send the quote by Friday."
 }
 
@@ -185,7 +187,7 @@ test "I is nobody's after a label that could be another speaker's, however it's 
   for label in labels {
     for promise in ["I'll call", "Tom and I will call", "\"I'll call\""] {
       notes = "{opening}{label.replace("#", name)} {promise}"
-      last = minutes.read(weekly(notes)).actions.last()?.owners.last()
+      last = minutes.read(with_tom(notes)).actions.last()?.owners.last()
       expect (notes, last?.who.is_assigned()) == (notes, some(false))
     }
   }

@@ -1,10 +1,10 @@
-import ./helpers { roster, rows, weekly }
+import ./helpers { rows, will_and_sams, with_tom }
 import ./minutes
 
 // For each clause, the verb that's promised or else the objection to it.
 fn verdicts(text: Str) -> List<Text> {
-  sentence = sentences.split(text, roster())[0].words
-  judge(sentence, clauses.find(sentence, roster())).map(verdict => match verdict {
+  sentence = sentences.split(text, will_and_sams)[0].words
+  judge(sentence, clauses.find(sentence, will_and_sams)).map(verdict => match verdict {
     :promise(promise) => sentence[promise.clause.cue.verb].key
     :left_out(_, objection) => Text(objection.name)
   })
@@ -108,7 +108,7 @@ test "each clause of a sentence gets its own verdict" {
 }
 
 test "a reported or labeled question is marked as one" {
-  found = minutes.read(weekly("""
+  found = minutes.read(with_tom("""
     Tom asked how soon Dana will send the budget. Tom asked how many chairs Priya will order.
     Open question: Dana to send the budget.
     """))

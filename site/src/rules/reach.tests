@@ -1,9 +1,9 @@
-import ./helpers { meeting_with }
+import ./helpers { with_will_and_sams }
 import ./spans { Edit }
 
 // The notes, with each place that the change may touch in angle brackets.
 fn shown(notes: Str, at: Size, change: Change) -> Text {
-  places = of(minutes.read(meeting_with(notes)), at, change)
+  places = of(minutes.read(with_will_and_sams(notes)), at, change)
   spans.apply(notes, places.map(span => Edit { span, text: "<{span.text_in(notes)}>" }))
 }
 

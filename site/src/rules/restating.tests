@@ -1,5 +1,5 @@
 import time
-import ./helpers { followed, lines_of, standup }
+import ./helpers { followed, lines_of, with_tom_and_sams }
 
 test "beside a carried action, I is named, and a day that counted from the meeting gets its date" {
   (notes, lines) = each(
@@ -29,7 +29,7 @@ test "beside a carried action, I is named, and a day that counted from the meeti
       "Tom will pay because the audit is tomorrow (January 7, 2027), as we said on Monday.",
     ),
   )
-  next = followed(standup(notes))
+  next = followed(with_tom_and_sams(notes))
   expect lines_of(next).join(" ") == lines
   expect lines_of(followed(next, time.Date { year: 2027, month: 1, day: 21 })) == lines_of(next)
 }

@@ -1,14 +1,16 @@
 import time
 import ./calendar
-import ./helpers { Line, meeting_with, notes_from, reassigned }
+import ./helpers {
+  Line, dana, notes_from, picked, priya, reassigned, rows, sam_lindqvist, with_will_and_sams,
+}
 import ./summaries
 
 const brief = "Dana will send the budget by next Friday, and I'll review it two days later."
 
-const to_priya = Change.owner(0, :attendee(4))
+const to_priya = Change.owner(0, :attendee(priya))
 
 fn changed(notes: Str, at: Size, change: Change) -> Text {
-  rewrite(meeting_with(notes), at, change) else "refused"
+  rewrite(with_will_and_sams(notes), at, change) else "refused"
 }
 
 fn january(day: Int) -> Day {
@@ -26,10 +28,10 @@ test "a new owner takes the old one's place, and the verb agrees" {
 }
 
 test "choosing between two Sams writes the full name" {
-  expect changed("Dana and Sam will call.", 0, :owner(1, :attendee(3)))
+  expect changed("Dana and Sam will call.", 0, :owner(1, :attendee(sam_lindqvist)))
     == "Dana and Sam Lindqvist will call."
   expect changed("Dana or Priya will call.", 0, to_priya) == "Priya will call."
-  held = Meeting { ..meeting_with("Sam will call."), attendees: ["Sam", "Sam Lee"] }
+  held = Meeting { ..with_will_and_sams("Sam will call."), attendees: ["Sam", "Sam Lee"] }
   expect rewrite(held, 0, :owner(0, :attendee(0))) == "[Sam] will call."
 }
 
@@ -126,12 +128,12 @@ test "a new owner may mend a link, but may not break one" {
   twins = "Dana will book it. Dana will book it. I'll pay after Dana books it."
   mended = changed(twins, 0, to_priya)
   expect mended == twins.replace_first("Dana", "Priya")
-  expect changed(mended, 0, :owner(0, :attendee(1))) == "refused"
+  expect changed(mended, 0, :owner(0, :attendee(dana))) == "refused"
 }
 
 // The claim on `rewrite` would hold even if it refused everything.
 test "any action can be given any owner or date" (lines: [Line; 3], pick: u8, seat: u8, day: i8) {
-  held = meeting_with(notes_from(lines))
+  held = with_will_and_sams(notes_from(lines))
   count = minutes.read(held).actions.size
   if count == 0 { return }
   changes: List<Change> = [
@@ -149,14 +151,14 @@ test "any action can be given any owner or date" (lines: [Line; 3], pick: u8, se
   }
 
   // So it is if a new owner would become the "She" of a later refusal.
-  without_refusal = meeting_with(held.notes.replace("She won't", "We won't"))
+  without_refusal = with_will_and_sams(held.notes.replace("She won't", "We won't"))
   refused.retain(
     change => change is not :owner(_, _) or rewrite(without_refusal, at, change) is none
   )
 
   // So it is for a day, if the deadline mentions someone and only a "She" stands in the way.
   if minutes.read(held).actions[at].task.deadline?.anchor is some(:named_action(_)) {
-    without_she = meeting_with(held.notes.replace("She ", "Everyone "))
+    without_she = with_will_and_sams(held.notes.replace("She ", "Everyone "))
     refused.retain(
       change => change is not :due(_) | :fixed_due(_) or rewrite(without_she, at, change) is none
     )
@@ -190,7 +192,7 @@ test "no change touches the lines between the actions" (lines: [Line; 3], picks:
   notes = List.filled_by(3, row => "{between[row]}\n{lines[row].clause()}.\n").join("") + between[3]
   change =
     each(to_priya, Change.due(january(20)), Change.no_due, Change.done(true), Change.done(false))
-  after = rewrite(meeting_with(notes), at % 3, change) else return
+  after = rewrite(with_will_and_sams(notes), at % 3, change) else return
   rows = after.split('\n').list()
   expect rows.size == 7 and List.filled_by(4, row => Text(rows[row * 2])) == between
 }
@@ -198,7 +200,7 @@ test "no change touches the lines between the actions" (lines: [Line; 3], picks:
 test "any lone promise can lose its deadline, and be ticked and unticked" (line: Line) {
   plain = "{Line { ..line, deadline: 0 }.clause()}."
   notes = "{line.clause().replace(" (done)", "")}."
-  found = minutes.read(meeting_with(notes)).actions
+  found = minutes.read(with_will_and_sams(notes)).actions
   for at in 0..found.size {
     expect changed(changed(notes, at, :done(true)), at, :done(false)) == notes
   }
@@ -212,8 +214,8 @@ test "any lone promise can lose its deadline, and be ticked and unticked" (line:
 test "a deadline can be removed from before its condition" {
   notes = changed("Dana will send the budget by Friday, if Tom agrees.", 0, :no_due)
   expect notes == "Dana will send the budget, if Tom agrees."
-  held = meeting_with(notes)
-  expect summaries.text_for(1, held, minutes.read(held)).contains("if Tom agrees")
+  held = with_will_and_sams(notes)
+  expect summaries.text_for(dana, held, minutes.read(held)).contains("if Tom agrees")
 }
 
 test "any deadline can be removed from before any condition, which the summary keeps" {
@@ -225,9 +227,10 @@ test "any deadline can be removed from before any condition, which the summary k
     "depending on the price", "on condition that Legal agrees", "time permitting",
   ] {
     rest = aside.replace("#", condition)
-    held = meeting_with(changed("I'll call today. Dana will pay{deadline}{rest}.", 1, :no_due))
+    held =
+      with_will_and_sams(changed("I'll call today. Dana will pay{deadline}{rest}.", 1, :no_due))
     expect held.notes == "I'll call today. Dana will pay{rest}."
-    expect summaries.text_for(1, held, minutes.read(held)).contains(condition)
+    expect summaries.text_for(dana, held, minutes.read(held)).contains(condition)
   }
 }
 
@@ -241,7 +244,7 @@ test "a removal is still refused if more than a condition would change" {
 }
 
 fn with_two_called(surname: Str, notes: Str) -> Meeting {
-  var held = meeting_with(notes)
+  var held = with_will_and_sams(notes)
   held.attendees += ["Li {surname}", "Wen {surname}"]
   held
 }
@@ -258,7 +261,7 @@ test "He or She is only a name with its capital, which a rewrite keeps" {
     ("Dana agreed. #'ll pay.", Who.ambiguous([6, 7])),
     ("#: I'll pay.", Who.ambiguous([6, 7])),
     ("Dana agreed. # Wen will pay.", Who.attendee(7)),
-    ("Dana agreed, and @ will pay.", Who.attendee(1)),
+    ("Dana agreed, and @ will pay.", Who.attendee(dana)),
   )
   held = with_two_called(name, notes.replace("#", name).replace("@", name.lower_ascii()))
   expect minutes.read(held).actions[0].owners[0].who == who
@@ -268,7 +271,7 @@ test "He or She is only a name with its capital, which a rewrite keeps" {
 
 // The one action's due date once `day` has been picked, if the meeting is then moved to `moved_to`.
 fn due_after_moving(notes: Str, day: Day, moved_to: Day) -> Day? {
-  picked = meeting_with(changed(notes, 0, :due(day)))
+  picked = with_will_and_sams(changed(notes, 0, :due(day)))
   minutes.read(Meeting { ..picked, date: calendar.date_of(moved_to) }).actions.first()?.due
 }
 
@@ -300,7 +303,7 @@ test "a new owner replaces all of a stand-in for a pronoun" {
   owner = each("Someone (was “he”)", "someone (was \"I\")", "Someone (was “the landlord”)")
   line = each("# will grab it.", "Budget: # (if free) will pay.", "If so, # and Dana will pay.")
   notes = "Dana called.\n{line.replace("#", owner)}"
-  expect minutes.read(meeting_with(notes)).actions.map(it => it.owners[0].who) == [:nobody]
+  expect minutes.read(with_will_and_sams(notes)).actions.map(it => it.owners[0].who) == [:nobody]
   expect changed(notes, 0, to_priya) == notes.replace(owner, "Priya")
 }
 
@@ -416,10 +419,10 @@ test "a name in a link is left if it's somebody else's, or a thing's" {
   )
   expect reassigned("{owner} {rest}", "Priya") == "Priya {rest}"
   hall = "will book the hall by Friday. Dana will pay two days after the hall is booked."
-  held = Meeting { ..meeting_with("Jo {hall}"), attendees: ["Jo Hall", "Dana"] }
+  held = Meeting { ..with_will_and_sams("Jo {hall}"), attendees: ["Jo Hall", "Dana"] }
 
   // The link only fits by taking the hall for Jo, so it would break.
-  expect rewrite(held, 0, :owner(0, :attendee(1))) is none
+  expect rewrite(held, 0, :owner(0, :attendee(dana))) is none
 }
 
 test "words that say nothing else of the old owner are no reason to refuse" {
@@ -478,12 +481,12 @@ fn shown(held: Meeting, at: Size, change: Change) -> Text? {
 
 test "the message leaves out the sentences that are as they were" {
   notes = "Dana will call. It is late. She'll write.\nA. Will to pay after Dana calls. That's all."
-  expect shown(meeting_with(notes), 0, to_priya)
+  expect shown(with_will_and_sams(notes), 0, to_priya)
     == "Priya will call. … Dana will write. … Will to pay after Priya calls."
 }
 
 test "the message has every action whose words changed" (lines: [Line; 4], at: u8) {
-  held = meeting_with(notes_from(lines))
+  held = with_will_and_sams(notes_from(lines))
   change = each(to_priya, Change.no_due)
   message = shown(held, at % 4, change) else return
   (before, after) = (minutes.read(held), reread(held, changed(held.notes, at % 4, change)))
@@ -505,7 +508,7 @@ test "no jumble of words breaks a change of owner, its message or a summary" (
 ) {
   choices = scraps.words().list()
   jumble = picks[..size % 25].map(pick => choices[Int(pick) % choices.size]).join(" ")
-  held = meeting_with(
+  held = with_will_and_sams(
     "{jumble} Dana will send the budget {jumble}\nDana: call. {jumble}\nI'll pay after {jumble}"
   )
   read = minutes.read(held)

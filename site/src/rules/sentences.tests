@@ -1,17 +1,19 @@
-import ./helpers
-import ./helpers { followed, pick, picked, reassigned, rows, rows_in, standup }
+import ./helpers {
+  followed, pick, picked, priya, reassigned, rows, rows_in, sam_lindqvist, sam_okafor,
+  will_and_sams, with_tom_and_sams,
+}
 import ./minutes
 import ./rewrite { Change }
 import ./summaries
 
 fn texts(notes: Str) -> List<Text> {
-  split(notes, helpers.roster()).map(sentence => words.span_of(sentence.words).text_in(notes))
+  split(notes, will_and_sams).map(sentence => words.span_of(sentence.words).text_in(notes))
 }
 
 test "a sentence ends at a stop or at the end of its line" {
   expect texts("One. two?! \"Three.\" Four\n\nFive")
     == ["One.", "two?!", "\"Three.\"", "Four", "Five"]
-  expect split("One. Two\nThree", helpers.roster()).map(it => it.begins_line) == [true, false, true]
+  expect split("One. Two\nThree", will_and_sams).map(it => it.begins_line) == [true, false, true]
   expect texts("One.\n- Two") == ["One.", "- Two"]
   expect texts(" \n ") == []
 }
@@ -81,7 +83,7 @@ test "a list's markers hide no action, choose no owner, and survive a change" {
     L. Sam will order the cake.
     S. Okafor will draft the plan.
     """
-  expect rows_in(standup(notes)) == [
+  expect rows_in(with_tom_and_sams(notes)) == [
     "Dana|Send the budget|No deadline",
     "Tom|Book the hall|No deadline",
     "Dana|Call the bank|No deadline",
@@ -90,8 +92,10 @@ test "a list's markers hide no action, choose no owner, and survive a change" {
     "Unassigned|Order the cake|No deadline",
     "Sam Okafor|Draft the plan|No deadline",
   ]
-  read = minutes.read(standup(notes))
-  expect read.actions[4..6].all(action => action.owners[0].who == :ambiguous([4, 5]))
+  read = minutes.read(with_tom_and_sams(notes))
+  expect read.actions[4..6].all(
+    action => action.owners[0].who == :ambiguous([sam_okafor, sam_lindqvist])
+  )
   expect List.filled_by(6, seat => summaries.entries_for(seat, read).size) == [0, 2, 1, 1, 1, 0]
   expect reassigned(notes, "Dana", at: 1) == notes.replace("B. Tom", "B. Dana")
 }
@@ -124,10 +128,10 @@ const listed_lines: [Str] = [
 
 // All that's made of two lines that have this marker, with "#" in its place in any new notes.
 fn outcome(marker: Str, first: Str, second: Str) -> List<Text> {
-  held = standup("{marker}{first}\n{marker}{second}")
+  held = with_tom_and_sams("{marker}{first}\n{marker}{second}")
   read = minutes.read(held)
   changes: List<Change> = [
-    :owner(0, :attendee(2)),
+    :owner(0, :attendee(priya)),
     :owner(0, :everyone),
     :due(read.day + 14),
     :no_due,
@@ -151,8 +155,8 @@ test "no letter in front of a shared first name chooses between its attendees" {
   shape = each("#. ", "#.\t", "#) ", "(#) ", "#\t", "# ", "- #. ", "We met. #. ", "Actions: # ")
   for letter in "ABLOSZlos".chars {
     notes = "{shape.replace("#", "{letter}")}Sam will print the badges."
-    owners = minutes.read(standup(notes)).actions.map(action => action.owners[0].who)
-    expect (notes, owners) == (notes, [:ambiguous([4, 5])])
+    owners = minutes.read(with_tom_and_sams(notes)).actions.map(action => action.owners[0].who)
+    expect (notes, owners) == (notes, [:ambiguous([sam_okafor, sam_lindqvist])])
   }
 }
 

@@ -1,8 +1,9 @@
-import ./helpers { roster, rows }
+import ./helpers { dana, rows, sam_lindqvist, sam_okafor, will, will_and_sams }
 import ./sentences
 
 fn namings(text: Str) -> List<Naming> {
-  subject = subject_at(sentences.split(text, roster())[0].words, 0, roster()) else return []
+  subject =
+    subject_at(sentences.split(text, will_and_sams)[0].words, 0, will_and_sams) else return []
   subject.mentions.map(mention => mention.naming)
 }
 
@@ -16,7 +17,7 @@ test "an attendee is found however they're written" {
       "D. Whitfield will",
       "[Dana Whitfield] will",
     )
-  ) == [:outright(:attendee(1))]
+  ) == [:outright(:attendee(dana))]
 }
 
 test "a longer name, or a team, isn't the attendee whose name is in it" {
@@ -26,15 +27,15 @@ test "a longer name, or a team, isn't the attendee whose name is in it" {
 }
 
 test "Will is only sometimes a name" {
-  expect namings("Will will go") == [:outright(:attendee(5))]
+  expect namings("Will will go") == [:outright(:attendee(will))]
   expect namings(each("will go", "Will need to check")) == []
 }
 
 test "several people can share a sentence" {
   expect namings("Dana, Sam, and I will")
-    == [:outright(:attendee(1)), :outright(:ambiguous([2, 3])), :i]
-  expect namings(each("Dana, Priya will", "Dana, and Priya will")) == [:outright(:attendee(1))]
-  expect subject_at(words.split("Dana or Priya"), 0, roster())?.is_choice == true
+    == [:outright(:attendee(dana)), :outright(:ambiguous([sam_okafor, sam_lindqvist])), :i]
+  expect namings(each("Dana, Priya will", "Dana, and Priya will")) == [:outright(:attendee(dana))]
+  expect subject_at(words.split("Dana or Priya"), 0, will_and_sams)?.is_choice == true
 }
 
 test "one person's team isn't another's" {

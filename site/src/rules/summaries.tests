@@ -1,12 +1,12 @@
-import ./helpers { meeting_with, pick, standup }
+import ./helpers { dana, pick, with_tom_and_sams, with_will_and_sams }
 
 test "a summary has an attendee's own actions, with what's needed to follow them" {
-  held = meeting_with("""
+  held = with_will_and_sams("""
     Dana will call today (done). If Legal agrees, Dana will sign. Priya will rest tomorrow.
     Dana and I will pack a week after Priya rests. Everyone will vote on it? Dana will pay by 3/4.
     Everyone will read the plan by Friday. Dana or Priya will drive.
     """)
-  expect text_for(1, held, minutes.read(held)) == """
+  expect text_for(dana, held, minutes.read(held)) == """
     Kickoff
     Wednesday, January 6, 2027
 
@@ -46,7 +46,7 @@ test "a name gives work to the one attendee that it fits, or else to nobody" (
     ],
     style,
   )
-  var held = meeting_with("")
+  var held = with_will_and_sams("")
   held.set_attendees(guests.map(guest => guest.name()))
   for name in [
     pick(given_names, guests[0].given),
@@ -66,9 +66,9 @@ test "a name gives work to the one attendee that it fits, or else to nobody" (
 }
 
 test "an action that's shared with one of two Sams is only in the other owner's summary" {
-  read = minutes.read(meeting_with("Sam and Dana will pay."))
+  read = minutes.read(with_will_and_sams("Sam and Dana will pay."))
   expect List.filled_by(6, seat => entries_for(seat, read).size) == [0, 1, 0, 0, 0, 0]
-  expect entries_for(1, read)[0].details[0] == "With Sam"
+  expect entries_for(dana, read)[0].details[0] == "With Sam"
 }
 
 test "a summary has the words that follow a deadline, or that interrupt a promise" {
@@ -82,8 +82,8 @@ test "a summary has the words that follow a deadline, or that interrupt a promis
     ("Dana will order lunch but only for ten.", "only for ten"),
     ("Dana will, by Friday, pay.", "by Friday"),
   )
-  held = meeting_with(notes)
-  expect text_for(1, held, minutes.read(held)).contains(said)
+  held = with_will_and_sams(notes)
+  expect text_for(dana, held, minutes.read(held)).contains(said)
 }
 
 test "only an open action that's due before the meeting's day is overdue" {
@@ -95,13 +95,13 @@ test "only an open action that's due before the meeting's day is overdue" {
     ("tomorrow", "due Thu, Jan 7"),
     ("by Friday 1/5/2027", "no date yet: “by Friday 1/5/2027”"),
   )
-  held = meeting_with("Dana will pay {ending}.")
-  expect text_for(1, held, minutes.read(held)).ends_with("- Pay ({said})")
+  held = with_will_and_sams("Dana will pay {ending}.")
+  expect text_for(dana, held, minutes.read(held)).ends_with("- Pay ({said})")
 }
 
-// What an attendee of the standup is sent, after the heading with their name.
+// What an attendee is sent, after the heading with their name.
 fn sent_to(name: Str, notes: Str) -> Text {
-  held = standup(notes)
+  held = with_tom_and_sams(notes)
   seat = held.attendees.find_where(it => it.starts_with(name)) else panic("{name} isn't there")
   section_for(seat, minutes.read(held)).cut('\n').1 else ""
 }
@@ -191,14 +191,16 @@ test "a time that's in nobody's task, or only in another's, is quoted" {
 
 test "a deadline's time, approval or event reaches the summary" {
   notes = "Dana will send the bid by 9am on Friday. Tom will pay the band once the bid is approved. Priya will call the bank before Monday's standup."
-  read = minutes.read(standup(notes))
+  read = minutes.read(with_tom_and_sams(notes))
   expect List.filled_by(3, at => read.due_text(at)) == ["Fri, Jan 8", "Fri, Jan 8", "Mon, Jan 11"]
   expect read.actions[1].follows() == 0
   for (name, said) in [("Dana", "9am"), ("Tom", "approved"), ("Priya", "standup")] {
     expect sent_to(name, notes).contains(said)
   }
 
-  brief = standup("Dana will send the budget by next Friday, and I'll review it two days later.")
+  brief = with_tom_and_sams(
+    "Dana will send the budget by next Friday, and I'll review it two days later."
+  )
   expect not text_for_all(brief, minutes.read(brief)).contains("From the notes")
 }
 

@@ -1,13 +1,14 @@
 import time
-import ./helpers { followed, picked, roster, rows, weekly }
+import ./helpers { followed, picked, rows, will_and_sams, with_tom }
 import ./minutes
 
 fn tasks_in(text: Str) -> List<Task> {
-  sentence = sentences.split(text, roster())[0].words
-  promises.judge(sentence, clauses.find(sentence, roster())).flat_map(verdict => match verdict {
-    :promise(promise) => of(promise)
-    else => List<Task>()
-  })
+  sentence = sentences.split(text, will_and_sams)[0].words
+  promises.judge(sentence, clauses.find(sentence, will_and_sams))
+    .flat_map(verdict => match verdict {
+      :promise(promise) => of(promise)
+      else => List<Task>()
+    })
 }
 
 // Each task, with its deadline after a bar.
@@ -186,7 +187,7 @@ test "a promise that opens with a period is due in it, or asks for a day" {
     ("on the 2nd", 33),
   ] {
     notes = "I'll call on Jan 25. {period}, Dana will pay {day}."
-    due = minutes.read(weekly(notes)).actions[1].due.map(it => it - new_year + 1)
+    due = minutes.read(with_tom(notes)).actions[1].due.map(it => it - new_year + 1)
     is_right = if due is some(it) { first <= it <= last } else { not (first <= alone <= last) }
     expect (notes, is_right) == (notes, true)
     expect rows(picked(notes, 27, at: 1))[1] == "Dana|Pay|Wed, Jan 27"
@@ -196,7 +197,7 @@ test "a promise that opens with a period is due in it, or asks for a day" {
 test "a weekday and a date that disagree get no date, however they're joined" {
   pair = each("Friday on #", "#, a Friday", "# (a Friday)", "# - a Friday", "# on Friday")
   notes = "Dana will pay by {pair.replace("#", each("1/21", "Jan 21", "21 January"))}."
-  expect minutes.read(weekly(notes)).actions.map(it => it.due) == [none]
+  expect minutes.read(with_tom(notes)).actions.map(it => it.due) == [none]
   expect picked(notes, 27) == "Dana will pay by January 27."
   expect rows("Dana will pay by {pair.replace("#", "Jan 8")}.") == ["Dana|Pay|Fri, Jan 8"]
 }
@@ -322,7 +323,7 @@ test "nothing that follows a day's that takes the deadline from it" {
 test "within two days once the budget is sent counts from the budget" {
   notes = "Dana will send the budget by March 3. Tom will review it within two days once the budget is sent."
   expect rows(notes)[1] == "Tom|Review it|Fri, Mar 5"
-  expect minutes.read(weekly(notes)).actions[1].follows() == 0
+  expect minutes.read(with_tom(notes)).actions[1].follows() == 0
 }
 
 test "a length counts from its event, wherever in the promise each of them stands" {
@@ -390,7 +391,7 @@ test "any half of a day is read as afternoon is, and is carried over" {
     ] {
       (notes, plain) = (shape.replace("#", "{day} {half}"), shape.replace("#", "{day} afternoon"))
       expect (notes, rows(notes), picked(notes, 20)) == (notes, rows(plain), picked(plain, 20))
-      expect (notes, followed(weekly(notes)).notes.contains("({half})")) == (notes, true)
+      expect (notes, followed(with_tom(notes)).notes.contains("({half})")) == (notes, true)
     }
   }
 
