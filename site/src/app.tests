@@ -1,11 +1,12 @@
 import test_tabs { becomes_true, css, in_row, open_tab, wait }
-import ./helpers { brief, enter, open_with }
+import ./helpers { enter, open_with }
+import ./rules/shared_notes { brief }
 
 with test_tabs
 
 test "the owner, the task and the deadline are underlined as they're typed" {
   tab = open_tab("/")
-  tab.type("Notes", "Dana will send the budget by next Friday, and I'll review it two days later.")
+  tab.type("Notes", brief)
   expect tab.texts(css(".as-owner .words")) == ["Dana", "I"]
   expect tab.texts(css(".as-task .words")) == ["send the budget", "review it"]
   expect tab.texts(css(".as-deadline .words")) == ["by next Friday", "two days later"]

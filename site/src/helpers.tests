@@ -1,7 +1,5 @@
 import test_tabs { BrowserTab, open_tab }
 
-pub const brief = "Dana will send the budget by next Friday, and I'll review it two days later."
-
 // The sample's attendees with these notes, on Wednesday, January 6, 2027.
 pub fn open_with(notes: Str) -> BrowserTab {
   tab = open_tab("/")

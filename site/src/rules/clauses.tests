@@ -1,5 +1,6 @@
 import ./helpers {
-  followed, lines_of, pick, reassigned, rows, rows_in, will_and_sams, with_tom, with_tom_and_sams,
+  alex, followed, give_to, lines_of, pick, rewritten, rows, rows_in, will_and_sams, with_tom,
+  with_tom_and_sams,
 }
 import ./meeting { Meeting }
 import ./minutes
@@ -107,8 +108,8 @@ test "after an attendee's name, to promises whatever will does" (picks: [u8; 5])
   firm = shape.replace("#", "{owner} will {task}")
   expect (terse, rows_in(with_tom_and_sams(terse))) == (terse, rows_in(with_tom_and_sams(firm)))
   last = rows_in(with_tom_and_sams(terse)).size - 1
-  expect reassigned(terse, "Alex", at: last)
-    == reassigned(firm, "Alex", at: last).replace(" will ", " to ")
+  expect rewritten(with_tom_and_sams(terse), last, give_to(alex))
+    == rewritten(with_tom_and_sams(firm), last, give_to(alex)).replace(" will ", " to ")
 }
 
 test "a name, a number, a day or a thing is no verb" {

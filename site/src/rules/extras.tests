@@ -1,5 +1,5 @@
 import time
-import ./helpers { followed, lines_of, priya, rows_in, tom, with_tom_and_sams }
+import ./helpers { followed, give_to, january, lines_of, priya, rows_in, tom, with_tom_and_sams }
 import ./meeting { Meeting }
 import ./minutes
 import ./rewrite
@@ -9,7 +9,7 @@ fn toms_line(notes: Str) -> Text {
   next = followed(with_tom_and_sams(notes))
   line = lines_of(next).last() else panic("nothing was carried")
   expect summaries.text_for(tom, next, minutes.read(next)).contains("From the notes: “{line}”")
-  expect lines_of(followed(next, time.Date { year: 2027, month: 1, day: 21 })) == lines_of(next)
+  expect lines_of(followed(next, january(21))) == lines_of(next)
   line
 }
 
@@ -169,7 +169,7 @@ test "a carried line can be ticked, moved, reassigned or cancelled, and keeps it
   expect lines_of(next) == ["If Legal agrees, Tom will review it by January 29, 2027 {remarks}."]
   day = time.Date { year: 2027, month: 2, day: 1 }.day_number()
   expect rewrite.rewrite(next, 0, :due(day)) == next.notes.replace("January 29", "February 1")
-  expect rewrite.rewrite(next, 0, :owner(0, :attendee(priya))) == next.notes.replace("Tom", "Priya")
+  expect rewrite.rewrite(next, 0, give_to(priya)) == next.notes.replace("Tom", "Priya")
   expect rewrite.rewrite(next, 0, :done(true)) == next.notes.replace(").", ") (done).")
   expect rows_in(Meeting { ..next, notes: next.notes.replace(").", ") (cancelled).") }) == []
 }

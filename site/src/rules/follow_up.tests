@@ -1,18 +1,9 @@
 import ./helpers {
-  Line, alex, dana, followed, lines_of, notes_from, pick, priya, rows_in, sam_lindqvist, tom,
-  with_tom_and_sams, with_will_and_sams,
+  Line, alex, changed, dana, february_3, followed, give_to, january, lines_of, move_to, notes_from,
+  pick, priya, rows_in, sam_lindqvist, tom, with_tom_and_sams, with_will_and_sams,
 }
 import ./rewrite
-
-fn january(day: time.Day) -> time.Date { time.Date { year: 2027, month: 1, day } }
-
-const february_3 = time.Date { year: 2027, month: 2, day: 3 }
-
-fn changed(held: Meeting, at: Size, change: rewrite.Change) -> Meeting {
-  Meeting { ..held, notes: rewrite.rewrite(held, at, change) else panic("the change was refused") }
-}
-
-const first_notes = "Dana will send the budget by next Friday, and I'll review it two days later. Priya will book the hall in three weeks. Tom will call the bank tomorrow (done). Tom will order the cake (cancelled). Will Dana hire a band?"
+import ./shared_notes { first_notes }
 
 test "open actions are carried in order, by name, on the same days and with the same ties" {
   next = followed(with_tom_and_sams(first_notes))
@@ -28,8 +19,7 @@ test "open actions are carried in order, by name, on the same days and with the 
   }
 
   expect rows_in(Meeting { ..next, minute_taker: "Tom Becker" })[1] == "Alex|Review it|Sun, Jan 17"
-  expect rows_in(changed(next, 0, :due(january(22).day_number())))[1]
-    == "Alex|Review it|Sun, Jan 24"
+  expect rows_in(changed(next, 0, move_to(january(22))))[1] == "Alex|Review it|Sun, Jan 24"
 }
 
 test "a follow-up comes after its meeting, on the next meeting's day or else a week later" {
@@ -78,7 +68,7 @@ test "a deadline with no date still asks for one, and shows its old words" {
     "Dana will pay by a date to be set (was “early next week”).",
     "Priya will book the hall by a date to be set (was “by Friday 1/21”).",
   ]
-  expect rows_in(changed(next, 1, :due(january(29).day_number()))) == [
+  expect rows_in(changed(next, 1, move_to(january(29)))) == [
     "Priya|Call the bank|Thu, Jan 7",
     "Tom|Review it|Fri, Jan 29",
     "Dana|Pay|Which date?",
@@ -103,7 +93,7 @@ test "a tie to a later action holds" {
     )
   )
   expect rows_in(next) == ["Tom|Pay|Fri, Jan 29", "Dana|Send the budget|Fri, Jan 22"]
-  expect rows_in(changed(next, 1, :due(january(25).day_number())))[0] == "Tom|Pay|Mon, Feb 1"
+  expect rows_in(changed(next, 1, move_to(january(25))))[0] == "Tom|Pay|Mon, Feb 1"
 }
 
 test "a tie is reworded if a new remark would come between its two ends" {
@@ -180,7 +170,7 @@ test "a promise inside a title that's left behind doesn't become an action" {
 }
 
 test "a deadline that was tied to a finished action keeps its day, and names that task" {
-  second = changed(followed(with_tom_and_sams(first_notes)), 0, :due(january(22).day_number()))
+  second = changed(followed(with_tom_and_sams(first_notes)), 0, move_to(january(22)))
   third = followed(changed(second, 0, :done(true)), february_3)
   expect third.notes == """
     Carried over from January 20, 2027:
@@ -334,7 +324,7 @@ test "postponing a follow-up leaves its deadlines where they were, and so shows 
 }
 
 test "a day that's picked for a carried deadline stays put too" {
-  to_25th = rewrite.Change.due(january(25).day_number())
+  to_25th = move_to(january(25))
   next = changed(followed(with_tom_and_sams(hall_notes)), 0, to_25th)
   expect rows_in(Meeting { ..next, date: each(january(20), february_3) })[..2]
     == ["Priya|Book the hall|Mon, Jan 25", "Tom|Print the badges|Wed, Jan 27"]
@@ -342,8 +332,7 @@ test "a day that's picked for a carried deadline stays put too" {
   expect changed(with_tom_and_sams(hall_notes), 0, to_25th).notes == hall_notes.replace("22", "25")
 
   unset = followed(with_tom_and_sams("Dana will pay early next week."))
-  expect lines_of(changed(unset, 0, :due(january(29).day_number())))
-    == ["Dana will pay by January 29, 2027."]
+  expect lines_of(changed(unset, 0, move_to(january(29)))) == ["Dana will pay by January 29, 2027."]
 }
 
 test "a deadline is carried in any year, even one that was mistyped" {
@@ -372,7 +361,7 @@ fn all_written_for(held: Meeting) -> Text {
   expect (held.notes, left_after_checking(held, january(20))) == (held.notes, 0)
   var text = followed(held).notes
   for at in 0..minutes.read(held).actions.size {
-    text += "{changed(held, at, :owner(0, :attendee(priya))).notes}\n"
+    text += "{changed(held, at, give_to(priya)).notes}\n"
   }
 
   text
@@ -439,8 +428,7 @@ test "a year doesn't run into the rest of the task, when it's carried or picked"
   next = followed(held)
   expect lines_of(next)
     == ["Dana will book the party by March 3, 2027 at the latest next month, and the cake."]
-  expect changed(next, 0, :due(january(25).day_number())).notes
-    == next.notes.replace("March 3", "January 25")
+  expect changed(next, 0, move_to(january(25))).notes == next.notes.replace("March 3", "January 25")
 }
 
 test "a carried line can be given a new owner, whatever was added to it" (lines: [Line; 3]) {
@@ -448,7 +436,7 @@ test "a carried line can be given a new owner, whatever was added to it" (lines:
   for line in followed(with_will_and_sams("Priya will call by 3pm (done).\n{notes}")).notes
       .lines() {
     if line.starts_with("Carried over") { continue }
-    after = rewrite.rewrite(with_will_and_sams(line), 0, :owner(0, :attendee(sam_lindqvist)))
+    after = rewrite.rewrite(with_will_and_sams(line), 0, give_to(sam_lindqvist))
     expect (line, after is none) == (line, false)
   }
 }

@@ -1,9 +1,10 @@
 import time
+import ./calendar
 import ./follow_up
 import ./meeting { Meeting }
 import ./minutes
 import ./people { Roster, Seat }
-import ./rewrite
+import ./rewrite { Change }
 
 // Everyone has the same seat in each meeting that they attend. Will only comes in place of Tom.
 pub const alex: Seat = 0
@@ -23,7 +24,7 @@ const sams: List<Text> = ["Sam Okafor", "Sam Lindqvist"]
 fn meeting_with(guests: List<Text>, notes: Str) -> Meeting {
   Meeting {
     title: "Kickoff",
-    date: time.Date { year: 2027, month: 1, day: 6 },
+    date: january(6),
     attendees: regulars + guests,
     minute_taker: "Alex Moreno",
     notes,
@@ -50,22 +51,34 @@ pub fn rows_in(held: Meeting) -> List<Text> {
   )
 }
 
-// Its notes, once a day in January has been picked for an action.
+// A day of January 2027. It counts on past either end, so 35 is February 4.
+pub fn january(day: Int) -> time.Date {
+  calendar.date_of(time.Date { year: 2027, month: 1, day: 1 }.day_number() + day - 1)
+}
+
+pub const february_3 = time.Date { year: 2027, month: 2, day: 3 }
+
+// This replaces an action's first owner.
+pub fn give_to(seat: Seat) -> Change { :owner(0, :attendee(seat)) }
+
+pub fn move_to(date: time.Date) -> Change { :due(date.day_number()) }
+
+// The notes after a change to the action at `at`, or else "refused".
+pub fn rewritten(held: Meeting, at: Size, change: Change) -> Text {
+  rewrite.rewrite(held, at, change) else "refused"
+}
+
+// The whole meeting, for a test that goes on with it. Here a refusal fails the test.
+pub fn changed(held: Meeting, at: Size, change: Change) -> Meeting {
+  Meeting { ..held, notes: rewrite.rewrite(held, at, change) else panic("the change was refused") }
+}
+
+// The notes of a meeting with Tom, once a day in January has been picked for an action.
 pub fn picked(notes: Str, day: time.Day, at: Size = 0) -> Text {
-  date = time.Date { year: 2027, month: 1, day }
-  rewrite.rewrite(with_tom(notes), at, :due(date.day_number())) else "refused"
+  rewritten(with_tom(notes), at, move_to(january(day)))
 }
 
-// Its notes, once the attendee with this name has been chosen for an action's first owner.
-pub fn reassigned(notes: Str, name: Str, at: Size = 0) -> Text {
-  held = with_tom_and_sams(notes)
-  seat = held.attendees.find_where(it => it.starts_with(name)) else panic("{name} isn't there")
-  rewrite.rewrite(held, at, :owner(0, :attendee(seat))) else "refused"
-}
-
-const january_20 = time.Date { year: 2027, month: 1, day: 20 }
-
-pub fn followed(held: Meeting, date: time.Date = january_20) -> Meeting {
+pub fn followed(held: Meeting, date: time.Date = january(20)) -> Meeting {
   follow_up.of(held, date)?.meeting else panic("the date is too early")
 }
 

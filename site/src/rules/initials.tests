@@ -1,5 +1,6 @@
 import ./helpers {
-  Line, alex, dana, followed, lines_of, notes_from, picked, priya, rows_in, with_tom_and_sams,
+  Line, alex, dana, followed, give_to, lines_of, notes_from, picked, priya, rewritten, rows_in,
+  sam_lindqvist, sam_okafor, tom, with_tom_and_sams,
 }
 import ./meeting { Meeting }
 import ./minutes
@@ -7,9 +8,7 @@ import ./people { Who }
 import ./rewrite { Change }
 import ./summaries
 
-// The attendees are AM, who takes the notes, DW, PR, TB, SO and SL.
-fn rows(notes: Str) -> List<Text> { rows_in(with_tom_and_sams(notes)) }
-
+// The usual attendees are AM, who takes the notes, DW, PR, TB, SO and SL.
 fn joined_by(names: [Text], notes: Str) -> Meeting {
   Meeting { ..with_tom_and_sams(notes), attendees: with_tom_and_sams(notes).attendees + names }
 }
@@ -34,12 +33,12 @@ test "initials own their actions, which reach their summaries" {
 }
 
 test "initials may spell a word, and may share a task" {
-  expect rows("""
+  expect rows_in(with_tom_and_sams("""
     PR to update the risk register by Friday.
     SO to print the badges.
     AM to circulate the minutes by 10 AM on Friday.
     DW/TB to draft the plan.
-    """)
+    """))
     == [
       "Priya|Update the risk register|Fri, Jan 8",
       "Sam Okafor|Print the badges|No deadline",
@@ -49,27 +48,33 @@ test "initials may spell a word, and may share a task" {
 }
 
 test "initials may speak, and may be who she is" {
-  expect rows(each("DW: I'll call.", "10:05 DW: I'll call.", "DW spoke. She'll call."))
-    == ["Dana|Call|No deadline"]
-  expect rows("SO: I'll call.") == ["Sam Okafor|Call|No deadline"]
-  expect rows(each("Dana met SO. She'll call.", "SO - I'll call."))
+  speaking =
+    with_tom_and_sams(each("DW: I'll call.", "10:05 DW: I'll call.", "DW spoke. She'll call."))
+  expect rows_in(speaking) == ["Dana|Call|No deadline"]
+  expect rows_in(with_tom_and_sams("SO: I'll call.")) == ["Sam Okafor|Call|No deadline"]
+  expect rows_in(with_tom_and_sams(each("Dana met SO. She'll call.", "SO - I'll call.")))
     == ["Unassigned|Call|No deadline"]
 }
 
 test "other capitals, and a task's own words, are read as they were" {
-  expect rows("HR will send the forms.") == ["Unassigned|Send the forms|No deadline"]
-  expect rows("Tom will brief the PR agency.") == ["Tom|Brief the PR agency|No deadline"]
-  expect rows("So Dana will send it.") == ["Dana|Send it|No deadline"]
-  expect rows(each("Meeting at 10 AM to review the budget.", "The PR agency will send the draft."))
-    == []
-  expect rows(each("Dw", "D.W", "The PR", "A PR", "Dana's PR") + " will fix it.")
-    == ["Unassigned|Fix it|No deadline"]
-  expect rows(each("dw", "so", "am") + " to fix it.") == []
+  expect rows_in(with_tom_and_sams("HR will send the forms."))
+    == ["Unassigned|Send the forms|No deadline"]
+  expect rows_in(with_tom_and_sams("Tom will brief the PR agency."))
+    == ["Tom|Brief the PR agency|No deadline"]
+  expect rows_in(with_tom_and_sams("So Dana will send it.")) == ["Dana|Send it|No deadline"]
+  no_owner = with_tom_and_sams(
+    each("Meeting at 10 AM to review the budget.", "The PR agency will send the draft.")
+  )
+  expect rows_in(no_owner) == []
+  things = with_tom_and_sams(each("Dw", "D.W", "The PR", "A PR", "Dana's PR") + " will fix it.")
+  expect rows_in(things) == ["Unassigned|Fix it|No deadline"]
+  expect rows_in(with_tom_and_sams(each("dw", "so", "am") + " to fix it.")) == []
 }
 
 test "SO doesn't end a task" {
   task = each("Call SO", "Send SO the plan", "Send the SO report", "Sign SO's form")
-  expect rows("Tom will {words.uncapitalized(task)} by Friday.") == ["Tom|{task}|Fri, Jan 8"]
+  expect rows_in(with_tom_and_sams("Tom will {words.uncapitalized(task)} by Friday."))
+    == ["Tom|{task}|Fri, Jan 8"]
 }
 
 test "a time is nobody, whoever is attending" {
@@ -116,7 +121,7 @@ test "initials after a date or a time are still an owner" {
 }
 
 test "a number that isn't an hour leaves AM an owner" {
-  expect rows("{each("In phase 2", "For item 10", "In 2027")} AM will call.")
+  expect rows_in(with_tom_and_sams("{each("In phase 2", "For item 10", "In 2027")} AM will call."))
     == ["Alex|Call|No deadline"]
 }
 
@@ -213,7 +218,7 @@ test "a name and its initials find the same task, whichever of them the task has
     Lindqvist will send the plan by Monday.
     Tom will pay two days after {forms[each(0, 1)]}'s budget.
     """
-  expect (notes, rows(notes).last()) == (notes, some("Tom|Pay|Sun, Jan 10"))
+  expect (notes, rows_in(with_tom_and_sams(notes)).last()) == (notes, some("Tom|Pay|Sun, Jan 10"))
 }
 
 test "initials don't find somebody else's task" {
@@ -225,8 +230,8 @@ test "initials don't find somebody else's task" {
 test "a deadline still finds a task by its own capitals" {
   task = each("run PR training", "run the PR training")
   link = each("PR training", "the PR training")
-  expect rows("Tom will {task} by Friday.\nDana will pay two days after {link}.").last()
-    == "Dana|Pay|Sun, Jan 10"
+  held = with_tom_and_sams("Tom will {task} by Friday.\nDana will pay two days after {link}.")
+  expect rows_in(held).last() == "Dana|Pay|Sun, Jan 10"
 }
 
 // The tasks' own words have no such name, so only owners and deadlines change.
@@ -249,57 +254,63 @@ test "writing initials in place of names changes no owner, task or due date" (li
     )
 }
 
-const others: List<Text> = ["Mary-Jane Ng", "Kofi", "Tara Brook", "Émile Zola"]
-
-// The notes once the attendee with this name has been chosen for an action's first owner.
-fn given_to(name: Str, notes: Str, at: Size = 0) -> Text {
-  held = joined_by(others, notes)
-  seat = held.attendees.find(name) else panic("they attend")
-  rewrite.rewrite(held, at, :owner(0, :attendee(seat))) else "refused"
+// Kofi has no initials, and Tara shares hers with Tom.
+fn with_kofi_and_others(notes: Str) -> Meeting {
+  joined_by(["Mary-Jane Ng", "Kofi", "Tara Brook", "Émile Zola"], notes)
 }
+
+const kofi = 7
+const tara = 8
+const emile = 9
 
 test "a new owner gets initials in place of initials, and a name in place of anything else" {
   notes = "DW will send the budget by next Friday, and TB will review it two days later."
   expect picked(notes, 20) == notes.replace("next Friday", "January 20")
-  expect rewrite.rewrite(with_tom_and_sams(notes), 1, :owner(0, :attendee(priya)))
-    == notes.replace("TB", "PR")
-  expect given_to("Sam Lindqvist", "SO to print the badges.") == "SL to print the badges."
-  expect given_to("Émile Zola", "DW/PR to draft the plan.") == "ÉZ/PR to draft the plan."
-  expect given_to("Priya Raman", each("DW'll call.", "@DW will call.", "TB will call."))
-    == "PR will call."
-  expect given_to("Priya Raman", "DW: I'll call.") == "DW: Priya will call."
-  expect given_to("Tom Becker", each("Priya", "HR", "DW or PR") + " will book the hall.")
-    == "Tom will book the hall."
+  expect rewrite.rewrite(with_tom_and_sams(notes), 1, give_to(priya)) == notes.replace("TB", "PR")
+  expect rewritten(with_kofi_and_others("SO to print the badges."), 0, give_to(sam_lindqvist))
+    == "SL to print the badges."
+  expect rewritten(with_kofi_and_others("DW/PR to draft the plan."), 0, give_to(emile))
+    == "ÉZ/PR to draft the plan."
+  by_initials = with_kofi_and_others(each("DW'll call.", "@DW will call.", "TB will call."))
+  expect rewritten(by_initials, 0, give_to(priya)) == "PR will call."
+  expect rewritten(with_kofi_and_others("DW: I'll call."), 0, give_to(priya))
+    == "DW: Priya will call."
+  by_words = with_kofi_and_others(each("Priya", "HR", "DW or PR") + " will book the hall.")
+  expect rewritten(by_words, 0, give_to(tom)) == "Tom will book the hall."
 }
 
 test "a new owner gets a name if initials wouldn't mean them" {
-  expect given_to("Kofi", "MN to call the bank.") == "Kofi to call the bank."
-  expect given_to("Tara Brook", each("DW will call.", "TB will call.")) == "Tara will call."
-  expect given_to("Alex Moreno", "At 10 DW will call.") == "At 10 Alex will call."
+  expect rewritten(with_kofi_and_others("MN to call the bank."), 0, give_to(kofi))
+    == "Kofi to call the bank."
+  expect rewritten(with_kofi_and_others(each("DW will call.", "TB will call.")), 0, give_to(tara))
+    == "Tara will call."
+  expect rewritten(with_kofi_and_others("At 10 DW will call."), 0, give_to(alex))
+    == "At 10 Alex will call."
 }
 
 test "each place that names the old owner keeps its own style" {
   (before, after) = (["Dana", "DW"], ["Sam Okafor", "SO"])
   (owner, link) = (each(0, 1), each(0, 1))
   notes = "# will send the budget by Friday.\nPR will pay two days after @'s budget."
-  expect given_to("Sam Okafor", notes.replace("#", before[owner]).replace("@", before[link]))
+  held = with_kofi_and_others(notes.replace("#", before[owner]).replace("@", before[link]))
+  expect rewritten(held, 0, give_to(sam_okafor))
     == notes.replace("#", after[owner]).replace("@", after[link])
 }
 
 test "a new owner changes no other task's initials, and none of the task's own" {
-  expect given_to("Priya Raman", "DW will call today and pay on Friday.", at: 1)
+  expect rewritten(with_kofi_and_others("DW will call today and pay on Friday."), 1, give_to(priya))
     == "DW will call today and PR will pay on Friday."
-  expect given_to("Priya Raman", "DW will call. She'll pay.") == "PR will call. Dana will pay."
+  expect rewritten(with_kofi_and_others("DW will call. She'll pay."), 0, give_to(priya))
+    == "PR will call. Dana will pay."
   link = each("PR training", "the PR training")
   notes = "will run PR training by Friday. DW will pay a day after {link}."
-  expect given_to("Sam Okafor", "PR {notes}") == "SO {notes}"
+  expect rewritten(with_kofi_and_others("PR {notes}"), 0, give_to(sam_okafor)) == "SO {notes}"
 }
 
 test "a change does to initials what it does to names" (lines: [Line; 3], at: u8, day: u8) {
   named = notes_from(lines).replace("Sam O.", "Okafor").replace("Zoë", "Alex")
   date = with_tom_and_sams("").date.day_number() + day
-  change =
-    each(Change.owner(0, :attendee(alex)), Change.due(date), Change.no_due, Change.done(true))
+  change = each(give_to(alex), Change.due(date), Change.no_due, Change.done(true))
   expect rewrite.rewrite(with_tom_and_sams(with_initials(named)), at % 3, change)
       .map(it => with_initials(it))
     == rewrite.rewrite(with_tom_and_sams(named), at % 3, change).map(it => with_initials(it))

@@ -1,6 +1,7 @@
-import ./helpers { Line, alex, dana, notes_from, priya, with_will_and_sams }
+import ./helpers { Line, alex, dana, give_to, notes_from, priya, rows_in, with_will_and_sams }
 import ./marks
 import ./rewrite
+import ./shared_notes { brief }
 
 // Each action's due date, or why it has none.
 fn dues(notes: Str) -> List<Text> {
@@ -13,13 +14,12 @@ fn dues(notes: Str) -> List<Text> {
 }
 
 test "the sentence from the brief" {
-  notes = "Dana will send the budget by next Friday, and I'll review it two days later."
-  found = read(with_will_and_sams(notes)).actions
+  found = read(with_will_and_sams(brief)).actions
   expect found.map(it => it.title) == ["Send the budget", "Review it"]
   expect found.map(it => it.owners[0].who) == [:attendee(dana), :attendee(alex)]
-  expect found.map(it => it.task.span.text_in(notes))
+  expect found.map(it => it.task.span.text_in(brief))
     == ["Dana will send the budget by next Friday", "I'll review it two days later"]
-  expect dues(notes) == ["2027-01-15", "2027-01-17"]
+  expect dues(brief) == ["2027-01-15", "2027-01-17"]
 }
 
 test "a deadline can count from a task that comes later in the notes" {
@@ -83,47 +83,45 @@ test "notes can be read at every keystroke" (first: Line, second: Line) {
   for size in 0..notes.size { _ = read(with_will_and_sams(notes.first_bytes(size))) }
 }
 
-// Each action's owner, title and date.
-fn listed(notes: Str) -> List<Text> {
-  found = read(with_will_and_sams(notes))
-  List.filled_by(
-    found.actions.size,
-    at => "{found.owner_names(found.actions[at])}|{found.actions[at].title}|{found.due_text(at)}",
-  )
-}
-
 test "someone who's excused isn't given the work" {
   notes =
     each("Dana will pay, won't she", "It isn't true that Dana will pay, and that Priya will sign.")
-  expect listed(notes) == []
-  expect listed("{each("Everyone but", "Everyone except", "Someone other than")} Dana will pay.")
-    == ["Unassigned|Pay|No deadline"]
+  expect rows_in(with_will_and_sams(notes)) == []
+  excused = with_will_and_sams(
+    "{each("Everyone but", "Everyone except", "Someone other than")} Dana will pay."
+  )
+  expect rows_in(excused) == ["Unassigned|Pay|No deadline"]
 }
 
 test "a name isn't also the will of a promise" {
-  expect listed("{each("Dana", "Dana, Priya")} and Will review the plan each week.") == []
-  expect listed("Dana and Will will review it.") == ["Dana and Will|Review it|No deadline"]
+  habit = with_will_and_sams("{each("Dana", "Dana, Priya")} and Will review the plan each week.")
+  expect rows_in(habit) == []
+  expect rows_in(with_will_and_sams("Dana and Will will review it."))
+    == ["Dana and Will|Review it|No deadline"]
 }
 
 test "shorthand is told from remarks that look like it" {
-  expect listed(each("TODO: call the bank", "Need to call the bank."))
+  expect rows_in(with_will_and_sams(each("TODO: call the bank", "Need to call the bank.")))
     == ["Unassigned|Call the bank|No deadline"]
-  expect listed("Noor to call by Friday") == ["Unassigned|Call|Fri, Jan 8"]
-  expect listed(
+  expect rows_in(with_will_and_sams("Noor to call by Friday")) == ["Unassigned|Call|Fri, Jan 8"]
+  remarks = with_will_and_sams(
     each(
       "Happy to meet everyone.",
       "Dana: review went well",
       "Decision: move the launch to Friday.",
     )
-  ) == []
+  )
+  expect rows_in(remarks) == []
 }
 
 test "a deadline takes all of its words, and no others" {
-  expect listed("Dana will pay before Friday's standup.") == ["Dana|Pay|Fri, Jan 8"]
-  expect listed("Dana will work on Friday's slides.")
+  expect rows_in(with_will_and_sams("Dana will pay before Friday's standup."))
+    == ["Dana|Pay|Fri, Jan 8"]
+  expect rows_in(with_will_and_sams("Dana will work on Friday's slides."))
     == ["Dana|Work on Friday's slides|No deadline"]
-  expect listed("Dana will pay by Friday or Monday.") == ["Dana|Pay|Which date?"]
-  expect listed("Dana will get it signed by Jan by Friday.")
+  expect rows_in(with_will_and_sams("Dana will pay by Friday or Monday."))
+    == ["Dana|Pay|Which date?"]
+  expect rows_in(with_will_and_sams("Dana will get it signed by Jan by Friday."))
     == ["Dana|Get it signed by Jan|Fri, Jan 8"]
 }
 
@@ -148,9 +146,11 @@ test "later doesn't reach past something else that it could mean" {
 
 test "nobody is given work that they're excused from, or that may be another's" {
   owner = each("Everyone except Dana and Priya", "Everyone (except Dana)", "Dana (or Priya)")
-  expect listed("{owner} will sign.") == ["Unassigned|Sign|No deadline"]
-  expect listed(each("None of Alex, Dana and Priya will sign.", "The vendors all agreed to sign."))
-    == []
+  expect rows_in(with_will_and_sams("{owner} will sign.")) == ["Unassigned|Sign|No deadline"]
+  no_promise = with_will_and_sams(
+    each("None of Alex, Dana and Priya will sign.", "The vendors all agreed to sign.")
+  )
+  expect rows_in(no_promise) == []
 }
 
 test "an owner with any exception or other choice is unassigned, and is replaced whole" {
@@ -182,13 +182,13 @@ test "an owner with any exception or other choice is unassigned, and is replaced
     found = read(held).actions
     at = found.size - 1
     expect (held.notes, found.last()?.assignees()) == (held.notes, some([none]))
-    expect rewrite.rewrite(held, at, :owner(0, :attendee(priya))) == sentence.replace("#", "Priya")
+    expect rewrite.rewrite(held, at, give_to(priya)) == sentence.replace("#", "Priya")
   }
 }
 
 test "a but or an or that's about no owner leaves the owners alone" {
-  expect listed("Agreed but Dana will check.") == ["Dana|Check|No deadline"]
-  expect listed("The plan or the budget will do.") == []
+  expect rows_in(with_will_and_sams("Agreed but Dana will check.")) == ["Dana|Check|No deadline"]
+  expect rows_in(with_will_and_sams("The plan or the budget will do.")) == []
 }
 
 test "a deadline's words keep their capitals and their spaces" {

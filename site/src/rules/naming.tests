@@ -1,8 +1,9 @@
-import time
-import ./helpers { followed, lines_of, rows_in, sam_lindqvist, sam_okafor, with_tom_and_sams }
+import ./helpers {
+  changed, dana, february_3, followed, give_to, lines_of, rows_in, sam_lindqvist, sam_okafor, tom,
+  with_tom_and_sams,
+}
 import ./meeting { Meeting }
 import ./minutes
-import ./rewrite
 import ./summaries
 
 test "owners are named, and what was unassigned stays so" {
@@ -103,8 +104,6 @@ test "an attendee is named by words that can only mean them" {
   expect lines_of(followed(held)) == ["If so, {written} will pay."]
 }
 
-const february_3 = time.Date { year: 2027, month: 2, day: 3 }
-
 test "an outsider's promise isn't carried under an attendee's name" {
   next =
     followed(with_tom_and_sams("Priya spoke to the landlord and he will send the lease on Monday."))
@@ -157,12 +156,6 @@ test "no carried line names anyone for an unassigned pronoun, whoever was named 
   }
 }
 
-// The first owner of the action at `at` becomes the attendee in `seat`.
-fn given(held: Meeting, at: Size, seat: Seat) -> Meeting {
-  notes = rewrite.rewrite(held, at, :owner(0, :attendee(seat))) else panic("the change was refused")
-  Meeting { ..held, notes }
-}
-
 test "choosing an owner leaves a clean line, with its label and its other brackets" {
   next = followed(with_tom_and_sams("""
     Dana will send the budget by Friday. She'll also book the hall.
@@ -171,7 +164,12 @@ test "choosing an owner leaves a clean line, with its label and its other bracke
     Noor (vendor): I'll send the quote.
     """))
   expect minutes.read(next).actions.map(it => it.needs_owner()) == [false, true, true, true, true]
-  expect lines_of(given(given(given(next, 1, 1), 2, 3), 3, 4))[1..] == [
+  var settled = next
+  for (at, seat) in [(1, dana), (2, tom), (3, sam_okafor)] {
+    settled = changed(settled, at, give_to(seat))
+  }
+
+  expect lines_of(settled)[1..] == [
     "Dana will book the hall.",
     "Budget: Tom will send the figures.",
     "Sam Okafor (if free) will print the badges.",
@@ -180,7 +178,8 @@ test "choosing an owner leaves a clean line, with its label and its other bracke
 
   lease =
     followed(with_tom_and_sams("Priya spoke to the landlord and he will send the lease on Monday."))
-  expect lines_of(given(lease, 0, 3)) == ["Tom will send the lease on January 11, 2027."]
+  expect lines_of(changed(lease, 0, give_to(tom)))
+    == ["Tom will send the lease on January 11, 2027."]
 }
 
 test "choosing an owner before following up, or after it, gives the same line" {
@@ -188,7 +187,8 @@ test "choosing an owner before following up, or after it, gives the same line" {
     each("", "Budget: ", "Budget: If Legal agrees, ", "Dana met Priya. ", "Dana met Priya. If so, ")
   subject = each("he", "She", "She (if free)", "she and Priya", "she or Priya", "I", "we", "Sam")
   held = with_tom_and_sams("{lead_up}{subject} will send the budget by Friday.")
-  expect lines_of(given(followed(held), 0, 3)) == lines_of(followed(given(held, 0, 3)))
+  expect lines_of(changed(followed(held), 0, give_to(tom)))
+    == lines_of(followed(changed(held, 0, give_to(tom))))
 }
 
 test "a carried line's I stays unnamed, and its label adds nothing, in a later follow-up" {

@@ -1,5 +1,7 @@
 import ./clauses
-import ./helpers { alex, dana, priya, rows, sam_lindqvist, sam_okafor, will_and_sams, with_tom }
+import ./helpers {
+  alex, dana, give_to, priya, rows, sam_lindqvist, sam_okafor, will_and_sams, with_tom,
+}
 import ./minutes
 import ./rewrite
 import ./summaries
@@ -145,7 +147,7 @@ test "the vendor's promise isn't the minute taker's" {
   notes = "{label} I'll send the quote by Friday."
   expect rows(notes) == ["Unassigned|Send the quote|Fri, Jan 8"]
   expect summaries.entries_for(each(0..4), minutes.read(with_tom(notes))) == []
-  expect rewrite.rewrite(with_tom(notes), 0, :owner(0, :attendee(alex)))
+  expect rewrite.rewrite(with_tom(notes), 0, give_to(alex))
     == "{label} Alex will send the quote by Friday."
 }
 

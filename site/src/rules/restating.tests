@@ -1,5 +1,4 @@
-import time
-import ./helpers { followed, lines_of, with_tom_and_sams }
+import ./helpers { followed, january, lines_of, with_tom_and_sams }
 
 test "beside a carried action, I is named, and a day that counted from the meeting gets its date" {
   (notes, lines) = each(
@@ -31,5 +30,5 @@ test "beside a carried action, I is named, and a day that counted from the meeti
   )
   next = followed(with_tom_and_sams(notes))
   expect lines_of(next).join(" ") == lines
-  expect lines_of(followed(next, time.Date { year: 2027, month: 1, day: 21 })) == lines_of(next)
+  expect lines_of(followed(next, january(21))) == lines_of(next)
 }

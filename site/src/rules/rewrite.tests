@@ -1,104 +1,103 @@
 import time
 import ./calendar
 import ./helpers {
-  Line, dana, notes_from, picked, priya, reassigned, rows, sam_lindqvist, with_will_and_sams,
+  Line, changed, dana, give_to, january, move_to, notes_from, priya, rewritten, rows, sam_lindqvist,
+  sam_okafor, tom, with_tom_and_sams, with_will_and_sams,
 }
+import ./shared_notes { brief }
 import ./summaries
 
-const brief = "Dana will send the budget by next Friday, and I'll review it two days later."
-
-const to_priya = Change.owner(0, :attendee(priya))
-
-fn changed(notes: Str, at: Size, change: Change) -> Text {
-  rewrite(with_will_and_sams(notes), at, change) else "refused"
-}
-
-fn january(day: Int) -> Day {
-  time.Date { year: 2027, month: 1, day: 1 }.day_number() + day - 1
-}
-
 test "a new owner takes the old one's place, and the verb agrees" {
-  expect changed(brief, 1, to_priya)
+  expect rewritten(with_will_and_sams(brief), 1, give_to(priya))
     == "Dana will send the budget by next Friday, and Priya will review it two days later."
-  expect changed("I’m going to call.", 0, to_priya) == "Priya is going to call."
-  expect changed("We need to call.", 0, to_priya) == "Priya needs to call."
-  expect changed("I've agreed to call.", 0, to_priya) == "Priya has agreed to call."
-  expect changed("Dana said she'd call.", 0, to_priya) == "Dana said Priya would call."
-  expect changed("- Dana to call", 0, :owner(0, :everyone)) == "- Everyone to call"
+  expect rewritten(with_will_and_sams("I’m going to call."), 0, give_to(priya))
+    == "Priya is going to call."
+  expect rewritten(with_will_and_sams("We need to call."), 0, give_to(priya))
+    == "Priya needs to call."
+  expect rewritten(with_will_and_sams("I've agreed to call."), 0, give_to(priya))
+    == "Priya has agreed to call."
+  expect rewritten(with_will_and_sams("Dana said she'd call."), 0, give_to(priya))
+    == "Dana said Priya would call."
+  expect rewritten(with_will_and_sams("- Dana to call"), 0, :owner(0, :everyone))
+    == "- Everyone to call"
 }
 
 test "choosing between two Sams writes the full name" {
-  expect changed("Dana and Sam will call.", 0, :owner(1, :attendee(sam_lindqvist)))
+  shared = with_will_and_sams("Dana and Sam will call.")
+  expect rewritten(shared, 0, :owner(1, :attendee(sam_lindqvist)))
     == "Dana and Sam Lindqvist will call."
-  expect changed("Dana or Priya will call.", 0, to_priya) == "Priya will call."
+  expect rewritten(with_will_and_sams("Dana or Priya will call."), 0, give_to(priya))
+    == "Priya will call."
   held = Meeting { ..with_will_and_sams("Sam will call."), attendees: ["Sam", "Sam Lee"] }
   expect rewrite(held, 0, :owner(0, :attendee(0))) == "[Sam] will call."
 }
 
 test "tasks that share an owner are given to someone else one at a time" {
   notes = "Dana will send the plan today and the slides by Monday."
-  expect changed(notes, 0, to_priya)
+  expect rewritten(with_will_and_sams(notes), 0, give_to(priya))
     == "Priya will send the plan today and Dana will send the slides by Monday."
-  expect changed(notes, 1, to_priya)
+  expect rewritten(with_will_and_sams(notes), 1, give_to(priya))
     == "Dana will send the plan today and Priya will send the slides by Monday."
-  expect changed("Dana wrote it and will send it.", 0, to_priya)
+  expect rewritten(with_will_and_sams("Dana wrote it and will send it."), 0, give_to(priya))
     == "Dana wrote it and Priya will send it."
 }
 
 test "a new owner leaves an event's date in the task" {
   notes = "By Friday, Dana will fix the site today and test it on March 3."
-  expect changed(notes, 0, to_priya) == notes.replace("Dana", "Priya")
+  expect rewritten(with_will_and_sams(notes), 0, give_to(priya)) == notes.replace("Dana", "Priya")
 }
 
 test "a pronoun keeps its person, and a link follows its task" {
-  expect changed("Dana will call. She'll write too.", 0, to_priya)
+  expect rewritten(with_will_and_sams("Dana will call. She'll write too."), 0, give_to(priya))
     == "Priya will call. Dana will write too."
-  expect changed("Dana will book it. I'll pay a day after Dana is done.", 0, to_priya)
+  linked = with_will_and_sams("Dana will book it. I'll pay a day after Dana is done.")
+  expect rewritten(linked, 0, give_to(priya))
     == "Priya will book it. I'll pay a day after Priya is done."
   for reference in ["the budget from Dana", "receiving Dana's budget"] {
     notes = "Dana will send the budget. I'll pay a day after {reference}."
-    expect changed(notes, 0, to_priya) == notes.replace("Dana", "Priya")
+    expect rewritten(with_will_and_sams(notes), 0, give_to(priya)) == notes.replace("Dana", "Priya")
   }
 
-  expect changed("After Dana calls, she'll pay.\nDana will call.", 1, to_priya)
+  link_first = with_will_and_sams("After Dana calls, she'll pay.\nDana will call.")
+  expect rewritten(link_first, 1, give_to(priya))
     == "After Priya calls, Dana will pay.\nPriya will call."
 }
 
 test "a new date is written out, and one that follows it needs no new words" {
-  expect changed(brief, 0, :due(january(20)))
+  expect rewritten(with_will_and_sams(brief), 0, move_to(january(20)))
     == "Dana will send the budget by January 20, and I'll review it two days later."
-  expect changed("On Friday, Dana will call.", 0, :due(january(20)))
+  expect rewritten(with_will_and_sams("On Friday, Dana will call."), 0, move_to(january(20)))
     == "On January 20, Dana will call."
-  expect changed("Dana will call (done).", 0, :due(january(2)))
+  expect rewritten(with_will_and_sams("Dana will call (done)."), 0, move_to(january(2)))
     == "Dana will call by January 2, 2027 (done)."
 }
 
 test "a deadline that follows another stays tied to it" {
   (day, phrase) =
     each((22, "a week later"), (15, "the same day"), (14, "a day earlier"), (35, "20 days later"))
-  expect changed(brief, 1, :due(january(day))) == brief.replace("two days later", phrase)
-  expect changed(brief, 1, :fixed_due(january(17)))
+  expect rewritten(with_will_and_sams(brief), 1, move_to(january(day)))
+    == brief.replace("two days later", phrase)
+  expect rewritten(with_will_and_sams(brief), 1, :fixed_due(january(17).day_number()))
     == brief.replace("two days later", "by January 17")
   named = "Dana will send the budget by Friday. I'll pay a working day after the budget."
-  expect changed(named, 1, :due(january(13)))
+  expect rewritten(with_will_and_sams(named), 1, move_to(january(13)))
     == named.replace("a working day", "three working days")
-  expect changed(named, 1, :due(january(1)))
+  expect rewritten(with_will_and_sams(named), 1, move_to(january(1)))
     == named.replace("a working day after", "five working days before")
 }
 
 test "a deadline is removed with its punctuation" {
-  expect changed(
-    each("We'll call by Friday.", "By Friday, we'll call.", "We'll call (due Friday)."),
-    0,
-    :no_due,
-  ) == "We'll call."
-  expect changed("We'll call today and write on Friday.", 0, :no_due)
+  held = with_will_and_sams(
+    each("We'll call by Friday.", "By Friday, we'll call.", "We'll call (due Friday).")
+  )
+  expect rewritten(held, 0, :no_due) == "We'll call."
+  expect rewritten(with_will_and_sams("We'll call today and write on Friday."), 0, :no_due)
     == "We'll call and we will write on Friday."
 }
 
 test "removing a deadline never leaves half of a pair of brackets or quotes" {
-  expect changed(each("We'll call ( by Friday ).", "We'll call “by Friday”."), 0, :no_due)
-    == "We'll call."
+  paired = with_will_and_sams(each("We'll call ( by Friday ).", "We'll call “by Friday”."))
+  expect rewritten(paired, 0, :no_due) == "We'll call."
   notes = each(
     "By Friday, \"Dana will call\".",
     "By Friday (Dana will call).",
@@ -106,29 +105,32 @@ test "removing a deadline never leaves half of a pair of brackets or quotes" {
     "Dana said \"I'll call\" by Friday.",
     "Dana will call (by Friday.)",
   )
-  expect changed(notes, 0, :no_due) == "refused"
-  expect changed("(Dana will call by Friday)", 0, :no_due) == "(Dana will call)"
-  expect changed("Dana said “I'll call by Friday”.", 0, :no_due) == "Dana said “I'll call”."
+  expect rewritten(with_will_and_sams(notes), 0, :no_due) == "refused"
+  expect rewritten(with_will_and_sams("(Dana will call by Friday)"), 0, :no_due)
+    == "(Dana will call)"
+  expect rewritten(with_will_and_sams("Dana said “I'll call by Friday”."), 0, :no_due)
+    == "Dana said “I'll call”."
 }
 
 test "ticking an action and unticking it gives back the same notes" {
-  ticked = changed(brief, 0, :done(true))
+  ticked = rewritten(with_will_and_sams(brief), 0, :done(true))
   expect ticked == brief.replace("Friday,", "Friday (done),")
-  expect changed(ticked, 0, :done(true)) == ticked
-  expect changed(ticked, 0, :done(false)) == brief
+  expect rewritten(with_will_and_sams(ticked), 0, :done(true)) == ticked
+  expect rewritten(with_will_and_sams(ticked), 0, :done(false)) == brief
 }
 
 test "a change is refused if its words would mean something more" {
-  expect changed("Dana will book the room on Monday by Friday.", 0, :no_due) == "refused"
-  expect changed(brief, 2, to_priya) == "refused"
-  expect changed(brief, 0, :owner(1, :everyone)) == "refused"
+  expect rewritten(with_will_and_sams("Dana will book the room on Monday by Friday."), 0, :no_due)
+    == "refused"
+  expect rewritten(with_will_and_sams(brief), 2, give_to(priya)) == "refused"
+  expect rewritten(with_will_and_sams(brief), 0, :owner(1, :everyone)) == "refused"
 }
 
 test "a new owner may mend a link, but may not break one" {
   twins = "Dana will book it. Dana will book it. I'll pay after Dana books it."
-  mended = changed(twins, 0, to_priya)
+  mended = rewritten(with_will_and_sams(twins), 0, give_to(priya))
   expect mended == twins.replace_first("Dana", "Priya")
-  expect changed(mended, 0, :owner(0, :attendee(dana))) == "refused"
+  expect rewritten(with_will_and_sams(mended), 0, give_to(dana)) == "refused"
 }
 
 // The claim on `rewrite` would hold even if it refused everything.
@@ -137,9 +139,9 @@ test "any action can be given any owner or date" (lines: [Line; 3], pick: u8, se
   count = minutes.read(held).actions.size
   if count == 0 { return }
   changes: List<Change> = [
-    :owner(0, :attendee(seat % 6)),
-    :due(january(day)),
-    :fixed_due(january(day)),
+    give_to(seat % 6),
+    move_to(january(day)),
+    :fixed_due(january(day).day_number()),
     :done(true),
   ]
   at = Int(pick) % count
@@ -173,8 +175,9 @@ test "picking a day doesn't reword a later pronoun" {
     "Dana will review it a week after the budget. She'll write.",
     "I'll pay after Dana signs. She'll write.",
   )
-  expect changed(notes, 0, :due(january(20))) == "refused"
-  expect changed("Dana will call by the 15th. She'll write.", 0, :due(january(20)))
+  expect rewritten(with_will_and_sams(notes), 0, move_to(january(20))) == "refused"
+  unlinked = with_will_and_sams("Dana will call by the 15th. She'll write.")
+  expect rewritten(unlinked, 0, move_to(january(20)))
     == "Dana will call by January 20. She'll write."
 }
 
@@ -191,7 +194,7 @@ test "no change touches the lines between the actions" (lines: [Line; 3], picks:
   between = picks.map(pick => helpers.pick(remarks, pick))
   notes = List.filled_by(3, row => "{between[row]}\n{lines[row].clause()}.\n").join("") + between[3]
   change =
-    each(to_priya, Change.due(january(20)), Change.no_due, Change.done(true), Change.done(false))
+    each(give_to(priya), move_to(january(20)), Change.no_due, Change.done(true), Change.done(false))
   after = rewrite(with_will_and_sams(notes), at % 3, change) else return
   rows = after.split('\n').list()
   expect rows.size == 7 and List.filled_by(4, row => Text(rows[row * 2])) == between
@@ -202,19 +205,20 @@ test "any lone promise can lose its deadline, and be ticked and unticked" (line:
   notes = "{line.clause().replace(" (done)", "")}."
   found = minutes.read(with_will_and_sams(notes)).actions
   for at in 0..found.size {
-    expect changed(changed(notes, at, :done(true)), at, :done(false)) == notes
+    ticked = changed(with_will_and_sams(notes), at, :done(true))
+    expect rewritten(ticked, at, :done(false)) == notes
   }
 
   // An opening "By Friday" would take over as the deadline, so that change may be refused.
   if found.size == 1 and not plain.contains("Friday") {
-    expect changed(notes, 0, :no_due).replace(" with the board", "") == plain
+    expect rewritten(with_will_and_sams(notes), 0, :no_due).replace(" with the board", "") == plain
   }
 }
 
 test "a deadline can be removed from before its condition" {
-  notes = changed("Dana will send the budget by Friday, if Tom agrees.", 0, :no_due)
-  expect notes == "Dana will send the budget, if Tom agrees."
-  held = with_will_and_sams(notes)
+  notes = "Dana will send the budget by Friday, if Tom agrees."
+  held = changed(with_will_and_sams(notes), 0, :no_due)
+  expect held.notes == "Dana will send the budget, if Tom agrees."
   expect summaries.text_for(dana, held, minutes.read(held)).contains("if Tom agrees")
 }
 
@@ -228,7 +232,7 @@ test "any deadline can be removed from before any condition, which the summary k
   ] {
     rest = aside.replace("#", condition)
     held =
-      with_will_and_sams(changed("I'll call today. Dana will pay{deadline}{rest}.", 1, :no_due))
+      changed(with_will_and_sams("I'll call today. Dana will pay{deadline}{rest}."), 1, :no_due)
     expect held.notes == "I'll call today. Dana will pay{rest}."
     expect summaries.text_for(dana, held, minutes.read(held)).contains(condition)
   }
@@ -240,7 +244,7 @@ test "a removal is still refused if more than a condition would change" {
     "Dana will pay by Friday, if Legal agrees on Monday.",
     "Dana will pay by Friday, if the plan is fine. I'll draft the plan. Priya will call after the plan.",
   )
-  expect changed(notes, 0, :no_due) == "refused"
+  expect rewritten(with_will_and_sams(notes), 0, :no_due) == "refused"
 }
 
 fn with_two_called(surname: Str, notes: Str) -> Meeting {
@@ -265,14 +269,15 @@ test "He or She is only a name with its capital, which a rewrite keeps" {
   )
   held = with_two_called(name, notes.replace("#", name).replace("@", name.lower_ascii()))
   expect minutes.read(held).actions[0].owners[0].who == who
-  expect rewrite(with_two_called(name, "{name} will pay and will call."), 0, to_priya)
+  expect rewrite(with_two_called(name, "{name} will pay and will call."), 0, give_to(priya))
     == "Priya will pay and {name} will call."
 }
 
-// The one action's due date once `day` has been picked, if the meeting is then moved to `moved_to`.
-fn due_after_moving(notes: Str, day: Day, moved_to: Day) -> Day? {
-  picked = with_will_and_sams(changed(notes, 0, :due(day)))
-  minutes.read(Meeting { ..picked, date: calendar.date_of(moved_to) }).actions.first()?.due
+// The one action's due date once `date` has been picked, if the meeting is then moved to
+// `moved_to`.
+fn due_after_moving(notes: Str, date: time.Date, moved_to: time.Date) -> calendar.Day? {
+  held = changed(with_will_and_sams(notes), 0, move_to(date))
+  minutes.read(Meeting { ..held, date: moved_to }).actions.first()?.due
 }
 
 test "a day that replaces a year, or a date to be set, doesn't move with the meeting" (
@@ -286,17 +291,18 @@ test "a day that replaces a year, or a date to be set, doesn't move with the mee
     "by January 22 of 2027", "by Friday 22-Jan-27", "by a date to be set (was “soon”)",
   ] {
     notes = "Dana will pay {deadline}."
-    picked = january(Int(day) + 14)
-    expect (notes, due_after_moving(notes, picked, january(moved_to))) == (notes, some(picked))
+    date = january(Int(day) + 14)
+    expect (notes, due_after_moving(notes, date, january(moved_to)))
+      == (notes, some(date.day_number()))
   }
 }
 
 test "any other picked day only has its year where that's needed" {
   deadline = each("", " by January 22", " by 3/4", " next year", " in 2000 days", " by 20:27")
-  expect changed("Dana will pay the 2027 fees{deadline}.", 0, :due(january(25)))
-    == "Dana will pay the 2027 fees by January 25."
-  expect changed("Dana will pay after the 2027 audit.", 0, :due(january(25)))
-    == "Dana will pay by January 25."
+  fees = with_will_and_sams("Dana will pay the 2027 fees{deadline}.")
+  expect rewritten(fees, 0, move_to(january(25))) == "Dana will pay the 2027 fees by January 25."
+  audit = with_will_and_sams("Dana will pay after the 2027 audit.")
+  expect rewritten(audit, 0, move_to(january(25))) == "Dana will pay by January 25."
 }
 
 test "a new owner replaces all of a stand-in for a pronoun" {
@@ -304,7 +310,7 @@ test "a new owner replaces all of a stand-in for a pronoun" {
   line = each("# will grab it.", "Budget: # (if free) will pay.", "If so, # and Dana will pay.")
   notes = "Dana called.\n{line.replace("#", owner)}"
   expect minutes.read(with_will_and_sams(notes)).actions.map(it => it.owners[0].who) == [:nobody]
-  expect changed(notes, 0, to_priya) == notes.replace(owner, "Priya")
+  expect rewritten(with_will_and_sams(notes), 0, give_to(priya)) == notes.replace(owner, "Priya")
 }
 
 test "a new owner doesn't take over an approval, an opinion or an office" {
@@ -313,10 +319,12 @@ test "a new owner doesn't take over an approval, an opinion or an office" {
     "Dana, our treasurer, will send the budget.",
     "Our treasurer, Dana, will send the budget.",
   )
-  expect reassigned(notes, "Priya") == "refused"
-  expect reassigned("Dana: send the budget by Friday. I think the plan is too costly.", "Priya")
+  expect rewritten(with_tom_and_sams(notes), 0, give_to(priya)) == "refused"
+  labeled = with_tom_and_sams("Dana: send the budget by Friday. I think the plan is too costly.")
+  expect rewritten(labeled, 0, give_to(priya))
     == "Dana: Priya to send the budget by Friday. I think the plan is too costly."
-  expect reassigned("Dana: send the budget by Friday.", "Tom") == "Tom: send the budget by Friday."
+  expect rewritten(with_tom_and_sams("Dana: send the budget by Friday."), 0, give_to(tom))
+    == "Tom: send the budget by Friday."
 }
 
 // Each says something else of Dana, in the words between its angle brackets. "#" is her promise,
@@ -365,12 +373,13 @@ const about_dana: [Str] = [
 test "whatever else the notes say of the old owner isn't then said of the new one" {
   promise =
     each("will send the budget by Friday", "needs to send the budget", "will send the budget")
-  (old_name, new_name) = each(("Dana", "Priya"), ("DW", "Priya"), ("Dana", "Sam Okafor"))
+  (old_name, new_name, seat) =
+    each(("Dana", "Priya", priya), ("DW", "Priya", priya), ("Dana", "Sam Okafor", sam_okafor))
   for shape in about_dana {
     marked = shape.replace("#", promise).replace("Dana", old_name)
     notes = marked.replace("<", "").replace(">", "")
     said = (marked.cut('<').1 else "").cut('>').0
-    after = reassigned(notes, new_name)
+    after = rewritten(with_tom_and_sams(notes), 0, give_to(seat))
     for name in [new_name, "PR"] {
       is_moved = after.contains(said.replace(old_name, name))
       is_garbled = after.contains("{old_name}, {name}") or after.contains("years, {name}")
@@ -389,7 +398,7 @@ test "whatever follows a speaker's label stays after it" {
     " and my notes.",
   )
   notes = "{label} send the budget by Friday{rest}"
-  after = reassigned(notes, "Priya")
+  after = rewritten(with_tom_and_sams(notes), 0, give_to(priya))
   expect after == "refused" or (after.starts_with(label) and after.ends_with(rest))
 }
 
@@ -406,9 +415,9 @@ test "a name in a link is replaced wherever it's doing the task" {
     "Dana",
   )
   notes = "Dana will send the budget and share it by Friday. Tom will pay a day after {link}."
-  expect reassigned(notes, "Priya") == notes.replace("Dana", "Priya")
+  expect rewritten(with_tom_and_sams(notes), 0, give_to(priya)) == notes.replace("Dana", "Priya")
   shared = "Dana and Alex will send the budget. Tom will pay after Dana and Alex send it."
-  expect reassigned(shared, "Priya") == shared.replace("Dana", "Priya")
+  expect rewritten(with_tom_and_sams(shared), 0, give_to(priya)) == shared.replace("Dana", "Priya")
 }
 
 test "a name in a link is left if it's somebody else's, or a thing's" {
@@ -417,12 +426,12 @@ test "a name in a link is left if it's somebody else's, or a thing's" {
     ("Dana", "will print Dana's report. Tom will pay after Dana's report."),
     ("Dana", "will send the budget. Tom will pay once the budget is sent to Dana."),
   )
-  expect reassigned("{owner} {rest}", "Priya") == "Priya {rest}"
+  expect rewritten(with_tom_and_sams("{owner} {rest}"), 0, give_to(priya)) == "Priya {rest}"
   hall = "will book the hall by Friday. Dana will pay two days after the hall is booked."
   held = Meeting { ..with_will_and_sams("Jo {hall}"), attendees: ["Jo Hall", "Dana"] }
 
   // The link only fits by taking the hall for Jo, so it would break.
-  expect rewrite(held, 0, :owner(0, :attendee(dana))) is none
+  expect rewrite(held, 0, give_to(dana)) is none
 }
 
 test "words that say nothing else of the old owner are no reason to refuse" {
@@ -453,11 +462,11 @@ test "words that say nothing else of the old owner are no reason to refuse" {
     "Dana: send the budget. Also, Tom will pay.\nI think it's too costly.",
     "I think it's too costly. Dana: send the budget.",
   ] {
-    expect reassigned(notes, "Priya") == notes.replace("Dana", "Priya")
+    expect rewritten(with_tom_and_sams(notes), 0, give_to(priya)) == notes.replace("Dana", "Priya")
   }
 
-  expect reassigned("I'll call. Dana will pay once she is back.", "Priya")
-    == "Priya will call. Dana will pay once she is back."
+  spoken = with_tom_and_sams("I'll call. Dana will pay once she is back.")
+  expect rewritten(spoken, 0, give_to(priya)) == "Priya will call. Dana will pay once she is back."
 }
 
 test "saying which Sam was meant is never refused for what's said of him" {
@@ -466,11 +475,13 @@ test "saying which Sam was meant is never refused for what's said of him" {
     "Sam: send the budget. I think it's too costly.",
     "Sam will send the budget. He is away. He'll book the hall.",
   )
-  expect reassigned(notes, "Sam Okafor") == notes.replace("Sam", "Sam Okafor")
+  expect rewritten(with_tom_and_sams(notes), 0, give_to(sam_okafor))
+    == notes.replace("Sam", "Sam Okafor")
 }
 
 test "an unassigned she doesn't come to suggest the new owner" {
-  expect reassigned("Dana will send the budget. She'll book the hall.", "Priya")
+  held = with_tom_and_sams("Dana will send the budget. She'll book the hall.")
+  expect rewritten(held, 0, give_to(priya))
     == "Priya will send the budget. Someone will book the hall."
 }
 
@@ -481,15 +492,15 @@ fn shown(held: Meeting, at: Size, change: Change) -> Text? {
 
 test "the message leaves out the sentences that are as they were" {
   notes = "Dana will call. It is late. She'll write.\nA. Will to pay after Dana calls. That's all."
-  expect shown(with_will_and_sams(notes), 0, to_priya)
+  expect shown(with_will_and_sams(notes), 0, give_to(priya))
     == "Priya will call. … Dana will write. … Will to pay after Priya calls."
 }
 
 test "the message has every action whose words changed" (lines: [Line; 4], at: u8) {
   held = with_will_and_sams(notes_from(lines))
-  change = each(to_priya, Change.no_due)
+  change = each(give_to(priya), Change.no_due)
   message = shown(held, at % 4, change) else return
-  (before, after) = (minutes.read(held), reread(held, changed(held.notes, at % 4, change)))
+  (before, after) = (minutes.read(held), minutes.read(changed(held, at % 4, change)))
   for place, action in after.actions {
     said = action.task.span.text_in(after.notes)
     expect message.contains(said) or said == before.actions[place].task.span.text_in(held.notes)
@@ -513,5 +524,5 @@ test "no jumble of words breaks a change of owner, its message or a summary" (
   )
   read = minutes.read(held)
   expect summaries.text_for_all(held, read).starts_with("Kickoff")
-  for at in 0..read.actions.size { expect shown(held, at, to_priya) != "" }
+  for at in 0..read.actions.size { expect shown(held, at, give_to(priya)) != "" }
 }

@@ -1,5 +1,5 @@
 import ./helpers {
-  followed, pick, picked, priya, reassigned, rows, rows_in, sam_lindqvist, sam_okafor,
+  dana, followed, give_to, pick, picked, priya, rewritten, rows, rows_in, sam_lindqvist, sam_okafor,
   will_and_sams, with_tom_and_sams,
 }
 import ./minutes
@@ -97,7 +97,7 @@ test "a list's markers hide no action, choose no owner, and survive a change" {
     action => action.owners[0].who == :ambiguous([sam_okafor, sam_lindqvist])
   )
   expect List.filled_by(6, seat => summaries.entries_for(seat, read).size) == [0, 2, 1, 1, 1, 0]
-  expect reassigned(notes, "Dana", at: 1) == notes.replace("B. Tom", "B. Dana")
+  expect rewritten(with_tom_and_sams(notes), 1, give_to(dana)) == notes.replace("B. Tom", "B. Dana")
 }
 
 const list_markers: [Str] = [
@@ -130,18 +130,13 @@ const listed_lines: [Str] = [
 fn outcome(marker: Str, first: Str, second: Str) -> List<Text> {
   held = with_tom_and_sams("{marker}{first}\n{marker}{second}")
   read = minutes.read(held)
-  changes: List<Change> = [
-    :owner(0, :attendee(priya)),
-    :owner(0, :everyone),
-    :due(read.day + 14),
-    :no_due,
-  ]
-  rewritten = changes.map(change => {
-    notes = rewrite.rewrite(held, 0, change) else "refused"
+  changes: List<Change> = [give_to(priya), :owner(0, :everyone), :due(read.day + 14), :no_due]
+  after_changes = changes.map(change => {
+    notes = rewritten(held, 0, change)
     "\n{notes}".replace("\n{marker}", "\n#")
   })
 
-  rewritten
+  after_changes
     + [summaries.text_for_all(held, read), followed(held).notes, "{read.next_meeting else 0}"]
 }
 

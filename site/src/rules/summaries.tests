@@ -1,4 +1,5 @@
 import ./helpers { dana, pick, with_tom_and_sams, with_will_and_sams }
+import ./shared_notes { brief }
 
 test "a summary has an attendee's own actions, with what's needed to follow them" {
   held = with_will_and_sams("""
@@ -198,10 +199,8 @@ test "a deadline's time, approval or event reaches the summary" {
     expect sent_to(name, notes).contains(said)
   }
 
-  brief = with_tom_and_sams(
-    "Dana will send the budget by next Friday, and I'll review it two days later."
-  )
-  expect not text_for_all(brief, minutes.read(brief)).contains("From the notes")
+  held = with_tom_and_sams(brief)
+  expect not text_for_all(held, minutes.read(held)).contains("From the notes")
 }
 
 const budget = "Next meeting: January 20\nDana will send the budget by March 3.\n"

@@ -1,5 +1,4 @@
-import time
-import ./helpers { followed, picked, rows, will_and_sams, with_tom }
+import ./helpers { followed, january, picked, rows, will_and_sams, with_tom }
 import ./minutes
 
 fn tasks_in(text: Str) -> List<Task> {
@@ -181,7 +180,7 @@ test "a promise that opens with a period is due in it, or asks for a day" {
     ("In the first week of March", 60, 66),
     ("Next quarter", 91, 181),
   )
-  new_year = time.Date { year: 2027, month: 1, day: 1 }.day_number()
+  new_year = january(1).day_number()
   for (day, alone) in [
     ("on Thursday", 7), ("by Sunday", 10), ("by Monday", 11), ("by the 20th", 20),
     ("on the 2nd", 33),

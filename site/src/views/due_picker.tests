@@ -1,5 +1,6 @@
 import test_tabs { BrowserTab, css, wait }
-import ../helpers { brief, open_with }
+import ../helpers { open_with }
+import ../rules/shared_notes { brief }
 
 with test_tabs
 

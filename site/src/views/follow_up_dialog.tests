@@ -1,11 +1,10 @@
 import test_tabs { BrowserTab, css, wait }
 import ../helpers { enter, open_with }
+import ../rules/shared_notes { first_notes }
 
 with test_tabs
 
 const date_field = "Date of the follow-up"
-
-const first_notes = "Dana will send the budget by next Friday, and I'll review it two days later. Priya will book the hall in three weeks. Tom will call the bank tomorrow (done). Tom will order the cake (cancelled). Will Dana hire a band?"
 
 const carried_notes = """
   Carried over from January 6, 2027:

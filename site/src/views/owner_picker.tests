@@ -1,5 +1,6 @@
 import test_tabs { css }
-import ../helpers { brief, enter, open_with }
+import ../helpers { enter, open_with }
+import ../rules/shared_notes { brief }
 
 with test_tabs
 
