@@ -133,3 +133,14 @@ test "saying which Sam was meant is never refused for what's said of him" {
   expect rewritten(with_tom_and_sams(notes), 0, give_to(sam_okafor))
     == notes.replace("Sam", "Sam Okafor")
 }
+
+test "if she is free passes to a new owner, unlike a later he, an office or another verb" {
+  expect rewritten(with_tom_and_sams("Dana will call Tom if she is free."), 0, give_to(priya))
+    == "Priya will call Tom if she is free."
+  notes = each(
+    "Dana will call Tom. He is away.",
+    "Dana will, as treasurer, send the budget.",
+    "Dana will send the budget by Friday. Tom will pay a day after Dana delivers the budget.",
+  )
+  expect rewritten(with_tom_and_sams(notes), 0, give_to(priya)) == "refused"
+}

@@ -1,6 +1,6 @@
 import time
 import ./day_names
-import ./helpers { picked, rows, with_tom }
+import ./helpers { picked, rows, rows_in, with_tom, with_tom_and_sams }
 import ./meeting { Meeting }
 import ./minutes
 
@@ -512,4 +512,11 @@ test "at least stays in the task anywhere else" {
     ("Call at least", "by Friday"),
   )
   expect rows("Dana will {task} {deadline}.")[0].starts_with("Dana|{task}|")
+}
+
+test "a length counts from the event after once, but not from the one after when" {
+  (link, row) =
+    each(("once", "Tom|Pay|Wed, Mar 10"), ("when", "Tom|Pay when the budget is sent|Wed, Jan 13"))
+  notes = "Dana will send the budget by March 3. Tom will pay in a week {link} the budget is sent."
+  expect rows_in(with_tom_and_sams(notes))[1] == row
 }

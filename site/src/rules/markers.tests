@@ -131,3 +131,21 @@ test "initials after an item's number are no time of day" {
   ) == ["Alex|Call|No deadline"]
   expect rows("3.1 AM and DW will call.") == ["Alex and Dana|Call|No deadline"]
 }
+
+test "in the middle of a line, numbering hides no label, but ACTION is no marker" {
+  notes = each("3 Dana to call.", "Priya spoke. b) Dana: I'll call.")
+  expect rows_in(with_tom_and_sams(notes)) == ["Dana|Call|No deadline"]
+  expect rows_in(with_tom_and_sams("We met. ACTION Dana to call.")) == []
+}
+
+test "a letter that opens a line is an item's, unless it's that attendee's initial" {
+  expect rows_in(with_tom_and_sams("J. Okafor will call.")) == ["Sam Okafor|Call|No deadline"]
+  expect rows_in(with_tom_and_sams("J. Smith will call.")) == ["Unassigned|Call|No deadline"]
+  expect rewritten(with_tom_and_sams("S. Okafor will draft the plan."), 0, give_to(dana))
+    == "Dana will draft the plan."
+}
+
+test "only a round number before AM is a time of day" {
+  expect rows_in(with_tom_and_sams("9.12 AM to call.")) == ["Alex|Call|No deadline"]
+  expect rows_in(with_tom_and_sams("9.30 AM to call.")) == []
+}

@@ -1,4 +1,6 @@
-import ./helpers { Line, alex, dana, give_to, notes_from, priya, rows_in, with_will_and_sams }
+import ./helpers {
+  Line, alex, dana, give_to, notes_from, priya, rows_in, with_tom_and_sams, with_will_and_sams,
+}
 import ./marks
 import ./rewrite
 import ./shared_notes { brief }
@@ -194,4 +196,16 @@ test "a but or an or that's about no owner leaves the owners alone" {
 test "a deadline's words keep their capitals and their spaces" {
   found = read(with_will_and_sams("Zoë will pay BY  Friday. Dana will call."))
   expect found.deadline_words(0) == "BY  Friday" and found.deadline_words(1) is none
+}
+
+test "a hyphen, an en dash and an em dash are read alike" {
+  notes = """
+    Next meeting - January 20
+    Dana - I'll report at the next meeting.
+    Cancelled - Tom to pay.
+    Open question - Priya to call.
+    Priya will sign by Friday - Jan 22.
+    """
+  expect rows_in(with_tom_and_sams(notes.replace("-", each("-", "–", "—"))))
+    == ["Unassigned|Report|Wed, Jan 20", "Priya|Sign|Fri, Jan 22"]
 }

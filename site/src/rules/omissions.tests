@@ -1,4 +1,4 @@
-import ./helpers { dana, pick, priya, tom, with_tom_and_sams, with_will_and_sams }
+import ./helpers { dana, pick, priya, rows_in, tom, with_tom_and_sams, with_will_and_sams }
 import ./people { Seat }
 import ./shared_notes { brief }
 import ./summaries
@@ -197,4 +197,20 @@ test "a deadline that's only a day or a count isn't quoted" {
     expect (deadline, sent.starts_with("- Pay (due "), sent.contains("From the notes"))
       == (deadline, true, false)
   }
+}
+
+test "only the listed openings are harmless" {
+  opening = each("In addition,", "As agreed,", "We decided that")
+  expect sent_to(dana, "{opening} Dana will call.") == "- Call (no deadline)"
+  expect sent_to(dana, "Meanwhile, Dana will call.")
+    == "- Call (no deadline)\n  From the notes: “Meanwhile, Dana will call.”"
+}
+
+test "an if at the end of someone else's promise is quoted, unless it's in their task" {
+  notes = "Dana will call and Tom will pay by Monday, if Legal agrees."
+  expect sent_to(dana, notes) == "- Call (no deadline)\n  From the notes: “{notes}”"
+
+  undated = notes.replace(" by Monday", "")
+  expect sent_to(dana, undated) == "- Call (no deadline)"
+  expect rows_in(with_tom_and_sams(undated))[1] == "Tom|Pay, if Legal agrees|No deadline"
 }
