@@ -11,8 +11,8 @@ import ./lead_ups
 import ./minutes { Minutes }
 import ./owners { Owner }
 import ./people
+import ./punctuation { is_stop }
 import ./restating { is_past }
-import ./sentences { is_stop }
 import ./spans { Span }
 import ./subjects { Mention }
 import ./summaries { only_joins }

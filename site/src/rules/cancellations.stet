@@ -3,6 +3,7 @@
 import ./actions { Action }
 import ./clauses { is_joint }
 import ./promises { Promise }
+import ./punctuation { is_dash, past_emphasis }
 import ./schedule { Plan }
 import ./spans { Span }
 import ./speakers
@@ -137,7 +138,7 @@ pub fn has_label(lead_up: [Word]) -> Bool {
     }
 
     closer = key_at(lead_up, past_emphasis(lead_up, at + 1))
-    is_closed = closer == ":" or (start == 0 and closer is "-" | "–" | "—" | ")" | "]")
+    is_closed = closer == ":" or (start == 0 and (is_dash(closer) or closer is ")" | "]"))
     if is_closed and speakers.without_numbering(lead_up[start..at]).is_empty() { return true }
   }
 
@@ -165,12 +166,6 @@ pub fn without_brackets(all: [Word]) -> List<Word> {
   }
 
   all
-}
-
-pub fn past_emphasis(all: [Word], from: Int) -> Int {
-  var at = from
-  while key_at(all, at) is "*" | "_" { at += 1 }
-  at
 }
 
 // Only a remark may follow, and not the rest of "refund the order (cancelled) and the fee by

@@ -4,6 +4,7 @@ import ./cues { Cue, cue_at }
 import ./date_phrases
 import ./deadlines
 import ./people { Roster }
+import ./punctuation { is_dash }
 import ./subjects { Subject }
 import ./vocabulary { conjunctions, determiners, leads_to_clause, prepositions, work_verbs }
 import ./words { Word, key_at }
@@ -70,7 +71,7 @@ pub fn find(sentence: [Word], roster: Roster) -> List<Clause> {
 }
 
 pub fn is_joint(word: Word) -> Bool {
-  conjunctions.has(word.key) or word.key is "," | ";" | ":" | "-" | "–" | "—" | "(" | "&"
+  conjunctions.has(word.key) or word.key is "," | ";" | ":" | "(" | "&" or is_dash(word.key)
 }
 
 // Whether whoever is named at `at` is now the one that the sentence is about.

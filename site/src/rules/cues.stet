@@ -1,4 +1,5 @@
 // Reads the words that turn a sentence toward the future: "will", "is going to", "agreed to".
+import ./punctuation { is_emphasis }
 import ./vocabulary { fillers, hedges, is_negation, is_small_word, state_verbs, work_verbs }
 import ./words { Word, after, after_any, key_at, past }
 
@@ -85,7 +86,7 @@ fn after_aside(words: [Word], at: Int) -> Int? {
   claim if result is some(next) { next > at }
 
   word = try words.get(at)
-  if word.key is "*" | "_" { return at + 1 }
+  if is_emphasis(word.key) { return at + 1 }
   if word.key is "," | "(" {
     length = try words[at + 1..].find_where(next => next.is_mark)
     closer = if word.key == "(" { ")" } else { "," }

@@ -2,6 +2,7 @@
 // Each reader is given a place among the words, and returns none if its phrase isn't there.
 import time
 import ./calendar { Step, Weekday, friday }
+import ./punctuation { is_dash, is_range_dash }
 import ./vocabulary { is_small_word }
 import ./words { Word, after, after_any, key_at, past }
 
@@ -166,13 +167,13 @@ fn date_beside_weekday(words: [Word], at: Int) -> DayPhrase? {
   DayPhrase { ..date, end: try after_any(words, close, [")", "]"]) }
 }
 
-fn is_separator(key: Str) -> Bool { key is "," | ":" | "-" | "–" | "—" }
+fn is_separator(key: Str) -> Bool { key is "," | ":" or is_dash(key) }
 
 // The numbers in "20 chairs", "3 of them" and "10 to 12" aren't days.
 fn day_of_month_at(words: [Word], at: Int) -> DayPhrase? {
   number = try day_number_at(words, at)
   next = key_at(words, at + 1)
-  is_range = next is "to" | "until" | "-" | "–" and is_figure(key_at(words, at + 2))
+  is_range = (next is "to" | "until" or is_range_dash(next)) and is_figure(key_at(words, at + 2))
   is_count = key_at(words, at).to_int() is not none and (is_range or next is "of" | "%")
 
   // "The 2nd draft" is common, but few things other than days and floors are ranked past the 4th.

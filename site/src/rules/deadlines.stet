@@ -2,6 +2,7 @@
 import ./calendar { Amount, Day, Step, Weekday }
 import ./date_phrases { DayPhrase, day_at, is_noun_at, month_at, opens_with_weekday, weekday_at }
 import ./long_dates
+import ./punctuation { is_dash }
 import ./vocabulary { conjunctions, determiners, prepositions }
 import ./words { Word, after, after_any, key_at, past }
 
@@ -318,11 +319,11 @@ fn restated(first: Deadline, words: [Word]) -> Deadline? {
         and calendar.last_weekday(deadline.cross_check.second) == weekday)
   }
 
-  rest = words[past(words, first.end, ["(", "[", ",", "-", "–", "—"])..].filter(
-    word => word.key is not ")" | "]"
-  )
+  joint = key_at(words, first.end)
+  start = if joint is "(" | "[" | "," or is_dash(joint) { first.end + 1 } else { first.end }
+  rest = words[start..].filter(word => word.key is not ")" | "]")
   at = past(rest, 0, ["on", "of", "a"])
-  prove if key_at(words, first.end) is "(" | "," and weekday_at(words, first.end + 1) is not none {
+  prove if joint is "(" | "," and weekday_at(words, first.end + 1) is not none {
     rest.first() == words[first.end + 1] and at == 0
   }
 

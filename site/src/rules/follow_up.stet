@@ -8,9 +8,9 @@ import ./deadlines { CrossCheck }
 import ./extras
 import ./meeting { Meeting }
 import ./minutes { Minutes }
+import ./punctuation { is_stop }
 import ./retelling { Goal }
 import ./scenes { Scene }
-import ./sentences { is_stop }
 import ./spans { Edit }
 import ./summaries
 import ./words

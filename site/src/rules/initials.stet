@@ -5,8 +5,9 @@ import ./cues { cue_at }
 import ./date_phrases { after_time_of_day, is_figure, is_noun_at }
 import ./deadlines
 import ./people { Roster }
+import ./punctuation { ends_sentence }
 import ./restating
-import ./sentences { is_stop, lettered_things, titles }
+import ./sentences { lettered_things, titles }
 import ./spans { Span }
 import ./subjects
 import ./vocabulary { is_helper, pronouns, work_verbs }
@@ -36,8 +37,6 @@ fn has_other_sense(all: [Word], at: Int, roster: Roster) -> Bool {
   said = all[..at + (all[at..].find_where(ends_sentence) else (all.size - at))]
   is_thing(said, at) or is_time(said, at, roster) or is_stressed(said, at, roster)
 }
-
-fn ends_sentence(word: Word) -> Bool { is_stop(word) or word.key == "\n" }
 
 // Whether the words in `span` are just someone's initials, as "DW" and "@DW" are.
 pub fn are_at(span: Span, all: [Word]) -> Bool {

@@ -4,6 +4,7 @@ import ./date_phrases { is_figure }
 import ./next_meeting
 import ./people { Roster }
 import ./promises { Promise }
+import ./punctuation { ends_label, is_emphasis }
 import ./questions
 import ./speakers
 import ./subjects { lead_ins }
@@ -139,7 +140,7 @@ fn phrase_end(all: [Word], start: Int) -> Int {
     match all[at].key {
       "(" | "[" => depth += 1
       ")" | "]" if depth > 0 => depth -= 1
-      "," | ";" | ":" | "-" | "–" | "—" | ")" | "]" if depth == 0 => break
+      key if depth == 0 and (key is "," | ";" | ")" | "]" or ends_label(key)) => break
       else => {}
     }
 
@@ -157,7 +158,7 @@ fn without_joints(all: [Word], take phrase: Phrase) -> Phrase {
   }
 
   while phrase.start < phrase.end
-      and (is_joint(all[phrase.end - 1]) or all[phrase.end - 1].key is "*" | "_")
+      and (is_joint(all[phrase.end - 1]) or is_emphasis(all[phrase.end - 1].key))
       and key_at(all, phrase.end - 2) != "if" {
     phrase.end -= 1
   }

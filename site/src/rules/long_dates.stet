@@ -2,6 +2,7 @@
 // holds a Monday and a March that could each be read alone, and neither is what it means.
 import ./date_phrases { is_figure, may_end_date, month_at, past_time, weekday_at }
 import ./deadlines
+import ./punctuation { is_dash, is_range_dash }
 import ./vocabulary
 import ./words { Word, after, after_any, key_at, past, word_set }
 
@@ -209,7 +210,7 @@ fn after_second_day(words: [Word], start: Int, from: Int) -> Int? {
         or (is_month and after_ordinal(words, past(words, at + 1, ["the"])) is not none)
       if narrows and not follows_topic(words[..start]) { after_day(words, at + 1) } else { none }
     }
-    _ if is_figure(last) and at == from + 1 and words[from].key is "-" | "–" =>
+    _ if is_figure(last) and at == from + 1 and is_range_dash(words[from].key) =>
       after_alternative(words, at)
 
     // "Call on Friday first" doesn't mean the 1st.
@@ -237,7 +238,8 @@ pub fn follows_topic(before: [Word]) -> Bool {
 }
 
 fn past_separator(words: [Word], at: Int) -> Int {
-  past(words, past(words, at, [",", "-", "–", "—"]), ["i.e", "ie"])
+  key = key_at(words, at)
+  past(words, if key == "," or is_dash(key) { at + 1 } else { at }, ["i.e", "ie"])
 }
 
 // Steps over a time, even one as bare as "at 3".

@@ -4,7 +4,7 @@ import ./cues { cue_at }
 import ./date_phrases { is_figure }
 import ./initials
 import ./people { Roster }
-import ./sentences { is_question_mark }
+import ./punctuation { ends_label, is_emphasis, is_question_mark }
 import ./subjects
 import ./words { Word, after_any, are_in_order, end_by, key_at, past }
 
@@ -106,7 +106,8 @@ fn is_closed(all: [Word], at: Int) -> Bool {
 // As in "1.)" or "**1.**".
 fn after_closer(all: [Word], closer: Int) -> Int {
   var end = closer + 1
-  while key_at(all, end) is "." | ")" | "*" | "_" and all[end - 1].span.end == all[end].span.start {
+  while (key_at(all, end) is "." | ")" or is_emphasis(key_at(all, end)))
+      and all[end - 1].span.end == all[end].span.start {
     end += 1
   }
 
@@ -117,7 +118,7 @@ fn after_closer(all: [Word], closer: Int) -> Int {
 // I'll".
 fn is_initial_before(all: [Word], at: Int, next: Int, text: Str, roster: Roster) -> Bool {
   word = all.get(next) else return false
-  if word.is_mark { return word.key is ":" | "-" | "–" | "—" }
+  if word.is_mark { return ends_label(word.key) }
   not has_tab_before(all, next, text)
     and (all[at].is_capitalized or next == at + 1)
     and roster.identify(subjects.name_of([all[at], word])) is not :stranger

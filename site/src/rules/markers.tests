@@ -5,6 +5,7 @@ import ./helpers {
 import ./minutes
 import ./rewrite { Change }
 import ./summaries
+import ./sentences
 
 test "a list's markers hide no action, choose no owner, and survive a change" {
   notes = """

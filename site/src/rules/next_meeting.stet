@@ -1,11 +1,11 @@
 // Finds the date that the notes give for the next meeting, as in "Next meeting: January 20".
 import ./calendar { Day }
-import ./cancellations { past_emphasis }
+import ./cancellations
 import ./clauses { is_joint }
 import ./date_phrases { is_figure }
 import ./deadlines
 import ./promises
-import ./sentences { is_question_mark }
+import ./punctuation { ends_label, is_dash, is_question_mark, past_emphasis }
 import ./spans { Span }
 import ./vocabulary { cancelling_words, determiners, hedges, is_helper, is_negation, prepositions }
 import ./words { Word, after, after_any, key_at, past, span_of }
@@ -60,7 +60,7 @@ pub fn date_start(sentence: [Word], at: Int) -> Int? {
     return past(sentence, next, ["now", "held", "scheduled for", "set for"])
   }
 
-  is_label = key_at(sentence, link) is ":" | "-" | "–" | "—"
+  is_label = ends_label(key_at(sentence, link))
     and (at == 0 or sentence[at - 1].is_mark or is_figure(before))
   if is_label { past_emphasis(sentence, link + 1) } else { none }
 }
@@ -70,11 +70,7 @@ fn without_times(all: [Word]) -> List<Word> {
   var kept = List<Word>(), at = 0
   while at < all.size {
     if date_phrases.after_time_of_day(all, at) is some(end) {
-      while key_at(kept, kept.size - 1) is "at" | "from" | "to" | "or" | "@" | "," | "-" | "–"
-          | "—" {
-        _ = kept.pop()
-      }
-
+      while leads_to_time(key_at(kept, kept.size - 1)) { _ = kept.pop() }
       at = if kept.is_empty() { past(all, end, [","]) } else { end }
     } else {
       kept.push(all[at])
@@ -83,6 +79,10 @@ fn without_times(all: [Word]) -> List<Word> {
   }
 
   kept
+}
+
+fn leads_to_time(key: Str) -> Bool {
+  key is "at" | "from" | "to" | "or" | "@" | "," or is_dash(key)
 }
 
 fn read_date(said: [Word], meeting_day: Day) -> Announcement? {

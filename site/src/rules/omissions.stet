@@ -1,7 +1,6 @@
 // Finds what a summary's entry would leave unsaid. No list of conditions or times is complete, so
 // every word counts unless it's known to add nothing.
 import ./actions { Action }
-import ./cancellations { past_emphasis }
 import ./clauses { is_joint }
 import ./cues
 import ./date_phrases { is_figure }
@@ -9,6 +8,7 @@ import ./deadlines { Deadline }
 import ./links { stem }
 import ./minutes { Minutes }
 import ./people { Roster }
+import ./punctuation { past_emphasis }
 import ./speakers
 import ./subjects
 import ./vocabulary { determiners, fillers, work_verbs }

@@ -3,10 +3,10 @@
 import ./clauses { Clause, is_joint }
 import ./cues
 import ./deadlines
+import ./punctuation { is_question_mark }
 import ./questions
-import ./sentences { is_question_mark }
 import ./vocabulary { doubts, hedges, is_negation, pronouns, work_verbs }
-import ./words { Word, after, are_in_order, key_at, word_set }
+import ./words { Word, are_in_order, key_at, word_set }
 
 pub type Promise { pub readonly sentence: Frozen<List<Word>>, pub readonly clause: Clause }
   claim are_in_order(@sentence) and @clause.is_in(@sentence)

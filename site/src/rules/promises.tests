@@ -1,5 +1,6 @@
 import ./helpers { rows, will_and_sams, with_tom }
 import ./minutes
+import ./sentences
 
 // For each clause, the verb that's promised or else the objection to it.
 fn verdicts(text: Str) -> List<Text> {

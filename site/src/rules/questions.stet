@@ -2,6 +2,7 @@
 import ./clauses { Clause, is_joint }
 import ./date_phrases { is_figure, is_noun_at }
 import ./deadlines
+import ./punctuation { ends_label, is_dash, is_emphasis }
 import ./vocabulary { determiners, prepositions }
 import ./words { Word, key_at, word_set }
 
@@ -36,7 +37,8 @@ fn refers_back(phrase: [Word], at: Int) -> Bool {
 // As in "How soon Dana will pay is unclear", or "Tom asked about the hall and by what date".
 fn opens_by_asking(phrase: [Word], earlier: [Word]) -> Bool {
   // "The budget, which Dana will send" asks nothing.
-  is_aside = key_at(earlier, earlier.size - 1) is "," | "(" | "-" | "–" | "—"
+  joint = key_at(earlier, earlier.size - 1)
+  is_aside = joint is "," | "(" or is_dash(joint)
   if is_aside and not inquiries.has(key_at(earlier, earlier.size - 2)) { return false }
   has_asked = earlier.any(word => inquiries.has(word.key))
   at = if has_asked and prepositions.has(key_at(phrase, 0)) { 1 } else { 0 }
@@ -130,7 +132,7 @@ fn has_turned(between: [Word], clause: Clause) -> Bool {
   if question_words.has(key_at(between, 0)) { return between.any(is_joint) }
 
   for at, word in between {
-    if word.key is ";" | "-" | "–" | "—" | "so" | "but" | "answer" { return true }
+    if word.key is ";" | "so" | "but" | "answer" or is_dash(word.key) { return true }
 
     // ", and Priya to call" only goes on with a list.
     if words.after(between, at, ", and") is not none and clause.cue.tone is not :terse {
@@ -153,9 +155,11 @@ fn after_label(before: [Word], at: Int) -> Int? {
   start = before[..at].find_last_where(word => word.is_mark).map(mark => mark + 1) else 0
   kind = if key_at(before, start + 1) == "'s" and start < at { start + 2 } else { start }
   if not before[kind..at].all(word => kinds_of_question.has(word.key)) { return none }
-  close = at + try before[at..].find_where(word => word.is_mark and word.key is not "*" | "_" | "#")
+  close = at + try before[at..].find_where(
+    word => word.is_mark and word.key != "#" and not is_emphasis(word.key)
+  )
   next = before[at + 1]
-  is_label = before[close].key is ":" | "-" | "–" | "—" | ")" | "]"
+  is_label = (ends_label(before[close].key) or before[close].key is ")" | "]")
     and (next.is_mark or is_figure(next.key) or prepositions.has(next.key))
   if is_label { close + 1 } else { none }
 }

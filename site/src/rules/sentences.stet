@@ -4,6 +4,7 @@ import ./cancellations
 import ./date_phrases { is_figure, month_at, weekday_at }
 import ./markers
 import ./people { Roster }
+import ./punctuation { ends_label, ends_sentence, is_question_mark, is_stop }
 import ./vocabulary { conjunctions, is_helper, is_small_word, prepositions }
 import ./words { Word, are_in_order, end_by, key_at, span_of, word_set }
 
@@ -62,12 +63,6 @@ pub fn split(notes: Str, roster: Roster) -> List<Sentence> {
 
   sentences
 }
-
-pub fn is_question_mark(word: Word) -> Bool {
-  word.key is "?" | "？" | "¿" | "⁇" | "⁈" | "⁉" | "‽" | "❓" | "❔" | "؟"
-}
-
-pub fn is_stop(word: Word) -> Bool { word.key is "." | "!" | "?" | "？" }
 
 fn sentence_end(all: [Word], start: Int) -> Int {
   var end = start
@@ -138,7 +133,7 @@ fn is_abbreviation(all: [Word], at: Int) -> Bool {
   if titles.has(word.key) or never_last.has(word.key) { return true }
 
   // Initials may label a speaker, as in "D.W. - I'll call".
-  if word.is_capitalized and word.key.has('.') and next.key is ":" | "-" | "–" | "—" { return true }
+  if word.is_capitalized and word.key.has('.') and ends_label(next.key) { return true }
   if in_names.has(word.key) and goes_on_with_name(all[at + 2..]) { return true }
   if sometimes_last.has(word.key) or in_names.has(word.key) {
     return not next.is_capitalized or next.key.ends_with("day") or leads_to_date(all, at)
@@ -154,10 +149,10 @@ fn is_abbreviation(all: [Word], at: Int) -> Bool {
 // After "the U.S.", neither "Embassy by Friday" nor "Embassy staff?" is a sentence of its own.
 fn goes_on_with_name(rest: [Word]) -> Bool {
   if is_small_word(rest[0].key) { return false }
-  ending = rest.first_where(word => is_stop(word) or word.key == "\n" or is_helper(word))
+  ending = rest.first_where(word => ends_sentence(word) or is_helper(word))
   if ending is some(mark) and is_question_mark(mark) { return true }
   next = rest.first_where(word => not word.is_capitalized) else return true
-  is_stop(next) or next.key == "\n" or (prepositions.has(next.key) and next.key != "to")
+  ends_sentence(next) or (prepositions.has(next.key) and next.key != "to")
 }
 
 // As the initial is in "Dana will call Sam O. Tom will pay".

@@ -4,7 +4,7 @@ import ./cues
 import ./date_phrases { is_figure }
 import ./deadlines
 import ./people { Roster, Who, any_of }
-import ./sentences { is_question_mark }
+import ./punctuation { is_dash, is_question_mark }
 import ./subjects
 import ./vocabulary { cancelling_words, determiners, fillers }
 import ./words { Word, after_any, key_at, word_set }
@@ -46,7 +46,7 @@ pub fn with_label(opening: [Word], take earlier: Who?, roster: Roster) -> (Who?,
 
 // As in "Noor - I'll" or "[Noor] I'll".
 fn may_close_label(all: [Word], at: Int) -> Bool {
-  all[at].key is "-" | "–" | "—"
+  is_dash(all[at].key)
     or (all[at].key is "]" | ")" | ">" and all.get(at + 1)?.is_capitalized != false)
 }
 
@@ -81,7 +81,7 @@ fn is_prose(lead_up: [Word], roster: Roster) -> Bool {
   }
 
   // A label may open a remark, as in "Dana will pay (vendor: I'll…)".
-  start = if lead_up[joint].key is "(" | "-" | "–" | "—" {
+  start = if lead_up[joint].key == "(" or is_dash(lead_up[joint].key) {
     joint
   } else {
     lead_up.find_last_where(word => word.key == ",") else 0

@@ -6,7 +6,7 @@ import ./date_phrases
 import ./deadlines { Deadline }
 import ./next_meeting
 import ./promises { Promise }
-import ./sentences { is_stop }
+import ./punctuation { is_dash, is_stop }
 import ./spans { Span }
 import ./vocabulary {
   determiners, fillers, is_helper, is_negation, is_small_word, leads_to_topic, pronouns, work_verbs,
@@ -200,11 +200,8 @@ fn is_idiom_with_so(all: [Word], so: Int) -> Bool {
 // wrote, by Friday".
 fn is_before_deadline(clause: [Word], open: Int) -> Bool {
   close = open + 1 + (clause[open + 1..].find_where(word => word.is_mark) else return false)
-  (key_at(clause, open), key_at(clause, close)) is (",", ",")
-      | ("(", ")")
-      | ("-", "-")
-      | ("–", "–")
-      | ("—", "—")
+  (opener, closer) = (key_at(clause, open), key_at(clause, close))
+  ((opener, closer) is (",", ",") | ("(", ")") or (is_dash(opener) and closer == opener))
     and deadlines.find(clause[..close], open) is none
     and deadlines.deadline_at(clause, close + 1) is not none
 }

@@ -6,6 +6,7 @@ import ./day_names
 import ./deadlines { number_words }
 import ./long_dates
 import ./minutes { Minutes }
+import ./punctuation { is_dash }
 import ./sentences
 import ./spans { Edit, Span }
 import ./words { Word, capitalized, span_of }
@@ -17,7 +18,8 @@ pub fn can_spell_out_owner(action: Action) -> Bool {
 
   // Nor is there if Tom has been taken for the owner, in "Tom's assistant, Dana, will send it".
   last = sentence[..clause.start - 1].last_where(word => word.is_mark or not word.is_capitalized)
-  last?.key != "," and sentence[clause.subject.end].key is not "," | "(" | ")" | "-" | "–" | "—"
+  next = sentence[clause.subject.end].key
+  last?.key != "," and not (next is "," | "(" | ")" or is_dash(next))
 }
 
 // Gives an action that shares another's owner a subject of its own, so that either can change
