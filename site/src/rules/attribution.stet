@@ -1,9 +1,8 @@
 // Finds whatever else the notes say of whoever owns an action. A new name in that place would take
 // it over, though not one of its words changed.
 import ./actions { Action }
-import ./clauses { is_joint }
+import ./clauses
 import ./cues
-import ./date_phrases { is_noun_at }
 import ./deadlines
 import ./doers
 import ./initials
@@ -12,11 +11,12 @@ import ./minutes { Minutes }
 import ./owners { Owner }
 import ./people
 import ./punctuation { is_stop }
-import ./restating { is_past }
 import ./spans { Span }
 import ./subjects { Mention }
-import ./summaries { only_joins }
-import ./vocabulary { is_helper, is_small_word, leads_to_clause, prepositions }
+import ./vocabulary {
+  is_adverb, is_gerund, is_helper, is_joint, is_noun_at, is_past, is_small_word, lead_ins,
+  leads_to_clause, only_joins, prepositions,
+}
 import ./words { Word, key_at, word_set }
 
 // Whether more than its task has passed to the new owner of the action at `at`.
@@ -59,7 +59,7 @@ fn has_description_in_front(action: Action) -> Bool {
   if is_circumstance(phrase) { return false }
   if has_comma {
     return first.key is "the" | "a" | "an" | "our" | "my" | "their" | "as" | "being" | "having"
-      and (cues.is_gerund(first) or not phrase.any(word => is_helper(word) or is_past(word)))
+      and (is_gerund(first) or not phrase.any(word => is_helper(word) or is_past(word)))
   }
 
   last = phrase[phrase.size - 1]
@@ -94,7 +94,7 @@ const circumstances: [Str] = [
 // Whether these words say when or how the work is done, and nothing of who does it.
 fn is_circumstance(phrase: [Word]) -> Bool {
   (lead_ups.has_condition(phrase) and phrase[0].key is not "who" | "our" | "a" | "an")
-    or phrase.all(word => cues.is_adverb(word) or subjects.lead_ins.has(word.key))
+    or phrase.all(word => is_adverb(word) or lead_ins.has(word.key))
     or deadlines.deadline_at(phrase, 0) is not none
     or words.after_any(phrase, 0, circumstances) is not none
     or (phrase[0].key == "as" and is_past(phrase[phrase.size - 1]))

@@ -1,14 +1,13 @@
 // Finds the promises that the notes call off. They're read and linked like any others, and only
 // then taken out, so that a deadline which meant one of them doesn't settle on another.
 import ./actions { Action }
-import ./clauses { is_joint }
 import ./promises { Promise }
 import ./punctuation { is_dash, past_emphasis }
 import ./schedule { Plan }
 import ./spans { Span }
 import ./speakers
 import ./tasks { Task }
-import ./vocabulary { cancelling_words }
+import ./vocabulary { cancelling_words, is_joint }
 import ./words { Word, after_any, key_at, past }
 
 // The actions that aren't cancelled, in order.
@@ -183,7 +182,7 @@ fn ends_task(mark: Span, task: Task, sentence: [Word]) -> Bool {
 // Brackets may follow a reason, but not another statement, as in "…; the party is off (cancelled)".
 fn ends_clause(own: [Word], verb: Int, open: Int, close: Int) -> Bool {
   for at in verb..open - 1 {
-    if own[at].key == ";" or (own[at].key == "and" and tasks.is_statement(own[at + 1..])) {
+    if own[at].key == ";" or (own[at].key == "and" and tasks.opens_statement(own[at + 1..])) {
       return false
     }
   }

@@ -4,9 +4,11 @@ import ./cues { Cue, cue_at }
 import ./date_phrases
 import ./deadlines
 import ./people { Roster }
-import ./punctuation { is_dash }
 import ./subjects { Subject }
-import ./vocabulary { conjunctions, determiners, leads_to_clause, prepositions, work_verbs }
+import ./vocabulary {
+  determiners, is_figure, is_gerund, is_joint, is_noun_at, leads_to_clause, prepositions,
+  work_verbs,
+}
 import ./words { Word, key_at }
 
 // A clause runs from `start` up to `end`. The second one in "Dana will call and will write" borrows
@@ -70,10 +72,6 @@ pub fn find(sentence: [Word], roster: Roster) -> List<Clause> {
   found
 }
 
-pub fn is_joint(word: Word) -> Bool {
-  conjunctions.has(word.key) or word.key is "," | ";" | ":" | "(" | "&" or is_dash(word.key)
-}
-
 // Whether whoever is named at `at` is now the one that the sentence is about.
 fn takes_over(sentence: [Word], at: Int, is_first: Bool) -> Bool {
   if at == 0 or sentence[at - 1].is_mark { return is_first or key_at(sentence, at - 1) != "," }
@@ -97,14 +95,14 @@ fn subject_at(sentence: [Word], at: Int, floor: Int, roster: Roster) -> Subject?
   subjects.subject_at(sentence, at, roster)
 }
 
-const asking_verbs = words.word_set("""
+const requesting_verbs = words.word_set("""
   ask asks asked asking tell tells told telling remind reminds reminded reminding
   """)
 
 // Whether `at` is among the people of "ask Priya and Tom to call", who have promised nothing.
 fn is_only_asked(sentence: [Word], at: Int, roster: Roster) -> Bool {
   if key_at(sentence, at - 1) is not "and" | "or" | "," | "&" | "+" | "/" | "@" { return false }
-  verb = sentence[..at].find_last_where(word => asking_verbs.has(word.key)) else return false
+  verb = sentence[..at].find_last_where(word => requesting_verbs.has(word.key)) else return false
 
   // "Dana to tell the staff and Tom to call" is more likely to be two promises.
   takes_nouns = key_at(sentence, verb - 1) != "to"
@@ -130,9 +128,7 @@ fn after_asked(sentence: [Word], at: Int, takes_nouns: Bool, roster: Roster) -> 
 
   start = if determiners.has(key_at(sentence, at)) { at + 1 } else { at }
   var end = start
-  while takes_nouns
-      and date_phrases.is_noun_at(sentence, end)
-      and deadlines.deadline_at(sentence, end) is none {
+  while takes_nouns and is_noun_at(sentence, end) and deadlines.deadline_at(sentence, end) is none {
     end += 1
   }
 
@@ -210,8 +206,8 @@ fn may_be_verb(sentence: [Word], cue: Cue, roster: Roster) -> Bool {
     and deadlines.deadline_at(sentence, next) is none
   is_plural = verb.key.ends_with("s") and not ["ss", "us"].any(ending => verb.key.ends_with(ending))
   (has_object or not (looks_like_name or is_plural))
-    and not (cues.is_gerund(verb) or verb.is_initials or not_verbs.has(verb.key))
-    and not (date_phrases.is_figure(verb.key) or deadlines.number_words.has(verb.key))
+    and not (is_gerund(verb) or verb.is_initials or not_verbs.has(verb.key))
+    and not (is_figure(verb.key) or deadlines.number_words.has(verb.key))
     and date_phrases.day_at(sentence, cue.verb) is none
     and key_at(sentence, next) != "'s"
 }

@@ -1,6 +1,6 @@
 // Reads the words that turn a sentence toward the future: "will", "is going to", "agreed to".
 import ./punctuation { is_emphasis }
-import ./vocabulary { fillers, hedges, is_negation, is_small_word, state_verbs, work_verbs }
+import ./vocabulary { hedges, is_adverb, is_negation, is_small_word, state_verbs, work_verbs }
 import ./words { Word, after, after_any, key_at, past }
 
 // A `terse` cue is shorthand, as in "Dana to call". A `tentative` one promises nothing.
@@ -106,21 +106,6 @@ fn after_aside(words: [Word], at: Int) -> Int? {
   after_any(words, at, phrases)
     else if is_adverb(word) or hedges.has(word.key) or is_negation(word) { at + 1 } else { none }
 }
-
-pub fn is_adverb(word: Word) -> Bool {
-  fillers.has(word.key) or (word.key.ends_with("ly") and not verbs_in_ly.has(word.key))
-}
-
-const verbs_in_ly = words.word_set("apply reapply reply supply comply fly tally rally")
-
-// As "sending" is, which may follow "committed to" but not "will".
-pub fn is_gerund(verb: Word) -> Bool {
-  verb.key.ends_with("ing") and not verbs_in_ing.has(verb.key)
-}
-
-const verbs_in_ing = words.word_set(
-  "bring cling ding fling ping re-ping ring sing sling spring sting string swing wing wring"
-)
 
 // "Will be away" is no task, but "will be sending it" and "will have it ready" are.
 fn is_doing(words: [Word], verb: Int) -> Bool {

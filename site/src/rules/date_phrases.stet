@@ -3,7 +3,7 @@
 import time
 import ./calendar { Step, Weekday, friday }
 import ./punctuation { is_dash, is_range_dash }
-import ./vocabulary { is_small_word }
+import ./vocabulary { is_figure, is_noun_at }
 import ./words { Word, after, after_any, key_at, past }
 
 // `steps` lead from the meeting to the day, and `end` is the place after the phrase. One that
@@ -182,8 +182,6 @@ fn day_of_month_at(words: [Word], at: Int) -> DayPhrase? {
   DayPhrase { steps: [:next_day_of_month(number)], end: at + 1 }
 }
 
-pub fn is_figure(key: Str) -> Bool { not key.is_empty() and key[0].is_digit() }
-
 // These aren't nouns, so a date before one doesn't describe it.
 const afterthoughts = words.word_set("""
   please latest sharp anyway either regardless unless provided assuming pending
@@ -294,10 +292,6 @@ fn date_at(words: [Word], at: Int) -> DayPhrase? {
   is_rank = is_noun_at(words, start + 1) and not is_half_of_day(words[start + 1].key)
   if not is_ordinal or is_rank { return none }
   DayPhrase { steps: [:next_day_of_month(number)], end: start + 1 }
-}
-
-pub fn is_noun_at(words: [Word], at: Int) -> Bool {
-  words.get(at) is some(word) and not word.is_mark and not is_small_word(word.key)
 }
 
 fn with_any_year(words: [Word], end: Int, month: Int, day: Int) -> DayPhrase {

@@ -1,9 +1,9 @@
 // Reads a deadline, such as "by next Friday" or "two days after the budget".
 import ./calendar { Amount, Day, Step, Weekday }
-import ./date_phrases { DayPhrase, day_at, is_noun_at, month_at, opens_with_weekday, weekday_at }
+import ./date_phrases { DayPhrase, day_at, month_at, opens_with_weekday, weekday_at }
 import ./long_dates
 import ./punctuation { is_dash }
-import ./vocabulary { conjunctions, determiners, prepositions }
+import ./vocabulary { conjunctions, determiners, is_noun_at, prepositions }
 import ./words { Word, after, after_any, key_at, past }
 
 // What a deadline counts from. One that's `unclear` could be two days, and one that's `unread` has

@@ -1,12 +1,11 @@
 // Tells the Dana of "after Dana sends the budget", who goes with that task when it changes hands,
 // from the Dana of "once Dana approves the budget", who doesn't.
 import ./actions { Action }
-import ./clauses { is_joint }
 import ./cues
 import ./links { stem }
 import ./people { Roster }
 import ./subjects { Mention }
-import ./vocabulary { determiners, is_helper, work_verbs }
+import ./vocabulary { determiners, is_gerund, is_helper, is_joint, work_verbs }
 import ./words { Word, key_at, past, span_of }
 
 // Whoever is mentioned in the deadline of `link` as doing the task of `base`.
@@ -49,7 +48,7 @@ fn does_task(rest: [Word], title: [Word]) -> Bool {
   verb = rest.get(place) else return false
 
   // "Dana is paid" isn't Dana paying.
-  is_passive = key_at(rest, helper) is "is" | "are" and not cues.is_gerund(verb)
+  is_passive = key_at(rest, helper) is "is" | "are" and not is_gerund(verb)
   (finishes(verb) or (is_verb_of(verb, title) and not is_passive))
     and not does_more(rest[place..], title)
 }
@@ -58,7 +57,7 @@ fn does_task(rest: [Word], title: [Word]) -> Bool {
 fn does_more(deed: [Word], title: [Word]) -> Bool {
   for at, word in deed {
     if word.is_mark { break }
-    is_verb = (at == 1 and cues.is_gerund(word))
+    is_verb = (at == 1 and is_gerund(word))
       or (key_at(deed, at - 1) is "and" | "or" and (word.key.ends_with("s") or is_helper(word)))
     if is_verb and not is_in(word, title) { return true }
   }

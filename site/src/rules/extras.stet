@@ -9,9 +9,8 @@ import ./next_meeting
 import ./restating
 import ./retelling { Goal }
 import ./scenes { Scene }
-import ./summaries
 import ./tasks
-import ./vocabulary { is_small_word }
+import ./vocabulary { is_small_word, only_joins }
 import ./words { Word, key_at, span_of }
 
 // The `topic` is a label, and the `opening` a link that the deadline counts from. The asides are
@@ -162,7 +161,7 @@ fn tail_of(action: Action, scene: Scene, before: Minutes) -> Text {
   // The brackets round "(by Friday)" aren't carried.
   first = words.past(sentence, start, [")", "]", "\""])
   end = tasks.without_loose_end(sentence, first, max(first, end))
-  if sentence[first..end].all(summaries.only_joins) { return "" }
+  if sentence[first..end].all(only_joins) { return "" }
   joint = if first > start and not sentence[first].is_mark { "," } else { "" }
   space = before.notes[sentence[first - 1].span.end..sentence[first].span.start]
   joint + space + restating.with_names_and_dates(first, end, scene, before)

@@ -3,6 +3,7 @@ import ./helpers { followed, give_to, january, lines_of, priya, rows_in, tom, wi
 import ./meeting { Meeting }
 import ./minutes
 import ./rewrite
+import ./summaries
 
 // The last line of the follow-up, which Tom's summary has to quote, and a second follow-up to keep.
 fn toms_line(notes: Str) -> Text {

@@ -1,16 +1,16 @@
 // Finds the words that stand for an attendee as initials. Their keys keep their capitals, so every
 // later reader takes "SO" for a name, and none takes it for "so".
-import ./clauses { is_joint }
 import ./cues { cue_at }
-import ./date_phrases { after_time_of_day, is_figure, is_noun_at }
+import ./date_phrases { after_time_of_day }
 import ./deadlines
 import ./people { Roster }
 import ./punctuation { ends_sentence }
-import ./restating
-import ./sentences { lettered_things, titles }
 import ./spans { Span }
 import ./subjects
-import ./vocabulary { is_helper, pronouns, work_verbs }
+import ./vocabulary {
+  is_figure, is_helper, is_joint, is_noun_at, is_past, lettered_things, pronouns, titles,
+  work_verbs,
+}
 import ./words { Word, are_in_order, end_by, key_at }
 
 // The words of `text`, with initials told from the rest.
@@ -134,7 +134,7 @@ fn leads_to_subject(all: [Word], at: Int) -> Bool {
 // A negated promise is never an action, so "NO need to call" and "send NO report" keep their "no".
 fn is_negating(all: [Word], at: Int) -> Bool {
   if not is_noun_at(all, at + 1) or is_helper(all[at + 1]) { return false }
-  is_verb = restating.is_past(all[at + 1])
+  is_verb = is_past(all[at + 1])
     or all[at + 1].key is "agrees" | "intends" | "needs" | "going" | "says" | "spoke"
   is_subject = is_verb and (key_at(all, at - 1) == "that" or not is_in_task(all, at))
   not is_subject

@@ -1,15 +1,17 @@
 // Sorts the words that lead up to a promise into those that a follow-up has to keep, and the rest.
-import ./clauses { Clause, is_joint }
-import ./date_phrases { is_figure }
+import ./clauses { Clause }
+import ./date_phrases
 import ./next_meeting
 import ./people { Roster }
 import ./promises { Promise }
 import ./punctuation { ends_label, is_emphasis }
 import ./questions
 import ./speakers
-import ./subjects { lead_ins }
+import ./subjects
 import ./tasks
-import ./vocabulary { conjunctions, is_small_word, leads_to_clause, prepositions }
+import ./vocabulary {
+  conjunctions, is_figure, is_joint, is_small_word, lead_ins, leads_to_clause, prepositions,
+}
 import ./words { Word, after_any, key_at }
 
 // A run of a sentence's words, from `start` up to `end`.

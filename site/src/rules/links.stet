@@ -1,6 +1,5 @@
 // Finds the action that a deadline names, as "two days after Dana sends the budget" does.
-import ./clauses { is_joint }
-import ./vocabulary { determiners, is_small_word, leads_to_topic, pronouns, work_verbs }
+import ./vocabulary { determiners, is_joint, is_small_word, leads_to_topic, pronouns, work_verbs }
 import ./words { Word, word_set }
 
 // What an action can be recognized by: the stems of its task's words, and its owners' names. The

@@ -1,9 +1,9 @@
 // Finds how far a date's wording reaches, without working out its day. "The first Monday in March"
 // holds a Monday and a March that could each be read alone, and neither is what it means.
-import ./date_phrases { is_figure, may_end_date, month_at, past_time, weekday_at }
+import ./date_phrases { may_end_date, month_at, past_time, weekday_at }
 import ./deadlines
 import ./punctuation { is_dash, is_range_dash }
-import ./vocabulary
+import ./vocabulary { is_figure }
 import ./words { Word, after, after_any, key_at, past, word_set }
 
 // Where a wording ends that only leads up to a day or a period, as "a week on Friday" does.

@@ -1,11 +1,12 @@
 // Finds the markers that open a list's lines, such as "1.", "B.", "4.2.1", "ACTION" or Word's "o".
 // They're left out before anything is read, so that none can be taken for a name or a time.
 import ./cues { cue_at }
-import ./date_phrases { is_figure }
+import ./date_phrases
 import ./initials
 import ./people { Roster }
 import ./punctuation { ends_label, is_emphasis, is_question_mark }
 import ./subjects
+import ./vocabulary { is_figure, is_noun_at }
 import ./words { Word, after_any, are_in_order, end_by, key_at, past }
 
 // The words of `text` that are in no marker, with initials told from the rest.
@@ -140,7 +141,7 @@ fn is_measure(all: [Word], at: Int) -> Bool {
   }
 
   not next.is_capitalized
-    and date_phrases.is_noun_at(all, at + 1)
+    and is_noun_at(all, at + 1)
     and (next.key.ends_with("s") or next.key is "million" | "billion" | "percent")
 }
 

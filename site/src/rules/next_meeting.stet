@@ -1,13 +1,14 @@
 // Finds the date that the notes give for the next meeting, as in "Next meeting: January 20".
 import ./calendar { Day }
 import ./cancellations
-import ./clauses { is_joint }
-import ./date_phrases { is_figure }
+import ./date_phrases
 import ./deadlines
 import ./promises
 import ./punctuation { ends_label, is_dash, is_question_mark, past_emphasis }
 import ./spans { Span }
-import ./vocabulary { cancelling_words, determiners, hedges, is_helper, is_negation, prepositions }
+import ./vocabulary {
+  cancelling_words, determiners, hedges, is_figure, is_helper, is_joint, is_negation, prepositions,
+}
 import ./words { Word, after, after_any, key_at, past, span_of }
 
 // The words that give the date. One that's in doubt has no `day`.

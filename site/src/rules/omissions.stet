@@ -1,9 +1,7 @@
 // Finds what a summary's entry would leave unsaid. No list of conditions or times is complete, so
 // every word counts unless it's known to add nothing.
 import ./actions { Action }
-import ./clauses { is_joint }
-import ./cues
-import ./date_phrases { is_figure }
+import ./date_phrases
 import ./deadlines { Deadline }
 import ./links { stem }
 import ./minutes { Minutes }
@@ -11,7 +9,7 @@ import ./people { Roster }
 import ./punctuation { past_emphasis }
 import ./speakers
 import ./subjects
-import ./vocabulary { determiners, fillers, work_verbs }
+import ./vocabulary { determiners, fillers, is_adverb, is_figure, is_joint, work_verbs }
 import ./words { Word, after_any, key_at, word_set }
 
 // Whether words in front of its task, or after its clause, may put something on the promise.
@@ -78,7 +76,7 @@ pub fn is_harmless(at: Size, action: Action, roster: Roster) -> Bool {
 fn says_how(action: Action) -> Bool {
   clause = action.promise.clause
   action.promise.sentence[max(clause.subject.end, clause.start)..clause.cue.verb].any(
-    word => cues.is_adverb(word)
+    word => is_adverb(word)
       and (word.key is "soon" | "quickly" or not (fillers.has(word.key) or word.key == "kindly"))
   )
 }

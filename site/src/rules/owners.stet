@@ -1,13 +1,12 @@
 // Turns a promise's subject into its owners, which for "I" and "she" depends on what came before.
 import ./cues
-import ./date_phrases { is_figure, is_noun_at }
 import ./deadlines
 import ./people { Roster, Who, any_of }
 import ./sentences { Sentence }
 import ./spans { Span }
 import ./speakers
 import ./subjects { Naming, Subject }
-import ./vocabulary { determiners }
+import ./vocabulary { determiners, is_figure, is_noun_at }
 import ./words { Word, key_at }
 
 pub data Owner { who: Who, span: Span, is_pronoun: Bool = false }

@@ -1,6 +1,6 @@
 // Decides which attendee a name means, and what to call an attendee so that there's no doubt.
 import unicode
-import ./sentences { titles }
+import ./vocabulary { long_titles, titles }
 import ./words { Word }
 
 // An attendee's place in the meeting's list.
@@ -91,9 +91,6 @@ pub fn Roster.are_initials(self, word: Word, text: Str) -> Bool {
 pub fn keys_of(name: Str) -> List<Text> { parts_of(name).map(part => part.key) }
 
 fn parts_of(name: Str) -> List<Word> { words.split(name).filter(word => not word.is_mark) }
-
-// These aren't read as titles in the notes, but they're nobody's first name.
-const long_titles = words.word_set("doctor professor miss sir dame rev")
 
 // A name's own parts, without a title, a "Jr" or a remark such as "(Acme)".
 fn own_parts(name: Str) -> List<Text> {

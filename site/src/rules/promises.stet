@@ -1,11 +1,10 @@
 // Decides which clauses are promises. Every action is made from a Promise, and only this file can
 // make one.
-import ./clauses { Clause, is_joint }
-import ./cues
+import ./clauses { Clause }
 import ./deadlines
 import ./punctuation { is_question_mark }
 import ./questions
-import ./vocabulary { doubts, hedges, is_negation, pronouns, work_verbs }
+import ./vocabulary { doubts, hedges, is_adverb, is_joint, is_negation, pronouns, work_verbs }
 import ./words { Word, are_in_order, key_at, word_set }
 
 pub type Promise { pub readonly sentence: Frozen<List<Word>>, pub readonly clause: Clause }
@@ -106,7 +105,8 @@ pub fn is_stated(sentence: [Word], head: Int) -> Bool {
     and not ends_as_question(sentence)
 }
 
-const asking_verbs = word_set("""
+// These come before their subject in a question, as in "Can Dana…".
+const inverting_verbs = word_set("""
   will won't can can't could would should shall do does did don't doesn't didn't is isn't are aren't
   """)
 
@@ -118,8 +118,8 @@ fn opens_as_question(sentence: [Word], subject: Int) -> Bool {
     if at > 0 and not sentence[at - 1].is_mark { continue }
     next = sentence[at + 1]
     if word.key is "q" | "question" and next.key == ":" { return true }
-    if asking_words.has(word.key) and asking_verbs.has(next.key) { return true }
-    if asking_verbs.has(word.key)
+    if asking_words.has(word.key) and inverting_verbs.has(next.key) { return true }
+    if inverting_verbs.has(word.key)
         and (at + 1 == subject or next.is_capitalized or pronouns.has(next.key)) {
       return true
     }
@@ -150,7 +150,7 @@ fn ends_as_question(sentence: [Word]) -> Bool {
   match after_last(sentence, word => word.key == ",").filter(word => not word.is_mark) {
     [tag] => tag.key == "right"
     [verb, pronoun] =>
-      asking_verbs.has(verb.key) and pronouns.has(pronoun.key) and pronoun.key != "it"
+      inverting_verbs.has(verb.key) and pronouns.has(pronoun.key) and pronoun.key != "it"
     else => false
   }
 }
@@ -252,7 +252,7 @@ fn negates_itself(task: [Word]) -> Bool {
     // "Report weekly not daily" only says how.
     is_contrast = word.key == "not" and at > 1 and work_verbs.has(verb.key)
     if at >= reach or is_joint(word) or is_contrast { return false }
-    if cues.is_adverb(word) or word.key is "out" | "up" | "off" | "over" | "back" { reach += 1 }
+    if is_adverb(word) or word.key is "out" | "up" | "off" | "over" | "back" { reach += 1 }
     if word.key is "no" | "not" | "never" | "none" | "nothing" | "nobody" | "neither" {
       return words.after_any(task, at, idioms) is none
     }

@@ -1,9 +1,8 @@
 // Recognizes the questions that are worded as statements, because they're reported or have a label.
-import ./clauses { Clause, is_joint }
-import ./date_phrases { is_figure, is_noun_at }
+import ./clauses { Clause }
 import ./deadlines
 import ./punctuation { ends_label, is_dash, is_emphasis }
-import ./vocabulary { determiners, prepositions }
+import ./vocabulary { determiners, is_figure, is_joint, is_noun_at, prepositions }
 import ./words { Word, key_at, word_set }
 
 const inquiries = word_set("""

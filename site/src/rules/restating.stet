@@ -7,11 +7,10 @@ import ./lead_ups
 import ./minutes { Minutes }
 import ./naming
 import ./scenes { Scene }
-import ./sentences
 import ./spans { Edit }
 import ./subjects
-import ./vocabulary
-import ./words { Word, key_at, span_of, word_set }
+import ./vocabulary { is_adverb, is_past, lettered_things }
+import ./words { Word, key_at, span_of }
 
 // The sentence's words from `start` up to `end`, with a name for "I", "me" and "my".
 pub fn with_names(start: Int, end: Int, scene: Scene, before: Minutes) -> Text {
@@ -44,7 +43,7 @@ fn name_edits(start: Int, end: Int, scene: Scene, before: Minutes) -> List<Edit>
     name = naming.attendee(seat, before.roster)
     edits.push(Edit { span: said[at].span, text: if key == "my" { "{name}'s" } else { name } })
     if key == "i"
-        and said[at + 1..].first_where(word => not cues.is_adverb(word)) is some(verb)
+        and said[at + 1..].first_where(word => not is_adverb(word)) is some(verb)
         and not verb.is_mark {
       is_plural = key_at(said, at - 1) == "and" and at > 1 and said[at - 2].is_capitalized
       agreed = agreeing(verb, is_plural) else continue
@@ -58,17 +57,7 @@ fn name_edits(start: Int, end: Int, scene: Scene, before: Minutes) -> List<Edit>
   edits
 }
 
-fn is_numeral(said: [Word], at: Int) -> Bool { sentences.lettered_things.has(key_at(said, at - 1)) }
-
-const past_verbs = word_set("""
-  got said sent made took told gave found thought left met went saw wrote forgot heard knew lost
-  """)
-
-pub fn is_past(word: Word) -> Bool {
-  vocabulary.is_regular_past(word)
-    or past_verbs.has(word.key)
-    or word.key is "was" | "were" | "did" | "didn't"
-}
+fn is_numeral(said: [Word], at: Int) -> Bool { lettered_things.has(key_at(said, at - 1)) }
 
 // The verb that followed "I", if it changes after a name.
 pub fn agreeing(verb: Word, is_plural: Bool) -> Text? {

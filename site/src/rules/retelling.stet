@@ -2,8 +2,6 @@
 // reads.
 import ./actions { Action }
 import ./calendar { Day }
-import ./clauses
-import ./cues
 import ./day_names
 import ./deadlines
 import ./extras { Extras }
@@ -12,6 +10,7 @@ import ./minutes { Minutes }
 import ./naming
 import ./restating
 import ./scenes { Scene }
+import ./vocabulary { is_gerund, is_joint }
 import ./wording
 import ./words { capitalized, uncapitalized }
 
@@ -50,7 +49,7 @@ pub fn proposals(
 // As in "Dana will". A day in front of "Dana committed to" is when she did, so that may need "has".
 fn leads_to_verb(action: Action, subject: Str, extras: Extras) -> List<Text> {
   (owner, aside) = ("{subject}{extras.owner_aside}", extras.verb_aside)
-  if not cues.is_gerund(action.verb()) { return ["{owner} will{aside}"] }
+  if not is_gerund(action.verb()) { return ["{owner} will{aside}"] }
   has = if action.owners.size > 1 or subject == "I" { "have" } else { "has" }
   ["{owner} committed{aside} to", "{owner} {has} committed{aside} to"]
 }
@@ -113,9 +112,9 @@ fn named_link(before: Minutes, action: Action) -> List<Text> {
   distance = wording.distance(before, action) else return []
   base = before.actions[action.follows() else return []]
   task = words.split(base.title)
-  end = task.find_where(word => word.is_mark or clauses.is_joint(word)) else task.size
+  end = task.find_where(word => word.is_mark or is_joint(word)) else task.size
   object = if end > 1 { " {words.span_of(task[1..end]).text_in(base.title)}" } else { "" }
-  (plural, singular) = if cues.is_gerund(task[0]) {
+  (plural, singular) = if is_gerund(task[0]) {
     ("finish {task[0].key}", "finishes {task[0].key}")
   } else {
     (task[0].key, restating.agreeing(task[0], false) else task[0].key)

@@ -1,14 +1,14 @@
 // Groups words into sentences. A line's end is always a sentence's end, and a list's marker is in
 // no sentence.
 import ./cancellations
-import ./date_phrases { is_figure, month_at, weekday_at }
+import ./date_phrases { month_at, weekday_at }
 import ./markers
 import ./people { Roster }
 import ./punctuation { ends_label, ends_sentence, is_question_mark, is_stop }
-import ./vocabulary { conjunctions, is_helper, is_small_word, prepositions }
+import ./vocabulary {
+  conjunctions, is_figure, is_helper, is_small_word, lettered_things, prepositions, titles,
+}
 import ./words { Word, are_in_order, end_by, key_at, span_of, word_set }
-
-pub const titles = word_set("dr mr mrs ms mx prof")
 
 const never_last = word_set("e.g i.e vs approx incl excl cf")
 
@@ -20,10 +20,6 @@ const sometimes_last = word_set("""
 
 // These may be last too, or else inside a name, as in "St. Louis".
 const in_names = word_set("st mt ft corp dept univ u.s u.s.a u.k u.n e.u")
-
-// After these, a capital letter isn't someone's initial.
-pub const lettered_things =
-  word_set("plan option appendix room section series team group phase part version project")
 
 pub data Sentence { words: List<Word>, begins_line: Bool }
 

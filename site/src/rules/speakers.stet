@@ -1,12 +1,12 @@
 // Reads the labels on a line, such as "Dana:" or "Noor (vendor):", to tell who says "I" after them.
 import ./clauses
 import ./cues
-import ./date_phrases { is_figure }
+import ./date_phrases
 import ./deadlines
 import ./people { Roster, Who, any_of }
 import ./punctuation { is_dash, is_question_mark }
 import ./subjects
-import ./vocabulary { cancelling_words, determiners, fillers }
+import ./vocabulary { cancelling_words, determiners, fillers, is_figure, is_joint, lead_ins }
 import ./words { Word, after_any, key_at, word_set }
 
 // These say nothing of who's speaking, with a number or without. README.md lists them.
@@ -75,9 +75,9 @@ pub fn introduces_actions(label: [Word]) -> Bool {
 fn is_prose(lead_up: [Word], roster: Roster) -> Bool {
   last = lead_up.size - 1
   if key_at(lead_up, last - 1) == "due" { return true }
-  joint = lead_up[..last].find_last_where(clauses.is_joint) else 0
+  joint = lead_up[..last].find_last_where(is_joint) else 0
   if introduces_actions(lead_up[joint + 1..]) {
-    return is_statement(lead_up[..joint]) or has_promise(lead_up[..joint], roster)
+    return has_word_of_prose(lead_up[..joint]) or has_promise(lead_up[..joint], roster)
   }
 
   // A label may open a remark, as in "Dana will pay (vendor: I'll…)".
@@ -91,7 +91,7 @@ fn is_prose(lead_up: [Word], roster: Roster) -> Bool {
   names = subjects.mentions_in(phrase, roster)
     .filter(it => it.naming is :outright(:attendee(_) | :ambiguous(_) | :stranger))
   if has_promise(phrase, roster) { return names.last()?.end != phrase.size }
-  is_statement(phrase) and names.is_empty()
+  has_word_of_prose(phrase) and names.is_empty()
 }
 
 // "Things to do" only looks like one, and "Dana to finance" may say who's speaking to whom.
@@ -103,7 +103,8 @@ fn has_promise(phrase: [Word], roster: Roster) -> Bool {
   )
 }
 
-fn is_statement(phrase: [Word]) -> Bool {
+// No name has one of these, wherever it stands.
+fn has_word_of_prose(phrase: [Word]) -> Bool {
   without_remarks(phrase)
     .any(word => word.key is "i" | "we" | "is" | "are" | "was" | "were" | "has" | "have")
 }
@@ -133,9 +134,9 @@ fn could_be_name(label: [Word], roster: Roster) -> Bool {
   first = name.first() else return false
   is_short = name.size <= 2 and (not first.is_capitalized or determiners.has(first.key))
   (is_short or name.all(it => it.is_capitalized or is_figure(it.key) or name_joints.has(it.key)))
-    and not (subjects.lead_ins.has(first.key) or fillers.has(first.key))
+    and not (lead_ins.has(first.key) or fillers.has(first.key))
     and deadlines.deadline_at(label, 0) is none
-    and not (is_statement(label) or has_promise(label, roster))
+    and not (has_word_of_prose(label) or has_promise(label, roster))
 }
 
 // As in "Dana:", "**Dana** (Finance):" or "Dana says:".

@@ -1,10 +1,13 @@
 // Reads who a sentence is about: "Dana", "I", "Sam O. and Priya" or "the design team".
 import ./cues
-import ./date_phrases { is_noun_at }
+import ./date_phrases
 import ./deadlines
 import ./people { Name, Roster, Who }
 import ./spans { Span }
-import ./vocabulary { cancelling_words, hedges, is_negation, is_small_word, leads_to_clause }
+import ./vocabulary {
+  cancelling_words, hedges, is_figure, is_negation, is_noun_at, is_small_word, lead_ins,
+  leads_to_clause,
+}
 import ./words { Word, after, after_any, key_at, past, span_of }
 
 // A pronoun means nobody until it's read beside the sentences around it.
@@ -304,12 +307,6 @@ fn may_be_name(words: [Word], at: Int) -> Bool {
   word.is_capitalized and (at > 0 or key_at(words, at + 1) is not "need" | "have")
 }
 
-// These open a sentence with a capital, and may look like the first of several names.
-pub const lead_ins = words.word_set("""
-  meanwhile next ok okay yes great thanks additionally separately lastly firstly secondly similarly
-  likewise otherwise afterwards later anyway overall
-  """)
-
 fn is_unknown_name(words: [Word], at: Int, roster: Roster) -> Bool {
   word = words.get(at) else return false
   word.is_capitalized
@@ -322,7 +319,7 @@ fn is_unknown_name(words: [Word], at: Int, roster: Roster) -> Bool {
 
 // March isn't one of the owners in "By 5 March, Dana and Sam will call".
 fn is_month_of_date(words: [Word], at: Int) -> Bool {
-  date_phrases.is_figure(key_at(words, at - 1)) and date_phrases.month_at(words, at) is not none
+  is_figure(key_at(words, at - 1)) and date_phrases.month_at(words, at) is not none
 }
 
 // Nor is PM in "By Friday PM, Dana and Sam will call".

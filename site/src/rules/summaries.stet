@@ -9,7 +9,7 @@ import ./people { Roster, Seat }
 import ./spans { Span }
 import ./subjects
 import ./tasks { Task }
-import ./vocabulary { sets_condition }
+import ./vocabulary { only_joins, sets_condition }
 import ./wording
 import ./words { Word, key_at, span_of }
 
@@ -215,10 +215,6 @@ fn says_more(action: Action, read: Minutes) -> Bool {
     or sentence[clause.cue.verb..clause.end].any(
       word => not (only_joins(word) or is_listed(word, read))
     )
-}
-
-pub fn only_joins(word: Word) -> Bool {
-  word.is_mark or word.key is "and" | "then" | "also" | "but" | "so"
 }
 
 fn is_listed(word: Word, read: Minutes) -> Bool {

@@ -1,15 +1,14 @@
 // Finds what a promise is to do, and by when. One promise may hold several tasks, as in "Dana will
 // send the budget by Friday and book the room by Monday".
 import ./cancellations
-import ./clauses { is_joint }
-import ./date_phrases
 import ./deadlines { Deadline }
 import ./next_meeting
 import ./promises { Promise }
 import ./punctuation { is_dash, is_stop }
 import ./spans { Span }
 import ./vocabulary {
-  determiners, fillers, is_helper, is_negation, is_small_word, leads_to_topic, pronouns, work_verbs,
+  determiners, fillers, is_helper, is_joint, is_negation, is_noun_at, is_small_word, leads_to_topic,
+  pronouns, work_verbs,
 }
 import ./words { Word, after_any, are_in_order, key_at, span_of }
 
@@ -185,7 +184,7 @@ fn begins_remark(clause: [Word], at: Int) -> Bool {
     "but" if clause.get(at + 1) is some(word) and (is_helper(word) or is_negation(word)) => true
     else => is_joint(clause[at])
       and (next is "which" | "since"
-        or is_statement(clause[at + 1..])
+        or opens_statement(clause[at + 1..])
         or next_meeting.date_start(clause, at + 1) is not none)
       and not is_before_deadline(clause, at)
   }
@@ -206,8 +205,8 @@ fn is_before_deadline(clause: [Word], open: Int) -> Bool {
     and deadlines.deadline_at(clause, close + 1) is not none
 }
 
-// As in "the party is on Friday".
-pub fn is_statement(rest: [Word]) -> Bool {
+// Whether these words begin with a subject and its verb, as "the party is on Friday" does.
+pub fn opens_statement(rest: [Word]) -> Bool {
   [first, ..] = rest else return false
   if not (first.is_capitalized or determiners.has(first.key) or pronouns.has(first.key)) {
     return false
@@ -270,9 +269,7 @@ fn follows_cancelled_task(body: [Word], start: Int, joint: Int) -> Bool {
   is_added = body[joint..next].any(word => word.key is "and" | "then" | "&" | "plus")
   has_deadline = deadlines.find(task, 1) is not none
   if begins_task(body, next) { return is_added or has_deadline or body[joint].key == "," }
-  is_added
-    and has_deadline
-    and (determiners.has(key_at(body, next)) or date_phrases.is_noun_at(body, next))
+  is_added and has_deadline and (determiners.has(key_at(body, next)) or is_noun_at(body, next))
 }
 
 fn begins_task(body: [Word], at: Int) -> Bool {

@@ -1,4 +1,5 @@
 // The kinds of English words that the reader has to know. All are keys, as in `Word.key`.
+import ./punctuation { is_dash }
 import ./words { Word, word_set }
 
 pub fn is_negation(word: Word) -> Bool {
@@ -27,8 +28,30 @@ pub const fillers = word_set("""
   instead therefore however ever already almost most very rather soon
   """)
 
+pub fn is_adverb(word: Word) -> Bool {
+  fillers.has(word.key) or (word.key.ends_with("ly") and not verbs_in_ly.has(word.key))
+}
+
+const verbs_in_ly = word_set("apply reapply reply supply comply fly tally rally")
+
+// These open a sentence with a capital, and may look like the first of several names.
+pub const lead_ins = word_set("""
+  meanwhile next ok okay yes great thanks additionally separately lastly firstly secondly similarly
+  likewise otherwise afterwards later anyway overall
+  """)
+
 pub const conjunctions =
   word_set("and but or nor so then while whereas because although though plus yet")
+
+// Whether one phrase may end here, and another begin.
+pub fn is_joint(word: Word) -> Bool {
+  conjunctions.has(word.key) or word.key is "," | ";" | ":" | "(" | "&" or is_dash(word.key)
+}
+
+// Whether a word says nothing of its own, and so may be left out of a summary or a carried line.
+pub fn only_joins(word: Word) -> Bool {
+  word.is_mark or word.key is "and" | "then" | "also" | "but" | "so"
+}
 
 pub const determiners =
   word_set("the a an my our his her their its your this that these those some every each")
@@ -69,6 +92,23 @@ pub fn is_regular_past(word: Word) -> Bool {
 
 const verbs_in_ed = word_set("embed exceed feed heed need proceed seed shred speed succeed")
 
+pub fn is_past(word: Word) -> Bool {
+  is_regular_past(word) or past_verbs.has(word.key) or word.key is "was" | "were" | "did" | "didn't"
+}
+
+const past_verbs = word_set("""
+  got said sent made took told gave found thought left met went saw wrote forgot heard knew lost
+  """)
+
+// As "sending" is, which may follow "committed to" but not "will".
+pub fn is_gerund(verb: Word) -> Bool {
+  verb.key.ends_with("ing") and not verbs_in_ing.has(verb.key)
+}
+
+const verbs_in_ing = word_set(
+  "bring cling ding fling ping re-ping ring sing sling spring sting string swing wing wring"
+)
+
 // Whether a word is only grammar, and so says nothing about who or what.
 pub fn is_small_word(key: Str) -> Bool {
   conjunctions.has(key)
@@ -79,6 +119,23 @@ pub fn is_small_word(key: Str) -> Bool {
     or fillers.has(key)
     or key is "if" | "when" | "once" | "after" | "before" | "as" | "'s"
 }
+
+// Any word that isn't a mark or a small word may be a noun.
+pub fn is_noun_at(words: [Word], at: Int) -> Bool {
+  words.get(at) is some(word) and not word.is_mark and not is_small_word(word.key)
+}
+
+// As "20", "22nd" and "1/22" are.
+pub fn is_figure(key: Str) -> Bool { not key.is_empty() and key[0].is_digit() }
+
+pub const titles = word_set("dr mr mrs ms mx prof")
+
+// These aren't read as titles in the notes, but they're nobody's first name.
+pub const long_titles = word_set("doctor professor miss sir dame rev")
+
+// After these, a capital letter isn't someone's initial.
+pub const lettered_things =
+  word_set("plan option appendix room section series team group phase part version project")
 
 // An attendee can promise anything, but it takes one of these verbs to tell "Legal will review it"
 // from "Prices will rise", or "Noor to call" from "Road to nowhere".

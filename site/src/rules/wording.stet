@@ -9,6 +9,7 @@ import ./minutes { Minutes }
 import ./punctuation { is_dash }
 import ./sentences
 import ./spans { Edit, Span }
+import ./vocabulary { is_gerund }
 import ./words { Word, capitalized, span_of }
 
 // There's no room for a second subject in "Our treasurer, Dana, will send it".
@@ -28,7 +29,7 @@ pub fn spell_out_owner(action: Action, notes: Str) -> Edit {
   clause = action.promise.clause
   var text = "{clause.subject.span().text_in(notes)} "
   if not action.task.span.covers(action.promise.sentence[clause.cue.start].span) {
-    text += if cues.is_gerund(action.verb()) { "committed to " } else { "will " }
+    text += if is_gerund(action.verb()) { "committed to " } else { "will " }
   }
 
   if action.task.borrowed_verb is some(verb) { text += "{verb.text_in(notes)} " }
