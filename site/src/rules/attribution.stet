@@ -2,11 +2,11 @@
 // it over, though not one of its words changed.
 import ./actions { Action }
 import ./clauses
+import ./conditions
 import ./cues
 import ./deadlines
 import ./doers
 import ./initials
-import ./lead_ups
 import ./minutes { Minutes }
 import ./owners { Owner }
 import ./people
@@ -93,7 +93,7 @@ const circumstances: [Str] = [
 
 // Whether these words say when or how the work is done, and nothing of who does it.
 fn is_circumstance(phrase: [Word]) -> Bool {
-  (lead_ups.has_condition(phrase) and phrase[0].key is not "who" | "our" | "a" | "an")
+  (conditions.has_possible(phrase) and phrase[0].key is not "who" | "our" | "a" | "an")
     or phrase.all(word => is_adverb(word) or lead_ins.has(word.key))
     or deadlines.deadline_at(phrase, 0) is not none
     or words.after_any(phrase, 0, circumstances) is not none

@@ -1,5 +1,6 @@
 // Finds what has to go with a carried action beside its owner, its task and its day.
 import ./actions { Action }
+import ./conditions
 import ./date_phrases
 import ./deadlines { Deadline }
 import ./initials
@@ -75,7 +76,7 @@ fn moved(phrase: Phrase, scene: Scene, before: Minutes) -> Text {
   opener = scene.sentence()[phrase.start..phrase.start + 1]
   text = restating.with_names_and_dates(phrase.start, phrase.end, scene, before)
   is_common = (is_small_word(opener[0].key) and opener[0].key is not "i" | "my" | "will" | "may")
-    or lead_ups.has_condition(opener)
+    or conditions.has_possible(opener)
   if is_common { words.uncapitalized(text) } else { text }
 }
 
@@ -108,12 +109,12 @@ fn from_other_promises(action: Action, scene: Scene, before: Minutes) -> List<Te
   last = before.actions.last_where(other => other.promise == action.promise) else action
   if last.task != action.task {
     shared = tail_of(last, scene, before).trim_start_chars(ascii_set(" ,;"))
-    if lead_ups.has_condition(words.split(shared)) { remarks.push(shared) }
+    if conditions.has_possible(words.split(shared)) { remarks.push(shared) }
   }
 
   lead_up = sentence[lead_ups.start_of(all, scene.place)..action.promise.clause.head()]
   is_otherwise = lead_up.any(word => word.key is "otherwise" | "failing" | "not")
-    and lead_ups.has_condition(lead_up)
+    and conditions.has_possible(lead_up)
   for place, promise in all {
     link: Text = if place + 1 == scene.place and is_otherwise {
       "instead of"
@@ -173,7 +174,7 @@ fn promise_end(scene: Scene) -> Int {
   is_last = scene.place + 1 == scene.promises.size
   limit = if is_last { sentence.size } else { lead_ups.start_of(scene.promises, scene.place + 1) }
   goes_on = clause.end < limit
-    and lead_ups.has_condition(sentence[clause.end - 1..min(clause.end + 3, limit)])
+    and conditions.has_possible(sentence[clause.end - 1..min(clause.end + 3, limit)])
   if goes_on { limit } else { min(clause.end, limit) }
 }
 

@@ -1,5 +1,6 @@
 // Sorts the words that lead up to a promise into those that a follow-up has to keep, and the rest.
 import ./clauses { Clause }
+import ./conditions
 import ./date_phrases
 import ./next_meeting
 import ./people { Roster }
@@ -12,7 +13,7 @@ import ./tasks
 import ./vocabulary {
   conjunctions, is_figure, is_joint, is_small_word, lead_ins, leads_to_clause, prepositions,
 }
-import ./words { Word, after_any, key_at }
+import ./words { Word, key_at }
 
 // A run of a sentence's words, from `start` up to `end`.
 pub data Phrase { start: Int, end: Int }
@@ -52,7 +53,8 @@ pub fn start_of(all: [Promise], place: Size) -> Int {
   for joint in reverse all[place - 1].clause.cue.verb + 1..start - 1 {
     next = words.past(sentence, joint + 1, [","])
     if (sentence[joint].key == ";" or conjunctions.has(sentence[joint].key))
-        and (after_condition(sentence, next) is not none or key_at(sentence, next) == "with") {
+        and (conditions.after_possible(sentence, next) is not none
+          or key_at(sentence, next) == "with") {
       return next
     }
 
@@ -67,30 +69,14 @@ pub fn start_of(all: [Promise], place: Size) -> Int {
   start
 }
 
-const more_conditions: [Str] = [
-  "as long as", "so long as", "depending on", "on condition", "permitting", "allowing", "in case",
-  "in the event", "otherwise", "failing", "contingent", "should", "once", "as soon as", "until",
-]
-
-fn after_condition(all: [Word], at: Int) -> Int? {
-  if all.get(at) is some(word) and vocabulary.sets_condition(word) { return at + 1 }
-  after_any(all, at, more_conditions)
-}
-
-pub fn has_condition(phrase: [Word]) -> Bool {
-  for at in 0..phrase.size {
-    if after_condition(phrase, at) is not none { return true }
-  }
-
-  false
-}
-
 // As Priya's is in "Dana will pay, provided that Priya will sign".
 pub fn is_a_condition(clause: Clause, sentence: [Word]) -> Bool {
   lead_up = sentence[clause.start..clause.head()]
   end = lead_up.size - Int(key_at(lead_up, lead_up.size - 1) == "that")
   for at in max(0, end - 3)..end {
-    if after_condition(lead_up, at) == end and lead_up[at].key != "otherwise" { return true }
+    if conditions.after_possible(lead_up, at) == end and lead_up[at].key != "otherwise" {
+      return true
+    }
   }
 
   false
@@ -118,7 +104,7 @@ fn own(all: [Promise], place: Size, roster: Roster) -> LeadUp {
       lead_up.asides = []
     }
 
-    if has_condition(said)
+    if conditions.has_possible(said)
         or (not lead_up.conditions.is_empty() and closer == "," and says_something(said, roster)) {
       lead_up.conditions.push(
         if lead_up.conditions.is_empty() { phrase } else { Phrase { ..whole, end: phrase.end } }
@@ -155,7 +141,7 @@ fn phrase_end(all: [Word], start: Int) -> Int {
 fn without_joints(all: [Word], take phrase: Phrase) -> Phrase {
   while phrase.start < phrase.end
       and conjunctions.has(all[phrase.start].key)
-      and after_condition(all, phrase.start) is none {
+      and conditions.after_possible(all, phrase.start) is none {
     phrase.start += 1
   }
 

@@ -4,8 +4,8 @@ import ./helpers {
 }
 import ./minutes
 import ./rewrite { Change }
-import ./summaries
 import ./sentences
+import ./summaries
 
 test "a list's markers hide no action, choose no owner, and survive a change" {
   notes = """

@@ -1,9 +1,9 @@
 // Copies words from beside a carried action, so that "I" and "by Friday" mean what they meant.
 import ./calendar
+import ./conditions
 import ./cues
 import ./day_names
 import ./deadlines
-import ./lead_ups
 import ./minutes { Minutes }
 import ./naming
 import ./scenes { Scene }
@@ -90,7 +90,7 @@ fn date_edits(said: [Word], start: Int, before: Minutes) -> List<Edit> {
     phrase = said[at..found.end]
     is_ahead = key_at(said, at - 1) is "is" | "are" | "be"
       or (phrase[0].key == "on"
-        and lead_ups.has_condition(said[start..at])
+        and conditions.has_possible(said[start..at])
         and not said[start..at].any(is_past))
       or phrase.any(word => word.key is "by" | "before" | "today" | "tomorrow" | "next" | "within")
     is_relative = found.anchor is :meeting

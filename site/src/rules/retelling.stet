@@ -2,10 +2,10 @@
 // reads.
 import ./actions { Action }
 import ./calendar { Day }
+import ./conditions
 import ./day_names
 import ./deadlines
 import ./extras { Extras }
-import ./lead_ups
 import ./minutes { Minutes }
 import ./naming
 import ./restating
@@ -134,7 +134,7 @@ fn arrangements(action: Action, notes: Str, lead: Str, deadline: Str) -> List<Te
 
   // The day in "sign if Legal agrees by Friday" would seem to be Legal's.
   is_in_place = pieces.size == 1 and action.deadline_place().start == task.pieces[0].end + 1
-  pause: Str = if not is_in_place and lead_ups.has_condition(words.split(action.title)) {
+  pause: Str = if not is_in_place and conditions.has_possible(words.split(action.title)) {
     ","
   } else {
     ""

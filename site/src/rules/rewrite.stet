@@ -3,6 +3,7 @@
 import ./actions { Action }
 import ./attribution
 import ./calendar { Day }
+import ./conditions
 import ./doers
 import ./initials
 import ./meeting { Meeting }
@@ -13,7 +14,7 @@ import ./reach
 import ./sentences { Sentence }
 import ./spans { Edit, Span, apply }
 import ./subjects { Mention }
-import ./vocabulary { sets_condition, work_verbs }
+import ./vocabulary { work_verbs }
 import ./wording
 import ./words { span_of }
 
@@ -188,14 +189,7 @@ fn Change.is_made(self, was: Action, now: Action) -> Bool {
 fn adds_condition(title: Str, longer: Str) -> Bool {
   claim if result { longer.starts_with(title) }
 
-  added = words.split(longer.strip_prefix(title) else return false)
-  for at, word in added {
-    phrase =
-      words.after_any(added, at, ["as long as", "depending on", "on condition", "permitting"])
-    if sets_condition(word) or phrase is not none { return true }
-  }
-
-  false
+  conditions.has_clear(words.split(longer.strip_prefix(title) else return false))
 }
 
 // The notes as they might be reworded, with the smallest change first.

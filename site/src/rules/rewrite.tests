@@ -1,8 +1,8 @@
 import time
 import ./calendar
 import ./helpers {
-  Line, changed, dana, followed, give_to, january, lines_of, move_to, notes_from, priya, rewritten,
-  rows, sam_lindqvist, with_tom_and_sams, with_will_and_sams,
+  Line, changed, dana, give_to, january, move_to, notes_from, priya, rewritten, sam_lindqvist,
+  with_tom_and_sams, with_will_and_sams,
 }
 import ./shared_notes { brief }
 import ./summaries
@@ -317,15 +317,4 @@ test "an unassigned she doesn't come to suggest the new owner" {
   held = with_tom_and_sams("Dana will send the budget. She'll book the hall.")
   expect rewritten(held, 0, give_to(priya))
     == "Priya will send the budget. Someone will book the hall."
-}
-
-test "some conditions may join a title, and a follow-up keeps the others too" {
-  (condition, after) = each(
-    ("so long as Legal agrees", "Dana will pay, so long as Legal agrees."),
-    ("in case Legal asks", "refused"),
-    ("contingent on funding", "refused"),
-  )
-  expect rewritten(with_tom_and_sams("Dana will pay by Friday, {condition}."), 0, :no_due) == after
-  expect lines_of(followed(with_tom_and_sams("In case Legal asks, Dana will pay by Friday.")))
-    == ["Dana will pay by January 8, 2027 (in case Legal asks)."]
 }

@@ -1,5 +1,6 @@
 // What each attendee is sent. It has to make sense to someone who hasn't got the notes.
 import ./actions { Action }
+import ./conditions
 import ./date_phrases
 import ./day_names
 import ./meeting { Meeting }
@@ -9,7 +10,7 @@ import ./people { Roster, Seat }
 import ./spans { Span }
 import ./subjects
 import ./tasks { Task }
-import ./vocabulary { only_joins, sets_condition }
+import ./vocabulary { only_joins }
 import ./wording
 import ./words { Word, key_at, span_of }
 
@@ -197,13 +198,13 @@ fn source(action: Action, read: Minutes) -> Text? {
 
 // Whether it has a plain condition such as "if", an aside or a remark.
 pub fn has_more_to_say(action: Action, read: Minutes) -> Bool {
-  has_condition(action, read) or says_more(action, read)
+  has_plain_condition(action, read) or says_more(action, read)
 }
 
-fn has_condition(action: Action, read: Minutes) -> Bool {
+fn has_plain_condition(action: Action, read: Minutes) -> Bool {
   sentence = action.promise.sentence
-  sentence[..action.promise.clause.head()].any(sets_condition)
-    or sentence.any(word => sets_condition(word) and not is_listed(word, read))
+  sentence[..action.promise.clause.head()].any(conditions.is_plain)
+    or sentence.any(word => conditions.is_plain(word) and not is_listed(word, read))
 }
 
 // As in "Dana will, by Friday, pay", or "Dana will send it by Friday, and the slides".

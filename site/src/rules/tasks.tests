@@ -1,7 +1,7 @@
+import ./clauses
 import ./helpers { followed, january, picked, rows, will_and_sams, with_tom }
 import ./minutes
 import ./sentences
-import ./clauses
 
 fn tasks_in(text: Str) -> List<Task> {
   sentence = sentences.split(text, will_and_sams)[0].words

@@ -63,11 +63,6 @@ pub const prepositions = word_set(
 // What follows one of these in a task is what the task serves, as in "the agenda for the meeting".
 pub fn leads_to_topic(word: Word) -> Bool { word.key is "for" | "about" }
 
-pub fn sets_condition(word: Word) -> Bool {
-  word.key is "if" | "unless" | "when" | "provided" | "providing" | "assuming" | "pending"
-    | "subject"
-}
-
 // A subject may come straight after one of these.
 pub fn leads_to_clause(word: Word) -> Bool {
   doubts.has(word.key)
