@@ -8,11 +8,11 @@ import ./deadlines { CrossCheck }
 import ./extras
 import ./meeting { Meeting }
 import ./minutes { Minutes }
+import ./omissions
 import ./punctuation { is_stop }
 import ./retelling { Goal }
 import ./scenes { Scene }
 import ./spans { Edit }
-import ./summaries
 import ./words
 
 // Both lists are of positions among the old meeting's actions. Those that are `left_behind` are
@@ -241,7 +241,7 @@ fn line_for(
     alone = reread(next, line)
     [now] = alone.actions else continue
     if not says_the_same(was, now, goal) or not alone.announcements.is_empty() { continue }
-    if more.say_more() and not summaries.has_more_to_say(now, alone) { continue }
+    if more.say_more() and not omissions.has_condition_or_remark(now, alone) { continue }
     if passed == refused { return line }
     passed += 1
   }

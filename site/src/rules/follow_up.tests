@@ -4,6 +4,7 @@ import ./helpers {
 }
 import ./rewrite
 import ./shared_notes { first_notes }
+import ./summaries
 
 test "open actions are carried in order, by name, on the same days and with the same ties" {
   next = followed(with_tom_and_sams(first_notes))

@@ -1,6 +1,7 @@
-// Finds what a summary's entry would leave unsaid. No list of conditions or times is complete, so
-// every word counts unless it's known to add nothing.
+// Decides when a summary's entry quotes its sentence, by finding what it would leave unsaid. No
+// list of conditions or times is complete, so every word counts unless it's known to add nothing.
 import ./actions { Action }
+import ./conditions
 import ./date_phrases
 import ./deadlines { Deadline }
 import ./links { stem }
@@ -9,14 +10,61 @@ import ./people { Roster }
 import ./punctuation { past_emphasis }
 import ./speakers
 import ./subjects
-import ./vocabulary { determiners, fillers, is_adverb, is_figure, is_joint, work_verbs }
+import ./vocabulary { determiners, fillers, is_adverb, is_figure, is_joint, only_joins, work_verbs }
 import ./words { Word, after_any, key_at, word_set }
 
-// Whether words in front of its task, or after its clause, may put something on the promise.
-pub fn are_around(action: Action, read: Minutes) -> Bool {
-  has_stray_word(action, read) or says_how(action) or may_open_in_other_task(action, read)
+// These are all the reasons. They may overlap, since any one is enough.
+pub fn call_for_quotation(action: Action, read: Minutes) -> Bool {
+  action.needs_owner()
+    or leans_on_sentence(action)
+    or has_condition_or_remark(action, read)
+    or has_stray_word(action, read)
+    or says_how(action)
+    or may_open_in_other_task(action, read)
+    or are_in_deadline(action, read)
 }
 
+// As "Review it" does, unless its entry names the task that it follows.
+fn leans_on_sentence(action: Action) -> Bool {
+  action.follows() is none
+    and words.split(action.title).any(word => word.key is "it" | "them" | "him" | "her")
+}
+
+// A follow-up asks for just this, to see that what it added to a line will be quoted. The other
+// reasons wouldn't show that, since a label or an unassigned owner is enough for them.
+pub fn has_condition_or_remark(action: Action, read: Minutes) -> Bool {
+  has_plain_condition(action, read) or has_aside(action) or has_remark(action, read)
+}
+
+// In front of the owner, an "if" counts even in an earlier task. After that it has to be in none.
+fn has_plain_condition(action: Action, read: Minutes) -> Bool {
+  sentence = action.promise.sentence
+  sentence[..action.promise.clause.head()].any(conditions.is_plain)
+    or sentence.any(word => conditions.is_plain(word) and not is_listed(word, read))
+}
+
+// As in "Dana will, by Friday, pay".
+fn has_aside(action: Action) -> Bool { before_verb(action).any(word => word.key is "," | "(") }
+
+// As in "Dana will send it by Friday, and the slides".
+fn has_remark(action: Action, read: Minutes) -> Bool {
+  clause = action.promise.clause
+  action.promise.sentence[clause.cue.verb..clause.end].any(
+    word => not (only_joins(word) or is_listed(word, read))
+  )
+}
+
+fn is_listed(word: Word, read: Minutes) -> Bool {
+  read.actions.any(action => action.task.shows(word.span))
+}
+
+// The words between its owner and its verb.
+fn before_verb(action: Action) -> [Word] {
+  clause = action.promise.clause
+  action.promise.sentence[max(clause.subject.end, clause.start)..clause.cue.verb]
+}
+
+// Whether a word in front of its owner, or after its clause, may put something on the promise.
 fn has_stray_word(action: Action, read: Minutes) -> Bool {
   (sentence, clause) = (action.promise.sentence, action.promise.clause)
   for at, word in sentence {
@@ -74,8 +122,7 @@ pub fn is_harmless(at: Size, action: Action, roster: Roster) -> Bool {
 
 // As in "Dana will only sign" or "Dana will immediately call".
 fn says_how(action: Action) -> Bool {
-  clause = action.promise.clause
-  action.promise.sentence[max(clause.subject.end, clause.start)..clause.cue.verb].any(
+  before_verb(action).any(
     word => is_adverb(word)
       and (word.key is "soon" | "quickly" or not (fillers.has(word.key) or word.key == "kindly"))
   )
@@ -99,7 +146,7 @@ fn may_open_in_other_task(action: Action, read: Minutes) -> Bool {
 
 // Whether its deadline says more than its day or its count. One with no date is quoted anyway, in
 // place of that date.
-pub fn are_in_deadline(action: Action, read: Minutes) -> Bool {
+fn are_in_deadline(action: Action, read: Minutes) -> Bool {
   claim if action.due is not none and action.task.deadline is some(deadline) {
     every at in deadline.start..deadline.end {
       if date_phrases.after_time_of_day(action.promise.sentence, at) is not none { result }

@@ -1,6 +1,5 @@
 // What each attendee is sent. It has to make sense to someone who hasn't got the notes.
 import ./actions { Action }
-import ./conditions
 import ./date_phrases
 import ./day_names
 import ./meeting { Meeting }
@@ -10,7 +9,6 @@ import ./people { Roster, Seat }
 import ./spans { Span }
 import ./subjects
 import ./tasks { Task }
-import ./vocabulary { only_joins }
 import ./wording
 import ./words { Word, key_at, span_of }
 
@@ -186,40 +184,8 @@ fn dependency(action: Action, read: Minutes) -> Text? {
   )
 }
 
-// The sentence is quoted if the task leans on it, as "review it" does, or if it has more to say.
 fn source(action: Action, read: Minutes) -> Text? {
-  is_vague = action.follows() is none
-    and words.split(action.title).any(word => word.key is "it" | "them" | "him" | "her")
-  is_partial = has_more_to_say(action, read)
-    or omissions.are_around(action, read)
-    or omissions.are_in_deadline(action, read)
-  if is_vague or action.needs_owner() or is_partial { quotation(action, read) } else { none }
-}
-
-// Whether it has a plain condition such as "if", an aside or a remark.
-pub fn has_more_to_say(action: Action, read: Minutes) -> Bool {
-  has_plain_condition(action, read) or says_more(action, read)
-}
-
-fn has_plain_condition(action: Action, read: Minutes) -> Bool {
-  sentence = action.promise.sentence
-  sentence[..action.promise.clause.head()].any(conditions.is_plain)
-    or sentence.any(word => conditions.is_plain(word) and not is_listed(word, read))
-}
-
-// As in "Dana will, by Friday, pay", or "Dana will send it by Friday, and the slides".
-fn says_more(action: Action, read: Minutes) -> Bool {
-  (sentence, clause) = (action.promise.sentence, action.promise.clause)
-  sentence[max(clause.subject.end, clause.start)..clause.cue.verb].any(
-    word => word.key is "," | "("
-  )
-    or sentence[clause.cue.verb..clause.end].any(
-      word => not (only_joins(word) or is_listed(word, read))
-    )
-}
-
-fn is_listed(word: Word, read: Minutes) -> Bool {
-  read.actions.any(action => action.task.shows(word.span))
+  if omissions.call_for_quotation(action, read) { quotation(action, read) } else { none }
 }
 
 // A cancelled promise isn't sent out, even as a part of another's sentence.
