@@ -1,11 +1,11 @@
 // Finds the promises that the notes call off. They're read and linked like any others, and only
 // then taken out, so that a deadline which meant one of them doesn't settle on another.
 import ./actions { Action }
+import ./markers
 import ./promises { Promise }
 import ./punctuation { is_dash, past_emphasis }
 import ./schedule { Plan }
 import ./spans { Span }
-import ./speakers
 import ./tasks { Task }
 import ./vocabulary { cancelling_words, is_joint }
 import ./words { Word, after_any, key_at, past }
@@ -138,7 +138,7 @@ pub fn has_label(lead_up: [Word]) -> Bool {
 
     closer = key_at(lead_up, past_emphasis(lead_up, at + 1))
     is_closed = closer == ":" or (start == 0 and (is_dash(closer) or closer is ")" | "]"))
-    if is_closed and speakers.without_numbering(lead_up[start..at]).is_empty() { return true }
+    if is_closed and markers.trim_label(lead_up[start..at]).is_empty() { return true }
   }
 
   false

@@ -1,13 +1,14 @@
 // Sorts the words that lead up to a promise into those that a follow-up has to keep, and the rest.
+import ./action_labels { introduces_actions }
 import ./clauses { Clause }
 import ./conditions
 import ./date_phrases
+import ./markers
 import ./next_meeting
 import ./people { Roster }
 import ./promises { Promise }
 import ./punctuation { ends_label, is_emphasis }
 import ./questions
-import ./speakers
 import ./subjects
 import ./tasks
 import ./vocabulary {
@@ -156,7 +157,7 @@ fn without_joints(all: [Word], take phrase: Phrase) -> Phrase {
 
 // A number, "Thanks Sam", "Priya said", a lone name and "Action 3" don't.
 fn says_something(phrase: [Word], roster: Roster) -> Bool {
-  said = speakers.without_numbering(phrase)
+  said = markers.trim_label(phrase)
   first = said.first() else return false
   is_name = subjects.mention_at(said, 0, roster) is some(mention)
     and mention.end == said.size
@@ -165,7 +166,7 @@ fn says_something(phrase: [Word], roster: Roster) -> Bool {
     or (lead_ins.has(first.key) and said.size <= 2)
     or said.all(word => is_small_word(word.key) or is_figure(word.key) or word.key.size == 1)
     or leads_to_clause(said[said.size - 1])
-    or speakers.introduces_actions(said)
+    or introduces_actions(said)
     or next_meeting.date_start(said, 0) is not none)
 }
 

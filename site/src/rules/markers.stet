@@ -1,5 +1,7 @@
-// Finds the markers that open a list's lines, such as "1.", "B.", "4.2.1", "ACTION" or Word's "o".
-// They're left out before anything is read, so that none can be taken for a name or a time.
+// Finds a list's markers, such as "1.", "B.", "4.2.1", "ACTION" or Word's "o". Those that open a
+// line are left out before anything is read, so that none can be taken for a name or a time. What
+// may still stand in front of a label after that is for `trim_label`.
+import ./action_labels
 import ./cues { cue_at }
 import ./date_phrases
 import ./initials
@@ -145,13 +147,10 @@ fn is_measure(all: [Word], at: Int) -> Bool {
     and (next.key.ends_with("s") or next.key is "million" | "billion" | "percent")
 }
 
-// Other labels, such as "Agreed" and "Follow up", may be ordinary words if they have no colon.
-const bare_labels: [Str] = ["action item", "action point", "actions", "action", "todo"]
-
 // As in "ACTION Dana to call" or "Action 3 Dana to call". With a colon it's read as a label, and in
 // "ACTION to call" it stands for the owner.
 fn after_label(all: [Word], at: Int, text: Str, roster: Roster) -> Int? {
-  number = past(all, try after_any(all, at, bare_labels), ["#"])
+  number = past(all, try after_any(all, at, action_labels.bare), ["#"])
   end = if is_figure(key_at(all, number)) and is_number(all[number].key) {
     number + 1
   } else {
@@ -167,4 +166,21 @@ fn after_label(all: [Word], at: Int, text: Str, roster: Roster) -> Int? {
 fn names_someone(all: [Word], at: Int, text: Str, roster: Roster) -> Bool {
   roster.are_initials(all[at], text)
     or subjects.mention_at(all, at, roster)?.naming is not (none | some(:outright(:stranger)))
+}
+
+// Leaves off what `words_without` has to keep: a bullet that's only punctuation, a time that may be
+// a deadline, as in "- 10:05", and the numbering of an item in the middle of a line, as in "b)".
+// Nothing is lost from the sentence here, so any number counts. But a letter needs its bracket,
+// since "S." may be an initial, and "ACTION" stays, since it may be the label itself.
+pub fn trim_label(label: [Word]) -> [Word] {
+  var at = 0
+  while label.get(at) is some(word) {
+    is_digits = word.key.trim_chars(ascii_set("0123456789./-")).is_empty()
+    is_letter =
+      (word.key.size == 1 or word.key is "ii" | "iii" | "iv") and key_at(label, at + 1) is ")" | "]"
+    at = date_phrases.after_time_of_day(label, at)
+      else if word.is_mark or is_digits or is_letter { at + 1 } else { break }
+  }
+
+  label[at..]
 }

@@ -1,14 +1,15 @@
 // Decides when a summary's entry quotes its sentence, by finding what it would leave unsaid. No
 // list of conditions or times is complete, so every word counts unless it's known to add nothing.
+import ./action_labels { introduces_actions }
 import ./actions { Action }
 import ./conditions
 import ./date_phrases
 import ./deadlines { Deadline }
 import ./links { stem }
+import ./markers
 import ./minutes { Minutes }
 import ./people { Roster }
 import ./punctuation { past_emphasis }
-import ./speakers
 import ./subjects
 import ./vocabulary { determiners, fillers, is_adverb, is_figure, is_joint, only_joins, work_verbs }
 import ./words { Word, after_any, key_at, word_set }
@@ -112,8 +113,8 @@ pub fn is_harmless(at: Size, action: Action, roster: Roster) -> Bool {
 
   start = sentence[..at].find_last_where(is_joint).map(joint => joint + 1) else 0
   end = at + (sentence[at..].find_where(is_joint) else return false)
-  label = speakers.without_numbering(sentence[start..end])
-  speakers.introduces_actions(label)
+  label = markers.trim_label(sentence[start..end])
+  introduces_actions(label)
     or (sentence[end].key == ":"
       and subjects.mention_at(label, 0, roster) is some(speaker)
       and past_emphasis(label, speaker.end) == label.size

@@ -1,19 +1,14 @@
 // Reads the labels on a line, such as "Dana:" or "Noor (vendor):", to tell who says "I" after them.
+import ./action_labels { introduces_actions }
 import ./clauses
 import ./cues
-import ./date_phrases
 import ./deadlines
+import ./markers
 import ./people { Roster, Who, any_of }
 import ./punctuation { is_dash, is_question_mark }
 import ./subjects
-import ./vocabulary { cancelling_words, determiners, fillers, is_figure, is_joint, lead_ins }
-import ./words { Word, after_any, key_at, word_set }
-
-// These say nothing of who's speaking, with a number or without. README.md lists them.
-const action_labels: [Str] = [
-  "action items", "action item", "action points", "action point", "actions", "action", "to do",
-  "to-do", "todo", "next steps", "next step", "follow up", "follow-up", "agreed",
-]
+import ./vocabulary { determiners, fillers, is_figure, is_joint, lead_ins }
+import ./words { Word, key_at, word_set }
 
 // Who is speaking after these first words of a sentence, if `earlier` was before it. It's none
 // while the line has had no label.
@@ -29,7 +24,7 @@ pub fn with_label(opening: [Word], take earlier: Who?, roster: Roster) -> (Who?,
     is_colon = word.key == ":"
     if not is_colon and (has_label or not may_close_label(opening, at)) { continue }
 
-    label = without_numbering(opening[start..=at])
+    label = markers.trim_label(opening[start..=at])
     if label.is_empty() or introduces_actions(label) or (is_colon and is_prose(label, roster)) {
       start = at + 1
     } else if is_colon or could_be_name(label, roster) {
@@ -48,26 +43,6 @@ pub fn with_label(opening: [Word], take earlier: Who?, roster: Roster) -> (Who?,
 fn may_close_label(all: [Word], at: Int) -> Bool {
   is_dash(all[at].key)
     or (all[at].key is "]" | ")" | ">" and all.get(at + 1)?.is_capitalized != false)
-}
-
-// Leaves off any bullet, number, letter or time in front, as in "- 10:05" or "a)".
-pub fn without_numbering(all: [Word]) -> [Word] {
-  var at = 0
-  while all.get(at) is some(word) {
-    is_number = word.key.trim_chars(ascii_set("0123456789./-")).is_empty()
-    is_letter =
-      (word.key.size == 1 or word.key is "ii" | "iii" | "iv") and key_at(all, at + 1) is ")" | "]"
-    at = date_phrases.after_time_of_day(all, at)
-      else if word.is_mark or is_number or is_letter { at + 1 } else { break }
-  }
-
-  all[at..]
-}
-
-pub fn introduces_actions(label: [Word]) -> Bool {
-  end = after_any(label, 0, action_labels)
-    else if cancelling_words.has(key_at(label, 0)) { 1 } else { return false }
-  label[end..].all(word => word.is_mark or is_figure(word.key))
 }
 
 // The colons of "Dana will buy these:", "the plan is simple:" and "due: Friday" end no label. Nor
