@@ -1,6 +1,8 @@
 // Reads the words that turn a sentence toward the future: "will", "is going to", "agreed to".
-import ./punctuation { is_emphasis }
-import ./vocabulary { hedges, is_adverb, is_negation, is_small_word, state_verbs, work_verbs }
+import ./punctuation { ends_sentence, is_emphasis }
+import ./vocabulary {
+  hedges, is_adverb, is_joint, is_negation, is_small_word, state_verbs, work_verbs,
+}
 import ./words { Word, after, after_any, key_at, past }
 
 // A `terse` cue is shorthand, as in "Dana to call". A `tentative` one promises nothing.
@@ -125,4 +127,14 @@ fn is_work_stem(stem: Str) -> Bool {
   work_verbs.has(stem)
     or work_verbs.has("{stem}e")
     or work_verbs.has(stem.first_bytes(max(0, stem.size - 1)))
+}
+
+// Whether a cue such as "will" comes earlier in this word's phrase.
+pub fn is_in_task(all: [Word], at: Int) -> Bool {
+  for earlier in reverse 0..at {
+    if is_joint(all[earlier]) or ends_sentence(all[earlier]) { break }
+    if cue_at(all, earlier) is not none { return true }
+  }
+
+  false
 }

@@ -3,6 +3,7 @@
 import time
 import ./calendar { Step, Weekday, friday }
 import ./punctuation { is_dash, is_range_dash }
+import ./times_of_day { after_time_of_day, is_half_of_day, past_time }
 import ./vocabulary { is_figure, is_noun_at }
 import ./words { Word, after, after_any, key_at, past }
 
@@ -56,15 +57,6 @@ pub spec fn keeps_weekday(words: [Word], at: Int, steps: [Step]) -> Bool {
         }
 }
 
-pub fn past_time(words: [Word], at: Int) -> Int {
-  is_part_of_day = is_half_of_day(key_at(words, at))
-    or key_at(words, at) is "morning" | "afternoon" | "evening" | "night"
-  end = if is_part_of_day { at + 1 } else { at }
-  after_time_of_day(words, past(words, end, ["at", "by"])) else end
-}
-
-pub fn is_half_of_day(key: Str) -> Bool { key is "am" | "pm" | "a.m" | "p.m" }
-
 fn bare_day_at(words: [Word], at: Int) -> DayPhrase? {
   nearby_day_at(words, at)
     else weekday_phrase_at(words, at)
@@ -80,40 +72,6 @@ fn nearby_day_at(words: [Word], at: Int) -> DayPhrase? {
     "today", "tonight", "this morning", "this afternoon", "this evening",
   ])
   DayPhrase { steps: [], end }
-}
-
-const time_zones = words.word_set("""
-  et est edt eastern ct cst cdt central mt mst mdt pt pst pdt pacific gmt utc bst cet cest
-  """)
-
-// As in "5pm", "5pm EST" or "noon London time".
-pub fn after_time_of_day(words: [Word], at: Int) -> Int? {
-  end = try after_hour(words, at)
-  if time_zones.has(key_at(words, end)) { return end + 1 }
-  if key_at(words, end + 1) == "time" and words[end].is_capitalized { end + 2 } else { end }
-}
-
-fn after_hour(words: [Word], at: Int) -> Int? {
-  claim if opens_with_weekday(words, at) { result is none }
-
-  key = key_at(words, at)
-  suffix = key.trim_start_chars(ascii_set("0123456789:."))
-  if suffix.size < key.size {
-    if suffix is "am" | "pm" { return at + 1 }
-
-    // "9-10 AM" has hours, but "1/22 PM" and "22nd PM" have a day.
-    is_day = key.has('/') or key.count("-") > 1 or suffix is "st" | "nd" | "rd" | "th"
-    if is_half_of_day(key_at(words, at + 1)) and not is_day { return at + 2 }
-
-    // "1:1" and "16:9" aren't times.
-    if key.cut(':').1 is some(minutes) and minutes.size >= 2 and minutes[1].is_digit() {
-      return at + 1
-    }
-  }
-
-  after_any(words, past(words, at, ["the"]), [
-    "noon", "midday", "eod", "cob", "end of day", "end of the day", "close of business",
-  ])
 }
 
 fn weekday_phrase_at(words: [Word], at: Int) -> DayPhrase? {

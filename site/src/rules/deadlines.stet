@@ -3,6 +3,7 @@ import ./calendar { Amount, Day, Step, Weekday }
 import ./date_phrases { DayPhrase, day_at, month_at, opens_with_weekday, weekday_at }
 import ./long_dates
 import ./punctuation { is_dash }
+import ./times_of_day { after_time_of_day, past_time }
 import ./vocabulary { conjunctions, determiners, is_noun_at, prepositions }
 import ./words { Word, after, after_any, key_at, past }
 
@@ -108,8 +109,7 @@ fn Deadline.firmness(self, words: [Word]) -> Int {
 
 // As in "at 3pm". That's only on the meeting's day if the promise names no other.
 pub fn Deadline.is_time_alone(self, words: [Word]) -> Bool {
-  end = date_phrases.after_time_of_day(words, after_opener(words, @start) else @start)
-    else return false
+  end = after_time_of_day(words, after_opener(words, @start) else @start) else return false
   past(words, end, ["at the latest"]) == @end
 }
 
@@ -430,7 +430,7 @@ fn first_part_at(words: [Word], at: Int) -> Deadline? {
   end = long_dates.after_lead_in(words, start, if start > at { key_at(words, at) } else { "" })
     else return known
   if known is some(read) and long_dates.past_rest(words, at, read.end, true) >= end { return read }
-  Deadline { anchor: :unread, steps: [], end: date_phrases.past_time(words, end) }
+  Deadline { anchor: :unread, steps: [], end: past_time(words, end) }
 }
 
 // As in "by the next meeting". In "at the next meeting (January 20)", the date decides it.
@@ -446,9 +446,7 @@ fn due_at_next_meeting(words: [Word], at: Int) -> Deadline? {
 // "The next meeting with Acme" is another one, and "the next meeting is booked" is about a task.
 fn next_meeting_at(words: [Word], at: Int) -> Deadline? {
   name_end = try after(words, past(words, at, ["the", "our"]), "next meeting")
-  end = date_phrases.past_time(words, past(words, name_end, [
-    "starts", "begins", "ends", "is over",
-  ]))
+  end = past_time(words, past(words, name_end, ["starts", "begins", "ends", "is over"]))
   if key_at(words, end) == "on" and own_date_at(words, end + 1) is some(date) { return date }
   goes_on =
     words.get(end) is some(next) and (vocabulary.is_helper(next) or next.key is "with" | "of")
@@ -457,7 +455,7 @@ fn next_meeting_at(words: [Word], at: Int) -> Deadline? {
 }
 
 fn own_date_at(words: [Word], at: Int) -> Deadline? {
-  if date_phrases.after_time_of_day(words, at) is not none { return none }
+  if after_time_of_day(words, at) is not none { return none }
   date = try (when_at(words, at) else date_phrases.slashed_date_at(words, at).map(due_on))
   if date.anchor is :meeting | :unclear and key_at(words, date.end) != "'s" { date } else { none }
 }
@@ -465,7 +463,7 @@ fn own_date_at(words: [Word], at: Int) -> Deadline? {
 // Left to itself, the "before noon" of "on Friday before noon" would mean the meeting's own day.
 fn past_due_time(words: [Word], start: Int, at: Int) -> Int {
   hour = after_any(words, past(words, at, [","]), firm_openers) else return at
-  end = date_phrases.after_time_of_day(words, hour) else return at
+  end = after_time_of_day(words, hour) else return at
   is_separate = day_at(words, hour)?.end != end
     or is_object(words, start)
     or long_dates.follows_topic(words[..start])

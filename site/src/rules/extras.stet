@@ -3,7 +3,6 @@ import ./actions { Action }
 import ./conditions
 import ./date_phrases
 import ./deadlines { Deadline }
-import ./initials
 import ./lead_ups { Phrase }
 import ./minutes { Minutes }
 import ./next_meeting
@@ -11,6 +10,7 @@ import ./restating
 import ./retelling { Goal }
 import ./scenes { Scene }
 import ./tasks
+import ./times_of_day { is_half_of_day }
 import ./vocabulary { is_small_word, only_joins }
 import ./words { Word, key_at, span_of }
 
@@ -183,15 +183,11 @@ fn times_in(deadline: [Word], notes: Str) -> List<Text> {
   var times = List<Text>(), at = 0
   while at < deadline.size {
     start = if key_at(deadline, at - 1) is "at" | "by" | "before" { at - 1 } else { at }
-
-    // The 3 of "March 3 PM" is no hour.
-    is_day =
-      date_phrases.is_half_of_day(key_at(deadline, at + 1)) and not initials.is_hour(deadline, at)
-    end = if is_day { none } else { date_phrases.after_time_of_day(deadline, at) }
+    end = times_of_day.after_time_in(deadline, at)
     match deadline[at].key {
       _ if end is some(it) =>
         times.push(words.uncapitalized(span_of(deadline[start..it]).text_in(notes)))
-      key if date_phrases.is_half_of_day(key) => times.push(deadline[at].span.text_in(notes))
+      key if is_half_of_day(key) => times.push(deadline[at].span.text_in(notes))
       "morning" | "afternoon" | "evening" => times.push("in the {deadline[at].key}")
       "night" | "tonight" => times.push("at night")
       "'s"

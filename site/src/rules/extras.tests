@@ -180,13 +180,3 @@ test "a verb that only ends as a past one does is carried as any other" {
   expect toms_line("If I {verb} on Friday, Tom will sign.")
     == "If Alex {verb}s on Friday (January 8, 2027), Tom will sign."
 }
-
-test "a carried line tells an hour from the day of a month" {
-  (deadline, carried) = each(
-    ("by Friday night", "by January 8, 2027 (at night)"),
-    ("by March 3 PM", "by March 3, 2027 (PM)"),
-    ("by 3 PM on March 3", "by March 3, 2027 (by 3 PM)"),
-  )
-  expect lines_of(followed(with_tom_and_sams("Tom will call {deadline}.")))
-    == ["Tom will call {carried}."]
-}

@@ -1,15 +1,14 @@
 // Finds the words that stand for an attendee as initials. Their keys keep their capitals, so every
 // later reader takes "SO" for a name, and none takes it for "so".
-import ./cues { cue_at }
-import ./date_phrases { after_time_of_day }
+import ./cues { cue_at, is_in_task }
 import ./deadlines
 import ./people { Roster }
 import ./punctuation { ends_sentence }
 import ./spans { Span }
 import ./subjects
+import ./times_of_day
 import ./vocabulary {
-  is_figure, is_helper, is_joint, is_noun_at, is_past, lettered_things, pronouns, titles,
-  work_verbs,
+  is_helper, is_noun_at, is_past, lettered_things, pronouns, titles, work_verbs,
 }
 import ./words { Word, are_in_order, end_by, key_at }
 
@@ -35,7 +34,9 @@ pub fn among(all: [Word], text: Str, roster: Roster) -> List<Word> {
 // No later sentence has a say, since a follow-up has to read a line alone as it does among others.
 fn has_other_sense(all: [Word], at: Int, roster: Roster) -> Bool {
   said = all[..at + (all[at..].find_where(ends_sentence) else (all.size - at))]
-  is_thing(said, at) or is_time(said, at, roster) or is_stressed(said, at, roster)
+  is_thing(said, at)
+    or times_of_day.are_capitals_of_time(said, at, roster)
+    or is_stressed(said, at, roster)
 }
 
 // Whether the words in `span` are just someone's initials, as "DW" and "@DW" are.
@@ -53,57 +54,6 @@ fn is_thing(all: [Word], at: Int) -> Bool {
     "'s" => is_noun_at(all, at - 2)
     else => false
   }
-}
-
-// As in "10 AM", "pay on Friday AM" or "5pm PT", but not "By January 10 AM will pay".
-fn is_time(all: [Word], at: Int, roster: Roster) -> Bool {
-  is_half_of_day = all[at].key is "am" | "pm"
-  has_cue = cue_at(all, at + 1)?.tone is some(:firm | :tentative)
-  if is_half_of_day and is_hour(all, at - 1) { return not (has_cue and is_numbered(all, at - 2)) }
-  follows_time = if is_half_of_day {
-    is_figure(key_at(all, at - 1)) or date_phrases.day_at(all, at - 1) is not none
-  } else {
-    after_time_of_day(all, at - 1) == at + 1 or after_time_of_day(all, at - 2) == at + 1
-  }
-
-  if not follows_time or has_cue { return false }
-  is_in_task(all, at)
-    or (is_half_of_day and precedes_lone_owner(all, at, roster))
-    or not (is_half_of_day or key_at(all, at + 1) is "and" | "or" | "/" | "&" | "+" | ":")
-}
-
-// "AM, Tom will" is no list of owners, unlike "AM, Tom to" and "AM, Dana and Tom will".
-fn precedes_lone_owner(all: [Word], at: Int, roster: Roster) -> Bool {
-  key_at(all, at + 1) == ","
-    and subjects.mention_at(all, at + 2, roster) is some(owner)
-    and cue_at(all, owner.end)?.tone is some(:firm)
-}
-
-// As in "ten", "10:30" or "9-10". That of "January 10" is a day, but not in "8 January 10 AM".
-pub fn is_hour(all: [Word], at: Int) -> Bool {
-  key = key_at(all, at)
-  if deadlines.number_words.has(key) { return true }
-  if not is_figure(key) or key.ends_with("m") { return false }
-  if key.has(':') { return true }
-  is_day = date_phrases.month_at(all, at - 1) is not none
-    and not (is_figure(key_at(all, at - 2)) or key_at(all, at - 2) == "of")
-  (first, last) = key.cut('-')
-  not is_day and (last else first).cut('.').0.to_int() is some(0..=12)
-}
-
-// As in "In phase 2 AM will pay".
-fn is_numbered(all: [Word], at: Int) -> Bool {
-  lettered_things.has(key_at(all, at)) or key_at(all, at) is "item" | "action" | "step" | "week"
-}
-
-// Whether a cue such as "will" comes earlier in this word's phrase.
-fn is_in_task(all: [Word], at: Int) -> Bool {
-  for earlier in reverse 0..at {
-    if is_joint(all[earlier]) or ends_sentence(all[earlier]) { break }
-    if cue_at(all, earlier) is not none { return true }
-  }
-
-  false
 }
 
 // Whether it's an ordinary word in capitals, as in "I AM going to pay BY Friday".

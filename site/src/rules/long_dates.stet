@@ -1,8 +1,9 @@
 // Finds how far a date's wording reaches, without working out its day. "The first Monday in March"
 // holds a Monday and a March that could each be read alone, and neither is what it means.
-import ./date_phrases { may_end_date, month_at, past_time, weekday_at }
+import ./date_phrases { may_end_date, month_at, weekday_at }
 import ./deadlines
 import ./punctuation { is_dash, is_range_dash }
+import ./times_of_day { after_time_of_day, past_hour, past_time }
 import ./vocabulary { is_figure }
 import ./words { Word, after, after_any, key_at, past, word_set }
 
@@ -242,20 +243,9 @@ fn past_separator(words: [Word], at: Int) -> Int {
   past(words, if key == "," or is_dash(key) { at + 1 } else { at }, ["i.e", "ie"])
 }
 
-// Steps over a time, even one as bare as "at 3".
-fn past_hour(words: [Word], at: Int) -> Int {
-  if key_at(words, at) == "by" { return at }
-  end = past_time(words, at)
-  if end == at and key_at(words, at) == "at" and is_figure(key_at(words, at + 1)) {
-    at + 2
-  } else {
-    end
-  }
-}
-
 // Any wording of a day, whether or not the page can read it.
 fn after_day(words: [Word], at: Int) -> Int? {
-  if date_phrases.after_time_of_day(words, at) is not none { return none }
+  if after_time_of_day(words, at) is not none { return none }
   if deadlines.when_at(words, at) is some(known) {
     // In "by Friday, two days before the launch", the rest only says why.
     is_reason =

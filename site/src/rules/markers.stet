@@ -8,6 +8,7 @@ import ./initials
 import ./people { Roster }
 import ./punctuation { ends_label, is_emphasis, is_question_mark }
 import ./subjects
+import ./times_of_day { after_time_of_day }
 import ./vocabulary { is_figure, is_noun_at }
 import ./words { Word, after_any, are_in_order, end_by, key_at, past }
 
@@ -71,7 +72,7 @@ fn after_numbering(all: [Word], at: Int, text: Str, roster: Roster) -> Int? {
   is_marker = if has_tab_before(all, at + 1, text) or word.span.text_in(text) == "o" {
     true
   } else if word.key.has('.') {
-    not is_measure(all, at)
+    not (times_of_day.is_dotted_time(all, at) or is_quantity(all, at))
       or (not next.is_capitalized and names_someone(all, at + 1, text, roster))
   } else {
     names_someone(all, at + 1, text, roster)
@@ -131,18 +132,11 @@ fn has_tab_before(all: [Word], at: Int, text: Str) -> Bool {
   text[all[at - 1].span.end..all[at].span.start].has('\t')
 }
 
-// As in "1.5 days" or "9.30 AM". An item's number is no hour in "4.2 AM to call", "9.12 AM to
-// call", "4.10 AM to call" or "9.30 AM will".
-fn is_measure(all: [Word], at: Int) -> Bool {
-  [whole, fraction] = all[at].key.split('.').list() else return false
+// As in "1.5 days".
+fn is_quantity(all: [Word], at: Int) -> Bool {
   next = all[at + 1]
-  if date_phrases.after_time_of_day(all, at) is some(end) {
-    is_round = fraction.size == 2 and (fraction.ends_with("0") or fraction.ends_with("5"))
-    is_too_early = next.key == "am" and whole.to_int() is some(1..=6)
-    return is_round and not is_too_early and cue_at(all, end)?.tone is not some(:firm)
-  }
-
   not next.is_capitalized
+    and all[at].key.count(".") == 1
     and is_noun_at(all, at + 1)
     and (next.key.ends_with("s") or next.key is "million" | "billion" | "percent")
 }
@@ -178,7 +172,7 @@ pub fn trim_label(label: [Word]) -> [Word] {
     is_digits = word.key.trim_chars(ascii_set("0123456789./-")).is_empty()
     is_letter =
       (word.key.size == 1 or word.key is "ii" | "iii" | "iv") and key_at(label, at + 1) is ")" | "]"
-    at = date_phrases.after_time_of_day(label, at)
+    at = after_time_of_day(label, at)
       else if word.is_mark or is_digits or is_letter { at + 1 } else { break }
   }
 

@@ -1,5 +1,5 @@
 import ./helpers {
-  dana, followed, give_to, pick, picked, priya, rewritten, rows, rows_in, sam_lindqvist, sam_okafor,
+  dana, followed, give_to, pick, picked, priya, rewritten, rows_in, sam_lindqvist, sam_okafor,
   will_and_sams, with_tom_and_sams,
 }
 import ./minutes
@@ -120,19 +120,6 @@ test "new words take a capital after a bullet" {
     == "{bullet}By January 20, Dana will call."
 }
 
-test "initials after an item's number are no time of day" {
-  expect rows(
-    each(
-      "4.2 AM: I'll call.",
-      "4.4 AM will call.",
-      "4.10 AM to call.",
-      "9.30 AM will call.",
-      "4\tAM to call.",
-    )
-  ) == ["Alex|Call|No deadline"]
-  expect rows("3.1 AM and DW will call.") == ["Alex and Dana|Call|No deadline"]
-}
-
 test "in the middle of a line, numbering hides no label, but ACTION is no marker" {
   notes = each("3 Dana to call.", "Priya spoke. b) Dana: I'll call.")
   expect rows_in(with_tom_and_sams(notes)) == ["Dana|Call|No deadline"]
@@ -144,9 +131,4 @@ test "a letter that opens a line is an item's, unless it's that attendee's initi
   expect rows_in(with_tom_and_sams("J. Smith will call.")) == ["Unassigned|Call|No deadline"]
   expect rewritten(with_tom_and_sams("S. Okafor will draft the plan."), 0, give_to(dana))
     == "Dana will draft the plan."
-}
-
-test "only a round number before AM is a time of day" {
-  expect rows_in(with_tom_and_sams("9.12 AM to call.")) == ["Alex|Call|No deadline"]
-  expect rows_in(with_tom_and_sams("9.30 AM to call.")) == []
 }

@@ -1,11 +1,11 @@
 // Finds the date that the notes give for the next meeting, as in "Next meeting: January 20".
 import ./calendar { Day }
 import ./cancellations
-import ./date_phrases
 import ./deadlines
 import ./promises
 import ./punctuation { ends_label, is_dash, is_question_mark, past_emphasis }
 import ./spans { Span }
+import ./times_of_day { after_time_of_day }
 import ./vocabulary {
   cancelling_words, determiners, hedges, is_figure, is_helper, is_joint, is_negation, prepositions,
 }
@@ -70,7 +70,7 @@ pub fn date_start(sentence: [Word], at: Int) -> Int? {
 fn without_times(all: [Word]) -> List<Word> {
   var kept = List<Word>(), at = 0
   while at < all.size {
-    if date_phrases.after_time_of_day(all, at) is some(end) {
+    if after_time_of_day(all, at) is some(end) {
       while leads_to_time(key_at(kept, kept.size - 1)) { _ = kept.pop() }
       at = if kept.is_empty() { past(all, end, [","]) } else { end }
     } else {

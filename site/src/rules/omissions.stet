@@ -11,6 +11,7 @@ import ./minutes { Minutes }
 import ./people { Roster }
 import ./punctuation { past_emphasis }
 import ./subjects
+import ./times_of_day { after_time_of_day }
 import ./vocabulary { determiners, fillers, is_adverb, is_figure, is_joint, only_joins, work_verbs }
 import ./words { Word, after_any, key_at, word_set }
 
@@ -150,7 +151,7 @@ fn may_open_in_other_task(action: Action, read: Minutes) -> Bool {
 fn are_in_deadline(action: Action, read: Minutes) -> Bool {
   claim if action.due is not none and action.task.deadline is some(deadline) {
     every at in deadline.start..deadline.end {
-      if date_phrases.after_time_of_day(action.promise.sentence, at) is not none { result }
+      if after_time_of_day(action.promise.sentence, at) is not none { result }
     }
   }
 
@@ -158,7 +159,7 @@ fn are_in_deadline(action: Action, read: Minutes) -> Bool {
   if action.due is none { return false }
   sentence = action.promise.sentence
   for at in deadline.start..deadline.end {
-    if date_phrases.after_time_of_day(sentence, at) is not none { return true }
+    if after_time_of_day(sentence, at) is not none { return true }
   }
 
   // "The same day as" doesn't say which of the two comes first, as "once" and "before" do.

@@ -4,6 +4,7 @@ import ./date_phrases
 import ./deadlines
 import ./people { Name, Roster, Who }
 import ./spans { Span }
+import ./times_of_day
 import ./vocabulary {
   cancelling_words, hedges, is_figure, is_negation, is_noun_at, is_small_word, lead_ins,
   leads_to_clause,
@@ -314,17 +315,10 @@ fn is_unknown_name(words: [Word], at: Int, roster: Roster) -> Bool {
     and not (lead_ins.has(word.key) or cancelling_words.has(word.key))
     and not (word.is_initials or roster.people.any(person => person.keys.first() == word.key))
     and date_phrases.day_at(words, at) is none
-    and not (is_month_of_date(words, at) or is_half_of_named_day(words, at))
+    and not (is_month_of_date(words, at) or times_of_day.is_half_of_named_day(words, at))
 }
 
 // March isn't one of the owners in "By 5 March, Dana and Sam will call".
 fn is_month_of_date(words: [Word], at: Int) -> Bool {
   is_figure(key_at(words, at - 1)) and date_phrases.month_at(words, at) is not none
-}
-
-// Nor is PM in "By Friday PM, Dana and Sam will call".
-fn is_half_of_named_day(words: [Word], at: Int) -> Bool {
-  date_phrases.is_half_of_day(words[at].key)
-    and date_phrases.day_at(words, at - 1) is not none
-    and cues.cue_at(words, at + 1) is none
 }

@@ -1,6 +1,5 @@
 // What each attendee is sent. It has to make sense to someone who hasn't got the notes.
 import ./actions { Action }
-import ./date_phrases
 import ./day_names
 import ./meeting { Meeting }
 import ./minutes { Minutes }
@@ -9,6 +8,7 @@ import ./people { Roster, Seat }
 import ./spans { Span }
 import ./subjects
 import ./tasks { Task }
+import ./times_of_day { after_time_of_day }
 import ./wording
 import ./words { Word, key_at, span_of }
 
@@ -135,7 +135,7 @@ fn entry(action: Action, reader: Seat?, read: Minutes) -> Entry {
   // A due date has no time of day, so a deadline that has one is quoted too.
   claim if action.due is not none and action.task.deadline is some(deadline) {
     every at in deadline.start..deadline.end {
-      if date_phrases.after_time_of_day(action.promise.sentence, at) is not none {
+      if after_time_of_day(action.promise.sentence, at) is not none {
         result.details.has(quotation(action, read))
       }
     }

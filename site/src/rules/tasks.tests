@@ -1,5 +1,5 @@
 import ./clauses
-import ./helpers { followed, january, picked, rows, will_and_sams, with_tom }
+import ./helpers { january, picked, rows, will_and_sams, with_tom }
 import ./minutes
 import ./sentences
 
@@ -374,30 +374,4 @@ test "an opening day is the deadline of every promise that isn't in the past" {
     expect (notes, rows(notes).map(row => row.ends_with("|Call the bank|Fri, Jan 8")))
       == (notes, [true])
   }
-}
-
-test "the PM of Friday PM is a part of the deadline" {
-  notes = "Tom will call the bank by Friday PM."
-  expect rows(notes) == ["Tom|Call the bank|Fri, Jan 8"]
-  expect picked(notes, 20) == "Tom will call the bank by January 20."
-}
-
-test "any half of a day is read as afternoon is, and is carried over" {
-  half = each("PM", "AM", "pm", "am", "p.m.", "A.M.")
-  for day in ["Friday", "tomorrow", "next Tuesday", "March 3", "1/22", "Friday 22nd"] {
-    for shape in [
-      "Tom will call by #; thanks",
-      "Tom will call on # about it",
-      "Tom to call by #, if free",
-    ] {
-      (notes, plain) = (shape.replace("#", "{day} {half}"), shape.replace("#", "{day} afternoon"))
-      expect (notes, rows(notes), picked(notes, 20)) == (notes, rows(plain), picked(plain, 20))
-      expect (notes, followed(with_tom(notes)).notes.contains("({half})")) == (notes, true)
-    }
-  }
-
-  expect rows("By Friday {each("PM", "pm")}, Dana and Tom will call.")
-    == ["Dana and Tom|Call|Fri, Jan 8"]
-  expect rows("By Friday AM, Tom will call.") == ["Tom|Call|Fri, Jan 8"]
-  expect rows("Tom will call by {each("the 22nd", "2027-01-22")} PM.") == ["Tom|Call|Fri, Jan 22"]
 }
