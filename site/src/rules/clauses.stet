@@ -3,6 +3,7 @@
 import ./cues { Cue, cue_at }
 import ./date_phrases
 import ./deadlines
+import ./lengths
 import ./people { Roster }
 import ./subjects { Subject }
 import ./vocabulary {
@@ -207,7 +208,7 @@ fn may_be_verb(sentence: [Word], cue: Cue, roster: Roster) -> Bool {
   is_plural = verb.key.ends_with("s") and not ["ss", "us"].any(ending => verb.key.ends_with(ending))
   (has_object or not (looks_like_name or is_plural))
     and not (is_gerund(verb) or verb.is_initials or not_verbs.has(verb.key))
-    and not (is_figure(verb.key) or deadlines.number_words.has(verb.key))
+    and not (is_figure(verb.key) or lengths.number_words.has(verb.key))
     and date_phrases.day_at(sentence, cue.verb) is none
     and key_at(sentence, next) != "'s"
 }

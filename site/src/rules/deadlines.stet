@@ -1,9 +1,11 @@
 // Reads a deadline, such as "by next Friday" or "two days after the budget".
-import ./calendar { Amount, Day, Step, Weekday }
+import ./calendar { Day, Step, Weekday }
 import ./date_phrases { DayPhrase, day_at, month_at, opens_with_weekday, weekday_at }
+import ./lengths { length_at, step_of, units_at }
 import ./long_dates
 import ./punctuation { is_dash }
 import ./times_of_day { after_time_of_day, past_time }
+import ./unset_dates
 import ./vocabulary { conjunctions, determiners, is_noun_at, prepositions }
 import ./words { Word, after, after_any, key_at, past }
 
@@ -242,29 +244,10 @@ pub fn deadline_at(words: [Word], at: Int) -> Deadline? {
   }
 }
 
-// A deadline that asks for a day in any meeting, and shows the words that it once had.
-pub fn unset(former: Str) -> Text { "by a date to be set (was “{former}”)" }
-
-// The words that such a deadline once had.
-pub fn former_words(deadline: [Word]) -> [Word]? {
-  close = (try unset_at(deadline, 0)).end - 2
-  start = try after(deadline, 0, unset_opening)
-  if start < close { deadline[start..close] } else { none }
-}
-
-const unset_opening = "by a date to be set ( was \""
-
-pub fn unset_at(words: [Word], at: Int) -> Deadline? {
+fn unset_at(words: [Word], at: Int) -> Deadline? {
   claim if opens_with_weekday(words, day_place(words, at)) { result is none }
 
-  quotation = try after_any(words, at, [unset_opening])
-  for close in quotation..words.size {
-    if after(words, close, "\" )") is some(end) {
-      return Deadline { anchor: :unread, steps: [], end }
-    }
-  }
-
-  none
+  Deadline { anchor: :unread, steps: [], end: try unset_dates.end_at(words, at) }
 }
 
 // As in "at least a week before the launch", whose last day is a week before it.
@@ -642,52 +625,4 @@ fn ends_reference(words: [Word], at: Int) -> Bool {
   words[at].is_mark
     or conjunctions.has(words[at].key)
     or (after_opener(words, at) is some(next) and day_at(words, next) is not none)
-}
-
-// A length of time, as the step that adds it and the step that takes it away.
-pub data Length { forward: Step, backward: Step, end: Int }
-
-pub fn length_at(words: [Word], at: Int) -> Length? {
-  claim if opens_with_weekday(words, at) { result is none }
-
-  if after_any(words, at, ["a couple of", "a couple"]) is some(unit) {
-    return units_at(words, unit, 2)
-  }
-
-  units_at(words, at + 1, try count_of(key_at(words, at)))
-}
-
-fn units_at(words: [Word], at: Int, count: Amount) -> Length? {
-  if key_at(words, at) is "working" | "business" and key_at(words, at + 1) is "day" | "days" {
-    return Length { forward: :working_days(count), backward: :working_days(-count), end: at + 2 }
-  }
-
-  unit = key_at(words, at)
-  Length { forward: try step_of(unit, count), backward: try step_of(unit, -count), end: at + 1 }
-}
-
-fn step_of(unit: Str, count: Amount) -> Step? {
-  match unit {
-    "hours" if count % 24 == 0 => :days(count / 24)
-    "day" | "days" => :days(count)
-    "week" | "weeks" => :days(try Amount.of(count * 7))
-    "fortnight" => :days(try Amount.of(count * 14))
-    "month" | "months" => :months(count)
-    "year" | "years" => :months(try Amount.of(count * 12))
-    else => none
-  }
-}
-
-pub const number_words: [Str] = [
-  "zero", "one", "two", "three", "four", "five", "six", "seven", "eight", "nine", "ten", "eleven",
-  "twelve", "thirteen", "fourteen", "fifteen",
-]
-
-pub fn count_of(key: Str) -> Amount? {
-  match key {
-    "a" | "the" => 1
-    "twenty" => 20
-    "thirty" => 30
-    else => Amount.of(try (number_words.find(key) else key.to_int()))
-  }
 }

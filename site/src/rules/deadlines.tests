@@ -1,6 +1,8 @@
 import time
+import ./calendar { Amount }
 import ./day_names
 import ./helpers { picked, rows, rows_in, with_tom, with_tom_and_sams }
+import ./lengths { number_words }
 import ./meeting { Meeting }
 import ./minutes
 
@@ -459,14 +461,6 @@ test "an early month that only describes something stays in the task" {
     each("Check the early March figures", "Move it to early March", "File what came before March")
   expect rows("Dana will {task} by Friday.") == ["Dana|{task}|Fri, Jan 8"]
   expect rows("Dana will move it to early March.") == ["Dana|Move it to early March|No deadline"]
-}
-
-test "a date that's still to be set asks for one, whatever its old words would mean" {
-  former = each("two days later", "by Friday (Jan 8)", "after the budget", "Monday and Tuesday")
-  budget = "Dana will send the budget today."
-  notes = "{budget} Tom will pay {unset(former)}."
-  expect rows(notes)[1] == "Tom|Pay|Which date?"
-  expect picked(notes, 29, at: 1) == "{budget} Tom will pay by January 29, 2027."
 }
 
 // The promise's row, the notes once a day is picked for it, and the follow-up's lines.

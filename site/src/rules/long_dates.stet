@@ -2,6 +2,7 @@
 // holds a Monday and a March that could each be read alone, and neither is what it means.
 import ./date_phrases { may_end_date, month_at, weekday_at }
 import ./deadlines
+import ./lengths
 import ./punctuation { is_dash, is_range_dash }
 import ./times_of_day { after_time_of_day, past_hour, past_time }
 import ./vocabulary { is_figure }
@@ -18,7 +19,7 @@ const count_openers = word_set("twenty thirty forty fifty sixty seventy eighty n
 // As in "forty five days later", "a hundred and ten days later" or "half a year from now".
 fn after_long_count(words: [Word], at: Int) -> Int? {
   has_hundreds =
-    key_at(words, at + 1) == "hundred" and deadlines.count_of(key_at(words, at)) is not none
+    key_at(words, at + 1) == "hundred" and lengths.count_of(key_at(words, at)) is not none
   var next = if has_hundreds { at + 1 } else { at }
   while count_openers.has(key_at(words, next)) {
     next = after(words, next, "hundred and") else (next + 1)
@@ -30,9 +31,9 @@ fn after_long_count(words: [Word], at: Int) -> Int? {
 
 // As in "two or three days later", "a week and a day later" or "a week on Friday".
 fn after_sum(words: [Word], at: Int) -> Int? {
-  if key_at(words, at) == "the" or deadlines.count_of(key_at(words, at)) is none { return none }
+  if key_at(words, at) == "the" or lengths.count_of(key_at(words, at)) is none { return none }
   if key_at(words, at + 1) is "or" | "to" { return deadlines.offset_at(words, at + 2)?.end }
-  length = try deadlines.length_at(words, at)
+  length = try lengths.length_at(words, at)
   if key_at(words, length.end) == "and" { return deadlines.offset_at(words, length.end + 1)?.end }
 
   // "For a week" says how long, and "once a week" how often.
@@ -159,7 +160,7 @@ fn after_qualifier(words: [Word], at: Int) -> Int? {
 fn after_alternative(words: [Word], at: Int) -> Int? {
   start = past(words, at, ["on", "by"])
   is_count =
-    key_at(words, start) is not "a" | "the" and deadlines.count_of(key_at(words, start)) is not none
+    key_at(words, start) is not "a" | "the" and lengths.count_of(key_at(words, start)) is not none
   date_phrases.day_at(words, start)?.end
     else after_day(words, start)
     else if is_count { ending_at(words, start + 1) } else { none }
@@ -194,7 +195,7 @@ fn after_second_day(words: [Word], start: Int, from: Int) -> Int? {
     "and" => if is_adjacent { after_addition(words, at + 1) } else { none }
     _
       if is_adjacent
-        and deadlines.length_at(words, at - 2) is not none
+        and lengths.length_at(words, at - 2) is not none
         and after_addition(words, at) is some(end) => end
 
     // "The party on March 3 next week" has two separate days.
@@ -225,7 +226,7 @@ fn after_addition(words: [Word], at: Int) -> Int? {
   end = try if is_day_name(words, at) {
     after_day(words, at)
   } else {
-    ending_at(words, after(words, at, "a half") else deadlines.length_at(words, at)?.end)
+    ending_at(words, after(words, at, "a half") else lengths.length_at(words, at)?.end)
   }
 
   begins_task =
@@ -283,7 +284,7 @@ pub fn has_year(date: [Word]) -> Bool {
     joined = word.key.replace("/", "-").replace(".", "-")
     parts = joined.split('-').list()
     is_year = parts.any(part => part.size == 4 and part.to_int() is not none)
-    if (is_year and deadlines.length_at(date, at) is none)
+    if (is_year and lengths.length_at(date, at) is none)
         or (parts.size == 3 and is_joined_date(joined)) {
       return true
     }

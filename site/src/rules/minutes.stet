@@ -5,7 +5,6 @@ import ./calendar { Day }
 import ./cancellations { is_cancelled }
 import ./clauses
 import ./day_names
-import ./deadlines
 import ./meeting { Meeting }
 import ./next_meeting { Announcement }
 import ./owners { Context, Owner }
@@ -16,6 +15,7 @@ import ./schedule { Plan }
 import ./sentences
 import ./spans { Span }
 import ./tasks { Task }
+import ./unset_dates
 import ./words { Word, span_of }
 
 // Words that look like a promise and aren't one.
@@ -260,7 +260,7 @@ pub fn Minutes.deadline_words(self, at: Size) -> Text? {
 pub fn Minutes.undated_words(self, action: Action) -> Text? {
   deadline = try action.task.deadline
   said = action.promise.sentence[deadline.start..deadline.end]
-  span_of(deadlines.former_words(said) else said).text_in(@notes)
+  span_of(unset_dates.former_words(said) else said).text_in(@notes)
 }
 
 // The due date of the action at this position, or else why it has none.

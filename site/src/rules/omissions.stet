@@ -5,6 +5,7 @@ import ./actions { Action }
 import ./conditions
 import ./date_phrases
 import ./deadlines { Deadline }
+import ./lengths
 import ./links { stem }
 import ./markers
 import ./minutes { Minutes }
@@ -198,7 +199,7 @@ fn only_counts(said: [Word], at: Size, deadline: Deadline) -> Bool {
     key => said[at].is_mark
       or counting_words.has(key)
       or is_figure(key)
-      or deadlines.count_of(key) is not none
+      or lengths.count_of(key) is not none
       or date_phrases.weekday_at(said, at) is not none
       or (date_phrases.month_named(key) else date_phrases.last_month_of(key)) is not none
   }

@@ -1,6 +1,7 @@
 // Turns a promise's subject into its owners, which for "I" and "she" depends on what came before.
 import ./cues
 import ./deadlines
+import ./lengths
 import ./people { Roster, Who, any_of }
 import ./sentences { Sentence }
 import ./spans { Span }
@@ -167,7 +168,7 @@ fn introduces_someone(all: [Word], at: Int) -> Bool {
 // Steps over "a week" or "by the 15th", but stops short of the landlord in "a day after the
 // landlord signs".
 fn after_time(all: [Word], at: Int) -> Int? {
-  deadline = deadlines.deadline_at(all, at) else return deadlines.length_at(all, at)?.end
+  deadline = deadlines.deadline_at(all, at) else return lengths.length_at(all, at)?.end
   link = all[at..deadline.end].find_where(
     word => word.key is "after" | "before" | "once" | "when" | "as" | "of" | "from" | "to"
   )

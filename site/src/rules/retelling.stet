@@ -4,12 +4,12 @@ import ./actions { Action }
 import ./calendar { Day }
 import ./conditions
 import ./day_names
-import ./deadlines
 import ./extras { Extras }
 import ./minutes { Minutes }
 import ./naming
 import ./restating
 import ./scenes { Scene }
+import ./unset_dates
 import ./vocabulary { is_gerund, is_joint }
 import ./wording
 import ./words { capitalized, uncapitalized }
@@ -100,10 +100,10 @@ fn deadline_phrases(before: Minutes, action: Action, scene: Scene, goal: Goal) -
       has_pronoun = words.split(written).any(word => word.key is "he" | "she")
       if has_pronoun { named + as_written } else { as_written + named }
     }
-    :unset if deadlines.unset_at(action.promise.sentence, deadline.start) is not none => [
+    :unset if unset_dates.end_at(action.promise.sentence, deadline.start) is not none => [
       uncapitalized(written),
     ]
-    :unset => [deadlines.unset(written)]
+    :unset => [unset_dates.wording(written)]
   }
 }
 

@@ -1,7 +1,7 @@
 // Reads who a sentence is about: "Dana", "I", "Sam O. and Priya" or "the design team".
 import ./cues
 import ./date_phrases
-import ./deadlines
+import ./lengths
 import ./people { Name, Roster, Who }
 import ./spans { Span }
 import ./times_of_day
@@ -258,7 +258,7 @@ fn is_all_of_others(words: [Word], at: Int) -> Bool {
     and is_noun_at(words, at - 1)
     and (words[at - 1].key.ends_with("s") or words[at - 1].key is "board" | "staff")
     and not leads_to_clause(words[at - 1])
-    and deadlines.length_at(words, at - 2) is none
+    and lengths.length_at(words, at - 2) is none
 }
 
 fn exact_name_at(words: [Word], at: Int, roster: Roster) -> (Naming, Int)? {

@@ -3,7 +3,7 @@
 // second part settles each of those doubts.
 import ./cues { cue_at, is_in_task }
 import ./date_phrases { day_at, month_at, opens_with_weekday }
-import ./deadlines
+import ./lengths
 import ./people { Roster }
 import ./subjects
 import ./vocabulary { is_figure, lettered_things }
@@ -125,7 +125,7 @@ pub fn after_time_in(deadline: [Word], at: Int) -> Int? {
 // As in "ten", "10:30" or "9-10". That of "January 10" is a day, but not in "8 January 10 AM".
 fn is_hour(all: [Word], at: Int) -> Bool {
   key = key_at(all, at)
-  if deadlines.number_words.has(key) { return true }
+  if lengths.number_words.has(key) { return true }
   if not is_figure(key) or key.ends_with("m") { return false }
   if key.has(':') { return true }
   is_day = month_at(all, at - 1) is not none

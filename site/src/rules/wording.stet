@@ -3,12 +3,13 @@ import ./actions { Action }
 import ./calendar { Amount, Day }
 import ./cues
 import ./day_names
-import ./deadlines { number_words }
+import ./lengths { number_words }
 import ./long_dates
 import ./minutes { Minutes }
 import ./punctuation { is_dash }
 import ./sentences
 import ./spans { Edit, Span }
+import ./unset_dates
 import ./vocabulary { is_gerund }
 import ./words { Word, capitalized, span_of }
 
@@ -116,7 +117,7 @@ fn keeps_year(action: Action) -> Bool {
 
   // The number in "after the 2027 audit" is a task's.
   deadline.anchor is not :named_action(_)
-    and (long_dates.has_year(said) or deadlines.unset_at(said, 0) is not none)
+    and (long_dates.has_year(said) or unset_dates.end_at(said, 0) is not none)
 }
 
 // Ways to reach a day from the action that this one follows, which is due on `base`.

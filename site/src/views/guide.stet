@@ -2,10 +2,10 @@
 import widgets/dialog
 import ../notebook
 import ../rules/day_names
-import ../rules/deadlines
 import ../rules/meeting { Meeting }
 import ../rules/minutes
 import ../rules/subjects
+import ../rules/unset_dates
 
 const promises: [(Str, Str)] = [
   ("Dana will send it", "Dana"),
@@ -117,7 +117,7 @@ pub view Guide(on.close) {
       <section>
         <h3>"Following up"</h3>
         <p class="muted">
-          "“Follow up this meeting”, under Meetings, opens the next one with each action that isn't done or cancelled. Dates are written with their year, so they stay put if you change the meeting's date. A deadline with no date becomes “{deadlines.unset("…")}”, until you pick one."
+          "“Follow up this meeting”, under Meetings, opens the next one with each action that isn't done or cancelled. Dates are written with their year, so they stay put if you change the meeting's date. A deadline with no date becomes “{unset_dates.wording("…")}”, until you pick one."
         </p>
         <p class="muted">
           "An unassigned “he” becomes “{subjects.stand_in("he")}”, and likewise “she” or “I”, until you choose an owner. The old notes are where to find who was meant."
