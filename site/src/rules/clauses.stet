@@ -2,6 +2,7 @@
 // promises.stet to decide.
 import ./cues { Cue, cue_at }
 import ./date_phrases
+import ./deadline_choice
 import ./deadlines
 import ./lengths
 import ./people { Roster }
@@ -247,7 +248,7 @@ fn is_shorthand(sentence: [Word], subject: Subject, cue: Cue) -> Bool {
   }
 
   reads_as_task = determiners.has(key_at(sentence, cue.verb + 1))
-    or deadlines.find(sentence, cue.verb + 1) is not none
+    or deadline_choice.find(sentence, cue.verb + 1) is not none
   reads_as_task and not is_stranger
 }
 

@@ -90,32 +90,13 @@ pub spec fn Deadline.ends_on_its_weekday(self, words: [Word]) -> Bool {
       or (@anchor is :meeting and calendar.last_weekday(@steps) == weekday))
 }
 
-// Where a task mentions several days, the firmest wording is its deadline. So in "book the room on
-// Monday by Friday" that's Friday.
-fn Deadline.firmness(self, words: [Word]) -> Int {
-  if @anchor is :named_action(_) and @steps.is_empty() { return 0 }
-
-  // "Tomorrow, before the next meeting" is due tomorrow, unlike "the party on March 3 before…".
-  if @anchor is :next_meeting and @steps.is_empty() {
-    if words[@start].key == "before" {
-      return if long_dates.follows_topic(words[..@start]) { 2 } else { 1 }
-    }
-
-    if words[@start].key != "at" and after_any(words, @start, firm_openers) is none { return 0 }
-  }
-
-  // "The sales in the first week of March" or "before March" may be what the task is about.
-  if @anchor is :unread and (@is_vague or words[@start].key is "in" | "during") { return 0 }
-  if after_any(words, @start, firm_openers) is none { 1 } else { 3 }
-}
-
 // As in "at 3pm". That's only on the meeting's day if the promise names no other.
 pub fn Deadline.is_time_alone(self, words: [Word]) -> Bool {
   end = after_time_of_day(words, after_opener(words, @start) else @start) else return false
   past(words, end, ["at the latest"]) == @end
 }
 
-const firm_openers: [Str] = [
+pub const firm_openers: [Str] = [
   "no later than", "not later than", "on or before", "due by", "due on", "due :", "due", "by",
   "before",
 ]
@@ -129,82 +110,8 @@ fn after_opener(words: [Word], at: Int) -> Int? {
     else after_any(words, at, ["on", "at", "early", "late", "sometime"])
 }
 
-// Finds the deadline among the words from `from` on.
-pub fn find(words: [Word], from: Int) -> Deadline? {
-  claim if result is some(deadline) { deadline.ends_on_its_weekday(words) }
-
-  var found = List<Deadline>(), at = from
-  while at < words.size {
-    invariant every it in found { it.ends_on_its_weekday(words) }
-
-    if not is_holiday(words, at) and deadline_at(words, at) is some(deadline) {
-      at = deadline.end
-      if only_describes(words, deadline) { continue }
-      found.push(deadline)
-
-      // The rest of "tell them tomorrow that it's due by March 3" is only what they're told.
-      if key_at(words, at) == "that" and deadline.firmness(words) > 0 { break }
-    } else {
-      at += 1
-    }
-  }
-
-  has_day = found.any(
-    it => it.firmness(words) > 0
-      and not it.is_time_alone(words)
-      and not strays_from_task(words[from..it.start])
-  )
-  best =
-    try found.min_by(it => (has_day and it.is_time_alone(words), -it.firmness(words), it.start))
-  if not best.is_bare_length { return best }
-
-  // Other words may part a length from its event, as in "within a week by card once it's signed".
-  for it in found {
-    if event_at(words, it.start) is some(event)
-        and event.steps.is_empty()
-        and not (best.end < it.start and strays_from_task(words[best.end..it.start])) {
-      return Deadline { ..best, anchor: event.anchor, is_bare_length: false }
-    }
-  }
-
-  best
-}
-
-// Whether a day after these words may be something else's, as in "call at 3pm about the party on
-// Friday", "say by noon if we launch next week" or "answer the note sent on Monday".
-fn strays_from_task(before: [Word]) -> Bool {
-  last = key_at(before, before.size - 1)
-  last.ends_with("ed")
-    or last == "sent"
-    or before.any(
-      word => vocabulary.leads_to_topic(word)
-        or vocabulary.is_helper(word)
-        or word.key is "that" | "whether" | "if" | "which" | "who" | "what" | "we" | "they"
-    )
-}
-
-// The days in "Friday's notes", "the March 3 minutes" and "move it to Monday" aren't deadlines.
-fn only_describes(words: [Word], deadline: Deadline) -> Bool {
-  before = key_at(words, deadline.start - 1)
-  if before == "not" { return true }
-  day = day_at(words, past(words, deadline.start, ["on"])) else {
-    may_be_object = deadline.anchor is :unread or words[deadline.start].key == "the"
-    return may_be_object and is_object(words, deadline.start)
-  }
-
-  if key_at(words, day.end) == "'s" { return true }
-  if words[deadline.start].key == "on" { return false }
-  is_object(words, deadline.start) or (determiners.has(before) and is_noun_at(words, deadline.end))
-}
-
-// Black Friday isn't the coming Friday.
-fn is_holiday(words: [Word], at: Int) -> Bool {
-  weekday_at(words, at) is not none
-    and key_at(words, at - 1) is "black" | "cyber" | "good" | "easter" | "ash" | "palm" | "giving"
-}
-
 // Whether the day at `at` belongs to the word before it, as in "to Monday" or "every Friday".
-fn is_object(words: [Word], at: Int) -> Bool {
+pub fn is_object(words: [Word], at: Int) -> Bool {
   before = key_at(words, at - 1)
 
   // The "in" of "check in tomorrow" is the verb's.
@@ -534,7 +441,7 @@ fn within_at(words: [Word], at: Int) -> Deadline? {
 }
 
 // What a bare length counts from, as in "within two days once the budget is sent".
-fn event_at(words: [Word], at: Int) -> Deadline? {
+pub fn event_at(words: [Word], at: Int) -> Deadline? {
   if after_any(words, at, ["once", "as soon as"]) is none { return none }
   event = try loose_link_at(words, at)
   if key_at(words, event.end - 1) is "possible" | "can" { none } else { event }

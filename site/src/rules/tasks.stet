@@ -1,6 +1,7 @@
 // Finds what a promise is to do, and by when. One promise may hold several tasks, as in "Dana will
 // send the budget by Friday and book the room by Monday".
 import ./cancellations
+import ./deadline_choice
 import ./deadlines { Deadline }
 import ./next_meeting
 import ./promises { Promise }
@@ -141,7 +142,7 @@ fn has_date_after_on(all: [Word]) -> Bool {
 
 // The deadline among a task's own words, which run from `start` to the end of these.
 fn deadline_within(all: [Word], start: Int, kept: Kept) -> Deadline? {
-  found = try deadlines.find(all, start + 1)
+  found = try deadline_choice.find(all, start + 1)
   is_event =
     kept.events and all[found.start].key != "by" and has_date_after_on(all[found.start..found.end])
   if is_event or (kept.times and found.is_time_alone(all)) { none } else { found }
@@ -201,7 +202,7 @@ fn is_before_deadline(clause: [Word], open: Int) -> Bool {
   close = open + 1 + (clause[open + 1..].find_where(word => word.is_mark) else return false)
   (opener, closer) = (key_at(clause, open), key_at(clause, close))
   ((opener, closer) is (",", ",") | ("(", ")") or (is_dash(opener) and closer == opener))
-    and deadlines.find(clause[..close], open) is none
+    and deadline_choice.find(clause[..close], open) is none
     and deadlines.deadline_at(clause, close + 1) is not none
 }
 
@@ -255,8 +256,8 @@ fn task_end(body: [Word], start: Int, kept: Kept) -> Int {
 
 // A task's own deadline, or else the one that ends it in "say today that it's due by March 3".
 fn last_deadline(task: [Word], from: Int) -> Deadline? {
-  var last = try deadlines.find(task, from)
-  while key_at(task, last.end) == "that" { last = try deadlines.find(task, last.end) }
+  var last = try deadline_choice.find(task, from)
+  while key_at(task, last.end) == "that" { last = try deadline_choice.find(task, last.end) }
   last
 }
 
@@ -267,7 +268,7 @@ fn follows_cancelled_task(body: [Word], start: Int, joint: Int) -> Bool {
   if not cancellations.ends_with_brackets(task) { return false }
   next = past_joints(body, joint)
   is_added = body[joint..next].any(word => word.key is "and" | "then" | "&" | "plus")
-  has_deadline = deadlines.find(task, 1) is not none
+  has_deadline = deadline_choice.find(task, 1) is not none
   if begins_task(body, next) { return is_added or has_deadline or body[joint].key == "," }
   is_added and has_deadline and (determiners.has(key_at(body, next)) or is_noun_at(body, next))
 }
@@ -277,7 +278,7 @@ fn begins_task(body: [Word], at: Int) -> Bool {
   work_verbs.has(key)
     or (determiners.has(key)
       and deadlines.deadline_at(body, at) is none
-      and deadlines.find(body, at + 2) is not none)
+      and deadline_choice.find(body, at + 2) is not none)
 }
 
 fn past_joints(body: [Word], from: Int) -> Int {
