@@ -2,6 +2,7 @@
 import ./date_phrases { day_at, weekday_at }
 import ./deadlines { Anchor, Deadline, deadline_at, firm_openers, is_object }
 import ./long_dates
+import ./offsets
 import ./vocabulary { determiners, is_noun_at }
 import ./words { Word, after_any, key_at, past }
 
@@ -79,7 +80,7 @@ fn firmness(deadline: Deadline, words: [Word]) -> Int {
 fn event_for(length: Deadline, found: [Deadline], words: [Word]) -> Anchor? {
   if not length.is_bare_length { return none }
   for it in found {
-    if deadlines.event_at(words, it.start) is some(event)
+    if offsets.event_at(words, it.start) is some(event)
         and event.steps.is_empty()
         and not (length.end < it.start and strays_from_task(words[length.end..it.start])) {
       return event.anchor

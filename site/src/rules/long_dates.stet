@@ -3,6 +3,7 @@
 import ./date_phrases { may_end_date, month_at, weekday_at }
 import ./deadlines
 import ./lengths
+import ./offsets
 import ./punctuation { is_dash, is_range_dash }
 import ./times_of_day { after_time_of_day, past_hour, past_time }
 import ./vocabulary { is_figure }
@@ -23,7 +24,7 @@ fn after_long_count(words: [Word], at: Int) -> Int? {
   var next = if has_hundreds { at + 1 } else { at }
   while count_openers.has(key_at(words, next)) {
     next = after(words, next, "hundred and") else (next + 1)
-    if deadlines.offset_at(words, next) is some(offset) { return offset.end }
+    if offsets.offset_at(words, next) is some(offset) { return offset.end }
   }
 
   none
@@ -32,16 +33,16 @@ fn after_long_count(words: [Word], at: Int) -> Int? {
 // As in "two or three days later", "a week and a day later" or "a week on Friday".
 fn after_sum(words: [Word], at: Int) -> Int? {
   if key_at(words, at) == "the" or lengths.count_of(key_at(words, at)) is none { return none }
-  if key_at(words, at + 1) is "or" | "to" { return deadlines.offset_at(words, at + 2)?.end }
+  if key_at(words, at + 1) is "or" | "to" { return offsets.offset_at(words, at + 2)?.end }
   length = try lengths.length_at(words, at)
-  if key_at(words, length.end) == "and" { return deadlines.offset_at(words, length.end + 1)?.end }
+  if key_at(words, length.end) == "and" { return offsets.offset_at(words, length.end + 1)?.end }
 
   // "For a week" says how long, and "once a week" how often.
   if key_at(words, at - 1) is "for" | "once" | "twice" | "times" | "day" | "days" | "hours" {
     return none
   }
 
-  if deadlines.offset_at(words, length.end) is some(offset) { return offset.end }
+  if offsets.offset_at(words, length.end) is some(offset) { return offset.end }
   day = past(words, length.end, ["on"])
   counts_from_day = words[length.end - 1].key is not "day" | "days" | "hours"
     and is_day_name(words, past(words, day, ["this", "next"]))
@@ -56,7 +57,7 @@ fn after_choice(words: [Word], at: Int, opener: Str) -> Int? {
   if unit > at and weekday_at(words, unit) is not none {
     link = key_at(words, unit + 1)
     if first > at and (link == "before" or (link == "after" and unit > first)) {
-      return deadlines.anchor_at(words, unit + 2).end
+      return offsets.anchor_at(words, unit + 2).end
     }
 
     return after_period(words, unit + 1)
@@ -230,7 +231,7 @@ fn after_addition(words: [Word], at: Int) -> Int? {
   }
 
   begins_task =
-    vocabulary.determiners.has(key_at(words, end)) or deadlines.offset_at(words, at) is not none
+    vocabulary.determiners.has(key_at(words, end)) or offsets.offset_at(words, at) is not none
   if begins_task { none } else { end }
 }
 
