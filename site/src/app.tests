@@ -220,3 +220,25 @@ test "there's always room for the words that ask for a name" {
     expect (width, tab.overflows_horizontally("Attendees")) == (width, false)
   }
 }
+
+test "the first meeting in README.md goes as it's shown" {
+  tab = open_with("{brief}\nSam will book the hall tomorrow.\nWill Priya hire a band?")
+  tab.type("Meeting title", "Kickoff")
+  expect tab.texts(css("td .title")) == ["Send the budget", "Review it", "Book the hall"]
+  expect tab.texts(css(".owner")) == ["Dana", "Alex", "Which Sam?"]
+  expect tab.texts(css(".due")) == ["Fri, Jan 15", "Sun, Jan 17", "Thu, Jan 7"]
+  tab.click("Due date of action 1")
+  tab.click("Wednesday, January 20, 2027")
+  expect tab.value("Notes")
+    .starts_with("Dana will send the budget by January 20, and I'll review it two days later.\n")
+  tab.click("Summaries")
+  tab.click("Copy the summary for Alex Moreno")
+  expect tab.copied() == """
+    Kickoff
+    Wednesday, January 6, 2027
+
+    Actions for Alex Moreno:
+    - Review it (due Fri, Jan 22)
+      Two days after “Send the budget” (Dana)
+    """
+}
